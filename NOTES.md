@@ -1,0 +1,19 @@
+# Notes
+
+## Open questions about the spec
+- **Where is a joint's offset measured from?** Here it's the clear distance from edge to edge, which
+  is how far one stone laps the other. That's stricter than center to center, by about one joint, so
+  a plan is sound on either reading, but a wall that only just works by centers is refused.
+- **Can a saw shave off less than its own width?** Here it can't, since the spec says that pieces
+  plus saw waste never exceed the original. With a 4 mm saw, a 400 mm stone is 400 or at most 396.
+- **Who is "the builder" who chooses whether offcuts get reused?** It's read as the program's author,
+  and they aren't reused. "Fewest cuts" and "impossible" both mean "with one piece from each stone".
+
+## Rules that must always hold
+1. Every course runs from one end of the wall to the other, in stones of its own height.
+2. No joint is thinner or thicker than I allowed.
+3. No joint is closer than I allowed to a joint in the course below.
+4. I'm never told to use a stone that I don't have, or the same stone twice.
+5. A cut piece and the saw's waste always fit in the stone that they come from.
+6. If the report says that the cuts are a proven minimum, no plan has fewer.
+7. If the report says that the wall is impossible, no plan exists. A search that gave up says so.
