@@ -1,0 +1,28 @@
+// What the mason asks for: a wall, the tolerances, and the stones on hand.
+
+// The largest number that a job may hold. In millimeters it's 1,000 km, and it keeps the sums and
+// products of a job's numbers from overflowing.
+pub const max_number = 1_000_000_000
+
+pub type Length = Int where 1 <= it <= max_number
+pub type Width = Int where 0 <= it <= max_number
+pub type Count = Int where 1 <= it <= max_number
+
+// Stones of one size, from one line of the job.
+pub data Lot { length: Length, height: Length, count: Count }
+
+pub data Job {
+  length: Length,
+  heights: List<Length>,  // There's one for each course, from the bottom up.
+  thinnest_joint: Width,
+  thickest_joint: Width,
+  stagger: Width,  // The least clear distance between joints in neighboring courses.
+  kerf: Width,  // The width that a saw cut wastes.
+  shortest_cut: Length = 1,  // The shortest piece that may be cut from a stone.
+  lots: List<Lot>,
+}
+  where thinnest_joint <= thickest_joint
+
+// Returns the longest piece that one cut can leave of a stone. If that's below `shortest_cut`, the
+// stone can only be laid whole.
+pub fn Job.longest_cut(self, stone_length: Length) -> Int { stone_length - max(@kerf, 1) }
