@@ -16,12 +16,11 @@ pub data Job {
   heights: List<Length>,  // There's one for each course, from the bottom up.
   thinnest_joint: Width,
   thickest_joint: Width,
-  stagger: Width,  // The least clear distance between joints in neighboring courses.
-  kerf: Width,  // The width that a saw cut wastes.
+  stagger: Width,            // The least clear distance between joints in neighboring courses.
+  kerf: Width,               // The width that a saw cut wastes.
   shortest_cut: Length = 1,  // The shortest piece that may be cut from a stone.
   lots: List<Lot>,
-}
-  where thinnest_joint <= thickest_joint
+} where thinnest_joint <= thickest_joint
 
 // Returns the longest piece that one cut can leave of a stone. If that's below `shortest_cut`, the
 // stone can only be laid whole.

@@ -3,6 +3,10 @@ import ./job { Count, Job, Length, Lot, max_number }
 
 pub data Mistake { line_number: Int?, message: Text }
 
+pub fn Mistake.describe(self) -> Text {
+  if @line_number is some(number) { "line {number}: {@message}" } else { @message }
+}
+
 table Keyword | form: Str                     | fewest: Int | most: Int? | least_value: Int {
   length      | "length LENGTH"               | 1           | 1          | 1
   courses     | "courses HEIGHT..."           | 1           | none       | 1

@@ -1,0 +1,76 @@
+import ./job_file
+
+const wall = "length 810\ncourses 200 200\njoint 8 12\nstagger 100\nkerf 4\nshortest 50\n"
+
+fn sample_job() -> Job { job_file.parse(wall + "stone 400 200 5\nstone 400 100") }
+
+fn piece(unit: Size, start: Int, end: Int) -> Piece {
+  Piece { stone: Stone { lot: 0, unit }, start, end }
+}
+
+// Two whole stones, under a whole one between two cut ones.
+fn sample_plan() -> Plan {
+  Plan {
+    courses: [
+      [piece(0, 0, 400), piece(1, 410, 810)],
+      [piece(2, 0, 195), piece(3, 205, 605), piece(4, 615, 810)],
+    ],
+  }
+}
+
+fn accepts_top(course: List<Piece>) -> Bool {
+  check(sample_job(), Plan { courses: [sample_plan().courses[0], course] })
+}
+
+// Whether the check accepts a top course whose two joints have these edges.
+fn accepts_edges(a: Int, b: Int, c: Int, d: Int) -> Bool {
+  accepts_top([piece(2, 0, a), piece(3, b, c), piece(4, d, 810)])
+}
+
+test "a sound plan passes" {
+  expect check(sample_job(), sample_plan())
+  expect sample_plan().cut_count(sample_job()) == 2
+}
+
+test "every course has to be there, and reach both ends" {
+  expect not check(sample_job(), Plan { courses: [sample_plan().courses[0]] })
+  expect not accepts_top([])
+  expect not accepts_top([piece(2, 1, 195), piece(3, 205, 605), piece(4, 615, 810)])
+  expect not accepts_top([piece(2, 0, 195), piece(3, 205, 605), piece(4, 615, each(809, 811))])
+}
+
+test "joints may reach their tolerance, and not pass it" {
+  expect accepts_edges(197, 205, 605, 617)
+  expect not accepts_edges(198, 205, 605, 617)
+  expect not accepts_edges(197, 205, 605, 618)
+}
+
+test "the stagger is measured from edge to edge, on both sides" {
+  expect accepts_edges(290, 300, 510, 520)
+  expect not accepts_edges(291, 301, 510, 520)
+  expect not accepts_edges(290, 300, 509, 519)
+}
+
+test "with no stagger, joints may line up" {
+  plan = Plan { courses: [sample_plan().courses[0], [piece(2, 0, 400), piece(3, 410, 810)]] }
+  expect check(Job { ..sample_job(), stagger: 0 }, plan)
+  expect not check(Job { ..sample_job(), stagger: 1 }, plan)
+}
+
+test "a cut leaves room for the saw, and no stone grows" {
+  expect accepts_edges(195, 205, 601, 611)
+  end = each(602, 604, 606)
+  expect not accepts_edges(195, 205, end, end + 10)
+}
+
+test "a cut piece can't be below the shortest allowed" {
+  expect check(Job { ..sample_job(), shortest_cut: 195 }, sample_plan())
+  expect not check(Job { ..sample_job(), shortest_cut: 196 }, sample_plan())
+}
+
+test "a stone can't be used twice, be missing or have another height" {
+  var plan = sample_plan()
+  (lot, unit) = each((0, 0), (0, 2), (0, 5), (2, 0), (1, 0))
+  plan.courses[1][1].stone = Stone { lot, unit }
+  expect not check(sample_job(), plan)
+}
