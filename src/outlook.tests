@@ -1,0 +1,53 @@
+import random
+
+// The same answers, worked out for one position at a time.
+fn plain_cuts(job: Job, lengths: [Length], openings: [Span]) -> List<Int?> {
+  var from = List<Int?>.filled(job.length, none)
+  for start in reverse 0..job.length {
+    var choices = List<Int>()
+    for end in start + 1..=job.length {
+      is_whole = lengths.any(length => length == end - start)
+      can_cut =
+        end - start >= job.shortest_cut and lengths.any(length => end - start + job.kerf <= length)
+      if not is_whole and not can_cut { continue }
+
+      cuts = Int(not is_whole)
+      if end == job.length { choices.push(cuts) }
+      for next in end + job.thinnest_joint..=end + job.thickest_joint {
+        fits = openings.any(opening => opening.low <= end and next <= opening.high)
+        if fits and next < job.length and from[next] is some(rest) { choices.push(cuts + rest) }
+      }
+    }
+
+    from[start] = choices.min()
+  }
+
+  from
+}
+
+test "agrees with trying every position" (seed: u64) {
+  var rng = random.new(seed)
+  thinnest_joint = rng.below(3)
+  job = Job {
+    length: rng.between(1, 40),
+    heights: [1],
+    thinnest_joint,
+    thickest_joint: thinnest_joint + rng.below(3),
+    stagger: 0,
+    kerf: rng.below(3),
+    shortest_cut: rng.between(1, 4),
+    lots: [],
+  }
+
+  lengths = List.filled_by(rng.below(4), _ => Length(rng.between(1, 12))).sorted()
+  var openings = List<Span>(), low = 1
+  while low < job.length {
+    openings.push(Span { low, high: low + rng.below(9) })
+    low = openings[openings.size - 1].high + rng.between(1, 6)
+  }
+
+  var budget = Budget.new(1_000_000)
+  outlook = Outlook.new(job, lengths, openings, 99, edit budget)
+  expect List.filled_by(job.length, start => outlook.cuts_needed(exactly(start)))
+    == plain_cuts(job, lengths, openings)
+}
