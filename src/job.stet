@@ -1,4 +1,5 @@
 // What the mason asks for: a wall, the tolerances, and the stones on hand.
+import ./ruler { Span }
 
 // The largest number that a job may hold. In millimeters it's 1,000 km, and it keeps the sums and
 // products of a job's numbers from overflowing.
@@ -25,3 +26,9 @@ pub data Job {
 // Returns the longest piece that one cut can leave of a stone. If that's below `shortest_cut`, the
 // stone can only be laid whole.
 pub fn Job.longest_cut(self, stone_length: Length) -> Int { stone_length - max(@kerf, 1) }
+
+pub fn Job.joint_widths(self) -> Span { Span { low: @thinnest_joint, high: @thickest_joint } }
+
+// The most wall that a stone can account for, which is itself and the thickest joint. A course needs
+// `cover(length)` in all, because its last stone has no joint.
+pub fn Job.cover(self, length: Length) -> Int { length + @thickest_joint }

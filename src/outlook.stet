@@ -78,7 +78,7 @@ fn walk_left(
 
     for opening in openings[openings.partition_point(each => each.high < starts.low)..] {
       if opening.low > starts.high { break }
-      ends = starts.within(opening).minus(joint_widths(job)).within(opening)
+      ends = starts.within(opening).minus(job.joint_widths()).within(opening)
       if ends.is_empty() { continue }
       reach.ends.push(ends)
       push_starts(edit waiting, ends, lengths, edit budget)
@@ -87,8 +87,6 @@ fn walk_left(
 
   reach
 }
-
-pub fn joint_widths(job: Job) -> Span { Span { low: job.thinnest_joint, high: job.thickest_joint } }
 
 // Adds the starts of the whole stones that end in `ends`, joining those that touch.
 fn push_starts(edit waiting: Heap<Span>, ends: Span, lengths: [Length], edit budget: Budget) {
