@@ -1,0 +1,106 @@
+// A course as the search sees it, and where its neighbors leave room for a joint.
+part of search
+
+data Joint { left: Mark, right: Mark }
+
+data Placed { move: Move, start: Mark, end: Mark }
+
+data Row {
+  pile: Size = 0,
+  below: Size? = none,
+  above: Size? = none,
+  stones: List<Placed> = [],
+  joints: List<Joint> = [],
+  cuts: Int = 0,
+  first_estimate: Int = 0,
+
+  // This is worked out again before each first stone, from the stones and joints as they are then.
+  outlook: Outlook = Outlook.hopeless(),
+}
+
+// How many joints of the rows below and above are to the left of a joint.
+data Gaps { below: Size, above: Size }
+
+// A joint in these gaps has to lie in this span.
+data Opening { gaps: Gaps, span: Span }
+
+// A neighbor that the search won't change. Only its joints matter.
+fn Row.laid(stones: [Laid], edit ruler: Ruler) -> Row {
+  var joints = List<Joint>()
+  for i in 1..stones.size {
+    left = ruler.add_mark(exactly(stones[i - 1].end))
+    joints.push(Joint { left, right: ruler.add_mark(exactly(stones[i].start)) })
+  }
+
+  Row { joints }
+}
+
+fn Row.is_full(self) -> Bool { @stones.size > @joints.size }
+
+fn Row.next_start(self) -> Mark { @joints.last()?.right else origin }
+
+fn Row.reach(self) -> Int { @stones.last()?.move.reach else 0 }
+
+fn Row.least_cuts(self) -> Int { @stones.last()?.move.least_cuts else @first_estimate }
+
+// Lists the openings in this row that touch `range`. A neighbor's joints may not be settled, so
+// these are as wide as they could turn out to be.
+fn Search.openings(self, row: Size, range: Span) -> List<Opening> {
+  var openings = List<Opening>()
+  inside = Span { low: 1, high: @job.length - 1 }
+  @each_gap(@rows[row].below, range, (below, clear_below) => {
+    @each_gap(@rows[row].above, range.within(clear_below), (above, clear_above) => {
+      span = inside.within(clear_below).within(clear_above)
+      if span.high - span.low >= @job.thinnest_joint {
+        openings.push(Opening { gaps: Gaps { below, above }, span })
+      }
+    })
+  })
+
+  openings
+}
+
+// Visits each gap between a neighbor's joints whose clear part touches `range`, with that part.
+fn Search.each_gap(self, neighbor: Size?, range: Span, visit: fn(Size, Span)) {
+  joints = if neighbor is some(row) { @rows[row].joints[..] } else { [] }
+  first = joints.partition_point(joint => @ruler.span(joint.left).high - @job.stagger < range.low)
+  for gap in first..=joints.size {
+    var clear = Span { low: 0, high: @job.length }
+    if gap > 0 {
+      clear.low = @ruler.span(joints[gap - 1].right).low + @job.stagger
+    }
+
+    if gap < joints.size {
+      clear.high = @ruler.span(joints[gap].left).high - @job.stagger
+    }
+
+    if clear.low > range.high { break }
+    if not clear.is_empty() { visit(gap, clear) }
+  }
+}
+
+// Holds a new joint in one of a neighbor's gaps. Joints that the neighbor gets later keep clear of
+// this one in their turn. Returns false if there's no room.
+fn Search.keep_clear(edit self, joint: Joint, neighbor: Size?, gap: Size) -> Bool {
+  row = neighbor else return true
+  if @rows[row].joints.get(gap - 1) is some(before) {
+    if not @ruler.separate(before.right, joint.left, @job.stagger) { return false }
+  }
+
+  after = @rows[row].joints.get(gap) else return true
+  @ruler.separate(joint.right, after.left, @job.stagger)
+}
+
+// Returns the positions that any of the openings covers, as spans that are apart and in order.
+fn merged(openings: [Opening]) -> List<Span> {
+  var spans = List<Span>()
+  for span in openings.map(opening => opening.span).sorted_by(span => span.low) {
+    if edit spans.last() is some(last) and span.low <= last.high {
+      last.high = max(last.high, span.high)
+    } else {
+      spans.push(span)
+    }
+  }
+
+  spans
+}

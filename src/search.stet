@@ -1,0 +1,272 @@
+// An exhaustive search that lays some of a draft's courses, and leaves the others as they are.
+//
+// It adds one stone at a time, and chooses three things for it: its size, whether it's cut, and
+// which joints of the neighboring courses its own joint falls between. Exact positions are left to
+// the ruler, and are only settled once all the courses are full.
+import random { Rng }
+import ./budget { Budget }
+import ./draft { Draft, Laid, Pile }
+import ./job { Job }
+import ./outlook { Outlook }
+import ./ruler { Checkpoint, Mark, Ruler, Span, exactly, origin }
+
+part row, settle
+
+// Which course gets the next stone. Going upward finds a shortage of stones sooner, and going
+// across finds a clash between joints sooner.
+pub type Order = upward | across
+
+pub data Request {
+  courses: List<Size>,  // The unlaid courses to lay.
+  most_cuts: Int?,      // The cuts allowed in all of those together, if there's a limit.
+  order: Order,
+}
+
+// `found` has the stones for each course of the request. `no_way` is a proof that there are none.
+pub type Outcome = found(List<List<Laid>>) | no_way
+
+// One way to add a stone to a row.
+data Move {
+  kind: Size,
+  is_cut: Bool,
+  gaps: Gaps?,  // Where its joint goes. This is none for the stone that ends the course.
+  reach: Int,  // The furthest that the next stone could start. At the end, it's the course's cover.
+  least_cuts: Int,  // The fewest cuts that the whole row can have after this move.
+  waste: Int,  // The cover that the stone is sure not to use.
+  rank: Int,  // Among moves that are otherwise as good, the lowest is tried first.
+}
+
+// The moves that are still to be tried at one point in the search, with the best last.
+data Choice { row: Size, moves: List<Move>, checkpoint: Checkpoint, is_made: Bool = false }
+
+type Search {
+  job: read Job,
+  order: Order,
+  most_cuts: Int,
+  piles: List<Pile>,  // These are copies of the piles that the open rows draw on.
+  rows: List<Row>,    // The open rows come first, and then their laid neighbors.
+  open_count: Size,
+  ruler: Ruler,
+}
+
+// Rough prices in steps, so that a step takes about the same time wherever it's spent.
+const choice_steps = 20
+const move_steps = 4
+
+pub fn run(
+  job: Job,
+  draft: Draft,
+  request: Request,
+  edit rng: Rng,
+  edit budget: Budget,
+) -> Outcome {
+  var search = Search.new(job, draft, request)
+  budget.spend(search.size())
+  if not search.estimate_rows(edit budget) { return :no_way }
+
+  var choices = List<Choice>()
+  while search.next_row() is some(row) {
+    moves = search.moves(row, edit rng, edit budget)
+    choices.push(Choice { row, moves, checkpoint: search.ruler.checkpoint() })
+    if not search.advance(edit choices, edit budget) { return :no_way }
+  }
+
+  :found(List.filled_by(search.open_count, row => search.settle(row, edit budget)))
+}
+
+fn Search.new(job: Job, draft: Draft, request: Request) -> Search {
+  var ruler = Ruler.new(), rows = List<Row>(), piles = List<Pile>()
+  var row_of = Map<Int, Size>(), copied = Map<Size, Size>()
+  for course in request.courses {
+    pile = copied.get_or_insert(draft.pile_of[course], piles.size)
+    if pile == piles.size { piles.push(draft.piles[draft.pile_of[course]]) }
+    row_of[course] = rows.size
+    rows.push(Row { pile })
+  }
+
+  // With no stagger, joints may line up, so no course has to know of its neighbors.
+  if job.stagger > 0 {
+    for at, course in request.courses {
+      for neighbor in [course - 1, course + 1] {
+        if not row_of.has(neighbor) and draft.courses.get(neighbor) is some(stones) {
+          row_of[neighbor] = rows.size
+          rows.push(Row.laid(stones, edit ruler))
+        }
+      }
+
+      rows[at].below = row_of.get(course - 1)
+      rows[at].above = row_of.get(course + 1)
+    }
+  }
+
+  Search {
+    job,
+    order: request.order,
+    most_cuts: request.most_cuts else Int.max_value(),
+    piles,
+    rows,
+    open_count: request.courses.size,
+    ruler,
+  }
+}
+
+// The steps that it took to set the search up.
+fn Search.size(self) -> Int {
+  @piles.sum(pile => pile.kinds.size) + @rows.sum(row => choice_steps + row.joints.size)
+}
+
+// Gives each row a first lower bound on its cuts. Returns false if one of them can't be laid.
+fn Search.estimate_rows(edit self, edit budget: Budget) -> Bool {
+  // The first row is left out, since its first move works out the same thing.
+  for row in 1..@open_count {
+    @rows[row].first_estimate = @outlook(row, edit budget).cuts_needed(exactly(0)) else return false
+  }
+
+  true
+}
+
+// Returns the row to add a stone to, or none if all are full.
+fn Search.next_row(self) -> Size? {
+  open_rows = @rows[..@open_count]
+  if @order is :upward { return open_rows.find_where(row => not row.is_full()) }
+
+  if open_rows.all(row => row.is_full()) { return none }
+  open_rows.find_min_by(row => (row.is_full(), row.reach()))
+}
+
+// The most cuts that this row may have, given those that the other rows are sure to need.
+fn Search.cuts_allowed(self, row: Size) -> Int {
+  @most_cuts - (@rows[..@open_count].sum(each => each.least_cuts()) - @rows[row].least_cuts())
+}
+
+fn Search.outlook(self, row: Size, edit budget: Budget) -> Outlook {
+  kinds = @piles[@rows[row].pile].kinds
+  lengths = kinds.filter(kind => kind.free > 0).map(kind => kind.length)
+  openings = @openings(row, Span { low: 0, high: @job.length })
+  budget.spend(kinds.size + move_steps * openings.size + @open_count)
+  Outlook.new(@job, lengths, merged(openings), @cuts_allowed(row), edit budget)
+}
+
+// Lists every move in this row that might lead to a plan, with the most promising last.
+fn Search.moves(edit self, at: Size, edit rng: Rng, edit budget: Budget) -> List<Move> {
+  if @rows[at].stones.is_empty() { @rows[at].outlook = @outlook(at, edit budget) }
+
+  row = @rows[at]
+  pile = @piles[row.pile]
+  longest = pile.kinds.last() else return []
+  start = @ruler.span(row.next_start())
+  openings = @openings(at, start.plus(Span { low: 1, high: longest.length }))
+  cuts_allowed = @cuts_allowed(at)
+
+  var moves = List<Move>()
+  for index, kind in pile.kinds {
+    if kind.free == 0 { continue }
+    for is_cut in [false, true] {
+      lengths = @piece_lengths(kind.length, is_cut)
+      if lengths.is_empty() { continue }
+
+      ends = start.plus(lengths)
+      for position in 0..=openings.size {
+        opening = openings.get(position)  // The last, which is none, stands for the wall's end.
+        (reach, cuts_after) = @landing(row, ends, opening) else continue
+        least_cuts = max(row.least_cuts(), row.cuts + Int(is_cut) + cuts_after)
+        waste = @job.cover(kind.length) - (reach - row.reach())
+        if least_cuts > cuts_allowed or waste > pile.spare { continue }
+
+        // Plentiful sizes tend to come first, which keeps the pile varied for the later courses.
+        rank = if is_cut { rng.below(waste + kind.length) } else { rng.below(1 << 40) / kind.free }
+        moves.push(Move {
+          kind: index,
+          is_cut,
+          gaps: opening?.gaps,
+          reach,
+          least_cuts,
+          waste,
+          rank,
+        })
+      }
+    }
+  }
+
+  budget.spend(
+    choice_steps + @open_count + pile.kinds.size * (1 + openings.size) + move_steps * moves.size
+  )
+  moves.sort_by(move => (-move.least_cuts, not move.is_cut, -move.rank))
+  moves
+}
+
+fn Search.piece_lengths(self, stone_length: Int, is_cut: Bool) -> Span {
+  if not is_cut { return exactly(stone_length) }
+  Span { low: @job.shortest_cut, high: @job.longest_cut(stone_length) }
+}
+
+// Says what follows a stone that ends somewhere in `ends`, with its joint in this opening: its
+// reach, and the fewest cuts after it. Returns none if it can't end there.
+fn Search.landing(self, row: Row, ends: Span, opening: Opening?) -> (Int, Int)? {
+  room = opening?.span else {
+    return if ends.low <= @job.length <= ends.high { (@job.cover(@job.length), 0) } else { none }
+  }
+
+  if ends.within(room).is_empty() { return none }
+  next_starts = ends.within(room).plus(@job.joint_widths()).within(room)
+  if next_starts.is_empty() { return none }
+  (next_starts.high, try row.outlook.cuts_needed(next_starts))
+}
+
+// Makes the next move that fits, going back to earlier choices as the later ones run out. Returns
+// false if every move has been tried.
+fn Search.advance(edit self, edit choices: List<Choice>, edit budget: Budget) -> Bool {
+  while edit choices.last() is some(choice) {
+    if choice.is_made {
+      @take_back(choice.row)
+      choice.is_made = false
+    }
+
+    @ruler.undo(choice.checkpoint)
+    if choice.moves.pop() is some(move) {
+      steps_before = @ruler.steps
+      choice.is_made = @make(choice.row, move)
+      budget.spend(move_steps + @ruler.steps - steps_before)
+      if choice.is_made { return true }
+    } else {
+      choices.pop()
+    }
+  }
+
+  false
+}
+
+// Returns false if the move doesn't fit, and then only the ruler has changed.
+fn Search.make(edit self, at: Size, move: Move) -> Bool {
+  start = @rows[at].next_start()
+  inside = Span { low: 0, high: @job.length - 1 }
+  end = @ruler.add_mark(if move.gaps is none { exactly(@job.length) } else { inside })
+  length = @piles[@rows[at].pile].kinds[move.kind].length
+  if not @ruler.tie(start, end, @piece_lengths(length, move.is_cut)) { return false }
+
+  if move.gaps is some(gaps) {
+    joint = Joint { left: end, right: @ruler.add_mark(inside) }
+    fits = @ruler.tie(joint.left, joint.right, @job.joint_widths())
+      and @keep_clear(joint, @rows[at].below, gaps.below)
+      and @keep_clear(joint, @rows[at].above, gaps.above)
+    if not fits { return false }
+    @rows[at].joints.push(joint)
+  }
+
+  edit row = @rows[at]
+  row.stones.push(Placed { move, start, end })
+  row.cuts += Int(move.is_cut)
+  @piles[row.pile].kinds[move.kind].free -= 1
+  @piles[row.pile].spare -= move.waste
+  true
+}
+
+fn Search.take_back(edit self, at: Size) {
+  edit row = @rows[at]
+  placed = row.stones.pop() else panic("a move that was made left a stone")
+  move = placed.move
+  if move.gaps is not none { row.joints.pop() }
+  row.cuts -= Int(move.is_cut)
+  @piles[row.pile].kinds[move.kind].free += 1
+  @piles[row.pile].spare += move.waste
+}

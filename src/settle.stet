@@ -1,0 +1,30 @@
+// Turns a full row's ranges into exact positions.
+part of search
+
+// Joints are made as even as the neighbors allow. In a course with a cut, they aim for the middle
+// of their tolerance, and the cut piece takes up the rest.
+fn Search.settle(edit self, at: Size, edit budget: Budget) -> List<Laid> {
+  stones = copy @rows[at].stones
+  lengths = stones.map(placed => Int(@piles[@rows[at].pile].kinds[placed.move.kind].length))
+  var laid = List<Laid>(), cuts_left = @rows[at].cuts, stone_left = lengths.sum(), end = 0
+  for i, placed in stones {
+    joint = if cuts_left > 0 {
+      middle(@job.joint_widths())
+    } else {
+      (@job.length - end - stone_left) / (stones.size - i)
+    }
+
+    steps_before = @ruler.steps
+    start = @ruler.pin(placed.start, end + joint)
+    end = @ruler.pin(placed.end, middle(@ruler.span(placed.end)))
+    budget.spend(@ruler.steps - steps_before)
+
+    laid.push(Laid { kind: placed.move.kind, start, end })
+    cuts_left -= Int(placed.move.is_cut)
+    stone_left -= lengths[i]
+  }
+
+  laid
+}
+
+fn middle(span: Span) -> Int { (span.low + span.high) / 2 }
