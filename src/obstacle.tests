@@ -1,0 +1,26 @@
+import ./job_file
+import ./model
+
+fn obstacle_in(text: Str) -> Obstacle? {
+  job = job_file.parse("joint 8 12\nkerf 4\n{text}")
+  find_obvious(job, Draft.new(job))
+}
+
+test "the stones have to cover their courses with the thickest joints" {
+  expect obstacle_in("length 812\ncourses 9 9\nstagger 0\nstone 400 9 4") is none
+  expect obstacle_in("length 813\ncourses 9 9\nstagger 0\nstone 400 9 4") == :too_few_stones(9, 2)
+  expect obstacle_in("length 400\ncourses 7\nstagger 0\nstone 400 9") == :too_few_stones(7, 412)
+}
+
+test "a long wall needs stones that can bridge a joint" {
+  wall = "length 5000\ncourses 9 7\nstone 400 7 99\nstone 600 9 99\n"
+  expect obstacle_in("{wall}stagger 196") is none
+  expect obstacle_in("{wall}stagger 197") == :cannot_bridge(1, 0, 402, 400)
+}
+
+type Stagger = Int where 0 <= it <= 4
+
+test "a wall with an obstacle has no plan" (seed: u64, stagger: Stagger) {
+  job = Job { ..model.tiny_job(seed), stagger }
+  expect find_obvious(job, Draft.new(job)) is none or model.fewest_cuts(job) is none
+}
