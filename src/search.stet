@@ -17,8 +17,8 @@ part row, settle
 pub type Order = upward | across
 
 pub data Request {
-  courses: List<Size>,  // The unlaid courses to lay.
-  most_cuts: Int?,      // The cuts allowed in all of those together, if there's a limit.
+  courses: [Size],  // The unlaid courses to lay.
+  most_cuts: Int?,  // The cuts allowed in all of those together, if there's a limit.
   order: Order,
 }
 

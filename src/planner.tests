@@ -1,0 +1,56 @@
+import ./job_file
+import ./model
+
+const plenty = 100_000_000
+
+fn solved(text: Str) -> (Job, Verdict) {
+  job = job_file.parse(text)
+  (job, solve(job, plenty))
+}
+
+fn proven_cuts(text: Str) -> Int? {
+  (job, :proven_minimum(plan)) = solved(text) else return none
+  plan.cut_count(job)
+}
+
+test "with enough steps, the answer is certain and is the model's" (seed: u64) {
+  job = model.tiny_job(seed)
+  verdict = solve(job, plenty)
+  if model.fewest_cuts(job) is some(cuts) {
+    expect verdict is :proven_minimum(plan) and plan.cut_count(job) == cuts
+  } else {
+    expect verdict is :impossible(_)
+  }
+}
+
+test "however early the search is stopped, what it says is true" (seed: u64) {
+  job = model.tiny_job(seed)
+  fewest = model.fewest_cuts(job)
+  for steps in [0, 100, 300, 1000, 3000, 10_000] {
+    match solve(job, steps) {
+      :proven_minimum(plan) => expect fewest == plan.cut_count(job)
+      :best_found(plan, bound) =>
+        expect fewest is some(cuts) and bound <= cuts <= plan.cut_count(job)
+      :impossible(_) => expect fewest is none
+      :gave_up => {}
+    }
+  }
+}
+
+test "the stagger is kept even if it takes more cuts" {
+  wall = "length 810\ncourses 200 200\njoint 8 12\nkerf 4\nstone 400 200 5\n"
+  expect proven_cuts("{wall}stagger 0") == 0
+  expect proven_cuts("{wall}stagger 100") == 2
+}
+
+test "joints vary to save a cut" {
+  wall = "courses 200\njoint 8 12\nstagger 0\nkerf 4\nstone 400 200 5\n"
+  expect proven_cuts("{wall}length {each(1216, 1221, 1224)}") == 0
+  expect proven_cuts("{wall}length {each(1215, 1225)}") == 1
+}
+
+test "a stone can't be shortened by less than the saw's width" {
+  wall = "courses 200\njoint 8 12\nstagger 0\nkerf 4\nstone 400 200\n"
+  expect proven_cuts("{wall}length 396") == 1
+  expect solved("{wall}length 397").1 == :impossible(:no_layout(0, 0))
+}
