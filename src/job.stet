@@ -29,6 +29,6 @@ pub fn Job.longest_cut(self, stone_length: Length) -> Int { stone_length - max(@
 
 pub fn Job.joint_widths(self) -> Span { Span { low: @thinnest_joint, high: @thickest_joint } }
 
-// The most wall that a stone can account for, which is itself and the thickest joint. A course needs
-// `cover(length)` in all, because its last stone has no joint.
+// The most wall that a stone can account for, which is itself and the thickest joint. A course
+// needs `cover(length)` in all, because its last stone has no joint.
 pub fn Job.cover(self, length: Length) -> Int { length + @thickest_joint }

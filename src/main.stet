@@ -1,21 +1,32 @@
-// ashlar [JOB]
+// ashlar [--effort N] [JOB]
 //
-// Reads a job from the named file, or from standard input if there's none.
+// Reads a job from the named file, or from standard input if there's none, and prints its plan.
 import cli
 import io
 import system
-import ./job { Job }
+import ./job { Count, Job }
 import ./job_file
+import ./planner { Verdict }
+import ./report
 
 // Lays stones in courses with the fewest cuts.
 data Options {
   file: cli.FileOrDash?,  // the job, which is read from standard input if this is left out
+  effort: Count = 10,     // how hard to search, where 1 is about a second's work
 }
 
-Options is cli.Cli { file as "JOB" }
+Options is cli.Cli { file as "JOB", effort as "--effort N" }
+
+const steps_per_effort = 100_000_000
 
 const exit_bad_input: u8 = 2
 const exit_output_lost: u8 = 3
+
+table exit_code(verdict: Verdict) -> u8 {
+  :proven_minimum(_) or :best_found(_, _) => 0
+  :impossible(_)                          => 1
+  :gave_up                                => 4
+}
 
 fn read_job(file: cli.FileOrDash?) -> Job {
   contents = io.reader_or_stdin(file?.path()).read_all()
@@ -25,8 +36,8 @@ fn read_job(file: cli.FileOrDash?) -> Job {
 }
 
 // Prints the message on standard error, with any control characters escaped, and returns the code.
-fn report_error(exit_code: u8, message: Str) -> u8 {
-  io.report(exit_code, "ashlar: {system.unquoted_line(message)}")
+fn report_error(code: u8, message: Str) -> u8 {
+  io.report(code, "ashlar: {system.unquoted_line(message)}")
 }
 
 fn main() -> u8 {
@@ -38,9 +49,10 @@ fn main() -> u8 {
     }
   }
 
-  io.with_stdout(add => add("{job.heights.size} courses\n")) catch e {
+  verdict = planner.solve(job, options.effort * steps_per_effort)
+  io.with_stdout(add => add(report.write(job, verdict))) catch e {
     return report_error(exit_output_lost, "the output is incomplete: {e}")
   }
 
-  0
+  exit_code(verdict)
 }

@@ -10,9 +10,25 @@ fn with_tool(scene: fn()) {
 test "the job comes from a file or from standard input" with scenarios {
   with_tool(() => {
     from_file = run_command("job")
-    expect from_file.exit_code == 0
+    expect from_file.exit_code == 0 and from_file.stdout.starts_with("Proven minimum: 2 cuts.\n")
     expect run_command("", input: small_job) == from_file
     expect run_command("-", input: small_job) == from_file
+  })
+}
+
+test "an impossible wall exits with 1" with scenarios {
+  with_tool(() => {
+    expect run_command("", input: small_job.replace("200 5", "200 4")) == CommandResult {
+      exit_code: 1,
+      stdout: "Impossible: every way to lay courses 1 to 2 breaks a rule or runs out of stones.\n",
+    }
+  })
+}
+
+test "the effort has to be at least 1" with scenarios {
+  with_tool(() => {
+    expect run_command("--effort 1 job").exit_code == 0
+    expect run_command("--effort 0 job").exit_code == 2
   })
 }
 

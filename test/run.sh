@@ -19,9 +19,8 @@ expect_text() {
 }
 
 printf 'length 810\ncourses 200 200\njoint 8 12\nstagger 100\nkerf 4\nstone 400 200 5\n' > in
-echo '2 courses' > expected
 expect_exit 0 "$PROGRAM" in
-diff expected out
+expect_text out 'Proven minimum: 2 cuts.'
 
 expect_exit 2 "$PROGRAM" missing
 expect_text err 'no such file or folder'

@@ -1,0 +1,45 @@
+import ./job_file
+
+fn sample_job() -> Job {
+  job_file.parse("length 700\ncourses 90\njoint 8 12\nstagger 0\nkerf 4\nstone 400 90 3")
+}
+
+fn sample_plan() -> Plan {
+  first = Piece { stone: Stone { lot: 0, unit: 0 }, start: 0, end: 400 }
+  second = Piece { stone: Stone { lot: 0, unit: 1 }, start: 411, end: 700 }
+  Plan { courses: [[first, second]] }
+}
+
+test "a plan shows each stone's position, the cutting list and what's left" {
+  expect write(sample_job(), :proven_minimum(sample_plan())) == """
+    Proven minimum: 1 cut.
+
+    Course 1, height 90
+      stone  from   to  length  joint
+      1-1       0  400     400     11
+      1-2     411  700     289      -  cut
+
+    Cutting list
+      stone  height  length  cut to  offcut  course
+      1-2        90     400     289     107       1
+
+    Stones left over
+      lot  height  length  count
+      1        90     400      1
+
+    """
+}
+
+test "a plan that isn't proven says so" {
+  expect write(sample_job(), :best_found(sample_plan(), 0)).lines()[..2] == [
+    "Best found: 1 cut, which isn't a proven minimum.",
+    "Any plan needs at least 0 cuts. A higher --effort may close the gap.",
+  ]
+}
+
+test explain {
+  :too_few_stones(90, 35)        => "the stones of height 90 fall short of their courses by 35, even with the thickest joints"
+  :cannot_bridge(1, 0, 402, 400) => "course 2 needs a stone 402 long to bridge a joint of course 1, and its longest is 400"
+  :no_layout(0, 0)               => "every way to lay course 1 breaks a rule or runs out of stones"
+  :no_layout(1, 3)               => "every way to lay courses 2 to 4 breaks a rule or runs out of stones"
+}
