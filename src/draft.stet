@@ -47,7 +47,13 @@ pub fn Draft.new(job: Job) -> Draft {
   Draft { piles, pile_of, courses: List.filled(job.heights.size, List<Laid>()) }
 }
 
+pub fn Draft.all_courses(self) -> List<Size> { List.filled_by(@courses.size, course => course) }
+
 pub fn Draft.is_laid(self, course: Size) -> Bool { not @courses[course].is_empty() }
+
+pub fn Draft.first_unlaid(self) -> Size? { @courses.find_where(stones => stones.is_empty()) }
+
+pub fn Draft.cut_count(self) -> Int { @all_courses().sum(course => @cuts_in(course)) }
 
 pub fn Draft.cuts_in(self, course: Size) -> Int {
   kinds = @piles[@pile_of[course]].kinds

@@ -5,8 +5,11 @@ import ./draft { Draft }
 import ./job { Job }
 import ./obstacle { Obstacle }
 import ./plan { Plan }
+import ./rework
 import ./rules
 import ./search { Request }
+
+const first_turn_steps = 2000
 
 pub type Verdict =
   | proven_minimum(plan: Plan)
@@ -45,29 +48,47 @@ fn judge(job: Job, findings: Findings) -> Verdict {
   :best_found(plan, findings.fewest_possible)
 }
 
-// Searches the whole wall again and again, each time for a plan with fewer cuts.
+// Takes turns between looking for a better plan and looking for a proof that there's none. The
+// turns double in length, so an easy job ends at once, and a hard one wastes little on restarts.
 fn explore(job: Job, steps: Int) -> Findings {
   empty = Draft.new(job)
   if obstacle.find_obvious(job, empty) is some(reason) { return Findings { obstacle: reason } }
 
-  var findings = Findings {}, rng = random.new(1), budget = Budget.new(steps)
-  courses: List<Size> = List.filled_by(job.heights.size, course => course)
-  loop {
-    most_cuts = findings.plan.map(plan => plan.cut_count(job) - 1)
-    request = Request { courses, most_cuts, order: :upward }
-    outcome = search.run(job, empty, request, edit rng, edit budget) catch _ { return findings }
-    :found(stones) = outcome else {
-      if most_cuts is some(cuts) {
-        findings.fewest_possible = cuts + 1
-      } else {
-        findings.obstacle = :no_layout(0, courses.size - 1)
-      }
+  var draft = copy empty, fewest_possible = 0
+  var rng = random.new(1), budget = Budget.new(steps), turn = first_turn_steps
+  courses = empty.all_courses()
+  while not budget.is_spent() {
+    _ = budget.attempt(turn, (edit share) => {
+      rework.improve(job, edit draft, fewest_possible, edit rng, edit share)
+      true
+    })
 
-      return findings
+    is_complete = draft.first_unlaid() is none
+    if is_complete and draft.cut_count() == fewest_possible { break }
+
+    most_cuts = if is_complete { some(draft.cut_count() - 1) } else { none }
+    request = Request { courses, most_cuts, order: :across }
+    match budget.attempt(
+      turn,
+      (edit share) => search.run(job, empty, request, edit rng, edit share),
+    ) {
+      some(:found(stones)) => {
+        draft = copy empty
+        for course in courses { draft.lay(job, course, stones[course]) }
+      }
+      some(:no_way) => {
+        if not is_complete {
+          return Findings { obstacle: :no_layout(0, courses.size - 1) }
+        }
+
+        fewest_possible = draft.cut_count()
+      }
+      none => {}
     }
 
-    var draft = copy empty
-    for course in courses { draft.lay(job, course, stones[course]) }
-    findings.plan = draft.to_plan(job)
+    turn *= 2
   }
+
+  if draft.first_unlaid() is not none { return Findings {} }
+  Findings { plan: draft.to_plan(job), fewest_possible }
 }

@@ -92,10 +92,12 @@ pub fn Ruler.tie(edit self, from: Mark, to: Mark, distances: Span) -> Bool {
   @separate(from, to, distances.low) and @separate(to, from, -distances.high)
 }
 
-// Settles a mark as near to `wanted` as it can be, and returns its position.
+// Settles a mark as near to `wanted` as it can be, and returns its position. This is final: no
+// earlier checkpoint can be used after it.
 pub fn Ruler.pin(edit self, mark: Mark, wanted: Int) -> Int {
   position = wanted.clamp(@span(mark).low, @span(mark).high)
   if not @tie(origin, mark, exactly(position)) { panic("a mark's whole span should be usable") }
+  @trail.clear()  // On a long wall, it would otherwise grow with the square of the stones.
   position
 }
 

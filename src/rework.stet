@@ -1,0 +1,79 @@
+// Finds good plans quickly, as a mason would: it lays the wall a course at a time, and then keeps
+// lifting a few courses and laying them again. It proves nothing.
+import random { Rng }
+import ./budget { Budget }
+import ./draft { Draft }
+import ./job { Job }
+import ./search { Order, Request }
+
+// Works until the draft is complete with at most `goal` cuts, or the budget is spent. A complete
+// draft stays complete, and never gains a cut.
+pub fn improve(job: Job, edit draft: Draft, goal: Int, edit rng: Rng, edit budget: Budget) {
+  var is_stuck = false
+  while not budget.is_spent() {
+    if draft.first_unlaid() is some(unlaid) {
+      courses = if is_stuck { courses_near(draft, unlaid, edit rng) } else { [unlaid] }
+      lay_again(job, edit draft, courses, edit rng, edit budget)
+      is_stuck = not draft.is_laid(unlaid)
+    } else {
+      if draft.cut_count() <= goal { return }
+      with_cuts = draft.all_courses().filter(course => draft.cuts_in(course) > 0)
+      focus = rng.choice(with_cuts) else panic("a draft above its goal has a cut")
+      lay_again(job, edit draft, courses_near(draft, focus, edit rng), edit rng, edit budget)
+    }
+  }
+}
+
+// Picks a few courses that may be in the way of `focus`, because they touch it or share its pile.
+// Half of the time `focus` isn't one of them, which stirs up its surroundings for a later try.
+fn courses_near(draft: Draft, focus: Size, edit rng: Rng) -> List<Size> {
+  laid = draft.all_courses().filter(course => draft.is_laid(course))
+  rivals = laid.filter(course => draft.pile_of[course] == draft.pile_of[focus])
+  var courses: List<Size> = [focus]
+  for _ in 0..rng.below(4) {
+    touching = laid.filter(course => courses.any(chosen => (course - chosen).abs() == 1))
+    if rng.choice(if rng.chance(0.5) { touching } else { rivals }) is some(course) {
+      courses.push_unique(course)
+    }
+  }
+
+  if courses.size > 1 and rng.chance(0.5) { courses.remove(0) }
+  courses.sorted()
+}
+
+// Lays these courses afresh with no more cuts than they had, or else puts them back as they were.
+// If one of them is unlaid, any number of cuts will do.
+fn lay_again(job: Job, edit draft: Draft, courses: [Size], edit rng: Rng, edit budget: Budget) {
+  were_laid = courses.filter(course => draft.is_laid(course))
+  cuts_before = were_laid.sum(course => draft.cuts_in(course))
+  lifted = were_laid.map(course => draft.lift(job, course))
+
+  request = Request {
+    courses,
+    most_cuts: if were_laid.size == courses.size { cuts_before } else { none },
+    order: if rng.chance(0.5) { Order.upward } else { :across },
+  }
+
+  steps = patience(job, draft, courses, edit rng)
+  outcome =
+    budget.attempt(steps, (edit share) => search.run(job, draft, request, edit rng, edit share))
+  if outcome is some(:found(stones)) {
+    for i, course in courses { draft.lay(job, course, stones[i]) }
+  } else {
+    for i, course in were_laid { draft.lay(job, course, lifted[i]) }
+  }
+}
+
+// The steps to allow one search. A search that goes wrong early seldom recovers, so most get little
+// more than it takes to lay the courses once. Half as many get twice that, and so on.
+fn patience(job: Job, draft: Draft, courses: [Size], edit rng: Rng) -> Int {
+  once = courses.sum(course => {
+    kinds = draft.piles[draft.pile_of[course]].kinds
+    stone_count = 1 + job.length / kinds[kinds.size / 2].length
+    stone_count * 50 * (kinds.size + 10)
+  })
+
+  var steps = once
+  while rng.chance(0.4) { steps *= 2 }
+  steps
+}

@@ -1,0 +1,45 @@
+import random
+import ./job { Length, Lot }
+import ./model
+import ./rules
+
+// Salvaged stones of many lengths, with a tenth more than the wall needs.
+fn salvage_job(seed: u64) -> Job {
+  heights: List<Length> = [200, 150, 200, 150, 200, 150]
+  var rng = random.new(seed), lots = List<Lot>()
+  for height in heights {
+    var needed = 4400
+    while needed > 0 {
+      length = rng.between(250, 700)
+      lots.push(Lot { length, height, count: 1 })
+      needed -= length + 10
+    }
+  }
+
+  Job { length: 4000, heights, thinnest_joint: 8, thickest_joint: 12, stagger: 100, kerf: 4, lots }
+}
+
+test "a wall of salvaged stones is laid with no cuts" {
+  job = salvage_job(each(1, 2, 3))
+  var draft = Draft.new(job), rng = random.new(1), budget = Budget.new(30_000_000)
+  improve(job, edit draft, 0, edit rng, edit budget)
+  expect rules.check(job, draft.to_plan(job))
+  expect draft.cut_count() == 0
+}
+
+test "a complete draft stays sound, and never gains a cut" (seed: u64) {
+  job = model.tiny_job(seed)
+  var draft = Draft.new(job), rng = random.new(seed), cuts: Int? = none
+  for _ in 0..5 {
+    var budget = Budget.new(3000)
+    improve(job, edit draft, 0, edit rng, edit budget)
+    if cuts is some(before) {
+      expect draft.first_unlaid() is none and draft.cut_count() <= before
+    }
+
+    if draft.first_unlaid() is none {
+      expect rules.check(job, draft.to_plan(job))
+      cuts = draft.cut_count()
+    }
+  }
+}
