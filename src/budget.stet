@@ -15,15 +15,19 @@ pub fn Budget.spend(edit self, steps: Int) {
   if @left < 0 { fail OutOfSteps {} }
 }
 
-// Lets `work` use at most `steps` of this budget. Returns none if it runs out.
-pub fn Budget.attempt<T>(edit self, steps: Int, work: fn(edit Budget) -> T fails OutOfSteps) -> T? {
+// Gives `work` at most `steps` of this budget, and charges for what it used.
+pub fn Budget.lend<T>(edit self, steps: Int, work: fn(edit Budget) -> T) -> T {
   granted = min(steps, @left)
-  if granted <= 0 { return none }
-
   var share = Budget.new(granted)
-  outcome: T? = some(work(edit share)) catch _ { none }
-  @left -= max(granted - share.left, 1)  // Even a trivial attempt costs a step, so retries end.
+  outcome = work(edit share)
+  @left -= max(granted - share.left, 1)  // Even trivial work costs a step, so retries end.
   outcome
+}
+
+// Like `lend`, for work that may run out of steps. Returns none if it does.
+pub fn Budget.attempt<T>(edit self, steps: Int, work: fn(edit Budget) -> T fails OutOfSteps) -> T? {
+  if steps <= 0 or @is_spent() { return none }
+  @lend(steps, (edit share) => some(work(edit share)) catch _ { none })
 }
 
 test "an attempt is cut off at its share, and the whole is charged for it" {

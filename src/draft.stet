@@ -53,6 +53,8 @@ pub fn Draft.is_laid(self, course: Size) -> Bool { not @courses[course].is_empty
 
 pub fn Draft.first_unlaid(self) -> Size? { @courses.find_where(stones => stones.is_empty()) }
 
+pub fn Draft.is_complete(self) -> Bool { @first_unlaid() is none }
+
 pub fn Draft.cut_count(self) -> Int { @all_courses().sum(course => @cuts_in(course)) }
 
 pub fn Draft.cuts_in(self, course: Size) -> Int {

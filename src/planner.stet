@@ -1,5 +1,6 @@
 // Plans a wall, and says how sure the answer is.
 import random
+import ./bounds { Bounds }
 import ./budget { Budget }
 import ./draft { Draft }
 import ./job { Job }
@@ -7,7 +8,6 @@ import ./obstacle { Obstacle }
 import ./plan { Plan }
 import ./rework
 import ./rules
-import ./search { Request }
 
 const first_turn_steps = 2000
 
@@ -54,41 +54,21 @@ fn explore(job: Job, steps: Int) -> Findings {
   empty = Draft.new(job)
   if obstacle.find_obvious(job, empty) is some(reason) { return Findings { obstacle: reason } }
 
-  var draft = copy empty, fewest_possible = 0
+  var draft = copy empty, proofs = Bounds.new(job, empty)
   var rng = random.new(1), budget = Budget.new(steps), turn = first_turn_steps
-  courses = empty.all_courses()
-  while not budget.is_spent() {
-    _ = budget.attempt(turn, (edit share) => {
-      rework.improve(job, edit draft, fewest_possible, edit rng, edit share)
-      true
-    })
+  while not budget.is_spent() and not proofs.is_met_by(job, draft) {
+    goal = proofs.fewest_cuts(job.heights)
+    budget.lend(turn, (edit share) => rework.improve(job, edit draft, goal, edit rng, edit share))
 
-    is_complete = draft.first_unlaid() is none
-    if is_complete and draft.cut_count() == fewest_possible { break }
-
-    most_cuts = if is_complete { some(draft.cut_count() - 1) } else { none }
-    request = Request { courses, most_cuts, order: :across }
-    match budget.attempt(
-      turn,
-      (edit share) => search.run(job, empty, request, edit rng, edit share),
-    ) {
-      some(:found(stones)) => {
-        draft = copy empty
-        for course in courses { draft.lay(job, course, stones[course]) }
-      }
-      some(:no_way) => {
-        if not is_complete {
-          return Findings { obstacle: :no_layout(0, courses.size - 1) }
-        }
-
-        fewest_possible = draft.cut_count()
-      }
+    match budget.lend(turn, (edit share) => proofs.tighten(job, draft, edit rng, edit share)) {
+      some(:whole_wall(better)) => draft = better
+      some(:obstacle(reason)) => return Findings { obstacle: reason }
       none => {}
     }
 
     turn *= 2
   }
 
-  if draft.first_unlaid() is not none { return Findings {} }
-  Findings { plan: draft.to_plan(job), fewest_possible }
+  if not draft.is_complete() { return Findings {} }
+  Findings { plan: draft.to_plan(job), fewest_possible: proofs.fewest_cuts(job.heights) }
 }

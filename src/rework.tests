@@ -33,11 +33,9 @@ test "a complete draft stays sound, and never gains a cut" (seed: u64) {
   for _ in 0..5 {
     var budget = Budget.new(3000)
     improve(job, edit draft, 0, edit rng, edit budget)
-    if cuts is some(before) {
-      expect draft.first_unlaid() is none and draft.cut_count() <= before
-    }
+    if cuts is some(before) { expect draft.is_complete() and draft.cut_count() <= before }
 
-    if draft.first_unlaid() is none {
+    if draft.is_complete() {
       expect rules.check(job, draft.to_plan(job))
       cuts = draft.cut_count()
     }

@@ -1,0 +1,153 @@
+// Proves that a wall needs some number of cuts, or that it can't be built.
+//
+// A band is a few neighboring courses. Given every stone on hand, a band needs no more cuts than it
+// has in any whole wall, so the needs of bands that don't overlap add up to a lower bound. Small
+// bands are quick to search, and often settle the matter. The last band is the whole wall, so with
+// enough steps the answer is always exact.
+import random { Rng }
+import ./budget { Budget }
+import ./draft { Draft }
+import ./job { Job, Length }
+import ./obstacle { Obstacle }
+import ./search { Order, Outcome, Request }
+
+const largest_small_band = 5
+
+// What's known of every band whose courses have certain heights.
+data Band {
+  first: Size,  // This is the lowest course of one such band.
+  size: Size,
+  fewest_cuts: Int = 0,     // No layout has fewer.
+  found_cuts: Int? = none,  // Some layout has this many.
+}
+
+pub type Bounds {
+  empty: Draft,
+  sizes: List<Size>,
+  bands: Map<List<Length>, Band>,  // The smaller ones come first.
+}
+
+pub type Discovery = whole_wall(Draft) | obstacle(Obstacle)
+
+pub fn Bounds.new(job: Job, take empty: Draft) -> Bounds {
+  count = job.heights.size
+  var sizes = List<Size>(), bands = Map<List<Length>, Band>()
+  for size in 1..=count {
+    if size > largest_small_band and size < count { continue }
+    sizes.push(size)
+    for first in 0..=count - size {
+      _ = bands.get_or_insert(job.heights[first..first + size], Band { first, size })
+    }
+  }
+
+  Bounds { empty, sizes, bands }
+}
+
+// Returns the best lower bound so far, for a band with these heights.
+pub fn Bounds.fewest_cuts(self, heights: [Length]) -> Int {
+  var up_to: List<Int> = [0]  // The bound for the lowest 0, 1, 2... courses.
+  for end in 1..=heights.size {
+    var best = 0
+    for size in @sizes {
+      if size > end { break }
+      band = @bands.get(heights[end - size..end]) else panic("every band of the wall is listed")
+      best = max(best, up_to[end - size] + band.fewest_cuts)
+    }
+
+    up_to.push(best)
+  }
+
+  up_to[heights.size]
+}
+
+// Whether this draft is a whole wall that no other can beat.
+pub fn Bounds.is_met_by(self, job: Job, draft: Draft) -> Bool {
+  draft.is_complete() and draft.cut_count() == @fewest_cuts(job.heights)
+}
+
+// Spends the budget on the bands that are still in doubt. `best` is the best draft so far. Until
+// that's complete, it only asks whether each band can be laid at all.
+pub fn Bounds.tighten(
+  edit self,
+  job: Job,
+  best: Draft,
+  edit rng: Rng,
+  edit budget: Budget,
+) -> Discovery? {
+  if @is_met_by(job, best) { return none }
+
+  steps_per_size = budget.left / @sizes.size
+  for size in copy @sizes {
+    keys = @bands.keys().filter(heights => heights.size == size)
+    in_doubt = keys.filter(heights => @is_in_doubt(heights, best))
+    for heights in in_doubt {
+      steps = steps_per_size / in_doubt.size
+      discovery = @search_band(job, heights, best, steps, edit rng, edit budget)
+      if discovery is not none { return discovery }
+    }
+  }
+
+  none
+}
+
+fn Bounds.is_in_doubt(self, heights: [Length], best: Draft) -> Bool {
+  band = @bands.get(heights) else panic("every band of the wall is listed")
+  if not best.is_complete() { return band.found_cuts is none }
+  fewest = @fewest_cuts(heights)
+  band.found_cuts != fewest and band.courses().sum(course => best.cuts_in(course)) > fewest
+}
+
+fn Band.courses(self) -> List<Size> { List.filled_by(@size, i => @first + i) }
+
+// Raises a band's bound by one cut at a time, until it's met or a search runs out of steps.
+fn Bounds.search_band(
+  edit self,
+  job: Job,
+  heights: [Length],
+  best: Draft,
+  steps: Int,
+  edit rng: Rng,
+  edit budget: Budget,
+) -> Discovery? {
+  while @is_in_doubt(heights, best) {
+    most_cuts = if best.is_complete() { some(@fewest_cuts(heights)) } else { none }
+    edit band = @bands.get(heights) else panic("every band of the wall is listed")
+    courses = band.courses()
+    match try search_both_ways(job, @empty, courses, most_cuts, steps, edit rng, edit budget) {
+      :no_way => {
+        cuts = most_cuts else return :obstacle(:no_layout(band.first, band.first + band.size - 1))
+        band.fewest_cuts = cuts + 1
+      }
+      :found(stones) => {
+        var draft = copy @empty
+        for i, course in courses { draft.lay(job, course, stones[i]) }
+        band.found_cuts = draft.cut_count()
+        if band.size == job.heights.size { return :whole_wall(draft) }
+      }
+    }
+  }
+
+  none
+}
+
+// Returns none if the search runs out of steps in each order.
+fn search_both_ways(
+  job: Job,
+  empty: Draft,
+  courses: [Size],
+  most_cuts: Int?,
+  steps: Int,
+  edit rng: Rng,
+  edit budget: Budget,
+) -> Outcome? {
+  for order in Order.all {
+    request = Request { courses, most_cuts, order }
+    outcome = budget.attempt(
+      steps / 2,
+      (edit share) => search.run(job, empty, request, edit rng, edit share),
+    )
+    if outcome is not none { return outcome }
+  }
+
+  none
+}

@@ -1,0 +1,37 @@
+import random
+import ./draft { Laid }
+import ./job_file
+
+const blocks = "joint 8 12\nstagger 100\nkerf 4\nstone 440 215 900\n"
+
+fn tall_wall(length: Int) -> Job {
+  job_file.parse("{blocks}length {length}\ncourses{" 215".repeat(40)}")
+}
+
+// Stands in for a poor plan, with nine cuts in every course. The bounds only look at its cuts.
+fn wasteful_draft(job: Job) -> Draft {
+  var draft = Draft.new(job)
+  for course in draft.all_courses() {
+    draft.lay(job, course, List.filled(9, Laid { kind: 0, start: 0, end: 1 }))
+  }
+
+  draft
+}
+
+fn bound_for(job: Job) -> Int {
+  var bounds = Bounds.new(job, Draft.new(job))
+  var rng = random.new(1), budget = Budget.new(3_000_000)
+  _ = bounds.tighten(job, wasteful_draft(job), edit rng, edit budget)
+  bounds.fewest_cuts(job.heights)
+}
+
+test "the needs of small bands add up" {
+  expect bound_for(tall_wall(2000)) == 40  // No course can be all whole blocks.
+  expect bound_for(tall_wall(2240)) == 40  // One can, but the next then needs two cuts.
+}
+
+test "a band that can't be laid is named" {
+  job = job_file.parse("{blocks}length 890\ncourses 90 215 215 90\nshortest 440\nstone 890 90 2")
+  var bounds = Bounds.new(job, Draft.new(job)), rng = random.new(1), budget = Budget.new(100_000)
+  expect bounds.tighten(job, Draft.new(job), edit rng, edit budget) == :obstacle(:no_layout(1, 2))
+}
