@@ -9,6 +9,7 @@ import ./budget { Budget }
 import ./draft { Draft }
 import ./job { Job, Length }
 import ./obstacle { Obstacle }
+import ./packing
 import ./search { Order, Outcome, Request }
 
 const largest_small_band = 5
@@ -24,7 +25,8 @@ data Band {
 pub type Bounds {
   empty: Draft,
   sizes: List<Size>,
-  bands: Map<List<Length>, Band>,  // The smaller ones come first.
+  bands: Map<List<Length>, Band>,        // The smaller ones come first.
+  most_uncut: Map<Length, Int> = Map(),  // The most uncut courses of each height, once it's known.
 }
 
 pub type Discovery = whole_wall(Draft) | obstacle(Obstacle)
@@ -57,7 +59,19 @@ pub fn Bounds.fewest_cuts(self, heights: [Length]) -> Int {
     up_to.push(best)
   }
 
-  up_to[heights.size]
+  max(up_to[heights.size], @courses_with_cuts(heights))
+}
+
+// How many of these courses can't be uncut, for want of whole stones that fit.
+fn Bounds.courses_with_cuts(self, heights: [Length]) -> Int {
+  var seen = Map<Length, Int>(), count = 0
+  for height in heights {
+    edit so_far = seen.get_or_insert(height, 0)
+    so_far += 1
+    if @most_uncut.get(height) is some(most) and so_far > most { count += 1 }
+  }
+
+  count
 }
 
 // Whether this draft is a whole wall that no other can beat.
@@ -76,6 +90,8 @@ pub fn Bounds.tighten(
 ) -> Discovery? {
   if @is_met_by(job, best) { return none }
 
+  if best.is_complete() { @pack_piles(job, best, budget.left / 3, edit budget) }
+
   steps_per_size = budget.left / @sizes.size
   for size in copy @sizes {
     keys = @bands.keys().filter(heights => heights.size == size)
@@ -88,6 +104,21 @@ pub fn Bounds.tighten(
   }
 
   none
+}
+
+// Finds how many uncut courses each pile can make, unless `best` has no cuts at that height.
+fn Bounds.pack_piles(edit self, job: Job, best: Draft, steps: Int, edit budget: Budget) {
+  by_pile = best.all_courses().group_by(course => best.pile_of[course])
+  for at, courses in by_pile {
+    pile = @empty.piles[at]
+    if @most_uncut.has(pile.height) or courses.all(course => best.cuts_in(course) == 0) { continue }
+
+    outcome = budget.attempt(steps / by_pile.size, (edit share) => {
+      packing.most_uncut_courses(job, pile.kinds, courses.size, edit share)
+    })
+
+    if outcome is some(most) { @most_uncut[pile.height] = most }
+  }
 }
 
 fn Bounds.is_in_doubt(self, heights: [Length], best: Draft) -> Bool {

@@ -1,5 +1,6 @@
 import random
 import ./draft { Laid }
+import ./job { Lot }
 import ./job_file
 
 const blocks = "joint 8 12\nstagger 100\nkerf 4\nstone 440 215 900\n"
@@ -28,6 +29,12 @@ fn bound_for(job: Job) -> Int {
 test "the needs of small bands add up" {
   expect bound_for(tall_wall(2000)) == 40  // No course can be all whole blocks.
   expect bound_for(tall_wall(2240)) == 40  // One can, but the next then needs two cuts.
+}
+
+test "with eight half blocks, only eight courses can be uncut" {
+  job = tall_wall(2015)
+  expect bound_for(Job { ..job, lots: job.lots + [Lot { length: 215, height: 215, count: 8 }] })
+    == 32
 }
 
 test "a band that can't be laid is named" {
