@@ -8,8 +8,14 @@ fn obstacle_in(text: Str) -> Obstacle? {
 
 test "the stones have to cover their courses with the thickest joints" {
   expect obstacle_in("length 812\ncourses 9 9\nstagger 0\nstone 400 9 4") is none
-  expect obstacle_in("length 813\ncourses 9 9\nstagger 0\nstone 400 9 4") == :too_few_stones(9, 2)
-  expect obstacle_in("length 400\ncourses 7\nstagger 0\nstone 400 9") == :too_few_stones(7, 412)
+  expect obstacle_in("length 813\ncourses 9 9\nstagger 0\nstone 400 9 4") == :too_little_stone(9, 2)
+  expect obstacle_in("length 400\ncourses 7\nstagger 0\nstone 400 9") == :too_little_stone(7, 412)
+}
+
+test "each course takes a whole number of stones, since offcuts aren't reused" {
+  wall = "length 5000\ncourses 9 9 9 9 9 9 9 9 9 9\nstagger 0\n"
+  expect obstacle_in("{wall}stone 440 9 120") is none
+  expect obstacle_in("{wall}stone 440 9 119") == :too_few_stones(9, 120, 119)
 }
 
 test "a long wall needs stones that can bridge a joint" {

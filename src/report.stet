@@ -22,9 +22,12 @@ fn cuts(count: Int) -> Text { count.with_noun("cut", "cuts") }
 
 fn explain(reason: Obstacle) -> Text {
   match reason {
-    :too_few_stones(height, shortfall) => {
+    :too_little_stone(height, shortfall) => {
       "the stones of height {height} fall short of their courses by {shortfall}, "
         + "even with the thickest joints"
+    }
+    :too_few_stones(height, needed, on_hand) => {
+      "the courses of height {height} take at least {needed} stones, and there are only {on_hand}"
     }
     :cannot_bridge(course, neighbor, needed, longest) => {
       "course {course + 1} needs a stone {needed} long to bridge a joint of course {neighbor + 1}, "

@@ -38,7 +38,8 @@ test "a plan that isn't proven says so" {
 }
 
 test explain {
-  :too_few_stones(90, 35)        => "the stones of height 90 fall short of their courses by 35, even with the thickest joints"
+  :too_little_stone(90, 35)      => "the stones of height 90 fall short of their courses by 35, even with the thickest joints"
+  :too_few_stones(90, 120, 119)  => "the courses of height 90 take at least 120 stones, and there are only 119"
   :cannot_bridge(1, 0, 402, 400) => "course 2 needs a stone 402 long to bridge a joint of course 1, and its longest is 400"
   :no_layout(0, 0)               => "every way to lay course 1 breaks a rule or runs out of stones"
   :no_layout(1, 3)               => "every way to lay courses 2 to 4 breaks a rule or runs out of stones"
