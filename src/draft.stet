@@ -17,6 +17,8 @@ pub data Pile {
 // A stone in a course. `kind` is a position in that course's pile.
 pub data Laid { kind: Size, start: Int, end: Int }
 
+fn Laid.is_cut(self, kinds: [Kind]) -> Bool { @end - @start != kinds[@kind].length }
+
 pub type Draft {
   pub readonly piles: List<Pile>,
   pub readonly pile_of: List<Size>,        // There's one for each course.
@@ -59,7 +61,12 @@ pub fn Draft.cut_count(self) -> Int { @all_courses().sum(course => @cuts_in(cour
 
 pub fn Draft.cuts_in(self, course: Size) -> Int {
   kinds = @piles[@pile_of[course]].kinds
-  @courses[course].count(laid => laid.end - laid.start != kinds[laid.kind].length)
+  @courses[course].count(laid => laid.is_cut(kinds))
+}
+
+pub fn Draft.cut_lengths(self, course: Size) -> List<Int> {
+  kinds = @piles[@pile_of[course]].kinds
+  @courses[course].filter(laid => laid.is_cut(kinds)).map(laid => laid.end - laid.start)
 }
 
 pub fn Draft.lay(edit self, job: Job, course: Size, take stones: List<Laid>) {

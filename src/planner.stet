@@ -70,5 +70,8 @@ fn explore(job: Job, steps: Int) -> Findings {
   }
 
   if not draft.is_complete() { return Findings {} }
+
+  var finishing = Budget.new(steps / 10)
+  rework.lengthen_slivers(job, edit draft, edit rng, edit finishing)
   Findings { plan: draft.to_plan(job), fewest_possible: proofs.fewest_cuts(job.heights) }
 }

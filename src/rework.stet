@@ -24,6 +24,26 @@ pub fn improve(job: Job, edit draft: Draft, goal: Int, edit rng: Rng, edit budge
   }
 }
 
+const tries_per_sliver = 20
+
+// Tries to get rid of cut pieces that are shorter than they're high, or at least of those under
+// half that. They're awkward to saw and to lay. The draft has to be complete, and never gains a
+// cut.
+pub fn lengthen_slivers(job: Job, edit draft: Draft, edit rng: Rng, edit budget: Budget) {
+  var stricter = copy job
+  for divisor in [2, 1] {
+    for course, height in job.heights {
+      stricter.shortest_cut = max(job.shortest_cut, height / divisor)
+      for attempt in 0..tries_per_sliver {
+        if budget.is_spent() { return }
+        if draft.cut_lengths(course).all(length => length >= stricter.shortest_cut) { break }
+        courses = if attempt == 0 { [course] } else { courses_near(draft, course, edit rng) }
+        lay_again(stricter, edit draft, courses, edit rng, edit budget)
+      }
+    }
+  }
+}
+
 // Picks a few courses that may be in the way of `focus`, because they touch it or share its pile.
 // Half of the time `focus` isn't one of them, which stirs up its surroundings for a later try.
 fn courses_near(draft: Draft, focus: Size, edit rng: Rng) -> List<Size> {

@@ -1,5 +1,7 @@
 import random
+import ./draft { Laid }
 import ./job { Length, Lot }
+import ./job_file
 import ./model
 import ./rules
 
@@ -40,4 +42,14 @@ test "a complete draft stays sound, and never gains a cut" (seed: u64) {
       cuts = draft.cut_count()
     }
   }
+}
+
+test "a sliver gives way to a longer piece, with no more cuts" {
+  job = job_file.parse(
+    "length 640\ncourses 200\njoint 10 10\nstagger 0\nkerf 4\nstone 300 200 2\nstone 600 200"
+  )
+  var draft = Draft.new(job), rng = random.new(1), budget = Budget.new(100_000)
+  draft.lay(job, 0, [Laid { kind: 1, start: 0, end: 600 }, Laid { kind: 0, start: 610, end: 640 }])
+  lengthen_slivers(job, edit draft, edit rng, edit budget)
+  expect draft.cut_lengths(0) == [330]
 }
