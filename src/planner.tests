@@ -1,3 +1,4 @@
+import ./job { Lot }
 import ./job_file
 import ./model
 
@@ -13,6 +14,16 @@ fn proven_cuts(text: Str) -> Int? {
   plan.cut_count(job)
 }
 
+// Whether all that a verdict says agrees with the model's answer.
+fn is_true_to(verdict: Verdict, job: Job, fewest: Int?) -> Bool {
+  match verdict {
+    :proven_minimum(plan) => fewest == plan.cut_count(job)
+    :best_found(plan, bound) => fewest is some(cuts) and bound <= cuts <= plan.cut_count(job)
+    :impossible(_) => fewest is none
+    :gave_up => true
+  }
+}
+
 test "with enough steps, the answer is certain and is the model's" (seed: u64) {
   job = model.tiny_job(seed)
   verdict = solve(job, plenty)
@@ -23,17 +34,20 @@ test "with enough steps, the answer is certain and is the model's" (seed: u64) {
   }
 }
 
+test "the verdict is true of walls that are made of many bands" (seed: u64) {
+  short = model.tiny_job(seed)
+  heights = List.filled_by(7, course => short.heights[course % short.heights.size])
+  lots = short.lots.map(lot => Lot { ..lot, count: lot.count * 3 })
+  job = Job { ..short, length: min(short.length, 8), heights, lots }
+  fewest = model.fewest_cuts(job)
+  expect is_true_to(solve(job, 300_000), job, fewest)
+}
+
 test "however early the search is stopped, what it says is true" (seed: u64) {
   job = model.tiny_job(seed)
   fewest = model.fewest_cuts(job)
   for steps in [0, 100, 300, 1000, 3000, 10_000] {
-    match solve(job, steps) {
-      :proven_minimum(plan) => expect fewest == plan.cut_count(job)
-      :best_found(plan, bound) =>
-        expect fewest is some(cuts) and bound <= cuts <= plan.cut_count(job)
-      :impossible(_) => expect fewest is none
-      :gave_up => {}
-    }
+    expect is_true_to(solve(job, steps), job, fewest)
   }
 }
 

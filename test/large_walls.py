@@ -1,0 +1,100 @@
+#!/usr/bin/env python3
+"""Plans walls of real size and beyond, and checks the printed report against the rules."""
+import os
+import random
+import subprocess
+from dataclasses import dataclass
+
+
+@dataclass
+class Job:
+    length: int
+    heights: list
+    lots: list  # Each is (length, height, count).
+    joint: tuple = (8, 12)
+    stagger: int = 100
+    kerf: int = 4
+
+
+def run(job, effort):
+    lines = [
+        f"length {job.length}",
+        "courses " + " ".join(map(str, job.heights)),
+        "joint %d %d" % job.joint,
+        f"stagger {job.stagger}",
+        f"kerf {job.kerf}",
+    ] + ["stone %d %d %d" % lot for lot in job.lots]
+    command = [os.environ["PROGRAM"], "--effort", str(effort)]
+    return subprocess.run(command, input="\n".join(lines), capture_output=True, text=True)
+
+
+def table_rows(section):
+    return [line.split() for line in section.splitlines()[2:]]
+
+
+def check_report(job, report):
+    """Returns the number of cuts."""
+    verdict, *courses, cutting_list, _ = report.split("\n\n")
+    assert len(courses) == len(job.heights)
+    used, cuts, joints_below = set(), [], []
+    for number, (height, course) in enumerate(zip(job.heights, courses), 1):
+        edges = []
+        for label, start, end, length, _, *mark in table_rows(course):
+            lot, unit = map(int, label.split("-"))
+            original, stone_height, count = job.lots[lot - 1]
+            assert label not in used and 1 <= unit <= count and stone_height == height
+            used.add(label)
+            assert int(length) == int(end) - int(start) > 0
+            assert mark == ([] if int(length) == original else ["cut"])
+            if mark:
+                offcut = original - int(length) - job.kerf
+                assert offcut >= 0
+                cuts.append([label, *map(str, [height, original, length, offcut, number])])
+            edges += [int(start), int(end)]
+
+        assert edges[0] == 0 and edges[-1] == job.length
+        joints = list(zip(edges[1:-1:2], edges[2:-1:2]))
+        for left, right in joints:
+            assert job.joint[0] <= right - left <= job.joint[1]
+            assert all(max(0, left - b, a - right) >= job.stagger for a, b in joints_below)
+        joints_below = joints
+
+    assert table_rows(cutting_list) == cuts
+    assert f": {len(cuts):,} cut" in verdict
+    return len(cuts)
+
+
+def expect_plan(job, effort, verdict, cuts):
+    result = run(job, effort)
+    assert result.returncode == 0 and result.stdout.startswith(verdict), result
+    assert check_report(job, result.stdout) == cuts
+
+
+def salvaged_wall(length, heights, spare):
+    rng, lots = random.Random(1), []
+    for height in heights:
+        needed = length * (1 + spare)
+        while needed > 0:
+            lots.append((250 + int(rng.random() * 450), height, 1))
+            needed -= lots[-1][0] + 10
+    return Job(length, heights, lots)
+
+
+def main():
+    expect_plan(salvaged_wall(6000, [200, 150, 200, 100] * 3, 0.01), 10, "Proven minimum", 0)
+    expect_plan(salvaged_wall(100_000, [200, 150, 250, 100] * 10, 0.1), 10, "Proven minimum", 0)
+    expect_plan(Job(3000, [215] * 2000, [(440, 215, 10**9)]), 10, "Proven minimum", 2000)
+
+    # Both the stagger and the few half blocks limit this wall, and no bound sees the two together.
+    expect_plan(Job(4490, [215] * 20, [(440, 215, 400), (215, 215, 8)]), 1, "Best found", 12)
+
+    # These have the largest numbers that a job can hold.
+    most = 10**9
+    huge = Job(most, [most] * 3, [(most, most, most)] * 20, (most, most), most, most)
+    expect_plan(huge, most, "Proven minimum", 0)
+    result = run(Job(most, [215] * 2, [(440, 215, most)]), 1)
+    assert result.returncode == 4 and result.stdout.startswith("Gave up"), result
+
+
+if __name__ == "__main__":
+    main()
