@@ -12,7 +12,7 @@ import ./report
 // Lays stones in courses with the fewest cuts.
 data Options {
   file: cli.FileOrDash?,  // the job, which is read from standard input if this is left out
-  effort: Count = 10,     // how hard to search, where 1 is about a second's work
+  effort: Count = 10,     // how hard to search, where each 1 is up to about a second's work
 }
 
 Options is cli.Cli { file as "JOB", effort as "--effort N" }

@@ -60,6 +60,13 @@ fn explore(job: Job, steps: Int) -> Findings {
     goal = proofs.fewest_cuts(job.heights)
     budget.lend(turn, (edit share) => rework.improve(job, edit draft, goal, edit rng, edit share))
 
+    // Reworking can settle into a poor pattern that no small change gets out of.
+    if draft.is_complete() and draft.cut_count() > goal {
+      var fresh = copy empty
+      budget.lend(turn, (edit share) => rework.improve(job, edit fresh, goal, edit rng, edit share))
+      if fresh.is_complete() and fresh.cut_count() < draft.cut_count() { draft = fresh }
+    }
+
     match budget.lend(turn, (edit share) => proofs.tighten(job, draft, edit rng, edit share)) {
       some(:whole_wall(better)) => draft = better
       some(:obstacle(reason)) => return Findings { obstacle: reason }

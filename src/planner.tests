@@ -51,6 +51,15 @@ test "however early the search is stopped, what it says is true" (seed: u64) {
   }
 }
 
+test "a wall whose first courses use up the long stones still gets a plan" {
+  set_time_limit(120s)
+  job = job_file.parse(
+    "length 3115\ncourses 100 200 100 200 100 100 200 200 100\njoint 0 4\nstagger 150\nkerf 0\n"
+      + "stone 650 200 17\nstone 250 200 43\nstone 550 100 18\nstone 200 100 50\nstone 600 100 9"
+  )
+  expect solve(job, 20_000_000) is :proven_minimum(_) | :best_found(_, _)
+}
+
 test "the stagger is kept even if it takes more cuts" {
   wall = "length 810\ncourses 200 200\njoint 8 12\nkerf 4\nstone 400 200 5\n"
   expect proven_cuts("{wall}stagger 0") == 0

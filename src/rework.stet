@@ -6,21 +6,35 @@ import ./draft { Draft }
 import ./job { Job }
 import ./search { Order, Request }
 
+const failures_before_clearing = 5
+
 // Works until the draft is complete with at most `goal` cuts, or the budget is spent. A complete
 // draft stays complete, and never gains a cut.
 pub fn improve(job: Job, edit draft: Draft, goal: Int, edit rng: Rng, edit budget: Budget) {
-  var is_stuck = false
+  var failures = 0  // The tries in a row that have failed to lay the next course.
   while not budget.is_spent() {
     if draft.first_unlaid() is some(unlaid) {
-      courses = if is_stuck { courses_near(draft, unlaid, edit rng) } else { [unlaid] }
+      courses = if failures > 0 { courses_near(draft, unlaid, edit rng) } else { [unlaid] }
       lay_again(job, edit draft, courses, edit rng, edit budget)
-      is_stuck = not draft.is_laid(unlaid)
+      failures = if draft.is_laid(unlaid) { 0 } else { failures + 1 }
+      if failures > failures_before_clearing {
+        clear_around(job, edit draft, unlaid, edit rng)
+        failures = 0
+      }
     } else {
       if draft.cut_count() <= goal { return }
       with_cuts = draft.all_courses().filter(course => draft.cuts_in(course) > 0)
       focus = rng.choice(with_cuts) else panic("a draft above its goal has a cut")
       lay_again(job, edit draft, courses_near(draft, focus, edit rng), edit rng, edit budget)
     }
+  }
+}
+
+// Takes down a few courses near one that can't be laid. Laying them again in place would keep their
+// cuts down, which may be just what's in the way.
+fn clear_around(job: Job, edit draft: Draft, unlaid: Size, edit rng: Rng) {
+  for course in courses_near(draft, unlaid, edit rng) {
+    if course != unlaid { _ = draft.lift(job, course) }
   }
 }
 
