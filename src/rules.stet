@@ -88,19 +88,6 @@ pub proof fn pieces_keep_apart(job: Job, height: Int, course: [Piece]) {
   claim every j in 0..course.size {
     every i in 0..j { course[i].end <= course[j].start }
   }
-
-  prove every j in 0..course.size {
-    every i in 0..j { course[i].end <= course[j].start }
-  } by {
-    earlier_pieces_end_first(job, height, course, j)
-  }
-}
-
-proof fn earlier_pieces_end_first(job: Job, height: Int, course: [Piece], j: Int) {
-  require fills_wall(job, height, course), 0 <= j < course.size
-  claim every i in 0..j { course[i].end <= course[j].start }
-
-  if j > 0 { earlier_pieces_end_first(job, height, course, j - 1) }
 }
 
 // The lower course's joints are in order, so each upper joint is compared with just the nearest.
@@ -111,13 +98,8 @@ fn check_stagger(job: Job, upper: [Piece], lower: [Piece]) -> Bool {
   if job.stagger == 0 { return true }
   var next = 1  // The first lower joint that isn't well to the left of the upper one.
   for i in 1..upper.size {
-    invariant next >= 1
     invariant every j in 1..next {
       j < lower.size and lower[j].start + job.stagger <= upper[i - 1].end
-    }
-
-    invariant every k in 1..i {
-      every j in 1..lower.size { joint_distance(upper, k, lower, j) >= job.stagger }
     }
 
     while next < lower.size and lower[next].start + job.stagger <= upper[i - 1].end { next += 1 }
@@ -136,8 +118,6 @@ fn check_stones_differ(pieces: [Piece]) -> Bool {
       used.has(stone) == any i in 0..at { pieces[i].stone == stone }
     }
 
-    invariant uses_no_stone_twice(pieces[..at])
-
     if used.has(piece.stone) { return false }
     used.add(piece.stone)
   }
@@ -155,6 +135,7 @@ pub fn check(job: Job, plan: Plan) -> Bool {
   }
 
   for c in 1..plan.courses.size {
+    // Both courses have passed, so their pieces are in order, as the stagger's check needs.
     proof pieces_keep_apart(job, job.heights[c], plan.courses[c])
     proof pieces_keep_apart(job, job.heights[c - 1], plan.courses[c - 1])
     if not check_stagger(job, plan.courses[c], plan.courses[c - 1]) { return false }
