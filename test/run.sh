@@ -22,6 +22,11 @@ printf 'length 810\ncourses 200 200\njoint 8 12\nstagger 100\nkerf 4\nstone 400 
 expect_exit 0 "$PROGRAM" in
 expect_text out 'Proven minimum: 2 cuts.'
 
+if [ -w /dev/full ]; then
+  expect_exit 3 sh -c '"$PROGRAM" in > /dev/full'
+  expect_text err 'the output is incomplete'
+fi
+
 expect_exit 2 "$PROGRAM" missing
 expect_text err 'no such file or folder'
 
