@@ -17,3 +17,13 @@
 5. A cut piece and the saw's waste always fit in the stone that they come from.
 6. If the report says that the cuts are a proven minimum, no plan has fewer.
 7. If the report says that the wall is impossible, no plan exists. A search that gave up says so.
+
+## Other rules
+- A course starts and ends with stone, flush with the wall's ends. There's no joint at either end.
+- Each joint's width is chosen by itself. They're kept as even as the stagger allows.
+- A stagger of 0 lets joints line up. Bed joints play no part, and stones are never turned.
+- Positions are whole numbers. A cut removes at least 1, even with a kerf of 0.
+- Without a `shortest` line, a cut piece may be as short as 1. Either way, the planner tries to
+  replace a cut piece that's shorter than it is high, if that takes no more cuts.
+- Stones whose height matches no course are listed as left over.
+- Effort is counted in steps and not in time, so the same job and effort always give the same plan.

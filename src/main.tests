@@ -16,6 +16,15 @@ test "the job comes from a file or from standard input" with scenarios {
   })
 }
 
+const garden_wall: [u8] = embed "../examples/garden-wall.txt"
+
+test "the README's example takes two cuts" with scenarios {
+  with_tool(() => {
+    scenarios.write_file("garden", garden_wall)
+    expect run_command("garden").stdout.starts_with("Proven minimum: 2 cuts.\n")
+  })
+}
+
 test "an impossible wall exits with 1" with scenarios {
   with_tool(() => {
     expect run_command("", input: small_job.replace("200 5", "200 4")) == CommandResult {
