@@ -2,6 +2,7 @@ import random
 import ./draft { Laid }
 import ./job { Lot }
 import ./job_file
+import ./planted
 
 const blocks = "joint 8 12\nstagger 100\nkerf 4\nstone 440 215 900\n"
 
@@ -41,4 +42,21 @@ test "a band that can't be laid is named" {
   job = job_file.parse("{blocks}length 890\ncourses 90 215 215 90\nshortest 440\nstone 890 90 2")
   var bounds = Bounds.new(job, Draft.new(job)), rng = random.new(1), budget = Budget.new(100_000)
   expect bounds.tighten(job, Draft.new(job), edit rng, edit budget) == :obstacle(:no_layout(1, 2))
+}
+
+// The planner often stops before it has looked at most bands, so this asks about all of them.
+test "no band needs more cuts than it has in a planted wall" (seed: u64) {
+  wall = planted.wall(seed)
+  (job, cuts) = (wall.job, wall.cuts())
+  var bounds = Bounds.new(job, Draft.new(job)), rng = random.new(seed)
+  for best in [Draft.new(job), wasteful_draft(job)] {
+    var budget = Budget.new(300_000)
+    expect bounds.tighten(job, best, edit rng, edit budget) is not some(:obstacle(_))
+  }
+
+  for end in 1..=cuts.size {
+    for first in 0..end {
+      expect bounds.fewest_cuts(job.heights[first..end]) <= cuts[first..end].sum()
+    }
+  }
 }

@@ -1,6 +1,7 @@
 import ./job { Lot }
 import ./job_file
 import ./model
+import ./planted
 
 const plenty = 100_000_000
 
@@ -48,6 +49,15 @@ test "however early the search is stopped, what it says is true" (seed: u64) {
   fewest = model.fewest_cuts(job)
   for steps in [0, 100, 300, 1000, 3000, 10_000] {
     expect is_true_to(solve(job, steps), job, fewest)
+  }
+}
+
+test "no verdict rules out a planted wall's plan" (seed: u64) {
+  wall = planted.wall(seed)
+  match solve(wall.job, 300_000) {
+    :proven_minimum(plan) => expect plan.cut_count(wall.job) <= wall.cuts().sum()
+    :best_found(_, bound) => expect bound <= wall.cuts().sum()
+    verdict => expect verdict is :gave_up
   }
 }
 

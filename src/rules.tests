@@ -1,4 +1,5 @@
 import ./job_file
+import ./planted
 
 const wall = "length 810\ncourses 200 200\njoint 8 12\nstagger 100\nkerf 4\nshortest 50\n"
 
@@ -73,4 +74,10 @@ test "a stone can't be used twice, be missing or have another height" {
   (lot, unit) = each((0, 0), (0, 2), (0, 5), (2, 0), (1, 0))
   plan.courses[1][1].stone = Stone { lot, unit }
   expect not check(sample_job(), plan)
+}
+
+test "a planted wall passes" (seed: u64) {
+  known = planted.wall(seed)
+  expect check(known.job, known.plan)
+  expect known.plan.cut_count(known.job) == known.cuts().sum()
 }

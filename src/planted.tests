@@ -1,0 +1,128 @@
+// Walls of real size, each with a plan that's known in advance. The wall is laid first, and the job
+// is then written to fit it, with little or nothing to spare. So whatever the planner rules out, it
+// mustn't rule out this plan. It calls nothing of the real planner's.
+import random { Rng }
+import ./job { Job, Length, Lot }
+import ./plan { Piece, Plan, Stone }
+
+pub data Wall { job: Job, plan: Plan }
+
+// The habits of the mason who lays the wall.
+data Style {
+  sizes: List<Int>,   // The usual lengths of stone.
+  joints: List<Int>,  // The widths of joint to choose from.
+  cut_chance: F64,    // How often an unusual length is sawn, and doesn't just happen to be on hand.
+}
+
+// Returns a wall of up to 8 m and 12 courses. It may be of a few sizes of block, or of salvaged
+// stones in dozens of sizes.
+pub fn wall(seed: u64) -> Wall {
+  var rng = random.new(seed)
+  thinnest_joint = pick([0, 3, 8, 10], edit rng)
+  usual_heights = [100, 150, 215][..rng.between(1, 3)]
+  var job = Job {
+    length: rng.between(600, pick([1500, 3000, 8000], edit rng)),
+    heights: List.filled_by(rng.between(1, 12), _ => Length(pick(usual_heights, edit rng))),
+    thinnest_joint,
+    thickest_joint: thinnest_joint + pick([0, 1, 4, 10], edit rng),
+    stagger: pick([0, 1, 50, 100, 100, 150, 250], edit rng),
+    kerf: pick([0, 1, 4, 10], edit rng),
+    lots: [],
+  }
+
+  style = choose_style(job, edit rng)
+  var plan = Plan { courses: [] }
+  for height in copy job.heights {
+    var course = List<Piece>()
+    for (start, end) in mark_out(job, style, plan.courses.last() else [], edit rng) {
+      length = choose_stone(job, style, end - start, edit rng)
+      course.push(Piece { stone: add_stone(edit job, length, height, edit rng), start, end })
+    }
+
+    plan.courses.push(course)
+  }
+
+  for _ in 0..pick([0, 0, 1, 3, 30], edit rng) {
+    _ = add_stone(edit job, pick(style.sizes, edit rng), pick(usual_heights, edit rng), edit rng)
+  }
+
+  sawn = plan.courses.flat_map(course => course).filter(piece => is_sawn(job, piece))
+  if rng.chance(0.7) {
+    job.shortest_cut = sawn.map(piece => piece.end - piece.start).min() else 900
+  }
+
+  Wall { job, plan }
+}
+
+// The cuts in each course, from the bottom up.
+pub fn Wall.cuts(self) -> List<Int> {
+  @plan.courses.map(course => course.count(piece => is_sawn(@job, piece)))
+}
+
+fn is_sawn(job: Job, piece: Piece) -> Bool {
+  piece.end - piece.start < job.lots[piece.stone.lot].length
+}
+
+fn pick(choices: [Int], edit rng: Rng) -> Int { choices[rng.below(choices.size)] }
+
+fn choose_style(job: Job, edit rng: Rng) -> Style {
+  (thinnest, thickest) = (Int(job.thinnest_joint), Int(job.thickest_joint))
+  Style {
+    sizes: List.filled_by(pick([1, 2, 3, 6, 15, 40], edit rng), _ => rng.between(150, 700)),
+    joints: match rng.below(3) {
+      0 => [thinnest]
+      1 => [thickest]
+      else => List.filled_by(thickest - thinnest + 1, extra => thinnest + extra)
+    },
+    cut_chance: [0.0, 0.2, 1.0][rng.below(3)],
+  }
+}
+
+// Returns where each piece of a course starts and ends. A joint that's too near one below is moved
+// until it's only just clear.
+fn mark_out(job: Job, style: Style, below: [Piece], edit rng: Rng) -> List<(Int, Int)> {
+  var places = List<(Int, Int)>(), start = 0
+  loop {
+    joint = pick(style.joints, edit rng)
+    var end = start + pick(style.sizes, edit rng), step = pick([-1, 1], edit rng)
+    while not is_clear(job, below, end, end + joint) {
+      if end == start + 1 { step = 1 }
+      end += step
+    }
+
+    if end + joint >= job.length { return places + [(start, Int(job.length))] }
+    places.push((start, end))
+    start = end + joint
+  }
+}
+
+fn is_clear(job: Job, below: [Piece], left: Int, right: Int) -> Bool {
+  if job.stagger == 0 { return true }
+  for i in 1..below.size {
+    if left - below[i].start < job.stagger and below[i - 1].end - right < job.stagger {
+      return false
+    }
+  }
+
+  true
+}
+
+// Returns the length of the stone that a piece comes from. Some only just leave room for the saw.
+fn choose_stone(job: Job, style: Style, piece_length: Int, edit rng: Rng) -> Int {
+  if style.sizes.has(piece_length) or not rng.chance(style.cut_chance) { return piece_length }
+  least = piece_length + max(job.kerf, 1)
+  if rng.chance(0.3) { return least }
+  style.sizes.filter(size => size >= least).min() else least
+}
+
+// Adds a stone to the job. Now and then, stones of one size are split between lots.
+fn add_stone(edit job: Job, length: Int, height: Int, edit rng: Rng) -> Stone {
+  same_size = job.lots.find_last_where(lot => lot.length == length and lot.height == height)
+  if same_size is some(lot) and rng.chance(0.9) {
+    job.lots[lot].count += 1
+    return Stone { lot, unit: job.lots[lot].count - 1 }
+  }
+
+  job.lots.push(Lot { length, height, count: 1 })
+  Stone { lot: job.lots.size - 1, unit: 0 }
+}
