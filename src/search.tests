@@ -1,6 +1,7 @@
 import random
 import ./job_file
 import ./model
+import ./planted { Wall }
 import ./rules
 
 // Lays the courses in the draft, and returns whether there was a way.
@@ -47,6 +48,110 @@ test "any courses of a plan can be laid again between the others" (
   for course in courses { _ = draft.lift(job, course) }
   expect lay(job, edit draft, Request { courses, most_cuts, order })
   expect rules.check(job, draft.to_plan(job))
+}
+
+// Returns the draft of a planted wall, with every course laid.
+fn draft_of(wall: Wall) -> Draft {
+  var draft = Draft.new(wall.job)
+  for course, pieces in wall.plan.courses {
+    stones = pieces.map(piece => {
+      length = wall.job.lots[piece.stone.lot].length
+      kind = draft.piles[draft.pile_of[course]].kinds.find_where(kind => kind.length == length)
+        else panic("every lot has a kind")
+      Laid { kind, start: piece.start, end: piece.end }
+    })
+
+    draft.lay(wall.job, course, stones)
+  }
+
+  draft
+}
+
+// Lifts some courses, and returns those that are to be laid again. The others stay as they were,
+// or else they're all lifted too, as they are when a band is searched.
+fn open_up(job: Job, edit draft: Draft, edit rng: Rng) -> List<Size> {
+  courses = every_course(job).filter(_ => rng.chance(0.7))
+  for course in if rng.chance(0.5) { every_course(job) } else { courses } {
+    _ = draft.lift(job, course)
+  }
+
+  courses
+}
+
+// Whether a row's newest stone is the one that `whole` has there, between the same joints.
+fn Search.follows(self, job: Job, whole: Draft, row: Size, course: Size) -> Bool {
+  at = @rows[row].stones.size - 1
+  (move, laid) = (@rows[row].stones[at].move, whole.courses[course][at])
+  is_cut = laid.end - laid.start < whole.piles[whole.pile_of[course]].kinds[laid.kind].length
+  gaps = Gaps {
+    below: @joints_passed(@rows[row].below, whole.courses.get(course - 1) else [], laid.end),
+    above: @joints_passed(@rows[row].above, whole.courses.get(course + 1) else [], laid.end),
+  }
+
+  move.kind == laid.kind
+    and move.is_cut == is_cut
+    and move.gaps == if laid.end == job.length { none } else { some(gaps) }
+}
+
+// How many of the joints that a neighbor has so far are to the left of a position.
+fn Search.joints_passed(self, neighbor: Size?, stones: [Laid], position: Int) -> Size {
+  row = neighbor else return 0
+  stones[..@rows[row].joints.size].count(laid => laid.end < position)
+}
+
+// Adds up to five more stones, and leaves no other moves to try for them.
+fn Search.wander(edit self, edit choices: List<Choice>, edit rng: Rng, edit budget: Budget) {
+  for _ in 0..5 {
+    row = @next_row() else return
+    move = @moves(row, edit rng, edit budget).last() else return
+    checkpoint = @ruler.checkpoint()
+    is_made = @make(row, move)
+    choices.push(Choice { row, moves: [], checkpoint, is_made })
+    if not is_made { return }
+  }
+}
+
+// A search of a real wall can't be run to its end, but it's only wrong to say `no_way` if it drops
+// a plan on the way. So this cuts each wrong turn short, and sees that the planted plan is reached.
+test "no shortcut drops a planted wall's plan" (seed: u64, order: Order) {
+  wall = planted.wall(seed)
+  (job, whole) = (wall.job, draft_of(wall))
+  var draft = copy whole, rng = random.new(seed), budget = Budget.new(1_000_000_000)
+  courses = open_up(job, edit draft, edit rng)
+  most_cuts = courses.sum(course => wall.cuts()[course])
+  var search = Search.new(job, draft, Request { courses, most_cuts, order })
+  expect search.estimate_rows(edit budget)
+
+  var choices = List<Choice>()
+  while search.next_row() is some(row) {
+    moves = search.moves(row, edit rng, edit budget)
+    choices.push(Choice { row, moves, checkpoint: search.ruler.checkpoint() })
+    depth = choices.size
+    loop {
+      expect search.advance(edit choices, edit budget) and choices.size == depth
+      if search.follows(job, whole, row, courses[row]) { break }
+      if rng.chance(0.05) { search.wander(edit choices, edit rng, edit budget) }
+    }
+  }
+
+  for row, course in courses {
+    for at, placed in search.rows[row].stones {
+      span = search.ruler.span(placed.end)
+      expect span.low <= whole.courses[course][at].end <= span.high
+    }
+  }
+}
+
+test "a search that's run to its end finds a way where a planted wall has one" (
+  seed: u64,
+  order: Order,
+) {
+  wall = planted.wall(seed)
+  var draft = draft_of(wall), rng = random.new(seed), budget = Budget.new(300_000)
+  courses = open_up(wall.job, edit draft, edit rng)
+  request = Request { courses, most_cuts: courses.sum(course => wall.cuts()[course]), order }
+  outcome = run(wall.job, draft, request, edit rng, edit budget) catch _ { return }
+  expect outcome is :found(_)
 }
 
 test "joints are spread evenly" {
