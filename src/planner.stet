@@ -33,6 +33,15 @@ fn judge(job: Job, findings: Findings) -> Verdict {
   // A minimum is only called proven if it meets the lower bound.
   claim if result is :proven_minimum(plan) { plan.cut_count(job) == findings.fewest_possible }
 
+  // Otherwise the bound that's given is the search's, and the plan is above it.
+  claim if result is :best_found(plan, bound) {
+    bound == findings.fewest_possible and bound < plan.cut_count(job)
+  }
+
+  // The plan and the reason are the search's too.
+  claim if result is :proven_minimum(plan) | :best_found(plan, _) { findings.plan == plan }
+  claim if result is :impossible(reason) { findings.obstacle == reason }
+
   // A search that just stopped is never called impossible, and a plan is never thrown away.
   claim (result is :gave_up) == (findings.plan is none and findings.obstacle is none)
   claim (result is :impossible(_)) == (findings.plan is none and findings.obstacle is not none)
