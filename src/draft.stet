@@ -1,6 +1,7 @@
 // A wall that's being planned: the courses that are laid so far, and the stones that are left.
-import ./job { Job, Length }
+import ./job { Job, Length, Lot }
 import ./plan { Piece, Plan, Stone }
+import ./stock { Measure }
 
 // All the stones of one length in a pile. The search doesn't tell them apart.
 pub data Kind { length: Length, free: Int }
@@ -25,28 +26,99 @@ pub type Draft {
   pub readonly courses: List<List<Laid>>,  // An unlaid course is empty.
 }
 
+pub spec fn total_worth(kinds: [Kind], measure: Measure) -> Int {
+  kinds.sum(kind => kind.free * stock.worth(measure, kind.length))
+}
+
+pub spec fn are_in_order(kinds: [Kind]) -> Bool {
+  (every kind in kinds { kind.free > 0 }) and every j in 0..kinds.size {
+    every i in 0..j { kinds[i].length < kinds[j].length }
+  }
+}
+
+// The pile has just the stones of its height from these lots, for the job's courses of that height.
+pub spec fn Pile.holds(self, job: Job, lots: [Lot]) -> Bool {
+  are_in_order(@kinds)
+    and (every measure: Measure {
+      total_worth(@kinds, measure) == lots.sum(lot => stock.lot_worth(measure, @height, lot))
+    })
+    and @spare
+      == total_worth(@kinds, stock.cover(job))
+        - job.heights.count(height => height == @height) * (job.length + job.thickest_joint)
+}
+
+// Each course has the one pile of its height.
+spec fn are_piles_for(piles: [Pile], pile_of: [Size], heights: [Length]) -> Bool {
+  pile_of.size == heights.size
+    and (every c, at in pile_of { at < piles.size and piles[at].height == heights[c] })
+    and every j in 0..piles.size {
+      every i in 0..j { piles[i].height != piles[j].height }
+    }
+}
+
+// Every stone that matches a course is on its pile.
+pub spec fn Draft.is_untouched(self, job: Job) -> Bool {
+  @courses.size == job.heights.size
+    and are_piles_for(@piles, @pile_of, job.heights)
+    and every pile in @piles { pile.holds(job, job.lots) }
+}
+
 // Returns a wall with nothing laid. Stones that match no course are left out.
 pub fn Draft.new(job: Job) -> Draft {
+  claim result.is_untouched(job)
+
   var piles = List<Pile>(), pile_of = List<Size>(), by_height = Map<Length, Size>()
-  for height in job.heights {
+  for course, height in job.heights {
+    invariant are_piles_for(piles, pile_of, job.heights[..course])
+    invariant every key, at in by_height { at < piles.size and piles[at].height == key }
+    invariant every at, pile in piles { by_height.get(pile.height) == at }
+    invariant every pile in piles {
+      pile.kinds.is_empty()
+        and pile.spare
+          == -job.heights[..course].count(each => each == pile.height)
+            * (job.length + job.thickest_joint)
+    }
+
     at = by_height.get_or_insert(height, piles.size)
     if at == piles.size { piles.push(Pile { height, kinds: [], spare: 0 }) }
     piles[at].spare -= job.cover(job.length)
     pile_of.push(at)
   }
 
-  for lot in job.lots.sorted_by(lot => lot.length) {
-    at = by_height.get(lot.height) else continue
-    edit pile = piles[at]
-    pile.spare += lot.count * job.cover(lot.length)
-    if edit pile.kinds.last() is some(kind) and kind.length == lot.length {
-      kind.free += lot.count
-    } else {
-      pile.kinds.push(Kind { length: lot.length, free: lot.count })
+  lots = job.lots.sorted_by(lot => lot.length)
+  for done, lot in lots {
+    invariant are_piles_for(piles, pile_of, job.heights)
+    invariant every key, at in by_height { at < piles.size and piles[at].height == key }
+    invariant every at, pile in piles { by_height.get(pile.height) == at }
+    invariant every pile in piles { pile.holds(job, lots[..done]) }
+    invariant every pile in piles {
+      every kind in pile.kinds { done > 0 and kind.length <= lots[done - 1].length }
     }
+
+    at = by_height.get(lot.height) else continue
+    piles[at].add(job, lot)
   }
 
   Draft { piles, pile_of, courses: List.filled(job.heights.size, List<Laid>()) }
+}
+
+// Adds a lot whose stones are at least as long as any on the pile.
+fn Pile.add(edit self, job: Job, lot: Lot) {
+  proved require are_in_order(@kinds), every kind in @kinds { kind.length <= lot.length }
+  claim are_in_order(@kinds) and every kind in @kinds { kind.length <= lot.length }
+  claim @height == old @height
+  claim @spare == old @spare + lot.count * stock.worth(stock.cover(job), lot.length)
+  claim every measure: Measure {
+    total_worth(@kinds, measure)
+      == total_worth(old @kinds, measure) + lot.count * stock.worth(measure, lot.length)
+  }
+
+  @spare += lot.count * job.cover(lot.length)
+  if edit @kinds.last() is some(kind) and kind.length == lot.length {
+    kind.free += lot.count
+  } else {
+    @kinds.push(Kind { length: lot.length, free: lot.count })
+  }
 }
 
 pub fn Draft.all_courses(self) -> List<Size> { List.filled_by(@courses.size, course => course) }
