@@ -1,6 +1,11 @@
 // Why a wall can't be built, and the reasons that can be seen without a search.
-import ./draft { Draft, Kind }
+import ./draft { Draft, Kind, Pile, are_in_order, total_worth }
 import ./job { Job, Length }
+import ./plan { Piece, Plan }
+import ./rules
+import ./stock
+
+part proofs/obstacle
 
 pub type Obstacle =
   | too_little_stone(height: Length, shortfall: i128)  // even if every joint is the thickest
@@ -10,7 +15,25 @@ pub type Obstacle =
 
 // `empty` is the job's draft with nothing laid.
 pub fn find_obvious(job: Job, empty: Draft) -> Obstacle? {
+  proved require empty.is_untouched(job)
+
+  claim if result is not none { rules.has_no_plan(job) }
+
+  // The shortfall and the stones on hand are what the job's own lines add up to.
+  claim if result is :too_little_stone(height, shortfall) {
+    shortfall + stock.on_hand(job, stock.cover(job), height)
+      == job.heights.count(each => each == height) * (job.length + job.thickest_joint)
+  }
+
+  claim if result is :too_few_stones(height, needed, on_hand) {
+    on_hand == stock.on_hand(job, :each_stone, height) and on_hand < needed
+  }
+
   if empty.piles.first_where(pile => pile.spare < 0) is some(pile) {
+    prove every plan: Plan { not rules.is_sound(job, plan) } by {
+      if rules.is_sound(job, plan) { stock.wall_is_covered(job, plan, pile.height) }
+    }
+
     return :too_little_stone(pile.height, -pile.spare)
   }
 
@@ -18,7 +41,15 @@ pub fn find_obvious(job: Job, empty: Draft) -> Obstacle? {
     pile = empty.piles[at]
     needed = courses.size * fewest_stones_in_course(job, pile.kinds)
     on_hand = pile.kinds.sum(kind => kind.free)
-    if on_hand < needed { return :too_few_stones(pile.height, needed, on_hand) }
+    if on_hand < needed {
+      prove courses.size == job.heights.count(each => each == pile.height) by {
+        counts_match(empty.all_courses(), empty.pile_of, job.heights, at, pile.height)
+      }
+
+      prove on_hand == total_worth(pile.kinds, :each_stone)
+      proof stones_run_out(job, pile, fewest_stones_in_course(job, pile.kinds))
+      return :too_few_stones(pile.height, needed, on_hand)
+    }
   }
 
   longest = empty.pile_of.map(pile => {
@@ -28,6 +59,9 @@ pub fn find_obvious(job: Job, empty: Draft) -> Obstacle? {
   for upper in 1..longest.size {
     for (course, neighbor) in [(upper - 1, upper), (upper, upper - 1)] {
       if cannot_bridge(job, longest[course], longest[neighbor]) {
+        proof longest_is_last(job, empty.piles[empty.pile_of[course]])
+        proof longest_is_last(job, empty.piles[empty.pile_of[neighbor]])
+        proof no_plan_bridges(job, course, neighbor, longest[course], longest[neighbor])
         return :cannot_bridge(course, neighbor, bridge_length(job), longest[course])
       }
     }
@@ -38,10 +72,22 @@ pub fn find_obvious(job: Job, empty: Draft) -> Obstacle? {
 
 // How many stones a course takes, even if it gets the longest ones and the thickest joints.
 fn fewest_stones_in_course(job: Job, kinds: [Kind]) -> Int {
+  proved require are_in_order(kinds)
+  claim result == 0 or any kind in kinds { fall_short(job, kinds, result - 1, kind.length) }
+
   var uncovered = job.cover(job.length), count = 0
-  for kind in reverse kinds {
+  for at, kind in reverse kinds {
+    invariant count == 0 or any last in kinds { fall_short(job, kinds, count - 1, last.length) }
+    invariant if uncovered > 0 {
+      count == total_worth(kinds[at..], :each_stone)
+        and uncovered
+          == job.length + job.thickest_joint - total_worth(kinds[at..], stock.cover(job))
+    }
+
     if uncovered <= 0 { break }
     taken = min(kind.free, uncovered.ceil_div(job.cover(kind.length)))
+    proof longer_stones(job, kinds, at)
+    prove fall_short(job, kinds, count + taken - 1, kind.length)
     uncovered -= taken * job.cover(kind.length)
     count += taken
   }

@@ -52,6 +52,10 @@ pub spec fn is_sound(job: Job, plan: Plan) -> Bool {
     and uses_no_stone_twice(plan.courses.flat_map(course => course))
 }
 
+pub spec fn has_no_plan(job: Job) -> Bool {
+  every plan: Plan { not is_sound(job, plan) }
+}
+
 fn check_piece(job: Job, height: Int, piece: Piece) -> Bool {
   claim result == comes_from_stock(job, height, piece)
 

@@ -152,3 +152,37 @@ pub proof fn wall_is_covered(job: Job, plan: Plan, height: Int) {
 
   courses_add_up(job, plan, cover(job), height, job.length + job.thickest_joint)
 }
+
+// One course can't take more than there is.
+pub proof fn course_is_stocked(job: Job, plan: Plan, measure: Measure, c: Int) {
+  require is_sound(job, plan), 0 <= c < plan.courses.size
+  claim used(job, measure, job.heights[c], plan.courses[c]) <= on_hand(job, measure, job.heights[c])
+
+  stock_suffices(job, plan, measure, job.heights[c])
+}
+
+// No piece is longer than a length that no stone of its height goes beyond.
+pub proof fn pieces_are_within(job: Job, height: Int, course: [Piece], longest: Int) {
+  require fills_wall(job, height, course), on_hand(job, :beyond(longest), height) == 0
+  claim every piece in course { piece.end - piece.start <= longest }
+
+  prove every lot in job.lots { lot_worth(:beyond(longest), height, lot) == 0 }
+}
+
+// Each stone is at most `length` and what it has beyond that, so a course can't do with too few.
+pub proof fn course_takes_more_than(job: Job, plan: Plan, c: Int, count: Int, length: Int) {
+  require is_sound(job, plan), 0 <= c < plan.courses.size, length > 0
+  require count * (length + job.thickest_joint) + on_hand(job, :beyond(length), job.heights[c])
+    < job.length + job.thickest_joint
+  claim used(job, :each_stone, job.heights[c], plan.courses[c]) > count
+
+  (height, course) = (job.heights[c], plan.courses[c])
+  course_is_covered(job, height, course)
+  course_is_stocked(job, plan, :beyond(length), c)
+  prove every n in 0..=course.size {
+    used(job, cover(job), height, course[..n])
+      <= n * (length + job.thickest_joint) + used(job, :beyond(length), height, course[..n])
+  }
+
+  prove used(job, :each_stone, height, course) == course.size
+}
