@@ -1,3 +1,5 @@
+import ./planted
+
 const settings = "length 900\ncourses 200 100\njoint 8 12\nstagger 75\nkerf 4\n"
 
 // Returns the line and the message that a job is refused with.
@@ -18,6 +20,11 @@ test "reads every part of a job" {
     shortest_cut: 50,
     lots: [Lot { length: 400, height: 200, count: 3 }, Lot { length: 250, height: 100, count: 1 }],
   }
+}
+
+test "a job reads back from its text" (seed: u64) {
+  job = planted.wall(seed).job
+  expect parse(planted.job_text(job)) == job
 }
 
 test "the stones and the shortest piece may be left out" {

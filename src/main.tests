@@ -1,5 +1,8 @@
 // These tests run the real main on a simulated machine.
 import server/scenarios { CommandResult, run_command, start_command }
+import ./model
+import ./planted
+import ./readback
 
 const small_job = "length 810\ncourses 200 200\njoint 8 12\nstagger 100\nkerf 4\nstone 400 200 5\n"
 
@@ -22,6 +25,19 @@ test "the README's example takes two cuts" with scenarios {
   with_tool(() => {
     scenarios.write_file("garden", garden_wall)
     expect run_command("garden").stdout.starts_with("Proven minimum: 2 cuts.\n")
+  })
+}
+
+test "what's printed keeps the rules, and has the model's cuts" (seed: u64) with scenarios {
+  job = model.tiny_job(seed)
+  with_tool(() => {
+    run = run_command("", input: planted.job_text(job))
+    if model.fewest_cuts(job) is some(cuts) {
+      expect run.exit_code == 0 and run.stdout.starts_with("Proven minimum: {cuts} cut")
+      _ = readback.checked_plan(job, run.stdout)
+    } else {
+      expect run.exit_code == 1 and run.stdout.starts_with("Impossible: ")
+    }
   })
 }
 

@@ -54,6 +54,18 @@ pub fn wall(seed: u64) -> Wall {
   Wall { job, plan }
 }
 
+// Returns a job's text, as a mason might write it.
+pub fn job_text(job: Job) -> Text {
+  var text = "joint {job.thinnest_joint} {job.thickest_joint}\nlength {job.length}\n"
+  for lot in job.lots {
+    text.add("stone {lot.length} {lot.height}")
+    text.add(if lot.count == 1 { "  # just one\n" } else { " {lot.count}\n" })
+  }
+
+  text.add("courses {job.heights.map(height => "{height}").join(" ")}\n")
+  text + "kerf {job.kerf}\nshortest {job.shortest_cut}\nstagger {job.stagger}"
+}
+
 // The cuts in each course, from the bottom up.
 pub fn Wall.cuts(self) -> List<Int> {
   @plan.courses.map(course => course.count(piece => is_sawn(@job, piece)))

@@ -1,4 +1,6 @@
 import ./job_file
+import ./planted
+import ./readback
 
 fn sample_job() -> Job {
   job_file.parse("length 700\ncourses 90\njoint 8 12\nstagger 0\nkerf 4\nstone 400 90 3")
@@ -35,6 +37,24 @@ test "a plan that isn't proven says so" {
     "Best found: 1 cut, which isn't a proven minimum.",
     "Any plan needs at least 0 cuts. A higher --effort may close the gap.",
   ]
+}
+
+test "a planted wall's report reads back as its plan" (seed: u64) {
+  wall = planted.wall(seed)
+  cuts = wall.cuts().sum()
+  proven = write(wall.job, :proven_minimum(wall.plan))
+  expect proven.starts_with("Proven minimum: {cuts} cut")
+  expect readback.checked_plan(wall.job, proven) == wall.plan
+
+  unproven = write(wall.job, :best_found(wall.plan, cuts / 2))
+  expect unproven.starts_with("Best found: {cuts} cut")
+  expect unproven.lines()[1].starts_with("Any plan needs at least {cuts / 2} cut")
+  expect readback.checked_plan(wall.job, unproven) == wall.plan
+}
+
+test "a search that gave up says so" {
+  expect write(sample_job(), :gave_up)
+    == "Gave up: no plan was found, but there may be one. Try a higher --effort.\n"
 }
 
 test explain {
