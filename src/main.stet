@@ -41,6 +41,15 @@ fn report_error(code: u8, message: Str) -> u8 {
 }
 
 fn main() -> u8 {
+  // What's printed is the report of the planner's verdict on the job that was read.
+  claim before report.write(job, verdict) {
+    read_job returned job and planner.solve(job: job) returned verdict
+  }
+
+  claim planner.solve never called
+    or result == exit_output_lost
+    or any report.write(_, _) returned text { io.printed() == text }
+
   options = cli.read<Options>("ashlar") catch e { return cli.report(e) }
   job = read_job(options.file) catch e {
     return match e {

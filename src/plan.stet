@@ -1,5 +1,6 @@
 // Where each stone goes.
 import ./job { Job, Width }
+import ./rules
 
 // One stone on hand: the position of its lot in the job, and its position in that lot.
 pub data Stone { lot: Size, unit: Size }
@@ -16,5 +17,7 @@ pub fn Piece.is_cut(self, job: Job) -> Bool { @length() != job.lots[@stone.lot].
 
 // Each stone gives one piece, so a shortened stone takes exactly one cut.
 pub fn Plan.cut_count(self, job: Job) -> Int {
+  claim result == rules.total_cuts(job, @courses)
+
   @courses.sum(course => course.count(piece => piece.is_cut(job)))
 }

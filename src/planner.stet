@@ -31,11 +31,13 @@ fn judge(job: Job, findings: Findings) -> Verdict {
   claim if result is :proven_minimum(plan) | :best_found(plan, _) { rules.is_sound(job, plan) }
 
   // A minimum is only called proven if it meets the lower bound.
-  claim if result is :proven_minimum(plan) { plan.cut_count(job) == findings.fewest_possible }
+  claim if result is :proven_minimum(plan) {
+    rules.total_cuts(job, plan.courses) == findings.fewest_possible
+  }
 
   // Otherwise the bound that's given is the search's, and the plan is above it.
   claim if result is :best_found(plan, bound) {
-    bound == findings.fewest_possible and bound < plan.cut_count(job)
+    bound == findings.fewest_possible and bound < rules.total_cuts(job, plan.courses)
   }
 
   // The plan and the reason are the search's too.

@@ -4,8 +4,32 @@ import ./job { Job }
 import ./obstacle { Obstacle }
 import ./plan { Piece, Plan, Stone }
 import ./planner { Verdict }
+import ./rules
+import ./stock
 
 pub fn write(job: Job, verdict: Verdict) -> Text {
+  // Only a sound plan is ever written out.
+  proved require if verdict is :proven_minimum(plan) | :best_found(plan, _) {
+    rules.is_sound(job, plan)
+  }
+
+  // A report only sounds certain if its verdict is.
+  claim result.starts_with("Proven minimum") == (verdict is :proven_minimum(_))
+  claim result.starts_with("Impossible") == (verdict is :impossible(_))
+  claim result.starts_with("Gave up") == (verdict is :gave_up)
+
+  // It begins with the plan's own cuts, and the verdict's own bound.
+  claim if verdict is :proven_minimum(plan) {
+    result.starts_with("Proven minimum: {cuts(plan.cut_count(job))}.")
+  }
+
+  claim if verdict is :best_found(plan, fewest) {
+    result.starts_with(
+      "Best found: {cuts(plan.cut_count(job))}, which isn't a proven minimum.\n"
+        + "Any plan needs at least {cuts(fewest)}."
+    )
+  }
+
   match verdict {
     :proven_minimum(plan) => "Proven minimum: {cuts(plan.cut_count(job))}.\n{details(job, plan)}"
     :best_found(plan, fewest) => {
@@ -46,6 +70,8 @@ fn explain(reason: Obstacle) -> Text {
 }
 
 fn details(job: Job, plan: Plan) -> Text {
+  proved require rules.is_sound(job, plan)
+
   var sections = List<Text>()
   for at, course in plan.courses { sections.push(course_table(job, at, course)) }
   sections.push(cutting_list(job, plan))
@@ -83,26 +109,101 @@ fn course_table(job: Job, at: Int, course: [Piece]) -> Text {
   section("Course {at + 1}, height {job.heights[at]}", rows)
 }
 
-fn cutting_list(job: Job, plan: Plan) -> Text {
-  var rows: List<List<Text>> = [["stone", "height", "length", "cut to", "offcut", "course"]]
-  for at, course in plan.courses {
-    for piece in course.filter(piece => piece.is_cut(job)) {
-      lot = job.lots[piece.stone.lot]
-      offcut = lot.length - piece.length() - job.kerf
-      numbers = [lot.height, lot.length, piece.length(), offcut, at + 1]
-      rows.push([label(piece.stone)] + numbers.map(number => "{number}"))
+// A line of the cutting list.
+data Cut { stone: Stone, cut_to: Int, offcut: Int, course: Size }
+
+spec fn Cut.makes(self, piece: Piece) -> Bool {
+  @stone == piece.stone and @cut_to == piece.end - piece.start
+}
+
+// The cut makes a piece that's laid short in its course, and its parts add up to the stone.
+spec fn Cut.is_needed(self, job: Job, plan: Plan) -> Bool {
+  lot = job.lots.get(@stone.lot) else return false
+  course = plan.courses.get(@course) else return false
+  0 < @cut_to < lot.length
+    and @offcut >= 0
+    and @cut_to + job.kerf + @offcut == lot.length
+    and any piece in course { @makes(piece) }
+}
+
+fn list_cuts(job: Job, plan: Plan) -> List<Cut> {
+  proved require rules.is_sound(job, plan)
+  claim result.size == rules.total_cuts(job, plan.courses)
+  claim every cut in result { cut.is_needed(job, plan) }
+
+  // No piece is left out.
+  claim every course in plan.courses {
+    every piece in course {
+      if rules.is_sawn(job, piece) {
+        any cut in result { cut.makes(piece) }
+      }
     }
+  }
+
+  var list = List<Cut>()
+  for course, pieces in plan.courses {
+    invariant list.size == rules.total_cuts(job, plan.courses[..course])
+    invariant every cut in list { cut.is_needed(job, plan) }
+    invariant every laid in plan.courses[..course] {
+      every piece in laid {
+        if rules.is_sawn(job, piece) {
+          any cut in list { cut.makes(piece) }
+        }
+      }
+    }
+
+    list.append(pieces.filter(piece => piece.is_cut(job)).map(piece => {
+      offcut = job.lots[piece.stone.lot].length - piece.length() - job.kerf
+      Cut { stone: piece.stone, cut_to: piece.length(), offcut, course }
+    }))
+  }
+
+  list
+}
+
+fn cutting_list(job: Job, plan: Plan) -> Text {
+  proved require rules.is_sound(job, plan)
+
+  var rows: List<List<Text>> = [["stone", "height", "length", "cut to", "offcut", "course"]]
+  for cut in list_cuts(job, plan) {
+    lot = job.lots[cut.stone.lot]
+    numbers = [lot.height, lot.length, cut.cut_to, cut.offcut, cut.course + 1]
+    rows.push([label(cut.stone)] + numbers.map(number => "{number}"))
   }
 
   section("Cutting list", rows)
 }
 
-fn leftovers(job: Job, plan: Plan) -> Text {
-  var left = job.lots.map(lot => Int(lot.count))
-  for course in plan.courses {
-    for piece in course { left[piece.stone.lot] -= 1 }
+// Returns how many stones are left in each lot.
+fn count_leftovers(job: Job, plan: Plan) -> List<Int> {
+  proved require rules.is_sound(job, plan)
+  claim result.size == job.lots.size
+
+  // Every stone is either in the wall or left over.
+  claim every at, left in result {
+    left >= 0
+      and left + stock.all_pieces(plan).count(piece => piece.stone.lot == at) == job.lots[at].count
   }
 
+  var left = job.lots.map(lot => Int(lot.count))
+  pieces = plan.courses.flat_map(course => course)
+  for done, piece in pieces {
+    invariant left.size == job.lots.size
+    invariant every at, count in left {
+      count + pieces[..done].count(each => each.stone.lot == at) == job.lots[at].count
+    }
+
+    left[piece.stone.lot] -= 1
+  }
+
+  prove every at, count in left { count >= 0 } by { stock.lot_is_not_overdrawn(job, plan, at) }
+  left
+}
+
+fn leftovers(job: Job, plan: Plan) -> Text {
+  proved require rules.is_sound(job, plan)
+
+  left = count_leftovers(job, plan)
   var rows: List<List<Text>> = [["lot", "height", "length", "count"]]
   for at, lot in job.lots {
     if left[at] > 0 {

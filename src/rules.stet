@@ -52,6 +52,23 @@ pub spec fn is_sound(job: Job, plan: Plan) -> Bool {
     and uses_no_stone_twice(plan.courses.flat_map(course => course))
 }
 
+// The piece isn't the whole of its stone.
+pub spec fn is_sawn(job: Job, piece: Piece) -> Bool {
+  job.lots.get(piece.stone.lot) is some(lot) and piece.end - piece.start != lot.length
+}
+
+pub spec fn cuts_in(job: Job, pieces: [Piece]) -> Int {
+  claim result >= 0
+
+  pieces.count(piece => is_sawn(job, piece))
+}
+
+pub spec fn total_cuts(job: Job, courses: [List<Piece>]) -> Int {
+  claim result >= 0
+
+  courses.sum(course => cuts_in(job, course))
+}
+
 pub spec fn has_no_plan(job: Job) -> Bool {
   every plan: Plan { not is_sound(job, plan) }
 }
