@@ -4,11 +4,16 @@
 // would. The search uses it to try the promising stones first, and to drop the hopeless ones.
 import ./budget { Budget }
 import ./job { Job, Length }
+import ./plan { Piece }
 import ./ruler { Span, exactly }
+import ./rules { cuts_in, is_sawn }
+
+part proofs/outlook
 
 // `starts[n]` is where a stone can start if the course is to be finished with at most n cuts. Its
 // spans are apart, and run from right to left.
 pub type Outlook { starts: List<List<Span>> = [] }
+  claim every spans in @starts { run_leftward(spans) }
 
 // Where stones can start and end, with some number of cuts.
 data Reach { starts: List<Span>, ends: List<Span> }
@@ -27,16 +32,45 @@ pub fn Outlook.new(
   most_cuts: Int,
   edit budget: Budget,
 ) -> Outlook {
+  // It never asks for more cuts than a real course has.
+  claim every course: List<Piece> {
+    if succeeds and can_lay(job, lengths, openings, course) and cuts_in(job, course) <= most_cuts {
+      result.foresees(job, course)
+    }
+  }
+
   var outlook = Outlook.hopeless(), cut_starts = List<Span>()
   longest = lengths.last() else return outlook
   cut_lengths = Span { low: job.shortest_cut, high: job.longest_cut(longest) }
 
   while outlook.starts.size <= most_cuts {
+    invariant every course: List<Piece> {
+      if can_lay(job, lengths, openings, course) { outlook.is_ready(job, course, cut_starts) }
+    }
+
     reach = walk_left(job, lengths, openings, cut_starts, edit budget)
+    prove every course: List<Piece> {
+      every i in 0..course.size {
+        if can_lay(job, lengths, openings, course) {
+          outlook.next_walk_reaches(job, course, reach, i)
+        }
+      }
+    } by {
+      walk_reaches(job, lengths, openings, course, outlook, cut_starts, reach, i)
+    }
+
     if outlook.starts.last() is some(fewer) and fewer == reach.starts { break }
+    spec found = reach
     outlook.starts.push(reach.starts)
     if cut_lengths.is_empty() { break }
     cut_starts = reach.ends.map(ends => ends.minus(cut_lengths))
+    prove every course: List<Piece> {
+      if can_lay(job, lengths, openings, course) {
+        has_cut_pieces(job, course, found.starts, cut_starts)
+      }
+    } by {
+      cut_pieces_start(job, lengths, openings, course, found, cut_lengths, cut_starts)
+    }
   }
 
   outlook
@@ -44,6 +78,10 @@ pub fn Outlook.new(
 
 // Returns the fewest cuts from any of these starts, or none if the course can't be finished.
 pub fn Outlook.cuts_needed(self, starts: Span) -> Int? {
+  claim every start: Int, cuts: Int {
+    if starts.has(start) and @admits(start, cuts) { result is some(needed) and needed <= cuts }
+  }
+
   @starts.find_where(spans => {
     at = spans.partition_point(span => span.low > starts.high)
     at < spans.size and spans[at].high >= starts.low
@@ -60,6 +98,10 @@ fn walk_left(
   cut_starts: [Span],
   edit budget: Budget,
 ) -> Reach {
+  claim if succeeds {
+    run_leftward(result.starts) and result.is_closed(job, lengths, openings, cut_starts)
+  }
+
   var reach = Reach { starts: [], ends: [exactly(job.length)] }
   var waiting = Heap.of(copy cut_starts, is_further_right)
   budget.spend(heap_steps * cut_starts.size)
@@ -67,32 +109,110 @@ fn walk_left(
 
   var unseen = Span { low: 0, high: job.length - 1 }
   while pop_merged(edit waiting) is some(merged) {
+    invariant is_queued(waiting) and run_leftward(reach.starts)
+    invariant unseen.low == 0 and unseen.high == (reach.starts.last()?.low else job.length) - 1
+    invariant stays_left_of(job, waiting.items(), reach.starts.last()?.high else job.length - 1)
+    invariant covers(reach.ends, job.length) and has_joints(job, openings, reach.starts, reach.ends)
+    invariant has_whole_stones(job, lengths, reach.ends, reach.starts, waiting.items())
+    invariant every start in 0..job.length {
+      if covers(cut_starts, start) {
+        covers(reach.starts, start) or covers(waiting.items(), start)
+      }
+    }
+
     starts = merged.within(unseen)
     if starts.is_empty() { continue }
     unseen.high = starts.low - 1
-    if edit reach.starts.last() is some(last) and last.low == starts.high + 1 {
-      last.low = starts.low
-    } else {
-      reach.starts.push(starts)
+    add_leftmost(edit reach.starts, starts)
+    prove every start in 0..job.length {
+      if merged.has(start) { covers(reach.starts, start) }
     }
 
-    for opening in openings[openings.partition_point(each => each.high < starts.low)..] {
-      if opening.low > starts.high { break }
-      ends = starts.within(opening).minus(job.joint_widths()).within(opening)
-      if ends.is_empty() { continue }
-      reach.ends.push(ends)
-      push_starts(edit waiting, ends, lengths, edit budget)
-    }
+    cross_joints(job, lengths, openings, starts, edit reach.ends, edit waiting, edit budget)
   }
 
   reach
 }
 
+// Adds a span that's to the left of all the others, and joins it to the last if they touch.
+fn add_leftmost(edit spans: List<Span>, span: Span) {
+  proved require run_leftward(spans), span.low <= span.high
+  proved require if spans.last() is some(last) { span.high < last.low }
+  claim run_leftward(spans)
+    and spans.last() is some(last)
+    and last.low == span.low
+    and last.high
+      == if (old spans).last() is some(was) and was.low == span.high + 1 {
+        was.high
+      } else {
+        span.high
+      }
+
+  claim every position: Int {
+    covers(spans, position) == (covers(old spans, position) or span.has(position))
+  }
+
+  if edit spans.last() is some(last) and last.low == span.high + 1 {
+    last.low = span.low
+  } else {
+    spans.push(span)
+  }
+}
+
+// Adds the ends of the stones that a joint can join to `starts`, and queues those stones' starts.
+fn cross_joints(
+  job: Job,
+  lengths: [Length],
+  openings: [Span],
+  starts: Span,
+  edit all_ends: List<Span>,
+  edit waiting: Heap<Span>,
+  edit budget: Budget,
+) {
+  proved require is_queued(waiting)
+  claim if succeeds {
+    has_joints(job, openings, [starts], all_ends)
+      and has_grown(lengths, old all_ends, all_ends, old waiting, waiting, starts.high)
+  }
+
+  first = openings.partition_point(each => each.high < starts.low)
+  for at, opening in openings[first..] {
+    invariant has_grown(lengths, old all_ends, all_ends, old waiting, waiting, starts.high)
+    invariant has_joints(job, openings[..first + at], [starts], all_ends)
+      or not run_rightward(openings)
+
+    if opening.low > starts.high { break }
+    ends = starts.within(opening).minus(job.joint_widths()).within(opening)
+    if ends.is_empty() { continue }
+    all_ends.push(ends)
+    push_starts(edit waiting, ends, lengths, edit budget)
+  }
+}
+
 // Adds the starts of the whole stones that end in `ends`, joining those that touch.
 fn push_starts(edit waiting: Heap<Span>, ends: Span, lengths: [Length], edit budget: Budget) {
+  proved require is_queued(waiting)
+  claim has_gained(old waiting, waiting, ends.high)
+  claim if is_rising(lengths) {
+    every end: Int {
+      every length in lengths {
+        if ends.has(end) { covers(waiting.items(), end - length) }
+      }
+    }
+  }
+
   size_before = waiting.size
   var run = ends.minus(exactly(lengths[0]))
-  for length in lengths[1..] {
+  for at, length in lengths[1..] {
+    invariant has_gained(old waiting, waiting, ends.high) and run.high <= ends.high
+    invariant if is_rising(lengths) {
+      run.low == ends.low - lengths[at] and run.high >= ends.high - lengths[at] and every end: Int {
+        every done in lengths[..at + 1] {
+          if ends.has(end) { covers(waiting.items(), end - done) or run.has(end - done) }
+        }
+      }
+    }
+
     starts = ends.minus(exactly(length))
     if starts.high + 1 < run.low {
       waiting.push(run, is_further_right)
@@ -108,8 +228,18 @@ fn push_starts(edit waiting: Heap<Span>, ends: Span, lengths: [Length], edit bud
 
 // Removes the rightmost span, joined with all that touch it.
 fn pop_merged(edit waiting: Heap<Span>) -> Span? {
+  proved require is_queued(waiting)
+  claim is_queued(waiting)
+  claim if result is some(merged) {
+    was_taken(merged, (old waiting).items(), waiting.items())
+  } else {
+    (old waiting).size == 0 and waiting.size == 0
+  }
+
   var merged = try waiting.pop(is_further_right)
   while waiting.peek() is some(next) and next.high + 1 >= merged.low {
+    invariant is_queued(waiting) and was_taken(merged, (old waiting).items(), waiting.items())
+
     merged.low = min(merged.low, next.low)
     waiting.pop(is_further_right)
   }

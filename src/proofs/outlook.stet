@@ -1,0 +1,242 @@
+// Why an outlook never asks for more cuts than a real course has.
+part of outlook
+
+pub spec fn covers(spans: [Span], position: Int) -> Bool {
+  any span in spans { span.has(position) }
+}
+
+pub spec fn is_rising(lengths: [Length]) -> Bool {
+  every j in 0..lengths.size {
+    every i in 0..j { lengths[i] <= lengths[j] }
+  }
+}
+
+pub spec fn run_rightward(spans: [Span]) -> Bool {
+  (every span in spans { span.low <= span.high }) and every j in 0..spans.size {
+    every i in 0..j { spans[i].high < spans[j].low }
+  }
+}
+
+spec fn run_leftward(spans: [Span]) -> Bool {
+  (every span in spans { span.low <= span.high }) and every j in 0..spans.size {
+    every i in 0..j { spans[j].high < spans[i].low }
+  }
+}
+
+// A joint from `left` to `right` is in tolerance, and lies in one of the openings.
+pub spec fn is_joint(job: Job, openings: [Span], left: Int, right: Int) -> Bool {
+  job.thinnest_joint <= right - left <= job.thickest_joint
+    and any opening in openings { opening.low <= left and right <= opening.high }
+}
+
+pub spec fn can_make(job: Job, lengths: [Length], piece: Piece) -> Bool {
+  piece.start < piece.end <= job.length and any length in lengths {
+    if is_sawn(job, piece) {
+      job.shortest_cut <= piece.end - piece.start <= length - max(job.kerf, 1)
+    } else {
+      piece.end - piece.start == length
+    }
+  }
+}
+
+// The course can be made from these lengths, with its joints in these openings.
+pub spec fn can_lay(job: Job, lengths: [Length], openings: [Span], course: [Piece]) -> Bool {
+  is_rising(lengths)
+    and run_rightward(openings)
+    and course.size > 0
+    and course[course.size - 1].end == job.length
+    and (every piece in course { can_make(job, lengths, piece) })
+    and every i in 1..course.size { is_joint(job, openings, course[i - 1].end, course[i].start) }
+}
+
+// The outlook allows a course to be finished from `start` with this many cuts.
+pub spec fn Outlook.admits(self, start: Int, cuts: Int) -> Bool {
+  any level, spans in @starts { level <= cuts and covers(spans, start) }
+}
+
+// It admits each of the course's stones, with the cuts that the course has from there on.
+pub spec fn Outlook.foresees(self, job: Job, course: [Piece]) -> Bool {
+  every i, piece in course { @admits(piece.start, cuts_in(job, course[i..])) }
+}
+
+spec fn is_queued(waiting: Heap<Span>) -> Bool { is_heap(waiting.items(), is_further_right) }
+
+// `merged` has all that was taken out of the heap, and nothing that's left is further right.
+spec fn was_taken(merged: Span, before: [Span], after: [Span]) -> Bool {
+  (any span in before { span.high == merged.high })
+    and (every span in after { span.high <= merged.high })
+    and every position: Int {
+      if covers(before, position) { merged.has(position) or covers(after, position) }
+    }
+}
+
+// The heap has lost nothing, and has gained nothing to the right of `top`.
+spec fn has_gained(before: Heap<Span>, after: Heap<Span>, top: Int) -> Bool {
+  is_queued(after)
+    and (every span in after.items() { span.high <= top or before.items().has(span) })
+    and every position: Int {
+      if covers(before.items(), position) { covers(after.items(), position) }
+    }
+}
+
+// The same goes for the ends, and each new one's whole stones are waiting.
+spec fn has_grown(
+  lengths: [Length],
+  ends_before: [Span],
+  ends: [Span],
+  before: Heap<Span>,
+  after: Heap<Span>,
+  top: Int,
+) -> Bool {
+  has_gained(before, after, top)
+    and (every end: Int {
+      if covers(ends_before, end) { covers(ends, end) }
+    })
+    and every end: Int {
+      every length in lengths {
+        if is_rising(lengths) and covers(ends, end) {
+          covers(ends_before, end) or covers(after.items(), end - length)
+        }
+      }
+    }
+}
+
+// Nothing that's waiting is further right than `top`, short of the wall's end.
+spec fn stays_left_of(job: Job, waiting: [Span], top: Int) -> Bool {
+  every span in waiting { min(span.high, job.length - 1) <= top }
+}
+
+// Every whole stone that ends in `ends` has its start found, or waiting to be.
+spec fn has_whole_stones(
+  job: Job,
+  lengths: [Length],
+  ends: [Span],
+  found: [Span],
+  waiting: [Span],
+) -> Bool {
+  every end in 0..=job.length {
+    every length in lengths {
+      if is_rising(lengths) and covers(ends, end) and length <= end {
+        covers(found, end - length) or covers(waiting, end - length)
+      }
+    }
+  }
+}
+
+// Every joint that leads to one of `starts` has its left edge in `ends`.
+spec fn has_joints(job: Job, openings: [Span], starts: [Span], ends: [Span]) -> Bool {
+  every left: Int, right: Int {
+    if run_rightward(openings) and covers(starts, right) and is_joint(job, openings, left, right) {
+      covers(ends, left)
+    }
+  }
+}
+
+// Nothing more can be reached from these starts and ends with whole stones.
+spec fn Reach.is_closed(
+  self,
+  job: Job,
+  lengths: [Length],
+  openings: [Span],
+  cut_starts: [Span],
+) -> Bool {
+  covers(@ends, job.length)
+    and has_joints(job, openings, @starts, @ends)
+    and has_whole_stones(job, lengths, @ends, @starts, [])
+    and every start in 0..job.length {
+      if covers(cut_starts, start) { covers(@starts, start) }
+    }
+}
+
+// The piece at `i` is the last, or else the next one starts in `starts`.
+spec fn leads_to(starts: [Span], course: [Piece], i: Int) -> Bool {
+  course.get(i + 1) is none or covers(starts, course[i + 1].start)
+}
+
+// A cut piece can start at `cut_starts` if the course can be finished from `starts` after it.
+spec fn has_cut_pieces(job: Job, course: [Piece], starts: [Span], cut_starts: [Span]) -> Bool {
+  every i, piece in course {
+    if is_sawn(job, piece) and leads_to(starts, course, i) { covers(cut_starts, piece.start) }
+  }
+}
+
+// What's known of a course after each number of cuts has been added.
+spec fn Outlook.is_ready(self, job: Job, course: [Piece], cut_starts: [Span]) -> Bool {
+  last = @starts.last() else return true
+  has_cut_pieces(job, course, last, cut_starts) and every i, piece in course {
+    if cuts_in(job, course[i..]) < @starts.size {
+      covers(last, piece.start) and @admits(piece.start, cuts_in(job, course[i..]))
+    }
+  }
+}
+
+// One more walk reaches the pieces that have one more cut after them. If it finds nothing new, no
+// later one would, so it has reached them all.
+spec fn Outlook.next_walk_reaches(self, job: Job, course: [Piece], reach: Reach, i: Int) -> Bool {
+  require 0 <= i < course.size
+
+  if cuts_in(job, course[i..]) <= @starts.size or @starts.last() == reach.starts {
+    covers(reach.starts, course[i].start)
+  } else {
+    true
+  }
+}
+
+proof fn walk_reaches(
+  job: Job,
+  lengths: [Length],
+  openings: [Span],
+  course: [Piece],
+  outlook: Outlook,
+  cut_starts: [Span],
+  reach: Reach,
+  i: Int,
+) {
+  require can_lay(job, lengths, openings, course), 0 <= i < course.size
+  require outlook.is_ready(job, course, cut_starts),
+    reach.is_closed(job, lengths, openings, cut_starts)
+  decreases course.size - i
+  claim outlook.next_walk_reaches(job, course, reach, i)
+
+  if i + 1 < course.size {
+    walk_reaches(job, lengths, openings, course, outlook, cut_starts, reach, i + 1)
+    prove is_joint(job, openings, course[i].end, course[i + 1].start)
+  }
+
+  prove can_make(job, lengths, course[i])
+  prove cuts_in(job, course[i..]) == Int(is_sawn(job, course[i])) + cuts_in(job, course[i + 1..])
+  prove if leads_to(reach.starts, course, i) { covers(reach.ends, course[i].end) }
+}
+
+proof fn cut_pieces_start(
+  job: Job,
+  lengths: [Length],
+  openings: [Span],
+  course: [Piece],
+  reach: Reach,
+  cut_lengths: Span,
+  cut_starts: [Span],
+) {
+  require can_lay(job, lengths, openings, course), lengths.size > 0
+  require covers(reach.ends, job.length), has_joints(job, openings, reach.starts, reach.ends)
+  require cut_lengths.low == job.shortest_cut
+  require cut_lengths.high == lengths[lengths.size - 1] - max(job.kerf, 1)
+  require cut_starts.size == reach.ends.size
+  require every at, ends in reach.ends {
+    cut_starts[at].low == ends.low - cut_lengths.high
+      and cut_starts[at].high == ends.high - cut_lengths.low
+  }
+
+  claim has_cut_pieces(job, course, reach.starts, cut_starts)
+
+  prove every i, piece in course {
+    if is_sawn(job, piece) and leads_to(reach.starts, course, i) { covers(cut_starts, piece.start) }
+  } by {
+    prove can_make(job, lengths, piece)
+    prove if i + 1 < course.size { is_joint(job, openings, piece.end, course[i + 1].start) }
+    prove covers(reach.ends, piece.end)
+    if reach.ends.find_where(ends => ends.has(piece.end)) is some(at) {
+      prove cut_starts[at].has(piece.start)
+    }
+  }
+}
