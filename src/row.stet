@@ -46,37 +46,55 @@ fn Row.least_cuts(self) -> Int { @stones.last()?.move.least_cuts else @first_est
 // Lists the openings in this row that touch `range`. A neighbor's joints may not be settled, so
 // these are as wide as they could turn out to be.
 fn Search.openings(self, row: Size, range: Span) -> List<Opening> {
+  claim @lists_spots(@rows[row], range, result, joints_in(@rows, @rows[row].below).size + 1, 0)
+
   var openings = List<Opening>()
   inside = Span { low: 1, high: @job.length - 1 }
-  @each_gap(@rows[row].below, range, (below, clear_below) => {
-    @each_gap(@rows[row].above, range.within(clear_below), (above, clear_above) => {
+  (under, over) = (@joints_of(@rows[row].below), @joints_of(@rows[row].above))
+  for below in @first_gap(under, range)..under.size + 1 {
+    invariant @lists_spots(@rows[row], range, openings, below, 0)
+
+    clear_below = @clear_part(under, below)
+    if clear_below.low > range.high { break }
+    if clear_below.is_empty() { continue }
+
+    narrowed = range.within(clear_below)
+    for above in @first_gap(over, narrowed)..over.size + 1 {
+      invariant @lists_spots(@rows[row], range, openings, below, above)
+
+      clear_above = @clear_part(over, above)
+      if clear_above.low > narrowed.high { break }
       span = inside.within(clear_below).within(clear_above)
       if span.high - span.low >= @job.thinnest_joint {
         openings.push(Opening { gaps: Gaps { below, above }, span })
       }
-    })
-  })
+    }
+  }
 
   openings
 }
 
-// Visits each gap between a neighbor's joints whose clear part touches `range`, with that part.
-fn Search.each_gap(self, neighbor: Size?, range: Span, visit: fn(Size, Span)) {
-  joints = if neighbor is some(row) { @rows[row].joints[..] } else { [] }
-  first = joints.partition_point(joint => @ruler.span(joint.left).high - @job.stagger < range.low)
-  for gap in first..=joints.size {
-    var clear = Span { low: 0, high: @job.length }
-    if gap > 0 {
-      clear.low = @ruler.span(joints[gap - 1].right).low + @job.stagger
-    }
+fn Search.joints_of(self, neighbor: Size?) -> [Joint] {
+  if neighbor is some(row) { @rows[row].joints[..] } else { [] }
+}
 
-    if gap < joints.size {
-      clear.high = @ruler.span(joints[gap].left).high - @job.stagger
-    }
+// Returns the first gap between a neighbor's joints whose clear part isn't to the left of `range`.
+fn Search.first_gap(self, joints: [Joint], range: Span) -> Size {
+  joints.partition_point(joint => @ruler.span(joint.left).high - @job.stagger < range.low)
+}
 
-    if clear.low > range.high { break }
-    if not clear.is_empty() { visit(gap, clear) }
+// Returns the part of a gap that can be clear of the joints on each side.
+fn Search.clear_part(self, joints: [Joint], gap: Size) -> Span {
+  var clear = Span { low: 0, high: @job.length }
+  if gap > 0 {
+    clear.low = @ruler.span(joints[gap - 1].right).low + @job.stagger
   }
+
+  if gap < joints.size {
+    clear.high = @ruler.span(joints[gap].left).high - @job.stagger
+  }
+
+  clear
 }
 
 // Holds a new joint in one of a neighbor's gaps. Joints that the neighbor gets later keep clear of
@@ -93,8 +111,21 @@ fn Search.keep_clear(edit self, joint: Joint, neighbor: Size?, gap: Size) -> Boo
 
 // Returns the positions that any of the openings covers, as spans that are apart and in order.
 fn merged(openings: [Opening]) -> List<Span> {
+  proved require every opening in openings { opening.span.low <= opening.span.high }
+  claim run_rightward(result)
+  claim every opening in openings {
+    any span in result { span.contains(opening.span) }
+  }
+
   var spans = List<Span>()
-  for span in openings.map(opening => opening.span).sorted_by(span => span.low) {
+  in_order = openings.map(opening => opening.span).sorted_by(span => span.low)
+  for at, span in in_order {
+    invariant run_rightward(spans)
+    invariant if spans.last() is some(last) { at > 0 and last.low <= in_order[at - 1].low }
+    invariant every done in in_order[..at] {
+      any each in spans { each.contains(done) }
+    }
+
     if edit spans.last() is some(last) and span.low <= last.high {
       last.high = max(last.high, span.high)
     } else {

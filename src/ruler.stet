@@ -13,6 +13,8 @@ pub fn Span.is_empty(self) -> Bool { @low > @high }
 
 pub spec fn Span.has(self, position: Int) -> Bool { @low <= position <= @high }
 
+pub spec fn Span.contains(self, other: Span) -> Bool { @low <= other.low and other.high <= @high }
+
 pub fn Span.within(self, other: Span) -> Span {
   Span { low: max(@low, other.low), high: min(@high, other.high) }
 }

@@ -7,10 +7,10 @@ import random { Rng }
 import ./budget { Budget }
 import ./draft { Draft, Laid, Pile }
 import ./job { Job }
-import ./outlook { Outlook }
-import ./ruler { Checkpoint, Mark, Ruler, Span, exactly, origin }
+import ./outlook { Outlook, run_rightward }
+import ./ruler { Checkpoint, Mark, Ruler, Span, State, exactly, origin }
 
-part row, settle
+part row, settle, proofs/openings
 
 // Which course gets the next stone. Going upward finds a shortage of stones sooner, and going
 // across finds a clash between joints sooner.

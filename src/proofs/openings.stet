@@ -1,0 +1,55 @@
+// The terms for the claim that no place for a joint is missed.
+part of search
+
+// Where a joint lies, and which of its neighbors' joints it's between.
+spec data Spot { left: Int, right: Int, gaps: Gaps }
+
+// The marks leave room for these joints to keep clear of one from `left` to `right`, in this gap.
+spec fn is_clear(job: Job, marks: State, joints: [Joint], gap: Int, left: Int, right: Int) -> Bool {
+  0 <= gap <= joints.size and every i, joint in joints {
+    if i < gap {
+      marks.spans.get(joint.right) is some(span) and span.low + job.stagger <= left
+    } else {
+      marks.spans.get(joint.left) is some(span) and right + job.stagger <= span.high
+    }
+  }
+}
+
+spec fn Spot.is_open(self, job: Job, marks: State, under: [Joint], over: [Joint]) -> Bool {
+  1 <= @left
+    and @left + job.thinnest_joint <= @right < job.length
+    and is_clear(job, marks, under, @gaps.below, @left, @right)
+    and is_clear(job, marks, over, @gaps.above, @left, @right)
+}
+
+spec fn Opening.has(self, spot: Spot) -> Bool {
+  @gaps == spot.gaps and @span.low <= spot.left and spot.right <= @span.high
+}
+
+spec fn joints_in(rows: [Row], neighbor: Size?) -> [Joint] {
+  row = neighbor else return []
+  rows.get(row)?.joints else []
+}
+
+// Every open spot in the range is listed, if its gaps come before these.
+spec fn Search.lists_spots(
+  self,
+  row: Row,
+  range: Span,
+  openings: [Opening],
+  below: Int,
+  above: Int,
+) -> Bool {
+  (every opening in openings { opening.span.low <= opening.span.high }) and every spot: Spot {
+    if range.has(spot.left)
+        and spot.is_open(
+          @job,
+          @ruler.state(),
+          joints_in(@rows, row.below),
+          joints_in(@rows, row.above),
+        )
+        and (spot.gaps.below < below or (spot.gaps.below == below and spot.gaps.above < above)) {
+      any opening in openings { opening.has(spot) }
+    }
+  }
+}
