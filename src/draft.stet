@@ -30,10 +30,14 @@ pub spec fn total_worth(kinds: [Kind], measure: Measure) -> Int {
   kinds.sum(kind => kind.free * stock.worth(measure, kind.length))
 }
 
-pub spec fn are_in_order(kinds: [Kind]) -> Bool {
-  (every kind in kinds { kind.free > 0 }) and every j in 0..kinds.size {
+pub spec fn rise_in_length(kinds: [Kind]) -> Bool {
+  every j in 0..kinds.size {
     every i in 0..j { kinds[i].length < kinds[j].length }
   }
+}
+
+pub spec fn are_in_order(kinds: [Kind]) -> Bool {
+  rise_in_length(kinds) and every kind in kinds { kind.free > 0 }
 }
 
 // The pile has just the stones of its height from these lots, for the job's courses of that height.

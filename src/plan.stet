@@ -11,6 +11,8 @@ pub data Piece { stone: Stone, start: Width, end: Width }
 // The courses run from the bottom up, and their pieces from left to right.
 pub data Plan { courses: List<List<Piece>> }
 
+pub spec fn Plan.course(self, at: Int) -> [Piece] { @courses.get(at) else [] }
+
 pub fn Piece.length(self) -> Int { @end - @start }
 
 pub fn Piece.is_cut(self, job: Job) -> Bool { @length() != job.lots[@stone.lot].length }

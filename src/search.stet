@@ -5,12 +5,15 @@
 // the ruler, and are only settled once all the courses are full.
 import random { Rng }
 import ./budget { Budget }
-import ./draft { Draft, Laid, Pile }
-import ./job { Job }
-import ./outlook { Outlook, run_rightward }
-import ./ruler { Checkpoint, Mark, Ruler, Span, State, exactly, origin }
+import ./draft { Draft, Laid, Pile, rise_in_length, total_worth }
+import ./job { Job, Length }
+import ./outlook { Outlook, can_lay, can_make, is_joint, run_rightward }
+import ./plan { Piece, Plan }
+import ./ruler { Checkpoint, Mark, Places, Ruler, Span, State, exactly, origin }
+import ./rules { cuts_in, fills_wall, is_staggered, total_cuts }
+import ./stock
 
-part row, settle, proofs/openings
+part row, settle, proofs/openings, proofs/stage
 
 // Which course gets the next stone. Going upward finds a shortage of stones sooner, and going
 // across finds a clash between joints sooner.
@@ -42,7 +45,7 @@ data Choice { row: Size, moves: List<Move>, checkpoint: Checkpoint, is_made: Boo
 type Search {
   job: read Job,
   order: Order,
-  most_cuts: Int,
+  most_cuts: Int?,
   piles: List<Pile>,  // These are copies of the piles that the open rows draw on.
   rows: List<Row>,    // The open rows come first, and then their laid neighbors.
   open_count: Size,
@@ -102,7 +105,7 @@ fn Search.new(job: Job, draft: Draft, request: Request) -> Search {
   Search {
     job,
     order: request.order,
-    most_cuts: request.most_cuts else Int.max_value(),
+    most_cuts: request.most_cuts,
     piles,
     rows,
     open_count: request.courses.size,
@@ -136,15 +139,42 @@ fn Search.next_row(self) -> Size? {
 
 // The most cuts that this row may have, given those that the other rows are sure to need.
 fn Search.cuts_allowed(self, row: Size) -> Int {
-  @most_cuts - (@rows[..@open_count].sum(each => each.least_cuts()) - @rows[row].least_cuts())
+  claim every goal: Goal {
+    if @stage().is_heading_for(goal) and row < @open_count {
+      cuts_in(@job, goal.course(row)) <= result
+    }
+  } by {
+    cuts_are_allowed(@stage(), goal, row)
+  }
+
+  most_cuts = @most_cuts else return Int.max_value()
+  most_cuts - (@rows[..@open_count].sum(each => each.least_cuts()) - @rows[row].least_cuts())
 }
 
 fn Search.outlook(self, row: Size, edit budget: Budget) -> Outlook {
+  claim every goal: Goal {
+    if succeeds
+        and @stage().is_heading_for(goal)
+        and row < @open_count
+        and @rows[row].stones.is_empty() {
+      result.foresees(@job, goal.course(row))
+    }
+  }
+
   kinds = @piles[@rows[row].pile].kinds
   lengths = kinds.filter(kind => kind.free > 0).map(kind => kind.length)
   openings = @openings(row, Span { low: 0, high: @job.length })
   budget.spend(kinds.size + move_steps * openings.size + @open_count)
-  Outlook.new(@job, lengths, merged(openings), @cuts_allowed(row), edit budget)
+  spans = merged(openings)
+  prove every goal: Goal {
+    if @stage().is_heading_for(goal) and row < @open_count and @rows[row].stones.is_empty() {
+      can_lay(@job, lengths, spans, goal.course(row))
+    }
+  } by {
+    course_can_be_laid(self, goal, row, lengths, openings, spans)
+  }
+
+  Outlook.new(@job, lengths, spans, @cuts_allowed(row), edit budget)
 }
 
 // Lists every move in this row that might lead to a plan, with the most promising last.

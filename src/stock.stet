@@ -4,14 +4,16 @@ import ./job { Job, Lot }
 import ./plan { Piece, Plan }
 import ./rules { comes_from_stock, fills_wall, is_sound, uses_no_stone_twice }
 
-// A way to add up stones: one for each, or by how much each is longer than some length.
-pub spec type Measure = each_stone | beyond(Int)
+// A way to add up stones: count them all, count those of one length, or add what each has beyond
+// some length.
+pub spec type Measure = each_stone | of_length(Int) | beyond(Int)
 
 pub spec fn worth(measure: Measure, length: Int) -> Int {
   claim result >= 0
 
   match measure {
     :each_stone => 1
+    :of_length(wanted) => Int(length == wanted)
     :beyond(limit) => max(length - limit, 0)
   }
 }
@@ -134,6 +136,16 @@ pub proof fn course_is_covered(job: Job, height: Int, course: [Piece]) {
   prove every n in 1..=course.size {
     used(job, cover(job), height, course[..n]) >= course[n - 1].end + job.thickest_joint
   }
+}
+
+// So do its stones from any one on.
+pub proof fn rest_is_covered(job: Job, height: Int, course: [Piece], from: Int) {
+  require fills_wall(job, height, course), 0 <= from < course.size
+  decreases course.size - from
+  claim used(job, cover(job), height, course[from..])
+    >= job.length + job.thickest_joint - course[from].start
+
+  if from + 1 < course.size { rest_is_covered(job, height, course, from + 1) }
 }
 
 // The stones of a height have to cover all its courses.
