@@ -13,7 +13,7 @@ import ./ruler { Checkpoint, Mark, Places, Ruler, Span, State, exactly, origin }
 import ./rules { cuts_in, fills_wall, is_staggered, total_cuts }
 import ./stock
 
-part row, settle, proofs/openings, proofs/stage
+part row, settle, proofs/openings, proofs/stage, proofs/moves, proofs/making
 
 // Which course gets the next stone. Going upward finds a shortage of stones sooner, and going
 // across finds a clash between joints sooner.
@@ -179,24 +179,57 @@ fn Search.outlook(self, row: Size, edit budget: Budget) -> Outlook {
 
 // Lists every move in this row that might lead to a plan, with the most promising last.
 fn Search.moves(edit self, at: Size, edit rng: Rng, edit budget: Budget) -> List<Move> {
+  claim @stage().is_like((old self).stage()) and @stage().marks == (old self).stage().marks
+  claim every goal: Goal {
+    if succeeds and (old self).stage().is_heading_for(goal) and (old self).stage().has_room(at) {
+      @stage().is_heading_for(goal) and @stage().offers_next(goal, at, result)
+    }
+  }
+
   if @rows[at].stones.is_empty() { @rows[at].outlook = @outlook(at, edit budget) }
+  proof same_goals((old self).stage(), @stage())
+  @list_moves(at, edit rng, edit budget)
+}
+
+fn Search.list_moves(self, at: Size, edit rng: Rng, edit budget: Budget) -> List<Move> {
+  claim every goal: Goal {
+    if succeeds
+        and @stage().is_heading_for(goal)
+        and @stage().has_room(at)
+        and @rows[at].outlook.foresees(@job, goal.course(at)) {
+      @stage().offers_next(goal, at, result)
+    }
+  }
 
   row = @rows[at]
   pile = @piles[row.pile]
+  prove every goal: Goal {
+    if @stage().is_heading_for(goal) and @stage().has_room(at) { pile.kinds.size > 0 }
+  } by {
+    stone_is_free(@stage(), goal, at, row.stones.size)
+  }
+
   longest = pile.kinds.last() else return []
   start = @ruler.span(row.next_start())
-  openings = @openings(at, start.plus(Span { low: 1, high: longest.length }))
+  range = start.plus(Span { low: 1, high: longest.length })
+  openings = @openings(at, range)
   cuts_allowed = @cuts_allowed(at)
 
   var moves = List<Move>()
   for index, kind in pile.kinds {
+    invariant @stage().lists_steps(at, openings, cuts_allowed, moves, (index, 0, 0))
+
     if kind.free == 0 { continue }
-    for is_cut in [false, true] {
+    for sawing, is_cut in [false, true] {
+      invariant @stage().lists_steps(at, openings, cuts_allowed, moves, (index, sawing, 0))
+
       lengths = @piece_lengths(kind.length, is_cut)
       if lengths.is_empty() { continue }
 
       ends = start.plus(lengths)
-      for position in 0..=openings.size {
+      for position in 0..openings.size + 1 {
+        invariant @stage().lists_steps(at, openings, cuts_allowed, moves, (index, sawing, position))
+
         opening = openings.get(position)  // The last, which is none, stands for the wall's end.
         (reach, cuts_after) = @landing(row, ends, opening) else continue
         least_cuts = max(row.least_cuts(), row.cuts + Int(is_cut) + cuts_after)
@@ -221,6 +254,16 @@ fn Search.moves(edit self, at: Size, edit rng: Rng, edit budget: Budget) -> List
   budget.spend(
     choice_steps + @open_count + pile.kinds.size * (1 + openings.size) + move_steps * moves.size
   )
+  prove every goal: Goal, places: Places {
+    if @stage().follows(goal, places)
+        and @stage().has_room(at)
+        and row.outlook.foresees(@job, goal.course(at)) {
+      @stage().offers_next(goal, at, moves)
+    }
+  } by {
+    next_is_listed(self, goal, places, at, range, openings, cuts_allowed, moves)
+  }
+
   moves.sort_by(move => (-move.least_cuts, not move.is_cut, -move.rank))
   moves
 }
@@ -268,6 +311,18 @@ fn Search.advance(edit self, edit choices: List<Choice>, edit budget: Budget) ->
 
 // Returns false if the move doesn't fit, and then only the ruler has changed.
 fn Search.make(edit self, at: Size, move: Move) -> Bool {
+  claim @stage().has_tried((old self).stage(), at, move, result)
+
+  // A goal's next move always fits.
+  claim every goal: Goal {
+    if (old self).stage().is_heading_for(goal) and (old self).stage().is_next(goal, at, move) {
+      result and @stage().is_heading_for(goal)
+    }
+  } by {
+    next_is_made((old self).stage(), @stage(), goal, at, move, result)
+  }
+
+  proof ruler.extends_itself(@ruler.state())
   start = @rows[at].next_start()
   inside = Span { low: 0, high: @job.length - 1 }
   end = @ruler.add_mark(if move.gaps is none { exactly(@job.length) } else { inside })
@@ -292,6 +347,10 @@ fn Search.make(edit self, at: Size, move: Move) -> Bool {
 }
 
 fn Search.take_back(edit self, at: Size) {
+  claim every before: Stage {
+    if (old self).stage().is_one_past(before, at) { @stage().resumes(before, at) }
+  }
+
   edit row = @rows[at]
   placed = row.stones.pop() else panic("a move that was made left a stone")
   move = placed.move

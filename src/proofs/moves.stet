@@ -1,0 +1,227 @@
+// Why a goal's next stone is always among a row's moves.
+part of search
+
+// The same row, but that an empty one may have a new outlook.
+spec fn Row.is_like(self, other: Row) -> Bool {
+  @pile == other.pile
+    and @below == other.below
+    and @above == other.above
+    and @first_estimate == other.first_estimate
+    and @stones == other.stones
+    and @joints == other.joints
+    and @cuts == other.cuts
+    and (@stones.is_empty() or @outlook == other.outlook)
+}
+
+spec fn Stage.has_same_request(self, other: Stage) -> Bool {
+  @job == other.job
+    and @most_cuts == other.most_cuts
+    and @open_count == other.open_count
+    and @rows.size == other.rows.size
+}
+
+// Apart from the ruler, nothing that matters has changed.
+spec fn Stage.is_like(self, other: Stage) -> Bool {
+  @has_same_request(other)
+    and @piles == other.piles
+    and every at, row in @rows { row.is_like(other.rows[at]) }
+}
+
+proof fn still_follows(before: Stage, after: Stage, goal: Goal, places: Places) {
+  require after.is_like(before), after.marks == before.marks, before.follows(goal, places)
+  claim after.follows(goal, places)
+
+  prove every pile: Int, need: Need {
+    after.demand(goal, pile, need) == before.demand(goal, pile, need)
+  } by {
+    prove every at in 0..after.open_count {
+      after.row_needs(goal, at, pile, need) == before.row_needs(goal, at, pile, need)
+    }
+  }
+}
+
+proof fn same_goals(before: Stage, after: Stage) {
+  require after.is_like(before), after.marks == before.marks
+  claim every goal: Goal {
+    if before.is_heading_for(goal) { after.is_heading_for(goal) }
+  }
+
+  prove every goal: Goal, places: Places {
+    if before.follows(goal, places) { after.follows(goal, places) }
+  } by {
+    still_follows(before, after, goal, places)
+  }
+}
+
+spec fn Stage.has_room(self, at: Int) -> Bool {
+  0 <= at < @open_count <= @rows.size and @rows[at].stones.size <= @rows[at].joints.size
+}
+
+// The move lays the goal's next stone in this row.
+spec fn Stage.is_next(self, goal: Goal, at: Int, move: Move) -> Bool {
+  row = @rows.get(at) else return false
+  (course, i) = (goal.course(at), row.stones.size)
+  piece = course.get(i) else return false
+  kind = @piles.get(row.pile)?.kinds.get(move.kind) else return false
+  @has_room(at)
+    and row.outlook.foresees(@job, course)
+    and @job.lots.get(piece.stone.lot)?.length == kind.length
+    and move.is_cut == rules.is_sawn(@job, piece)
+    and move.least_cuts <= cuts_in(@job, course)
+    and move.waste == kind.length + @job.thickest_joint - (move.reach - row.reach())
+    and if i + 1 == course.size {
+      move.gaps is none and move.reach == @job.length + @job.thickest_joint
+    } else {
+      move.gaps == @spot_of(goal, at, i + 1).gaps and move.reach >= course[i + 1].start
+    }
+}
+
+// A stone in exact positions, in a row that ends up with `cuts`. `position` says which opening its
+// joint is in, and `next` is where the stone after it starts, or else is the course's cover.
+spec data Step {
+  kind: Int,
+  is_cut: Bool,
+  position: Int,
+  start: Int,
+  end: Int,
+  next: Int,
+  cuts: Int,
+}
+
+// None of the search's shortcuts has a reason to drop this step.
+spec fn Stage.permits(self, at: Int, openings: [Opening], cuts_allowed: Int, step: Step) -> Bool {
+  row = @rows.get(at) else return false
+  pile = @piles.get(row.pile) else return false
+  kind = pile.kinds.get(step.kind) else return false
+  (length, cuts_after) = (step.end - step.start, step.cuts - row.cuts - Int(step.is_cut))
+  kind.free > 0
+    and (@marks.spans.get(row.next_start()) is some(starts) and starts.has(step.start))
+    and (if step.is_cut {
+      @job.shortest_cut <= length <= kind.length - max(@job.kerf, 1)
+    } else {
+      length == kind.length
+    })
+    and row.least_cuts() <= step.cuts <= cuts_allowed
+    and 0 <= cuts_after <= step.cuts
+    and kind.length + @job.thickest_joint - (step.next - row.reach()) <= pile.spare
+    and if openings.get(step.position) is some(opening) {
+      opening.span.low <= step.end
+        and step.next <= opening.span.high
+        and @job.thinnest_joint <= step.next - step.end <= @job.thickest_joint
+        and row.outlook.admits(step.next, cuts_after)
+    } else {
+      step.position == openings.size
+        and step.end == @job.length
+        and step.next == @job.length + @job.thickest_joint
+    }
+}
+
+spec fn Stage.takes(self, at: Int, openings: [Opening], step: Step, move: Move) -> Bool {
+  row = @rows.get(at) else return false
+  kind = @piles.get(row.pile)?.kinds.get(move.kind) else return false
+  move.kind == step.kind
+    and move.is_cut == step.is_cut
+    and move.gaps == openings.get(step.position)?.gaps
+    and move.least_cuts <= step.cuts
+    and move.waste == kind.length + @job.thickest_joint - (move.reach - row.reach())
+    and move.reach >= step.next
+    and (move.gaps is not none or move.reach == step.next)
+}
+
+// Every permitted step has a move, if its kind, its cut and its position come before `tried`.
+spec fn Stage.lists_steps(
+  self,
+  at: Int,
+  openings: [Opening],
+  cuts_allowed: Int,
+  moves: [Move],
+  tried: (Int, Int, Int),
+) -> Bool {
+  every step: Step {
+    if (step.kind, Int(step.is_cut), step.position) < tried
+        and @permits(at, openings, cuts_allowed, step) {
+      any move in moves { @takes(at, openings, step, move) }
+    }
+  }
+}
+
+spec fn Stage.offers_next(self, goal: Goal, at: Int, moves: [Move]) -> Bool {
+  any move in moves { @is_next(goal, at, move) }
+}
+
+proof fn next_is_listed(
+  search: Search,
+  goal: Goal,
+  places: Places,
+  at: Int,
+  range: Span,
+  openings: [Opening],
+  cuts_allowed: Int,
+  moves: [Move],
+) {
+  spec stage = search.stage()
+
+  require stage.follows(goal, places), stage.has_room(at)
+
+  spec row = stage.rows[at]
+  spec kinds = stage.piles[row.pile].kinds
+
+  require row.outlook.foresees(stage.job, goal.course(at)),
+    cuts_in(stage.job, goal.course(at)) <= cuts_allowed
+  require kinds.size > 0,
+    stage.marks.spans.get(row.next_start()) is some(starts)
+      and range.low <= starts.low + 1
+      and range.high >= starts.high + kinds[kinds.size - 1].length
+  require search.lists_spots(row, range, openings, joints_in(stage.rows, row.below).size + 1, 0)
+  require stage.lists_steps(at, openings, cuts_allowed, moves, (kinds.size, 0, 0))
+
+  claim stage.offers_next(goal, at, moves)
+
+  (job, course, i) = (stage.job, goal.course(at), row.stones.size)
+  prove row.begins(job, course)
+    and row.lies_at(course, places, stage.marks.spans.size)
+    and i < course.size
+  piece = course[i]
+  is_last = i + 1 == course.size
+  prove places.of(row.next_start()) == piece.start
+  prove rules.comes_from_stock(job, stage.piles[row.pile].height, piece)
+  prove cuts_in(job, course)
+    == row.cuts + Int(rules.is_sawn(job, piece)) + cuts_in(job, course[i + 1..])
+
+  stone_is_free(stage, goal, at, i)
+  length = job.lots[piece.stone.lot].length
+  kind = kinds.find_where(kind => kind.free > 0 and kind.length == length) else 0
+  prove kinds[kind].free > 0 and kinds[kind].length == length
+
+  next = if is_last { job.length + job.thickest_joint } else { course[i + 1].start }
+  row_is_supplied(stage, goal, at, :spare)
+  if not is_last {
+    stock.rest_is_covered(job, stage.piles[row.pile].height, course, i + 1)
+    spot_is_open(stage, goal, places, at, i + 1)
+    prove range.has(piece.end)
+    prove any opening in openings { opening.has(stage.spot_of(goal, at, i + 1)) }
+  }
+
+  prove length + job.thickest_joint - (next - row.reach()) <= stage.piles[row.pile].spare
+  position = if is_last {
+    openings.size
+  } else {
+    openings.find_where(opening => opening.has(stage.spot_of(goal, at, i + 1))) else 0
+  }
+
+  step = Step {
+    kind,
+    is_cut: rules.is_sawn(job, piece),
+    position,
+    start: piece.start,
+    end: piece.end,
+    next,
+    cuts: cuts_in(job, course),
+  }
+
+  prove stage.permits(at, openings, cuts_allowed, step)
+  prove any move in moves { stage.takes(at, openings, step, move) }
+  prove every move in moves {
+    if stage.takes(at, openings, step, move) { stage.is_next(goal, at, move) }
+  }
+}
