@@ -13,7 +13,7 @@ import ./ruler { Checkpoint, Mark, Places, Ruler, Span, State, exactly, origin }
 import ./rules { cuts_in, fills_wall, is_staggered, total_cuts }
 import ./stock
 
-part row, settle, proofs/openings, proofs/stage, proofs/moves, proofs/making
+part row, settle, proofs/openings, proofs/stage, proofs/moves, proofs/making, proofs/choices
 
 // Which course gets the next stone. Going upward finds a shortage of stones sooner, and going
 // across finds a clash between joints sooner.
@@ -40,7 +40,13 @@ data Move {
 }
 
 // The moves that are still to be tried at one point in the search, with the best last.
-data Choice { row: Size, moves: List<Move>, checkpoint: Checkpoint, is_made: Bool = false }
+data Choice {
+  row: Size,
+  moves: List<Move>,
+  checkpoint: Checkpoint,
+  is_made: Bool = false,
+  before: ProofOnly<Stage>,
+}
 
 type Search {
   job: read Job,
@@ -67,13 +73,7 @@ pub fn run(
   budget.spend(search.size())
   if not search.estimate_rows(edit budget) { return :no_way }
 
-  var choices = List<Choice>()
-  while search.next_row() is some(row) {
-    moves = search.moves(row, edit rng, edit budget)
-    choices.push(Choice { row, moves, checkpoint: search.ruler.checkpoint() })
-    if not search.advance(edit choices, edit budget) { return :no_way }
-  }
-
+  if not search.fill_rows(edit rng, edit budget) { return :no_way }
   :found(List.filled_by(search.open_count, row => search.settle(row, edit budget)))
 }
 
@@ -128,8 +128,59 @@ fn Search.estimate_rows(edit self, edit budget: Budget) -> Bool {
   true
 }
 
+// Adds stones until every open row is full. Returns false if there's no way to.
+fn Search.fill_rows(edit self, edit rng: Rng, edit budget: Budget) -> Bool {
+  claim every goal: Goal {
+    if succeeds and (old self).stage().is_heading_for(goal) { result }
+  }
+
+  var choices = List<Choice>()
+  while @next_row() is some(row) {
+    invariant @stage().is_reached_by(choices) and are_made(choices)
+    invariant every goal: Goal {
+      if (old self).stage().is_heading_for(goal) {
+        @stage().is_heading_for(goal) or lead_to(choices, goal)
+      }
+    }
+
+    @add_choice(row, edit choices, edit rng, edit budget)
+    if not @advance(edit choices, edit budget) { return false }
+  }
+
+  true
+}
+
+// Adds the choice of a row's next stone, with none of its moves made yet.
+fn Search.add_choice(
+  edit self,
+  row: Size,
+  edit choices: List<Choice>,
+  edit rng: Rng,
+  edit budget: Budget,
+) {
+  proved require @stage().is_reached_by(choices), are_made(choices), @stage().has_room(row)
+  claim if succeeds { @stage().is_reached_by(choices) }
+  claim every goal: Goal {
+    if succeeds and ((old self).stage().is_heading_for(goal) or lead_to(old choices, goal)) {
+      lead_to(choices, goal)
+    }
+  }
+
+  moves = @moves(row, edit rng, edit budget)
+  proof ruler.extends_itself(@ruler.state())
+  prove if choices.last() is some(last) { @stage().comes_after(last) } by {
+    if choices.last() is some(top) {
+      still_one_past(top.before, top.row, (old self).stage(), @stage())
+    }
+  }
+
+  choices.push(Choice { row, moves, checkpoint: @ruler.checkpoint(), before: proof_only(@stage()) })
+}
+
 // Returns the row to add a stone to, or none if all are full.
 fn Search.next_row(self) -> Size? {
+  claim if result is some(row) { @stage().has_room(row) }
+
   open_rows = @rows[..@open_count]
   if @order is :upward { return open_rows.find_where(row => not row.is_full()) }
 
@@ -289,24 +340,78 @@ fn Search.landing(self, row: Row, ends: Span, opening: Opening?) -> (Int, Int)? 
 // Makes the next move that fits, going back to earlier choices as the later ones run out. Returns
 // false if every move has been tried.
 fn Search.advance(edit self, edit choices: List<Choice>, edit budget: Budget) -> Bool {
+  proved require @stage().is_reached_by(choices)
+  claim if succeeds and result { @stage().is_reached_by(choices) and are_made(choices) }
+
+  // No goal is skipped: either its move has just been made, or it's still to come.
+  claim every goal: Goal {
+    if succeeds and lead_to(old choices, goal) {
+      result and (@stage().is_heading_for(goal) or lead_to(choices, goal))
+    }
+  }
+
   while edit choices.last() is some(choice) {
-    if choice.is_made {
-      @take_back(choice.row)
-      choice.is_made = false
+    invariant @stage().is_reached_by(choices)
+    invariant every goal: Goal {
+      if lead_to(old choices, goal) { lead_to(choices, goal) }
     }
 
-    @ruler.undo(choice.checkpoint)
-    if choice.moves.pop() is some(move) {
-      steps_before = @ruler.steps
-      choice.is_made = @make(choice.row, move)
-      budget.spend(move_steps + @ruler.steps - steps_before)
-      if choice.is_made { return true }
-    } else {
+    @go_back(edit choice)
+    if choice.moves.is_empty() {
+      spec spent = choice.before
       choices.pop()
+      prove if choices.last() is some(last) { @stage().comes_after(last) } by {
+        if choices.last() is some(top) { still_one_past(top.before, top.row, spent, @stage()) }
+      }
+    } else {
+      @try_next(edit choice, edit budget)
+      if choice.is_made { return true }
     }
   }
 
   false
+}
+
+// Puts everything back as it was before this choice.
+fn Search.go_back(edit self, edit choice: Choice) {
+  proved require @stage().comes_after(choice), choice.checkpoint.marks(choice.before.marks)
+  claim @stage().resumes(choice.before, choice.row) and @stage().marks == choice.before.marks
+  claim identical(choice, Choice { ..old choice, is_made: false })
+
+  if choice.is_made {
+    @take_back(choice.row)
+    choice.is_made = false
+  }
+
+  @ruler.undo(choice.checkpoint)
+  proof ruler.extends_itself(@ruler.state())
+}
+
+// Tries the best move that's left in this choice.
+fn Search.try_next(edit self, edit choice: Choice, edit budget: Budget) {
+  proved require @stage().resumes(choice.before, choice.row), @stage().marks == choice.before.marks
+  claim @stage().comes_after(choice)
+  claim choice.row == old choice.row
+    and choice.checkpoint == old choice.checkpoint
+    and choice.before == old choice.before
+  claim every goal: Goal {
+    if (old choice).leads_to(goal) {
+      choice.leads_to(goal) or (choice.is_made and @stage().is_heading_for(goal))
+    }
+  }
+
+  move = choice.moves.pop() else panic("a spent choice is dropped")
+  steps_before = @ruler.steps
+  choice.is_made = @make(choice.row, move)
+  proof move_is_tried_afresh(
+    choice.before,
+    (old self).stage(),
+    @stage(),
+    choice.row,
+    move,
+    choice.is_made,
+  )
+  budget.spend(move_steps + @ruler.steps - steps_before)
 }
 
 // Returns false if the move doesn't fit, and then only the ruler has changed.

@@ -106,7 +106,7 @@ fn Search.wander(edit self, edit choices: List<Choice>, edit rng: Rng, edit budg
     move = @moves(row, edit rng, edit budget).last() else return
     checkpoint = @ruler.checkpoint()
     is_made = @make(row, move)
-    choices.push(Choice { row, moves: [], checkpoint, is_made })
+    choices.push(Choice { row, moves: [], checkpoint, is_made, before: proof_only(@stage()) })
     if not is_made { return }
   }
 }
@@ -124,8 +124,7 @@ test "no shortcut drops a planted wall's plan" (seed: u64, order: Order) {
 
   var choices = List<Choice>()
   while search.next_row() is some(row) {
-    moves = search.moves(row, edit rng, edit budget)
-    choices.push(Choice { row, moves, checkpoint: search.ruler.checkpoint() })
+    search.add_choice(row, edit choices, edit rng, edit budget)
     depth = choices.size
     loop {
       expect search.advance(edit choices, edit budget) and choices.size == depth
