@@ -63,6 +63,7 @@ spec fn are_piles_for(piles: [Pile], pile_of: [Size], heights: [Length]) -> Bool
 // Every stone that matches a course is on its pile.
 pub spec fn Draft.is_untouched(self, job: Job) -> Bool {
   @courses.size == job.heights.size
+    and (every stones in @courses { stones.is_empty() })
     and are_piles_for(@piles, @pile_of, job.heights)
     and every pile in @piles { pile.holds(job, job.lots) }
 }

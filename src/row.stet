@@ -26,6 +26,9 @@ data Opening { gaps: Gaps, span: Span }
 
 // A neighbor that the search won't change. Only its joints matter.
 fn Row.laid(stones: [Laid], edit ruler: Ruler) -> Row {
+  claim result.stones.is_empty() and result.below is none and result.above is none
+  claim if stones.is_empty() { result.is_blank() and ruler.state() == (old ruler).state() }
+
   var joints = List<Joint>()
   for i in 1..stones.size {
     left = ruler.add_mark(exactly(stones[i - 1].end))

@@ -13,7 +13,14 @@ import ./ruler { Checkpoint, Mark, Places, Ruler, Span, State, exactly, origin }
 import ./rules { cuts_in, fills_wall, is_staggered, total_cuts }
 import ./stock
 
-part row, settle, proofs/openings, proofs/stage, proofs/moves, proofs/making, proofs/choices
+part row
+part settle
+part proofs/openings
+part proofs/stage
+part proofs/moves
+part proofs/making
+part proofs/choices
+part proofs/start
 
 // Which course gets the next stone. Going upward finds a shortage of stones sooner, and going
 // across finds a clash between joints sooner.
@@ -23,6 +30,20 @@ pub data Request {
   courses: [Size],  // The unlaid courses to lay.
   most_cuts: Int?,  // The cuts allowed in all of those together, if there's a limit.
   order: Order,
+}
+
+// The plan is sound, and from course `first` up it has the request's heights, within its cuts.
+pub spec fn Request.is_met_in(self, job: Job, plan: Plan, first: Int) -> Bool {
+  rules.is_sound(job, plan)
+    and 0 <= first <= job.heights.size - @courses.size
+    and (every at, course in @courses {
+      course == @courses[0] + at and job.heights.get(course) == job.heights[first + at]
+    })
+    and if @most_cuts is some(most) {
+      total_cuts(job, plan.courses[first..first + @courses.size]) <= most
+    } else {
+      true
+    }
 }
 
 // `found` has the stones for each course of the request. `no_way` is a proof that there are none.
@@ -69,7 +90,22 @@ pub fn run(
   edit rng: Rng,
   edit budget: Budget,
 ) -> Outcome {
+  // With nothing laid, it only says `no_way` if no sound plan has a band like the one asked for.
+  claim every plan: Plan, first: Int {
+    if succeeds and draft.is_untouched(job) and request.is_met_in(job, plan, first) {
+      result is :found(_)
+    }
+  }
+
   var search = Search.new(job, draft, request)
+  prove every plan: Plan, first: Int {
+    if draft.is_untouched(job) and request.is_met_in(job, plan, first) {
+      any goal: Goal { search.stage().is_heading_for(goal) }
+    }
+  } by {
+    heads_for_band(search.stage(), job, request, plan, first)
+  }
+
   budget.spend(search.size())
   if not search.estimate_rows(edit budget) { return :no_way }
 
@@ -78,18 +114,40 @@ pub fn run(
 }
 
 fn Search.new(job: Job, draft: Draft, request: Request) -> Search {
+  claim every row in result.rows { row.stones.is_empty() }
+  claim if is_band(job, draft, request.courses) { result.stage().is_start_of(job, request) }
+
+  spec is_bare = is_band(job, draft, request.courses)
   var ruler = Ruler.new(), rows = List<Row>(), piles = List<Pile>()
   var row_of = Map<Int, Size>(), copied = Map<Size, Size>()
-  for course in request.courses {
+  for at, course in request.courses {
+    invariant rows.size == at and are_listed(row_of, request.courses)
+    invariant every row in rows { row.is_blank() and row.below is none and row.above is none }
+    invariant every original, pile in copied {
+      pile < piles.size and draft.piles.get(original) == piles[pile]
+    }
+
+    invariant if is_bare { are_set_up(job, request.courses[..at], piles, rows) }
+
     pile = copied.get_or_insert(draft.pile_of[course], piles.size)
     if pile == piles.size { piles.push(draft.piles[draft.pile_of[course]]) }
     row_of[course] = rows.size
     rows.push(Row { pile })
   }
 
+  spec bare_ruler = ruler.state()
+
   // With no stagger, joints may line up, so no course has to know of its neighbors.
   if job.stagger > 0 {
     for at, course in request.courses {
+      invariant rows.size >= request.courses.size and are_listed(row_of, request.courses)
+      invariant every row in rows { row.stones.is_empty() }
+      invariant if is_bare {
+        are_set_up(job, request.courses, piles, rows)
+          and have_neighbors(job, request.courses.size, rows)
+          and ruler.state() == bare_ruler
+      }
+
       for neighbor in [course - 1, course + 1] {
         if not row_of.has(neighbor) and draft.courses.get(neighbor) is some(stones) {
           row_of[neighbor] = rows.size
@@ -120,9 +178,36 @@ fn Search.size(self) -> Int {
 
 // Gives each row a first lower bound on its cuts. Returns false if one of them can't be laid.
 fn Search.estimate_rows(edit self, edit budget: Budget) -> Bool {
+  proved require every row in @rows { row.stones.is_empty() }
+  claim every goal: Goal {
+    if succeeds and (old self).stage().is_heading_for(goal) {
+      result and @stage().is_heading_for(goal)
+    }
+  }
+
   // The first row is left out, since its first move works out the same thing.
   for row in 1..@open_count {
-    @rows[row].first_estimate = @outlook(row, edit budget).cuts_needed(exactly(0)) else return false
+    invariant @open_count == old @open_count and every each in @rows { each.stones.is_empty() }
+    invariant every goal: Goal {
+      if (old self).stage().is_heading_for(goal) { @stage().is_heading_for(goal) }
+    }
+
+    spec before = @stage()
+    estimate = @outlook(row, edit budget).cuts_needed(exactly(0))
+    prove every goal: Goal {
+      if before.is_heading_for(goal) {
+        estimate is some(cuts) and cuts <= cuts_in(@job, goal.course(row))
+      }
+    } by {
+      prove goal.course(row)[0].start == 0
+    }
+
+    @rows[row].first_estimate = estimate else return false
+    prove every goal: Goal, places: Places {
+      if before.follows(goal, places) { @stage().follows(goal, places) }
+    } by {
+      estimate_is_safe(before, @stage(), goal, places, row)
+    }
   }
 
   true

@@ -128,6 +128,31 @@ pub proof fn courses_add_up(job: Job, plan: Plan, measure: Measure, height: Int,
   }
 }
 
+// What a course of this height uses beyond `least`.
+pub spec fn surplus(
+  job: Job,
+  plan: Plan,
+  measure: Measure,
+  height: Int,
+  least: Int,
+  c: Int,
+) -> Int {
+  if job.heights.get(c) == height { used(job, measure, height, plan.course(c)) - least } else { 0 }
+}
+
+pub proof fn surpluses_add_up(job: Job, plan: Plan, measure: Measure, height: Int, least: Int) {
+  require is_sound(job, plan)
+  claim range_list(0, plan.courses.size).sum(c => surplus(job, plan, measure, height, least, c))
+    <= on_hand(job, measure, height) - job.heights.count(each => each == height) * least
+
+  stock_suffices(job, plan, measure, height)
+  prove every n in 0..=plan.courses.size {
+    range_list(0, n).sum(c => surplus(job, plan, measure, height, least, c))
+        + job.heights[..n].count(each => each == height) * least
+      <= plan.courses[..n].sum(course => used(job, measure, height, course))
+  }
+}
+
 // A course's stones reach across the wall if they're given the thickest joints.
 pub proof fn course_is_covered(job: Job, height: Int, course: [Piece]) {
   require fills_wall(job, height, course)
