@@ -4,16 +4,51 @@
 // every uncut course needs a half block and there are only eight. The stagger is ignored here, so
 // the order of a course's stones doesn't matter, and there's far less to search.
 import ./budget { Budget }
-import ./draft { Kind }
+import ./draft { Kind, are_in_order, total_worth }
 import ./job { Job }
+import ./plan { Piece, Plan }
+import ./rules
+import ./stock { Measure }
 
 part proofs/packing
 
 // The kinds of the whole stones that fill a course, from the longest to the shortest.
 type Recipe = List<Size>
 
+// How many of the courses of this height, from `first` to before `end`, have no cut.
+pub spec fn uncut_courses(job: Job, plan: Plan, height: Int, first: Int, end: Int) -> Int {
+  range_list(first, end)
+    .count(c => job.heights.get(c) == height and rules.cuts_in(job, plan.course(c)) == 0)
+}
+
+// No sound plan has more uncut courses of this height.
+pub spec fn limits_uncut(job: Job, height: Int, most: Int) -> Bool {
+  every plan: Plan {
+    if rules.is_sound(job, plan) {
+      uncut_courses(job, plan, height, 0, job.heights.size) <= most
+    }
+  }
+}
+
+// These are all the job's stones of this height.
+pub spec fn are_all_of(job: Job, height: Int, kinds: [Kind]) -> Bool {
+  kinds.size <= 1 << 48 and are_in_order(kinds) and every measure: Measure {
+    total_worth(kinds, measure) == stock.on_hand(job, measure, height)
+  }
+}
+
 // Returns the most uncut courses that can be made at once, counting no higher than `wanted`.
 pub fn most_uncut_courses(job: Job, kinds: [Kind], wanted: Int, edit budget: Budget) -> Int {
+  claim every height: Int {
+    if succeeds
+        and are_all_of(job, height, kinds)
+        and job.heights.count(each => each == height) <= wanted {
+      limits_uncut(job, height, result)
+    }
+  } by {
+    plans_are_batches(job, kinds, height)
+  }
+
   claim every courses in 0..=wanted {
     if succeeds and can_fill(job, kinds, kinds.map(kind => kind.free), courses) {
       courses <= result

@@ -210,3 +210,167 @@ proof fn one_is_made(
     rest_can_be_filled(job, kinds, left, batch, later, after)
   }
 }
+
+spec fn kind_of(job: Job, kinds: [Kind], piece: Piece) -> Size {
+  at = kinds.find_where(kind => job.lots.get(piece.stone.lot)?.length == kind.length) else 0
+  if at < 1 << 48 { at } else { 0 }
+}
+
+// Those of the chosen kinds that are below `limit`, from the longest to the shortest.
+spec fn longest_first(chosen: [Size], limit: Int) -> [Size] {
+  decreases limit
+  claim every j, kind in result {
+    kind < limit and every i in 0..j { kind <= result[i] }
+  }
+
+  claim every kind in 0..limit {
+    result.count(each => each == kind) == chosen.count(each => each == kind)
+  }
+
+  if limit <= 0 {
+    []
+  } else {
+    chosen.filter(kind => kind == limit - 1) + longest_first(chosen, limit - 1)
+  }
+}
+
+proof fn order_is_ignored(kinds: [Kind], chosen: [Size], limit: Int) {
+  decreases limit
+  claim longest_first(chosen, limit).size == chosen.count(kind => kind < limit)
+  claim total_length(kinds, longest_first(chosen, limit))
+    == total_length(kinds, chosen.filter(kind => kind < limit))
+
+  if limit > 0 {
+    order_is_ignored(kinds, chosen, limit - 1)
+    prove every n in 0..=chosen.size {
+      total_length(kinds, chosen[..n].filter(kind => kind < limit))
+        == total_length(kinds, chosen[..n].filter(kind => kind < limit - 1))
+          + total_length(kinds, chosen[..n].filter(kind => kind == limit - 1))
+    }
+  }
+}
+
+spec fn mix_of(job: Job, kinds: [Kind], course: [Piece]) -> Mix {
+  Mix { kinds: longest_first(course.map(piece => kind_of(job, kinds, piece)), kinds.size) }
+}
+
+proof fn kind_is_counted(kinds: [Kind], at: Int) {
+  require are_in_order(kinds), 0 <= at < kinds.size
+  claim total_worth(kinds, :of_length(kinds[at].length)) == kinds[at].free
+
+  prove total_worth(kinds[..at], :of_length(kinds[at].length)) == 0
+  prove total_worth(kinds[at + 1..], :of_length(kinds[at].length)) == 0
+}
+
+proof fn piece_has_kind(job: Job, kinds: [Kind], height: Int, piece: Piece) {
+  require are_all_of(job, height, kinds), rules.comes_from_stock(job, height, piece)
+  claim kinds.get(kind_of(job, kinds, piece))?.length == job.lots[piece.stone.lot].length
+
+  lot = job.lots[piece.stone.lot]
+  prove 0
+    < stock.lot_worth(:of_length(lot.length), height, lot)
+    <= stock.on_hand(job, :of_length(lot.length), height)
+  prove total_worth(kinds, :of_length(lot.length)) > 0
+  prove any kind in kinds { kind.length == lot.length }
+}
+
+proof fn uncut_course_is_mix(job: Job, kinds: [Kind], height: Int, course: [Piece]) {
+  require are_all_of(job, height, kinds),
+    rules.fills_wall(job, height, course),
+    rules.cuts_in(job, course) == 0
+  claim mix_of(job, kinds, course).fills(job, kinds)
+  claim every at, kind in kinds {
+    mix_of(job, kinds, course).kinds.count(each => each == at)
+      == stock.used(job, :of_length(kind.length), height, course)
+  }
+
+  chosen = course.map(piece => kind_of(job, kinds, piece))
+  prove every piece in course {
+    kinds.get(kind_of(job, kinds, piece))?.length == job.lots[piece.stone.lot].length
+  } by {
+    piece_has_kind(job, kinds, height, piece)
+  }
+
+  prove every i, piece in course { kinds.get(chosen[i])?.length == piece.end - piece.start }
+  prove every n in 1..=course.size {
+    total_length(kinds, chosen[..n]) + (n - 1) * job.thinnest_joint
+      <= course[n - 1].end
+      <= total_length(kinds, chosen[..n]) + (n - 1) * job.thickest_joint
+  }
+
+  order_is_ignored(kinds, chosen, kinds.size)
+  prove chosen.filter(kind => kind < kinds.size) == chosen
+  prove total_length(kinds, mix_of(job, kinds, course).kinds) == total_length(kinds, chosen)
+  prove every at, kind in kinds {
+    chosen.count(each => each == at) == stock.used(job, :of_length(kind.length), height, course)
+  } by {
+    prove every n in 0..=course.size {
+      chosen[..n].count(each => each == at)
+        == stock.used(job, :of_length(kind.length), height, course[..n])
+    }
+  }
+}
+
+// The uncut courses of this height, among the lowest `count`.
+spec fn batch_of(job: Job, kinds: [Kind], height: Int, plan: Plan, count: Int) -> Batch {
+  decreases count
+
+  if count <= 0 { return Batch { mixes: [] } }
+  lower = batch_of(job, kinds, height, plan, count - 1)
+  course = plan.course(count - 1)
+  if job.heights.get(count - 1) != height or rules.cuts_in(job, course) > 0 { return lower }
+  Batch { mixes: lower.mixes + [mix_of(job, kinds, course)] }
+}
+
+proof fn batch_is_used(job: Job, kinds: [Kind], height: Int, plan: Plan, count: Int) {
+  require are_all_of(job, height, kinds), rules.is_sound(job, plan), 0 <= count <= plan.courses.size
+  decreases count
+
+  spec batch = batch_of(job, kinds, height, plan, count)
+  claim batch.mixes.size
+    == uncut_courses(job, plan, height, 0, count)
+    <= job.heights[..count].count(each => each == height)
+  claim every mix in batch.mixes { mix.fills(job, kinds) }
+  claim every at, kind in kinds {
+    batch.takes(at) <= plan.courses[..count].sum(
+      course => stock.used(job, :of_length(kind.length), height, course)
+    )
+  }
+
+  if count > 0 {
+    batch_is_used(job, kinds, height, plan, count - 1)
+    if job.heights[count - 1] == height and rules.cuts_in(job, plan.course(count - 1)) == 0 {
+      uncut_course_is_mix(job, kinds, height, plan.course(count - 1))
+    }
+  }
+}
+
+// A plan's uncut courses are a batch that its pile can fill.
+proof fn plans_are_batches(job: Job, kinds: [Kind], height: Int) {
+  require are_all_of(job, height, kinds)
+  claim every plan: Plan {
+    if rules.is_sound(job, plan) {
+      uncut_courses(job, plan, height, 0, job.heights.size)
+          <= job.heights.count(each => each == height)
+        and can_fill(
+          job,
+          kinds,
+          kinds.map(kind => kind.free),
+          uncut_courses(job, plan, height, 0, job.heights.size),
+        )
+    }
+  } by {
+    batch_is_used(job, kinds, height, plan, plan.courses.size)
+    batch = batch_of(job, kinds, height, plan, plan.courses.size)
+    prove every at, kind in kinds { batch.takes(at) <= kind.free } by {
+      stock.stock_suffices(job, plan, :of_length(kind.length), height)
+      kind_is_counted(kinds, at)
+    }
+
+    prove every mix in batch.mixes {
+      every at in 0..kinds.size { mix.kinds.count_of(at) <= batch.takes(at) }
+    }
+
+    prove batch.comes_from(job, kinds, kinds.map(kind => kind.free))
+  }
+}
