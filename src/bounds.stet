@@ -7,10 +7,14 @@
 import random { Rng }
 import ./budget { Budget }
 import ./draft { Draft }
-import ./job { Job, Length }
+import ./job { Job, Length, max_number }
 import ./obstacle { Obstacle }
 import ./packing
+import ./plan { Plan }
+import ./rules { cuts_in, total_cuts }
 import ./search { Order, Outcome, Request }
+
+part proofs/bounds
 
 const largest_small_band = 5
 
@@ -32,12 +36,19 @@ pub type Bounds {
 pub type Discovery = whole_wall(Draft) | obstacle(Obstacle)
 
 pub fn Bounds.new(job: Job, take empty: Draft) -> Bounds {
+  proved require empty.is_untouched(job)
+  claim result.are_true_of(job)
+
   count = job.heights.size
   var sizes = List<Size>(), bands = Map<List<Length>, Band>()
-  for size in 1..=count {
+  for size in 1..count + 1 {
+    invariant every heights, band in bands { band.is_at(job, heights) and band.fewest_cuts == 0 }
+
     if size > largest_small_band and size < count { continue }
     sizes.push(size)
-    for first in 0..=count - size {
+    for first in 0..count - size + 1 {
+      invariant every heights, band in bands { band.is_at(job, heights) and band.fewest_cuts == 0 }
+
       _ = bands.get_or_insert(job.heights[first..first + size], Band { first, size })
     }
   }
@@ -47,12 +58,35 @@ pub fn Bounds.new(job: Job, take empty: Draft) -> Bounds {
 
 // Returns the best lower bound so far, for a band with these heights.
 pub fn Bounds.fewest_cuts(self, heights: [Length]) -> Int {
+  claim every job: Job {
+    if @are_true_of(job) { band_takes(job, heights, result) }
+  }
+
   var up_to: List<Int> = [0]  // The bound for the lowest 0, 1, 2... courses.
-  for end in 1..=heights.size {
+  for end in 1..heights.size + 1 {
+    invariant up_to.size == end
+    invariant every job: Job {
+      every count, cuts in up_to {
+        if @are_true_of(job) { band_takes(job, heights[..count], cuts) }
+      }
+    }
+
     var best = 0
     for size in @sizes {
+      invariant every job: Job {
+        if @are_true_of(job) { band_takes(job, heights[..end], best) }
+      }
+
       if size > end { break }
       band = @bands.get(heights[end - size..end]) else panic("every band of the wall is listed")
+      prove every job: Job {
+        if @are_true_of(job) and size > 0 {
+          band_takes(job, heights[..end], up_to[end - size] + band.fewest_cuts)
+        }
+      } by {
+        bands_add_up(job, heights, end - size, end, up_to[end - size], band.fewest_cuts)
+      }
+
       best = max(best, up_to[end - size] + band.fewest_cuts)
     }
 
@@ -64,8 +98,20 @@ pub fn Bounds.fewest_cuts(self, heights: [Length]) -> Int {
 
 // How many of these courses can't be uncut, for want of whole stones that fit.
 fn Bounds.courses_with_cuts(self, heights: [Length]) -> Int {
+  claim every job: Job {
+    if @are_true_of(job) { band_takes(job, heights, result) }
+  } by {
+    extras_take_cuts(job, heights, @most_uncut)
+  }
+
   var seen = Map<Length, Int>(), count = 0
-  for height in heights {
+  for at, height in heights {
+    invariant every key: Length {
+      (seen.get(key) else 0) == heights[..at].count(each => each == key)
+    }
+
+    invariant count == extras(@most_uncut, heights, at, 1, max_number + 1)
+
     edit so_far = seen.get_or_insert(height, 0)
     so_far += 1
     if @most_uncut.get(height) is some(most) and so_far > most { count += 1 }
@@ -88,15 +134,23 @@ pub fn Bounds.tighten(
   edit rng: Rng,
   edit budget: Budget,
 ) -> Discovery? {
+  proved require @are_true_of(job)
+  claim @are_true_of(job)
+  claim if result is some(:obstacle(_)) { rules.has_no_plan(job) }
+
   if @is_met_by(job, best) { return none }
 
   if best.is_complete() { @pack_piles(job, best, budget.left / 3, edit budget) }
 
   steps_per_size = budget.left / @sizes.size
   for size in copy @sizes {
+    invariant @are_true_of(job)
+
     keys = @bands.keys().filter(heights => heights.size == size)
     in_doubt = keys.filter(heights => @is_in_doubt(heights, best))
     for heights in in_doubt {
+      invariant @are_true_of(job)
+
       steps = steps_per_size / in_doubt.size
       discovery = @search_band(job, heights, best, steps, edit rng, edit budget)
       if discovery is not none { return discovery }
@@ -108,15 +162,23 @@ pub fn Bounds.tighten(
 
 // Finds how many uncut courses each pile can make, unless `best` has no cuts at that height.
 fn Bounds.pack_piles(edit self, job: Job, best: Draft, steps: Int, edit budget: Budget) {
-  by_pile = best.all_courses().group_by(course => best.pile_of[course])
+  proved require @are_true_of(job)
+  claim @are_true_of(job)
+
+  by_pile = @empty.courses_by_pile()
   for at, courses in by_pile {
+    invariant @are_true_of(job) and @empty == old @empty
+
     pile = @empty.piles[at]
     if @most_uncut.has(pile.height) or courses.all(course => best.cuts_in(course) == 0) { continue }
 
+    prove packing.are_all_of(job, pile.height, pile.kinds)
+    prove courses.size == job.heights.count(each => each == pile.height)
     outcome = budget.attempt(steps / by_pile.size, (edit share) => {
       packing.most_uncut_courses(job, pile.kinds, courses.size, edit share)
     })
 
+    prove if outcome is some(most) { packing.limits_uncut(job, pile.height, most) }
     if outcome is some(most) { @most_uncut[pile.height] = most }
   }
 }
@@ -140,12 +202,19 @@ fn Bounds.search_band(
   edit rng: Rng,
   edit budget: Budget,
 ) -> Discovery? {
+  proved require @are_true_of(job)
+  claim @are_true_of(job)
+  claim if result is some(:obstacle(_)) { rules.has_no_plan(job) }
+
   while @is_in_doubt(heights, best) {
+    invariant @are_true_of(job)
+
     most_cuts = if best.is_complete() { some(@fewest_cuts(heights)) } else { none }
     edit band = @bands.get(heights) else panic("every band of the wall is listed")
     courses = band.courses()
     match try search_both_ways(job, @empty, courses, most_cuts, steps, edit rng, edit budget) {
       :no_way => {
+        proof no_way_is_a_bound(job, heights, band, courses, most_cuts)
         cuts = most_cuts else return :obstacle(:no_layout(band.first, band.first + band.size - 1))
         band.fewest_cuts = cuts + 1
       }
@@ -171,6 +240,10 @@ fn search_both_ways(
   edit rng: Rng,
   edit budget: Budget,
 ) -> Outcome? {
+  claim if result is some(:no_way) and empty.is_untouched(job) {
+    has_no_way(job, courses, most_cuts)
+  }
+
   for order in Order.all {
     request = Request { courses, most_cuts, order }
     outcome = budget.attempt(

@@ -128,6 +128,35 @@ fn Pile.add(edit self, job: Job, lot: Lot) {
 
 pub fn Draft.all_courses(self) -> List<Size> { List.filled_by(@courses.size, course => course) }
 
+// Lists the courses that draw on each pile.
+pub fn Draft.courses_by_pile(self) -> Map<Size, List<Size>> {
+  claim every job: Job {
+    every at, courses in result {
+      if @is_untouched(job) {
+        at < @piles.size and courses.size == job.heights.count(each => each == @piles[at].height)
+      }
+    }
+  } by {
+    counts_match(@all_courses(), @pile_of, job.heights, at, @piles[at].height)
+  }
+
+  @all_courses().group_by(course => @pile_of[course])
+}
+
+proof fn counts_match(courses: [Size], pile_of: [Size], heights: [Length], at: Int, height: Int) {
+  require courses.size == heights.size == pile_of.size
+  require every i, course in courses {
+    course == i and (pile_of[i] == at) == (heights[i] == height)
+  }
+
+  claim courses.count(course => pile_of[course] == at) == heights.count(each => each == height)
+
+  prove every n in 0..=courses.size {
+    courses[..n].count(course => pile_of[course] == at)
+      == heights[..n].count(each => each == height)
+  }
+}
+
 pub fn Draft.is_laid(self, course: Size) -> Bool { not @courses[course].is_empty() }
 
 pub fn Draft.first_unlaid(self) -> Size? { @courses.find_where(stones => stones.is_empty()) }

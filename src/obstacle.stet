@@ -37,15 +37,11 @@ pub fn find_obvious(job: Job, empty: Draft) -> Obstacle? {
     return :too_little_stone(pile.height, -pile.spare)
   }
 
-  for at, courses in empty.all_courses().group_by(course => empty.pile_of[course]) {
+  for at, courses in empty.courses_by_pile() {
     pile = empty.piles[at]
     needed = courses.size * fewest_stones_in_course(job, pile.kinds)
     on_hand = pile.kinds.sum(kind => kind.free)
     if on_hand < needed {
-      prove courses.size == job.heights.count(each => each == pile.height) by {
-        counts_match(empty.all_courses(), empty.pile_of, job.heights, at, pile.height)
-      }
-
       prove on_hand == total_worth(pile.kinds, :each_stone)
       proof stones_run_out(job, pile, fewest_stones_in_course(job, pile.kinds))
       return :too_few_stones(pile.height, needed, on_hand)

@@ -17,12 +17,24 @@ pub type Verdict =
   | impossible(reason: Obstacle)
   | gave_up
 
-// What the search has found out. None of it has been checked yet.
+// What the search has found out. Its plan hasn't been checked yet.
 data Findings { plan: Plan? = none, fewest_possible: Int = 0, obstacle: Obstacle? = none }
 
 // Works for about this many steps, or less if the answer is certain sooner.
 pub fn solve(job: Job, steps: Int) -> Verdict {
   claim if result is :proven_minimum(plan) | :best_found(plan, _) { rules.is_sound(job, plan) }
+
+  // No sound plan has fewer cuts than a proven minimum, or than the bound that's given.
+  claim if result is :proven_minimum(plan) {
+    rules.takes_at_least(job, rules.total_cuts(job, plan.courses))
+  }
+
+  claim if result is :best_found(plan, bound) {
+    rules.takes_at_least(job, bound) and bound < rules.total_cuts(job, plan.courses)
+  }
+
+  // An impossible wall has no sound plan.
+  claim if result is :impossible(_) { rules.has_no_plan(job) }
 
   judge(job, explore(job, steps))
 }
@@ -62,12 +74,17 @@ fn judge(job: Job, findings: Findings) -> Verdict {
 // Takes turns between looking for a better plan and looking for a proof that there's none. The
 // turns double in length, so an easy job ends at once, and a hard one wastes little on restarts.
 fn explore(job: Job, steps: Int) -> Findings {
+  claim rules.takes_at_least(job, result.fewest_possible)
+  claim if result.obstacle is not none { rules.has_no_plan(job) }
+
   empty = Draft.new(job)
   if obstacle.find_obvious(job, empty) is some(reason) { return Findings { obstacle: reason } }
 
   var draft = copy empty, proofs = Bounds.new(job, empty)
   var rng = random.new(1), budget = Budget.new(steps), turn = first_turn_steps
   while not budget.is_spent() and not proofs.is_met_by(job, draft) {
+    invariant proofs.are_true_of(job)
+
     goal = proofs.fewest_cuts(job.heights)
     budget.lend(turn, (edit share) => rework.improve(job, edit draft, goal, edit rng, edit share))
 
@@ -91,5 +108,7 @@ fn explore(job: Job, steps: Int) -> Findings {
 
   var finishing = Budget.new(steps / 10)
   rework.lengthen_slivers(job, edit draft, edit rng, edit finishing)
-  Findings { plan: draft.to_plan(job), fewest_possible: proofs.fewest_cuts(job.heights) }
+  fewest_possible = proofs.fewest_cuts(job.heights)
+  proof bounds.whole_wall_takes(job, fewest_possible)
+  Findings { plan: draft.to_plan(job), fewest_possible }
 }

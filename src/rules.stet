@@ -69,6 +69,13 @@ pub spec fn total_cuts(job: Job, courses: [List<Piece>]) -> Int {
   courses.sum(course => cuts_in(job, course))
 }
 
+// No sound plan has fewer cuts.
+pub spec fn takes_at_least(job: Job, cuts: Int) -> Bool {
+  every plan: Plan {
+    if is_sound(job, plan) { cuts <= total_cuts(job, plan.courses) }
+  }
+}
+
 pub spec fn has_no_plan(job: Job) -> Bool {
   every plan: Plan { not is_sound(job, plan) }
 }

@@ -26,20 +26,6 @@ proof fn cover_splits(job: Job, kinds: [Kind], length: Int) {
       + total_worth(kinds, :beyond(length))
 }
 
-proof fn counts_match(courses: [Size], pile_of: [Size], heights: [Length], at: Int, height: Int) {
-  require courses.size == heights.size == pile_of.size
-  require every i, course in courses {
-    course == i and (pile_of[i] == at) == (heights[i] == height)
-  }
-
-  claim courses.count(course => pile_of[course] == at) == heights.count(each => each == height)
-
-  prove every n in 0..=courses.size {
-    courses[..n].count(course => pile_of[course] == at)
-      == heights[..n].count(each => each == height)
-  }
-}
-
 proof fn stones_run_out(job: Job, pile: Pile, fewest: Int) {
   require pile.holds(job, job.lots)
   require fewest == 0
