@@ -47,8 +47,6 @@ pub fn Bounds.new(job: Job, take empty: Draft) -> Bounds {
     if size > largest_small_band and size < count { continue }
     sizes.push(size)
     for first in 0..count - size + 1 {
-      invariant every heights, band in bands { band.is_at(job, heights) and band.fewest_cuts == 0 }
-
       _ = bands.get_or_insert(job.heights[first..first + size], Band { first, size })
     }
   }
@@ -73,10 +71,6 @@ pub fn Bounds.fewest_cuts(self, heights: [Length]) -> Int {
 
     var best = 0
     for size in @sizes {
-      invariant every job: Job {
-        if @are_true_of(job) { band_takes(job, heights[..end], best) }
-      }
-
       if size > end { break }
       band = @bands.get(heights[end - size..end]) else panic("every band of the wall is listed")
       prove every job: Job {
@@ -144,13 +138,9 @@ pub fn Bounds.tighten(
 
   steps_per_size = budget.left / @sizes.size
   for size in copy @sizes {
-    invariant @are_true_of(job)
-
     keys = @bands.keys().filter(heights => heights.size == size)
     in_doubt = keys.filter(heights => @is_in_doubt(heights, best))
     for heights in in_doubt {
-      invariant @are_true_of(job)
-
       steps = steps_per_size / in_doubt.size
       discovery = @search_band(job, heights, best, steps, edit rng, edit budget)
       if discovery is not none { return discovery }

@@ -94,7 +94,6 @@ pub fn Draft.new(job: Job) -> Draft {
   for done, lot in lots {
     invariant are_piles_for(piles, pile_of, job.heights)
     invariant every key, at in by_height { at < piles.size and piles[at].height == key }
-    invariant every at, pile in piles { by_height.get(pile.height) == at }
     invariant every pile in piles { pile.holds(job, lots[..done]) }
     invariant every pile in piles {
       every kind in pile.kinds { done > 0 and kind.length <= lots[done - 1].length }
@@ -136,25 +135,9 @@ pub fn Draft.courses_by_pile(self) -> Map<Size, List<Size>> {
         at < @piles.size and courses.size == job.heights.count(each => each == @piles[at].height)
       }
     }
-  } by {
-    counts_match(@all_courses(), @pile_of, job.heights, at, @piles[at].height)
   }
 
   @all_courses().group_by(course => @pile_of[course])
-}
-
-proof fn counts_match(courses: [Size], pile_of: [Size], heights: [Length], at: Int, height: Int) {
-  require courses.size == heights.size == pile_of.size
-  require every i, course in courses {
-    course == i and (pile_of[i] == at) == (heights[i] == height)
-  }
-
-  claim courses.count(course => pile_of[course] == at) == heights.count(each => each == height)
-
-  prove every n in 0..=courses.size {
-    courses[..n].count(course => pile_of[course] == at)
-      == heights[..n].count(each => each == height)
-  }
 }
 
 pub fn Draft.is_laid(self, course: Size) -> Bool { not @courses[course].is_empty() }

@@ -73,7 +73,6 @@ fn fewest_stones_in_course(job: Job, kinds: [Kind]) -> Int {
 
   var uncovered = job.cover(job.length), count = 0
   for at, kind in reverse kinds {
-    invariant count == 0 or any last in kinds { fall_short(job, kinds, count - 1, last.length) }
     invariant if uncovered > 0 {
       count == total_worth(kinds[at..], :each_stone)
         and uncovered
@@ -83,6 +82,8 @@ fn fewest_stones_in_course(job: Job, kinds: [Kind]) -> Int {
     if uncovered <= 0 { break }
     taken = min(kind.free, uncovered.ceil_div(job.cover(kind.length)))
     proof longer_stones(job, kinds, at)
+
+    // One stone fewer would have left some of the course uncovered.
     prove fall_short(job, kinds, count + taken - 1, kind.length)
     uncovered -= taken * job.cover(kind.length)
     count += taken

@@ -109,7 +109,6 @@ fn walk_left(
 
   var unseen = Span { low: 0, high: job.length - 1 }
   while pop_merged(edit waiting) is some(merged) {
-    invariant is_queued(waiting) and run_leftward(reach.starts)
     invariant unseen.low == 0 and unseen.high == (reach.starts.last()?.low else job.length) - 1
     invariant stays_left_of(job, waiting.items(), reach.starts.last()?.high else job.length - 1)
     invariant covers(reach.ends, job.length) and has_joints(job, openings, reach.starts, reach.ends)
@@ -124,10 +123,6 @@ fn walk_left(
     if starts.is_empty() { continue }
     unseen.high = starts.low - 1
     add_leftmost(edit reach.starts, starts)
-    prove every start in 0..job.length {
-      if merged.has(start) { covers(reach.starts, start) }
-    }
-
     cross_joints(job, lengths, openings, starts, edit reach.ends, edit waiting, edit budget)
   }
 
@@ -177,7 +172,6 @@ fn cross_joints(
 
   first = openings.partition_point(each => each.high < starts.low)
   for at, opening in openings[first..] {
-    invariant has_grown(lengths, old all_ends, all_ends, old waiting, waiting, starts.high)
     invariant has_joints(job, openings[..first + at], [starts], all_ends)
       or not run_rightward(openings)
 
@@ -238,8 +232,6 @@ fn pop_merged(edit waiting: Heap<Span>) -> Span? {
 
   var merged = try waiting.pop(is_further_right)
   while waiting.peek() is some(next) and next.high + 1 >= merged.low {
-    invariant is_queued(waiting) and was_taken(merged, (old waiting).items(), waiting.items())
-
     merged.low = min(merged.low, next.low)
     waiting.pop(is_further_right)
   }

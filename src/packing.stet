@@ -106,10 +106,7 @@ fn add_outcomes(
   claim if succeeds { has_outcomes(job, kinds, left, all_recipes, later, next) }
   claim every after in old next { next.has(after) }
 
-  for at, recipe in all_recipes {
-    invariant has_outcomes(job, kinds, left, all_recipes[..at], later, next)
-    invariant every after in old next { next.has(after) }
-
+  for recipe in all_recipes {
     budget.spend(recipe.size + kinds.size)
     var after = use_recipe(left, recipe) else continue
 
@@ -138,7 +135,6 @@ fn use_recipe(left: [Int], recipe: Recipe) -> List<Int>? {
 
   var after = copy try left.slice(0, recipe[0] + 1)
   for at, kind in recipe {
-    invariant after.size == recipe[0] + 1
     invariant every each, count in after { count == left[each] - recipe[..at].count_of(each) }
 
     if after[kind] == 0 { return none }

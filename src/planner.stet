@@ -83,6 +83,7 @@ fn explore(job: Job, steps: Int) -> Findings {
   var draft = copy empty, proofs = Bounds.new(job, empty)
   var rng = random.new(1), budget = Budget.new(steps), turn = first_turn_steps
   while not budget.is_spent() and not proofs.is_met_by(job, draft) {
+    // The bounds stay true, whatever rework does with the draft.
     invariant proofs.are_true_of(job)
 
     goal = proofs.fewest_cuts(job.heights)
@@ -108,7 +109,5 @@ fn explore(job: Job, steps: Int) -> Findings {
 
   var finishing = Budget.new(steps / 10)
   rework.lengthen_slivers(job, edit draft, edit rng, edit finishing)
-  fewest_possible = proofs.fewest_cuts(job.heights)
-  proof bounds.whole_wall_takes(job, fewest_possible)
-  Findings { plan: draft.to_plan(job), fewest_possible }
+  Findings { plan: draft.to_plan(job), fewest_possible: proofs.fewest_cuts(job.heights) }
 }

@@ -188,7 +188,6 @@ fn count_leftovers(job: Job, plan: Plan) -> List<Int> {
   var left = job.lots.map(lot => Int(lot.count))
   pieces = plan.courses.flat_map(course => course)
   for done, piece in pieces {
-    invariant left.size == job.lots.size
     invariant every at, count in left {
       count + pieces[..done].count(each => each.stone.lot == at) == job.lots[at].count
     }

@@ -123,7 +123,6 @@ fn merged(openings: [Opening]) -> List<Span> {
   var spans = List<Span>()
   in_order = openings.map(opening => opening.span).sorted_by(span => span.low)
   for at, span in in_order {
-    invariant run_rightward(spans)
     invariant if spans.last() is some(last) { at > 0 and last.low <= in_order[at - 1].low }
     invariant every done in in_order[..at] {
       any each in spans { each.contains(done) }

@@ -90,7 +90,6 @@ pub fn Ruler.undo(edit self, checkpoint: Checkpoint) {
   }
 
   for at, (mark, span) in reverse @trail[checkpoint.trail_size..] {
-    invariant are_chained(@points, @links) and @points.size == (old @points).size
     invariant every each, point in @points {
       (old self).state().span_before(each, checkpoint.trail_size + at) == point.span
     }
@@ -101,9 +100,6 @@ pub fn Ruler.undo(edit self, checkpoint: Checkpoint) {
   for at, link in reverse @links[checkpoint.link_count..] {
     invariant are_chained(@points, @links[..checkpoint.link_count + at])
       and @points.size == (old @points).size
-    invariant every each, point in @points {
-      (old self).state().span_before(each, checkpoint.trail_size) == point.span
-    }
 
     @points[link.from].first_out = link.next_out
     @points[link.to].first_in = link.next_in
@@ -235,8 +231,6 @@ fn Ruler.push_left(edit self, added: Link) {
 
     var next = @points[mark].first_in
     while next is some(at) {
-      invariant @state().narrows((old self).state())
-
       link = @links[at]
       @lower(link)
       next = link.next_in

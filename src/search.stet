@@ -3,6 +3,9 @@
 // It adds one stone at a time, and chooses three things for it: its size, whether it's cut, and
 // which joints of the neighboring courses its own joint falls between. Exact positions are left to
 // the ruler, and are only settled once all the courses are full.
+//
+// The proof that it misses nothing takes any sound layout as its goal. Every shortcut has to leave
+// the goal's next stone among the moves, and going back has to reach that move in the end.
 import random { Rng }
 import ./budget { Budget }
 import ./draft { Draft, Laid, Pile, rise_in_length, total_worth }
@@ -66,7 +69,7 @@ data Choice {
   moves: List<Move>,
   checkpoint: Checkpoint,
   is_made: Bool = false,
-  before: ProofOnly<Stage>,
+  before: ProofOnly<Stage>,  // This is the search as it was when the moves were listed.
 }
 
 type Search {
@@ -108,7 +111,6 @@ pub fn run(
 
   budget.spend(search.size())
   if not search.estimate_rows(edit budget) { return :no_way }
-
   if not search.fill_rows(edit rng, edit budget) { return :no_way }
   :found(List.filled_by(search.open_count, row => search.settle(row, edit budget)))
 }
@@ -141,7 +143,6 @@ fn Search.new(job: Job, draft: Draft, request: Request) -> Search {
   if job.stagger > 0 {
     for at, course in request.courses {
       invariant rows.size >= request.courses.size and are_listed(row_of, request.courses)
-      invariant every row in rows { row.stones.is_empty() }
       invariant if is_bare {
         are_set_up(job, request.courses, piles, rows)
           and have_neighbors(job, request.courses.size, rows)
@@ -198,8 +199,6 @@ fn Search.estimate_rows(edit self, edit budget: Budget) -> Bool {
       if before.is_heading_for(goal) {
         estimate is some(cuts) and cuts <= cuts_in(@job, goal.course(row))
       }
-    } by {
-      prove goal.course(row)[0].start == 0
     }
 
     @rows[row].first_estimate = estimate else return false
@@ -221,6 +220,8 @@ fn Search.fill_rows(edit self, edit rng: Rng, edit budget: Budget) -> Bool {
 
   var choices = List<Choice>()
   while @next_row() is some(row) {
+    // The search can always go back through its choices, and one of them still leads to each goal
+    // that it has turned away from.
     invariant @stage().is_reached_by(choices) and are_made(choices)
     invariant every goal: Goal {
       if (old self).stage().is_heading_for(goal) {
@@ -252,13 +253,6 @@ fn Search.add_choice(
   }
 
   moves = @moves(row, edit rng, edit budget)
-  proof ruler.extends_itself(@ruler.state())
-  prove if choices.last() is some(last) { @stage().comes_after(last) } by {
-    if choices.last() is some(top) {
-      still_one_past(top.before, top.row, (old self).stage(), @stage())
-    }
-  }
-
   choices.push(Choice { row, moves, checkpoint: @ruler.checkpoint(), before: proof_only(@stage()) })
 }
 
@@ -327,6 +321,7 @@ fn Search.moves(edit self, at: Size, edit rng: Rng, edit budget: Budget) -> List
   @list_moves(at, edit rng, edit budget)
 }
 
+// Like `moves`, for a row whose outlook is up to date.
 fn Search.list_moves(self, at: Size, edit rng: Rng, edit budget: Budget) -> List<Move> {
   claim every goal: Goal {
     if succeeds
@@ -443,11 +438,8 @@ fn Search.advance(edit self, edit choices: List<Choice>, edit budget: Budget) ->
 
     @go_back(edit choice)
     if choice.moves.is_empty() {
-      spec spent = choice.before
       choices.pop()
-      prove if choices.last() is some(last) { @stage().comes_after(last) } by {
-        if choices.last() is some(top) { still_one_past(top.before, top.row, spent, @stage()) }
-      }
+      prove if choices.last() is some(last) { @stage().comes_after(last) }
     } else {
       @try_next(edit choice, edit budget)
       if choice.is_made { return true }
@@ -469,7 +461,6 @@ fn Search.go_back(edit self, edit choice: Choice) {
   }
 
   @ruler.undo(choice.checkpoint)
-  proof ruler.extends_itself(@ruler.state())
 }
 
 // Tries the best move that's left in this choice.

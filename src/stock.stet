@@ -67,7 +67,6 @@ pub proof fn lot_is_not_overdrawn(job: Job, plan: Plan, lot: Int) {
 
   stones_exist_once(job, plan)
   taken = all_pieces(plan).filter(piece => piece.stone.lot == lot)
-  prove uses_no_stone_twice(taken)
   pigeonhole_in_range(taken, piece => piece.stone.unit, 0, job.lots[lot].count)
 }
 
@@ -202,8 +201,6 @@ pub proof fn course_is_stocked(job: Job, plan: Plan, measure: Measure, c: Int) {
 pub proof fn pieces_are_within(job: Job, height: Int, course: [Piece], longest: Int) {
   require fills_wall(job, height, course), on_hand(job, :beyond(longest), height) == 0
   claim every piece in course { piece.end - piece.start <= longest }
-
-  prove every lot in job.lots { lot_worth(:beyond(longest), height, lot) == 0 }
 }
 
 // Each stone is at most `length` and what it has beyond that, so a course can't do with too few.

@@ -41,21 +41,16 @@ proof fn bands_add_up(job: Job, heights: [Length], middle: Int, end: Int, lower:
     if has_band(job, plan, first, heights[..end]) {
       lower + upper <= total_cuts(job, plan.courses[first..first + end])
     }
-  } by {
-    prove has_band(job, plan, first, heights[..middle])
-      and has_band(job, plan, first + middle, heights[middle..end])
-    prove plan.courses[first..first + end]
-      == plan.courses[first..first + middle] + plan.courses[first + middle..first + end]
   }
 }
 
-// More courses of this one's height come before it than can be uncut.
+// Up to and including this course, there are more of its height than can be uncut.
 spec fn is_extra(most_uncut: Map<Length, Int>, heights: [Length], at: Int) -> Bool {
   height = heights.get(at) else return false
   most_uncut.get(height) is some(most) and heights[..at + 1].count(each => each == height) > most
 }
 
-// The same goes for just the extra courses of one height, or of all those below a limit.
+// The extra courses before `end`, of those whose height is from `low` to below `high`.
 spec fn extras(
   most_uncut: Map<Length, Int>,
   heights: [Length],
@@ -67,6 +62,7 @@ spec fn extras(
     .count(at => low <= (heights.get(at) else 0) < high and is_extra(most_uncut, heights, at))
 }
 
+// The cuts in all the courses before `end` that have such a height.
 spec fn band_cuts(
   job: Job,
   plan: Plan,
@@ -103,7 +99,6 @@ proof fn extras_of_height(
     <= band_cuts(job, plan, first, heights, heights.size, height, height + 1)
 
   if most_uncut.get(height) is some(most) {
-    prove 0 <= packing.uncut_courses(job, plan, height, 0, job.heights.size) <= most
     prove every n in 0..=heights.size {
       extras(most_uncut, heights, n, height, height + 1)
         == max(heights[..n].count(each => each == height) - most, 0)
@@ -163,10 +158,6 @@ proof fn extras_take_cuts(job: Job, heights: [Length], most_uncut: Map<Length, I
     }
   } by {
     extras_below(job, plan, first, heights, most_uncut, max_number + 1)
-    prove every n in 0..=heights.size {
-      band_cuts(job, plan, first, heights, n, 1, max_number + 1)
-        == total_cuts(job, plan.courses[first..first + n])
-    }
   }
 }
 
@@ -193,28 +184,9 @@ proof fn no_way_is_a_bound(
   }
 
   request = Request { courses, most_cuts, order: :upward }
-  if most_cuts is some(cuts) {
-    prove every plan: Plan, first: Int {
-      if has_band(job, plan, first, heights) {
-        cuts < total_cuts(job, plan.courses[first..first + heights.size])
-      }
-    } by {
-      prove not request.is_met_in(job, plan, first)
-    }
-  } else {
+  if most_cuts is none {
     prove every plan: Plan { not rules.is_sound(job, plan) } by {
       prove not request.is_met_in(job, plan, band.first)
     }
-  }
-}
-
-pub proof fn whole_wall_takes(job: Job, cuts: Int) {
-  require band_takes(job, job.heights, cuts)
-  claim rules.takes_at_least(job, cuts)
-
-  prove every plan: Plan {
-    if rules.is_sound(job, plan) { cuts <= total_cuts(job, plan.courses) }
-  } by {
-    prove has_band(job, plan, 0, job.heights)
   }
 }

@@ -29,13 +29,6 @@ spec fn Stage.is_reached_by(self, choices: [Choice]) -> Bool {
 
 spec fn are_made(choices: [Choice]) -> Bool { choices.last()?.is_made else true }
 
-proof fn still_one_past(before: Stage, at: Int, was: Stage, now: Stage) {
-  require was.is_one_past(before, at), now.is_like(was), now.marks.extends(was.marks)
-  claim now.is_one_past(before, at)
-
-  ruler.history_is_kept(was.marks, now.marks)
-}
-
 // Once it has gone back, a choice's stage is as good as it was, whatever the move then does.
 proof fn move_is_tried_afresh(
   before: Stage,

@@ -87,8 +87,6 @@ proof fn next_can_be_placed(stage: Stage, goal: Goal, places: Places, at: Int, m
 
   prove every mark in 0..stage.marks.spans.size { more.of(mark) == places.of(mark) }
   prove stage.marks.allows(more)
-  prove stage.has_places(goal, more)
-  prove stage.is_ready_for(goal, more, at, move)
 }
 
 // A joint from `left` to `right` is clear of the neighbor's joints on each side of the gap.
@@ -140,10 +138,8 @@ proof fn next_fits(stage: Stage, goal: Goal, places: Places, at: Int, move: Move
   claim stage.fits(places, at, move)
 
   (row, course, i) = (stage.rows[at], goal.course(at), stage.rows[at].stones.size)
-  prove row.begins(stage.job, course) and row.lies_at(course, places, stage.marks.spans.size)
   prove places.of(row.next_start()) == course[i].start
   rules.pieces_keep_apart(stage.job, stage.piles[row.pile].height, course)
-  prove rules.comes_from_stock(stage.job, stage.piles[row.pile].height, course[i])
   if i + 1 < course.size {
     gap_is_clear(stage, goal, places, at, i + 1, row.below)
     gap_is_clear(stage, goal, places, at, i + 1, row.above)
@@ -212,9 +208,6 @@ proof fn next_follows(
   prove after.accepts(goal)
   prove before.rows[at].begins(before.job, goal.course(at))
   prove after.rows[at].begins(after.job, goal.course(at))
-  prove before.rows[at].lies_at(goal.course(at), places, before.marks.spans.size)
-  prove after.rows[at].lies_at(goal.course(at), places, after.marks.spans.size)
-  prove after.has_places(goal, places)
 }
 
 // What `make` promises. It only fails if no solution of the ruler's has room for the move.

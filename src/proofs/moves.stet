@@ -33,10 +33,6 @@ proof fn still_follows(before: Stage, after: Stage, goal: Goal, places: Places) 
 
   prove every pile: Int, need: Need {
     after.demand(goal, pile, need) == before.demand(goal, pile, need)
-  } by {
-    prove every at in 0..after.open_count {
-      after.row_needs(goal, at, pile, need) == before.row_needs(goal, at, pile, need)
-    }
   }
 }
 

@@ -14,8 +14,6 @@ proof fn longer_stones(job: Job, kinds: [Kind], at: Int) {
     == total_worth(kinds[at + 1..], :each_stone) * (kinds[at].length + job.thickest_joint)
       + total_worth(kinds, :beyond(kinds[at].length))
 
-  prove total_worth(kinds[..at + 1], :beyond(kinds[at].length)) == 0
-
   cover_splits(job, kinds[at + 1..], kinds[at].length)
 }
 
@@ -55,8 +53,6 @@ proof fn stones_run_out(job: Job, pile: Pile, fewest: Int) {
 proof fn longest_is_last(job: Job, pile: Pile) {
   require pile.holds(job, job.lots), pile.kinds.size > 0
   claim stock.on_hand(job, :beyond(pile.kinds[pile.kinds.size - 1].length), pile.height) == 0
-
-  prove total_worth(pile.kinds, :beyond(pile.kinds[pile.kinds.size - 1].length)) == 0
 }
 
 // A joint that's clear of a course's joints lies well within one of its stones.
@@ -69,8 +65,9 @@ proof fn joint_is_near_an_end(job: Job, course: [Piece], other: [Piece], j: Int,
   claim other[j].start <= longest - job.stagger
     or other[j - 1].end >= job.length - longest + job.stagger
 
-  if other[j].start > longest - job.stagger {
-    prove every i in 1..course.size {
+  // Once it's past the first stone, it's past them all, since none in the middle has room for it.
+  prove if other[j].start > longest - job.stagger {
+    every i in 1..course.size {
       rules.joint_distance(course, i, other, j) >= job.stagger
         and course[i].start + job.stagger <= other[j - 1].end
     }

@@ -203,9 +203,7 @@ proof fn walk_reaches(
     prove is_joint(job, openings, course[i].end, course[i + 1].start)
   }
 
-  prove can_make(job, lengths, course[i])
   prove cuts_in(job, course[i..]) == Int(is_sawn(job, course[i])) + cuts_in(job, course[i + 1..])
-  prove if leads_to(reach.starts, course, i) { covers(reach.ends, course[i].end) }
 }
 
 proof fn cut_pieces_start(
@@ -231,12 +229,5 @@ proof fn cut_pieces_start(
 
   prove every i, piece in course {
     if is_sawn(job, piece) and leads_to(reach.starts, course, i) { covers(cut_starts, piece.start) }
-  } by {
-    prove can_make(job, lengths, piece)
-    prove if i + 1 < course.size { is_joint(job, openings, piece.end, course[i + 1].start) }
-    prove covers(reach.ends, piece.end)
-    if reach.ends.find_where(ends => ends.has(piece.end)) is some(at) {
-      prove cut_starts[at].has(piece.start)
-    }
   }
 }

@@ -52,7 +52,6 @@ proof fn next_stone_fits(job: Job, kinds: [Kind], mix: Mix, chosen: [Size], cand
       >= job.length
 
   rest = mix.kinds[chosen.size + 1..]
-  prove mix.kinds == chosen + [mix.kinds[chosen.size]] + rest
   prove total_length(kinds, mix.kinds)
     == total_length(kinds, chosen) + kinds[candidate].length + total_length(kinds, rest)
 }
@@ -122,8 +121,6 @@ proof fn course_holds_few(job: Job, kinds: [Kind], mix: Mix, kind: Int) {
     mix.kinds[..n].count(each => each == kind) * kinds[kind].length
       <= total_length(kinds, mix.kinds[..n])
   }
-
-  prove mix.kinds.count(each => each == kind) * kinds[kind].length <= job.length
 }
 
 // Where in the batch the longest stone is.
@@ -171,14 +168,8 @@ proof fn rest_can_be_filled(
       }
 
       sum_bounds(rest.mixes, mix => mix.kinds.count(each => each == kind), 0, most)
-      prove rest.takes(kind) <= later * most
-      prove rest.takes(kind) == batch.takes(kind) - batch.mixes[first].kinds.count_of(kind)
-    } else {
-      prove every mix in rest.mixes { mix.kinds.count(each => each == kind) == 0 }
     }
   }
-
-  prove rest.comes_from(job, kinds, after)
 }
 
 proof fn one_is_made(
@@ -201,7 +192,6 @@ proof fn one_is_made(
   mix = batch.mixes[batch.leader(batch.mixes.size)]
   prove mix.is_recipe(job, kinds) and mix.is_in(recipes)
   prove every kind in mix.kinds { 0 < mix.kinds.count_of(kind) <= batch.takes(kind) }
-  prove has_enough(left, mix.kinds)
   prove every after in next {
     if leaves(job, kinds, left, mix.kinds, later, after) {
       can_fill(job, kinds, after, batch.mixes.size - 1)
@@ -257,9 +247,6 @@ spec fn mix_of(job: Job, kinds: [Kind], course: [Piece]) -> Mix {
 proof fn kind_is_counted(kinds: [Kind], at: Int) {
   require are_in_order(kinds), 0 <= at < kinds.size
   claim total_worth(kinds, :of_length(kinds[at].length)) == kinds[at].free
-
-  prove total_worth(kinds[..at], :of_length(kinds[at].length)) == 0
-  prove total_worth(kinds[at + 1..], :of_length(kinds[at].length)) == 0
 }
 
 proof fn piece_has_kind(job: Job, kinds: [Kind], height: Int, piece: Piece) {
@@ -270,8 +257,6 @@ proof fn piece_has_kind(job: Job, kinds: [Kind], height: Int, piece: Piece) {
   prove 0
     < stock.lot_worth(:of_length(lot.length), height, lot)
     <= stock.on_hand(job, :of_length(lot.length), height)
-  prove total_worth(kinds, :of_length(lot.length)) > 0
-  prove any kind in kinds { kind.length == lot.length }
 }
 
 proof fn uncut_course_is_mix(job: Job, kinds: [Kind], height: Int, course: [Piece]) {
@@ -370,7 +355,5 @@ proof fn plans_are_batches(job: Job, kinds: [Kind], height: Int) {
     prove every mix in batch.mixes {
       every at in 0..kinds.size { mix.kinds.count_of(at) <= batch.takes(at) }
     }
-
-    prove batch.comes_from(job, kinds, kinds.map(kind => kind.free))
   }
 }

@@ -60,26 +60,12 @@ pub spec fn Checkpoint.marks(self, state: State) -> Bool {
 
 pub proof fn extends_itself(state: State) { claim state.extends(state) }
 
-proof fn same_past(before: State, after: State, mark: Int, trail_size: Int) {
-  require after.extends(before), 0 <= mark < before.spans.size, 0 <= trail_size <= before.trail.size
-  decreases before.trail.size - trail_size
-  claim after.span_before(mark, trail_size) == before.span_before(mark, trail_size)
-
-  if trail_size < before.trail.size { same_past(before, after, mark, trail_size + 1) }
-}
-
 pub proof fn history_is_kept(before: State, after: State) {
   require after.extends(before)
   claim after.keeps_history(before)
 
   prove every earlier: State {
     if before.extends(earlier) { after.extends(earlier) }
-  } by {
-    prove every mark, span in earlier.spans {
-      after.span_before(mark, earlier.trail.size) == span
-    } by {
-      same_past(before, after, mark, earlier.trail.size)
-    }
   }
 }
 

@@ -162,15 +162,7 @@ proof fn gap_is_clear(stage: Stage, goal: Goal, places: Places, at: Int, i: Int,
   }
 
   if neighbor is some(other) and other < stage.open_count {
-    rules.pieces_keep_apart(
-      stage.job,
-      stage.piles[stage.rows[other].pile].height,
-      goal.course(other),
-    )
     prove stage.rows[other].lies_at(goal.course(other), places, stage.marks.spans.size)
-    prove every j in 1..goal.course(other).size {
-      rules.joint_distance(goal.course(at), i, goal.course(other), j) >= stage.job.stagger
-    }
   }
 }
 
@@ -184,7 +176,6 @@ proof fn spot_is_open(stage: Stage, goal: Goal, places: Places, at: Int, i: Int)
     joints_in(stage.rows, stage.rows[at].above),
   )
 
-  rules.pieces_keep_apart(stage.job, stage.piles[stage.rows[at].pile].height, goal.course(at))
   gap_is_clear(stage, goal, places, at, i, stage.rows[at].below)
   gap_is_clear(stage, goal, places, at, i, stage.rows[at].above)
 }
@@ -222,8 +213,6 @@ proof fn stone_is_free(stage: Stage, goal: Goal, at: Int, i: Int) {
 
   length = stage.job.lots[goal.course(at)[i].stone.lot].length
   row_is_supplied(stage, goal, at, :stones(length))
-  prove stage.row_needs(goal, at, stage.rows[at].pile, :stones(length)) > 0
-  prove total_worth(stage.piles[stage.rows[at].pile].kinds, :of_length(length)) > 0
 }
 
 proof fn cuts_are_allowed(stage: Stage, goal: Goal, at: Int) {
@@ -231,18 +220,6 @@ proof fn cuts_are_allowed(stage: Stage, goal: Goal, at: Int) {
   claim stage.rows[..stage.open_count].sum(row => row.least_cuts()) - stage.rows[at].least_cuts()
     <= total_cuts(stage.job, goal.courses) - cuts_in(stage.job, goal.course(at))
   claim cuts_in(stage.job, goal.course(at)) <= Int.max_value()
-
-  prove every n in 0..=stage.open_count {
-    stage.rows[..n].sum(row => row.least_cuts())
-        + (if at < n {
-          cuts_in(stage.job, goal.course(at)) - stage.rows[at].least_cuts()
-        } else {
-          0
-        })
-      <= total_cuts(stage.job, goal.courses[..n])
-  }
-
-  prove every i, piece in goal.course(at) { i <= piece.start }
 }
 
 // An empty row's course can be made from the free stones, with its joints in the openings.
@@ -288,6 +265,5 @@ proof fn course_can_be_laid(
     }
   } by {
     spot_is_open(stage, goal, places, at, i)
-    prove any opening in openings { opening.has(stage.spot_of(goal, at, i)) }
   }
 }

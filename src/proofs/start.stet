@@ -76,21 +76,9 @@ proof fn band_is_supplied(stage: Stage, plan: Plan, first: Int, goal: Goal, at: 
     if job.heights[c] == height { stock.course_is_covered(job, height, plan.courses[c]) }
   }
 
-  prove every row in 0..stage.open_count {
-    stage.row_needs(goal, row, at, need)
-      <= stock.surplus(job, plan, measure, height, least, first + row)
-  } by {
-    prove fills_wall(job, job.heights[first + row], goal.course(row))
-  }
-
   prove every n in 0..=stage.open_count {
     range_list(0, n).sum(row => stage.row_needs(goal, row, at, need))
       <= range_list(0, first + n).sum(c => stock.surplus(job, plan, measure, height, least, c))
-  }
-
-  prove every n in first + stage.open_count..=plan.courses.size {
-    stage.demand(goal, at, need)
-      <= range_list(0, n).sum(c => stock.surplus(job, plan, measure, height, least, c))
   }
 
   stock.surpluses_add_up(job, plan, measure, height, least)
@@ -109,17 +97,10 @@ proof fn heads_for_band(stage: Stage, job: Job, request: Request, plan: Plan, fi
     band_is_supplied(stage, plan, first, goal, at, need)
   }
 
-  prove every at in 0..stage.open_count {
-    fills_wall(job, job.heights[first + at], goal.course(at))
-  }
-
   prove every at in 1..stage.open_count {
     is_staggered(job, goal.course(at), goal.course(at - 1))
       and is_staggered(job, goal.course(at - 1), goal.course(at))
   }
-
-  prove stage.accepts(goal)
-  prove stage.follows(goal, Places { positions: [0] })
 }
 
 // A row's first estimate doesn't rule out a goal that has at least that many cuts there.
