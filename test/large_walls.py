@@ -34,16 +34,20 @@ def table_rows(section):
 
 def check_report(job, report):
     """Returns the number of cuts."""
-    verdict, *courses, cutting_list, _ = report.split("\n\n")
+    verdict, *courses, cutting_list, leftovers = report.split("\n\n")
     assert len(courses) == len(job.heights)
     used, cuts, joints_below = set(), [], []
+    unused = [count for _, _, count in job.lots]
     for number, (height, course) in enumerate(zip(job.heights, courses), 1):
-        edges = []
-        for label, start, end, length, _, *mark in table_rows(course):
+        assert course.startswith(f"Course {number}, height {height}\n")
+        edges, widths = [], []
+        for label, start, end, length, width, *mark in table_rows(course):
             lot, unit = map(int, label.split("-"))
             original, stone_height, count = job.lots[lot - 1]
             assert label not in used and 1 <= unit <= count and stone_height == height
             used.add(label)
+            unused[lot - 1] -= 1
+            widths.append(width)
             assert int(length) == int(end) - int(start) > 0
             assert mark == ([] if int(length) == original else ["cut"])
             if mark:
@@ -54,12 +58,18 @@ def check_report(job, report):
 
         assert edges[0] == 0 and edges[-1] == job.length
         joints = list(zip(edges[1:-1:2], edges[2:-1:2]))
+        assert widths == [str(right - left) for left, right in joints] + ["-"]
         for left, right in joints:
             assert job.joint[0] <= right - left <= job.joint[1]
             assert all(max(0, left - b, a - right) >= job.stagger for a, b in joints_below)
         joints_below = joints
 
     assert table_rows(cutting_list) == cuts
+    assert table_rows(leftovers) == [
+        [str(lot), str(height), str(length), str(count)]
+        for lot, ((length, height, _), count) in enumerate(zip(job.lots, unused), 1)
+        if count > 0
+    ]
     assert f": {len(cuts):,} cut" in verdict
     return len(cuts)
 
