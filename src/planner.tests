@@ -35,6 +35,30 @@ test "with enough steps, the answer is certain and is the model's" (seed: u64) {
   }
 }
 
+// A planted wall seldom has the very fewest cuts, so this gets exact answers for large numbers. The
+// saw needs some width, or a finer unit would let it shave off less.
+test "in a finer unit, the answer is still the model's" (seed: u64) {
+  tiny = model.tiny_job(seed)
+  job = Job { ..tiny, kerf: max(tiny.kerf, 1) }
+  fine = magnified(job, each(37, 500, 80_000_000))
+  verdict = solve(fine, plenty)
+  expect verdict is :proven_minimum(_) | :impossible(_)
+  expect is_true_to(verdict, fine, model.fewest_cuts(job))
+}
+
+fn magnified(job: Job, times: Int) -> Job {
+  Job {
+    ..job,
+    length: job.length * times,
+    thinnest_joint: job.thinnest_joint * times,
+    thickest_joint: job.thickest_joint * times,
+    stagger: job.stagger * times,
+    kerf: job.kerf * times,
+    shortest_cut: job.shortest_cut * times,
+    lots: job.lots.map(lot => Lot { ..lot, length: lot.length * times }),
+  }
+}
+
 test "the verdict is true of walls that are made of many bands" (seed: u64) {
   short = model.tiny_job(seed)
   heights = List.filled_by(7, course => short.heights[course % short.heights.size])
