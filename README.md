@@ -65,15 +65,34 @@ shorter than twice the stagger, since those can't bridge a joint.
   used once. Every cut piece is at least the shortest allowed, and fits in its stone with the saw's
   waste. It's proved that the check accepts exactly the plans that keep these rules, and that the
   planner returns no plan that fails it. If the search ever made one, the program would stop.
-- **Proved.** In a course that keeps the rules, no pieces overlap or stick out of the wall. A plan is
-  only called a proven minimum if its cuts equal the search's lower bound, and a wall is only called
-  impossible if the search gave a reason.
-- **Only tested.** That those lower bounds and reasons are right, and so that "Proven minimum" and
-  "Impossible" are true. They're compared with a planner that tries everything, on thousands of tiny
-  walls. Reading the job and printing the report are only tested too.
+- **Proved: the verdict is true, for every job.** "Plan" here means one that keeps the rules above,
+  as NOTES.md reads them.
+  - No plan has fewer cuts than a "Proven minimum".
+  - No plan has fewer cuts than the lower bound under "Best found". That's the search's own bound,
+    and it's below the cuts of the plan that's shown.
+  - An "Impossible" wall has no plan, whether it was arithmetic or a search that showed it. A search
+    that only stopped is never called impossible.
+- **Proved: the report's numbers, before they're put in tables.** What's printed is the report of
+  the planner's verdict on the job as it was read. It begins with that verdict, the plan's cuts and
+  any bound. The cutting list has each cut piece once and nothing else, and the piece, the saw's
+  waste and the offcut add up to the stone. Each lot's leftovers and the stones that it has in the
+  wall add up to its count. No pieces of a course overlap, or stick out of the wall.
+- **Only tested.**
+  - That the planner gets an answer, in good time and without crashing. One that always gave up
+    would satisfy the proofs. It's compared with a planner that tries everything, on thousands of
+    tiny walls, and on the same walls in much finer units. It's also run on thousands of walls of
+    real size that were built around a known plan, and on a few huge ones.
+  - Reading the job, the exit codes, and putting the positions and other numbers in their columns.
+    The reports of thousands of walls are read back, and each number is checked against the job.
+  - The reason after "Impossible": its wording, the courses that it names, and its numbers. Of
+    those, just the shortfall and the count of stones on hand are proved.
 
 ## How it works
 src/planner.stet takes turns between finding better plans (rework) and proving that there are none
 (bounds and packing). Rework and bounds share one exhaustive search (search), which chooses stones
 and the order of joints, and leaves exact positions open until the end (ruler). src/rules.stet has
 the rules and their check.
+
+The claims about the verdict are on `solve`, in src/planner.stet. Each part that rules plans out
+claims that it rules out no sound one, and the lemmas for that are in src/proofs/ and src/stock.stet.
+Rework needs no proof, since its plans go through the check.
