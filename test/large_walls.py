@@ -95,6 +95,10 @@ def main():
     expect_plan(salvaged_wall(100_000, [200, 150, 250, 100] * 10, 0.1), 10, "Proven minimum", 0)
     expect_plan(Job(3000, [215] * 2000, [(440, 215, 10**9)]), 10, "Proven minimum", 2000)
 
+    # With one width of joint, stones of even lengths can only start at every other position.
+    even_lengths = [(length, 200, 2) for length in range(250, 700, 2)]
+    expect_plan(Job(6000, [200] * 12, even_lengths, joint=(10, 10)), 10, "Proven minimum", 0)
+
     # Both the stagger and the few half blocks limit this wall, and no bound sees the two together.
     expect_plan(Job(4490, [215] * 20, [(440, 215, 400), (215, 215, 8)]), 1, "Best found", 12)
 
