@@ -1,4 +1,5 @@
-import ./job { Lot }
+import random
+import ./job { Length, Lot }
 import ./job_file
 import ./model
 import ./planted
@@ -83,6 +84,36 @@ test "no verdict rules out a planted wall's plan" (seed: u64) {
     :best_found(_, bound) => expect bound <= wall.cuts().sum()
     verdict => expect verdict is :gave_up
   }
+}
+
+// Returns a wall that's sure to have a plan: there are enough stones to saw them all to 240 mm, and
+// lay them in half bond. Its unit, its joints and how closely its stones were measured all vary.
+fn well_stocked_job(seed: u64) -> Job {
+  var rng = random.new(seed)
+  per_mm = [1, 1, 10, 1000][rng.below(4)]
+  measured_to = [1, 2, 5, 10][rng.below(4)]
+  thinnest_joint = rng.between(0, 10)
+  (length, courses) = (rng.between(1000, 6000), rng.between(1, 6))
+  lots = List.filled_by(courses * (length / 240 + 2), _ => {
+    stone_length = rng.between(250 * per_mm, 700 * per_mm).round_up(measured_to)
+    Lot { length: stone_length, height: 200 * per_mm, count: 1 }
+  })
+
+  Job {
+    length: length * per_mm,
+    heights: List.filled(courses, Length(200 * per_mm)),
+    thinnest_joint: thinnest_joint * per_mm,
+    thickest_joint: (thinnest_joint + [0, 0, 1, 4][rng.below(4)]) * per_mm,
+    stagger: rng.between(0, 100) * per_mm,
+    kerf: 4 * per_mm,
+    lots,
+  }
+}
+
+// These steps are a two-hundredth of the default effort.
+test "a wall with plenty of long stones soon gets a plan, however it's measured" (seed: u64) {
+  set_time_limit(120s)
+  expect solve(well_stocked_job(seed), 5_000_000) is :proven_minimum(_) | :best_found(_, _)
 }
 
 test "a wall whose first courses use up the long stones still gets a plan" {
