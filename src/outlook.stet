@@ -2,6 +2,10 @@
 //
 // It supposes that no size of stone runs out, so it never asks for more cuts than a real course
 // would. The search uses it to try the promising stones first, and to drop the hopeless ones.
+//
+// With little play in the joints, an exact answer has a span for nearly every position. So it's
+// worked out from the wall's right end, where it matters most, for only a share of the search's
+// steps. Further left than that, it supposes that a stone can start anywhere.
 import ./budget { Budget }
 import ./job { Job, Length }
 import ./plan { Piece }
@@ -42,13 +46,14 @@ pub fn Outlook.new(
   var outlook = Outlook.hopeless(), cut_starts = List<Span>()
   longest = lengths.last() else return outlook
   cut_lengths = Span { low: job.shortest_cut, high: job.longest_cut(longest) }
+  reserve = budget.left - budget.left / 4  // The rest of the search needs these steps.
 
   while outlook.starts.size <= most_cuts {
     invariant every course: List<Piece> {
       if can_lay(job, lengths, openings, course) { outlook.is_ready(job, course, cut_starts) }
     }
 
-    reach = walk_left(job, lengths, openings, cut_starts, edit budget)
+    reach = walk_left(job, lengths, openings, cut_starts, reserve, edit budget)
     prove every course: List<Piece> {
       every i in 0..course.size {
         if can_lay(job, lengths, openings, course) {
@@ -91,11 +96,13 @@ pub fn Outlook.cuts_needed(self, starts: Span) -> Int? {
 fn is_further_right(a: Span, b: Span) -> Bool { a.high > b.high }
 
 // Works back with whole stones, from the wall's right end and from where a cut piece can start.
+// Once the budget is down to `reserve`, it takes in all the rest of the wall at once.
 fn walk_left(
   job: Job,
   lengths: [Length],
   openings: [Span],
   cut_starts: [Span],
+  reserve: Int,
   edit budget: Budget,
 ) -> Reach {
   claim if succeeds {
@@ -119,8 +126,9 @@ fn walk_left(
       }
     }
 
-    starts = merged.within(unseen)
+    var starts = merged.within(unseen)
     if starts.is_empty() { continue }
+    if budget.left < reserve { starts.low = 0 }
     unseen.high = starts.low - 1
     add_leftmost(edit reach.starts, starts)
     cross_joints(job, lengths, openings, starts, edit reach.ends, edit waiting, edit budget)

@@ -51,3 +51,22 @@ test "agrees with trying every position" (seed: u64) {
   expect List.filled_by(job.length, start => outlook.cuts_needed(exactly(start)))
     == plain_cuts(job, lengths, openings)
 }
+
+test "with too few steps to be exact, it's still exact near the right end" {
+  job = Job {
+    length: 1_000_000,
+    heights: [1],
+    thinnest_joint: 10,
+    thickest_joint: 10,
+    stagger: 0,
+    kerf: 4,
+    lots: [],
+  }
+
+  var budget = Budget.new(10_000)
+  outlook = Outlook.new(job, [300, 440], [Span { low: 1, high: 999_999 }], 99, edit budget)
+  expect budget.left > 5000
+  expect outlook.cuts_needed(exactly(job.length - 750)) == 0
+  expect outlook.cuts_needed(exactly(job.length - 751)) == 1
+  expect outlook.cuts_needed(exactly(1)) == 0  // An odd start really takes a cut.
+}
