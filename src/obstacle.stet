@@ -1,6 +1,6 @@
 // Why a wall can't be built, and the reasons that can be seen without a search.
 import ./draft { Draft, Kind, Pile, are_in_order, total_worth }
-import ./job { Job, Length }
+import ./job { Job, Length, Lot }
 import ./plan { Piece, Plan }
 import ./rules
 import ./stock
@@ -27,6 +27,14 @@ pub fn find_obvious(job: Job, empty: Draft) -> Obstacle? {
 
   claim if result is :too_few_stones(height, needed, on_hand) {
     on_hand == stock.on_hand(job, :each_stone, height) and on_hand < needed
+  }
+
+  // A stone that's said to be needed really is: no other stock builds this wall without one.
+  claim if result is :cannot_bridge(course, _, needed, _) {
+    every lots: List<Lot> {
+      other = Job { ..job, lots }
+      if has_none_as_long(other, course, needed) { rules.has_no_plan(other) }
+    }
   }
 
   if empty.piles.first_where(pile => pile.spare < 0) is some(pile) {
@@ -64,6 +72,11 @@ pub fn find_obvious(job: Job, empty: Draft) -> Obstacle? {
   }
 
   none
+}
+
+spec fn has_none_as_long(job: Job, course: Size, length: Int) -> Bool {
+  job.heights.get(course) is some(height)
+    and every lot in job.lots { lot.height != height or lot.length < length }
 }
 
 // How many stones a course takes, even if it gets the longest ones and the thickest joints.
