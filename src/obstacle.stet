@@ -10,8 +10,11 @@ part proofs/obstacle
 pub type Obstacle =
   | too_little_stone(height: Length, shortfall: i128)  // even if every joint is the thickest
   | too_few_stones(height: Length, needed: Int, on_hand: Int)
-  | cannot_bridge(course: Size, neighbor: Size, needed: Int, longest: Length)
-  | no_layout(first: Size, last: Size)  // An exhaustive search of these courses found nothing.
+  | cannot_bridge(one: Lack, other: Lack)  // One of two neighbors has to get a longer stone.
+  | no_layout(first: Size, last: Size)     // An exhaustive search of these courses found nothing.
+
+// A course has no stone that's `needed` long.
+pub data Lack { course: Size, needed: Int, longest: Length }
 
 // `empty` is the job's draft with nothing laid.
 pub fn find_obvious(job: Job, empty: Draft) -> Obstacle? {
@@ -29,11 +32,11 @@ pub fn find_obvious(job: Job, empty: Draft) -> Obstacle? {
     on_hand == stock.on_hand(job, :each_stone, height) and on_hand < needed
   }
 
-  // A stone that's said to be needed really is: no other stock builds this wall without one.
-  claim if result is :cannot_bridge(course, _, needed, _) {
-    every lots: List<Lot> {
-      other = Job { ..job, lots }
-      if has_none_as_long(other, course, needed) { rules.has_no_plan(other) }
+  // The job lacks both stones, and no other stock builds this wall without one of them.
+  claim if result is :cannot_bridge(one, other) {
+    one.holds(job) and other.holds(job) and every lots: List<Lot> {
+      restocked = Job { ..job, lots }
+      if one.holds(restocked) and other.holds(restocked) { rules.has_no_plan(restocked) }
     }
   }
 
@@ -63,10 +66,23 @@ pub fn find_obvious(job: Job, empty: Draft) -> Obstacle? {
   for upper in 1..longest.size {
     for (course, neighbor) in [(upper - 1, upper), (upper, upper - 1)] {
       if cannot_bridge(job, longest[course], longest[neighbor]) {
-        proof longest_is_last(job, empty.piles[empty.pile_of[course]])
-        proof longest_is_last(job, empty.piles[empty.pile_of[neighbor]])
-        proof no_plan_bridges(job, course, neighbor, longest[course], longest[neighbor])
-        return :cannot_bridge(course, neighbor, bridge_length(job), longest[course])
+        (needed, or_else) = lengths_needed(job, longest[course], longest[neighbor])
+        one = Lack { course, needed, longest: longest[course] }
+        other = Lack { course: neighbor, needed: or_else, longest: longest[neighbor] }
+        proof longest_is_last(job, empty.piles[empty.pile_of[course]], needed - 1)
+        proof longest_is_last(job, empty.piles[empty.pile_of[neighbor]], or_else - 1)
+        proof no_plan_bridges(job, course, neighbor, needed - 1, or_else - 1)
+        prove every lots: List<Lot> {
+          restocked = Job { ..job, lots }
+          if one.holds(restocked) and other.holds(restocked) { rules.has_no_plan(restocked) }
+        } by {
+          restocked = Job { ..job, lots }
+          if one.holds(restocked) and other.holds(restocked) {
+            no_plan_bridges(restocked, course, neighbor, needed - 1, or_else - 1)
+          }
+        }
+
+        return :cannot_bridge(one, other)
       }
     }
   }
@@ -74,9 +90,8 @@ pub fn find_obvious(job: Job, empty: Draft) -> Obstacle? {
   none
 }
 
-spec fn has_none_as_long(job: Job, course: Size, length: Int) -> Bool {
-  job.heights.get(course) is some(height)
-    and every lot in job.lots { lot.height != height or lot.length < length }
+spec fn Lack.holds(self, job: Job) -> Bool {
+  job.heights.get(@course) is some(height) and stock.on_hand(job, :beyond(@needed - 1), height) == 0
 }
 
 // How many stones a course takes, even if it gets the longest ones and the thickest joints.
@@ -114,5 +129,21 @@ fn cannot_bridge(job: Job, longest: Length, neighbors_longest: Length) -> Bool {
   job.stagger > 0
     and longest < bridge_length(job)
     and longest < job.length
-    and neighbors_longest < job.length - 2 * max(longest - job.stagger, 0)
+    and neighbors_longest < span_between_ends(job, longest)
+}
+
+fn span_between_ends(job: Job, longest: Int) -> Int {
+  job.length - 2 * max(longest - job.stagger, 0)
+}
+
+// Returns how long a stone the course needs, and how long a one its neighbor needs if it gets none.
+fn lengths_needed(job: Job, longest: Length, neighbors_longest: Length) -> (Length, Length) {
+  proved require cannot_bridge(job, longest, neighbors_longest)
+  claim longest < result.0 <= job.length and neighbors_longest < result.1 <= job.length
+  claim cannot_bridge(job, result.0 - 1, result.1 - 1)
+
+  // With end stones this long, the neighbor's longest spans what's between.
+  long_ends = job.stagger + (job.length - neighbors_longest).ceil_div(2)
+  needed = min(bridge_length(job), min(long_ends, job.length))
+  (needed, span_between_ends(job, needed - 1))
 }

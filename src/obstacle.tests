@@ -21,7 +21,10 @@ test "each course takes a whole number of stones, since offcuts aren't reused" {
 test "a long wall needs stones that can bridge a joint" {
   wall = "length 5000\ncourses 9 7\nstone 400 7 99\nstone 600 9 99\n"
   expect obstacle_in("{wall}stagger 196") is none
-  expect obstacle_in("{wall}stagger 197") == :cannot_bridge(1, 0, 402, 400)
+  expect obstacle_in("{wall}stagger 197") == :cannot_bridge(
+    Lack { course: 1, needed: 402, longest: 400 },
+    Lack { course: 0, needed: 4592, longest: 600 },
+  )
 }
 
 type Stagger = Int where 0 <= it <= 4

@@ -147,9 +147,11 @@ test "a wall isn't said to need a longer stone than would do" {
   wall = "length 1000\ncourses 200 150\njoint 8 12\nstagger 150\nkerf 4\n"
     + "stone 280 200 9\nstone 700 150 9\n"
   expect proven_cuts("{wall}stone 305 200 2") == 3
-  expect solved(wall).1 is :impossible(:cannot_bridge(0, 1, needed, _)) and needed <= 305
+  expect solved(wall).1 is :impossible(:cannot_bridge(lower, upper))
+    and (lower.course, lower.needed, upper.needed) == (0, 300, 702)
 
   pier = "length 500\ncourses 200 200\njoint 8 12\nstagger 300\nkerf 4\nstone 300 200 9\n"
   expect proven_cuts("{pier}stone 500 200") == 1
-  expect solved(pier).1 is :impossible(:cannot_bridge(0, 1, needed, _)) and needed <= 500
+  expect solved(pier).1 is :impossible(:cannot_bridge(one, other))
+    and (one.course, one.needed, other.needed) == (0, 400, 302)
 }

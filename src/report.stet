@@ -53,9 +53,10 @@ fn explain(reason: Obstacle) -> Text {
     :too_few_stones(height, needed, on_hand) => {
       "the courses of height {height} take at least {needed} stones, and there are only {on_hand}"
     }
-    :cannot_bridge(course, neighbor, needed, longest) => {
-      "course {course + 1} needs a stone {needed} long to bridge a joint of course {neighbor + 1}, "
-        + "and its longest is {longest}"
+    :cannot_bridge(one, other) => {
+      "to stagger their joints, course {one.course + 1} needs a stone at least {one.needed} long "
+        + "or course {other.course + 1} one at least {other.needed} long, "
+        + "and their longest are {one.longest} and {other.longest}"
     }
     :no_layout(first, last) => {
       courses = if first == last {

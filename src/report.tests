@@ -1,4 +1,5 @@
 import ./job_file
+import ./obstacle { Lack }
 import ./planted
 import ./readback
 
@@ -57,10 +58,17 @@ test "a search that gave up says so" {
     == "Gave up: no plan was found, but there may be one. Try a higher --effort.\n"
 }
 
+test "a wall that can't be staggered is told of both stones that would help" {
+  one = Lack { course: 1, needed: 402, longest: 400 }
+  other = Lack { course: 0, needed: 4592, longest: 600 }
+  expect explain(:cannot_bridge(one, other))
+    == "to stagger their joints, course 2 needs a stone at least 402 long "
+      + "or course 1 one at least 4592 long, and their longest are 400 and 600"
+}
+
 test explain {
-  :too_little_stone(90, 35)      => "the stones of height 90 fall short of their courses by 35, even with the thickest joints"
-  :too_few_stones(90, 120, 119)  => "the courses of height 90 take at least 120 stones, and there are only 119"
-  :cannot_bridge(1, 0, 402, 400) => "course 2 needs a stone 402 long to bridge a joint of course 1, and its longest is 400"
-  :no_layout(0, 0)               => "every way to lay course 1 breaks a rule or runs out of stones"
-  :no_layout(1, 3)               => "every way to lay courses 2 to 4 breaks a rule or runs out of stones"
+  :too_little_stone(90, 35)     => "the stones of height 90 fall short of their courses by 35, even with the thickest joints"
+  :too_few_stones(90, 120, 119) => "the courses of height 90 take at least 120 stones, and there are only 119"
+  :no_layout(0, 0)              => "every way to lay course 1 breaks a rule or runs out of stones"
+  :no_layout(1, 3)              => "every way to lay courses 2 to 4 breaks a rule or runs out of stones"
 }

@@ -50,9 +50,10 @@ proof fn stones_run_out(job: Job, pile: Pile, fewest: Int) {
   }
 }
 
-proof fn longest_is_last(job: Job, pile: Pile) {
+proof fn longest_is_last(job: Job, pile: Pile, limit: Int) {
   require pile.holds(job, job.lots), pile.kinds.size > 0
-  claim stock.on_hand(job, :beyond(pile.kinds[pile.kinds.size - 1].length), pile.height) == 0
+  require pile.kinds[pile.kinds.size - 1].length <= limit
+  claim stock.on_hand(job, :beyond(limit), pile.height) == 0
 }
 
 // A joint that's clear of a course's joints lies well within one of its stones.
