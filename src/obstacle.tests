@@ -12,6 +12,13 @@ test "the stones have to cover their courses with the thickest joints" {
   expect obstacle_in("length 400\ncourses 7\nstagger 0\nstone 400 9") == :too_little_stone(7, 412)
 }
 
+test "a course with no stone at all isn't charged for a joint" {
+  wall = "length 3000\ncourses 215 215 215\nstagger 0\n"
+  expect obstacle_in("{wall}stone 440 251 30") == :too_little_stone(215, 9000)
+  expect obstacle_in("{wall}stone 440 215") == :too_little_stone(215, 8560)
+  expect obstacle_in("{wall}stone 9005 215") == :too_few_stones(215, 3, 1)
+}
+
 test "each course takes a whole number of stones, since offcuts aren't reused" {
   wall = "length 5000\ncourses 9 9 9 9 9 9 9 9 9 9\nstagger 0\n"
   expect obstacle_in("{wall}stone 440 9 120") is none
