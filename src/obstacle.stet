@@ -28,6 +28,11 @@ pub fn find_obvious(job: Job, empty: Draft) -> Obstacle? {
       == job.heights.count(each => each == height) * (job.length + job.thickest_joint)
   }
 
+  // Stones that fall short are never said to lack more than they would with no mortar at all.
+  claim if result is :too_little_stone(height, shortfall) {
+    0 < shortfall <= length_of_courses(job, height) - stock.on_hand(job, :beyond(0), height)
+  }
+
   claim if result is :too_few_stones(height, needed, on_hand) {
     on_hand == stock.on_hand(job, :each_stone, height) and on_hand < needed
   }
@@ -88,6 +93,10 @@ pub fn find_obvious(job: Job, empty: Draft) -> Obstacle? {
   }
 
   none
+}
+
+spec fn length_of_courses(job: Job, height: Int) -> Int {
+  job.heights.count(each => each == height) * job.length
 }
 
 spec fn Lack.holds(self, job: Job) -> Bool {
