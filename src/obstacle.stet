@@ -23,14 +23,11 @@ pub fn find_obvious(job: Job, empty: Draft) -> Obstacle? {
   claim if result is not none { rules.has_no_plan(job) }
 
   // The shortfall and the stones on hand are what the job's own lines add up to.
-  claim if result is :too_little_stone(height, shortfall) {
-    shortfall + stock.on_hand(job, stock.cover(job), height)
-      == job.heights.count(each => each == height) * (job.length + job.thickest_joint)
-  }
+  claim if result is :too_little_stone(height, shortfall) { is_shortfall(job, height, shortfall) }
 
   // Stones that fall short are never said to lack more than they would with no mortar at all.
   claim if result is :too_little_stone(height, shortfall) {
-    0 < shortfall <= length_of_courses(job, height) - stock.on_hand(job, :beyond(0), height)
+    0 < shortfall <= course_count(job, height) * job.length - stock.on_hand(job, :beyond(0), height)
   }
 
   claim if result is :too_few_stones(height, needed, on_hand) {
@@ -45,15 +42,20 @@ pub fn find_obvious(job: Job, empty: Draft) -> Obstacle? {
     }
   }
 
-  if empty.piles.first_where(pile => pile.spare < 0) is some(pile) {
-    prove every plan: Plan { not rules.is_sound(job, plan) } by {
-      if rules.is_sound(job, plan) { stock.wall_is_covered(job, plan, pile.height) }
-    }
+  courses_by_pile = empty.courses_by_pile()
+  for at, courses in courses_by_pile {
+    pile = empty.piles[at]
+    shortfall = shortfall_of(job, pile, courses.size)
+    if shortfall > 0 {
+      prove every plan: Plan { not rules.is_sound(job, plan) } by {
+        if rules.is_sound(job, plan) { stock.wall_is_covered(job, plan, pile.height) }
+      }
 
-    return :too_little_stone(pile.height, -pile.spare)
+      return :too_little_stone(pile.height, shortfall)
+    }
   }
 
-  for at, courses in empty.courses_by_pile() {
+  for at, courses in courses_by_pile {
     pile = empty.piles[at]
     needed = courses.size * fewest_stones_in_course(job, pile.kinds)
     on_hand = pile.kinds.sum(kind => kind.free)
@@ -95,12 +97,29 @@ pub fn find_obvious(job: Job, empty: Draft) -> Obstacle? {
   none
 }
 
-spec fn length_of_courses(job: Job, height: Int) -> Int {
-  job.heights.count(each => each == height) * job.length
+spec fn course_count(job: Job, height: Int) -> Int { job.heights.count(each => each == height) }
+
+// The stones, the thickest joints between them and the shortfall add up to the courses.
+spec fn is_shortfall(job: Job, height: Int, shortfall: Int) -> Bool {
+  joints = max(stock.on_hand(job, :each_stone, height) - course_count(job, height), 0)
+  stock.on_hand(job, :beyond(0), height) + joints * job.thickest_joint + shortfall
+    == course_count(job, height) * job.length
 }
 
 spec fn Lack.holds(self, job: Job) -> Bool {
   job.heights.get(@course) is some(height) and stock.on_hand(job, :beyond(@needed - 1), height) == 0
+}
+
+// How much of their courses the stones leave open. `spare` counts one joint fewer than stones in
+// each course, which is one too few where there's no stone.
+fn shortfall_of(job: Job, pile: Pile, courses: Size) -> i128 {
+  proved require pile.holds(job, job.lots), courses == course_count(job, pile.height)
+  claim result <= -pile.spare and is_shortfall(job, pile.height, result)
+
+  stones = pile.kinds.sum(kind => kind.free)
+  prove stones == total_worth(pile.kinds, :each_stone)
+  proof cover_splits(job, pile.kinds, 0)
+  -pile.spare - max(courses - stones, 0) * job.thickest_joint
 }
 
 // How many stones a course takes, even if it gets the longest ones and the thickest joints.

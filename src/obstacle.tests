@@ -9,7 +9,7 @@ fn obstacle_in(text: Str) -> Obstacle? {
 test "the stones have to cover their courses with the thickest joints" {
   expect obstacle_in("length 812\ncourses 9 9\nstagger 0\nstone 400 9 4") is none
   expect obstacle_in("length 813\ncourses 9 9\nstagger 0\nstone 400 9 4") == :too_little_stone(9, 2)
-  expect obstacle_in("length 400\ncourses 7\nstagger 0\nstone 400 9") == :too_little_stone(7, 412)
+  expect obstacle_in("length 400\ncourses 7\nstagger 0\nstone 400 9") == :too_little_stone(7, 400)
 }
 
 test "a course with no stone at all isn't charged for a joint" {
