@@ -78,7 +78,6 @@ pub fn find_obvious(job: Job, empty: Draft) -> Obstacle? {
         other = Lack { course: neighbor, needed: or_else, longest: longest[neighbor] }
         proof longest_is_last(job, empty.piles[empty.pile_of[course]], needed - 1)
         proof longest_is_last(job, empty.piles[empty.pile_of[neighbor]], or_else - 1)
-        proof no_plan_bridges(job, course, neighbor, needed - 1, or_else - 1)
         prove every lots: List<Lot> {
           restocked = Job { ..job, lots }
           if one.holds(restocked) and other.holds(restocked) { rules.has_no_plan(restocked) }
