@@ -20,7 +20,8 @@
 
 ## Other rules
 - A course starts and ends with stone, flush with the wall's ends. There's no joint at either end.
-- Each joint's width is chosen by itself. They're kept as even as the stagger allows.
+- Each joint's width is chosen by itself. The planner tries to keep a course's joints even, but
+  promises only that they're in tolerance.
 - A stagger of 0 lets joints line up. Bed joints play no part, and stones are never turned.
 - Positions are whole numbers. A cut removes at least 1, even with a kerf of 0.
 - Without a `shortest` line, a cut piece may be as short as 1. Either way, the planner tries to

@@ -72,6 +72,10 @@ shorter than twice the stagger, since those can't bridge a joint.
     and it's below the cuts of the plan that's shown.
   - An "Impossible" wall has no plan, whether it was arithmetic or a search that showed it. A search
     that only stopped is never called impossible.
+- **Proved: some numbers in the reason after "Impossible".** The stones, their thickest joints and
+  the shortfall add up to the courses. The count of stones on hand is the job's. If one of two
+  courses is said to need a longer stone, the job has neither stone, and no stock builds the wall
+  without one of them. Getting one may not be enough.
 - **Proved: the report's numbers, before they're put in tables.** What's printed is the report of
   the planner's verdict on the job as it was read. It begins with that verdict, the plan's cuts and
   any bound. The cutting list has each cut piece once and nothing else, and the piece, the saw's
@@ -81,11 +85,12 @@ shorter than twice the stagger, since those can't bridge a joint.
   - That the planner gets an answer, in good time and without crashing. One that always gave up
     would satisfy the proofs. It's compared with a planner that tries everything, on thousands of
     tiny walls, and on the same walls in much finer units. It's also run on thousands of walls of
-    real size that were built around a known plan, and on a few huge ones.
+    real size that were built around a known plan, and on a few huge ones. Walls with plenty of
+    long stones have to get a plan, in any unit and with loose or fixed joints.
   - Reading the job, the exit codes, and putting the positions and other numbers in their columns.
     The reports of thousands of walls are read back, and each number is checked against the job.
-  - The reason after "Impossible": its wording, the courses that it names, and its numbers. Of
-    those, just the shortfall and the count of stones on hand are proved.
+  - The rest of the reason after "Impossible": its wording, how many stones the courses take, the
+    longest stones on hand, and which courses a search found no way to lay.
 
 ## How it works
 src/planner.stet takes turns between finding better plans (rework) and proving that there are none
