@@ -1,13 +1,7 @@
 # Notes
 
 ## Open questions about the spec
-- **Where is a joint's offset measured from?** Here it's the clear distance from edge to edge, which
-  is how far one stone laps the other. That's stricter than center to center, by about one joint, so
-  a plan is sound on either reading, but a wall that only just works by centers is refused.
-- **Can a saw shave off less than its own width?** Here it can't, since the spec says that pieces
-  plus saw waste never exceed the original. With a 4 mm saw, a 400 mm stone is 400 or at most 396.
-- **Who is "the builder" who chooses whether offcuts get reused?** It's read as the program's author,
-  and they aren't reused. "Fewest cuts" and "impossible" both mean "with one piece from each stone".
+None.
 
 ## Rules that must always hold
 1. Every course runs from one end of the wall to the other, in stones of its own height.
@@ -17,8 +11,16 @@
 5. A cut piece and the saw's waste always fit in the stone that they come from.
 6. If the report says that the cuts are a proven minimum, no plan has fewer.
 7. If the report says that the wall is impossible, no plan exists. A search that gave up says so.
+8. Unless I gave `shortest`, I'm warned of every sliver, and of nothing else.
 
 ## Other rules
+- The stagger is measured from edge to edge, so it's how far one stone laps the other.
+- A saw can't shave off less than its own width. With a 4 mm saw, a 400 mm stone is 400 or at most
+  396.
+- Offcuts aren't reused, so "fewest cuts" and "impossible" both mean "with one piece from each
+  stone". "Impossible" says so when the courses take more stones than there are, or when every way
+  to lay some courses fails.
+- A hard wall may end in "Gave up".
 - A course starts and ends with stone, flush with the wall's ends. There's no joint at either end.
 - Each joint's width is chosen by itself. The planner tries to keep a course's joints even, but
   promises only that they're in tolerance.
@@ -26,5 +28,8 @@
 - Positions are whole numbers. A cut removes at least 1, even with a kerf of 0.
 - Without a `shortest` line, a cut piece may be as short as 1. Either way, the planner tries to
   replace a cut piece that's shorter than it is high, if that takes no more cuts.
+- A sliver is a cut piece that's shorter than half its course's height. Exactly half isn't one. The
+  warnings follow the verdict, in the cutting list's order, and advise a `shortest` of half the
+  tallest course that has a sliver, rounded up. Any `shortest` line, even `shortest 1`, stops them.
 - Stones whose height matches no course are listed as left over.
 - Effort is counted in steps and not in time, so the same job and effort always give the same plan.
