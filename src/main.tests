@@ -45,8 +45,28 @@ test "an impossible wall exits with 1" with scenarios {
   with_tool(() => {
     expect run_command("", input: small_job.replace("200 5", "200 4")) == CommandResult {
       exit_code: 1,
-      stdout: "Impossible: every way to lay courses 1 to 2 breaks a rule or runs out of stones.\n",
+      stdout: "Impossible: every way to lay courses 1 to 2 breaks a rule or runs out of stones.\n"
+        + "Each stone gives one piece: offcuts aren't reused.\n",
     }
+  })
+}
+
+test "a wall that runs out of stones is told that offcuts aren't reused" with scenarios {
+  rest = "joint 10 10\nstagger 100\nkerf 4\n"
+  with_tool(() => {
+    expect run_command("", input: "length 400\ncourses 200 200\n{rest}stone 1000 200 1\n")
+      == CommandResult {
+        exit_code: 1,
+        stdout: "Impossible: the courses of height 200 take at least 2 stones, "
+          + "and there is only 1.\nEach stone gives one piece: offcuts aren't reused.\n",
+      }
+
+    expect run_command("", input: "length 397\ncourses 200\n{rest}stone 400 200 1\n")
+      == CommandResult {
+        exit_code: 1,
+        stdout: "Impossible: every way to lay course 1 breaks a rule or runs out of stones.\n"
+          + "Each stone gives one piece: offcuts aren't reused.\n",
+      }
   })
 }
 

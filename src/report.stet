@@ -37,7 +37,7 @@ pub fn write(job: Job, verdict: Verdict) -> Text {
         + "Any plan needs at least {cuts(fewest)}. A higher --effort may close the gap.\n"
         + details(job, plan)
     }
-    :impossible(reason) => "Impossible: {explain(reason)}.\n"
+    :impossible(reason) => "Impossible: {explain(reason)}.\n{assumption(reason)}"
     :gave_up => "Gave up: no plan was found, but there may be one. Try a higher --effort.\n"
   }
 }
@@ -51,7 +51,9 @@ fn explain(reason: Obstacle) -> Text {
         + "even with the thickest joints"
     }
     :too_few_stones(height, needed, on_hand) => {
-      "the courses of height {height} take at least {needed} stones, and there are only {on_hand}"
+      verb = if on_hand == 1 { "is" } else { "are" }
+      "the courses of height {height} take at least {needed} stones, "
+        + "and there {verb} only {on_hand}"
     }
     :cannot_bridge(one, other) => {
       "to stagger their joints, course {one.course + 1} needs a stone at least {one.needed} long "
@@ -68,6 +70,12 @@ fn explain(reason: Obstacle) -> Text {
       "every way to lay {courses} breaks a rule or runs out of stones"
     }
   }
+}
+
+// The line, if any, that follows the reason.
+table assumption(reason: Obstacle) -> Str {
+  :too_few_stones(_, _, _) or :no_layout(_, _)    => "Each stone gives one piece: offcuts aren't reused.\n"
+  :too_little_stone(_, _) or :cannot_bridge(_, _) => ""
 }
 
 fn details(job: Job, plan: Plan) -> Text {

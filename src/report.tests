@@ -66,7 +66,14 @@ test "a wall that can't be staggered is told of both stones that would help" {
       + "or course 1 one at least 4592 long, and their longest are 400 and 600"
 }
 
+test "the reasons that are about length don't mention offcuts" {
+  lack = Lack { course: 0, needed: 402, longest: 400 }
+  reason = each(Obstacle.too_little_stone(90, 35), Obstacle.cannot_bridge(lack, lack))
+  expect write(sample_job(), :impossible(reason)) == "Impossible: {explain(reason)}.\n"
+}
+
 test explain {
+  :too_few_stones(90, 2, 1)     => "the courses of height 90 take at least 2 stones, and there is only 1"
   :too_little_stone(90, 35)     => "the stones of height 90 fall short of their courses by 35, even with the thickest joints"
   :too_few_stones(90, 120, 119) => "the courses of height 90 take at least 120 stones, and there are only 119"
   :no_layout(0, 0)              => "every way to lay course 1 breaks a rule or runs out of stones"
