@@ -19,9 +19,12 @@ pub data Job {
   thickest_joint: Width,
   stagger: Width,            // The least clear distance between joints in neighboring courses.
   kerf: Width,               // The width that a saw cut wastes.
-  shortest_cut: Length = 1,  // The shortest piece that may be cut from a stone.
+  shortest: Length? = none,  // This is none if the job has no `shortest` line.
   lots: List<Lot>,
 } where thinnest_joint <= thickest_joint
+
+// The shortest piece that may be cut from a stone.
+pub fn Job.shortest_cut(self) -> Length { @shortest else 1 }
 
 // Returns the longest piece that one cut can leave of a stone. If that's below `shortest_cut`, the
 // stone can only be laid whole.

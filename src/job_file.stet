@@ -80,7 +80,7 @@ pub fn parse(text: Str) -> Job {
     thickest_joint: joint.values[1],
     stagger: required(settings, :stagger).values[0],
     kerf: required(settings, :kerf).values[0],
-    shortest_cut: if settings.get(:shortest) is some(line) { line.values[0] } else { 1 },
+    shortest: settings.get(:shortest).map(line => Length(line.values[0])),
     lots,
   }
 }

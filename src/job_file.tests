@@ -17,7 +17,7 @@ test "reads every part of a job" {
     thickest_joint: 12,
     stagger: 75,
     kerf: 4,
-    shortest_cut: 50,
+    shortest: 50,
     lots: [Lot { length: 400, height: 200, count: 3 }, Lot { length: 250, height: 100, count: 1 }],
   }
 }
@@ -29,7 +29,8 @@ test "a job reads back from its text" (seed: u64) {
 
 test "the stones and the shortest piece may be left out" {
   expect parse(settings).lots.is_empty()
-  expect parse(settings).shortest_cut == 1
+  expect parse(settings).shortest is none and parse(settings).shortest_cut() == 1
+  expect parse("{settings}shortest 1").shortest == 1
 }
 
 test "every other setting is required" {

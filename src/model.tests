@@ -36,7 +36,7 @@ fn lay_from(
     top.left[at] -= 1
     for length in 1..=lot.length {
       is_cut = length < lot.length
-      if is_cut and (length + job.kerf > lot.length or length < job.shortest_cut) { continue }
+      if is_cut and (length + job.kerf > lot.length or length < job.shortest_cut()) { continue }
 
       (end, cuts) = (start + length, cuts_before + Int(is_cut))
       if end == job.length { found[top] = min(found.get(top) else cuts, cuts) }
@@ -74,7 +74,7 @@ pub fn tiny_job(seed: u64) -> Job {
     thickest_joint: thinnest_joint + rng.below(2),
     stagger: rng.below(3),
     kerf: rng.below(3),
-    shortest_cut: if length < 10 { rng.between(1, 2) } else { rng.between(2, 3) },
+    shortest: if length < 10 { rng.between(1, 2) } else { rng.between(2, 3) },
     lots,
   }
 }

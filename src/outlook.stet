@@ -45,7 +45,7 @@ pub fn Outlook.new(
 
   var outlook = Outlook.hopeless(), cut_starts = List<Span>()
   longest = lengths.last() else return outlook
-  cut_lengths = Span { low: job.shortest_cut, high: job.longest_cut(longest) }
+  cut_lengths = Span { low: job.shortest_cut(), high: job.longest_cut(longest) }
   reserve = budget.left - budget.left / 4  // The rest of the search needs these steps.
 
   while outlook.starts.size <= most_cuts {

@@ -7,8 +7,8 @@ fn plain_cuts(job: Job, lengths: [Length], openings: [Span]) -> List<Int?> {
     var choices = List<Int>()
     for end in start + 1..=job.length {
       is_whole = lengths.any(length => length == end - start)
-      can_cut =
-        end - start >= job.shortest_cut and lengths.any(length => end - start + job.kerf <= length)
+      can_cut = end - start >= job.shortest_cut()
+        and lengths.any(length => end - start + job.kerf <= length)
       if not is_whole and not can_cut { continue }
 
       cuts = Int(not is_whole)
@@ -35,7 +35,7 @@ test "agrees with trying every position" (seed: u64) {
     thickest_joint: thinnest_joint + rng.below(3),
     stagger: 0,
     kerf: rng.below(3),
-    shortest_cut: rng.between(1, 4),
+    shortest: rng.between(1, 4),
     lots: [],
   }
 

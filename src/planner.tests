@@ -55,7 +55,7 @@ fn magnified(job: Job, times: Int) -> Job {
     thickest_joint: job.thickest_joint * times,
     stagger: job.stagger * times,
     kerf: job.kerf * times,
-    shortest_cut: job.shortest_cut * times,
+    shortest: job.shortest_cut() * times,
     lots: job.lots.map(lot => Lot { ..lot, length: lot.length * times }),
   }
 }

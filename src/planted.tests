@@ -48,7 +48,7 @@ pub fn wall(seed: u64) -> Wall {
 
   sawn = plan.courses.flat_map(course => course).filter(piece => is_sawn(job, piece))
   if rng.chance(0.7) {
-    job.shortest_cut = sawn.map(piece => piece.end - piece.start).min() else 900
+    job.shortest = sawn.map(piece => piece.end - piece.start).min() else 900
   }
 
   Wall { job, plan }
@@ -63,7 +63,8 @@ pub fn job_text(job: Job) -> Text {
   }
 
   text.add("courses {job.heights.map(height => "{height}").join(" ")}\n")
-  text + "kerf {job.kerf}\nshortest {job.shortest_cut}\nstagger {job.stagger}"
+  if job.shortest is some(length) { text.add("shortest {length}\n") }
+  text + "kerf {job.kerf}\nstagger {job.stagger}"
 }
 
 // The cuts in each course, from the bottom up.

@@ -47,10 +47,10 @@ pub fn lengthen_slivers(job: Job, edit draft: Draft, edit rng: Rng, edit budget:
   var stricter = copy job
   for divisor in [2, 1] {
     for course, height in job.heights {
-      stricter.shortest_cut = max(job.shortest_cut, height / divisor)
+      stricter.shortest = max(job.shortest_cut(), height / divisor)
       for attempt in 0..tries_per_sliver {
         if budget.is_spent() { return }
-        if draft.cut_lengths(course).all(length => length >= stricter.shortest_cut) { break }
+        if draft.cut_lengths(course).all(length => length >= stricter.shortest_cut()) { break }
         courses = if attempt == 0 { [course] } else { courses_near(draft, course, edit rng) }
         lay_again(stricter, edit draft, courses, edit rng, edit budget)
       }

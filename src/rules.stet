@@ -9,7 +9,7 @@ pub spec fn comes_from_stock(job: Job, height: Int, piece: Piece) -> Bool {
   length = piece.end - piece.start
   piece.stone.unit < lot.count
     and lot.height == height
-    and (length == lot.length or (job.shortest_cut <= length and length + job.kerf <= lot.length))
+    and (length == lot.length or (job.shortest_cut() <= length and length + job.kerf <= lot.length))
 }
 
 // The course runs from end to end in stones of this height, with every joint in tolerance.
@@ -85,7 +85,7 @@ fn check_piece(job: Job, height: Int, piece: Piece) -> Bool {
 
   lot = job.lots.get(piece.stone.lot) else return false
   if piece.stone.unit >= lot.count or lot.height != height { return false }
-  piece.length() == lot.length or job.shortest_cut <= piece.length() <= lot.length - job.kerf
+  piece.length() == lot.length or job.shortest_cut() <= piece.length() <= lot.length - job.kerf
 }
 
 fn check_course(job: Job, height: Int, course: [Piece]) -> Bool {

@@ -65,8 +65,8 @@ test "a cut leaves room for the saw, and no stone grows" {
 }
 
 test "a cut piece can't be below the shortest allowed" {
-  expect check(Job { ..sample_job(), shortest_cut: 195 }, sample_plan())
-  expect not check(Job { ..sample_job(), shortest_cut: 196 }, sample_plan())
+  expect check(Job { ..sample_job(), shortest: 195 }, sample_plan())
+  expect not check(Job { ..sample_job(), shortest: 196 }, sample_plan())
 }
 
 test "a stone can't be used twice, be missing or have another height" {

@@ -401,7 +401,7 @@ fn Search.list_moves(self, at: Size, edit rng: Rng, edit budget: Budget) -> List
 
 fn Search.piece_lengths(self, stone_length: Int, is_cut: Bool) -> Span {
   if not is_cut { return exactly(stone_length) }
-  Span { low: @job.shortest_cut, high: @job.longest_cut(stone_length) }
+  Span { low: @job.shortest_cut(), high: @job.longest_cut(stone_length) }
 }
 
 // Says what follows a stone that ends somewhere in `ends`, with its joint in this opening: its

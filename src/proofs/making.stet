@@ -119,7 +119,7 @@ spec fn Stage.fits(self, places: Places, at: Int, move: Move) -> Bool {
   length = end - places.of(row.next_start())
   @marks.allows(places)
     and (if move.is_cut {
-      @job.shortest_cut <= length <= kind.length - max(@job.kerf, 1)
+      @job.shortest_cut() <= length <= kind.length - max(@job.kerf, 1)
     } else {
       length == kind.length
     })

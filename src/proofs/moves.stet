@@ -93,7 +93,7 @@ spec fn Stage.permits(self, at: Int, openings: [Opening], cuts_allowed: Int, ste
   kind.free > 0
     and (@marks.spans.get(row.next_start()) is some(starts) and starts.has(step.start))
     and (if step.is_cut {
-      @job.shortest_cut <= length <= kind.length - max(@job.kerf, 1)
+      @job.shortest_cut() <= length <= kind.length - max(@job.kerf, 1)
     } else {
       length == kind.length
     })

@@ -32,7 +32,7 @@ pub spec fn is_joint(job: Job, openings: [Span], left: Int, right: Int) -> Bool 
 pub spec fn can_make(job: Job, lengths: [Length], piece: Piece) -> Bool {
   piece.start < piece.end <= job.length and any length in lengths {
     if is_sawn(job, piece) {
-      job.shortest_cut <= piece.end - piece.start <= length - max(job.kerf, 1)
+      job.shortest_cut() <= piece.end - piece.start <= length - max(job.kerf, 1)
     } else {
       piece.end - piece.start == length
     }
@@ -217,7 +217,7 @@ proof fn cut_pieces_start(
 ) {
   require can_lay(job, lengths, openings, course), lengths.size > 0
   require covers(reach.ends, job.length), has_joints(job, openings, reach.starts, reach.ends)
-  require cut_lengths.low == job.shortest_cut
+  require cut_lengths.low == job.shortest_cut()
   require cut_lengths.high == lengths[lengths.size - 1] - max(job.kerf, 1)
   require cut_starts.size == reach.ends.size
   require every at, ends in reach.ends {
