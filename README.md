@@ -53,6 +53,14 @@ from the wall's left end. Stone `4-3` is the third stone from the fourth `stone`
 | Impossible | No plan exists, for the reason given. | 1 |
 | Gave up | No plan was found, but one may exist. | 4 |
 
+A cut piece that's shorter than half its course's height is a sliver. If the job has no `shortest`
+line, the verdict is followed by a warning for each, and the exit code is still 0. Taking the advice
+may cost more cuts, or make the wall impossible.
+
+    Proven minimum: 1 cut.
+    Warning: stone 1-3 is cut to only 1, in course 1.
+    To forbid such slivers, add the line 'shortest 100'.
+
 A mistake in the job or the options exits with 2, and output that couldn't be written with 3.
 
 Most walls take under a second. A hard one is searched for 5 to 15 seconds, or about ten times as

@@ -41,6 +41,46 @@ test "what's printed keeps the rules, and has the model's cuts" (seed: u64) with
   })
 }
 
+// Returns what's printed before the first blank line, for a job that gets a plan.
+fn heading_of(job: Str) -> Text {
+  run = run_command("", input: job)
+  expect run.exit_code == 0 and run.stderr == ""
+  _ = readback.checked_plan(job_file.parse(job), run.stdout)
+  run.stdout.cut_text("\n\n").0
+}
+
+test "a sliver is warned of, unless the job has a shortest line" with scenarios {
+  job = "length 901\ncourses 200\njoint 10 10\nstagger 100\nkerf 4\nstone 440 200 3\n"
+  with_tool(() => {
+    expect heading_of(job) == """
+      Proven minimum: 1 cut.
+      Warning: stone 1-3 is cut to only 1, in course 1.
+      To forbid such slivers, add the line 'shortest 100'.
+      """
+
+    expect heading_of("{job}shortest 1") == "Proven minimum: 1 cut."
+  })
+}
+
+// Course 2 is the tallest, and its piece is exactly half its height.
+test "the advice is half the tallest course that has a sliver, rounded up" with scenarios {
+  job = "length 1007\ncourses 140 290 215\njoint 10 10\nstagger 0\nkerf 4\n"
+    + "stone 480 140 3\nstone 421 290 3\nstone 440 215 3\n"
+  with_tool(() => {
+    expect heading_of(job) == """
+      Proven minimum: 3 cuts.
+      Warning: stone 1-3 is cut to only 27, in course 1.
+      Warning: stone 3-3 is cut to only 107, in course 3.
+      To forbid such slivers, add the line 'shortest 108'.
+      """
+  })
+}
+
+test "a whole stone is never a sliver" with scenarios {
+  job = "length 110\ncourses 200\njoint 10 10\nstagger 0\nkerf 4\nstone 50 200 2\n"
+  with_tool(() => { expect heading_of(job) == "Proven minimum: 0 cuts." })
+}
+
 test "an impossible wall exits with 1" with scenarios {
   with_tool(() => {
     expect run_command("", input: small_job.replace("200 5", "200 4")) == CommandResult {

@@ -35,6 +35,7 @@ pub fn checked_plan(job: Job, report: Str) -> Plan {
   expect rules.check(job, plan)
   cuts = check_cutting_list(job, plan, read_table(sections[sections.size - 2]))
   expect sections[0].words().get(2) == "{cuts}"
+  check_warnings(job, plan, sections[0])
   check_leftovers(job, plan, read_table(sections[sections.size - 1]))
   plan
 }
@@ -83,6 +84,31 @@ fn check_cutting_list(job: Job, plan: Plan, table: Table) -> Int {
   expect table.rows.size == count
   expect_heading(table, "Cutting list", "stone height length cut to offcut course")
   count
+}
+
+// The verdict is followed by a warning for each sliver and the least `shortest` that forbids them
+// in their courses, and by nothing else.
+fn check_warnings(job: Job, plan: Plan, heading: Str) {
+  var expected = List<Text>(), advised = 0
+  for course, pieces in plan.courses {
+    half = F64(job.heights[course]) / 2.0
+    for piece in pieces {
+      length = piece.end - piece.start
+      is_whole = length == job.lots[piece.stone.lot].length
+      if job.shortest is not none or is_whole or F64(length) >= half { continue }
+
+      name = "{piece.stone.lot + 1}-{piece.stone.unit + 1}"
+      expected.push("Warning: stone {name} is cut to only {length}, in course {course + 1}.")
+      while F64(advised) < half { advised += 1 }
+    }
+  }
+
+  if advised > 0 {
+    expected.push("To forbid such slivers, add the line 'shortest {advised}'.")
+  }
+
+  verdict_lines = if heading.starts_with("Best found") { 2 } else { 1 }
+  expect heading.lines()[verdict_lines..].join("\n") == expected.join("\n")
 }
 
 // Every stone of the job is either in the wall or left over.

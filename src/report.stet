@@ -85,7 +85,7 @@ fn details(job: Job, plan: Plan) -> Text {
   for at, course in plan.courses { sections.push(course_table(job, at, course)) }
   sections.push(cutting_list(job, plan))
   sections.push(leftovers(job, plan))
-  "\n" + sections.join("\n")
+  warnings(job, plan) + "\n" + sections.join("\n")
 }
 
 // "2-7" is the seventh stone from the job's second `stone` line.
@@ -181,6 +181,46 @@ fn cutting_list(job: Job, plan: Plan) -> Text {
   }
 
   section("Cutting list", rows)
+}
+
+spec fn is_sliver(job: Job, height: Int, piece: Piece) -> Bool {
+  rules.is_sawn(job, piece) and 2 * (piece.end - piece.start) < height
+}
+
+// Returns the cuts that the mason is warned of.
+fn list_slivers(job: Job, plan: Plan) -> List<Cut> {
+  proved require rules.is_sound(job, plan)
+
+  // Unless the job has a `shortest` line, they're every sliver, and nothing else.
+  claim if job.shortest is not none { result.is_empty() }
+  claim every cut in result {
+    any piece in plan.course(cut.course) {
+      cut.makes(piece) and is_sliver(job, job.heights[cut.course], piece)
+    }
+  }
+
+  claim every c, course in plan.courses {
+    every piece in course {
+      if job.shortest is none and is_sliver(job, job.heights[c], piece) {
+        any cut in result { cut.makes(piece) }
+      }
+    }
+  }
+
+  if job.shortest is not none { return [] }
+  list_cuts(job, plan).filter(cut => 2 * cut.cut_to < job.lots[cut.stone.lot].height)
+}
+
+fn warnings(job: Job, plan: Plan) -> Text {
+  proved require rules.is_sound(job, plan)
+
+  slivers = list_slivers(job, plan)
+  tallest = slivers.map(cut => job.heights[cut.course]).max() else return ""
+  lines = slivers.map(cut => {
+    "Warning: stone {label(cut.stone)} is cut to only {cut.cut_to}, in course {cut.course + 1}.\n"
+  })
+
+  lines.join("") + "To forbid such slivers, add the line 'shortest {tallest.ceil_div(2)}'.\n"
 }
 
 // Returns how many stones are left in each lot.
