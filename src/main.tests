@@ -41,6 +41,34 @@ test "what's printed keeps the rules, and has the model's cuts" (seed: u64) with
   })
 }
 
+// Returns the widths of the joints that are printed for each course.
+fn joints_of(job: Str) -> List<List<Int>> {
+  run = run_command("", input: job)
+  expect run.exit_code == 0
+  readback.checked_plan(job_file.parse(job), run.stdout).courses.map(course => {
+    List.filled_by(course.size - 1, i => course[i + 1].start - course[i].end)
+  })
+}
+
+test "joints are as even as the stagger allows" with scenarios {
+  with_tool(() => {
+    expect joints_of(
+      "length 1150\ncourses 200 200\njoint 5 15\nstagger 75\nkerf 4\n"
+        + "stone 365 200 4\nstone 400 200 8\nstone 440 200 6\nstone 327 200 8\n"
+    ) == [[9, 9], [9, 9]]
+
+    expect joints_of(
+      "length 1285\ncourses 200 200 200\njoint 5 15\nstagger 100\nkerf 4\n"
+        + "stone 290 200 9\nstone 215 200 4\nstone 327 200 8\n"
+    ) == [[7, 7, 7], [6, 6, 6, 5], [7, 7, 7]]
+
+    expect joints_of(
+      "length 1480\ncourses 200 200 200\njoint 6 15\nstagger 75\nkerf 4\n"
+        + "stone 400 200 8\nstone 327 200 4\n"
+    ) == [[14, 14, 10], [12, 14, 14], [14, 14, 10]]
+  })
+}
+
 // Returns what's printed before the first blank line, for a job that gets a plan.
 fn heading_of(job: Str) -> Text {
   run = run_command("", input: job)
