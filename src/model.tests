@@ -2,6 +2,7 @@
 // every joint, and calls nothing of the real planner's.
 import random
 import ./job { Job, Length, Lot }
+import ./plan { Piece, Plan }
 
 // What the courses so far leave to the next: the top one's joints, and the stones left in each lot.
 data Top { joints: List<(Int, Int)>, left: List<Int> }
@@ -41,9 +42,7 @@ fn lay_from(
       (end, cuts) = (start + length, cuts_before + Int(is_cut))
       if end == job.length { found[top] = min(found.get(top) else cuts, cuts) }
       for next in end + job.thinnest_joint..=end + job.thickest_joint {
-        is_clear = job.stagger == 0
-          or below.all(((left, right)) => end - right >= job.stagger or left - next >= job.stagger)
-        if next >= job.length or not is_clear { continue }
+        if next >= job.length or not is_clear(job, below, end, next) { continue }
         top.joints.push((end, next))
         lay_from(job, height, below, next, cuts, edit top, edit found)
         top.joints.pop()
@@ -52,6 +51,52 @@ fn lay_from(
 
     top.left[at] += 1
   }
+}
+
+// Returns each course's thickest joint less its thinnest.
+pub fn spreads(plan: Plan) -> List<Int> {
+  plan.courses.map(course => {
+    widths = joints_in(course).map(((left, right)) => right - left)
+    (widths.max() else 0) - (widths.min() else 0)
+  })
+}
+
+// Returns the least spread that each course could have, if only its own stones moved. It tries
+// every width for every joint, so it's also quick enough for real walls in millimeters.
+pub fn least_spreads(job: Job, plan: Plan) -> List<Int> {
+  List.filled_by(plan.courses.size, c => {
+    course = plan.courses[c]
+    if course.size == 1 { return 0 }
+    neighbors = [c - 1, c + 1].flat_map(n => joints_in(plan.courses.get(n) else []))
+
+    // Each is where the next stone starts, and the thinnest and thickest joints so far.
+    var ways = Set.of([(0, Int(job.thickest_joint), Int(job.thinnest_joint))])
+    for piece in course[..course.size - 1] {
+      var next = Set<(Int, Int, Int)>()
+      for (start, thinnest, thickest) in ways {
+        end = start + piece.end - piece.start
+        for width in job.thinnest_joint..=job.thickest_joint {
+          if is_clear(job, neighbors, end, end + width) {
+            next.add((end + width, min(thinnest, width), max(thickest, width)))
+          }
+        }
+      }
+
+      ways = next
+    }
+
+    filling = ways.filter(way => way.0 == course[course.size - 1].start)
+    filling.map(way => way.2 - way.1).min() else panic("the course itself is one of the ways")
+  })
+}
+
+fn joints_in(course: [Piece]) -> List<(Int, Int)> {
+  List.filled_by(max(course.size - 1, 0), i => (Int(course[i].end), Int(course[i + 1].start)))
+}
+
+fn is_clear(job: Job, joints: [(Int, Int)], from: Int, to: Int) -> Bool {
+  job.stagger == 0
+    or joints.all(((left, right)) => from - right >= job.stagger or left - to >= job.stagger)
 }
 
 // Returns a job that's small enough for `fewest_cuts`.

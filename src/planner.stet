@@ -33,6 +33,11 @@ pub fn solve(job: Job, steps: Int) -> Verdict {
     rules.takes_at_least(job, bound) and bound < rules.total_cuts(job, plan.courses)
   }
 
+  // However few the steps, no course could have more even joints.
+  claim if result is :proven_minimum(plan) | :best_found(plan, _) {
+    every c in 0..plan.courses.size { rules.is_even(job, plan, c) }
+  }
+
   // An impossible wall has no sound plan.
   claim if result is :impossible(_) { rules.has_no_plan(job) }
 

@@ -86,6 +86,13 @@ test "no verdict rules out a planted wall's plan" (seed: u64) {
   }
 }
 
+test "however early the search is stopped, no course could have more even joints" (seed: u64) {
+  job = if each(false, true) { planted.loose_wall(seed).job } else { planted.wall(seed).job }
+  if solve(job, each(10_000, 300_000)) is :proven_minimum(plan) | :best_found(plan, _) {
+    expect model.spreads(plan) == model.least_spreads(job, plan)
+  }
+}
+
 // Returns a wall that's sure to have a plan: there are enough stones to saw them all to 240 mm, and
 // lay them in half bond. Its unit, its joints and how closely its stones were measured all vary.
 fn well_stocked_job(seed: u64) -> Job {

@@ -31,6 +31,45 @@ pub fn wall(seed: u64) -> Wall {
   }
 
   style = choose_style(job, edit rng)
+  plan = lay_wall(edit job, style, edit rng)
+  for _ in 0..pick([0, 0, 1, 3, 30], edit rng) {
+    _ = add_stone(edit job, pick(style.sizes, edit rng), pick(usual_heights, edit rng), edit rng)
+  }
+
+  sawn = plan.courses.flat_map(course => course).filter(piece => is_sawn(job, piece))
+  if rng.chance(0.7) {
+    job.shortest = sawn.map(piece => piece.end - piece.start).min() else 900
+  }
+
+  Wall { job, plan }
+}
+
+// Returns a small wall whose joints vary so much that one can move right past a neighbor's.
+pub fn loose_wall(seed: u64) -> Wall {
+  var rng = random.new(seed)
+  (thinnest_joint, leeway) = (rng.below(3), rng.between(2, 12))
+  var job = Job {
+    length: rng.between(20, 120),
+    heights: List.filled_by(rng.between(1, 5), _ => Length(rng.between(1, 2))),
+    thinnest_joint,
+    thickest_joint: thinnest_joint + leeway,
+    stagger: rng.below(4),
+    kerf: 1,
+    lots: [],
+  }
+
+  style = Style {
+    sizes: List.filled_by(rng.between(1, 5), _ => rng.between(1, 25)),
+    joints: List.filled_by(rng.between(2, 6), _ => thinnest_joint + rng.between(0, leeway)),
+    cut_chance: 0.5,
+  }
+
+  plan = lay_wall(edit job, style, edit rng)
+  Wall { job, plan }
+}
+
+// Lays the job's courses, and adds the stones that they take to the job.
+fn lay_wall(edit job: Job, style: Style, edit rng: Rng) -> Plan {
   var plan = Plan { courses: [] }
   for height in copy job.heights {
     var course = List<Piece>()
@@ -42,16 +81,7 @@ pub fn wall(seed: u64) -> Wall {
     plan.courses.push(course)
   }
 
-  for _ in 0..pick([0, 0, 1, 3, 30], edit rng) {
-    _ = add_stone(edit job, pick(style.sizes, edit rng), pick(usual_heights, edit rng), edit rng)
-  }
-
-  sawn = plan.courses.flat_map(course => course).filter(piece => is_sawn(job, piece))
-  if rng.chance(0.7) {
-    job.shortest = sawn.map(piece => piece.end - piece.start).min() else 900
-  }
-
-  Wall { job, plan }
+  plan
 }
 
 // Returns a job's text, as a mason might write it.

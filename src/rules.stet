@@ -80,6 +80,34 @@ pub spec fn has_no_plan(job: Job) -> Bool {
   every plan: Plan { not is_sound(job, plan) }
 }
 
+// The courses have the same stones, in the same order and at the same lengths.
+pub spec fn has_same_pieces(one: [Piece], other: [Piece]) -> Bool {
+  one.size == other.size and every i in 0..one.size {
+    one[i].stone == other[i].stone and one[i].end - one[i].start == other[i].end - other[i].start
+  }
+}
+
+// A course's thickest joint less its thinnest.
+pub spec fn spread(course: [Piece]) -> Int {
+  joints = range_list(1, course.size).map(i => course[i].start - course[i - 1].end)
+  (joints.max() else 0) - (joints.min() else 0)
+}
+
+// `other` moves the stones of course `c`, and keeps the rules with the rest where they are.
+pub spec fn is_alternative(job: Job, plan: Plan, c: Int, other: [Piece]) -> Bool {
+  has_same_pieces(other, plan.course(c))
+    and fills_wall(job, job.heights.get(c) else 0, other)
+    and is_staggered(job, other, plan.course(c - 1))
+    and is_staggered(job, plan.course(c + 1), other)
+}
+
+// The course's joints couldn't be made more even by moving its stones alone.
+pub spec fn is_even(job: Job, plan: Plan, c: Int) -> Bool {
+  every other: List<Piece> {
+    if is_alternative(job, plan, c, other) { spread(plan.course(c)) <= spread(other) }
+  }
+}
+
 fn check_piece(job: Job, height: Int, piece: Piece) -> Bool {
   claim result == comes_from_stock(job, height, piece)
 
