@@ -12,6 +12,8 @@ None.
 6. If the report says that the cuts are a proven minimum, no plan has fewer.
 7. If the report says that the wall is impossible, no plan exists. A search that gave up says so.
 8. Unless I gave `shortest`, I'm warned of every sliver, and of nothing else.
+9. No course's joints could be made more even by moving that course's stones alone.
+10. Evening the joints never puts one out of tolerance or out of stagger, and never changes a cut.
 
 ## Other rules
 - The stagger is measured from edge to edge, so it's how far one stone laps the other.
@@ -22,8 +24,10 @@ None.
   to lay some courses fails.
 - A hard wall may end in "Gave up".
 - A course starts and ends with stone, flush with the wall's ends. There's no joint at either end.
-- Each joint's width is chosen by itself. The planner tries to keep a course's joints even, but
-  promises only that they're in tolerance.
+- Each joint has its own width, and a course's joints are as even as the stagger allows, in every
+  plan and at any effort. "More even" means a smaller spread, which is the thickest joint less the
+  thinnest. A course is only moved to lessen its spread. Other stones, other cuts or moving two
+  courses at once might do better.
 - A stagger of 0 lets joints line up. Bed joints play no part, and stones are never turned.
 - Positions are whole numbers. A cut removes at least 1, even with a kerf of 0.
 - Without a `shortest` line, a cut piece may be as short as 1. Either way, the planner tries to

@@ -3,6 +3,7 @@ import random
 import ./bounds { Bounds }
 import ./budget { Budget }
 import ./draft { Draft }
+import ./evening
 import ./job { Job }
 import ./obstacle { Obstacle }
 import ./plan { Plan }
@@ -114,5 +115,6 @@ fn explore(job: Job, steps: Int) -> Findings {
 
   var finishing = Budget.new(steps / 10)
   rework.lengthen_slivers(job, edit draft, edit rng, edit finishing)
-  Findings { plan: draft.to_plan(job), fewest_possible: proofs.fewest_cuts(job.heights) }
+  plan = evening.even_out(job, draft.to_plan(job))
+  Findings { plan, fewest_possible: proofs.fewest_cuts(job.heights) }
 }

@@ -41,23 +41,10 @@ test "with enough steps, the answer is certain and is the model's" (seed: u64) {
 test "in a finer unit, the answer is still the model's" (seed: u64) {
   tiny = model.tiny_job(seed)
   job = Job { ..tiny, kerf: max(tiny.kerf, 1) }
-  fine = magnified(job, each(37, 500, 80_000_000))
+  fine = planted.magnified(job, each(37, 500, 80_000_000))
   verdict = solve(fine, plenty)
   expect verdict is :proven_minimum(_) | :impossible(_)
   expect is_true_to(verdict, fine, model.fewest_cuts(job))
-}
-
-fn magnified(job: Job, times: Int) -> Job {
-  Job {
-    ..job,
-    length: job.length * times,
-    thinnest_joint: job.thinnest_joint * times,
-    thickest_joint: job.thickest_joint * times,
-    stagger: job.stagger * times,
-    kerf: job.kerf * times,
-    shortest: job.shortest_cut() * times,
-    lots: job.lots.map(lot => Lot { ..lot, length: lot.length * times }),
-  }
 }
 
 test "the verdict is true of walls that are made of many bands" (seed: u64) {

@@ -84,6 +84,20 @@ fn lay_wall(edit job: Job, style: Style, edit rng: Rng) -> Plan {
   plan
 }
 
+// Returns the same job in a finer unit.
+pub fn magnified(job: Job, times: Int) -> Job {
+  Job {
+    ..job,
+    length: job.length * times,
+    thinnest_joint: job.thinnest_joint * times,
+    thickest_joint: job.thickest_joint * times,
+    stagger: job.stagger * times,
+    kerf: job.kerf * times,
+    shortest: job.shortest_cut() * times,
+    lots: job.lots.map(lot => Lot { ..lot, length: lot.length * times }),
+  }
+}
+
 // Returns a job's text, as a mason might write it.
 pub fn job_text(job: Job) -> Text {
   var text = "joint {job.thinnest_joint} {job.thickest_joint}\nlength {job.length}\n"

@@ -1,8 +1,9 @@
 // Turns a full row's ranges into exact positions.
 part of search
 
-// Joints are made as even as the neighbors allow. In a course with a cut, they aim for the middle
-// of their tolerance, and the cut piece takes up the rest.
+// Each joint in turn aims for an equal share of the mortar. In a course with a cut, they aim for
+// the middle of their tolerance, and the cut piece takes up the rest. This is a first guess, which
+// src/evening.stet improves once the wall is done.
 fn Search.settle(edit self, at: Size, edit budget: Budget) -> List<Laid> {
   stones = copy @rows[at].stones
   lengths = stones.map(placed => Int(@piles[@rows[at].pile].kinds[placed.move.kind].length))

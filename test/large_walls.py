@@ -32,11 +32,31 @@ def table_rows(section):
     return [line.split() for line in section.splitlines()[2:]]
 
 
+def check_even(job, joints, neighbors):
+    """No joints with a smaller spread put the course's last stone in its place."""
+    widths = [right - left for left, right in joints]
+    if len(set(widths)) < 2:
+        return
+    spread = max(widths) - min(widths)
+    lengths = [left - start for (left, _), (_, start) in zip(joints, [(0, 0)] + joints)]
+    too_near = {x for a, b in neighbors for x in range(a - job.stagger + 1, b + job.stagger)}
+    for thinnest in range(job.joint[0], job.joint[1] - spread + 2):
+        starts = {0}
+        for length in lengths:
+            starts = {
+                end + width
+                for end in (start + length for start in starts)
+                for width in range(thinnest, thinnest + spread)
+                if too_near.isdisjoint(range(end, end + width + 1))
+            }
+        assert joints[-1][1] not in starts
+
+
 def check_report(job, report):
     """Returns the number of cuts."""
     verdict, *courses, cutting_list, leftovers = report.split("\n\n")
     assert len(courses) == len(job.heights)
-    used, cuts, joints_below = set(), [], []
+    used, cuts, all_joints = set(), [], [[]]
     unused = [count for _, _, count in job.lots]
     for number, (height, course) in enumerate(zip(job.heights, courses), 1):
         assert course.startswith(f"Course {number}, height {height}\n")
@@ -61,8 +81,11 @@ def check_report(job, report):
         assert widths == [str(right - left) for left, right in joints] + ["-"]
         for left, right in joints:
             assert job.joint[0] <= right - left <= job.joint[1]
-            assert all(max(0, left - b, a - right) >= job.stagger for a, b in joints_below)
-        joints_below = joints
+            assert all(max(0, left - b, a - right) >= job.stagger for a, b in all_joints[-1])
+        all_joints.append(joints)
+
+    for below, joints, above in zip(all_joints, all_joints[1:], all_joints[2:] + [[]]):
+        check_even(job, joints, below + above)
 
     assert table_rows(cutting_list) == cuts
     assert table_rows(leftovers) == [
@@ -98,6 +121,11 @@ def main():
     # With one width of joint, stones of even lengths can only start at every other position.
     even_lengths = [(length, 200, 2) for length in range(250, 700, 2)]
     expect_plan(Job(6000, [200] * 12, even_lengths, joint=(10, 10)), 10, "Proven minimum", 0)
+
+    # Loose joints leave a lot to even out, along a course and from one course to the next.
+    blocks = [(length, 200, 10**9) for length in (440, 327, 365, 290)]
+    expect_plan(Job(50_000, [200] * 4, blocks, joint=(5, 15), stagger=5), 10, "Proven minimum", 0)
+    expect_plan(Job(3000, [200] * 2000, blocks, joint=(5, 15), stagger=75), 10, "Proven minimum", 0)
 
     # Both the stagger and the few half blocks limit this wall, and no bound sees the two together.
     expect_plan(Job(4490, [215] * 20, [(440, 215, 400), (215, 215, 8)]), 1, "Best found", 12)
