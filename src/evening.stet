@@ -2,14 +2,25 @@
 //
 // It works on ranges of positions and of widths, and never tries them one by one, so a finer unit
 // costs little. It takes no budget, since the result has to be even at any effort.
-import ./job { Job }
+import ./job { Job, max_number }
 import ./plan { Piece, Plan }
 import ./ruler { Span, exactly }
+import ./rules
+
+part proofs/evening
 
 // The plan has to keep the rules. A course only moves if that lessens its spread, so this ends.
 pub fn even_out(job: Job, original: Plan) -> Plan {
+  claim every c in 0..result.courses.size { rules.is_even(job, result, c) }
+
+  // Every stone keeps its place in its course, and its length.
+  claim rules.has_same_courses(result, original)
+
   var plan = copy original, c = 0
   while c < plan.courses.size {
+    invariant c >= 0 and every done in 0..c { rules.is_even(job, plan, done) }
+    invariant rules.has_same_courses(plan, original)
+
     if more_even(job, plan, c) is some(moved) {
       plan.courses[c] = moved
       c = max(c - 1, 0)  // That may have made room for the course below.
@@ -29,16 +40,35 @@ data Course {
   openings: List<Span>,  // Each joint has to be wholly inside one. They run from left to right.
 }
 
+fn Course.new(job: Job, plan: Plan, c: Size) -> Course {
+  claim result.pieces == plan.courses[c] and run_rightward(result.openings)
+  claim every other: List<Piece> {
+    if other.size > 1 and rules.is_alternative(job, plan, c, other) { result.allows(other) }
+  }
+
+  below = joints_of(plan.courses.get(c - 1) else [])
+  above = joints_of(plan.courses.get(c + 1) else [])
+  prove every other: List<Piece> {
+    if rules.is_alternative(job, plan, c, other) { keeps_clear(job, below + above, other) }
+  } by {
+    if rules.is_alternative(job, plan, c, other) {
+      joints_are_clear(job, plan, c, below, above, other)
+    }
+  }
+
+  openings = openings_between(job, below + above)
+  Course { pieces: plan.courses[c], length: job.length, tolerance: job.joint_widths(), openings }
+}
+
 // Returns the course with the least spread that it can have, or none if it has that already.
 fn more_even(job: Job, plan: Plan, c: Size) -> List<Piece>? {
+  claim if result is none { rules.is_even(job, plan, c) }
+  claim if result is some(moved) { rules.has_same_pieces(moved, plan.courses[c]) }
+
   pieces = plan.courses[c]
   if spread_of(pieces) == 0 { return none }
 
-  neighbors =
-    joints_of(plan.courses.get(c - 1) else []) + joints_of(plan.courses.get(c + 1) else [])
-  openings = openings_between(job, neighbors)
-  course = Course { pieces, length: job.length, tolerance: job.joint_widths(), openings }
-
+  course = Course.new(job, plan, c)
   var best = try course.lay_with_spread(spread_of(pieces) - 1), too_small = -1
   while too_small + 1 < spread_of(best) {
     spread = (too_small + spread_of(best)) / 2
@@ -49,6 +79,8 @@ fn more_even(job: Job, plan: Plan, c: Size) -> List<Piece>? {
 }
 
 fn joints_of(pieces: [Piece]) -> List<Span> {
+  claim lists_joints(result, pieces)
+
   List.filled_by(max(pieces.size - 1, 0), i => Span {
     low: pieces[i].end,
     high: pieces[i + 1].start,
@@ -56,30 +88,67 @@ fn joints_of(pieces: [Piece]) -> List<Span> {
 }
 
 fn spread_of(pieces: [Piece]) -> Int {
+  claim result == rules.spread(pieces)
+
   widths = joints_of(pieces).map(joint => joint.high - joint.low)
   (widths.max() else 0) - (widths.min() else 0)
 }
 
-// Returns the stretches of wall that are far enough from all of these joints.
+// Returns the stretches that are far enough from all of these joints. The last runs past the wall.
 fn openings_between(job: Job, joints: [Span]) -> List<Span> {
-  if job.stagger == 0 { return [Span { low: 0, high: job.length }] }
+  proved require every joint in joints { joint.low <= max_number }
+  claim run_rightward(result)
+  claim every left: Int {
+    every right: Int {
+      if is_clear(job, joints, left, right) { encloses(result, left, right) }
+    }
+  }
+
+  if job.stagger == 0 { return [Span { low: 0, high: max_number }] }
 
   var openings = List<Span>(), low = 0
-  for joint in joints.sorted_by(each => each.low) {
+  sorted = joints.sorted_by(each => each.low)
+  for at, joint in sorted {
+    invariant run_rightward(openings)
+    invariant every opening in openings {
+      at > 0 and opening.low <= low and opening.high <= sorted[at - 1].low - job.stagger
+    }
+
+    invariant every left: Int {
+      every right: Int {
+        if is_clear(job, joints, left, right) { low <= left or encloses(openings, left, right) }
+      }
+    }
+
     high = joint.low - job.stagger
     if low <= high { openings.push(Span { low, high }) }
     low = max(low, joint.high + job.stagger)
   }
 
-  if low <= job.length { openings.push(Span { low, high: job.length }) }
+  openings.push(Span { low, high: max_number })
   openings
 }
 
 // Lays the course with at most this spread, if that's possible.
 fn Course.lay_with_spread(self, spread: Int) -> List<Piece>? {
+  proved require run_rightward(@openings)
+  claim if result is some(laid) { rules.has_same_pieces(laid, @pieces) }
+  claim every other: List<Piece> {
+    if @allows(other) and rules.spread(other) <= spread { result is not none }
+  }
+
   // The average joint is between the thinnest and the thickest.
   (mortar, joints) = (@length - @pieces.sum(piece => piece.length()), @pieces.size - 1)
   thinnest = Span { low: mortar.ceil_div(joints) - spread, high: mortar.floor_div(joints) }
+  prove every other: List<Piece> {
+    if @allows(other) and rules.spread(other) <= spread { thinnest.has(thinnest_joint(other)) }
+  } by {
+    if @allows(other) and rules.spread(other) <= spread {
+      joints_are_within_spread(other)
+      mortar_adds_up(@pieces, other, joints, thinnest_joint(other), thinnest_joint(other) + spread)
+    }
+  }
+
   @lay_with_thinnest(thinnest, spread)
 }
 
@@ -87,9 +156,25 @@ fn Course.lay_with_spread(self, spread: Int) -> List<Piece>? {
 // that any of them would allow usually rules out the whole range. If it doesn't, the range is
 // split.
 fn Course.lay_with_thinnest(self, thinnest: Span, spread: Int) -> List<Piece>? {
+  proved require run_rightward(@openings)
+  claim if result is some(laid) { rules.has_same_pieces(laid, @pieces) }
+  claim every other: List<Piece> {
+    if @allows(other) and rules.spread(other) <= spread and thinnest.has(thinnest_joint(other)) {
+      result is not none
+    }
+  }
+
   if thinnest.is_empty() { return none }
 
   widths = Span { low: thinnest.low, high: thinnest.high + spread }.within(@tolerance)
+  prove every other: List<Piece> {
+    if @allows(other) and rules.spread(other) <= spread and thinnest.has(thinnest_joint(other)) {
+      has_joints_in(other, widths)
+    }
+  } by {
+    joints_are_within_spread(other)
+  }
+
   starts = try @find_starts(widths)
   if thinnest.low == thinnest.high { return @lay(starts, widths) }
 
@@ -101,11 +186,21 @@ fn Course.lay_with_thinnest(self, thinnest: Span, spread: Int) -> List<Piece>? {
 // Returns where each piece could start, given the pieces to its left and joints of these widths.
 // Returns none if the last one can't then end with the wall.
 fn Course.find_starts(self, widths: Span) -> List<List<Span>>? {
+  proved require run_rightward(@openings)
+  claim every other: List<Piece> {
+    if @allows(other) and has_joints_in(other, widths) { result is not none }
+  }
+
   if widths.is_empty() { return none }
 
   var starts: List<List<Span>> = [[exactly(0)]]
   last = @pieces.size - 1
   for i in 0..last {
+    invariant starts.size == i + 1
+    invariant every other: List<Piece> {
+      if @allows(other) and has_joints_in(other, widths) { covers(starts[i], other[i].start) }
+    }
+
     starts.push(@starts_after(starts[i], @pieces[i].length(), widths))
   }
 
@@ -115,10 +210,36 @@ fn Course.find_starts(self, widths: Span) -> List<List<Span>>? {
 
 // Returns where the next piece could start, after one of this length and a joint.
 fn Course.starts_after(self, starts: [Span], length: Int, widths: Span) -> List<Span> {
+  proved require run_rightward(@openings)
+  claim every from: Int {
+    every to: Int {
+      if covers(starts, from) and fits(@openings, widths, from + length, to) { covers(result, to) }
+    }
+  }
+
   var next = List<Span>()
-  for start in starts {
+  for done, start in starts {
+    invariant every from: Int {
+      every to: Int {
+        if covers(starts[..done], from) and fits(@openings, widths, from + length, to) {
+          covers(next, to)
+        }
+      }
+    }
+
+    spec before = next
     ends = start.plus(exactly(length))
     for at in @first_opening_to_reach(ends.low)..@openings.size {
+      invariant every to: Int {
+        if covers(before, to) { covers(next, to) }
+      }
+
+      invariant every end: Int {
+        every to: Int {
+          if ends.has(end) and fits(@openings[..at], widths, end, to) { covers(next, to) }
+        }
+      }
+
       opening = @openings[at]
       if opening.low > ends.high { break }
 
@@ -136,6 +257,10 @@ fn Course.first_opening_to_reach(self, position: Int) -> Size {
 
 // Spans come from left to right, so one can only touch the last.
 fn add_span(edit spans: List<Span>, span: Span) {
+  claim every position: Int {
+    if covers(old spans, position) or span.has(position) { covers(spans, position) }
+  }
+
   if span.is_empty() { return }
 
   if edit spans.last() is some(last) and last.low <= span.low <= last.high + 1 {
@@ -148,6 +273,8 @@ fn add_span(edit spans: List<Span>, span: Span) {
 // Picks one of each piece's `starts`, from the right. Each joint is as near as it can be to an
 // equal share of the mortar that's left.
 fn Course.lay(self, starts: [List<Span>], widths: Span) -> List<Piece> {
+  claim rules.has_same_pieces(result, @pieces)
+
   var laid = copy @pieces
   var stone_left = @pieces[..@pieces.size - 1].sum(piece => piece.length())
   for i in reverse 0..@pieces.size - 1 {

@@ -82,6 +82,9 @@ fn judge(job: Job, findings: Findings) -> Verdict {
 fn explore(job: Job, steps: Int) -> Findings {
   claim rules.takes_at_least(job, result.fewest_possible)
   claim if result.obstacle is not none { rules.has_no_plan(job) }
+  claim if result.plan is some(plan) {
+    every c in 0..plan.courses.size { rules.is_even(job, plan, c) }
+  }
 
   empty = Draft.new(job)
   if obstacle.find_obvious(job, empty) is some(reason) { return Findings { obstacle: reason } }

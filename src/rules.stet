@@ -87,6 +87,11 @@ pub spec fn has_same_pieces(one: [Piece], other: [Piece]) -> Bool {
   }
 }
 
+pub spec fn has_same_courses(one: Plan, other: Plan) -> Bool {
+  one.courses.size == other.courses.size
+    and every c in 0..one.courses.size { has_same_pieces(one.courses[c], other.courses[c]) }
+}
+
 // A course's thickest joint less its thinnest.
 pub spec fn spread(course: [Piece]) -> Int {
   joints = range_list(1, course.size).map(i => course[i].start - course[i - 1].end)

@@ -1,0 +1,107 @@
+// Why a course is only left alone if no other choice of its joints has a smaller spread.
+part of evening
+
+spec fn covers(spans: [Span], position: Int) -> Bool {
+  any span in spans { span.has(position) }
+}
+
+spec fn encloses(openings: [Span], left: Int, right: Int) -> Bool {
+  any opening in openings { opening.low <= left and right <= opening.high }
+}
+
+// A joint with these edges has one of the widths, and is in one of the openings.
+spec fn fits(openings: [Span], widths: Span, left: Int, right: Int) -> Bool {
+  left <= right and widths.has(right - left) and encloses(openings, left, right)
+}
+
+spec fn run_rightward(openings: [Span]) -> Bool {
+  every j in 0..openings.size {
+    every i in 0..j {
+      openings[i].low <= openings[j].low and openings[i].high <= openings[j].high
+    }
+  }
+}
+
+// A joint with these edges is on the wall, and far enough from all the others.
+spec fn is_clear(job: Job, joints: [Span], left: Int, right: Int) -> Bool {
+  0 <= left <= right <= job.length and every joint in joints {
+    job.stagger == 0 or right + job.stagger <= joint.low or joint.high + job.stagger <= left
+  }
+}
+
+spec fn keeps_clear(job: Job, joints: [Span], pieces: [Piece]) -> Bool {
+  every i in 1..pieces.size { is_clear(job, joints, pieces[i - 1].end, pieces[i].start) }
+}
+
+spec fn has_joints_in(pieces: [Piece], widths: Span) -> Bool {
+  every i in 1..pieces.size { widths.has(pieces[i].start - pieces[i - 1].end) }
+}
+
+// `other` is the course's pieces from end to end, with each joint in tolerance and in an opening.
+spec fn Course.allows(self, other: [Piece]) -> Bool {
+  other.size > 1
+    and rules.has_same_pieces(other, @pieces)
+    and other[0].start == 0
+    and other[other.size - 1].end == @length
+    and every i in 1..other.size {
+      fits(@openings, @tolerance, other[i - 1].end, other[i].start)
+    }
+}
+
+spec fn thinnest_joint(pieces: [Piece]) -> Int {
+  range_list(1, pieces.size).map(i => pieces[i].start - pieces[i - 1].end).min() else 0
+}
+
+proof fn joints_are_within_spread(pieces: [Piece]) {
+  claim rules.spread(pieces) >= 0
+  claim every i in 1..pieces.size {
+    0 <= pieces[i].start - pieces[i - 1].end - thinnest_joint(pieces) <= rules.spread(pieces)
+  }
+
+  widths = range_list(1, pieces.size).map(i => pieces[i].start - pieces[i - 1].end)
+  prove every i in 1..pieces.size { widths[i - 1] == pieces[i].start - pieces[i - 1].end }
+}
+
+// The first `count` pieces and the joints after them take up the wall as far as the next piece.
+proof fn mortar_adds_up(pieces: [Piece], other: [Piece], count: Int, thinnest: Int, thickest: Int) {
+  require rules.has_same_pieces(other, pieces), 0 <= count < other.size, other[0].start == 0
+  require every i in 1..other.size { thinnest <= other[i].start - other[i - 1].end <= thickest }
+  claim count * thinnest
+    <= other[count].start - pieces[..count].sum(piece => piece.length())
+    <= count * thickest
+
+  if count > 0 { mortar_adds_up(pieces, other, count - 1, thinnest, thickest) }
+}
+
+spec fn lists_joints(joints: [Span], pieces: [Piece]) -> Bool {
+  joints.size == max(pieces.size - 1, 0) and every i, joint in joints {
+    joint.low == pieces[i].end and joint.high == pieces[i + 1].start
+  }
+}
+
+// A course that keeps the rules has all of its joints clear of its neighbors'.
+proof fn joints_are_clear(
+  job: Job,
+  plan: Plan,
+  c: Size,
+  below: [Span],
+  above: [Span],
+  other: [Piece],
+) {
+  require rules.is_alternative(job, plan, c, other)
+  require lists_joints(below, plan.course(c - 1)), lists_joints(above, plan.course(c + 1))
+  claim keeps_clear(job, below + above, other)
+
+  rules.pieces_keep_apart(job, job.heights.get(c) else 0, other)
+  prove every i in 1..other.size {
+    every j in 0..below.size {
+      rules.joint_distance(other, i, plan.course(c - 1), j + 1) >= job.stagger
+    }
+  }
+
+  prove every i in 1..other.size {
+    every j in 0..above.size {
+      rules.joint_distance(plan.course(c + 1), j + 1, other, i) >= job.stagger
+    }
+  }
+}
