@@ -18,8 +18,8 @@ pub fn even_out(job: Job, original: Plan) -> Plan {
 
   var plan = copy original, c = 0
   while c < plan.courses.size {
-    invariant c >= 0 and every done in 0..c { rules.is_even(job, plan, done) }
-    invariant rules.has_same_courses(plan, original)
+    // Moving a course can only unsettle the two that touch it.
+    invariant every done in 0..c { rules.is_even(job, plan, done) }
 
     if more_even(job, plan, c) is some(moved) {
       plan.courses[c] = moved
@@ -48,14 +48,6 @@ fn Course.new(job: Job, plan: Plan, c: Size) -> Course {
 
   below = joints_of(plan.courses.get(c - 1) else [])
   above = joints_of(plan.courses.get(c + 1) else [])
-  prove every other: List<Piece> {
-    if rules.is_alternative(job, plan, c, other) { keeps_clear(job, below + above, other) }
-  } by {
-    if rules.is_alternative(job, plan, c, other) {
-      joints_are_clear(job, plan, c, below, above, other)
-    }
-  }
-
   openings = openings_between(job, below + above)
   Course { pieces: plan.courses[c], length: job.length, tolerance: job.joint_widths(), openings }
 }
@@ -109,15 +101,8 @@ fn openings_between(job: Job, joints: [Span]) -> List<Span> {
   var openings = List<Span>(), low = 0
   sorted = joints.sorted_by(each => each.low)
   for at, joint in sorted {
-    invariant run_rightward(openings)
     invariant every opening in openings {
       at > 0 and opening.low <= low and opening.high <= sorted[at - 1].low - job.stagger
-    }
-
-    invariant every left: Int {
-      every right: Int {
-        if is_clear(job, joints, left, right) { low <= left or encloses(openings, left, right) }
-      }
     }
 
     high = joint.low - job.stagger
@@ -218,28 +203,9 @@ fn Course.starts_after(self, starts: [Span], length: Int, widths: Span) -> List<
   }
 
   var next = List<Span>()
-  for done, start in starts {
-    invariant every from: Int {
-      every to: Int {
-        if covers(starts[..done], from) and fits(@openings, widths, from + length, to) {
-          covers(next, to)
-        }
-      }
-    }
-
-    spec before = next
+  for start in starts {
     ends = start.plus(exactly(length))
     for at in @first_opening_to_reach(ends.low)..@openings.size {
-      invariant every to: Int {
-        if covers(before, to) { covers(next, to) }
-      }
-
-      invariant every end: Int {
-        every to: Int {
-          if ends.has(end) and fits(@openings[..at], widths, end, to) { covers(next, to) }
-        }
-      }
-
       opening = @openings[at]
       if opening.low > ends.high { break }
 

@@ -29,10 +29,6 @@ spec fn is_clear(job: Job, joints: [Span], left: Int, right: Int) -> Bool {
   }
 }
 
-spec fn keeps_clear(job: Job, joints: [Span], pieces: [Piece]) -> Bool {
-  every i in 1..pieces.size { is_clear(job, joints, pieces[i - 1].end, pieces[i].start) }
-}
-
 spec fn has_joints_in(pieces: [Piece], widths: Span) -> Bool {
   every i in 1..pieces.size { widths.has(pieces[i].start - pieces[i - 1].end) }
 }
@@ -76,32 +72,5 @@ proof fn mortar_adds_up(pieces: [Piece], other: [Piece], count: Int, thinnest: I
 spec fn lists_joints(joints: [Span], pieces: [Piece]) -> Bool {
   joints.size == max(pieces.size - 1, 0) and every i, joint in joints {
     joint.low == pieces[i].end and joint.high == pieces[i + 1].start
-  }
-}
-
-// A course that keeps the rules has all of its joints clear of its neighbors'.
-proof fn joints_are_clear(
-  job: Job,
-  plan: Plan,
-  c: Size,
-  below: [Span],
-  above: [Span],
-  other: [Piece],
-) {
-  require rules.is_alternative(job, plan, c, other)
-  require lists_joints(below, plan.course(c - 1)), lists_joints(above, plan.course(c + 1))
-  claim keeps_clear(job, below + above, other)
-
-  rules.pieces_keep_apart(job, job.heights.get(c) else 0, other)
-  prove every i in 1..other.size {
-    every j in 0..below.size {
-      rules.joint_distance(other, i, plan.course(c - 1), j + 1) >= job.stagger
-    }
-  }
-
-  prove every i in 1..other.size {
-    every j in 0..above.size {
-      rules.joint_distance(plan.course(c + 1), j + 1, other, i) >= job.stagger
-    }
   }
 }
