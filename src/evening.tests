@@ -24,6 +24,15 @@ test "the stones, their order and their lengths stay, and no course gets less ev
   }
 }
 
+test "a plan that's already even keeps its positions" (seed: u64) {
+  wall = drawn_wall(seed)
+  plan = even_out(wall.job, wall.plan)
+  expect even_out(wall.job, plan) == plan
+  if model.spreads(wall.plan) == model.least_spreads(wall.job, wall.plan) {
+    expect plan == wall.plan
+  }
+}
+
 test "a course moves straight to its least spread, and only if it hasn't got it" (seed: u64) {
   wall = drawn_wall(seed)
   spreads = model.spreads(wall.plan)
