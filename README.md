@@ -44,6 +44,9 @@ from the wall's left end. Stone `4-3` is the third stone from the fourth `stone`
       4-3       150     520     440      76       2
       2-3       200     440     310     126       3
 
+Each course's joints are as even as the stagger allows: moving that course's stones alone couldn't
+lessen its spread, which is its thickest joint less its thinnest.
+
 **Offcuts aren't reused:** each stone gives one piece. The first line says how sure the answer is.
 
 | First line | Meaning | Exit code |
@@ -65,7 +68,8 @@ A mistake in the job or the options exits with 2, and output that couldn't be wr
 
 Most walls take under a second. A hard one is searched for 5 to 15 seconds, or about ten times as
 long with `--effort 100`. The default effort is 10. Walls are hardest when many of the stones are
-shorter than twice the stagger, since those can't bridge a joint.
+shorter than twice the stagger, since those can't bridge a joint. The effort doesn't limit the
+evening of joints. That's quick, unless a course has thousands of stones and a tiny stagger.
 
 ## What's proved, and what isn't
 - **Checked on every run, by a proved check.** Every course runs from end to end in stones of its
@@ -80,6 +84,12 @@ shorter than twice the stagger, since those can't bridge a joint.
     and it's below the cuts of the plan that's shown.
   - An "Impossible" wall has no plan, whether it was arithmetic or a search that showed it. A search
     that only stopped is never called impossible.
+- **Proved: the joints are even, in every plan and at any effort.** With its pieces in their order
+  and at their lengths, and the other courses where they are, no course could keep the rules with a
+  smaller spread. Evening changes no stone, order or length, and its result goes through the check
+  above.
+- **Proved: which cuts are picked for a warning.** They're every sliver and nothing else, or none if
+  the job has a `shortest`.
 - **Proved: some numbers in the reason after "Impossible".** The stones, their thickest joints and
   the shortfall add up to the courses. The count of stones on hand is the job's. If one of two
   courses is said to need a longer stone, the job has neither stone, and no stock builds the wall
@@ -95,17 +105,21 @@ shorter than twice the stagger, since those can't bridge a joint.
     tiny walls, and on the same walls in much finer units. It's also run on thousands of walls of
     real size that were built around a known plan, and on a few huge ones. Walls with plenty of
     long stones have to get a plan, in any unit and with loose or fixed joints.
+  - That evening ends, and that it leaves a plan alone if it's already even. It's compared with a
+    model that tries every width for every joint.
+  - Printing the warnings: their wording, order and place, and the `shortest` that they advise.
   - Reading the job, the exit codes, and putting the positions and other numbers in their columns.
     The reports of thousands of walls are read back, and each number is checked against the job.
   - The rest of the reason after "Impossible": its wording, how many stones the courses take, the
-    longest stones on hand, and which courses a search found no way to lay.
+    longest stones on hand, which courses a search found no way to lay, and the line about offcuts.
 
 ## How it works
 src/planner.stet takes turns between finding better plans (rework) and proving that there are none
 (bounds and packing). Rework and bounds share one exhaustive search (search), which chooses stones
-and the order of joints, and leaves exact positions open until the end (ruler). src/rules.stet has
-the rules and their check.
+and the order of joints, and leaves exact positions open until the end (ruler). Once the stones and
+cuts are chosen, evening moves them to even out the joints. src/rules.stet has the rules and their
+check.
 
-The claims about the verdict are on `solve`, in src/planner.stet. Each part that rules plans out
-claims that it rules out no sound one, and the lemmas for that are in src/proofs/ and src/stock.stet.
-Rework needs no proof, since its plans go through the check.
+The claims about the verdict and the joints are on `solve`, in src/planner.stet. Each part that
+rules plans out claims that it rules out no sound one, and the lemmas for that are in src/proofs/
+and src/stock.stet. Rework needs no proof, since its plans go through the check.
