@@ -4,7 +4,8 @@
 None.
 
 ## Rules that must always hold
-1. Every course runs from one end of the wall to the other, in stones of its own height.
+1. Every course runs from one end of the wall to the other, in stones of its own height. No stone
+   stands in an opening, and the rest of every course is filled, flush to each jamb.
 2. No joint is thinner or thicker than I allowed.
 3. No joint is closer than I allowed to a joint in the course below.
 4. I'm never told to use a stone that I don't have, or the same stone twice.
@@ -14,6 +15,8 @@ None.
 8. Unless I gave `shortest`, I'm warned of every sliver, and of nothing else.
 9. No course's joints could be made more even by moving that course's stones alone.
 10. Evening the joints never puts one out of tolerance or out of stagger, and never changes a cut.
+11. Every stone lintel is one piece with its full bearing.
+12. No joint is closer than the stagger to an opening's corner, in the course under or over it.
 
 ## Other rules
 - The stagger is measured from edge to edge, so it's how far one stone laps the other.
@@ -24,16 +27,22 @@ None.
   to lay some courses fails.
 - A hard wall may end in "Gave up".
 - A course starts and ends with stone, flush with the wall's ends. There's no joint at either end.
+- An opening is never a joint, even if it's as narrow as one. The joints beside it keep no distance
+  from its jambs, but they do keep the stagger from joints on its other side, one course up or down.
+- One stock serves the whole wall, and no stone is set aside as a lintel. A long one may go anywhere.
 - Each joint has its own width, and a course's joints are as even as the stagger allows, in every
   plan and at any effort. "More even" means a smaller spread, which is the thickest joint less the
-  thinnest. A course is only moved to lessen its spread. Other stones, other cuts or moving two
-  courses at once might do better.
-- A stagger of 0 lets joints line up. Bed joints play no part, and stones are never turned.
+  thinnest, on every side of its openings. A course is only moved to lessen its spread. Other
+  stones, other cuts or moving two courses at once might do better.
+- A stagger of 0 lets joints line up, with each other and with jambs. Bed joints play no part, and
+  stones are never turned.
 - Positions are whole numbers. A cut removes at least 1, even with a kerf of 0.
 - Without a `shortest` line, a cut piece may be as short as 1. Either way, the planner tries to
   replace a cut piece that's shorter than it is high, if that takes no more cuts.
 - A sliver is a cut piece that's shorter than half its course's height. Exactly half isn't one. The
   warnings follow the verdict, in the cutting list's order, and advise a `shortest` of half the
   tallest course that has a sliver, rounded up. Any `shortest` line, even `shortest 1`, stops them.
+- If a job has several mistakes in its openings, those in their places are named before those in
+  their bearings. A bearing that runs into another opening is a mistake on the bearing's line.
 - Stones whose height matches no course are listed as left over.
 - Effort is counted in steps and not in time, so the same job and effort always give the same plan.
