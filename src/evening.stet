@@ -37,19 +37,19 @@ data Course {
   pieces: [Piece],
   length: Int,
   tolerance: Span,
-  openings: List<Span>,  // Each joint has to be wholly inside one. They run from left to right.
+  slots: List<Span>,  // Each joint has to be wholly inside one. They run from left to right.
 }
 
 fn Course.new(job: Job, plan: Plan, c: Size) -> Course {
-  claim result.pieces == plan.courses[c] and run_rightward(result.openings)
+  claim result.pieces == plan.courses[c] and run_rightward(result.slots)
   claim every other: List<Piece> {
     if other.size > 1 and rules.is_alternative(job, plan, c, other) { result.allows(other) }
   }
 
   below = joints_of(plan.courses.get(c - 1) else [])
   above = joints_of(plan.courses.get(c + 1) else [])
-  openings = openings_between(job, below + above)
-  Course { pieces: plan.courses[c], length: job.length, tolerance: job.joint_widths(), openings }
+  slots = slots_between(job, below + above)
+  Course { pieces: plan.courses[c], length: job.length, tolerance: job.joint_widths(), slots }
 }
 
 // Returns the course with the least spread that it can have, or none if it has that already.
@@ -87,7 +87,7 @@ fn spread_of(pieces: [Piece]) -> Int {
 }
 
 // Returns the stretches that are far enough from all of these joints. The last runs past the wall.
-fn openings_between(job: Job, joints: [Span]) -> List<Span> {
+fn slots_between(job: Job, joints: [Span]) -> List<Span> {
   proved require every joint in joints { joint.low <= max_number }
   claim run_rightward(result)
   claim every left: Int {
@@ -98,25 +98,25 @@ fn openings_between(job: Job, joints: [Span]) -> List<Span> {
 
   if job.stagger == 0 { return [Span { low: 0, high: max_number }] }
 
-  var openings = List<Span>(), low = 0
+  var slots = List<Span>(), low = 0
   sorted = joints.sorted_by(each => each.low)
   for at, joint in sorted {
-    invariant every opening in openings {
-      at > 0 and opening.low <= low and opening.high <= sorted[at - 1].low - job.stagger
+    invariant every slot in slots {
+      at > 0 and slot.low <= low and slot.high <= sorted[at - 1].low - job.stagger
     }
 
     high = joint.low - job.stagger
-    if low <= high { openings.push(Span { low, high }) }
+    if low <= high { slots.push(Span { low, high }) }
     low = max(low, joint.high + job.stagger)
   }
 
-  openings.push(Span { low, high: max_number })
-  openings
+  slots.push(Span { low, high: max_number })
+  slots
 }
 
 // Lays the course with at most this spread, if that's possible.
 fn Course.lay_with_spread(self, spread: Int) -> List<Piece>? {
-  proved require run_rightward(@openings)
+  proved require run_rightward(@slots)
   claim if result is some(laid) { rules.has_same_pieces(laid, @pieces) }
   claim every other: List<Piece> {
     if @allows(other) and rules.spread(other) <= spread { result is not none }
@@ -141,7 +141,7 @@ fn Course.lay_with_spread(self, spread: Int) -> List<Piece>? {
 // that any of them would allow usually rules out the whole range. If it doesn't, the range is
 // split.
 fn Course.lay_with_thinnest(self, thinnest: Span, spread: Int) -> List<Piece>? {
-  proved require run_rightward(@openings)
+  proved require run_rightward(@slots)
   claim if result is some(laid) { rules.has_same_pieces(laid, @pieces) }
   claim every other: List<Piece> {
     if @allows(other) and rules.spread(other) <= spread and thinnest.has(thinnest_joint(other)) {
@@ -171,7 +171,7 @@ fn Course.lay_with_thinnest(self, thinnest: Span, spread: Int) -> List<Piece>? {
 // Returns where each piece could start, given the pieces to its left and joints of these widths.
 // Returns none if the last one can't then end with the wall.
 fn Course.find_starts(self, widths: Span) -> List<List<Span>>? {
-  proved require run_rightward(@openings)
+  proved require run_rightward(@slots)
   claim every other: List<Piece> {
     if @allows(other) and has_joints_in(other, widths) { result is not none }
   }
@@ -195,30 +195,30 @@ fn Course.find_starts(self, widths: Span) -> List<List<Span>>? {
 
 // Returns where the next piece could start, after one of this length and a joint.
 fn Course.starts_after(self, starts: [Span], length: Int, widths: Span) -> List<Span> {
-  proved require run_rightward(@openings)
+  proved require run_rightward(@slots)
   claim every from: Int {
     every to: Int {
-      if covers(starts, from) and fits(@openings, widths, from + length, to) { covers(result, to) }
+      if covers(starts, from) and fits(@slots, widths, from + length, to) { covers(result, to) }
     }
   }
 
   var next = List<Span>()
   for start in starts {
     ends = start.plus(exactly(length))
-    for at in @first_opening_to_reach(ends.low)..@openings.size {
-      opening = @openings[at]
-      if opening.low > ends.high { break }
+    for at in @first_slot_to_reach(ends.low)..@slots.size {
+      slot = @slots[at]
+      if slot.low > ends.high { break }
 
-      inside = ends.within(opening)
-      add_span(edit next, inside.plus(widths).within(opening))
+      inside = ends.within(slot)
+      add_span(edit next, inside.plus(widths).within(slot))
     }
   }
 
   next
 }
 
-fn Course.first_opening_to_reach(self, position: Int) -> Size {
-  @openings.partition_point(opening => opening.high < position)
+fn Course.first_slot_to_reach(self, position: Int) -> Size {
+  @slots.partition_point(slot => slot.high < position)
 }
 
 // Spans come from left to right, so one can only touch the last.
@@ -245,7 +245,7 @@ fn Course.lay(self, starts: [List<Span>], widths: Span) -> List<Piece> {
   var stone_left = @pieces[..@pieces.size - 1].sum(piece => piece.length())
   for i in reverse 0..@pieces.size - 1 {
     (length, next) = (@pieces[i].length(), laid[i + 1].start)
-    ends = exactly(next).minus(widths).within(@openings[@first_opening_to_reach(next)])
+    ends = exactly(next).minus(widths).within(@slots[@first_slot_to_reach(next)])
     wanted = next - (next - stone_left) / (i + 1) - length
     start = nearest(starts[i], ends.minus(exactly(length)), wanted)
     laid[i] = Piece { stone: @pieces[i].stone, start, end: start + length }

@@ -27,18 +27,18 @@ const heap_steps = 8
 
 pub fn Outlook.hopeless() -> Outlook { Outlook {} }
 
-// `lengths` are the sizes on hand, and `openings` the spans that a joint has to lie in. Both are in
-// rising order, and the openings are apart.
+// `lengths` are the sizes on hand, and `slots` the spans that a joint has to lie in. Both are in
+// rising order, and the slots are apart.
 pub fn Outlook.new(
   job: Job,
   lengths: [Length],
-  openings: [Span],
+  slots: [Span],
   most_cuts: Int,
   edit budget: Budget,
 ) -> Outlook {
   // It never asks for more cuts than a real course has.
   claim every course: List<Piece> {
-    if succeeds and can_lay(job, lengths, openings, course) and cuts_in(job, course) <= most_cuts {
+    if succeeds and can_lay(job, lengths, slots, course) and cuts_in(job, course) <= most_cuts {
       result.foresees(job, course)
     }
   }
@@ -50,18 +50,16 @@ pub fn Outlook.new(
 
   while outlook.starts.size <= most_cuts {
     invariant every course: List<Piece> {
-      if can_lay(job, lengths, openings, course) { outlook.is_ready(job, course, cut_starts) }
+      if can_lay(job, lengths, slots, course) { outlook.is_ready(job, course, cut_starts) }
     }
 
-    reach = walk_left(job, lengths, openings, cut_starts, reserve, edit budget)
+    reach = walk_left(job, lengths, slots, cut_starts, reserve, edit budget)
     prove every course: List<Piece> {
       every i in 0..course.size {
-        if can_lay(job, lengths, openings, course) {
-          outlook.next_walk_reaches(job, course, reach, i)
-        }
+        if can_lay(job, lengths, slots, course) { outlook.next_walk_reaches(job, course, reach, i) }
       }
     } by {
-      walk_reaches(job, lengths, openings, course, outlook, cut_starts, reach, i)
+      walk_reaches(job, lengths, slots, course, outlook, cut_starts, reach, i)
     }
 
     if outlook.starts.last() is some(fewer) and fewer == reach.starts { break }
@@ -70,11 +68,11 @@ pub fn Outlook.new(
     if cut_lengths.is_empty() { break }
     cut_starts = reach.ends.map(ends => ends.minus(cut_lengths))
     prove every course: List<Piece> {
-      if can_lay(job, lengths, openings, course) {
+      if can_lay(job, lengths, slots, course) {
         has_cut_pieces(job, course, found.starts, cut_starts)
       }
     } by {
-      cut_pieces_start(job, lengths, openings, course, found, cut_lengths, cut_starts)
+      cut_pieces_start(job, lengths, slots, course, found, cut_lengths, cut_starts)
     }
   }
 
@@ -100,13 +98,13 @@ fn is_further_right(a: Span, b: Span) -> Bool { a.high > b.high }
 fn walk_left(
   job: Job,
   lengths: [Length],
-  openings: [Span],
+  slots: [Span],
   cut_starts: [Span],
   reserve: Int,
   edit budget: Budget,
 ) -> Reach {
   claim if succeeds {
-    run_leftward(result.starts) and result.is_closed(job, lengths, openings, cut_starts)
+    run_leftward(result.starts) and result.is_closed(job, lengths, slots, cut_starts)
   }
 
   var reach = Reach { starts: [], ends: [exactly(job.length)] }
@@ -118,7 +116,7 @@ fn walk_left(
   while pop_merged(edit waiting) is some(merged) {
     invariant unseen.low == 0 and unseen.high == (reach.starts.last()?.low else job.length) - 1
     invariant stays_left_of(job, waiting.items(), reach.starts.last()?.high else job.length - 1)
-    invariant covers(reach.ends, job.length) and has_joints(job, openings, reach.starts, reach.ends)
+    invariant covers(reach.ends, job.length) and has_joints(job, slots, reach.starts, reach.ends)
     invariant has_whole_stones(job, lengths, reach.ends, reach.starts, waiting.items())
     invariant every start in 0..job.length {
       if covers(cut_starts, start) {
@@ -131,7 +129,7 @@ fn walk_left(
     if budget.left < reserve { starts.low = 0 }
     unseen.high = starts.low - 1
     add_leftmost(edit reach.starts, starts)
-    cross_joints(job, lengths, openings, starts, edit reach.ends, edit waiting, edit budget)
+    cross_joints(job, lengths, slots, starts, edit reach.ends, edit waiting, edit budget)
   }
 
   reach
@@ -166,7 +164,7 @@ fn add_leftmost(edit spans: List<Span>, span: Span) {
 fn cross_joints(
   job: Job,
   lengths: [Length],
-  openings: [Span],
+  slots: [Span],
   starts: Span,
   edit all_ends: List<Span>,
   edit waiting: Heap<Span>,
@@ -174,17 +172,16 @@ fn cross_joints(
 ) {
   proved require is_queued(waiting)
   claim if succeeds {
-    has_joints(job, openings, [starts], all_ends)
+    has_joints(job, slots, [starts], all_ends)
       and has_grown(lengths, old all_ends, all_ends, old waiting, waiting, starts.high)
   }
 
-  first = openings.partition_point(each => each.high < starts.low)
-  for at, opening in openings[first..] {
-    invariant has_joints(job, openings[..first + at], [starts], all_ends)
-      or not run_rightward(openings)
+  first = slots.partition_point(each => each.high < starts.low)
+  for at, slot in slots[first..] {
+    invariant has_joints(job, slots[..first + at], [starts], all_ends) or not run_rightward(slots)
 
-    if opening.low > starts.high { break }
-    ends = starts.within(opening).minus(job.joint_widths()).within(opening)
+    if slot.low > starts.high { break }
+    ends = starts.within(slot).minus(job.joint_widths()).within(slot)
     if ends.is_empty() { continue }
     all_ends.push(ends)
     push_starts(edit waiting, ends, lengths, edit budget)

@@ -1,7 +1,7 @@
 import random
 
 // The same answers, worked out for one position at a time.
-fn plain_cuts(job: Job, lengths: [Length], openings: [Span]) -> List<Int?> {
+fn plain_cuts(job: Job, lengths: [Length], slots: [Span]) -> List<Int?> {
   var from = List<Int?>.filled(job.length, none)
   for start in reverse 0..job.length {
     var choices = List<Int>()
@@ -14,7 +14,7 @@ fn plain_cuts(job: Job, lengths: [Length], openings: [Span]) -> List<Int?> {
       cuts = Int(not is_whole)
       if end == job.length { choices.push(cuts) }
       for next in end + job.thinnest_joint..=end + job.thickest_joint {
-        fits = openings.any(opening => opening.low <= end and next <= opening.high)
+        fits = slots.any(slot => slot.low <= end and next <= slot.high)
         if fits and next < job.length and from[next] is some(rest) { choices.push(cuts + rest) }
       }
     }
@@ -40,16 +40,16 @@ test "agrees with trying every position" (seed: u64) {
   }
 
   lengths = List.filled_by(rng.below(4), _ => Length(rng.between(1, 12))).sorted()
-  var openings = List<Span>(), low = 1
+  var slots = List<Span>(), low = 1
   while low < job.length {
-    openings.push(Span { low, high: low + rng.below(9) })
-    low = openings[openings.size - 1].high + rng.between(1, 6)
+    slots.push(Span { low, high: low + rng.below(9) })
+    low = slots[slots.size - 1].high + rng.between(1, 6)
   }
 
   var budget = Budget.new(1_000_000)
-  outlook = Outlook.new(job, lengths, openings, 99, edit budget)
+  outlook = Outlook.new(job, lengths, slots, 99, edit budget)
   expect List.filled_by(job.length, start => outlook.cuts_needed(exactly(start)))
-    == plain_cuts(job, lengths, openings)
+    == plain_cuts(job, lengths, slots)
 }
 
 test "with too few steps to be exact, it's still exact near the right end" {

@@ -22,7 +22,7 @@ data Row {
 data Gaps { below: Size, above: Size }
 
 // A joint in these gaps has to lie in this span.
-data Opening { gaps: Gaps, span: Span }
+data Slot { gaps: Gaps, span: Span }
 
 // A neighbor that the search won't change. Only its joints matter.
 fn Row.laid(stones: [Laid], edit ruler: Ruler) -> Row {
@@ -46,16 +46,16 @@ fn Row.reach(self) -> Int { @stones.last()?.move.reach else 0 }
 
 fn Row.least_cuts(self) -> Int { @stones.last()?.move.least_cuts else @first_estimate }
 
-// Lists the openings in this row that touch `range`. A neighbor's joints may not be settled, so
+// Lists the slots in this row that touch `range`. A neighbor's joints may not be settled, so
 // these are as wide as they could turn out to be.
-fn Search.openings(self, row: Size, range: Span) -> List<Opening> {
+fn Search.slots(self, row: Size, range: Span) -> List<Slot> {
   claim @lists_spots(@rows[row], range, result, joints_in(@rows, @rows[row].below).size + 1, 0)
 
-  var openings = List<Opening>()
+  var slots = List<Slot>()
   inside = Span { low: 1, high: @job.length - 1 }
   (under, over) = (@joints_of(@rows[row].below), @joints_of(@rows[row].above))
   for below in @first_gap(under, range)..under.size + 1 {
-    invariant @lists_spots(@rows[row], range, openings, below, 0)
+    invariant @lists_spots(@rows[row], range, slots, below, 0)
 
     clear_below = @clear_part(under, below)
     if clear_below.low > range.high { break }
@@ -63,18 +63,18 @@ fn Search.openings(self, row: Size, range: Span) -> List<Opening> {
 
     narrowed = range.within(clear_below)
     for above in @first_gap(over, narrowed)..over.size + 1 {
-      invariant @lists_spots(@rows[row], range, openings, below, above)
+      invariant @lists_spots(@rows[row], range, slots, below, above)
 
       clear_above = @clear_part(over, above)
       if clear_above.low > narrowed.high { break }
       span = inside.within(clear_below).within(clear_above)
       if span.high - span.low >= @job.thinnest_joint {
-        openings.push(Opening { gaps: Gaps { below, above }, span })
+        slots.push(Slot { gaps: Gaps { below, above }, span })
       }
     }
   }
 
-  openings
+  slots
 }
 
 fn Search.joints_of(self, neighbor: Size?) -> [Joint] {
@@ -112,16 +112,16 @@ fn Search.keep_clear(edit self, joint: Joint, neighbor: Size?, gap: Size) -> Boo
   @ruler.separate(joint.right, after.left, @job.stagger)
 }
 
-// Returns the positions that any of the openings covers, as spans that are apart and in order.
-fn merged(openings: [Opening]) -> List<Span> {
-  proved require every opening in openings { opening.span.low <= opening.span.high }
+// Returns the positions that any of the slots covers, as spans that are apart and in order.
+fn merged(slots: [Slot]) -> List<Span> {
+  proved require every slot in slots { slot.span.low <= slot.span.high }
   claim run_rightward(result)
-  claim every opening in openings {
-    any span in result { span.contains(opening.span) }
+  claim every slot in slots {
+    any span in result { span.contains(slot.span) }
   }
 
   var spans = List<Span>()
-  in_order = openings.map(opening => opening.span).sorted_by(span => span.low)
+  in_order = slots.map(slot => slot.span).sorted_by(span => span.low)
   for at, span in in_order {
     invariant if spans.last() is some(last) { at > 0 and last.low <= in_order[at - 1].low }
     invariant every done in in_order[..at] {

@@ -18,7 +18,7 @@ import ./stock
 
 part row
 part settle
-part proofs/openings
+part proofs/slots
 part proofs/stage
 part proofs/moves
 part proofs/making
@@ -293,15 +293,15 @@ fn Search.outlook(self, row: Size, edit budget: Budget) -> Outlook {
 
   kinds = @piles[@rows[row].pile].kinds
   lengths = kinds.filter(kind => kind.free > 0).map(kind => kind.length)
-  openings = @openings(row, Span { low: 0, high: @job.length })
-  budget.spend(kinds.size + move_steps * openings.size + @open_count)
-  spans = merged(openings)
+  slots = @slots(row, Span { low: 0, high: @job.length })
+  budget.spend(kinds.size + move_steps * slots.size + @open_count)
+  spans = merged(slots)
   prove every goal: Goal {
     if @stage().is_heading_for(goal) and row < @open_count and @rows[row].stones.is_empty() {
       can_lay(@job, lengths, spans, goal.course(row))
     }
   } by {
-    course_can_be_laid(self, goal, row, lengths, openings, spans)
+    course_can_be_laid(self, goal, row, lengths, slots, spans)
   }
 
   Outlook.new(@job, lengths, spans, @cuts_allowed(row), edit budget)
@@ -343,47 +343,39 @@ fn Search.list_moves(self, at: Size, edit rng: Rng, edit budget: Budget) -> List
   longest = pile.kinds.last() else return []
   start = @ruler.span(row.next_start())
   range = start.plus(Span { low: 1, high: longest.length })
-  openings = @openings(at, range)
+  slots = @slots(at, range)
   cuts_allowed = @cuts_allowed(at)
 
   var moves = List<Move>()
   for index, kind in pile.kinds {
-    invariant @stage().lists_steps(at, openings, cuts_allowed, moves, (index, 0, 0))
+    invariant @stage().lists_steps(at, slots, cuts_allowed, moves, (index, 0, 0))
 
     if kind.free == 0 { continue }
     for sawing, is_cut in [false, true] {
-      invariant @stage().lists_steps(at, openings, cuts_allowed, moves, (index, sawing, 0))
+      invariant @stage().lists_steps(at, slots, cuts_allowed, moves, (index, sawing, 0))
 
       lengths = @piece_lengths(kind.length, is_cut)
       if lengths.is_empty() { continue }
 
       ends = start.plus(lengths)
-      for position in 0..openings.size + 1 {
-        invariant @stage().lists_steps(at, openings, cuts_allowed, moves, (index, sawing, position))
+      for position in 0..slots.size + 1 {
+        invariant @stage().lists_steps(at, slots, cuts_allowed, moves, (index, sawing, position))
 
-        opening = openings.get(position)  // The last, which is none, stands for the wall's end.
-        (reach, cuts_after) = @landing(row, ends, opening) else continue
+        slot = slots.get(position)  // The last, which is none, stands for the wall's end.
+        (reach, cuts_after) = @landing(row, ends, slot) else continue
         least_cuts = max(row.least_cuts(), row.cuts + Int(is_cut) + cuts_after)
         waste = @job.cover(kind.length) - (reach - row.reach())
         if least_cuts > cuts_allowed or waste > pile.spare { continue }
 
         // Plentiful sizes tend to come first, which keeps the pile varied for the later courses.
         rank = if is_cut { rng.below(waste + kind.length) } else { rng.below(1 << 40) / kind.free }
-        moves.push(Move {
-          kind: index,
-          is_cut,
-          gaps: opening?.gaps,
-          reach,
-          least_cuts,
-          waste,
-          rank,
-        })
+        moves.push(Move { kind: index, is_cut, gaps: slot?.gaps, reach, least_cuts, waste, rank })
       }
     }
   }
 
   budget.spend(
-    choice_steps + @open_count + pile.kinds.size * (1 + openings.size) + move_steps * moves.size
+    choice_steps + @open_count + pile.kinds.size * (1 + slots.size) + move_steps * moves.size
   )
   prove every goal: Goal, places: Places {
     if @stage().follows(goal, places)
@@ -392,7 +384,7 @@ fn Search.list_moves(self, at: Size, edit rng: Rng, edit budget: Budget) -> List
       @stage().offers_next(goal, at, moves)
     }
   } by {
-    next_is_listed(self, goal, places, at, range, openings, cuts_allowed, moves)
+    next_is_listed(self, goal, places, at, range, slots, cuts_allowed, moves)
   }
 
   moves.sort_by(move => (-move.least_cuts, not move.is_cut, -move.rank))
@@ -404,10 +396,10 @@ fn Search.piece_lengths(self, stone_length: Int, is_cut: Bool) -> Span {
   Span { low: @job.shortest_cut(), high: @job.longest_cut(stone_length) }
 }
 
-// Says what follows a stone that ends somewhere in `ends`, with its joint in this opening: its
+// Says what follows a stone that ends somewhere in `ends`, with its joint in this slot: its
 // reach, and the fewest cuts after it. Returns none if it can't end there.
-fn Search.landing(self, row: Row, ends: Span, opening: Opening?) -> (Int, Int)? {
-  room = opening?.span else {
+fn Search.landing(self, row: Row, ends: Span, slot: Slot?) -> (Int, Int)? {
+  room = slot?.span else {
     return if ends.low <= @job.length <= ends.high { (@job.cover(@job.length), 0) } else { none }
   }
 

@@ -5,19 +5,19 @@ spec fn covers(spans: [Span], position: Int) -> Bool {
   any span in spans { span.has(position) }
 }
 
-spec fn encloses(openings: [Span], left: Int, right: Int) -> Bool {
-  any opening in openings { opening.low <= left and right <= opening.high }
+spec fn encloses(slots: [Span], left: Int, right: Int) -> Bool {
+  any slot in slots { slot.low <= left and right <= slot.high }
 }
 
-// A joint with these edges has one of the widths, and is in one of the openings.
-spec fn fits(openings: [Span], widths: Span, left: Int, right: Int) -> Bool {
-  left <= right and widths.has(right - left) and encloses(openings, left, right)
+// A joint with these edges has one of the widths, and is in one of the slots.
+spec fn fits(slots: [Span], widths: Span, left: Int, right: Int) -> Bool {
+  left <= right and widths.has(right - left) and encloses(slots, left, right)
 }
 
-spec fn run_rightward(openings: [Span]) -> Bool {
-  every j in 0..openings.size {
+spec fn run_rightward(slots: [Span]) -> Bool {
+  every j in 0..slots.size {
     every i in 0..j {
-      openings[i].low <= openings[j].low and openings[i].high <= openings[j].high
+      slots[i].low <= slots[j].low and slots[i].high <= slots[j].high
     }
   }
 }
@@ -33,15 +33,13 @@ spec fn has_joints_in(pieces: [Piece], widths: Span) -> Bool {
   every i in 1..pieces.size { widths.has(pieces[i].start - pieces[i - 1].end) }
 }
 
-// `other` is the course's pieces from end to end, with each joint in tolerance and in an opening.
+// `other` is the course's pieces from end to end, with each joint in tolerance and in a slot.
 spec fn Course.allows(self, other: [Piece]) -> Bool {
   other.size > 1
     and rules.has_same_pieces(other, @pieces)
     and other[0].start == 0
     and other[other.size - 1].end == @length
-    and every i in 1..other.size {
-      fits(@openings, @tolerance, other[i - 1].end, other[i].start)
-    }
+    and every i in 1..other.size { fits(@slots, @tolerance, other[i - 1].end, other[i].start) }
 }
 
 spec fn thinnest_joint(pieces: [Piece]) -> Int {

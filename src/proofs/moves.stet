@@ -72,7 +72,7 @@ spec fn Stage.is_next(self, goal: Goal, at: Int, move: Move) -> Bool {
     }
 }
 
-// A stone in exact positions, in a row that ends up with `cuts`. `position` says which opening its
+// A stone in exact positions, in a row that ends up with `cuts`. `position` says which slot its
 // joint is in, and `next` is where the stone after it starts, or else is the course's cover.
 spec data Step {
   kind: Int,
@@ -85,7 +85,7 @@ spec data Step {
 }
 
 // None of the search's shortcuts has a reason to drop this step.
-spec fn Stage.permits(self, at: Int, openings: [Opening], cuts_allowed: Int, step: Step) -> Bool {
+spec fn Stage.permits(self, at: Int, slots: [Slot], cuts_allowed: Int, step: Step) -> Bool {
   row = @rows.get(at) else return false
   pile = @piles.get(row.pile) else return false
   kind = pile.kinds.get(step.kind) else return false
@@ -100,24 +100,24 @@ spec fn Stage.permits(self, at: Int, openings: [Opening], cuts_allowed: Int, ste
     and row.least_cuts() <= step.cuts <= cuts_allowed
     and 0 <= cuts_after <= step.cuts
     and kind.length + @job.thickest_joint - (step.next - row.reach()) <= pile.spare
-    and if openings.get(step.position) is some(opening) {
-      opening.span.low <= step.end
-        and step.next <= opening.span.high
+    and if slots.get(step.position) is some(slot) {
+      slot.span.low <= step.end
+        and step.next <= slot.span.high
         and @job.thinnest_joint <= step.next - step.end <= @job.thickest_joint
         and row.outlook.admits(step.next, cuts_after)
     } else {
-      step.position == openings.size
+      step.position == slots.size
         and step.end == @job.length
         and step.next == @job.length + @job.thickest_joint
     }
 }
 
-spec fn Stage.takes(self, at: Int, openings: [Opening], step: Step, move: Move) -> Bool {
+spec fn Stage.takes(self, at: Int, slots: [Slot], step: Step, move: Move) -> Bool {
   row = @rows.get(at) else return false
   kind = @piles.get(row.pile)?.kinds.get(move.kind) else return false
   move.kind == step.kind
     and move.is_cut == step.is_cut
-    and move.gaps == openings.get(step.position)?.gaps
+    and move.gaps == slots.get(step.position)?.gaps
     and move.least_cuts <= step.cuts
     and move.waste == kind.length + @job.thickest_joint - (move.reach - row.reach())
     and move.reach >= step.next
@@ -128,15 +128,15 @@ spec fn Stage.takes(self, at: Int, openings: [Opening], step: Step, move: Move) 
 spec fn Stage.lists_steps(
   self,
   at: Int,
-  openings: [Opening],
+  slots: [Slot],
   cuts_allowed: Int,
   moves: [Move],
   tried: (Int, Int, Int),
 ) -> Bool {
   every step: Step {
     if (step.kind, Int(step.is_cut), step.position) < tried
-        and @permits(at, openings, cuts_allowed, step) {
-      any move in moves { @takes(at, openings, step, move) }
+        and @permits(at, slots, cuts_allowed, step) {
+      any move in moves { @takes(at, slots, step, move) }
     }
   }
 }
@@ -151,7 +151,7 @@ proof fn next_is_listed(
   places: Places,
   at: Int,
   range: Span,
-  openings: [Opening],
+  slots: [Slot],
   cuts_allowed: Int,
   moves: [Move],
 ) {
@@ -168,8 +168,8 @@ proof fn next_is_listed(
     stage.marks.spans.get(row.next_start()) is some(starts)
       and range.low <= starts.low + 1
       and range.high >= starts.high + kinds[kinds.size - 1].length
-  require search.lists_spots(row, range, openings, joints_in(stage.rows, row.below).size + 1, 0)
-  require stage.lists_steps(at, openings, cuts_allowed, moves, (kinds.size, 0, 0))
+  require search.lists_spots(row, range, slots, joints_in(stage.rows, row.below).size + 1, 0)
+  require stage.lists_steps(at, slots, cuts_allowed, moves, (kinds.size, 0, 0))
 
   claim stage.offers_next(goal, at, moves)
 
@@ -195,14 +195,14 @@ proof fn next_is_listed(
     stock.rest_is_covered(job, stage.piles[row.pile].height, course, i + 1)
     spot_is_open(stage, goal, places, at, i + 1)
     prove range.has(piece.end)
-    prove any opening in openings { opening.has(stage.spot_of(goal, at, i + 1)) }
+    prove any slot in slots { slot.has(stage.spot_of(goal, at, i + 1)) }
   }
 
   prove length + job.thickest_joint - (next - row.reach()) <= stage.piles[row.pile].spare
   position = if is_last {
-    openings.size
+    slots.size
   } else {
-    openings.find_where(opening => opening.has(stage.spot_of(goal, at, i + 1))) else 0
+    slots.find_where(slot => slot.has(stage.spot_of(goal, at, i + 1))) else 0
   }
 
   step = Step {
@@ -215,9 +215,9 @@ proof fn next_is_listed(
     cuts: cuts_in(job, course),
   }
 
-  prove stage.permits(at, openings, cuts_allowed, step)
-  prove any move in moves { stage.takes(at, openings, step, move) }
+  prove stage.permits(at, slots, cuts_allowed, step)
+  prove any move in moves { stage.takes(at, slots, step, move) }
   prove every move in moves {
-    if stage.takes(at, openings, step, move) { stage.is_next(goal, at, move) }
+    if stage.takes(at, slots, step, move) { stage.is_next(goal, at, move) }
   }
 }

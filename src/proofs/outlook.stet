@@ -23,10 +23,10 @@ spec fn run_leftward(spans: [Span]) -> Bool {
   }
 }
 
-// A joint from `left` to `right` is in tolerance, and lies in one of the openings.
-pub spec fn is_joint(job: Job, openings: [Span], left: Int, right: Int) -> Bool {
+// A joint from `left` to `right` is in tolerance, and lies in one of the slots.
+pub spec fn is_joint(job: Job, slots: [Span], left: Int, right: Int) -> Bool {
   job.thinnest_joint <= right - left <= job.thickest_joint
-    and any opening in openings { opening.low <= left and right <= opening.high }
+    and any slot in slots { slot.low <= left and right <= slot.high }
 }
 
 pub spec fn can_make(job: Job, lengths: [Length], piece: Piece) -> Bool {
@@ -39,14 +39,14 @@ pub spec fn can_make(job: Job, lengths: [Length], piece: Piece) -> Bool {
   }
 }
 
-// The course can be made from these lengths, with its joints in these openings.
-pub spec fn can_lay(job: Job, lengths: [Length], openings: [Span], course: [Piece]) -> Bool {
+// The course can be made from these lengths, with its joints in these slots.
+pub spec fn can_lay(job: Job, lengths: [Length], slots: [Span], course: [Piece]) -> Bool {
   is_rising(lengths)
-    and run_rightward(openings)
+    and run_rightward(slots)
     and course.size > 0
     and course[course.size - 1].end == job.length
     and (every piece in course { can_make(job, lengths, piece) })
-    and every i in 1..course.size { is_joint(job, openings, course[i - 1].end, course[i].start) }
+    and every i in 1..course.size { is_joint(job, slots, course[i - 1].end, course[i].start) }
 }
 
 // The outlook allows a course to be finished from `start` with this many cuts.
@@ -124,9 +124,9 @@ spec fn has_whole_stones(
 }
 
 // Every joint that leads to one of `starts` has its left edge in `ends`.
-spec fn has_joints(job: Job, openings: [Span], starts: [Span], ends: [Span]) -> Bool {
+spec fn has_joints(job: Job, slots: [Span], starts: [Span], ends: [Span]) -> Bool {
   every left: Int, right: Int {
-    if run_rightward(openings) and covers(starts, right) and is_joint(job, openings, left, right) {
+    if run_rightward(slots) and covers(starts, right) and is_joint(job, slots, left, right) {
       covers(ends, left)
     }
   }
@@ -137,11 +137,11 @@ spec fn Reach.is_closed(
   self,
   job: Job,
   lengths: [Length],
-  openings: [Span],
+  slots: [Span],
   cut_starts: [Span],
 ) -> Bool {
   covers(@ends, job.length)
-    and has_joints(job, openings, @starts, @ends)
+    and has_joints(job, slots, @starts, @ends)
     and has_whole_stones(job, lengths, @ends, @starts, [])
     and every start in 0..job.length {
       if covers(cut_starts, start) { covers(@starts, start) }
@@ -185,22 +185,22 @@ spec fn Outlook.next_walk_reaches(self, job: Job, course: [Piece], reach: Reach,
 proof fn walk_reaches(
   job: Job,
   lengths: [Length],
-  openings: [Span],
+  slots: [Span],
   course: [Piece],
   outlook: Outlook,
   cut_starts: [Span],
   reach: Reach,
   i: Int,
 ) {
-  require can_lay(job, lengths, openings, course), 0 <= i < course.size
+  require can_lay(job, lengths, slots, course), 0 <= i < course.size
   require outlook.is_ready(job, course, cut_starts),
-    reach.is_closed(job, lengths, openings, cut_starts)
+    reach.is_closed(job, lengths, slots, cut_starts)
   decreases course.size - i
   claim outlook.next_walk_reaches(job, course, reach, i)
 
   if i + 1 < course.size {
-    walk_reaches(job, lengths, openings, course, outlook, cut_starts, reach, i + 1)
-    prove is_joint(job, openings, course[i].end, course[i + 1].start)
+    walk_reaches(job, lengths, slots, course, outlook, cut_starts, reach, i + 1)
+    prove is_joint(job, slots, course[i].end, course[i + 1].start)
   }
 
   prove cuts_in(job, course[i..]) == Int(is_sawn(job, course[i])) + cuts_in(job, course[i + 1..])
@@ -209,14 +209,14 @@ proof fn walk_reaches(
 proof fn cut_pieces_start(
   job: Job,
   lengths: [Length],
-  openings: [Span],
+  slots: [Span],
   course: [Piece],
   reach: Reach,
   cut_lengths: Span,
   cut_starts: [Span],
 ) {
-  require can_lay(job, lengths, openings, course), lengths.size > 0
-  require covers(reach.ends, job.length), has_joints(job, openings, reach.starts, reach.ends)
+  require can_lay(job, lengths, slots, course), lengths.size > 0
+  require covers(reach.ends, job.length), has_joints(job, slots, reach.starts, reach.ends)
   require cut_lengths.low == job.shortest_cut()
   require cut_lengths.high == lengths[lengths.size - 1] - max(job.kerf, 1)
   require cut_starts.size == reach.ends.size

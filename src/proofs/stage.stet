@@ -222,13 +222,13 @@ proof fn cuts_are_allowed(stage: Stage, goal: Goal, at: Int) {
   claim cuts_in(stage.job, goal.course(at)) <= Int.max_value()
 }
 
-// An empty row's course can be made from the free stones, with its joints in the openings.
+// An empty row's course can be made from the free stones, with its joints in the slots.
 proof fn course_can_be_laid(
   search: Search,
   goal: Goal,
   at: Int,
   lengths: [Length],
-  openings: [Opening],
+  slots: [Slot],
   spans: [Span],
 ) {
   require search.stage().is_heading_for(goal),
@@ -240,13 +240,13 @@ proof fn course_can_be_laid(
   require search.lists_spots(
     search.rows[at],
     Span { low: 0, high: search.job.length },
-    openings,
+    slots,
     joints_in(search.rows, search.rows[at].below).size + 1,
     0,
   )
   require run_rightward(spans),
-    every opening in openings {
-      any span in spans { span.contains(opening.span) }
+    every slot in slots {
+      any span in spans { span.contains(slot.span) }
     }
 
   claim can_lay(search.job, lengths, spans, goal.course(at))

@@ -22,7 +22,7 @@ spec fn Spot.is_open(self, job: Job, marks: State, under: [Joint], over: [Joint]
     and is_clear(job, marks, over, @gaps.above, @left, @right)
 }
 
-spec fn Opening.has(self, spot: Spot) -> Bool {
+spec fn Slot.has(self, spot: Spot) -> Bool {
   @gaps == spot.gaps and @span.low <= spot.left and spot.right <= @span.high
 }
 
@@ -36,11 +36,11 @@ spec fn Search.lists_spots(
   self,
   row: Row,
   range: Span,
-  openings: [Opening],
+  slots: [Slot],
   below: Int,
   above: Int,
 ) -> Bool {
-  (every opening in openings { opening.span.low <= opening.span.high }) and every spot: Spot {
+  (every slot in slots { slot.span.low <= slot.span.high }) and every spot: Spot {
     if range.has(spot.left)
         and spot.is_open(
           @job,
@@ -49,7 +49,7 @@ spec fn Search.lists_spots(
           joints_in(@rows, row.above),
         )
         and (spot.gaps.below < below or (spot.gaps.below == below and spot.gaps.above < above)) {
-      any opening in openings { opening.has(spot) }
+      any slot in slots { slot.has(spot) }
     }
   }
 }
