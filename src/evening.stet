@@ -80,7 +80,7 @@ fn joints_of(pieces: [Piece]) -> List<Span> {
 }
 
 fn spread_of(pieces: [Piece]) -> Int {
-  claim result == rules.spread(pieces)
+  claim result == spread_in(pieces)
 
   widths = joints_of(pieces).map(joint => joint.high - joint.low)
   (widths.max() else 0) - (widths.min() else 0)
@@ -119,16 +119,16 @@ fn Course.lay_with_spread(self, spread: Int) -> List<Piece>? {
   proved require run_rightward(@slots)
   claim if result is some(laid) { rules.has_same_pieces(laid, @pieces) }
   claim every other: List<Piece> {
-    if @allows(other) and rules.spread(other) <= spread { result is not none }
+    if @allows(other) and spread_in(other) <= spread { result is not none }
   }
 
   // The average joint is between the thinnest and the thickest.
   (mortar, joints) = (@length - @pieces.sum(piece => piece.length()), @pieces.size - 1)
   thinnest = Span { low: mortar.ceil_div(joints) - spread, high: mortar.floor_div(joints) }
   prove every other: List<Piece> {
-    if @allows(other) and rules.spread(other) <= spread { thinnest.has(thinnest_joint(other)) }
+    if @allows(other) and spread_in(other) <= spread { thinnest.has(thinnest_joint(other)) }
   } by {
-    if @allows(other) and rules.spread(other) <= spread {
+    if @allows(other) and spread_in(other) <= spread {
       joints_are_within_spread(other)
       mortar_adds_up(@pieces, other, joints, thinnest_joint(other), thinnest_joint(other) + spread)
     }
@@ -144,7 +144,7 @@ fn Course.lay_with_thinnest(self, thinnest: Span, spread: Int) -> List<Piece>? {
   proved require run_rightward(@slots)
   claim if result is some(laid) { rules.has_same_pieces(laid, @pieces) }
   claim every other: List<Piece> {
-    if @allows(other) and rules.spread(other) <= spread and thinnest.has(thinnest_joint(other)) {
+    if @allows(other) and spread_in(other) <= spread and thinnest.has(thinnest_joint(other)) {
       result is not none
     }
   }
@@ -153,7 +153,7 @@ fn Course.lay_with_thinnest(self, thinnest: Span, spread: Int) -> List<Piece>? {
 
   widths = Span { low: thinnest.low, high: thinnest.high + spread }.within(@tolerance)
   prove every other: List<Piece> {
-    if @allows(other) and rules.spread(other) <= spread and thinnest.has(thinnest_joint(other)) {
+    if @allows(other) and spread_in(other) <= spread and thinnest.has(thinnest_joint(other)) {
       has_joints_in(other, widths)
     }
   } by {

@@ -12,6 +12,26 @@ pub type Count = Int where 1 <= it <= max_number
 // Stones of one size, from one line of the job.
 pub data Lot { length: Length, height: Length, count: Count }
 
+// A door or a window. Its jambs are at `from` and `to`, and its courses are counted from 0.
+pub data Opening {
+  from: Length,
+  to: Length,
+  first: Size,
+  last: Size,
+  bearing: Length? = none,  // This is none if steel carries the course above.
+} where from < to and first <= last
+
+pub fn Opening.crosses(self, course: Int) -> Bool { @first <= course <= @last }
+
+// Whether this is the course just under the opening, or the one just over it.
+pub fn Opening.borders(self, course: Int) -> Bool { course == @first - 1 or course == @last + 1 }
+
+// Returns the stretch of this course that a stone lintel has to cover, if there is one.
+pub fn Opening.lintel_in(self, course: Int) -> Span? {
+  bearing = try @bearing
+  if course == @last + 1 { Span { low: @from - bearing, high: @to + bearing } } else { none }
+}
+
 pub data Job {
   length: Length,
   heights: List<Length>,  // There's one for each course, from the bottom up.
@@ -21,6 +41,7 @@ pub data Job {
   kerf: Width,               // The width that a saw cut wastes.
   shortest: Length? = none,  // This is none if the job has no `shortest` line.
   lots: List<Lot>,
+  openings: List<Opening> = [],  // No two of these touch.
 } where thinnest_joint <= thickest_joint
 
 // The shortest piece that may be cut from a stone.
@@ -31,6 +52,11 @@ pub fn Job.shortest_cut(self) -> Length { @shortest else 1 }
 pub fn Job.longest_cut(self, stone_length: Length) -> Int { stone_length - max(@kerf, 1) }
 
 pub fn Job.joint_widths(self) -> Span { Span { low: @thinnest_joint, high: @thickest_joint } }
+
+// Whether the gap between these two edges in a course is an opening, and so isn't a joint.
+pub fn Job.has_opening(self, course: Int, left: Int, right: Int) -> Bool {
+  @openings.any(opening => opening.crosses(course) and opening.from == left and opening.to == right)
+}
 
 // The most wall that a stone can account for, which is itself and the thickest joint. A course
 // needs `cover(length)` in all, because its last stone has no joint.

@@ -1,3 +1,4 @@
+import ./job { Length, Lot }
 import ./job_file
 import ./planted
 
@@ -74,6 +75,57 @@ test "a stone can't be used twice, be missing or have another height" {
   (lot, unit) = each((0, 0), (0, 2), (0, 5), (2, 0), (1, 0))
   plan.courses[1][1].stone = Stone { lot, unit }
   expect not check(sample_job(), plan)
+}
+
+// A wall of 2,000 with a stagger of 100, whose stones are cut from long ones.
+fn wall_with(courses: Size, take openings: List<Opening>) -> Job {
+  lots: List<Lot> = [Lot { length: 3000, height: 200, count: 99 }]
+  heights: List<Length> = List.filled(courses, 200)
+  Job { ..sample_job(), length: 2000, heights, shortest: none, lots, openings }
+}
+
+// Whether the check accepts courses whose gaps have these edges.
+fn accepts_gaps(job: Job, gaps: [List<Int>]) -> Bool {
+  courses = List.filled_by(gaps.size, c => {
+    edges = [0] + gaps[c] + [2000]
+    List.filled_by(edges.size / 2, i => piece(10 * c + i, edges[2 * i], edges[2 * i + 1]))
+  })
+
+  check(job, Plan { courses })
+}
+
+test "an opening is left empty, with stone flush against both jambs" {
+  job = wall_with(2, [Opening { from: 500, to: 1400, first: 0, last: 1 }])
+  expect accepts_gaps(job, [[500, 1400], [450, 460, 500, 1400]])
+  expect not accepts_gaps(job, [[500, 1400], []])
+  expect not accepts_gaps(job, [[500, 1400], [each(490, 499, 501), 1400]])
+  expect not accepts_gaps(job, [[500, 1400], [500, each(1399, 1401, 1410)]])
+  expect not accepts_gaps(wall_with(1, []), [[500, 1400]])
+}
+
+test "a narrow opening isn't a joint, and joints keep the stagger across it" {
+  job = wall_with(2, [Opening { from: 500, to: 510, first: 0, last: 1 }])
+  expect accepts_gaps(job, [[450, 460, 500, 510], [500, 510, 560, 570]])
+  expect not accepts_gaps(job, [[450, 460, 500, 510], [500, 510, 559, 569]])
+}
+
+test "joints under and over an opening keep the stagger from both jambs" {
+  job = wall_with(3, [Opening { from: 500, to: 1400, first: 1, last: 1 }])
+  clear = each(390, 600, 1290, 1500)
+  expect accepts_gaps(job, [[clear, clear + 10], [500, 1400], [clear, clear + 10]])
+
+  near = each(391, 495, 599, 1291, 1499)
+  expect not accepts_gaps(job, [[near, near + 10], [500, 1400], []])
+  expect not accepts_gaps(job, [[], [500, 1400], [near, near + 10]])
+  expect accepts_gaps(Job { ..job, stagger: 0 }, [[near, near + 10], [500, 1400], []])
+}
+
+test "a stone lintel is one piece with its full bearing" {
+  job = wall_with(2, [Opening { from: 500, to: 1400, first: 0, last: 0, bearing: 150 }])
+  expect accepts_gaps(job, [[500, 1400], [340, 350, 1550, 1560]])
+  expect not accepts_gaps(job, [[500, 1400], [341, 351, 1550, 1560]])
+  expect not accepts_gaps(job, [[500, 1400], [340, 350, 1549, 1559]])
+  expect not accepts_gaps(job, [[500, 1400], [900, 910]])
 }
 
 test "a planted wall passes" (seed: u64) {

@@ -47,9 +47,9 @@ spec fn thinnest_joint(pieces: [Piece]) -> Int {
 }
 
 proof fn joints_are_within_spread(pieces: [Piece]) {
-  claim rules.spread(pieces) >= 0
+  claim spread_in(pieces) >= 0
   claim every i in 1..pieces.size {
-    0 <= pieces[i].start - pieces[i - 1].end - thinnest_joint(pieces) <= rules.spread(pieces)
+    0 <= pieces[i].start - pieces[i - 1].end - thinnest_joint(pieces) <= spread_in(pieces)
   }
 
   widths = range_list(1, pieces.size).map(i => pieces[i].start - pieces[i - 1].end)
@@ -71,4 +71,9 @@ spec fn lists_joints(joints: [Span], pieces: [Piece]) -> Bool {
   joints.size == max(pieces.size - 1, 0) and every i, joint in joints {
     joint.low == pieces[i].end and joint.high == pieces[i + 1].start
   }
+}
+
+spec fn spread_in(pieces: [Piece]) -> Int {
+  joints = range_list(1, pieces.size).map(i => pieces[i].start - pieces[i - 1].end)
+  (joints.max() else 0) - (joints.min() else 0)
 }

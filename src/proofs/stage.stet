@@ -29,7 +29,9 @@ type Goal = Plan
 spec fn Stage.clears(self, goal: Goal, row: Int, neighbor: Size?) -> Bool {
   other = neighbor else return true
   if other >= @open_count { return joints_in(@rows, neighbor).is_empty() }
-  other != row and @job.stagger > 0 and is_staggered(@job, goal.course(row), goal.course(other))
+  other != row
+    and @job.stagger > 0
+    and is_staggered(@job, row, goal.course(row), goal.course(other))
 }
 
 // The goal keeps the rules, within the cuts allowed.

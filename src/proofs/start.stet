@@ -98,8 +98,8 @@ proof fn heads_for_band(stage: Stage, job: Job, request: Request, plan: Plan, fi
   }
 
   prove every at in 1..stage.open_count {
-    is_staggered(job, goal.course(at), goal.course(at - 1))
-      and is_staggered(job, goal.course(at - 1), goal.course(at))
+    is_staggered(job, at, goal.course(at), goal.course(at - 1))
+      and is_staggered(job, at, goal.course(at - 1), goal.course(at))
   }
 }
 
