@@ -2,7 +2,7 @@
 // is then written to fit it, with little or nothing to spare. So whatever the planner rules out, it
 // mustn't rule out this plan. It calls nothing of the real planner's.
 import random { Rng }
-import ./job { Job, Length, Lot }
+import ./job { Job, Length, Lot, Opening }
 import ./plan { Piece, Plan, Stone }
 
 pub data Wall { job: Job, plan: Plan }
@@ -16,7 +16,7 @@ data Style {
 
 // Returns a wall of up to 8 m and 12 courses. It may be of a few sizes of block, or of salvaged
 // stones in dozens of sizes.
-pub fn wall(seed: u64) -> Wall {
+pub fn wall(seed: u64, has_openings: Bool = false) -> Wall {
   var rng = random.new(seed)
   thinnest_joint = pick([0, 3, 8, 10], edit rng)
   usual_heights = [100, 150, 215][..rng.between(1, 3)]
@@ -30,6 +30,7 @@ pub fn wall(seed: u64) -> Wall {
     lots: [],
   }
 
+  if has_openings { job.openings = draw_openings(job, 4, edit rng) }
   style = choose_style(job, edit rng)
   plan = lay_wall(edit job, style, edit rng)
   for _ in 0..pick([0, 0, 1, 3, 30], edit rng) {
@@ -45,7 +46,7 @@ pub fn wall(seed: u64) -> Wall {
 }
 
 // Returns a small wall whose joints vary so much that one can move right past a neighbor's.
-pub fn loose_wall(seed: u64) -> Wall {
+pub fn loose_wall(seed: u64, has_openings: Bool = false) -> Wall {
   var rng = random.new(seed)
   (thinnest_joint, leeway) = (rng.below(3), rng.between(2, 12))
   var job = Job {
@@ -58,6 +59,7 @@ pub fn loose_wall(seed: u64) -> Wall {
     lots: [],
   }
 
+  if has_openings { job.openings = draw_openings(job, 4, edit rng) }
   style = Style {
     sizes: List.filled_by(rng.between(1, 5), _ => rng.between(1, 25)),
     joints: List.filled_by(rng.between(2, 6), _ => thinnest_joint + rng.between(0, leeway)),
@@ -68,12 +70,42 @@ pub fn loose_wall(seed: u64) -> Wall {
   Wall { job, plan }
 }
 
+// Returns from one to `most` openings that a job may have. Some are as narrow as a joint, and some
+// bearings reach as far as they can.
+pub fn draw_openings(job: Job, most: Int, edit rng: Rng) -> List<Opening> {
+  var openings = List<Opening>()
+  for _ in 0..rng.between(1, most) {
+    (from, first) = (rng.between(1, job.length - 2), rng.below(job.heights.size))
+    width = rng.between(1, 1 + pick([job.thickest_joint, job.length / 3, job.length / 3], edit rng))
+    (to, last) = (min(from + width, job.length - 1), rng.between(first, job.heights.size - 1))
+    is_apart = openings.all(other => {
+      other.to < from or to < other.from or other.last + 1 < first or last + 1 < other.first
+    })
+
+    if is_apart { openings.push(Opening { from, to, first, last }) }
+  }
+
+  for at, opening in copy openings {
+    if opening.last + 1 == job.heights.size or rng.chance(0.4) { continue }
+    var room = min(opening.from, job.length - opening.to)
+    for other_at, other in openings {
+      if other_at != at and other.first <= opening.last + 1 and other.last >= opening.last {
+        room = min(room, max(other.from - opening.to, opening.from - other.to))
+      }
+    }
+
+    openings[at].bearing = min(room, rng.between(1, 1 + job.length / 8))
+  }
+
+  openings
+}
+
 // Lays the job's courses, and adds the stones that they take to the job.
 fn lay_wall(edit job: Job, style: Style, edit rng: Rng) -> Plan {
   var plan = Plan { courses: [] }
-  for height in copy job.heights {
+  for c, height in copy job.heights {
     var course = List<Piece>()
-    for (start, end) in mark_out(job, style, plan.courses.last() else [], edit rng) {
+    for (start, end) in mark_out(job, style, c, plan.courses.last() else [], edit rng) {
       length = choose_stone(job, style, end - start, edit rng)
       course.push(Piece { stone: add_stone(edit job, length, height, edit rng), start, end })
     }
@@ -95,6 +127,12 @@ pub fn magnified(job: Job, times: Int) -> Job {
     kerf: job.kerf * times,
     shortest: job.shortest_cut() * times,
     lots: job.lots.map(lot => Lot { ..lot, length: lot.length * times }),
+    openings: job.openings.map(opening => Opening {
+      ..opening,
+      from: opening.from * times,
+      to: opening.to * times,
+      bearing: opening.bearing.map(bearing => Length(bearing * times)),
+    }),
   }
 }
 
@@ -135,16 +173,23 @@ fn choose_style(job: Job, edit rng: Rng) -> Style {
   }
 }
 
-// Returns where each piece of a course starts and ends. A joint that's too near one below is moved
-// until it's only just clear.
-fn mark_out(job: Job, style: Style, below: [Piece], edit rng: Rng) -> List<(Int, Int)> {
+// Returns where each piece of a course starts and ends. A joint that's too near one below, or an
+// opening, is moved until it's only just clear.
+fn mark_out(job: Job, style: Style, c: Int, below: [Piece], edit rng: Rng) -> List<(Int, Int)> {
   var places = List<(Int, Int)>(), start = 0
   loop {
     joint = pick(style.joints, edit rng)
     var end = start + pick(style.sizes, edit rng), step = pick([-1, 1], edit rng)
-    while not is_clear(job, below, end, end + joint) {
+    while not is_clear(job, c, below, end, end + joint) {
       if end == start + 1 { step = 1 }
       end += step
+    }
+
+    ahead = job.openings.filter(each => each.first <= c <= each.last and start < each.from)
+    if ahead.min_by(each => each.from) is some(opening) and end + joint >= opening.from {
+      places.push((start, Int(opening.from)))
+      start = opening.to
+      continue
     }
 
     if end + joint >= job.length { return places + [(start, Int(job.length))] }
@@ -153,11 +198,25 @@ fn mark_out(job: Job, style: Style, below: [Piece], edit rng: Rng) -> List<(Int,
   }
 }
 
-fn is_clear(job: Job, below: [Piece], left: Int, right: Int) -> Bool {
+fn is_clear(job: Job, c: Int, below: [Piece], left: Int, right: Int) -> Bool {
+  for opening in job.openings {
+    if c == opening.last + 1 and opening.bearing is some(bearing) {
+      if right > opening.from - bearing and left < opening.to + bearing { return false }
+    }
+  }
+
   if job.stagger == 0 { return true }
+  for opening in job.openings.filter(each => c == each.first - 1 or c == each.last + 1) {
+    for jamb in [opening.from, opening.to] {
+      if left - jamb < job.stagger and jamb - right < job.stagger { return false }
+    }
+  }
+
   for i in 1..below.size {
     if left - below[i].start < job.stagger and below[i - 1].end - right < job.stagger {
-      return false
+      is_jamb =
+        job.openings.any(each => each.first < c <= each.last + 1 and each.to == below[i].start)
+      if not is_jamb { return false }
     }
   }
 

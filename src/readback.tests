@@ -44,22 +44,36 @@ fn read_course(job: Job, course: Int, table: Table) -> List<Piece> {
   expect table.title == "Course {course + 1}, height {job.heights[course]}"
   expect table.columns == ["stone", "from", "to", "length", "joint"]
 
-  var pieces = List<Piece>()
+  var pieces = List<Piece>(), gaps = List<(Int, Int)>()
   for i, row in table.rows {
-    (lot, some(unit)) = row[0].cut('-') else panic("a stone's label has no dash")
-    stone = Stone { lot: number(lot) - 1, unit: number(unit) - 1 }
     (start, end, length) = (number(row[1]), number(row[2]), number(row[3]))
     expect start + length == end
     if table.rows.get(i + 1) is some(next) {
-      expect end + number(row[4]) == number(next[1])
+      is_flush = row[0] == "opening" or next[0] == "opening"
+      expect (row[4] == "-") == is_flush
+      expect end + (if is_flush { 0 } else { number(row[4]) }) == number(next[1])
     } else {
       expect row[4] == "-"
     }
 
-    expect row[5..].join(" ") == if length == job.lots[stone.lot].length { "" } else { "cut" }
+    if row[0] == "opening" {
+      expect row.size == 5
+      gaps.push((start, end))
+      continue
+    }
+
+    (lot, some(unit)) = row[0].cut('-') else panic("a stone's label has no dash")
+    stone = Stone { lot: number(lot) - 1, unit: number(unit) - 1 }
+    var remarks = List<Str>()
+    if length != job.lots[stone.lot].length { remarks.push("cut") }
+    carried = job.openings.filter(each => each.last == course - 1 and start < each.from < end)
+    if carried.any(each => each.bearing is not none) { remarks.push("lintel") }
+    expect row[5..] == remarks
     pieces.push(Piece { stone, start, end })
   }
 
+  openings = job.openings.filter(each => each.first <= course <= each.last)
+  expect gaps == openings.map(each => (Int(each.from), Int(each.to))).sorted()
   pieces
 }
 

@@ -101,21 +101,37 @@ fn section(title: Str, rows: [List<Text>]) -> Text {
 }
 
 fn course_table(job: Job, at: Int, course: [Piece]) -> Text {
+  lintels = job.openings.filter_map(opening => opening.lintel_in(at))
   var rows: List<List<Text>> = [["stone", "from", "to", "length", "joint"]]
   for i, piece in course {
-    joint = if course.get(i + 1) is some(next) { "{next.start - piece.end}" } else { "-" }
-    var row: List<Text> = [
-      label(piece.stone),
-      "{piece.start}",
-      "{piece.end}",
-      "{piece.length()}",
-      joint,
-    ]
-    if piece.is_cut(job) { row.push("cut") }
+    var row = table_row(label(piece.stone), piece.start, piece.end), opening: List<Text>? = none
+    if course.get(i + 1) is some(next) {
+      if job.has_opening(at, piece.end, next.start) {
+        opening = table_row("opening", piece.end, next.start)
+      } else {
+        row[4] = "{next.start - piece.end}"
+      }
+    }
+
+    is_lintel = lintels.any(lintel => piece.start <= lintel.low and lintel.high <= piece.end)
+    if remark(piece.is_cut(job), is_lintel) is some(words) { row.push(words) }
     rows.push(row)
+    if opening is some(gap) { rows.push(gap) }
   }
 
   section("Course {at + 1}, height {job.heights[at]}", rows)
+}
+
+// Returns a row with no joint.
+fn table_row(name: Str, from: Int, to: Int) -> List<Text> {
+  [name, "{from}", "{to}", "{to - from}", "-"]
+}
+
+table remark(is_cut: Bool, is_lintel: Bool) -> Str? {
+  false | false => none
+  true  | false => "cut"
+  false | true  => "lintel"
+  true  | true  => "cut lintel"
 }
 
 // A line of the cutting list.

@@ -41,7 +41,7 @@ test "a plan that isn't proven says so" {
 }
 
 test "a planted wall's report reads back as its plan" (seed: u64) {
-  wall = planted.wall(seed)
+  wall = planted.wall(seed, has_openings: each(false, true))
   cuts = wall.cuts().sum()
   proven = write(wall.job, :proven_minimum(wall.plan))
   expect proven.starts_with("Proven minimum: {cuts} cut")

@@ -129,7 +129,7 @@ test "a stone lintel is one piece with its full bearing" {
 }
 
 test "a planted wall passes" (seed: u64) {
-  known = planted.wall(seed)
+  known = planted.wall(seed, has_openings: each(false, true))
   expect check(known.job, known.plan)
   expect known.plan.cut_count(known.job) == known.cuts().sum()
 }
