@@ -1,5 +1,6 @@
 // A wall that's being planned: the courses that are laid so far, and the stones that are left.
 import ./job { Job, Length, Lot }
+import ./outline { Outline }
 import ./plan { Piece, Plan, Stone }
 import ./stock { Measure }
 
@@ -22,7 +23,8 @@ fn Laid.is_cut(self, kinds: [Kind]) -> Bool { @end - @start != kinds[@kind].leng
 
 pub type Draft {
   pub readonly piles: List<Pile>,
-  pub readonly pile_of: List<Size>,        // There's one for each course.
+  pub readonly pile_of: List<Size>,  // There's one for each course.
+  pub readonly outlines: List<Outline>,
   pub readonly courses: List<List<Laid>>,  // An unlaid course is empty.
 }
 
@@ -72,6 +74,7 @@ pub spec fn Draft.is_untouched(self, job: Job) -> Bool {
 pub fn Draft.new(job: Job) -> Draft {
   claim result.is_untouched(job)
 
+  outlines = List.filled_by(job.heights.size, course => Outline.new(job, course))
   var piles = List<Pile>(), pile_of = List<Size>(), by_height = Map<Length, Size>()
   for course, height in job.heights {
     invariant are_piles_for(piles, pile_of, job.heights[..course])
@@ -86,7 +89,7 @@ pub fn Draft.new(job: Job) -> Draft {
 
     at = by_height.get_or_insert(height, piles.size)
     if at == piles.size { piles.push(Pile { height, kinds: [], spare: 0 }) }
-    piles[at].spare -= job.cover(job.length)
+    piles[at].spare -= outlines[course].cover(job)
     pile_of.push(at)
   }
 
@@ -103,7 +106,7 @@ pub fn Draft.new(job: Job) -> Draft {
     piles[at].add(job, lot)
   }
 
-  Draft { piles, pile_of, courses: List.filled(job.heights.size, List<Laid>()) }
+  Draft { piles, pile_of, outlines, courses: List.filled(job.heights.size, List<Laid>()) }
 }
 
 // Adds a lot whose stones are at least as long as any on the pile.
@@ -162,7 +165,7 @@ pub fn Draft.lay(edit self, job: Job, course: Size, take stones: List<Laid>) {
   require not @is_laid(course), not stones.is_empty()
 
   edit pile = @piles[@pile_of[course]]
-  pile.spare += job.cover(job.length)
+  pile.spare += @outlines[course].cover(job)
   for laid in stones {
     pile.kinds[laid.kind].free -= 1
     pile.spare -= job.cover(pile.kinds[laid.kind].length)
@@ -177,7 +180,7 @@ pub fn Draft.lift(edit self, job: Job, course: Size) -> List<Laid> {
 
   stones = replace(edit @courses[course], [])
   edit pile = @piles[@pile_of[course]]
-  pile.spare -= job.cover(job.length)
+  pile.spare -= @outlines[course].cover(job)
   for laid in stones {
     pile.kinds[laid.kind].free += 1
     pile.spare += job.cover(pile.kinds[laid.kind].length)

@@ -1,3 +1,4 @@
+import ./job { Opening }
 import ./job_file
 
 fn sample_job() -> Job {
@@ -28,6 +29,16 @@ test "laying a course takes its stones, and lifting it puts them back" {
   expect draft.piles[0].kinds[1].free == 1 and draft.piles[0].spare == 2 * 312 + 412 - 822
   expect draft.cuts_in(2) == 0
   expect draft.lift(job, 2) == two_long_stones()
+  expect draft == Draft.new(job)
+}
+
+test "a course needs no stone for its openings, and no joint at their jambs" {
+  job = Job { ..sample_job(), openings: [Opening { from: 300, to: 410, first: 2, last: 2 }] }
+  var draft = Draft.new(job)
+  expect draft.piles[0].spare == 2 * 312 + 3 * 412 - 822 - 312 - 412
+  draft.lay(job, 2, [Laid { kind: 0, start: 0, end: 300 }, Laid { kind: 1, start: 410, end: 810 }])
+  expect draft.piles[0].spare == 312 + 2 * 412 - 822
+  _ = draft.lift(job, 2)
   expect draft == Draft.new(job)
 }
 

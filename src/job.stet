@@ -58,6 +58,6 @@ pub fn Job.has_opening(self, course: Int, left: Int, right: Int) -> Bool {
   @openings.any(opening => opening.crosses(course) and opening.from == left and opening.to == right)
 }
 
-// The most wall that a stone can account for, which is itself and the thickest joint. A course
-// needs `cover(length)` in all, because its last stone has no joint.
+// The most wall that a stone can account for, which is itself and the thickest joint. A stretch of
+// a course needs the cover of its length in all, because its last stone has no joint.
 pub fn Job.cover(self, length: Length) -> Int { length + @thickest_joint }

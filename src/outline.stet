@@ -1,0 +1,66 @@
+// What the job's openings leave of one course, for its stones and for its joints.
+//
+// The planner knows a course only by its outline, so courses with the same outline are alike to it.
+import ./job { Job, Length, max_number }
+import ./ruler { Span }
+
+pub data Outline {
+  height: Length,
+  stretches: List<Span>,  // The parts between the wall's ends and the jambs, from left to right.
+  rooms: List<Span>,      // A joint that's wholly inside one is clear of every corner and lintel.
+}
+
+pub fn Outline.new(job: Job, c: Size) -> Outline {
+  Outline {
+    height: job.heights[c],
+    stretches: stretches_of(job, c),
+    rooms: rooms_between(bans_in(job, c)),
+  }
+}
+
+// Whether the course has no opening.
+pub fn Outline.is_unbroken(self) -> Bool { @stretches.size == 1 }
+
+// What the course's stones have to cover (see `Job.cover`).
+pub fn Outline.cover(self, job: Job) -> Int {
+  @stretches.sum(stretch => stretch.high - stretch.low + job.thickest_joint)
+}
+
+pub fn stretches_of(job: Job, c: Size) -> List<Span> {
+  var stretches = List<Span>(), low = 0
+  for opening in job.openings.filter(each => each.crosses(c)).sorted_by(each => each.from) {
+    if opening.from <= low or opening.to >= job.length { panic("a job's openings leave piers") }
+    stretches.push(Span { low, high: opening.from })
+    low = opening.to
+  }
+
+  stretches.push(Span { low, high: job.length })
+  stretches
+}
+
+// Returns the spans that corners and lintels keep this course's joints out of. A joint may touch
+// one's end.
+pub fn bans_in(job: Job, c: Size) -> List<Span> {
+  var bans = List<Span>()
+  for opening in job.openings {
+    if opening.lintel_in(c) is some(lintel) { bans.push(lintel) }
+    if job.stagger > 0 and opening.borders(c) {
+      bans.push(Span { low: opening.from - job.stagger, high: opening.from + job.stagger })
+      bans.push(Span { low: opening.to - job.stagger, high: opening.to + job.stagger })
+    }
+  }
+
+  bans
+}
+
+// Returns what the bans leave, from left to right. The last room runs past the wall.
+pub fn rooms_between(bans: [Span]) -> List<Span> {
+  var rooms = List<Span>(), low = 0
+  for ban in bans.sorted_by(each => each.low) {
+    if low <= ban.low { rooms.push(Span { low, high: ban.low }) }
+    low = max(low, ban.high)
+  }
+
+  rooms.push(Span { low, high: max_number })
+  rooms
+}
