@@ -3,6 +3,7 @@
 import random
 import ./job { Job, Length, Lot }
 import ./plan { Piece, Plan }
+import ./planted
 
 // What the courses so far leave to the next: the top one's joints, and the stones left in each lot.
 data Top { joints: List<(Int, Int)>, left: List<Int> }
@@ -10,11 +11,11 @@ data Top { joints: List<(Int, Int)>, left: List<Int> }
 // Returns the fewest cuts of any plan, or none if there's no plan.
 pub fn fewest_cuts(job: Job) -> Int? {
   var tops = Map.of_pairs([(Top { joints: [], left: job.lots.map(lot => Int(lot.count)) }, 0)])
-  for height in job.heights {
+  for c in 0..job.heights.size {
     var next = Map<Top, Int>()
     for below, cuts in tops {
       var top = Top { joints: [], left: below.left }
-      lay_from(job, height, below.joints, 0, cuts, edit top, edit next)
+      lay_from(job, c, below.joints, 0, cuts, edit top, edit next)
     }
 
     tops = next
@@ -25,7 +26,7 @@ pub fn fewest_cuts(job: Job) -> Int? {
 
 fn lay_from(
   job: Job,
-  height: Int,
+  c: Int,
   below: [(Int, Int)],
   start: Int,
   cuts_before: Int,
@@ -33,24 +34,71 @@ fn lay_from(
   edit found: Map<Top, Int>,
 ) {
   for at, lot in job.lots {
-    if lot.height != height or top.left[at] == 0 { continue }
+    if lot.height != job.heights[c] or top.left[at] == 0 { continue }
     top.left[at] -= 1
     for length in 1..=lot.length {
       is_cut = length < lot.length
       if is_cut and (length + job.kerf > lot.length or length < job.shortest_cut()) { continue }
 
       (end, cuts) = (start + length, cuts_before + Int(is_cut))
+      if not is_allowed_piece(job, c, start, end) { continue }
       if end == job.length { found[top] = min(found.get(top) else cuts, cuts) }
+      if far_jamb(job, c, end) is some(next) {
+        lay_from(job, c, below, next, cuts, edit top, edit found)
+        continue
+      }
+
       for next in end + job.thinnest_joint..=end + job.thickest_joint {
-        if next >= job.length or not is_clear(job, below, end, next) { continue }
+        if next >= job.length or not is_allowed_joint(job, c, below, end, next) { continue }
         top.joints.push((end, next))
-        lay_from(job, height, below, next, cuts, edit top, edit found)
+        lay_from(job, c, below, next, cuts, edit top, edit found)
         top.joints.pop()
       }
     }
 
     top.left[at] += 1
   }
+}
+
+// A piece stands in no opening. If it's over one that has a bearing, or over part of that bearing,
+// it's the lintel.
+fn is_allowed_piece(job: Job, c: Int, start: Int, end: Int) -> Bool {
+  for opening in job.openings {
+    if opening.first <= c <= opening.last and start < opening.to and end > opening.from {
+      return false
+    }
+
+    if c == opening.last + 1 and opening.bearing is some(bearing) {
+      (from, to) = (opening.from - bearing, opening.to + bearing)
+      if start < to and end > from and not (start <= from and to <= end) { return false }
+    }
+  }
+
+  true
+}
+
+// A joint is in no opening and no lintel, and keeps the stagger from corners and from other joints.
+fn is_allowed_joint(job: Job, c: Int, neighbors: [(Int, Int)], left: Int, right: Int) -> Bool {
+  for opening in job.openings {
+    if opening.first <= c <= opening.last and left <= opening.to and right >= opening.from {
+      return false
+    }
+
+    if c == opening.last + 1 and opening.bearing is some(bearing) {
+      if left < opening.to + bearing and right > opening.from - bearing { return false }
+    }
+
+    jambs = [(Int(opening.from), Int(opening.from)), (Int(opening.to), Int(opening.to))]
+    is_next_to_it = c == opening.first - 1 or c == opening.last + 1
+    if is_next_to_it and not is_clear(job, jambs, left, right) { return false }
+  }
+
+  is_clear(job, neighbors, left, right)
+}
+
+// If an opening in this course begins at `end`, returns where the course goes on.
+fn far_jamb(job: Job, c: Int, end: Int) -> Int? {
+  job.openings.first_where(each => each.first <= c <= each.last and each.from == end)?.to
 }
 
 // Returns each course's thickest joint less its thinnest.
@@ -100,7 +148,7 @@ fn is_clear(job: Job, joints: [(Int, Int)], from: Int, to: Int) -> Bool {
 }
 
 // Returns a job that's small enough for `fewest_cuts`.
-pub fn tiny_job(seed: u64) -> Job {
+pub fn tiny_job(seed: u64, has_openings: Bool = false) -> Job {
   var rng = random.new(seed)
   length = rng.between(3, 12)
   heights = List.filled_by(rng.between(1, 4), _ => Length(rng.between(1, 2)))
@@ -112,7 +160,7 @@ pub fn tiny_job(seed: u64) -> Job {
     }
   }
 
-  Job {
+  job = Job {
     length,
     heights,
     thinnest_joint,
@@ -122,4 +170,10 @@ pub fn tiny_job(seed: u64) -> Job {
     shortest: if length < 10 { rng.between(1, 2) } else { rng.between(2, 3) },
     lots,
   }
+
+  if not has_openings { return job }
+
+  // Piers and lintels take more stones, and few of these walls would have a plan without them.
+  more = job.lots.map(lot => Lot { ..lot, count: lot.count + rng.below(3) })
+  Job { ..job, lots: more, openings: planted.draw_openings(job, 3, edit rng) }
 }

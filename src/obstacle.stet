@@ -1,6 +1,7 @@
 // Why a wall can't be built, and the reasons that can be seen without a search.
 import ./draft { Draft, Kind, Pile, are_in_order, total_worth }
-import ./job { Job, Length, Lot }
+import ./job { Job, Length, Lot, Opening }
+import ./outline { Outline }
 import ./plan { Piece, Plan }
 import ./rules
 import ./stock
@@ -8,6 +9,7 @@ import ./stock
 part proofs/obstacle
 
 pub type Obstacle =
+  | no_lintel(opening: Opening, height: Length, needed: Int)
   | too_little_stone(height: Length, shortfall: i128)  // even if every joint is the thickest
   | too_few_stones(height: Length, needed: Int, on_hand: Int)
   | cannot_bridge(one: Lack, other: Lack)  // One of two neighbors has to get a longer stone.
@@ -42,10 +44,12 @@ pub fn find_obvious(job: Job, empty: Draft) -> Obstacle? {
     }
   }
 
-  courses_by_pile = empty.courses_by_pile()
-  for at, courses in courses_by_pile {
-    pile = empty.piles[at]
-    shortfall = shortfall_of(job, pile, courses.size)
+  if find_missing_lintel(job, empty) is some(reason) { return reason }
+
+  by_height = empty.outlines.group_by(outline => outline.height)
+  for pile in empty.piles {
+    outlines = by_height.get(pile.height) else panic("every pile has a course")
+    shortfall = shortfall_of(job, pile, outlines.sum(outline => outline.stretches.size))
     if shortfall > 0 {
       prove every plan: Plan { not rules.is_sound(job, plan) } by {
         if rules.is_sound(job, plan) { stock.wall_is_covered(job, plan, pile.height) }
@@ -55,13 +59,12 @@ pub fn find_obvious(job: Job, empty: Draft) -> Obstacle? {
     }
   }
 
-  for at, courses in courses_by_pile {
-    pile = empty.piles[at]
-    needed = courses.size * fewest_stones_in_course(job, pile.kinds)
+  for pile in empty.piles {
+    outlines = by_height.get(pile.height) else panic("every pile has a course")
+    needed = outlines.sum(outline => fewest_stones_in_course(job, pile.kinds, outline))
     on_hand = pile.kinds.sum(kind => kind.free)
     if on_hand < needed {
       prove on_hand == total_worth(pile.kinds, :each_stone)
-      proof stones_run_out(job, pile, fewest_stones_in_course(job, pile.kinds))
       return :too_few_stones(pile.height, needed, on_hand)
     }
   }
@@ -71,6 +74,11 @@ pub fn find_obvious(job: Job, empty: Draft) -> Obstacle? {
   })
 
   for upper in 1..longest.size {
+    // An opening may spare a course the joints that this reason counts on.
+    if not (empty.outlines[upper - 1].is_unbroken() and empty.outlines[upper].is_unbroken()) {
+      continue
+    }
+
     for (course, neighbor) in [(upper - 1, upper), (upper, upper - 1)] {
       if cannot_bridge(job, longest[course], longest[neighbor]) {
         (needed, or_else) = lengths_needed(job, longest[course], longest[neighbor])
@@ -96,6 +104,20 @@ pub fn find_obvious(job: Job, empty: Draft) -> Obstacle? {
   none
 }
 
+// Names the job's first opening that no stone is long enough to carry.
+fn find_missing_lintel(job: Job, empty: Draft) -> Obstacle? {
+  for opening in job.openings {
+    lintel = opening.lintel_in(opening.last + 1) else continue
+    pile = empty.piles[empty.pile_of[opening.last + 1]]
+    needed = lintel.high - lintel.low
+    if (pile.kinds.last()?.length else 0) < needed {
+      return :no_lintel(opening, pile.height, needed)
+    }
+  }
+
+  none
+}
+
 spec fn course_count(job: Job, height: Int) -> Int { job.heights.count(each => each == height) }
 
 // The stones, the thickest joints between them and the shortfall add up to the courses.
@@ -110,23 +132,27 @@ spec fn Lack.holds(self, job: Job) -> Bool {
 }
 
 // How much of their courses the stones leave open. `spare` counts one joint fewer than stones in
-// each course, which is one too few where there's no stone.
-fn shortfall_of(job: Job, pile: Pile, courses: Size) -> i128 {
-  proved require pile.holds(job, job.lots), courses == course_count(job, pile.height)
+// each stretch, which is one too few where there's no stone.
+fn shortfall_of(job: Job, pile: Pile, stretches: Int) -> i128 {
+  proved require pile.holds(job, job.lots)
   claim result <= -pile.spare and is_shortfall(job, pile.height, result)
 
   stones = pile.kinds.sum(kind => kind.free)
   prove stones == total_worth(pile.kinds, :each_stone)
   proof cover_splits(job, pile.kinds, 0)
-  -pile.spare - max(courses - stones, 0) * job.thickest_joint
+  -pile.spare - max(stretches - stones, 0) * job.thickest_joint
 }
 
-// How many stones a course takes, even if it gets the longest ones and the thickest joints.
-fn fewest_stones_in_course(job: Job, kinds: [Kind]) -> Int {
+fn fewest_stones_in_course(job: Job, kinds: [Kind], outline: Outline) -> Int {
+  outline.stretches.sum(stretch => fewest_stones(job, kinds, stretch.high - stretch.low))
+}
+
+// How many stones a stretch takes, even if it gets the longest ones and the thickest joints.
+fn fewest_stones(job: Job, kinds: [Kind], length: Length) -> Int {
   proved require are_in_order(kinds)
   claim result == 0 or any kind in kinds { fall_short(job, kinds, result - 1, kind.length) }
 
-  var uncovered = job.cover(job.length), count = 0
+  var uncovered = job.cover(length), count = 0
   for at, kind in reverse kinds {
     invariant if uncovered > 0 {
       count == total_worth(kinds[at..], :each_stone)

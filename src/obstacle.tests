@@ -1,8 +1,8 @@
 import ./job_file
 import ./model
 
-fn obstacle_in(text: Str) -> Obstacle? {
-  job = job_file.parse("joint 8 12\nkerf 4\n{text}")
+fn obstacle_in(text: Str, openings: [Opening] = []) -> Obstacle? {
+  job = Job { ..job_file.parse("joint 8 12\nkerf 4\n{text}"), openings }
   find_obvious(job, Draft.new(job))
 }
 
@@ -34,9 +34,40 @@ test "a long wall needs stones that can bridge a joint" {
   )
 }
 
+const door = Opening { from: 500, to: 1400, first: 0, last: 1 }
+
+test "the stones only have to cover what the openings leave, with no joint at a jamb" {
+  wall = "length 1900\ncourses 9 9\nstagger 0\n"
+  expect obstacle_in("{wall}stone 244 9 8", [door]) is none
+  expect obstacle_in("{wall}stone 243 9 8", [door]) == :too_little_stone(9, 8)
+  expect obstacle_in("{wall}stone 500 9 3", [door]) == :too_little_stone(9, 500)
+}
+
+test "each side of an opening takes a whole number of stones" {
+  wall = "length 1900\ncourses 9 9\nstagger 0\n"
+  expect obstacle_in("{wall}stone 440 9 8", [door]) is none
+  expect obstacle_in("{wall}stone 440 9 7", [door]) == :too_few_stones(9, 8, 7)
+}
+
+test "piers of one stone needn't bridge a joint" {
+  wall = "length 1900\ncourses 9 9\nstagger 300\nstone 500 9 99"
+  expect obstacle_in(wall) is some(:cannot_bridge(_, _))
+  expect obstacle_in(wall, [door]) is none
+}
+
+test "the first opening that lacks a lintel is named, ahead of any other reason" {
+  wall = "length 4000\ncourses 9 9 7\nstagger 0\nstone 5000 9\n"
+  narrow = Opening { ..door, bearing: 100 }
+  wide = Opening { ..door, from: 2000, to: 3000, bearing: 150 }
+  expect obstacle_in(wall, [wide, narrow]) == :no_lintel(wide, 7, 1300)
+  expect obstacle_in("{wall}stone 1099 7", [narrow, wide]) == :no_lintel(narrow, 7, 1100)
+  expect obstacle_in("{wall}stone 1100 7", [narrow, wide]) == :no_lintel(wide, 7, 1300)
+  expect obstacle_in("{wall}stone 1300 7", [narrow, wide]) == :too_little_stone(7, 2700)
+}
+
 type Stagger = Int where 0 <= it <= 4
 
 test "a wall with an obstacle has no plan" (seed: u64, stagger: Stagger) {
-  job = Job { ..model.tiny_job(seed), stagger }
+  job = Job { ..model.tiny_job(seed, has_openings: each(false, true)), stagger }
   expect find_obvious(job, Draft.new(job)) is none or model.fewest_cuts(job) is none
 }

@@ -46,6 +46,10 @@ fn cuts(count: Int) -> Text { count.with_noun("cut", "cuts") }
 
 fn explain(reason: Obstacle) -> Text {
   match reason {
+    :no_lintel(opening, height, needed) => {
+      "the opening from {opening.from} to {opening.to} needs a lintel of height {height}, "
+        + "at least {needed} long"
+    }
     :too_little_stone(height, shortfall) => {
       "the stones of height {height} fall short of their courses by {shortfall}, "
         + "even with the thickest joints"
@@ -76,6 +80,7 @@ fn explain(reason: Obstacle) -> Text {
 table assumption(reason: Obstacle) -> Str {
   :too_few_stones(_, _, _) or :no_layout(_, _)    => "Each stone gives one piece: offcuts aren't reused.\n"
   :too_little_stone(_, _) or :cannot_bridge(_, _) => ""
+  :no_lintel(_, _, _)                             => ""
 }
 
 fn details(job: Job, plan: Plan) -> Text {
