@@ -26,6 +26,16 @@ pub fn Outline.cover(self, job: Job) -> Int {
   @stretches.sum(stretch => stretch.high - stretch.low + job.thickest_joint)
 }
 
+// Returns where the stretch after this one starts. After the last, that's the wall's cover.
+pub fn Outline.start_after(self, job: Job, stretch: Size) -> Int {
+  @stretches.get(stretch + 1)?.low else job.cover(job.length)
+}
+
+// Which stretch a piece is in, if it starts here.
+pub spec fn stretch_at(stretches: [Span], start: Int) -> Int {
+  stretches.find_where(stretch => start < stretch.high) else stretches.size
+}
+
 pub fn stretches_of(job: Job, c: Size) -> List<Span> {
   var stretches = List<Span>(), low = 0
   for opening in job.openings.filter(each => each.crosses(c)).sorted_by(each => each.from) {

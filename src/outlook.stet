@@ -1,10 +1,10 @@
-// How many more cuts a course needs, from each place where its next stone could start.
+// How many more cuts a stretch of a course needs, from each place where its next stone could start.
 //
 // It supposes that no size of stone runs out, so it never asks for more cuts than a real course
 // would. The search uses it to try the promising stones first, and to drop the hopeless ones.
 //
 // With little play in the joints, an exact answer has a span for nearly every position. So it's
-// worked out from the wall's right end, where it matters most, for only a share of the search's
+// worked out from the right end, where it matters most, for only a share of the search's
 // steps. Further left than that, it supposes that a stone can start anywhere.
 import ./budget { Budget }
 import ./job { Job, Length }
@@ -14,7 +14,7 @@ import ./rules { cuts_in, is_sawn }
 
 part proofs/outlook
 
-// `starts[n]` is where a stone can start if the course is to be finished with at most n cuts. Its
+// `starts[n]` is where a stone can start if the stretch is to be finished with at most n cuts. Its
 // spans are apart, and run from right to left.
 pub type Outlook { starts: List<List<Span>> = [] }
   claim every spans in @starts { run_leftward(spans) }
@@ -28,17 +28,21 @@ const heap_steps = 8
 pub fn Outlook.hopeless() -> Outlook { Outlook {} }
 
 // `lengths` are the sizes on hand, and `slots` the spans that a joint has to lie in. Both are in
-// rising order, and the slots are apart.
+// rising order, and the slots are apart. It's exact for as long as it has used fewer than `steps`.
 pub fn Outlook.new(
   job: Job,
+  stretch: Span,
   lengths: [Length],
   slots: [Span],
   most_cuts: Int,
+  steps: Int,
   edit budget: Budget,
 ) -> Outlook {
   // It never asks for more cuts than a real course has.
   claim every course: List<Piece> {
-    if succeeds and can_lay(job, lengths, slots, course) and cuts_in(job, course) <= most_cuts {
+    if succeeds
+        and can_lay(job, stretch, lengths, slots, course)
+        and cuts_in(job, course) <= most_cuts {
       result.foresees(job, course)
     }
   }
@@ -46,20 +50,22 @@ pub fn Outlook.new(
   var outlook = Outlook.hopeless(), cut_starts = List<Span>()
   longest = lengths.last() else return outlook
   cut_lengths = Span { low: job.shortest_cut(), high: job.longest_cut(longest) }
-  reserve = budget.left - budget.left / 4  // The rest of the search needs these steps.
+  reserve = budget.left - steps
 
   while outlook.starts.size <= most_cuts {
     invariant every course: List<Piece> {
-      if can_lay(job, lengths, slots, course) { outlook.is_ready(job, course, cut_starts) }
+      if can_lay(job, stretch, lengths, slots, course) { outlook.is_ready(job, course, cut_starts) }
     }
 
-    reach = walk_left(job, lengths, slots, cut_starts, reserve, edit budget)
+    reach = walk_left(job, stretch, lengths, slots, cut_starts, reserve, edit budget)
     prove every course: List<Piece> {
       every i in 0..course.size {
-        if can_lay(job, lengths, slots, course) { outlook.next_walk_reaches(job, course, reach, i) }
+        if can_lay(job, stretch, lengths, slots, course) {
+          outlook.next_walk_reaches(job, course, reach, i)
+        }
       }
     } by {
-      walk_reaches(job, lengths, slots, course, outlook, cut_starts, reach, i)
+      walk_reaches(job, stretch, lengths, slots, course, outlook, cut_starts, reach, i)
     }
 
     if outlook.starts.last() is some(fewer) and fewer == reach.starts { break }
@@ -68,18 +74,18 @@ pub fn Outlook.new(
     if cut_lengths.is_empty() { break }
     cut_starts = reach.ends.map(ends => ends.minus(cut_lengths))
     prove every course: List<Piece> {
-      if can_lay(job, lengths, slots, course) {
+      if can_lay(job, stretch, lengths, slots, course) {
         has_cut_pieces(job, course, found.starts, cut_starts)
       }
     } by {
-      cut_pieces_start(job, lengths, slots, course, found, cut_lengths, cut_starts)
+      cut_pieces_start(job, stretch, lengths, slots, course, found, cut_lengths, cut_starts)
     }
   }
 
   outlook
 }
 
-// Returns the fewest cuts from any of these starts, or none if the course can't be finished.
+// Returns the fewest cuts from any of these starts, or none if the stretch can't be finished.
 pub fn Outlook.cuts_needed(self, starts: Span) -> Int? {
   claim every start: Int, cuts: Int {
     if starts.has(start) and @admits(start, cuts) { result is some(needed) and needed <= cuts }
@@ -93,10 +99,11 @@ pub fn Outlook.cuts_needed(self, starts: Span) -> Int? {
 
 fn is_further_right(a: Span, b: Span) -> Bool { a.high > b.high }
 
-// Works back with whole stones, from the wall's right end and from where a cut piece can start.
-// Once the budget is down to `reserve`, it takes in all the rest of the wall at once.
+// Works back with whole stones, from the stretch's right end and from where a cut piece can start.
+// Once the budget is down to `reserve`, it takes in all the rest of the stretch at once.
 fn walk_left(
   job: Job,
+  stretch: Span,
   lengths: [Length],
   slots: [Span],
   cut_starts: [Span],
@@ -104,21 +111,26 @@ fn walk_left(
   edit budget: Budget,
 ) -> Reach {
   claim if succeeds {
-    run_leftward(result.starts) and result.is_closed(job, lengths, slots, cut_starts)
+    run_leftward(result.starts) and result.is_closed(job, stretch, lengths, slots, cut_starts)
   }
 
-  var reach = Reach { starts: [], ends: [exactly(job.length)] }
+  var reach = Reach { starts: [], ends: [exactly(stretch.high)] }
   var waiting = Heap.of(copy cut_starts, is_further_right)
   budget.spend(heap_steps * cut_starts.size)
-  push_starts(edit waiting, exactly(job.length), lengths, edit budget)
+  push_starts(edit waiting, exactly(stretch.high), lengths, edit budget)
 
-  var unseen = Span { low: 0, high: job.length - 1 }
+  var unseen = Span { low: stretch.low, high: stretch.high - 1 }
   while pop_merged(edit waiting) is some(merged) {
-    invariant unseen.low == 0 and unseen.high == (reach.starts.last()?.low else job.length) - 1
-    invariant stays_left_of(job, waiting.items(), reach.starts.last()?.high else job.length - 1)
-    invariant covers(reach.ends, job.length) and has_joints(job, slots, reach.starts, reach.ends)
-    invariant has_whole_stones(job, lengths, reach.ends, reach.starts, waiting.items())
-    invariant every start in 0..job.length {
+    invariant unseen.low == stretch.low
+      and unseen.high == (reach.starts.last()?.low else stretch.high) - 1
+    invariant stays_left_of(
+      stretch,
+      waiting.items(),
+      reach.starts.last()?.high else stretch.high - 1,
+    )
+    invariant covers(reach.ends, stretch.high) and has_joints(job, slots, reach.starts, reach.ends)
+    invariant has_whole_stones(stretch, lengths, reach.ends, reach.starts, waiting.items())
+    invariant every start in stretch.low..stretch.high {
       if covers(cut_starts, start) {
         covers(reach.starts, start) or covers(waiting.items(), start)
       }
@@ -126,7 +138,7 @@ fn walk_left(
 
     var starts = merged.within(unseen)
     if starts.is_empty() { continue }
-    if budget.left < reserve { starts.low = 0 }
+    if budget.left < reserve { starts.low = stretch.low }
     unseen.high = starts.low - 1
     add_leftmost(edit reach.starts, starts)
     cross_joints(job, lengths, slots, starts, edit reach.ends, edit waiting, edit budget)

@@ -25,6 +25,8 @@ fn plain_cuts(job: Job, lengths: [Length], slots: [Span]) -> List<Int?> {
   from
 }
 
+fn whole(job: Job) -> Span { Span { low: 0, high: job.length } }
+
 test "agrees with trying every position" (seed: u64) {
   var rng = random.new(seed)
   thinnest_joint = rng.below(3)
@@ -47,7 +49,7 @@ test "agrees with trying every position" (seed: u64) {
   }
 
   var budget = Budget.new(1_000_000)
-  outlook = Outlook.new(job, lengths, slots, 99, edit budget)
+  outlook = Outlook.new(job, whole(job), lengths, slots, 99, 250_000, edit budget)
   expect List.filled_by(job.length, start => outlook.cuts_needed(exactly(start)))
     == plain_cuts(job, lengths, slots)
 }
@@ -64,7 +66,8 @@ test "with too few steps to be exact, it's still exact near the right end" {
   }
 
   var budget = Budget.new(10_000)
-  outlook = Outlook.new(job, [300, 440], [Span { low: 1, high: 999_999 }], 99, edit budget)
+  slots = [Span { low: 1, high: 999_999 }]
+  outlook = Outlook.new(job, whole(job), [300, 440], slots, 99, 2500, edit budget)
   expect budget.left > 5000
   expect outlook.cuts_needed(exactly(job.length - 750)) == 0
   expect outlook.cuts_needed(exactly(job.length - 751)) == 1

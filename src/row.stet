@@ -1,12 +1,15 @@
 // A course as the search sees it, and where its neighbors leave room for a joint.
 part of search
 
-data Joint { left: Mark, right: Mark }
+// `after` says which of the row's stones is to its left.
+data Joint { left: Mark, right: Mark, after: Size }
 
-data Placed { move: Move, start: Mark, end: Mark }
+// `next` is where the stone after it starts, across a joint or an opening.
+data Placed { move: Move, start: Mark, end: Mark, next: Mark }
 
 data Row {
   pile: Size = 0,
+  outline: Outline,
   below: Size? = none,
   above: Size? = none,
   stones: List<Placed> = [],
@@ -15,44 +18,61 @@ data Row {
   first_estimate: Int = 0,
 
   // This is worked out again before each first stone, from the stones and joints as they are then.
-  outlook: Outlook = Outlook.hopeless(),
+  forecast: Forecast = Forecast.hopeless(),
 }
 
 // How many joints of the rows below and above are to the left of a joint.
 data Gaps { below: Size, above: Size }
 
-// A joint in these gaps has to lie in this span.
-data Slot { gaps: Gaps, span: Span }
+// A joint in these gaps has to lie in this span. That's part of a room, which doesn't depend on the
+// neighbors.
+data Slot { gaps: Gaps, room: Span, span: Span }
 
 // A neighbor that the search won't change. Only its joints matter.
-fn Row.laid(stones: [Laid], edit ruler: Ruler) -> Row {
+fn Row.laid(outline: Outline, stones: [Laid], edit ruler: Ruler) -> Row {
   claim result.stones.is_empty() and result.below is none and result.above is none
   claim if stones.is_empty() { result.is_blank() and ruler.state() == (old ruler).state() }
 
   var joints = List<Joint>()
   for i in 1..stones.size {
+    if stones[i - 1].end == outline.stretches[i - 1 - joints.size].high { continue }
     left = ruler.add_mark(exactly(stones[i - 1].end))
-    joints.push(Joint { left, right: ruler.add_mark(exactly(stones[i].start)) })
+    joints.push(Joint { left, right: ruler.add_mark(exactly(stones[i].start)), after: i - 1 })
   }
 
-  Row { joints }
+  Row { outline, joints }
 }
 
-fn Row.is_full(self) -> Bool { @stones.size > @joints.size }
+// Which stretch the next stone goes in. Each full one has one more stone than it has joints.
+fn Row.stretch(self) -> Int { @stones.size - @joints.size }
 
-fn Row.next_start(self) -> Mark { @joints.last()?.right else origin }
+fn Row.is_full(self) -> Bool { @stretch() >= @outline.stretches.size }
+
+fn Row.next_start(self) -> Mark { @stones.last()?.next else origin }
 
 fn Row.reach(self) -> Int { @stones.last()?.move.reach else 0 }
 
 fn Row.least_cuts(self) -> Int { @stones.last()?.move.least_cuts else @first_estimate }
 
-// Lists the slots in this row that touch `range`. A neighbor's joints may not be settled, so
-// these are as wide as they could turn out to be.
-fn Search.slots(self, row: Size, range: Span) -> List<Slot> {
+// Lists the slots in this part of a row that touch `range`. A neighbor's joints may not be settled,
+// so these are as wide as they could turn out to be.
+fn Search.slots(self, row: Size, stretch: Span, range: Span) -> List<Slot> {
+  var slots = List<Slot>()
+  inside = Span { low: stretch.low + 1, high: stretch.high - 1 }
+  rooms = @rows[row].outline.rooms
+  for room in rooms[rooms.partition_point(each => each.high < range.low)..] {
+    if room.low > range.high { break }
+    slots.append(@slots_in(row, room.within(inside), range.within(room)))
+  }
+
+  slots
+}
+
+// Like `slots`, for one room.
+fn Search.slots_in(self, row: Size, room: Span, range: Span) -> List<Slot> {
   claim @lists_spots(@rows[row], range, result, joints_in(@rows, @rows[row].below).size + 1, 0)
 
   var slots = List<Slot>()
-  inside = Span { low: 1, high: @job.length - 1 }
   (under, over) = (@joints_of(@rows[row].below), @joints_of(@rows[row].above))
   for below in @first_gap(under, range)..under.size + 1 {
     invariant @lists_spots(@rows[row], range, slots, below, 0)
@@ -67,9 +87,9 @@ fn Search.slots(self, row: Size, range: Span) -> List<Slot> {
 
       clear_above = @clear_part(over, above)
       if clear_above.low > narrowed.high { break }
-      span = inside.within(clear_below).within(clear_above)
+      span = room.within(clear_below).within(clear_above)
       if span.high - span.low >= @job.thinnest_joint {
-        slots.push(Slot { gaps: Gaps { below, above }, span })
+        slots.push(Slot { gaps: Gaps { below, above }, room, span })
       }
     }
   }

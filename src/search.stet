@@ -9,8 +9,10 @@
 import random { Rng }
 import ./budget { Budget }
 import ./draft { Draft, Laid, Pile, rise_in_length, total_worth }
+import ./forecast { Forecast }
 import ./job { Job, Length }
-import ./outlook { Outlook, can_lay, can_make, is_joint, run_rightward }
+import ./outline { Outline }
+import ./outlook { can_lay, can_make, is_joint, run_rightward }
 import ./plan { Piece, Plan }
 import ./ruler { Checkpoint, Mark, Places, Ruler, Span, State, exactly, origin }
 import ./rules { cuts_in, fills_wall, is_staggered, total_cuts }
@@ -56,8 +58,9 @@ pub type Outcome = found(List<List<Laid>>) | no_way
 data Move {
   kind: Size,
   is_cut: Bool,
-  gaps: Gaps?,  // Where its joint goes. This is none for the stone that ends the course.
-  reach: Int,  // The furthest that the next stone could start. At the end, it's the course's cover.
+  gaps: Gaps?,  // Where its joint goes. This is none for a stone that ends its stretch.
+  room: Span,  // Where the job's openings allow its end, and any joint.
+  reach: Int,  // The furthest that the next stone could start. At the end, it's the wall's cover.
   least_cuts: Int,  // The fewest cuts that the whole row can have after this move.
   waste: Int,  // The cover that the stone is sure not to use.
   rank: Int,  // Among moves that are otherwise as good, the lowest is tried first.
@@ -134,7 +137,7 @@ fn Search.new(job: Job, draft: Draft, request: Request) -> Search {
     pile = copied.get_or_insert(draft.pile_of[course], piles.size)
     if pile == piles.size { piles.push(draft.piles[draft.pile_of[course]]) }
     row_of[course] = rows.size
-    rows.push(Row { pile })
+    rows.push(Row { pile, outline: draft.outlines[course] })
   }
 
   spec bare_ruler = ruler.state()
@@ -152,7 +155,7 @@ fn Search.new(job: Job, draft: Draft, request: Request) -> Search {
       for neighbor in [course - 1, course + 1] {
         if not row_of.has(neighbor) and draft.courses.get(neighbor) is some(stones) {
           row_of[neighbor] = rows.size
-          rows.push(Row.laid(stones, edit ruler))
+          rows.push(Row.laid(draft.outlines[neighbor], stones, edit ruler))
         }
       }
 
@@ -194,7 +197,7 @@ fn Search.estimate_rows(edit self, edit budget: Budget) -> Bool {
     }
 
     spec before = @stage()
-    estimate = @outlook(row, edit budget).cuts_needed(exactly(0))
+    estimate = @forecast(row, edit budget).cuts_needed(0, exactly(0))
     prove every goal: Goal {
       if before.is_heading_for(goal) {
         estimate is some(cuts) and cuts <= cuts_in(@job, goal.course(row))
@@ -281,30 +284,31 @@ fn Search.cuts_allowed(self, row: Size) -> Int {
   most_cuts - (@rows[..@open_count].sum(each => each.least_cuts()) - @rows[row].least_cuts())
 }
 
-fn Search.outlook(self, row: Size, edit budget: Budget) -> Outlook {
+fn Search.forecast(self, row: Size, edit budget: Budget) -> Forecast {
   claim every goal: Goal {
     if succeeds
         and @stage().is_heading_for(goal)
         and row < @open_count
         and @rows[row].stones.is_empty() {
-      result.foresees(@job, goal.course(row))
+      result.foresees(@job, @rows[row].outline.stretches, goal.course(row))
     }
   }
 
   kinds = @piles[@rows[row].pile].kinds
   lengths = kinds.filter(kind => kind.free > 0).map(kind => kind.length)
-  slots = @slots(row, Span { low: 0, high: @job.length })
+  wall = Span { low: 0, high: @job.length }
+  slots = @slots(row, wall, wall)
   budget.spend(kinds.size + move_steps * slots.size + @open_count)
   spans = merged(slots)
   prove every goal: Goal {
     if @stage().is_heading_for(goal) and row < @open_count and @rows[row].stones.is_empty() {
-      can_lay(@job, lengths, spans, goal.course(row))
+      can_lay(@job, wall, lengths, spans, goal.course(row))
     }
   } by {
     course_can_be_laid(self, goal, row, lengths, slots, spans)
   }
 
-  Outlook.new(@job, lengths, spans, @cuts_allowed(row), edit budget)
+  Forecast.new(@job, @rows[row].outline.stretches, lengths, spans, @cuts_allowed(row), edit budget)
 }
 
 // Lists every move in this row that might lead to a plan, with the most promising last.
@@ -316,18 +320,18 @@ fn Search.moves(edit self, at: Size, edit rng: Rng, edit budget: Budget) -> List
     }
   }
 
-  if @rows[at].stones.is_empty() { @rows[at].outlook = @outlook(at, edit budget) }
+  if @rows[at].stones.is_empty() { @rows[at].forecast = @forecast(at, edit budget) }
   proof same_goals((old self).stage(), @stage())
   @list_moves(at, edit rng, edit budget)
 }
 
-// Like `moves`, for a row whose outlook is up to date.
+// Like `moves`, for a row whose forecast is up to date.
 fn Search.list_moves(self, at: Size, edit rng: Rng, edit budget: Budget) -> List<Move> {
   claim every goal: Goal {
     if succeeds
         and @stage().is_heading_for(goal)
         and @stage().has_room(at)
-        and @rows[at].outlook.foresees(@job, goal.course(at)) {
+        and @rows[at].foresees(@job, goal.course(at)) {
       @stage().offers_next(goal, at, result)
     }
   }
@@ -343,7 +347,8 @@ fn Search.list_moves(self, at: Size, edit rng: Rng, edit budget: Budget) -> List
   longest = pile.kinds.last() else return []
   start = @ruler.span(row.next_start())
   range = start.plus(Span { low: 1, high: longest.length })
-  slots = @slots(at, range)
+  stretch = row.outline.stretches[row.stretch()]
+  slots = @slots(at, stretch, range)
   cuts_allowed = @cuts_allowed(at)
 
   var moves = List<Move>()
@@ -361,15 +366,17 @@ fn Search.list_moves(self, at: Size, edit rng: Rng, edit budget: Budget) -> List
       for position in 0..slots.size + 1 {
         invariant @stage().lists_steps(at, slots, cuts_allowed, moves, (index, sawing, position))
 
-        slot = slots.get(position)  // The last, which is none, stands for the wall's end.
-        (reach, cuts_after) = @landing(row, ends, slot) else continue
+        slot = slots.get(position)  // The last, which is none, stands for the stretch's end.
+        (reach, cuts_after) = @landing(row, stretch, ends, slot) else continue
         least_cuts = max(row.least_cuts(), row.cuts + Int(is_cut) + cuts_after)
-        waste = @job.cover(kind.length) - (reach - row.reach())
+        covered_to = if slot is none { stretch.high + @job.thickest_joint } else { reach }
+        waste = @job.cover(kind.length) - (covered_to - row.reach())
         if least_cuts > cuts_allowed or waste > pile.spare { continue }
 
         // Plentiful sizes tend to come first, which keeps the pile varied for the later courses.
         rank = if is_cut { rng.below(waste + kind.length) } else { rng.below(1 << 40) / kind.free }
-        moves.push(Move { kind: index, is_cut, gaps: slot?.gaps, reach, least_cuts, waste, rank })
+        (gaps, room) = (slot?.gaps, slot?.room else exactly(stretch.high))
+        moves.push(Move { kind: index, is_cut, gaps, room, reach, least_cuts, waste, rank })
       }
     }
   }
@@ -380,7 +387,7 @@ fn Search.list_moves(self, at: Size, edit rng: Rng, edit budget: Budget) -> List
   prove every goal: Goal, places: Places {
     if @stage().follows(goal, places)
         and @stage().has_room(at)
-        and row.outlook.foresees(@job, goal.course(at)) {
+        and row.foresees(@job, goal.course(at)) {
       @stage().offers_next(goal, at, moves)
     }
   } by {
@@ -398,15 +405,18 @@ fn Search.piece_lengths(self, stone_length: Int, is_cut: Bool) -> Span {
 
 // Says what follows a stone that ends somewhere in `ends`, with its joint in this slot: its
 // reach, and the fewest cuts after it. Returns none if it can't end there.
-fn Search.landing(self, row: Row, ends: Span, slot: Slot?) -> (Int, Int)? {
-  room = slot?.span else {
-    return if ends.low <= @job.length <= ends.high { (@job.cover(@job.length), 0) } else { none }
+fn Search.landing(self, row: Row, stretch: Span, ends: Span, slot: Slot?) -> (Int, Int)? {
+  span = slot?.span else {
+    if stretch.high < ends.low or stretch.high > ends.high { return none }
+    next = row.outline.start_after(@job, row.stretch())
+    if row.stretch() + 1 == row.outline.stretches.size { return (next, 0) }
+    return (next, try row.forecast.cuts_needed(row.stretch() + 1, exactly(next)))
   }
 
-  if ends.within(room).is_empty() { return none }
-  next_starts = ends.within(room).plus(@job.joint_widths()).within(room)
+  if ends.within(span).is_empty() { return none }
+  next_starts = ends.within(span).plus(@job.joint_widths()).within(span)
   if next_starts.is_empty() { return none }
-  (next_starts.high, try row.outlook.cuts_needed(next_starts))
+  (next_starts.high, try row.forecast.cuts_needed(row.stretch(), next_starts))
 }
 
 // Makes the next move that fits, going back to earlier choices as the later ones run out. Returns
@@ -497,13 +507,13 @@ fn Search.make(edit self, at: Size, move: Move) -> Bool {
 
   proof ruler.extends_itself(@ruler.state())
   start = @rows[at].next_start()
-  inside = Span { low: 0, high: @job.length - 1 }
-  end = @ruler.add_mark(if move.gaps is none { exactly(@job.length) } else { inside })
+  end = @ruler.add_mark(move.room)
   length = @piles[@rows[at].pile].kinds[move.kind].length
   if not @ruler.tie(start, end, @piece_lengths(length, move.is_cut)) { return false }
 
+  next = @ruler.add_mark(if move.gaps is none { exactly(move.reach) } else { move.room })
   if move.gaps is some(gaps) {
-    joint = Joint { left: end, right: @ruler.add_mark(inside) }
+    joint = Joint { left: end, right: next, after: @rows[at].stones.size }
     fits = @ruler.tie(joint.left, joint.right, @job.joint_widths())
       and @keep_clear(joint, @rows[at].below, gaps.below)
       and @keep_clear(joint, @rows[at].above, gaps.above)
@@ -512,7 +522,7 @@ fn Search.make(edit self, at: Size, move: Move) -> Bool {
   }
 
   edit row = @rows[at]
-  row.stones.push(Placed { move, start, end })
+  row.stones.push(Placed { move, start, end, next })
   row.cuts += Int(move.is_cut)
   @piles[row.pile].kinds[move.kind].free -= 1
   @piles[row.pile].spare -= move.waste

@@ -18,7 +18,7 @@ test "finds a plan exactly when the model has one within the cuts allowed" (
   seed: u64,
   order: Order,
 ) {
-  job = model.tiny_job(seed)
+  job = model.tiny_job(seed, has_openings: each(false, true))
   fewest = model.fewest_cuts(job)
   courses = every_course(job)
   var draft = Draft.new(job)
@@ -37,7 +37,7 @@ test "any courses of a plan can be laid again between the others" (
   order: Order,
   is_lifted: [Bool; 4],
 ) {
-  job = model.tiny_job(seed)
+  job = model.tiny_job(seed, has_openings: each(false, true))
   var draft = Draft.new(job)
   if not lay(job, edit draft, Request { courses: every_course(job), most_cuts: none, order }) {
     return
@@ -79,7 +79,7 @@ fn open_up(job: Job, edit draft: Draft, edit rng: Rng) -> List<Size> {
 }
 
 // Whether a row's newest stone is the one that `whole` has there, between the same joints.
-fn Search.follows(self, job: Job, whole: Draft, row: Size, course: Size) -> Bool {
+fn Search.follows(self, whole: Draft, row: Size, course: Size) -> Bool {
   at = @rows[row].stones.size - 1
   (move, laid) = (@rows[row].stones[at].move, whole.courses[course][at])
   is_cut = laid.end - laid.start < whole.piles[whole.pile_of[course]].kinds[laid.kind].length
@@ -88,15 +88,17 @@ fn Search.follows(self, job: Job, whole: Draft, row: Size, course: Size) -> Bool
     above: @joints_passed(@rows[row].above, whole.courses.get(course + 1) else [], laid.end),
   }
 
+  is_flush = whole.outlines[course].stretches.any(stretch => stretch.high == laid.end)
   move.kind == laid.kind
     and move.is_cut == is_cut
-    and move.gaps == if laid.end == job.length { none } else { some(gaps) }
+    and move.room.low <= laid.end <= move.room.high
+    and move.gaps == if is_flush { none } else { some(gaps) }
 }
 
 // How many of the joints that a neighbor has so far are to the left of a position.
 fn Search.joints_passed(self, neighbor: Size?, stones: [Laid], position: Int) -> Size {
   row = neighbor else return 0
-  stones[..@rows[row].joints.size].count(laid => laid.end < position)
+  @rows[row].joints.count(joint => stones[joint.after].end < position)
 }
 
 // Adds up to five more stones, and leaves no other moves to try for them.
@@ -114,7 +116,7 @@ fn Search.wander(edit self, edit choices: List<Choice>, edit rng: Rng, edit budg
 // A search of a real wall can't be run to its end, but it's only wrong to say `no_way` if it drops
 // a plan on the way. So this cuts each wrong turn short, and sees that the planted plan is reached.
 test "no shortcut drops a planted wall's plan" (seed: u64, order: Order) {
-  wall = planted.wall(seed)
+  wall = planted.wall(seed, has_openings: each(false, true))
   (job, whole) = (wall.job, draft_of(wall))
   var draft = copy whole, rng = random.new(seed), budget = Budget.new(1_000_000_000)
   courses = open_up(job, edit draft, edit rng)
@@ -128,7 +130,7 @@ test "no shortcut drops a planted wall's plan" (seed: u64, order: Order) {
     depth = choices.size
     loop {
       expect search.advance(edit choices, edit budget) and choices.size == depth
-      if search.follows(job, whole, row, courses[row]) { break }
+      if search.follows(whole, row, courses[row]) { break }
       if rng.chance(0.05) { search.wander(edit choices, edit rng, edit budget) }
     }
   }
@@ -145,7 +147,7 @@ test "a search that's run to its end finds a way where a planted wall has one" (
   seed: u64,
   order: Order,
 ) {
-  wall = planted.wall(seed)
+  wall = planted.wall(seed, has_openings: each(false, true))
   var draft = draft_of(wall), rng = random.new(seed), budget = Budget.new(300_000)
   courses = open_up(wall.job, edit draft, edit rng)
   request = Request { courses, most_cuts: courses.sum(course => wall.cuts()[course]), order }

@@ -19,7 +19,7 @@ spec fn Row.is_one_past(self, before: Row) -> Bool {
     and @below == before.below
     and @above == before.above
     and @first_estimate == before.first_estimate
-    and @outlook == before.outlook
+    and @forecast == before.forecast
     and @stones[..@stones.size - 1] == before.stones
     and @cuts == before.cuts + Int(placed.move.is_cut)
     and @joints.size == before.joints.size + Int(placed.move.gaps is not none)
@@ -43,7 +43,7 @@ spec fn Stage.is_one_past(self, before: Stage, at: Int) -> Bool {
 spec fn Stage.resumes(self, before: Stage, at: Int) -> Bool {
   @is_like(before)
     and @marks.extends(before.marks)
-    and @rows.get(at)?.outlook == before.rows.get(at)?.outlook
+    and @rows.get(at)?.forecast == before.rows.get(at)?.forecast
 }
 
 // The move was the last one made, and any joint after it has the two marks that follow `before`'s.

@@ -1,7 +1,7 @@
 // Why a goal's next stone is always among a row's moves.
 part of search
 
-// The same row, but that an empty one may have a new outlook.
+// The same row, but that an empty one may have a new forecast.
 spec fn Row.is_like(self, other: Row) -> Bool {
   @pile == other.pile
     and @below == other.below
@@ -10,7 +10,7 @@ spec fn Row.is_like(self, other: Row) -> Bool {
     and @stones == other.stones
     and @joints == other.joints
     and @cuts == other.cuts
-    and (@stones.is_empty() or @outlook == other.outlook)
+    and (@stones.is_empty() or @forecast == other.forecast)
 }
 
 spec fn Stage.has_same_request(self, other: Stage) -> Bool {
@@ -60,7 +60,7 @@ spec fn Stage.is_next(self, goal: Goal, at: Int, move: Move) -> Bool {
   piece = course.get(i) else return false
   kind = @piles.get(row.pile)?.kinds.get(move.kind) else return false
   @has_room(at)
-    and row.outlook.foresees(@job, course)
+    and row.foresees(@job, course)
     and @job.lots.get(piece.stone.lot)?.length == kind.length
     and move.is_cut == rules.is_sawn(@job, piece)
     and move.least_cuts <= cuts_in(@job, course)
@@ -104,7 +104,7 @@ spec fn Stage.permits(self, at: Int, slots: [Slot], cuts_allowed: Int, step: Ste
       slot.span.low <= step.end
         and step.next <= slot.span.high
         and @job.thinnest_joint <= step.next - step.end <= @job.thickest_joint
-        and row.outlook.admits(step.next, cuts_after)
+        and row.forecast.admits(row.stretch(), step.next, cuts_after)
     } else {
       step.position == slots.size
         and step.end == @job.length
@@ -162,7 +162,7 @@ proof fn next_is_listed(
   spec row = stage.rows[at]
   spec kinds = stage.piles[row.pile].kinds
 
-  require row.outlook.foresees(stage.job, goal.course(at)),
+  require row.foresees(stage.job, goal.course(at)),
     cuts_in(stage.job, goal.course(at)) <= cuts_allowed
   require kinds.size > 0,
     stage.marks.spans.get(row.next_start()) is some(starts)

@@ -30,7 +30,7 @@ pub spec fn is_joint(job: Job, slots: [Span], left: Int, right: Int) -> Bool {
 }
 
 pub spec fn can_make(job: Job, lengths: [Length], piece: Piece) -> Bool {
-  piece.start < piece.end <= job.length and any length in lengths {
+  any length in lengths {
     if is_sawn(job, piece) {
       job.shortest_cut() <= piece.end - piece.start <= length - max(job.kerf, 1)
     } else {
@@ -39,13 +39,21 @@ pub spec fn can_make(job: Job, lengths: [Length], piece: Piece) -> Bool {
   }
 }
 
-// The course can be made from these lengths, with its joints in these slots.
-pub spec fn can_lay(job: Job, lengths: [Length], slots: [Span], course: [Piece]) -> Bool {
+// The pieces can be made from these lengths, and finish the stretch with its joints in these slots.
+pub spec fn can_lay(
+  job: Job,
+  stretch: Span,
+  lengths: [Length],
+  slots: [Span],
+  course: [Piece],
+) -> Bool {
   is_rising(lengths)
     and run_rightward(slots)
     and course.size > 0
-    and course[course.size - 1].end == job.length
-    and (every piece in course { can_make(job, lengths, piece) })
+    and course[course.size - 1].end == stretch.high
+    and (every piece in course {
+      stretch.low <= piece.start < piece.end <= stretch.high and can_make(job, lengths, piece)
+    })
     and every i in 1..course.size { is_joint(job, slots, course[i - 1].end, course[i].start) }
 }
 
@@ -101,22 +109,22 @@ spec fn has_grown(
     }
 }
 
-// Nothing that's waiting is further right than `top`, short of the wall's end.
-spec fn stays_left_of(job: Job, waiting: [Span], top: Int) -> Bool {
-  every span in waiting { min(span.high, job.length - 1) <= top }
+// Nothing that's waiting is further right than `top`, short of the stretch's end.
+spec fn stays_left_of(stretch: Span, waiting: [Span], top: Int) -> Bool {
+  every span in waiting { min(span.high, stretch.high - 1) <= top }
 }
 
 // Every whole stone that ends in `ends` has its start found, or waiting to be.
 spec fn has_whole_stones(
-  job: Job,
+  stretch: Span,
   lengths: [Length],
   ends: [Span],
   found: [Span],
   waiting: [Span],
 ) -> Bool {
-  every end in 0..=job.length {
+  every end in stretch.low..=stretch.high {
     every length in lengths {
-      if is_rising(lengths) and covers(ends, end) and length <= end {
+      if is_rising(lengths) and covers(ends, end) and stretch.low <= end - length {
         covers(found, end - length) or covers(waiting, end - length)
       }
     }
@@ -136,14 +144,15 @@ spec fn has_joints(job: Job, slots: [Span], starts: [Span], ends: [Span]) -> Boo
 spec fn Reach.is_closed(
   self,
   job: Job,
+  stretch: Span,
   lengths: [Length],
   slots: [Span],
   cut_starts: [Span],
 ) -> Bool {
-  covers(@ends, job.length)
+  covers(@ends, stretch.high)
     and has_joints(job, slots, @starts, @ends)
-    and has_whole_stones(job, lengths, @ends, @starts, [])
-    and every start in 0..job.length {
+    and has_whole_stones(stretch, lengths, @ends, @starts, [])
+    and every start in stretch.low..stretch.high {
       if covers(cut_starts, start) { covers(@starts, start) }
     }
 }
@@ -184,6 +193,7 @@ spec fn Outlook.next_walk_reaches(self, job: Job, course: [Piece], reach: Reach,
 
 proof fn walk_reaches(
   job: Job,
+  stretch: Span,
   lengths: [Length],
   slots: [Span],
   course: [Piece],
@@ -192,14 +202,14 @@ proof fn walk_reaches(
   reach: Reach,
   i: Int,
 ) {
-  require can_lay(job, lengths, slots, course), 0 <= i < course.size
+  require can_lay(job, stretch, lengths, slots, course), 0 <= i < course.size
   require outlook.is_ready(job, course, cut_starts),
-    reach.is_closed(job, lengths, slots, cut_starts)
+    reach.is_closed(job, stretch, lengths, slots, cut_starts)
   decreases course.size - i
   claim outlook.next_walk_reaches(job, course, reach, i)
 
   if i + 1 < course.size {
-    walk_reaches(job, lengths, slots, course, outlook, cut_starts, reach, i + 1)
+    walk_reaches(job, stretch, lengths, slots, course, outlook, cut_starts, reach, i + 1)
     prove is_joint(job, slots, course[i].end, course[i + 1].start)
   }
 
@@ -208,6 +218,7 @@ proof fn walk_reaches(
 
 proof fn cut_pieces_start(
   job: Job,
+  stretch: Span,
   lengths: [Length],
   slots: [Span],
   course: [Piece],
@@ -215,8 +226,8 @@ proof fn cut_pieces_start(
   cut_lengths: Span,
   cut_starts: [Span],
 ) {
-  require can_lay(job, lengths, slots, course), lengths.size > 0
-  require covers(reach.ends, job.length), has_joints(job, slots, reach.starts, reach.ends)
+  require can_lay(job, stretch, lengths, slots, course), lengths.size > 0
+  require covers(reach.ends, stretch.high), has_joints(job, slots, reach.starts, reach.ends)
   require cut_lengths.low == job.shortest_cut()
   require cut_lengths.high == lengths[lengths.size - 1] - max(job.kerf, 1)
   require cut_starts.size == reach.ends.size

@@ -47,6 +47,10 @@ spec fn Stage.accepts(self, goal: Goal) -> Bool {
     }
 }
 
+spec fn Row.foresees(self, job: Job, course: [Piece]) -> Bool {
+  @forecast.foresees(job, @outline.stretches, course)
+}
+
 // The row's stones are the first of this course, and nothing that it expects rules out the others.
 spec fn Row.begins(self, job: Job, course: [Piece]) -> Bool {
   @stones.size <= course.size
@@ -54,7 +58,7 @@ spec fn Row.begins(self, job: Job, course: [Piece]) -> Bool {
     and @cuts == cuts_in(job, course[..@stones.size])
     and @least_cuts() <= cuts_in(job, course)
     and (@stones.size == course.size or course[@stones.size].start <= @reach())
-    and (@stones.is_empty() or @outlook.foresees(job, course))
+    and (@stones.is_empty() or @foresees(job, course))
 }
 
 // The row's joints have marks, whose places are the course's.
@@ -251,7 +255,13 @@ proof fn course_can_be_laid(
       any span in spans { span.contains(slot.span) }
     }
 
-  claim can_lay(search.job, lengths, spans, goal.course(at))
+  claim can_lay(
+    search.job,
+    Span { low: 0, high: search.job.length },
+    lengths,
+    spans,
+    goal.course(at),
+  )
 
   (stage, course) = (search.stage(), goal.course(at))
   rules.pieces_keep_apart(stage.job, stage.piles[stage.rows[at].pile].height, course)
