@@ -2,7 +2,8 @@
 //
 // It works on ranges of positions and of widths, and never tries them one by one, so a finer unit
 // costs little. It takes no budget, since the result has to be even at any effort.
-import ./job { Job, max_number }
+import ./job { Job }
+import ./outline
 import ./plan { Piece, Plan }
 import ./ruler { Span, exactly }
 import ./rules
@@ -35,7 +36,7 @@ pub fn even_out(job: Job, original: Plan) -> Plan {
 // A course whose neighbors stay where they are.
 data Course {
   pieces: [Piece],
-  length: Int,
+  stretches: List<Span>,
   tolerance: Span,
   slots: List<Span>,  // Each joint has to be wholly inside one. They run from left to right.
 }
@@ -46,10 +47,20 @@ fn Course.new(job: Job, plan: Plan, c: Size) -> Course {
     if other.size > 1 and rules.is_alternative(job, plan, c, other) { result.allows(other) }
   }
 
-  below = joints_of(plan.courses.get(c - 1) else [])
-  above = joints_of(plan.courses.get(c + 1) else [])
-  slots = slots_between(job, below + above)
-  Course { pieces: plan.courses[c], length: job.length, tolerance: job.joint_widths(), slots }
+  var bans = outline.bans_in(job, c)
+  if job.stagger > 0 {
+    below = joints_of(job, c - 1, plan.courses.get(c - 1) else [])
+    above = joints_of(job, c + 1, plan.courses.get(c + 1) else [])
+    around = Span { low: -job.stagger, high: job.stagger }
+    bans.append((below + above).map(joint => joint.plus(around)))
+  }
+
+  Course {
+    pieces: plan.courses[c],
+    stretches: outline.stretches_of(job, c),
+    tolerance: job.joint_widths(),
+    slots: outline.rooms_between(bans),
+  }
 }
 
 // Returns the course with the least spread that it can have, or none if it has that already.
@@ -58,60 +69,32 @@ fn more_even(job: Job, plan: Plan, c: Size) -> List<Piece>? {
   claim if result is some(moved) { rules.has_same_pieces(moved, plan.courses[c]) }
 
   pieces = plan.courses[c]
-  if spread_of(pieces) == 0 { return none }
+  if spread_of(job, c, pieces) == 0 { return none }
 
   course = Course.new(job, plan, c)
-  var best = try course.lay_with_spread(spread_of(pieces) - 1), too_small = -1
-  while too_small + 1 < spread_of(best) {
-    spread = (too_small + spread_of(best)) / 2
+  var best = try course.lay_with_spread(spread_of(job, c, pieces) - 1), too_small = -1
+  while too_small + 1 < spread_of(job, c, best) {
+    spread = (too_small + spread_of(job, c, best)) / 2
     if course.lay_with_spread(spread) is some(better) { best = better } else { too_small = spread }
   }
 
   best
 }
 
-fn joints_of(pieces: [Piece]) -> List<Span> {
-  claim lists_joints(result, pieces)
-
-  List.filled_by(max(pieces.size - 1, 0), i => Span {
+fn joints_of(job: Job, c: Int, pieces: [Piece]) -> List<Span> {
+  gaps = List.filled_by(max(pieces.size - 1, 0), i => Span {
     low: pieces[i].end,
     high: pieces[i + 1].start,
   })
+
+  gaps.filter(gap => not job.has_opening(c, gap.low, gap.high))
 }
 
-fn spread_of(pieces: [Piece]) -> Int {
-  claim result == spread_in(pieces)
+fn spread_of(job: Job, c: Int, pieces: [Piece]) -> Int {
+  claim result == rules.spread(job, c, pieces)
 
-  widths = joints_of(pieces).map(joint => joint.high - joint.low)
+  widths = joints_of(job, c, pieces).map(joint => joint.high - joint.low)
   (widths.max() else 0) - (widths.min() else 0)
-}
-
-// Returns the stretches that are far enough from all of these joints. The last runs past the wall.
-fn slots_between(job: Job, joints: [Span]) -> List<Span> {
-  proved require every joint in joints { joint.low <= max_number }
-  claim run_rightward(result)
-  claim every left: Int {
-    every right: Int {
-      if is_clear(job, joints, left, right) { encloses(result, left, right) }
-    }
-  }
-
-  if job.stagger == 0 { return [Span { low: 0, high: max_number }] }
-
-  var slots = List<Span>(), low = 0
-  sorted = joints.sorted_by(each => each.low)
-  for at, joint in sorted {
-    invariant every slot in slots {
-      at > 0 and slot.low <= low and slot.high <= sorted[at - 1].low - job.stagger
-    }
-
-    high = joint.low - job.stagger
-    if low <= high { slots.push(Span { low, high }) }
-    low = max(low, joint.high + job.stagger)
-  }
-
-  slots.push(Span { low, high: max_number })
-  slots
 }
 
 // Lays the course with at most this spread, if that's possible.
@@ -123,7 +106,9 @@ fn Course.lay_with_spread(self, spread: Int) -> List<Piece>? {
   }
 
   // The average joint is between the thinnest and the thickest.
-  (mortar, joints) = (@length - @pieces.sum(piece => piece.length()), @pieces.size - 1)
+  mortar =
+    @stretches.sum(stretch => stretch.high - stretch.low) - @pieces.sum(piece => piece.length())
+  joints = @pieces.size - @stretches.size
   thinnest = Span { low: mortar.ceil_div(joints) - spread, high: mortar.floor_div(joints) }
   prove every other: List<Piece> {
     if @allows(other) and spread_in(other) <= spread { thinnest.has(thinnest_joint(other)) }
@@ -189,32 +174,49 @@ fn Course.find_starts(self, widths: Span) -> List<List<Span>>? {
     starts.push(@starts_after(starts[i], @pieces[i].length(), widths))
   }
 
-  flush = @length - @pieces[last].length()
+  stretch = @stretches[@stretches.size - 1]
+  flush = stretch.high - @pieces[last].length()
+  if flush < stretch.low { return none }
   if starts[last].any(span => span.low <= flush <= span.high) { starts } else { none }
 }
 
-// Returns where the next piece could start, after one of this length and a joint.
+// Returns where the next piece could start, after one of this length and a joint or an opening.
+// With loose enough joints, a piece could be on either side of an opening.
 fn Course.starts_after(self, starts: [Span], length: Int, widths: Span) -> List<Span> {
   proved require run_rightward(@slots)
-  claim every from: Int {
-    every to: Int {
-      if covers(starts, from) and fits(@slots, widths, from + length, to) { covers(result, to) }
-    }
-  }
 
   var next = List<Span>()
   for start in starts {
-    ends = start.plus(exactly(length))
-    for at in @first_slot_to_reach(ends.low)..@slots.size {
-      slot = @slots[at]
-      if slot.low > ends.high { break }
+    for at in @first_stretch_past(start.low)..@stretches.size {
+      stretch = @stretches[at]
+      if stretch.low > start.high { break }
 
-      inside = ends.within(slot)
-      add_span(edit next, inside.plus(widths).within(slot))
+      ends = start.within(stretch).plus(exactly(length))
+      @add_joints(edit next, ends, widths, stretch.high)
+      if ends.low <= stretch.high <= ends.high and @stretches.get(at + 1) is some(beyond) {
+        add_span(edit next, exactly(beyond.low))
+      }
     }
   }
 
   next
+}
+
+// Adds the right edges of the joints that begin in `ends`, and stop short of `limit`.
+fn Course.add_joints(self, edit edges: List<Span>, ends: Span, widths: Span, limit: Int) {
+  proved require run_rightward(@slots)
+
+  for at in @first_slot_to_reach(ends.low)..@slots.size {
+    slot = Span { low: @slots[at].low, high: min(@slots[at].high, limit - 1) }
+    if slot.low > ends.high { break }
+
+    inside = ends.within(slot)
+    if not inside.is_empty() { add_span(edit edges, inside.plus(widths).within(slot)) }
+  }
+}
+
+fn Course.first_stretch_past(self, position: Int) -> Size {
+  @stretches.partition_point(stretch => stretch.high <= position)
 }
 
 fn Course.first_slot_to_reach(self, position: Int) -> Size {
@@ -237,19 +239,29 @@ fn add_span(edit spans: List<Span>, span: Span) {
 }
 
 // Picks one of each piece's `starts`, from the right. Each joint is as near as it can be to an
-// equal share of the mortar that's left.
+// equal share of the mortar that's left in its stretch.
 fn Course.lay(self, starts: [List<Span>], widths: Span) -> List<Piece> {
   claim rules.has_same_pieces(result, @pieces)
 
   var laid = copy @pieces
-  var stone_left = @pieces[..@pieces.size - 1].sum(piece => piece.length())
+  var stone_before: List<Int> = [0]
+  for at, piece in @pieces { stone_before.push(stone_before[at] + piece.length()) }
+
   for i in reverse 0..@pieces.size - 1 {
     (length, next) = (@pieces[i].length(), laid[i + 1].start)
-    ends = exactly(next).minus(widths).within(@slots[@first_slot_to_reach(next)])
-    wanted = next - (next - stone_left) / (i + 1) - length
-    start = nearest(starts[i], ends.minus(exactly(length)), wanted)
+    at = @first_stretch_past(next)
+    low = @stretches[at].low
+    start = if next == low {
+      @stretches[at - 1].high - length
+    } else {
+      ends = exactly(next).minus(widths).within(@slots[@first_slot_to_reach(next)])
+      first = @pieces[..i].partition_point(piece => piece.start < low)
+      mortar = next - low - (stone_before[i + 1] - stone_before[first])
+      wanted = next - mortar / (i + 1 - first) - length
+      nearest(starts[i], ends.minus(exactly(length)).within(@stretches[at]), wanted)
+    }
+
     laid[i] = Piece { stone: @pieces[i].stone, start, end: start + length }
-    stone_left -= length
   }
 
   laid

@@ -102,9 +102,9 @@ fn far_jamb(job: Job, c: Int, end: Int) -> Int? {
 }
 
 // Returns each course's thickest joint less its thinnest.
-pub fn spreads(plan: Plan) -> List<Int> {
-  plan.courses.map(course => {
-    widths = joints_in(course).map(((left, right)) => right - left)
+pub fn spreads(job: Job, plan: Plan) -> List<Int> {
+  List.filled_by(plan.courses.size, c => {
+    widths = joints_in(job, plan, c).map(((left, right)) => right - left)
     (widths.max() else 0) - (widths.min() else 0)
   })
 }
@@ -114,8 +114,8 @@ pub fn spreads(plan: Plan) -> List<Int> {
 pub fn least_spreads(job: Job, plan: Plan) -> List<Int> {
   List.filled_by(plan.courses.size, c => {
     course = plan.courses[c]
-    if course.size == 1 { return 0 }
-    neighbors = [c - 1, c + 1].flat_map(n => joints_in(plan.courses.get(n) else []))
+    if joints_in(job, plan, c).is_empty() { return 0 }
+    neighbors = [c - 1, c + 1].flat_map(n => joints_in(job, plan, n))
 
     // Each is where the next stone starts, and the thinnest and thickest joints so far.
     var ways = Set.of([(0, Int(job.thickest_joint), Int(job.thinnest_joint))])
@@ -123,8 +123,10 @@ pub fn least_spreads(job: Job, plan: Plan) -> List<Int> {
       var next = Set<(Int, Int, Int)>()
       for (start, thinnest, thickest) in ways {
         end = start + piece.end - piece.start
+        if not is_allowed_piece(job, c, start, end) { continue }
+        if far_jamb(job, c, end) is some(jamb) { next.add((jamb, thinnest, thickest)) }
         for width in job.thinnest_joint..=job.thickest_joint {
-          if is_clear(job, neighbors, end, end + width) {
+          if is_allowed_joint(job, c, neighbors, end, end + width) {
             next.add((end + width, min(thinnest, width), max(thickest, width)))
           }
         }
@@ -138,8 +140,10 @@ pub fn least_spreads(job: Job, plan: Plan) -> List<Int> {
   })
 }
 
-fn joints_in(course: [Piece]) -> List<(Int, Int)> {
-  List.filled_by(max(course.size - 1, 0), i => (Int(course[i].end), Int(course[i + 1].start)))
+fn joints_in(job: Job, plan: Plan, c: Int) -> List<(Int, Int)> {
+  course = plan.courses.get(c) else return []
+  gaps = List.filled_by(course.size - 1, i => (Int(course[i].end), Int(course[i + 1].start)))
+  gaps.filter(gap => far_jamb(job, c, gap.0) is none)
 }
 
 fn is_clear(job: Job, joints: [(Int, Int)], from: Int, to: Int) -> Bool {

@@ -76,7 +76,7 @@ test "no verdict rules out a planted wall's plan" (seed: u64) {
 test "however early the search is stopped, no course could have more even joints" (seed: u64) {
   job = if each(false, true) { planted.loose_wall(seed).job } else { planted.wall(seed).job }
   if solve(job, each(10_000, 300_000)) is :proven_minimum(plan) | :best_found(plan, _) {
-    expect model.spreads(plan) == model.least_spreads(job, plan)
+    expect model.spreads(job, plan) == model.least_spreads(job, plan)
   }
 }
 

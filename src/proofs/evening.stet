@@ -22,13 +22,6 @@ spec fn run_rightward(slots: [Span]) -> Bool {
   }
 }
 
-// A joint with these edges is on the wall, and far enough from all the others.
-spec fn is_clear(job: Job, joints: [Span], left: Int, right: Int) -> Bool {
-  0 <= left <= right <= job.length and every joint in joints {
-    job.stagger == 0 or right + job.stagger <= joint.low or joint.high + job.stagger <= left
-  }
-}
-
 spec fn has_joints_in(pieces: [Piece], widths: Span) -> Bool {
   every i in 1..pieces.size { widths.has(pieces[i].start - pieces[i - 1].end) }
 }
@@ -38,7 +31,7 @@ spec fn Course.allows(self, other: [Piece]) -> Bool {
   other.size > 1
     and rules.has_same_pieces(other, @pieces)
     and other[0].start == 0
-    and other[other.size - 1].end == @length
+    and other[other.size - 1].end == @stretches.last()?.high
     and every i in 1..other.size { fits(@slots, @tolerance, other[i - 1].end, other[i].start) }
 }
 
@@ -65,12 +58,6 @@ proof fn mortar_adds_up(pieces: [Piece], other: [Piece], count: Int, thinnest: I
     <= count * thickest
 
   if count > 0 { mortar_adds_up(pieces, other, count - 1, thinnest, thickest) }
-}
-
-spec fn lists_joints(joints: [Span], pieces: [Piece]) -> Bool {
-  joints.size == max(pieces.size - 1, 0) and every i, joint in joints {
-    joint.low == pieces[i].end and joint.high == pieces[i + 1].start
-  }
 }
 
 spec fn spread_in(pieces: [Piece]) -> Int {
