@@ -9,6 +9,7 @@ import ./budget { Budget }
 import ./draft { Draft }
 import ./job { Job, Length, max_number }
 import ./obstacle { Obstacle }
+import ./outline { Outline }
 import ./packing
 import ./plan { Plan }
 import ./rules { cuts_in, total_cuts }
@@ -18,7 +19,7 @@ part proofs/bounds
 
 const largest_small_band = 5
 
-// What's known of every band whose courses have certain heights.
+// What's known of every band whose courses have certain outlines.
 data Band {
   first: Size,  // This is the lowest course of one such band.
   size: Size,
@@ -29,8 +30,10 @@ data Band {
 pub type Bounds {
   empty: Draft,
   sizes: List<Size>,
-  bands: Map<List<Length>, Band>,        // The smaller ones come first.
-  most_uncut: Map<Length, Int> = Map(),  // The most uncut courses of each height, once it's known.
+  bands: Map<List<Outline>, Band>,  // The smaller ones come first.
+
+  // The most uncut courses of each height, once it's known. It only counts those with no opening.
+  most_uncut: Map<Length, Int> = Map(),
 }
 
 pub type Discovery = whole_wall(Draft) | obstacle(Obstacle)
@@ -40,45 +43,45 @@ pub fn Bounds.new(job: Job, take empty: Draft) -> Bounds {
   claim result.are_true_of(job)
 
   count = job.heights.size
-  var sizes = List<Size>(), bands = Map<List<Length>, Band>()
+  var sizes = List<Size>(), bands = Map<List<Outline>, Band>()
   for size in 1..count + 1 {
-    invariant every heights, band in bands { band.is_at(job, heights) and band.fewest_cuts == 0 }
+    invariant every outlines, band in bands { band.is_at(job, outlines) and band.fewest_cuts == 0 }
 
     if size > largest_small_band and size < count { continue }
     sizes.push(size)
     for first in 0..count - size + 1 {
-      _ = bands.get_or_insert(job.heights[first..first + size], Band { first, size })
+      _ = bands.get_or_insert(empty.outlines[first..first + size], Band { first, size })
     }
   }
 
   Bounds { empty, sizes, bands }
 }
 
-// Returns the best lower bound so far, for a band with these heights.
-pub fn Bounds.fewest_cuts(self, heights: [Length]) -> Int {
+// Returns the best lower bound so far, for a band with these outlines.
+pub fn Bounds.fewest_cuts(self, outlines: [Outline]) -> Int {
   claim every job: Job {
-    if @are_true_of(job) { band_takes(job, heights, result) }
+    if @are_true_of(job) { band_takes(job, outlines, result) }
   }
 
   var up_to: List<Int> = [0]  // The bound for the lowest 0, 1, 2... courses.
-  for end in 1..heights.size + 1 {
+  for end in 1..outlines.size + 1 {
     invariant up_to.size == end
     invariant every job: Job {
       every count, cuts in up_to {
-        if @are_true_of(job) { band_takes(job, heights[..count], cuts) }
+        if @are_true_of(job) { band_takes(job, outlines[..count], cuts) }
       }
     }
 
     var best = 0
     for size in @sizes {
       if size > end { break }
-      band = @bands.get(heights[end - size..end]) else panic("every band of the wall is listed")
+      band = @bands.get(outlines[end - size..end]) else panic("every band of the wall is listed")
       prove every job: Job {
         if @are_true_of(job) and size > 0 {
-          band_takes(job, heights[..end], up_to[end - size] + band.fewest_cuts)
+          band_takes(job, outlines[..end], up_to[end - size] + band.fewest_cuts)
         }
       } by {
-        bands_add_up(job, heights, end - size, end, up_to[end - size], band.fewest_cuts)
+        bands_add_up(job, outlines, end - size, end, up_to[end - size], band.fewest_cuts)
       }
 
       best = max(best, up_to[end - size] + band.fewest_cuts)
@@ -87,36 +90,38 @@ pub fn Bounds.fewest_cuts(self, heights: [Length]) -> Int {
     up_to.push(best)
   }
 
-  max(up_to[heights.size], @courses_with_cuts(heights))
+  max(up_to[outlines.size], @courses_with_cuts(outlines))
 }
 
 // How many of these courses can't be uncut, for want of whole stones that fit.
-fn Bounds.courses_with_cuts(self, heights: [Length]) -> Int {
+fn Bounds.courses_with_cuts(self, outlines: [Outline]) -> Int {
   claim every job: Job {
-    if @are_true_of(job) { band_takes(job, heights, result) }
+    if @are_true_of(job) { band_takes(job, outlines, result) }
   } by {
-    extras_take_cuts(job, heights, @most_uncut)
+    extras_take_cuts(job, outlines, @most_uncut)
   }
 
   var seen = Map<Length, Int>(), count = 0
-  for at, height in heights {
+  for at, outline in outlines {
     invariant every key: Length {
-      (seen.get(key) else 0) == heights[..at].count(each => each == key)
+      (seen.get(key) else 0)
+        == outlines[..at].count(each => each.is_unbroken() and each.height == key)
     }
 
-    invariant count == extras(@most_uncut, heights, at, 1, max_number + 1)
+    invariant count == extras(@most_uncut, outlines, at, 1, max_number + 1)
 
-    edit so_far = seen.get_or_insert(height, 0)
+    if not outline.is_unbroken() { continue }
+    edit so_far = seen.get_or_insert(outline.height, 0)
     so_far += 1
-    if @most_uncut.get(height) is some(most) and so_far > most { count += 1 }
+    if @most_uncut.get(outline.height) is some(most) and so_far > most { count += 1 }
   }
 
   count
 }
 
 // Whether this draft is a whole wall that no other can beat.
-pub fn Bounds.is_met_by(self, job: Job, draft: Draft) -> Bool {
-  draft.is_complete() and draft.cut_count() == @fewest_cuts(job.heights)
+pub fn Bounds.is_met_by(self, draft: Draft) -> Bool {
+  draft.is_complete() and draft.cut_count() == @fewest_cuts(@empty.outlines)
 }
 
 // Spends the budget on the bands that are still in doubt. `best` is the best draft so far. Until
@@ -132,17 +137,17 @@ pub fn Bounds.tighten(
   claim @are_true_of(job)
   claim if result is some(:obstacle(_)) { rules.has_no_plan(job) }
 
-  if @is_met_by(job, best) { return none }
+  if @is_met_by(best) { return none }
 
   if best.is_complete() { @pack_piles(job, best, budget.left / 3, edit budget) }
 
   steps_per_size = budget.left / @sizes.size
   for size in copy @sizes {
-    keys = @bands.keys().filter(heights => heights.size == size)
-    in_doubt = keys.filter(heights => @is_in_doubt(heights, best))
-    for heights in in_doubt {
+    keys = @bands.keys().filter(outlines => outlines.size == size)
+    in_doubt = keys.filter(outlines => @is_in_doubt(outlines, best))
+    for outlines in in_doubt {
       steps = steps_per_size / in_doubt.size
-      discovery = @search_band(job, heights, best, steps, edit rng, edit budget)
+      discovery = @search_band(job, outlines, best, steps, edit rng, edit budget)
       if discovery is not none { return discovery }
     }
   }
@@ -150,7 +155,7 @@ pub fn Bounds.tighten(
   none
 }
 
-// Finds how many uncut courses each pile can make, unless `best` has no cuts at that height.
+// Finds how many uncut courses each pile can make, unless `best` has no cuts in those that count.
 fn Bounds.pack_piles(edit self, job: Job, best: Draft, steps: Int, edit budget: Budget) {
   proved require @are_true_of(job)
   claim @are_true_of(job)
@@ -160,7 +165,8 @@ fn Bounds.pack_piles(edit self, job: Job, best: Draft, steps: Int, edit budget: 
     invariant @are_true_of(job) and @empty == old @empty
 
     pile = @empty.piles[at]
-    if @most_uncut.has(pile.height) or courses.all(course => best.cuts_in(course) == 0) { continue }
+    counted = courses.filter(course => @empty.outlines[course].is_unbroken())
+    if @most_uncut.has(pile.height) or counted.all(course => best.cuts_in(course) == 0) { continue }
 
     prove packing.are_all_of(job, pile.height, pile.kinds)
     prove courses.size == job.heights.count(each => each == pile.height)
@@ -173,10 +179,10 @@ fn Bounds.pack_piles(edit self, job: Job, best: Draft, steps: Int, edit budget: 
   }
 }
 
-fn Bounds.is_in_doubt(self, heights: [Length], best: Draft) -> Bool {
-  band = @bands.get(heights) else panic("every band of the wall is listed")
+fn Bounds.is_in_doubt(self, outlines: [Outline], best: Draft) -> Bool {
+  band = @bands.get(outlines) else panic("every band of the wall is listed")
   if not best.is_complete() { return band.found_cuts is none }
-  fewest = @fewest_cuts(heights)
+  fewest = @fewest_cuts(outlines)
   band.found_cuts != fewest and band.courses().sum(course => best.cuts_in(course)) > fewest
 }
 
@@ -186,7 +192,7 @@ fn Band.courses(self) -> List<Size> { List.filled_by(@size, i => @first + i) }
 fn Bounds.search_band(
   edit self,
   job: Job,
-  heights: [Length],
+  outlines: [Outline],
   best: Draft,
   steps: Int,
   edit rng: Rng,
@@ -196,15 +202,15 @@ fn Bounds.search_band(
   claim @are_true_of(job)
   claim if result is some(:obstacle(_)) { rules.has_no_plan(job) }
 
-  while @is_in_doubt(heights, best) {
+  while @is_in_doubt(outlines, best) {
     invariant @are_true_of(job)
 
-    most_cuts = if best.is_complete() { some(@fewest_cuts(heights)) } else { none }
-    edit band = @bands.get(heights) else panic("every band of the wall is listed")
+    most_cuts = if best.is_complete() { some(@fewest_cuts(outlines)) } else { none }
+    edit band = @bands.get(outlines) else panic("every band of the wall is listed")
     courses = band.courses()
     match try search_both_ways(job, @empty, courses, most_cuts, steps, edit rng, edit budget) {
       :no_way => {
-        proof no_way_is_a_bound(job, heights, band, courses, most_cuts)
+        proof no_way_is_a_bound(job, outlines, band, courses, most_cuts)
         cuts = most_cuts else return :obstacle(:no_layout(band.first, band.first + band.size - 1))
         band.fewest_cuts = cuts + 1
       }

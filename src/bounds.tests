@@ -1,6 +1,6 @@
 import random
 import ./draft { Laid }
-import ./job { Lot }
+import ./job { Lot, Opening }
 import ./job_file
 import ./planted
 
@@ -24,7 +24,7 @@ fn bound_for(job: Job) -> Int {
   var bounds = Bounds.new(job, Draft.new(job))
   var rng = random.new(1), budget = Budget.new(3_000_000)
   _ = bounds.tighten(job, wasteful_draft(job), edit rng, edit budget)
-  bounds.fewest_cuts(job.heights)
+  bounds.fewest_cuts(Draft.new(job).outlines)
 }
 
 test "the needs of small bands add up" {
@@ -38,6 +38,12 @@ test "with eight half blocks, only eight courses can be uncut" {
     == 32
 }
 
+// The door's courses take no cut. The one over it takes two, to keep clear of its corners.
+test "what's known of a plain course isn't taken for one with an opening" {
+  door = Opening { from: 440, to: 1560, first: 0, last: 9 }
+  expect bound_for(Job { ..tall_wall(2000), openings: [door] }) == 31
+}
+
 test "a band that can't be laid is named" {
   job = job_file.parse("{blocks}length 890\ncourses 90 215 215 90\nshortest 440\nstone 890 90 2")
   var bounds = Bounds.new(job, Draft.new(job)), rng = random.new(1), budget = Budget.new(100_000)
@@ -46,7 +52,7 @@ test "a band that can't be laid is named" {
 
 // The planner often stops before it has looked at most bands, so this asks about all of them.
 test "no band needs more cuts than it has in a planted wall" (seed: u64) {
-  wall = planted.wall(seed)
+  wall = planted.wall(seed, has_openings: each(false, true))
   (job, cuts) = (wall.job, wall.cuts())
   var bounds = Bounds.new(job, Draft.new(job)), rng = random.new(seed)
   for best in [Draft.new(job), wasteful_draft(job)] {
@@ -54,9 +60,10 @@ test "no band needs more cuts than it has in a planted wall" (seed: u64) {
     expect bounds.tighten(job, best, edit rng, edit budget) is not some(:obstacle(_))
   }
 
+  outlines = Draft.new(job).outlines
   for end in 1..=cuts.size {
     for first in 0..end {
-      expect bounds.fewest_cuts(job.heights[first..end]) <= cuts[first..end].sum()
+      expect bounds.fewest_cuts(outlines[first..end]) <= cuts[first..end].sum()
     }
   }
 }

@@ -29,7 +29,7 @@ test "the README's example takes two cuts" with scenarios {
 }
 
 test "what's printed keeps the rules, and has the model's cuts" (seed: u64) with scenarios {
-  job = model.tiny_job(seed)
+  job = model.tiny_job(seed, has_openings: each(false, true))
   with_tool(() => {
     run = run_command("", input: planted.job_text(job))
     if model.fewest_cuts(job) is some(cuts) {
@@ -166,4 +166,179 @@ test "a reader that goes away ends the tool with 141" with scenarios {
     process.close_output()
     expect process.wait_for_exit(1m) == 141
   })
+}
+
+fn expect_run(job: Str, expected: CommandResult) {
+  with_tool(() => { expect run_command("", input: job) == expected })
+}
+
+test "a door's jambs line up, with no joint beside them" with scenarios {
+  job = "length 2150\ncourses 200 150\njoint 10 10\nstagger 100\nkerf 4\nopening 440 1340 1 2\n"
+    + "stone 440 200 1\nstone 400 200 2\nstone 440 150 1\nstone 810 150 1\n"
+  expect_run(job, CommandResult {
+    stdout: """
+      Proven minimum: 0 cuts.
+
+      Course 1, height 200
+        stone    from    to  length  joint
+        1-1         0   440     440      -
+        opening   440  1340     900      -
+        2-1      1340  1740     400     10
+        2-2      1750  2150     400      -
+
+      Course 2, height 150
+        stone    from    to  length  joint
+        3-1         0   440     440      -
+        opening   440  1340     900      -
+        4-1      1340  2150     810      -
+
+      Cutting list: none
+
+      Stones left over: none
+
+      """,
+  })
+}
+
+test "a whole stone serves as a lintel" with scenarios {
+  job = "length 2000\ncourses 200 200\njoint 10 10\nstagger 100\nkerf 4\nopening 400 1300 1 1 150\n"
+    + "stone 400 200 1\nstone 700 200 1\nstone 1200 200 1\nstone 240 200 1\n"
+    + "stone 540 200 1\n"
+  expect_run(job, CommandResult {
+    stdout: """
+      Proven minimum: 0 cuts.
+
+      Course 1, height 200
+        stone    from    to  length  joint
+        1-1         0   400     400      -
+        opening   400  1300     900      -
+        2-1      1300  2000     700      -
+
+      Course 2, height 200
+        stone  from    to  length  joint
+        4-1       0   240     240     10
+        3-1     250  1450    1200     10  lintel
+        5-1    1460  2000     540      -
+
+      Cutting list: none
+
+      Stones left over: none
+
+      """,
+  })
+}
+
+test "a joint keeps the stagger from the corners under and over a window" with scenarios {
+  job = "length 1500\ncourses 200 150 100\njoint 10 10\nstagger 100\nkerf 4\nopening 500 980 2 2\n"
+    + "stone 450 200 1\nstone 1040 200 1\nstone 1600 200 1\nstone 500 150 1\n"
+    + "stone 520 150 1\nstone 890 100 1\nstone 600 100 1\n"
+  expect_run(job, CommandResult {
+    stdout: """
+      Proven minimum: 1 cut.
+
+      Course 1, height 200
+        stone  from    to  length  joint
+        3-1       0  1500    1500      -  cut
+
+      Course 2, height 150
+        stone    from    to  length  joint
+        4-1         0   500     500      -
+        opening   500   980     480      -
+        5-1       980  1500     520      -
+
+      Course 3, height 100
+        stone  from    to  length  joint
+        7-1       0   600     600     10
+        6-1     610  1500     890      -
+
+      Cutting list
+        stone  height  length  cut to  offcut  course
+        3-1       200    1600    1500      96       1
+
+      Stones left over
+        lot  height  length  count
+        1       200     450      1
+        2       200    1040      1
+
+      """,
+  })
+}
+
+test "one cut lintel serves two openings, and a narrow pier is a sliver" with scenarios {
+  job = "length 1900\ncourses 200 150\njoint 10 10\nstagger 75\nkerf 4\nopening 880 1500 1 1 80\n"
+    + "opening 300 800 1 1 80\nstone 300 200 2\nstone 400 200 1\nstone 2000 150 1\n"
+  expect_run(job, CommandResult {
+    stdout: """
+      Proven minimum: 2 cuts.
+      Warning: stone 1-2 is cut to only 80, in course 1.
+      To forbid such slivers, add the line 'shortest 100'.
+
+      Course 1, height 200
+        stone    from    to  length  joint
+        1-1         0   300     300      -
+        opening   300   800     500      -
+        1-2       800   880      80      -  cut
+        opening   880  1500     620      -
+        2-1      1500  1900     400      -
+
+      Course 2, height 150
+        stone  from    to  length  joint
+        3-1       0  1900    1900      -  cut lintel
+
+      Cutting list
+        stone  height  length  cut to  offcut  course
+        1-2       200     300      80     216       1
+        3-1       150    2000    1900      96       2
+
+      Stones left over: none
+
+      """,
+  })
+}
+
+test "each side of an opening has its own joints" with scenarios {
+  job = "length 2742\ncourses 200\njoint 8 12\nstagger 100\nkerf 4\nopening 812 1522 1 1\n"
+    + "stone 400 200 6\n"
+  expect_run(job, CommandResult {
+    stdout: """
+      Proven minimum: 0 cuts.
+
+      Course 1, height 200
+        stone    from    to  length  joint
+        1-1         0   400     400     12
+        1-2       412   812     400      -
+        opening   812  1522     710      -
+        1-3      1522  1922     400     10
+        1-4      1932  2332     400     10
+        1-5      2342  2742     400      -
+
+      Cutting list: none
+
+      Stones left over
+        lot  height  length  count
+        1       200     400      1
+
+      """,
+  })
+}
+
+test "a missing lintel is named" with scenarios {
+  job = "length 2000\ncourses 200 150\njoint 10 10\nstagger 100\nkerf 4\nopening 400 1300 1 1 150\n"
+    + "stone 1500 200 3\nstone 1199 150 4\n"
+  reason = "the opening from 400 to 1300 needs a lintel of height 150, at least 1200 long"
+  expect_run(job, CommandResult { exit_code: 1, stdout: "Impossible: {reason}.\n" })
+}
+
+test "openings that touch at a corner are a mistake on the later line" with scenarios {
+  job = "length 3000\ncourses 200 200 200\njoint 10 10\nstagger 100\nkerf 4\nopening 400 1300 1 1\n"
+    + "opening 1300 1900 2 2\nstone 440 200 30\n"
+  mistake = "line 7: the opening overlaps or touches the one on line 6"
+  expect_run(job, CommandResult { exit_code: 2, stderr: "ashlar: {mistake}\n" })
+}
+
+test "a bearing past the wall's end is a mistake" with scenarios {
+  job = "length 2000\ncourses 200 200\njoint 10 10\nstagger 100\nkerf 4\nopening 149 1049 1 1 150\n"
+    + "stone 1300 200 9\n"
+  mistake = "line 6: the bearing runs past the wall's end"
+  expect_run(job, CommandResult { exit_code: 2, stderr: "ashlar: {mistake}\n" })
 }

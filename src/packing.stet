@@ -2,7 +2,8 @@
 //
 // Each of its other courses needs a cut. That settles walls that bands can't, such as one where
 // every uncut course needs a half block and there are only eight. The stagger is ignored here, so
-// the order of a course's stones doesn't matter, and there's far less to search.
+// the order of a course's stones doesn't matter, and there's far less to search. Courses that have
+// an opening are left out.
 import ./budget { Budget }
 import ./draft { Kind, are_in_order, total_worth }
 import ./job { Job }

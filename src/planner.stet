@@ -91,11 +91,11 @@ fn explore(job: Job, steps: Int) -> Findings {
 
   var draft = copy empty, proofs = Bounds.new(job, empty)
   var rng = random.new(1), budget = Budget.new(steps), turn = first_turn_steps
-  while not budget.is_spent() and not proofs.is_met_by(job, draft) {
+  while not budget.is_spent() and not proofs.is_met_by(draft) {
     // The bounds stay true, whatever rework does with the draft.
     invariant proofs.are_true_of(job)
 
-    goal = proofs.fewest_cuts(job.heights)
+    goal = proofs.fewest_cuts(empty.outlines)
     budget.lend(turn, (edit share) => rework.improve(job, edit draft, goal, edit rng, edit share))
 
     // Reworking can settle into a poor pattern that no small change gets out of.
@@ -119,5 +119,5 @@ fn explore(job: Job, steps: Int) -> Findings {
   var finishing = Budget.new(steps / 10)
   rework.lengthen_slivers(job, edit draft, edit rng, edit finishing)
   plan = evening.even_out(job, draft.to_plan(job))
-  Findings { plan, fewest_possible: proofs.fewest_cuts(job.heights) }
+  Findings { plan, fewest_possible: proofs.fewest_cuts(empty.outlines) }
 }

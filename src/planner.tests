@@ -27,7 +27,7 @@ fn is_true_to(verdict: Verdict, job: Job, fewest: Int?) -> Bool {
 }
 
 test "with enough steps, the answer is certain and is the model's" (seed: u64) {
-  job = model.tiny_job(seed)
+  job = model.tiny_job(seed, has_openings: each(false, true))
   verdict = solve(job, plenty)
   if model.fewest_cuts(job) is some(cuts) {
     expect verdict is :proven_minimum(plan) and plan.cut_count(job) == cuts
@@ -39,7 +39,7 @@ test "with enough steps, the answer is certain and is the model's" (seed: u64) {
 // A planted wall seldom has the very fewest cuts, so this gets exact answers for large numbers. The
 // saw needs some width, or a finer unit would let it shave off less.
 test "in a finer unit, the answer is still the model's" (seed: u64) {
-  tiny = model.tiny_job(seed)
+  tiny = model.tiny_job(seed, has_openings: each(false, true))
   job = Job { ..tiny, kerf: max(tiny.kerf, 1) }
   fine = planted.magnified(job, each(37, 500, 80_000_000))
   verdict = solve(fine, plenty)
@@ -51,13 +51,14 @@ test "the verdict is true of walls that are made of many bands" (seed: u64) {
   short = model.tiny_job(seed)
   heights = List.filled_by(7, course => short.heights[course % short.heights.size])
   lots = short.lots.map(lot => Lot { ..lot, count: lot.count * 3 })
-  job = Job { ..short, length: min(short.length, 8), heights, lots }
+  var job = Job { ..short, length: min(short.length, 8), heights, lots }, rng = random.new(seed)
+  if each(false, true) { job.openings = planted.draw_openings(job, 3, edit rng) }
   fewest = model.fewest_cuts(job)
   expect is_true_to(solve(job, 300_000), job, fewest)
 }
 
 test "however early the search is stopped, what it says is true" (seed: u64) {
-  job = model.tiny_job(seed)
+  job = model.tiny_job(seed, has_openings: each(false, true))
   fewest = model.fewest_cuts(job)
   for steps in [0, 100, 300, 1000, 3000, 10_000] {
     expect is_true_to(solve(job, steps), job, fewest)
@@ -65,7 +66,7 @@ test "however early the search is stopped, what it says is true" (seed: u64) {
 }
 
 test "no verdict rules out a planted wall's plan" (seed: u64) {
-  wall = planted.wall(seed)
+  wall = planted.wall(seed, has_openings: each(false, true))
   match solve(wall.job, 300_000) {
     :proven_minimum(plan) => expect plan.cut_count(wall.job) <= wall.cuts().sum()
     :best_found(_, bound) => expect bound <= wall.cuts().sum()
@@ -74,7 +75,14 @@ test "no verdict rules out a planted wall's plan" (seed: u64) {
 }
 
 test "however early the search is stopped, no course could have more even joints" (seed: u64) {
-  job = if each(false, true) { planted.loose_wall(seed).job } else { planted.wall(seed).job }
+  has_openings = each(false, true)
+  wall = if each(false, true) {
+    planted.loose_wall(seed, has_openings)
+  } else {
+    planted.wall(seed, has_openings)
+  }
+
+  job = wall.job
   if solve(job, each(10_000, 300_000)) is :proven_minimum(plan) | :best_found(plan, _) {
     expect model.spreads(job, plan) == model.least_spreads(job, plan)
   }

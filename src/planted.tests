@@ -144,6 +144,11 @@ pub fn job_text(job: Job) -> Text {
     text.add(if lot.count == 1 { "  # just one\n" } else { " {lot.count}\n" })
   }
 
+  for opening in job.openings {
+    text.add("opening {opening.from} {opening.to} {opening.first + 1} {opening.last + 1}")
+    text.add(if opening.bearing is some(bearing) { " {bearing}\n" } else { "\n" })
+  }
+
   text.add("courses {job.heights.map(height => "{height}").join(" ")}\n")
   if job.shortest is some(length) { text.add("shortest {length}\n") }
   text + "kerf {job.kerf}\nstagger {job.stagger}"

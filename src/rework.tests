@@ -30,7 +30,7 @@ test "a wall of salvaged stones is laid with no cuts" {
 }
 
 test "a complete draft stays sound, and never gains a cut" (seed: u64) {
-  job = model.tiny_job(seed)
+  job = model.tiny_job(seed, has_openings: each(false, true))
   var draft = Draft.new(job), rng = random.new(seed), cuts: Int? = none
   for _ in 0..5 {
     var budget = Budget.new(3000)

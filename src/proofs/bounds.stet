@@ -1,65 +1,75 @@
 // Why the bounds of bands and piles hold for the whole wall.
 part of bounds
 
-// The plan is sound, and has courses of these heights from `first` up.
-spec fn has_band(job: Job, plan: Plan, first: Int, heights: [Length]) -> Bool {
+// The plan is sound, and has courses of these outlines from `first` up.
+spec fn has_band(job: Job, plan: Plan, first: Int, outlines: [Outline]) -> Bool {
   rules.is_sound(job, plan)
-    and 0 <= first <= job.heights.size - heights.size
-    and job.heights[first..first + heights.size] == heights
+    and 0 <= first <= job.heights.size - outlines.size
+    and every at, outline in outlines { job.heights[first + at] == outline.height }
 }
 
-// Wherever a sound plan has courses of these heights, they have at least this many cuts.
-pub spec fn band_takes(job: Job, heights: [Length], cuts: Int) -> Bool {
+// Wherever a sound plan has courses of these outlines, they have at least this many cuts.
+pub spec fn band_takes(job: Job, outlines: [Outline], cuts: Int) -> Bool {
   every plan: Plan, first: Int {
-    if has_band(job, plan, first, heights) {
-      cuts <= total_cuts(job, plan.courses[first..first + heights.size])
+    if has_band(job, plan, first, outlines) {
+      cuts <= total_cuts(job, plan.courses[first..first + outlines.size])
     }
   }
 }
 
-spec fn Band.is_at(self, job: Job, heights: [Length]) -> Bool {
-  @size == heights.size
+spec fn Band.is_at(self, job: Job, outlines: [Outline]) -> Bool {
+  @size == outlines.size
     and @first + @size <= job.heights.size
-    and job.heights[@first..@first + @size] == heights
+    and every at, outline in outlines { job.heights[@first + at] == outline.height }
 }
 
 // All that's been found out is true of this job.
 pub spec fn Bounds.are_true_of(self, job: Job) -> Bool {
   @empty.is_untouched(job)
-    and (every heights, band in @bands {
-      band.is_at(job, heights) and band_takes(job, heights, band.fewest_cuts)
+    and (every outlines, band in @bands {
+      band.is_at(job, outlines) and band_takes(job, outlines, band.fewest_cuts)
     })
     and every height, most in @most_uncut { packing.limits_uncut(job, height, most) }
 }
 
-proof fn bands_add_up(job: Job, heights: [Length], middle: Int, end: Int, lower: Int, upper: Int) {
-  require 0 <= middle <= end <= heights.size
-  require band_takes(job, heights[..middle], lower), band_takes(job, heights[middle..end], upper)
-  claim band_takes(job, heights[..end], lower + upper)
+proof fn bands_add_up(
+  job: Job,
+  outlines: [Outline],
+  middle: Int,
+  end: Int,
+  lower: Int,
+  upper: Int,
+) {
+  require 0 <= middle <= end <= outlines.size
+  require band_takes(job, outlines[..middle], lower), band_takes(job, outlines[middle..end], upper)
+  claim band_takes(job, outlines[..end], lower + upper)
 
   prove every plan: Plan, first: Int {
-    if has_band(job, plan, first, heights[..end]) {
+    if has_band(job, plan, first, outlines[..end]) {
       lower + upper <= total_cuts(job, plan.courses[first..first + end])
     }
   }
 }
 
 // Up to and including this course, there are more of its height than can be uncut.
-spec fn is_extra(most_uncut: Map<Length, Int>, heights: [Length], at: Int) -> Bool {
-  height = heights.get(at) else return false
-  most_uncut.get(height) is some(most) and heights[..at + 1].count(each => each == height) > most
+spec fn is_extra(most_uncut: Map<Length, Int>, outlines: [Outline], at: Int) -> Bool {
+  outline = outlines.get(at) else return false
+  height = outline.height
+  most_uncut.get(height) is some(most)
+    and outlines[..at + 1].count(each => each.is_unbroken() and each.height == height) > most
 }
 
 // The extra courses before `end`, of those whose height is from `low` to below `high`.
 spec fn extras(
   most_uncut: Map<Length, Int>,
-  heights: [Length],
+  outlines: [Outline],
   end: Int,
   low: Int,
   high: Int,
 ) -> Int {
-  range_list(0, end)
-    .count(at => low <= (heights.get(at) else 0) < high and is_extra(most_uncut, heights, at))
+  range_list(0, end).count(
+    at => low <= (outlines.get(at)?.height else 0) < high and is_extra(most_uncut, outlines, at)
+  )
 }
 
 // The cuts in all the courses before `end` that have such a height.
@@ -67,12 +77,12 @@ spec fn band_cuts(
   job: Job,
   plan: Plan,
   first: Int,
-  heights: [Length],
+  outlines: [Outline],
   end: Int,
   low: Int,
   high: Int,
 ) -> Int {
-  range_list(0, end).sum(at => if low <= (heights.get(at) else 0) < high {
+  range_list(0, end).sum(at => if low <= (outlines.get(at)?.height else 0) < high {
     cuts_in(job, plan.course(first + at))
   } else {
     0
@@ -84,33 +94,33 @@ proof fn extras_of_height(
   job: Job,
   plan: Plan,
   first: Int,
-  heights: [Length],
+  outlines: [Outline],
   most_uncut: Map<Length, Int>,
   height: Length,
 ) {
-  require has_band(job, plan, first, heights)
+  require has_band(job, plan, first, outlines)
   require if most_uncut.get(height) is some(most) {
     packing.limits_uncut(job, height, most)
   } else {
     true
   }
 
-  claim extras(most_uncut, heights, heights.size, height, height + 1)
-    <= band_cuts(job, plan, first, heights, heights.size, height, height + 1)
+  claim extras(most_uncut, outlines, outlines.size, height, height + 1)
+    <= band_cuts(job, plan, first, outlines, outlines.size, height, height + 1)
 
   if most_uncut.get(height) is some(most) {
-    prove every n in 0..=heights.size {
-      extras(most_uncut, heights, n, height, height + 1)
-        == max(heights[..n].count(each => each == height) - most, 0)
+    prove every n in 0..=outlines.size {
+      extras(most_uncut, outlines, n, height, height + 1)
+        == max(outlines[..n].count(each => each.is_unbroken() and each.height == height) - most, 0)
     }
 
-    prove every n in 0..=heights.size {
-      heights[..n].count(each => each == height)
+    prove every n in 0..=outlines.size {
+      outlines[..n].count(each => each.is_unbroken() and each.height == height)
         <= packing.uncut_courses(job, plan, height, 0, first + n)
-          + band_cuts(job, plan, first, heights, n, height, height + 1)
+          + band_cuts(job, plan, first, outlines, n, height, height + 1)
     }
 
-    prove packing.uncut_courses(job, plan, height, 0, first + heights.size)
+    prove packing.uncut_courses(job, plan, height, 0, first + outlines.size)
       <= packing.uncut_courses(job, plan, height, 0, job.heights.size)
   }
 }
@@ -119,45 +129,45 @@ proof fn extras_below(
   job: Job,
   plan: Plan,
   first: Int,
-  heights: [Length],
+  outlines: [Outline],
   most_uncut: Map<Length, Int>,
   limit: Int,
 ) {
-  require has_band(job, plan, first, heights), 1 <= limit <= max_number + 1
+  require has_band(job, plan, first, outlines), 1 <= limit <= max_number + 1
   require every height, most in most_uncut { packing.limits_uncut(job, height, most) }
   decreases limit
-  claim extras(most_uncut, heights, heights.size, 1, limit)
-    <= band_cuts(job, plan, first, heights, heights.size, 1, limit)
+  claim extras(most_uncut, outlines, outlines.size, 1, limit)
+    <= band_cuts(job, plan, first, outlines, outlines.size, 1, limit)
 
   if limit > 1 {
-    extras_below(job, plan, first, heights, most_uncut, limit - 1)
-    extras_of_height(job, plan, first, heights, most_uncut, limit - 1)
-    prove every n in 0..=heights.size {
-      extras(most_uncut, heights, n, 1, limit)
-        == extras(most_uncut, heights, n, 1, limit - 1)
-          + extras(most_uncut, heights, n, limit - 1, limit)
+    extras_below(job, plan, first, outlines, most_uncut, limit - 1)
+    extras_of_height(job, plan, first, outlines, most_uncut, limit - 1)
+    prove every n in 0..=outlines.size {
+      extras(most_uncut, outlines, n, 1, limit)
+        == extras(most_uncut, outlines, n, 1, limit - 1)
+          + extras(most_uncut, outlines, n, limit - 1, limit)
     }
 
-    prove every n in 0..=heights.size {
-      band_cuts(job, plan, first, heights, n, 1, limit)
-        == band_cuts(job, plan, first, heights, n, 1, limit - 1)
-          + band_cuts(job, plan, first, heights, n, limit - 1, limit)
+    prove every n in 0..=outlines.size {
+      band_cuts(job, plan, first, outlines, n, 1, limit)
+        == band_cuts(job, plan, first, outlines, n, 1, limit - 1)
+          + band_cuts(job, plan, first, outlines, n, limit - 1, limit)
     }
   }
 }
 
-proof fn extras_take_cuts(job: Job, heights: [Length], most_uncut: Map<Length, Int>) {
+proof fn extras_take_cuts(job: Job, outlines: [Outline], most_uncut: Map<Length, Int>) {
   require every height, most in most_uncut { packing.limits_uncut(job, height, most) }
 
-  spec count = extras(most_uncut, heights, heights.size, 1, max_number + 1)
-  claim band_takes(job, heights, count)
+  spec count = extras(most_uncut, outlines, outlines.size, 1, max_number + 1)
+  claim band_takes(job, outlines, count)
 
   prove every plan: Plan, first: Int {
-    if has_band(job, plan, first, heights) {
-      count <= total_cuts(job, plan.courses[first..first + heights.size])
+    if has_band(job, plan, first, outlines) {
+      count <= total_cuts(job, plan.courses[first..first + outlines.size])
     }
   } by {
-    extras_below(job, plan, first, heights, most_uncut, max_number + 1)
+    extras_below(job, plan, first, outlines, most_uncut, max_number + 1)
   }
 }
 
@@ -170,15 +180,15 @@ spec fn has_no_way(job: Job, courses: [Size], most_cuts: Int?) -> Bool {
 
 proof fn no_way_is_a_bound(
   job: Job,
-  heights: [Length],
+  outlines: [Outline],
   band: Band,
   courses: [Size],
   most_cuts: Int?,
 ) {
-  require band.is_at(job, heights), has_no_way(job, courses, most_cuts)
+  require band.is_at(job, outlines), has_no_way(job, courses, most_cuts)
   require courses.size == band.size, every at, course in courses { course == band.first + at }
   claim if most_cuts is some(cuts) {
-    band_takes(job, heights, cuts + 1)
+    band_takes(job, outlines, cuts + 1)
   } else {
     rules.has_no_plan(job)
   }
