@@ -8,13 +8,16 @@ pub data Outline {
   height: Length,
   stretches: List<Span>,  // The parts between the wall's ends and the jambs, from left to right.
   rooms: List<Span>,      // A joint that's wholly inside one is clear of every corner and lintel.
+  lintels: List<Span>,    // What each stone lintel has to cover, to get from one room to the next.
 }
 
 pub fn Outline.new(job: Job, c: Size) -> Outline {
+  (stretches, rooms) = (stretches_of(job, c), rooms_between(bans_in(job, c)))
   Outline {
     height: job.heights[c],
-    stretches: stretches_of(job, c),
-    rooms: rooms_between(bans_in(job, c)),
+    stretches,
+    rooms,
+    lintels: lintels_in(job, c, stretches, rooms),
   }
 }
 
@@ -73,4 +76,27 @@ pub fn rooms_between(bans: [Span]) -> List<Span> {
 
   rooms.push(Span { low, high: max_number })
   rooms
+}
+
+// Openings with no room for a joint between them share a lintel.
+fn lintels_in(job: Job, c: Size, stretches: [Span], rooms: [Span]) -> List<Span> {
+  usable = rooms.filter(room => room.high - room.low >= job.thinnest_joint)
+  var lintels = List<Span>()
+  for least in job.openings.filter_map(opening => opening.lintel_in(c)) {
+    next = usable.partition_point(room => room.high <= least.low)
+    between = Span {
+      low: usable.get(next - 1)?.high else 0,
+      high: usable.get(next)?.low else job.length,
+    }
+
+    lintels.push(between.within(stretch_around(stretches, least)))
+  }
+
+  lintels.sort_by(lintel => lintel.low)
+  lintels.dedup()
+  lintels
+}
+
+pub fn stretch_around(stretches: [Span], lintel: Span) -> Span {
+  stretches[stretches.partition_point(stretch => stretch.high < lintel.high)]
 }

@@ -33,6 +33,12 @@ test "joints are kept from the corners under and over an opening, and out of a l
 }
 
 test "a lintel reaches as far as its bearing or the stagger, whichever is more" {
+  expect ends(Outline.new(house(100), 2).lintels) == [(250, 1450)]
+  expect ends(Outline.new(house(300), 2).lintels) == [(100, 1600)]
   expect rooms(house(0), 2) == [(0, 250), (1450, max_number)]
   expect rooms(house(300), 2) == [(0, 100), (1600, 1700), (2300, 2300), (2900, max_number)]
+}
+
+test "a lintel also covers the next corner, if there's no room for a joint before it" {
+  expect ends(Outline.new(house(347), 2).lintels) == [(53, 2947)]
 }

@@ -1,5 +1,5 @@
 import random
-import ./job { Length, Lot }
+import ./job { Length, Lot, Opening }
 import ./job_file
 import ./model
 import ./planted
@@ -116,6 +116,70 @@ fn well_stocked_job(seed: u64) -> Job {
 test "a wall with plenty of long stones soon gets a plan, however it's measured" (seed: u64) {
   set_time_limit(120s)
   expect solve(well_stocked_job(seed), 5_000_000) is :proven_minimum(_) | :best_found(_, _)
+}
+
+// Returns a house front with a door, two windows and a quarter more stone than it needs. It has no
+// long stones but those for its lintels, and its first `sharing` openings have only one of them.
+fn house_front(seed: u64, sharing: Int) -> Job {
+  var rng = random.new(seed), openings = List<Opening>(), lots = List<Lot>(), needed = 12 * 8000
+  door = rng.below(3)
+  for at in 0..3 {
+    from = (openings.last()?.to else 0) + rng.between(600, 1300)
+    (to, first) = (from + rng.between(700, 1200), if at == door { 0 } else { 3 })
+    last = if at < sharing { 8 } else { rng.between(8, 9) }
+    openings.push(Opening { from, to, first, last, bearing: 150 })
+    needed -= (to - from) * (last + 1 - first)
+    if at + 1 >= sharing {
+      left = if at < sharing { openings[0].from } else { from }
+      lots.push(Lot {
+        length: to - left + 300 + rng.below(2) * rng.below(300),
+        height: 200,
+        count: 1,
+      })
+    }
+  }
+
+  sizes = match rng.below(3) {
+    0 => List.filled(1, 440)
+    1 => [440, 365, 327, 290]
+    else => List.filled_by(100, _ => rng.between(250, 700))
+  }
+
+  var left = needed * 5 / 4 - lots.sum(lot => Int(lot.length))
+  while left > 0 {
+    lots.push(Lot { length: sizes[rng.below(sizes.size)], height: 200, count: 1 })
+    left -= lots[lots.size - 1].length
+  }
+
+  (thinnest_joint, thickest_joint) = [(8, 12), (10, 10), (5, 15)][rng.below(3)]
+  heights: List<Length> = List.filled(12, 200)
+  Job {
+    length: 8000,
+    heights,
+    thinnest_joint,
+    thickest_joint,
+    stagger: 100,
+    kerf: 4,
+    lots,
+    openings,
+  }
+}
+
+// These steps are a two-hundredth of the default effort.
+test "a house front soon gets a plan, even if its openings have to share a lintel" {
+  set_time_limit(120s)
+  job = house_front(u64(each(0..20)), each(1, 2, 3))
+  expect solve(job, 5_000_000) is :proven_minimum(_) | :best_found(_, _)
+}
+
+test "lintels in neighboring courses leave room for each other's joints" {
+  job = job_file.parse(
+    "length 8000\ncourses 200 200 200 200\njoint 10 10\nstagger 100\nkerf 4\n"
+      + "opening 338 1331 1 3 50\nopening 1930 2899 1 3 150\nopening 3318 4404 1 2 50\n"
+      + "stone 450 200 20\nstone 600 200 20\nstone 300 200 30\n"
+      + "stone 1486 200\nstone 1193 200\nstone 1269 200"
+  )
+  expect solve(job, 5_000_000) is :proven_minimum(_) | :best_found(_, _)
 }
 
 test "a wall whose first courses use up the long stones still gets a plan" {

@@ -12,14 +12,20 @@ const failures_before_clearing = 5
 // draft stays complete, and never gains a cut.
 pub fn improve(job: Job, edit draft: Draft, goal: Int, edit rng: Rng, edit budget: Budget) {
   var failures = 0  // The tries in a row that have failed to lay the next course.
+  var order = laying_order(draft)
   while not budget.is_spent() {
-    if draft.first_unlaid() is some(unlaid) {
+    if order.first_where(course => not draft.is_laid(course)) is some(unlaid) {
       courses = if failures > 0 { courses_near(draft, unlaid, edit rng) } else { [unlaid] }
       lay_again(job, edit draft, courses, edit rng, edit budget)
       failures = if draft.is_laid(unlaid) { 0 } else { failures + 1 }
       if failures > failures_before_clearing {
         clear_around(job, edit draft, unlaid, edit rng)
         failures = 0
+
+        // Its neighbors would only take the room for its lintels again, if they went first.
+        if not draft.outlines[unlaid].lintels.is_empty() {
+          order.sort_by(course => course != unlaid)
+        }
       }
     } else {
       if draft.cut_count() <= goal { return }
@@ -28,6 +34,15 @@ pub fn improve(job: Job, edit draft: Draft, goal: Int, edit rng: Rng, edit budge
       lay_again(job, edit draft, courses_near(draft, focus, edit rng), edit rng, edit budget)
     }
   }
+}
+
+// A lintel leaves little choice of where its joints go, so its course comes first and the others
+// spread out from it. With no lintels, it's from the bottom up.
+fn laying_order(draft: Draft) -> List<Size> {
+  with_lintels = draft.all_courses().filter(course => not draft.outlines[course].lintels.is_empty())
+  distances =
+    draft.all_courses().map(course => with_lintels.map(each => (each - course).abs()).min() else 0)
+  draft.all_courses().sorted_by(course => distances[course])
 }
 
 // Takes down a few courses near one that can't be laid. Laying them again in place would keep their
@@ -86,6 +101,7 @@ fn lay_again(job: Job, edit draft: Draft, courses: [Size], edit rng: Rng, edit b
     courses,
     most_cuts: if were_laid.size == courses.size { cuts_before } else { none },
     order: if rng.chance(0.5) { Order.upward } else { :across },
+    saves_lintels: true,
   }
 
   steps = patience(job, draft, courses, edit rng)

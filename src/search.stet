@@ -8,16 +8,17 @@
 // the goal's next stone among the moves, and going back has to reach that move in the end.
 import random { Rng }
 import ./budget { Budget }
-import ./draft { Draft, Laid, Pile, rise_in_length, total_worth }
+import ./draft { Draft, Kind, Laid, Pile, rise_in_length, total_worth }
 import ./forecast { Forecast }
 import ./job { Job, Length }
-import ./outline { Outline }
+import ./outline { Outline, stretch_around }
 import ./outlook { can_lay, can_make, is_joint, run_rightward }
 import ./plan { Piece, Plan }
 import ./ruler { Checkpoint, Mark, Places, Ruler, Span, State, exactly, origin }
 import ./rules { cuts_in, fills_wall, is_staggered, total_cuts }
 import ./stock
 
+part lintels
 part row
 part settle
 part proofs/slots
@@ -35,6 +36,7 @@ pub data Request {
   courses: [Size],  // The unlaid courses to lay.
   most_cuts: Int?,  // The cuts allowed in all of those together, if there's a limit.
   order: Order,
+  saves_lintels: Bool = false,  // Whether to drop the moves that seem to take a lintel's stone.
 }
 
 // The plan is sound, and from course `first` up it has the request's heights, within its cuts.
@@ -64,6 +66,7 @@ data Move {
   least_cuts: Int,  // The fewest cuts that the whole row can have after this move.
   waste: Int,  // The cover that the stone is sure not to use.
   rank: Int,  // Among moves that are otherwise as good, the lowest is tried first.
+  lintels_short: Int = 0,  // The lintels that it seems to leave without a stone.
 }
 
 // The moves that are still to be tried at one point in the search, with the best last.
@@ -83,6 +86,8 @@ type Search {
   rows: List<Row>,    // The open rows come first, and then their laid neighbors.
   open_count: Size,
   ruler: Ruler,
+  lintels: List<Lintel> = [],
+  saves_lintels: Bool,
 }
 
 // Rough prices in steps, so that a step takes about the same time wherever it's spent.
@@ -113,6 +118,7 @@ pub fn run(
   }
 
   budget.spend(search.size())
+  search.lintels = search.find_lintels(draft, request.courses, edit rng, edit budget)
   if not search.estimate_rows(edit budget) { return :no_way }
   if not search.fill_rows(edit rng, edit budget) { return :no_way }
   :found(List.filled_by(search.open_count, row => search.settle(row, edit budget)))
@@ -172,6 +178,7 @@ fn Search.new(job: Job, draft: Draft, request: Request) -> Search {
     rows,
     open_count: request.courses.size,
     ruler,
+    saves_lintels: request.saves_lintels,
   }
 }
 
@@ -322,7 +329,9 @@ fn Search.moves(edit self, at: Size, edit rng: Rng, edit budget: Budget) -> List
 
   if @rows[at].stones.is_empty() { @rows[at].forecast = @forecast(at, edit budget) }
   proof same_goals((old self).stage(), @stage())
-  @list_moves(at, edit rng, edit budget)
+  var moves = @list_moves(at, edit rng, edit budget)
+  @favor_lintels(at, edit moves, edit budget)
+  moves
 }
 
 // Like `moves`, for a row whose forecast is up to date.

@@ -1,0 +1,128 @@
+// Keeps the long stones for the lintels that need them.
+//
+// A long stone saves cuts wherever it goes, so the search would spend it at once, and only miss it
+// much later. This has to guess which openings will share a stone. So a search that has to miss
+// nothing only uses it to order its moves.
+part of search
+
+// A lintel that wasn't laid when the search began. `row` is none if its course isn't open.
+data Lintel { pile: Size, row: Size?, course: Size, stretch: Span, span: Span }
+
+fn Lintel.length(self) -> Int { @span.high - @span.low }
+
+// How many lintels have no stone. It's one more if a stone of `scarce` or longer is taken.
+data Shortage { lintels: Int = 0, scarce: Int? = none }
+
+fn Shortage.without(self, stone_length: Int) -> Int {
+  @lintels + Int(@scarce is some(length) and stone_length >= length)
+}
+
+// The lintels have to run from the longest to the shortest. `counts` picks those to count.
+fn shortage_of(lintels: [Lintel], kinds: [Kind], counts: fn(Lintel) -> Bool) -> Shortage {
+  var shortage = Shortage {}, lacking = 0, uncounted = kinds.size
+  for lintel in lintels {
+    if not counts(lintel) { continue }
+
+    // This lintel and the longer ones compete for the stones that are long enough for it.
+    lacking += 1
+    while uncounted > 0 and kinds[uncounted - 1].length >= lintel.length() {
+      uncounted -= 1
+      lacking -= kinds[uncounted].free
+    }
+
+    if lacking >= shortage.lintels {
+      shortage = Shortage { lintels: lacking, scarce: lintel.length() }
+    }
+  }
+
+  shortage
+}
+
+fn longest_first(lintels: [Lintel]) -> List<Lintel> { lintels.sorted_by(each => -each.length()) }
+
+// Returns the unlaid lintels that draw on the search's piles, from the longest to the shortest.
+fn Search.find_lintels(
+  self,
+  draft: Draft,
+  courses: [Size],
+  edit rng: Rng,
+  edit budget: Budget,
+) -> List<Lintel> {
+  var all = List<Lintel>()
+  if @job.openings.is_empty() { return all }
+
+  for at, pile in @piles {
+    var lintels = List<Lintel>()
+    for course, outline in draft.outlines {
+      if outline.height != pile.height or draft.is_laid(course) { continue }
+      for span in outline.lintels {
+        stretch = stretch_around(outline.stretches, span)
+        lintels.push(Lintel { pile: at, row: courses.find(course), course, stretch, span })
+      }
+    }
+
+    share_stones(edit lintels, pile.kinds, edit rng, edit budget)
+    all.append(lintels)
+  }
+
+  longest_first(all)
+}
+
+// Joins neighboring lintels at random, for as long as there are too few stones for one each.
+fn share_stones(edit lintels: List<Lintel>, kinds: [Kind], edit rng: Rng, edit budget: Budget) {
+  longest = kinds.last_where(kind => kind.free > 0)?.length else return
+  loop {
+    budget.spend(move_steps * lintels.size)
+    if shortage_of(longest_first(lintels), kinds, _ => true).lintels == 0 { return }
+
+    var joinable = List<Size>()
+    for i in 1..lintels.size {
+      (left, right) = (lintels[i - 1], lintels[i])
+      is_beside = left.course == right.course and left.stretch == right.stretch
+      if is_beside and right.span.high - left.span.low <= longest { joinable.push(i) }
+    }
+
+    at = rng.choice(joinable) else return
+    joined = lintels.remove(at)
+    lintels[at - 1].span.high = joined.span.high
+  }
+}
+
+// Returns the shortage in a row's pile, once the row has been laid as far as `position`.
+fn Search.shortage(self, at: Size, position: Int) -> Shortage {
+  pile = @rows[at].pile
+  shortage_of(@lintels, @piles[pile].kinds, lintel => {
+    laid_to = if lintel.row == at {
+      position
+    } else {
+      lintel.row.map(row => @rows[row].reach()) else 0
+    }
+
+    lintel.pile == pile and laid_to < lintel.span.high
+  })
+}
+
+// Puts the moves that leave the fewest lintels without a stone last, where they're tried first.
+fn Search.favor_lintels(self, at: Size, edit moves: List<Move>, edit budget: Budget) {
+  if @lintels.is_empty() { return }
+
+  // Moves in one room get past the same lintels, and there are only a few rooms within reach.
+  var shortages = List<(Int, Shortage)>()
+  for edit move in moves {
+    known = shortages.find_where(each => each.0 == move.room.low) else shortages.size
+    if known == shortages.size {
+      shortages.push((move.room.low, @shortage(at, move.room.low)))
+    }
+
+    move.lintels_short = shortages[known].1.without(@piles[@rows[at].pile].kinds[move.kind].length)
+  }
+
+  budget.spend(@lintels.size * (1 + shortages.size) + move_steps * moves.size)
+  if @saves_lintels {
+    short_already = @shortage(at, @rows[at].reach()).lintels
+    moves.retain(move => move.lintels_short <= short_already)
+  }
+
+  // Ending a stretch saves a joint, which might be in the way of a lintel's.
+  moves.sort_by(move => (-move.lintels_short, -move.least_cuts, move.gaps is none))
+}
