@@ -108,21 +108,26 @@ fn Search.favor_lintels(self, at: Size, edit moves: List<Move>, edit budget: Bud
 
   // Moves in one room get past the same lintels, and there are only a few rooms within reach.
   var shortages = List<(Int, Shortage)>()
-  for edit move in moves {
-    known = shortages.find_where(each => each.0 == move.room.low) else shortages.size
-    if known == shortages.size {
+  for move in moves {
+    if not shortages.any(each => each.0 == move.room.low) {
       shortages.push((move.room.low, @shortage(at, move.room.low)))
     }
-
-    move.lintels_short = shortages[known].1.without(@piles[@rows[at].pile].kinds[move.kind].length)
   }
 
   budget.spend(@lintels.size * (1 + shortages.size) + move_steps * moves.size)
+  kinds = @piles[@rows[at].pile].kinds
   if @saves_lintels {
     short_already = @shortage(at, @rows[at].reach()).lintels
-    moves.retain(move => move.lintels_short <= short_already)
+    moves.retain(move => lintels_short(shortages, kinds, move) <= short_already)
   }
 
   // Ending a stretch saves a joint, which might be in the way of a lintel's.
-  moves.sort_by(move => (-move.lintels_short, -move.least_cuts, move.gaps is none))
+  moves.sort_by(
+    move => (-lintels_short(shortages, kinds, move), -move.least_cuts, move.gaps is none)
+  )
+}
+
+fn lintels_short(shortages: [(Int, Shortage)], kinds: [Kind], move: Move) -> Int {
+  found = shortages.first_where(each => each.0 == move.room.low) else panic("every room is listed")
+  found.1.without(kinds[move.kind].length)
 }

@@ -62,17 +62,16 @@ fn Search.slots(self, row: Size, stretch: Span, range: Span) -> List<Slot> {
   rooms = @rows[row].outline.rooms
   for room in rooms[rooms.partition_point(each => each.high < range.low)..] {
     if room.low > range.high { break }
-    slots.append(@slots_in(row, room.within(inside), range.within(room)))
+    @add_slots(edit slots, row, room.within(inside), range.within(room))
   }
 
   slots
 }
 
-// Like `slots`, for one room.
-fn Search.slots_in(self, row: Size, room: Span, range: Span) -> List<Slot> {
-  claim @lists_spots(@rows[row], range, result, joints_in(@rows, @rows[row].below).size + 1, 0)
+// Adds the slots of one room.
+fn Search.add_slots(self, edit slots: List<Slot>, row: Size, room: Span, range: Span) {
+  claim @lists_spots(@rows[row], range, slots, joints_in(@rows, @rows[row].below).size + 1, 0)
 
-  var slots = List<Slot>()
   (under, over) = (@joints_of(@rows[row].below), @joints_of(@rows[row].above))
   for below in @first_gap(under, range)..under.size + 1 {
     invariant @lists_spots(@rows[row], range, slots, below, 0)
@@ -93,8 +92,6 @@ fn Search.slots_in(self, row: Size, room: Span, range: Span) -> List<Slot> {
       }
     }
   }
-
-  slots
 }
 
 fn Search.joints_of(self, neighbor: Size?) -> [Joint] {

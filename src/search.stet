@@ -66,7 +66,6 @@ data Move {
   least_cuts: Int,  // The fewest cuts that the whole row can have after this move.
   waste: Int,  // The cover that the stone is sure not to use.
   rank: Int,  // Among moves that are otherwise as good, the lowest is tried first.
-  lintels_short: Int = 0,  // The lintels that it seems to leave without a stone.
 }
 
 // The moves that are still to be tried at one point in the search, with the best last.
@@ -361,6 +360,7 @@ fn Search.list_moves(self, at: Size, edit rng: Rng, edit budget: Budget) -> List
   cuts_allowed = @cuts_allowed(at)
 
   var moves = List<Move>()
+  moves.reserve(pile.kinds.size)
   for index, kind in pile.kinds {
     invariant @stage().lists_steps(at, slots, cuts_allowed, moves, (index, 0, 0))
 
