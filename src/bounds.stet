@@ -45,7 +45,9 @@ pub fn Bounds.new(job: Job, take empty: Draft) -> Bounds {
   count = job.heights.size
   var sizes = List<Size>(), bands = Map<List<Outline>, Band>()
   for size in 1..count + 1 {
-    invariant every outlines, band in bands { band.is_at(job, outlines) and band.fewest_cuts == 0 }
+    invariant every outlines, band in bands {
+      band.is_at(empty.outlines, outlines) and band.fewest_cuts == 0
+    }
 
     if size > largest_small_band and size < count { continue }
     sizes.push(size)
@@ -210,7 +212,7 @@ fn Bounds.search_band(
     courses = band.courses()
     match try search_both_ways(job, @empty, courses, most_cuts, steps, edit rng, edit budget) {
       :no_way => {
-        proof no_way_is_a_bound(job, outlines, band, courses, most_cuts)
+        proof no_way_is_a_bound(job, @empty.outlines, outlines, band, courses, most_cuts)
         cuts = most_cuts else return :obstacle(:no_layout(band.first, band.first + band.size - 1))
         band.fewest_cuts = cuts + 1
       }
@@ -237,7 +239,7 @@ fn search_both_ways(
   edit budget: Budget,
 ) -> Outcome? {
   claim if result is some(:no_way) and empty.is_untouched(job) {
-    has_no_way(job, courses, most_cuts)
+    has_no_way(job, empty.outlines, courses, most_cuts)
   }
 
   for order in Order.all {

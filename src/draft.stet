@@ -1,6 +1,6 @@
 // A wall that's being planned: the courses that are laid so far, and the stones that are left.
 import ./job { Job, Length, Lot }
-import ./outline { Outline }
+import ./outline { Outline, describe }
 import ./plan { Piece, Plan, Stone }
 import ./stock { Measure }
 
@@ -43,14 +43,12 @@ pub spec fn are_in_order(kinds: [Kind]) -> Bool {
 }
 
 // The pile has just the stones of its height from these lots, for the job's courses of that height.
-pub spec fn Pile.holds(self, job: Job, lots: [Lot]) -> Bool {
+pub spec fn Pile.holds(self, job: Job, outlines: [Outline], lots: [Lot]) -> Bool {
   are_in_order(@kinds)
     and (every measure: Measure {
       total_worth(@kinds, measure) == lots.sum(lot => stock.lot_worth(measure, @height, lot))
     })
-    and @spare
-      == total_worth(@kinds, stock.cover(job))
-        - job.heights.count(height => height == @height) * (job.length + job.thickest_joint)
+    and @spare == total_worth(@kinds, stock.cover(job)) - stock.total_cover(job, outlines, @height)
 }
 
 // Each course has the one pile of its height.
@@ -67,7 +65,8 @@ pub spec fn Draft.is_untouched(self, job: Job) -> Bool {
   @courses.size == job.heights.size
     and (every stones in @courses { stones.is_empty() })
     and are_piles_for(@piles, @pile_of, job.heights)
-    and every pile in @piles { pile.holds(job, job.lots) }
+    and describe(job, @outlines)
+    and every pile in @piles { pile.holds(job, @outlines, job.lots) }
 }
 
 // Returns a wall with nothing laid. Stones that match no course are left out.
@@ -75,6 +74,7 @@ pub fn Draft.new(job: Job) -> Draft {
   claim result.is_untouched(job)
 
   outlines = List.filled_by(job.heights.size, course => Outline.new(job, course))
+  prove describe(job, outlines)
   var piles = List<Pile>(), pile_of = List<Size>(), by_height = Map<Length, Size>()
   for course, height in job.heights {
     invariant are_piles_for(piles, pile_of, job.heights[..course])
@@ -82,9 +82,11 @@ pub fn Draft.new(job: Job) -> Draft {
     invariant every at, pile in piles { by_height.get(pile.height) == at }
     invariant every pile in piles {
       pile.kinds.is_empty()
-        and pile.spare
-          == -job.heights[..course].count(each => each == pile.height)
-            * (job.length + job.thickest_joint)
+        and pile.spare == -stock.total_cover(job, outlines[..course], pile.height)
+    }
+
+    invariant every key: Length {
+      by_height.has(key) or stock.total_cover(job, outlines[..course], key) == 0
     }
 
     at = by_height.get_or_insert(height, piles.size)
@@ -97,7 +99,7 @@ pub fn Draft.new(job: Job) -> Draft {
   for done, lot in lots {
     invariant are_piles_for(piles, pile_of, job.heights)
     invariant every key, at in by_height { at < piles.size and piles[at].height == key }
-    invariant every pile in piles { pile.holds(job, lots[..done]) }
+    invariant every pile in piles { pile.holds(job, outlines, lots[..done]) }
     invariant every pile in piles {
       every kind in pile.kinds { done > 0 and kind.length <= lots[done - 1].length }
     }

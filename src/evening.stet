@@ -2,8 +2,8 @@
 //
 // It works on ranges of positions and of widths, and never tries them one by one, so a finer unit
 // costs little. It takes no budget, since the result has to be even at any effort.
-import ./job { Job }
-import ./outline
+import ./job { Job, max_number }
+import ./outline { are_rising, encloses, has_joint, has_joints_in, stretch_at }
 import ./plan { Piece, Plan }
 import ./ruler { Span, exactly }
 import ./rules
@@ -42,25 +42,70 @@ data Course {
 }
 
 fn Course.new(job: Job, plan: Plan, c: Size) -> Course {
-  claim result.pieces == plan.courses[c] and run_rightward(result.slots)
+  claim result.pieces == plan.courses[c] and are_rising(result.slots)
   claim every other: List<Piece> {
-    if other.size > 1 and rules.is_alternative(job, plan, c, other) { result.allows(other) }
+    if rules.is_alternative(job, plan, c, other) {
+      result.allows(other) and result.spread_in(other) == rules.spread(job, c, other)
+    }
   }
 
-  var bans = outline.bans_in(job, c)
-  if job.stagger > 0 {
-    below = joints_of(job, c - 1, plan.courses.get(c - 1) else [])
-    above = joints_of(job, c + 1, plan.courses.get(c + 1) else [])
-    around = Span { low: -job.stagger, high: job.stagger }
-    bans.append((below + above).map(joint => joint.plus(around)))
+  stretches = outline.stretches_of(job, c)
+  below = bans_around(job, c - 1, plan.courses.get(c - 1) else [])
+  above = bans_around(job, c + 1, plan.courses.get(c + 1) else [])
+  fixed = outline.bans_in(job, c)
+  spec bans = (fixed, below, above)
+  slots = outline.rooms_between(fixed + below + above)
+  course = Course { pieces: plan.courses[c], stretches, tolerance: job.joint_widths(), slots }
+  prove every other: List<Piece> {
+    if rules.is_alternative(job, plan, c, other) {
+      course.allows(other) and course.spread_in(other) == rules.spread(job, c, other)
+    }
+  } by {
+    outline.stretches_are_filled(job, c, course.stretches, other)
+    filter_same(
+      range_list(1, other.size),
+      i => has_joint(course.stretches, other, i),
+      i => rules.is_joint(job, c, other, i),
+    )
+    prove every i in 1..other.size {
+      if has_joint(course.stretches, other, i) {
+        encloses(course.slots, other[i - 1].end, other[i].start)
+      }
+    } by {
+      outline.joint_is_allowed(job, c, other, i)
+      (left, right) = (other[i - 1].end, other[i].start)
+      prove is_clear(job, c - 1, plan.course(c - 1), left, right)
+      prove is_clear(job, c + 1, plan.course(c + 1), left, right)
+      prove outline.avoids(bans.0, left, right)
+        and outline.avoids(bans.1, left, right)
+        and outline.avoids(bans.2, left, right)
+      prove outline.avoids(bans.0 + bans.1 + bans.2, left, right)
+    }
   }
 
-  Course {
-    pieces: plan.courses[c],
-    stretches: outline.stretches_of(job, c),
-    tolerance: job.joint_widths(),
-    slots: outline.rooms_between(bans),
+  course
+}
+
+// Returns the spans that a course's joints keep its neighbors' joints out of.
+fn bans_around(job: Job, c: Int, pieces: [Piece]) -> List<Span> {
+  claim every ban in result { ban.low <= max_number }
+  claim every left: Int, right: Int {
+    if is_clear(job, c, pieces, left, right) { outline.avoids(result, left, right) }
   }
+
+  var bans = List<Span>()
+  if job.stagger == 0 { return bans }
+  for i in 1..pieces.size {
+    invariant every ban in bans { ban.low <= max_number }
+    invariant every left: Int, right: Int {
+      if is_clear(job, c, pieces, left, right) { outline.avoids(bans, left, right) }
+    }
+
+    if not rules.check_joint(job, c, pieces, i) { continue }
+    bans.push(Span { low: pieces[i - 1].end - job.stagger, high: pieces[i].start + job.stagger })
+  }
+
+  bans
 }
 
 // Returns the course with the least spread that it can have, or none if it has that already.
@@ -81,28 +126,27 @@ fn more_even(job: Job, plan: Plan, c: Size) -> List<Piece>? {
   best
 }
 
-fn joints_of(job: Job, c: Int, pieces: [Piece]) -> List<Span> {
-  gaps = List.filled_by(max(pieces.size - 1, 0), i => Span {
-    low: pieces[i].end,
-    high: pieces[i + 1].start,
-  })
-
-  gaps.filter(gap => not job.has_opening(c, gap.low, gap.high))
-}
-
 fn spread_of(job: Job, c: Int, pieces: [Piece]) -> Int {
   claim result == rules.spread(job, c, pieces)
 
-  widths = joints_of(job, c, pieces).map(joint => joint.high - joint.low)
+  var widths = List<Int>()
+  for i in 1..pieces.size {
+    invariant widths == range_list(1, i)
+      .filter(j => rules.is_joint(job, c, pieces, j))
+      .map(j => pieces[j].start - pieces[j - 1].end)
+
+    if rules.check_joint(job, c, pieces, i) { widths.push(pieces[i].start - pieces[i - 1].end) }
+  }
+
   (widths.max() else 0) - (widths.min() else 0)
 }
 
 // Lays the course with at most this spread, if that's possible.
 fn Course.lay_with_spread(self, spread: Int) -> List<Piece>? {
-  proved require run_rightward(@slots)
+  proved require are_rising(@slots)
   claim if result is some(laid) { rules.has_same_pieces(laid, @pieces) }
   claim every other: List<Piece> {
-    if @allows(other) and spread_in(other) <= spread { result is not none }
+    if @allows(other) and @spread_in(other) <= spread { result is not none }
   }
 
   // The average joint is between the thinnest and the thickest.
@@ -111,11 +155,20 @@ fn Course.lay_with_spread(self, spread: Int) -> List<Piece>? {
   joints = @pieces.size - @stretches.size
   thinnest = Span { low: mortar.ceil_div(joints) - spread, high: mortar.floor_div(joints) }
   prove every other: List<Piece> {
-    if @allows(other) and spread_in(other) <= spread { thinnest.has(thinnest_joint(other)) }
+    if @allows(other) and @spread_in(other) <= spread { thinnest.has(@thinnest_joint(other)) }
   } by {
-    if @allows(other) and spread_in(other) <= spread {
-      joints_are_within_spread(other)
-      mortar_adds_up(@pieces, other, joints, thinnest_joint(other), thinnest_joint(other) + spread)
+    if @allows(other) and @spread_in(other) <= spread {
+      joints_are_within_spread(self, other)
+      outline.ends_are_filled(@stretches, other)
+      mortar_adds_up(
+        @pieces,
+        @stretches,
+        other,
+        other.size - 1,
+        @thinnest_joint(other),
+        @thinnest_joint(other) + spread,
+      )
+      prove joints * @thinnest_joint(other) <= mortar <= joints * (@thinnest_joint(other) + spread)
     }
   }
 
@@ -126,10 +179,10 @@ fn Course.lay_with_spread(self, spread: Int) -> List<Piece>? {
 // that any of them would allow usually rules out the whole range. If it doesn't, the range is
 // split.
 fn Course.lay_with_thinnest(self, thinnest: Span, spread: Int) -> List<Piece>? {
-  proved require run_rightward(@slots)
+  proved require are_rising(@slots)
   claim if result is some(laid) { rules.has_same_pieces(laid, @pieces) }
   claim every other: List<Piece> {
-    if @allows(other) and spread_in(other) <= spread and thinnest.has(thinnest_joint(other)) {
+    if @allows(other) and @spread_in(other) <= spread and thinnest.has(@thinnest_joint(other)) {
       result is not none
     }
   }
@@ -138,11 +191,11 @@ fn Course.lay_with_thinnest(self, thinnest: Span, spread: Int) -> List<Piece>? {
 
   widths = Span { low: thinnest.low, high: thinnest.high + spread }.within(@tolerance)
   prove every other: List<Piece> {
-    if @allows(other) and spread_in(other) <= spread and thinnest.has(thinnest_joint(other)) {
-      has_joints_in(other, widths)
+    if @allows(other) and @spread_in(other) <= spread and thinnest.has(@thinnest_joint(other)) {
+      has_joints_in(@stretches, other, widths.low, widths.high)
     }
   } by {
-    joints_are_within_spread(other)
+    joints_are_within_spread(self, other)
   }
 
   starts = try @find_starts(widths)
@@ -156,26 +209,44 @@ fn Course.lay_with_thinnest(self, thinnest: Span, spread: Int) -> List<Piece>? {
 // Returns where each piece could start, given the pieces to its left and joints of these widths.
 // Returns none if the last one can't then end with the wall.
 fn Course.find_starts(self, widths: Span) -> List<List<Span>>? {
-  proved require run_rightward(@slots)
+  proved require are_rising(@slots)
   claim every other: List<Piece> {
-    if @allows(other) and has_joints_in(other, widths) { result is not none }
+    if @allows(other) and has_joints_in(@stretches, other, widths.low, widths.high) {
+      result is not none
+    }
   }
-
-  if widths.is_empty() { return none }
 
   var starts: List<List<Span>> = [[exactly(0)]]
   last = @pieces.size - 1
   for i in 0..last {
     invariant starts.size == i + 1
     invariant every other: List<Piece> {
-      if @allows(other) and has_joints_in(other, widths) { covers(starts[i], other[i].start) }
+      if @allows(other) and has_joints_in(@stretches, other, widths.low, widths.high) {
+        covers(starts[i], other[i].start)
+      }
     }
 
-    starts.push(@starts_after(starts[i], @pieces[i].length(), widths))
+    next = @starts_after(starts[i], @pieces[i].length(), widths)
+    prove every other: List<Piece> {
+      if @allows(other) and has_joints_in(@stretches, other, widths.low, widths.high) {
+        covers(next, other[i + 1].start)
+      }
+    } by {
+      next_is_reached(self, other, widths, i)
+    }
+
+    starts.push(next)
   }
 
   stretch = @stretches[@stretches.size - 1]
   flush = stretch.high - @pieces[last].length()
+  prove every other: List<Piece> {
+    if @allows(other) { stretch.low <= flush and other[last].start == flush }
+  } by {
+    outline.ends_are_filled(@stretches, other)
+    prove outline.is_inside(@stretches, other[last])
+  }
+
   if flush < stretch.low { return none }
   if starts[last].any(span => span.low <= flush <= span.high) { starts } else { none }
 }
@@ -183,30 +254,76 @@ fn Course.find_starts(self, widths: Span) -> List<List<Span>>? {
 // Returns where the next piece could start, after one of this length and a joint or an opening.
 // With loose enough joints, a piece could be on either side of an opening.
 fn Course.starts_after(self, starts: [Span], length: Int, widths: Span) -> List<Span> {
-  proved require run_rightward(@slots)
+  proved require are_rising(@slots)
+  claim every from: Int, to: Int {
+    every k in 0..@stretches.size {
+      if covers(starts, from) and @leads(k, from, length, widths, to) { covers(result, to) }
+    }
+  }
 
   var next = List<Span>()
-  for start in starts {
-    for at in @first_stretch_past(start.low)..@stretches.size {
-      stretch = @stretches[at]
-      if stretch.low > start.high { break }
-
-      ends = start.within(stretch).plus(exactly(length))
-      @add_joints(edit next, ends, widths, stretch.high)
-      if ends.low <= stretch.high <= ends.high and @stretches.get(at + 1) is some(beyond) {
-        add_span(edit next, exactly(beyond.low))
+  for done, start in starts {
+    invariant every from: Int, to: Int {
+      every k in 0..@stretches.size {
+        if covers(starts[..done], from) and @leads(k, from, length, widths, to) { covers(next, to) }
       }
     }
+
+    @add_starts(edit next, start, length, widths)
   }
 
   next
 }
 
+// Like `starts_after`, for one span of starts.
+fn Course.add_starts(self, edit next: List<Span>, start: Span, length: Int, widths: Span) {
+  proved require are_rising(@slots)
+  claim keeps_covering(old next, next)
+  claim every from: Int, to: Int {
+    every k in 0..@stretches.size {
+      if start.has(from) and @leads(k, from, length, widths, to) { covers(next, to) }
+    }
+  }
+
+  for at in @first_stretch_past(start.low)..@stretches.size {
+    invariant keeps_covering(old next, next)
+    invariant every from: Int, to: Int {
+      every k in 0..at {
+        if start.has(from) and @leads(k, from, length, widths, to) { covers(next, to) }
+      }
+    }
+
+    stretch = @stretches[at]
+    if stretch.low > start.high { break }
+
+    ends = start.within(stretch).plus(exactly(length))
+    @add_joints(edit next, ends, widths, stretch.high)
+    if ends.low <= stretch.high <= ends.high and @stretches.get(at + 1) is some(beyond) {
+      add_span(edit next, exactly(beyond.low))
+    }
+  }
+}
+
 // Adds the right edges of the joints that begin in `ends`, and stop short of `limit`.
 fn Course.add_joints(self, edit edges: List<Span>, ends: Span, widths: Span, limit: Int) {
-  proved require run_rightward(@slots)
+  proved require are_rising(@slots)
+  claim keeps_covering(old edges, edges)
+  claim every left: Int, right: Int {
+    if ends.has(left) and right < limit and fits(@slots, widths, left, right) {
+      covers(edges, right)
+    }
+  }
+
+  if widths.is_empty() { return }
 
   for at in @first_slot_to_reach(ends.low)..@slots.size {
+    invariant keeps_covering(old edges, edges)
+    invariant every left: Int, right: Int {
+      if ends.has(left) and right < limit and fits(@slots[..at], widths, left, right) {
+        covers(edges, right)
+      }
+    }
+
     slot = Span { low: @slots[at].low, high: min(@slots[at].high, limit - 1) }
     if slot.low > ends.high { break }
 

@@ -3,14 +3,16 @@
 // No stone crosses an opening, so each stretch has an outlook of its own, and their cuts add up.
 import ./budget { Budget }
 import ./job { Job, Length }
-import ./outline { stretch_at }
-import ./outlook { Outlook }
+import ./outline { first_in, has_joint, stretch_at }
+import ./outlook { Outlook, can_make, is_joint, is_rising, run_rightward }
 import ./plan { Piece }
 import ./ruler { Span, exactly }
 import ./rules { cuts_in }
 
+part proofs/forecast
+
 // A stretch's outlook, and the fewest cuts of all the stretches to its right.
-data Part { outlook: Outlook, later_cuts: Int }
+data Part { outlook: Outlook, later_cuts: Int } where later_cuts >= 0
 
 pub type Forecast { parts: List<Part> = [] }
 
@@ -26,6 +28,25 @@ pub spec fn Forecast.foresees(self, job: Job, stretches: [Span], course: [Piece]
   }
 }
 
+// The course can be made from these lengths, with its joints in these slots.
+pub spec fn can_lay(
+  job: Job,
+  stretches: [Span],
+  lengths: [Length],
+  slots: [Span],
+  course: [Piece],
+) -> Bool {
+  is_rising(lengths)
+    and run_rightward(slots)
+    and outline.fill(stretches, course)
+    and (every piece in course { can_make(job, lengths, piece) })
+    and every i in 1..course.size {
+      if has_joint(stretches, course, i) {
+        is_joint(job, slots, course[i - 1].end, course[i].start)
+      }
+    }
+}
+
 pub fn Forecast.hopeless() -> Forecast { Forecast {} }
 
 // `lengths` and `slots` are as for `Outlook.new`.
@@ -37,13 +58,42 @@ pub fn Forecast.new(
   most_cuts: Int,
   edit budget: Budget,
 ) -> Forecast {
+  // It never asks for more cuts than a real course has.
+  claim every course: List<Piece> {
+    if succeeds
+        and can_lay(job, stretches, lengths, slots, course)
+        and cuts_in(job, course) <= most_cuts {
+      result.foresees(job, stretches, course)
+    }
+  }
+
   steps = budget.left / 4 / stretches.size  // The rest of the search needs the other steps.
   var parts = List.filled(stretches.size, Part { outlook: Outlook.hopeless(), later_cuts: 0 })
   var later_cuts = 0
   for at, stretch in reverse stretches {
-    outlook = Outlook.new(job, stretch, lengths, slots, most_cuts - later_cuts, steps, edit budget)
-    cuts = outlook.cuts_needed(exactly(stretch.low))
-    parts[at] = Part { outlook, later_cuts }
+    invariant parts.size == stretches.size
+    invariant every course: List<Piece> {
+      if can_lay(job, stretches, lengths, slots, course) and cuts_in(job, course) <= most_cuts {
+        foresee_from(job, parts, stretches, course, at, later_cuts)
+      }
+    }
+
+    view = Outlook.new(job, stretch, lengths, slots, most_cuts - later_cuts, steps, edit budget)
+    cuts = view.cuts_needed(exactly(stretch.low))
+    spec before = parts
+    parts[at] = Part { outlook: view, later_cuts }
+    prove every course: List<Piece> {
+      if can_lay(job, stretches, lengths, slots, course) and cuts_in(job, course) <= most_cuts {
+        cuts is some(least) and foresee_from(job, parts, stretches, course, at, later_cuts + least)
+      }
+    } by {
+      stretch_can_be_laid(job, stretches, lengths, slots, course, at)
+      pieces = pieces_in(stretches, course, at)
+      prove parts[at].outlook.foresees(job, pieces)
+      prove pieces[0..] == pieces and parts[at].outlook.admits(stretch.low, cuts_in(job, pieces))
+      part_is_added(job, before, parts, stretches, course, at, cuts else 0)
+    }
+
     later_cuts += cuts else break
   }
 
@@ -53,6 +103,12 @@ pub fn Forecast.new(
 // Returns the fewest cuts from any of these starts in a stretch, or none if the course can't be
 // finished.
 pub fn Forecast.cuts_needed(self, stretch: Int, starts: Span) -> Int? {
+  claim every start: Int, cuts: Int {
+    if starts.has(start) and cuts >= 0 and @admits(stretch, start, cuts) {
+      result is some(needed) and needed <= cuts
+    }
+  }
+
   part = try @parts.get(stretch)
   (try part.outlook.cuts_needed(starts)) + part.later_cuts
 }

@@ -104,6 +104,10 @@ fn Search.shortage(self, at: Size, position: Int) -> Shortage {
 
 // Puts the moves that leave the fewest lintels without a stone last, where they're tried first.
 fn Search.favor_lintels(self, at: Size, edit moves: List<Move>, edit budget: Budget) {
+  claim if not @saves_lintels {
+    every move in old moves { moves.has(move) }
+  }
+
   if @lintels.is_empty() { return }
 
   // Moves in one room get past the same lintels, and there are only a few rooms within reach.

@@ -1,8 +1,9 @@
 // Why a wall can't be built, and the reasons that can be seen without a search.
 import ./draft { Draft, Kind, Pile, are_in_order, total_worth }
 import ./job { Job, Length, Lot, Opening }
-import ./outline { Outline }
+import ./outline { Outline, cover_of, describe, first_in, length_of }
 import ./plan { Piece, Plan }
+import ./ruler { Span }
 import ./rules
 import ./stock
 
@@ -24,12 +25,19 @@ pub fn find_obvious(job: Job, empty: Draft) -> Obstacle? {
 
   claim if result is not none { rules.has_no_plan(job) }
 
+  // A lintel is only called missing if no stone of its height is long enough.
+  claim if result is :no_lintel(opening, height, needed) {
+    lacks_lintel(job, opening, height, needed)
+  }
+
   // The shortfall and the stones on hand are what the job's own lines add up to.
-  claim if result is :too_little_stone(height, shortfall) { is_shortfall(job, height, shortfall) }
+  claim if result is :too_little_stone(height, shortfall) {
+    is_shortfall(job, empty.outlines, height, shortfall)
+  }
 
   // Stones that fall short are never said to lack more than they would with no mortar at all.
   claim if result is :too_little_stone(height, shortfall) {
-    0 < shortfall <= course_count(job, height) * job.length - stock.on_hand(job, :beyond(0), height)
+    0 < shortfall <= total_length(empty.outlines, height) - stock.on_hand(job, :beyond(0), height)
   }
 
   claim if result is :too_few_stones(height, needed, on_hand) {
@@ -46,13 +54,13 @@ pub fn find_obvious(job: Job, empty: Draft) -> Obstacle? {
 
   if find_missing_lintel(job, empty) is some(reason) { return reason }
 
-  by_height = empty.outlines.group_by(outline => outline.height)
   for pile in empty.piles {
-    outlines = by_height.get(pile.height) else panic("every pile has a course")
-    shortfall = shortfall_of(job, pile, outlines.sum(outline => outline.stretches.size))
+    shortfall = shortfall_of(job, empty.outlines, pile)
     if shortfall > 0 {
       prove every plan: Plan { not rules.is_sound(job, plan) } by {
-        if rules.is_sound(job, plan) { stock.wall_is_covered(job, plan, pile.height) }
+        if rules.is_sound(job, plan) {
+          stock.wall_is_covered(job, empty.outlines, plan, pile.height)
+        }
       }
 
       return :too_little_stone(pile.height, shortfall)
@@ -60,11 +68,14 @@ pub fn find_obvious(job: Job, empty: Draft) -> Obstacle? {
   }
 
   for pile in empty.piles {
-    outlines = by_height.get(pile.height) else panic("every pile has a course")
-    needed = outlines.sum(outline => fewest_stones_in_course(job, pile.kinds, outline))
+    needed = stones_needed(job, empty.outlines, pile)
     on_hand = pile.kinds.sum(kind => kind.free)
     if on_hand < needed {
       prove on_hand == total_worth(pile.kinds, :each_stone)
+      prove every plan: Plan { not rules.is_sound(job, plan) } by {
+        if rules.is_sound(job, plan) { stock.stock_suffices(job, plan, :each_stone, pile.height) }
+      }
+
       return :too_few_stones(pile.height, needed, on_hand)
     }
   }
@@ -82,10 +93,16 @@ pub fn find_obvious(job: Job, empty: Draft) -> Obstacle? {
     for (course, neighbor) in [(upper - 1, upper), (upper, upper - 1)] {
       if cannot_bridge(job, longest[course], longest[neighbor]) {
         (needed, or_else) = lengths_needed(job, longest[course], longest[neighbor])
+        prove rules.is_unbroken(job, course) and rules.is_unbroken(job, neighbor)
         one = Lack { course, needed, longest: longest[course] }
         other = Lack { course: neighbor, needed: or_else, longest: longest[neighbor] }
-        proof longest_is_last(job, empty.piles[empty.pile_of[course]], needed - 1)
-        proof longest_is_last(job, empty.piles[empty.pile_of[neighbor]], or_else - 1)
+        proof longest_is_last(job, empty.outlines, empty.piles[empty.pile_of[course]], needed - 1)
+        proof longest_is_last(
+          job,
+          empty.outlines,
+          empty.piles[empty.pile_of[neighbor]],
+          or_else - 1,
+        )
         prove every lots: List<Lot> {
           restocked = Job { ..job, lots }
           if one.holds(restocked) and other.holds(restocked) { rules.has_no_plan(restocked) }
@@ -106,11 +123,20 @@ pub fn find_obvious(job: Job, empty: Draft) -> Obstacle? {
 
 // Names the job's first opening that no stone is long enough to carry.
 fn find_missing_lintel(job: Job, empty: Draft) -> Obstacle? {
+  proved require empty.is_untouched(job)
+  claim if result is some(reason) {
+    rules.has_no_plan(job)
+      and reason is :no_lintel(opening, height, needed)
+      and lacks_lintel(job, opening, height, needed)
+  }
+
   for opening in job.openings {
     lintel = opening.lintel_in(opening.last + 1) else continue
     pile = empty.piles[empty.pile_of[opening.last + 1]]
     needed = lintel.high - lintel.low
     if (pile.kinds.last()?.length else 0) < needed {
+      proof longest_is_last(job, empty.outlines, pile, needed - 1)
+      proof no_plan_has_lintel(job, opening, pile.height, needed)
       return :no_lintel(opening, pile.height, needed)
     }
   }
@@ -118,13 +144,28 @@ fn find_missing_lintel(job: Job, empty: Draft) -> Obstacle? {
   none
 }
 
-spec fn course_count(job: Job, height: Int) -> Int { job.heights.count(each => each == height) }
+spec fn lacks_lintel(job: Job, opening: Opening, height: Int, needed: Int) -> Bool {
+  job.openings.has(opening)
+    and job.heights.get(opening.last + 1) == height
+    and opening.bearing is some(bearing)
+    and needed == opening.to - opening.from + 2 * bearing
+    and stock.on_hand(job, :beyond(needed - 1), height) == 0
+}
 
-// The stones, the thickest joints between them and the shortfall add up to the courses.
-spec fn is_shortfall(job: Job, height: Int, shortfall: Int) -> Bool {
-  joints = max(stock.on_hand(job, :each_stone, height) - course_count(job, height), 0)
+spec fn stretch_count(outlines: [Outline], height: Int) -> Int {
+  outlines.sum(each => if each.height == height { each.stretches.size } else { 0 })
+}
+
+// What the openings leave of the courses of this height.
+spec fn total_length(outlines: [Outline], height: Int) -> Int {
+  outlines.sum(each => if each.height == height { length_of(each.stretches) } else { 0 })
+}
+
+// The stones, the thickest joints between them and the shortfall add up to the courses' stretches.
+spec fn is_shortfall(job: Job, outlines: [Outline], height: Int, shortfall: Int) -> Bool {
+  joints = max(stock.on_hand(job, :each_stone, height) - stretch_count(outlines, height), 0)
   stock.on_hand(job, :beyond(0), height) + joints * job.thickest_joint + shortfall
-    == course_count(job, height) * job.length
+    == total_length(outlines, height)
 }
 
 spec fn Lack.holds(self, job: Job) -> Bool {
@@ -133,39 +174,96 @@ spec fn Lack.holds(self, job: Job) -> Bool {
 
 // How much of their courses the stones leave open. `spare` counts one joint fewer than stones in
 // each stretch, which is one too few where there's no stone.
-fn shortfall_of(job: Job, pile: Pile, stretches: Int) -> i128 {
-  proved require pile.holds(job, job.lots)
-  claim result <= -pile.spare and is_shortfall(job, pile.height, result)
+fn shortfall_of(job: Job, outlines: [Outline], pile: Pile) -> i128 {
+  proved require pile.holds(job, outlines, job.lots)
+  claim result <= -pile.spare and is_shortfall(job, outlines, pile.height, result)
 
+  stretches = outlines.sum(each => if each.height == pile.height { each.stretches.size } else { 0 })
+  prove stretches == stretch_count(outlines, pile.height)
+  proof total_cover_splits(job, outlines, pile.height)
   stones = pile.kinds.sum(kind => kind.free)
   prove stones == total_worth(pile.kinds, :each_stone)
   proof cover_splits(job, pile.kinds, 0)
   -pile.spare - max(stretches - stones, 0) * job.thickest_joint
 }
 
-fn fewest_stones_in_course(job: Job, kinds: [Kind], outline: Outline) -> Int {
-  outline.stretches.sum(stretch => fewest_stones(job, kinds, stretch.high - stretch.low))
+fn stones_needed(job: Job, outlines: [Outline], pile: Pile) -> Int {
+  proved require describe(job, outlines), pile.holds(job, outlines, job.lots)
+  claim every plan: Plan {
+    if rules.is_sound(job, plan) { result <= stones_in(job, plan, pile.height, outlines.size) }
+  }
+
+  var needed = 0
+  for c, shape in outlines {
+    invariant every plan: Plan {
+      if rules.is_sound(job, plan) { needed <= stones_in(job, plan, pile.height, c) }
+    }
+
+    count = if shape.height == pile.height {
+      fewest_stones_in_course(job, pile.kinds, shape)
+    } else {
+      0
+    }
+
+    prove every plan: Plan {
+      if rules.is_sound(job, plan) {
+        stones_in(job, plan, pile.height, c) + count <= stones_in(job, plan, pile.height, c + 1)
+      }
+    } by {
+      course_is_counted(job, outlines, pile, plan, c)
+    }
+
+    needed += count
+  }
+
+  needed
+}
+
+fn fewest_stones_in_course(job: Job, kinds: [Kind], shape: Outline) -> Int {
+  proved require are_in_order(kinds)
+  claim every course: List<Piece> {
+    if is_made_of(job, kinds, shape, course) { result <= course.size }
+  }
+
+  var count = 0
+  for k, stretch in shape.stretches {
+    invariant every course: List<Piece> {
+      if is_made_of(job, kinds, shape, course) { count <= first_in(shape.stretches, course, k) }
+    }
+
+    fewest = fewest_stones(job, kinds, stretch.high - stretch.low)
+    prove every course: List<Piece> {
+      if is_made_of(job, kinds, shape, course) {
+        first_in(shape.stretches, course, k) + fewest <= first_in(shape.stretches, course, k + 1)
+      }
+    } by {
+      stretch_takes(job, kinds, shape, course, k, fewest)
+    }
+
+    count += fewest
+  }
+
+  count
 }
 
 // How many stones a stretch takes, even if it gets the longest ones and the thickest joints.
 fn fewest_stones(job: Job, kinds: [Kind], length: Length) -> Int {
   proved require are_in_order(kinds)
-  claim result == 0 or any kind in kinds { fall_short(job, kinds, result - 1, kind.length) }
+  claim result == 0 or any kind in kinds { fall_short(job, kinds, length, result - 1, kind.length) }
 
   var uncovered = job.cover(length), count = 0
   for at, kind in reverse kinds {
     invariant if uncovered > 0 {
       count == total_worth(kinds[at..], :each_stone)
-        and uncovered
-          == job.length + job.thickest_joint - total_worth(kinds[at..], stock.cover(job))
+        and uncovered == length + job.thickest_joint - total_worth(kinds[at..], stock.cover(job))
     }
 
     if uncovered <= 0 { break }
     taken = min(kind.free, uncovered.ceil_div(job.cover(kind.length)))
     proof longer_stones(job, kinds, at)
 
-    // One stone fewer would have left some of the course uncovered.
-    prove fall_short(job, kinds, count + taken - 1, kind.length)
+    // One stone fewer would have left some of the stretch uncovered.
+    prove fall_short(job, kinds, length, count + taken - 1, kind.length)
     uncovered -= taken * job.cover(kind.length)
     count += taken
   }

@@ -1,8 +1,12 @@
 // What the job's openings leave of one course, for its stones and for its joints.
 //
 // The planner knows a course only by its outline, so courses with the same outline are alike to it.
-import ./job { Job, Length, max_number }
+import ./job { Job, Length, Opening, max_number }
+import ./plan { Piece }
 import ./ruler { Span }
+import ./rules
+
+part proofs/outline
 
 pub data Outline {
   height: Length,
@@ -11,7 +15,153 @@ pub data Outline {
   lintels: List<Span>,    // What each stone lintel has to cover, to get from one room to the next.
 }
 
+pub spec fn are_apart(stretches: [Span]) -> Bool {
+  stretches.size > 0
+    and stretches[0].low == 0
+    and (every stretch in stretches { 0 <= stretch.low < stretch.high <= max_number })
+    and every j in 0..stretches.size {
+      every i in 0..j { stretches[i].high < stretches[j].low }
+    }
+}
+
+// They run from end to end of the wall, and what parts them is just the openings in course `c`.
+pub spec fn are_stretches(job: Job, c: Int, stretches: [Span]) -> Bool {
+  are_apart(stretches)
+    and stretches[stretches.size - 1].high == job.length
+    and (every opening in job.openings {
+      if opening.first <= c <= opening.last {
+        any k in 1..stretches.size { parts_stretches(opening, stretches, k) }
+      }
+    })
+    and every k in 1..stretches.size {
+      any opening in job.openings {
+        opening.first <= c <= opening.last and parts_stretches(opening, stretches, k)
+      }
+    }
+}
+
+pub spec fn encloses(rooms: [Span], left: Int, right: Int) -> Bool {
+  any room in rooms { room.low <= left and right <= room.high }
+}
+
+pub spec fn are_rising(rooms: [Span]) -> Bool {
+  every j in 0..rooms.size {
+    every i in 0..j {
+      rooms[i].low <= rooms[j].low and rooms[i].high <= rooms[j].high
+    }
+  }
+}
+
+pub spec fn avoids(bans: [Span], left: Int, right: Int) -> Bool {
+  every ban in bans { right <= ban.low or ban.high <= left }
+}
+
+// It has the course's stretches, and room for every joint that the rules allow.
+spec fn Outline.is_drawn_from(self, job: Job, c: Int) -> Bool {
+  opaque
+
+  are_stretches(job, c, @stretches) and are_rising(@rooms) and every left: Int, right: Int {
+    if 0 <= left <= right <= max_number and is_allowed(job, c, left, right) {
+      encloses(@rooms, left, right)
+    }
+  }
+}
+
+pub spec fn Outline.describes(self, job: Job, c: Int) -> Bool {
+  job.heights.get(c) == @height
+    and (@stretches.size == 1) == rules.is_unbroken(job, c)
+    and @is_drawn_from(job, c)
+}
+
+pub spec fn describe(job: Job, outlines: [Outline]) -> Bool {
+  outlines.size == job.heights.size and every c, outline in outlines { outline.describes(job, c) }
+}
+
+// Which stretch a piece is in, if it starts here.
+pub spec fn stretch_at(stretches: [Span], start: Int) -> Int {
+  claim 0 <= result <= stretches.size
+
+  stretches.find_where(stretch => start < stretch.high) else stretches.size
+}
+
+// Where the pieces of stretch `k` begin.
+pub spec fn first_in(stretches: [Span], course: [Piece], k: Int) -> Int {
+  claim 0 <= result <= course.size
+
+  course.find_where(piece => stretch_at(stretches, piece.start) >= k) else course.size
+}
+
+pub spec fn is_inside(stretches: [Span], piece: Piece) -> Bool {
+  stretches.get(stretch_at(stretches, piece.start)) is some(stretch)
+    and stretch.low <= piece.start < piece.end <= stretch.high
+}
+
+// The piece is in the same stretch as the one before it, or else they meet at an opening.
+pub spec fn follows(stretches: [Span], before: Piece, piece: Piece) -> Bool {
+  (k, next) = (stretch_at(stretches, before.start), stretch_at(stretches, piece.start))
+  before.end <= piece.start
+    and (next == k
+      or (next == k + 1
+        and next < stretches.size
+        and stretches[k].high == before.end
+        and stretches[next].low == piece.start))
+}
+
+// The pieces run from end to end of each stretch in turn.
+pub spec fn fill(stretches: [Span], course: [Piece]) -> Bool {
+  are_apart(stretches)
+    and course.size > 0
+    and course[0].start == 0
+    and course[course.size - 1].end == stretches[stretches.size - 1].high
+    and (every piece in course { is_inside(stretches, piece) })
+    and every i in 1..course.size { follows(stretches, course[i - 1], course[i]) }
+}
+
+// There's a joint to the left of piece `i`.
+pub spec fn has_joint(stretches: [Span], course: [Piece], i: Int) -> Bool {
+  1 <= i < course.size
+    and stretch_at(stretches, course[i - 1].start) == stretch_at(stretches, course[i].start)
+}
+
+pub spec fn has_joints_in(
+  stretches: [Span],
+  course: [Piece],
+  thinnest: Int,
+  thickest: Int,
+) -> Bool {
+  every i in 1..course.size {
+    if has_joint(stretches, course, i) {
+      thinnest <= course[i].start - course[i - 1].end <= thickest
+    }
+  }
+}
+
+pub spec fn keeps_to(stretches: [Span], rooms: [Span], course: [Piece]) -> Bool {
+  every i in 1..course.size {
+    if has_joint(stretches, course, i) { encloses(rooms, course[i - 1].end, course[i].start) }
+  }
+}
+
+pub spec fn Outline.is_filled_by(self, job: Job, course: [Piece]) -> Bool {
+  fill(@stretches, course)
+    and course[course.size - 1].end == job.length
+    and (every piece in course { rules.comes_from_stock(job, @height, piece) })
+    and has_joints_in(@stretches, course, job.thinnest_joint, job.thickest_joint)
+    and are_rising(@rooms)
+    and keeps_to(@stretches, @rooms, course)
+}
+
+pub spec fn length_of(stretches: [Span]) -> Int {
+  stretches.sum(stretch => stretch.high - stretch.low)
+}
+
+pub spec fn cover_of(job: Job, stretches: [Span]) -> Int {
+  stretches.sum(stretch => stretch.high - stretch.low + job.thickest_joint)
+}
+
 pub fn Outline.new(job: Job, c: Size) -> Outline {
+  claim result.describes(job, c)
+
   (stretches, rooms) = (stretches_of(job, c), rooms_between(bans_in(job, c)))
   Outline {
     height: job.heights[c],
@@ -26,6 +176,8 @@ pub fn Outline.is_unbroken(self) -> Bool { @stretches.size == 1 }
 
 // What the course's stones have to cover (see `Job.cover`).
 pub fn Outline.cover(self, job: Job) -> Int {
+  claim result == cover_of(job, @stretches)
+
   @stretches.sum(stretch => stretch.high - stretch.low + job.thickest_joint)
 }
 
@@ -34,28 +186,59 @@ pub fn Outline.start_after(self, job: Job, stretch: Size) -> Int {
   @stretches.get(stretch + 1)?.low else job.cover(job.length)
 }
 
-// Which stretch a piece is in, if it starts here.
-pub spec fn stretch_at(stretches: [Span], start: Int) -> Int {
-  stretches.find_where(stretch => start < stretch.high) else stretches.size
-}
-
 pub fn stretches_of(job: Job, c: Size) -> List<Span> {
+  claim are_stretches(job, c, result) and (result.size == 1) == rules.is_unbroken(job, c)
+
   var stretches = List<Span>(), low = 0
-  for opening in job.openings.filter(each => each.crosses(c)).sorted_by(each => each.from) {
+  crossing = job.openings.filter(each => each.crosses(c)).sorted_by(each => each.from)
+  for at, opening in crossing {
+    invariant stretches.size == at and 0 <= low < job.length
+    invariant low == if at == 0 { 0 } else { Int(crossing[at - 1].to) }
+    invariant every k, stretch in stretches {
+      0 <= stretch.low < stretch.high < low
+        and stretch.high == crossing[k].from
+        and stretch.low == if k == 0 { 0 } else { Int(crossing[k - 1].to) }
+    }
+
+    invariant every j in 0..stretches.size {
+      every i in 0..j { stretches[i].high < stretches[j].low }
+    }
+
     if opening.from <= low or opening.to >= job.length { panic("a job's openings leave piers") }
     stretches.push(Span { low, high: opening.from })
     low = opening.to
   }
 
   stretches.push(Span { low, high: job.length })
+  prove every k, opening in crossing { parts_stretches(opening, stretches, k + 1) }
+  prove every opening in job.openings {
+    if opening.first <= c <= opening.last { crossing.has(opening) }
+  }
+
+  prove every k in 1..stretches.size {
+    job.openings.has(crossing[k - 1])
+      and crossing[k - 1].first <= c <= crossing[k - 1].last
+      and parts_stretches(crossing[k - 1], stretches, k)
+  }
+
   stretches
 }
 
 // Returns the spans that corners and lintels keep this course's joints out of. A joint may touch
 // one's end.
 pub fn bans_in(job: Job, c: Size) -> List<Span> {
+  claim every ban in result { ban.low <= max_number }
+  claim every left: Int, right: Int {
+    if is_allowed(job, c, left, right) { avoids(result, left, right) }
+  }
+
   var bans = List<Span>()
   for opening in job.openings {
+    invariant every ban in bans { ban.low <= max_number }
+    invariant every left: Int, right: Int {
+      if is_allowed(job, c, left, right) { avoids(bans, left, right) }
+    }
+
     if opening.lintel_in(c) is some(lintel) { bans.push(lintel) }
     if job.stagger > 0 and opening.borders(c) {
       bans.push(Span { low: opening.from - job.stagger, high: opening.from + job.stagger })
@@ -68,8 +251,27 @@ pub fn bans_in(job: Job, c: Size) -> List<Span> {
 
 // Returns what the bans leave, from left to right. The last room runs past the wall.
 pub fn rooms_between(bans: [Span]) -> List<Span> {
+  proved require every ban in bans { ban.low <= max_number }
+  claim are_rising(result)
+  claim every left: Int, right: Int {
+    if 0 <= left <= right <= max_number and avoids(bans, left, right) {
+      encloses(result, left, right)
+    }
+  }
+
   var rooms = List<Span>(), low = 0
-  for ban in bans.sorted_by(each => each.low) {
+  sorted = bans.sorted_by(each => each.low)
+  for at, ban in sorted {
+    invariant are_rising(rooms) and every room in rooms {
+      at > 0 and room.low <= low and room.high <= sorted[at - 1].low
+    }
+
+    invariant every left: Int, right: Int {
+      if 0 <= left <= right and avoids(bans, left, right) {
+        low <= left or encloses(rooms, left, right)
+      }
+    }
+
     if low <= ban.low { rooms.push(Span { low, high: ban.low }) }
     low = max(low, ban.high)
   }

@@ -7,7 +7,7 @@
 // worked out from the right end, where it matters most, for only a share of the search's
 // steps. Further left than that, it supposes that a stone can start anywhere.
 import ./budget { Budget }
-import ./job { Job, Length }
+import ./job { Job, Length, max_number }
 import ./plan { Piece }
 import ./ruler { Span, exactly }
 import ./rules { cuts_in, is_sawn }
@@ -68,10 +68,27 @@ pub fn Outlook.new(
       walk_reaches(job, stretch, lengths, slots, course, outlook, cut_starts, reach, i)
     }
 
-    if outlook.starts.last() is some(fewer) and fewer == reach.starts { break }
+    if outlook.starts.last() is some(fewer) and fewer == reach.starts {
+      prove every course: List<Piece> {
+        if can_lay(job, stretch, lengths, slots, course) { outlook.foresees(job, course) }
+      }
+
+      break
+    }
+
     spec found = reach
     outlook.starts.push(reach.starts)
-    if cut_lengths.is_empty() { break }
+    if cut_lengths.is_empty() {
+      prove every course: List<Piece> {
+        if can_lay(job, stretch, lengths, slots, course) { outlook.foresees(job, course) }
+      } by {
+        prove every piece in course { not is_sawn(job, piece) }
+        prove every i in 0..course.size { cuts_in(job, course[i..]) == 0 }
+      }
+
+      break
+    }
+
     cut_starts = reach.ends.map(ends => ends.minus(cut_lengths))
     prove every course: List<Piece> {
       if can_lay(job, stretch, lengths, slots, course) {
@@ -80,6 +97,10 @@ pub fn Outlook.new(
     } by {
       cut_pieces_start(job, stretch, lengths, slots, course, found, cut_lengths, cut_starts)
     }
+  }
+
+  prove every course: List<Piece> {
+    every i in 0..course.size { cuts_in(job, course[i..]) <= cuts_in(job, course) }
   }
 
   outlook

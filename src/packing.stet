@@ -16,10 +16,14 @@ part proofs/packing
 // The kinds of the whole stones that fill a course, from the longest to the shortest.
 type Recipe = List<Size>
 
-// How many of the courses of this height, from `first` to before `end`, have no cut.
+// How many of the courses of this height, from `first` to before `end`, have no cut and no opening.
 pub spec fn uncut_courses(job: Job, plan: Plan, height: Int, first: Int, end: Int) -> Int {
   range_list(first, end)
-    .count(c => job.heights.get(c) == height and rules.cuts_in(job, plan.course(c)) == 0)
+    .count(c => is_counted(job, height, c) and rules.cuts_in(job, plan.course(c)) == 0)
+}
+
+pub spec fn is_counted(job: Job, height: Int, c: Int) -> Bool {
+  job.heights.get(c) == height and rules.is_unbroken(job, c)
 }
 
 // No sound plan has more uncut courses of this height.

@@ -57,10 +57,15 @@ fn Row.least_cuts(self) -> Int { @stones.last()?.move.least_cuts else @first_est
 // Lists the slots in this part of a row that touch `range`. A neighbor's joints may not be settled,
 // so these are as wide as they could turn out to be.
 fn Search.slots(self, row: Size, stretch: Span, range: Span) -> List<Slot> {
+  claim @lists_rooms(@rows[row], stretch, range, result, @rows[row].outline.rooms.size)
+
   var slots = List<Slot>()
   inside = Span { low: stretch.low + 1, high: stretch.high - 1 }
   rooms = @rows[row].outline.rooms
-  for room in rooms[rooms.partition_point(each => each.high < range.low)..] {
+  for at in rooms.partition_point(each => each.high < range.low)..rooms.size {
+    invariant @lists_rooms(@rows[row], stretch, range, slots, at)
+
+    room = rooms[at]
     if room.low > range.high { break }
     @add_slots(edit slots, row, room.within(inside), range.within(room))
   }
@@ -70,11 +75,14 @@ fn Search.slots(self, row: Size, stretch: Span, range: Span) -> List<Slot> {
 
 // Adds the slots of one room.
 fn Search.add_slots(self, edit slots: List<Slot>, row: Size, room: Span, range: Span) {
-  claim @lists_spots(@rows[row], range, slots, joints_in(@rows, @rows[row].below).size + 1, 0)
+  proved require are_wide(slots)
+  claim are_wide(slots) and every slot in old slots { slots.has(slot) }
+  claim @lists_spots(@rows[row], room, range, slots, joints_in(@rows, @rows[row].below).size + 1, 0)
 
   (under, over) = (@joints_of(@rows[row].below), @joints_of(@rows[row].above))
   for below in @first_gap(under, range)..under.size + 1 {
-    invariant @lists_spots(@rows[row], range, slots, below, 0)
+    invariant are_wide(slots) and every slot in old slots { slots.has(slot) }
+    invariant @lists_spots(@rows[row], room, range, slots, below, 0)
 
     clear_below = @clear_part(under, below)
     if clear_below.low > range.high { break }
@@ -82,7 +90,8 @@ fn Search.add_slots(self, edit slots: List<Slot>, row: Size, room: Span, range: 
 
     narrowed = range.within(clear_below)
     for above in @first_gap(over, narrowed)..over.size + 1 {
-      invariant @lists_spots(@rows[row], range, slots, below, above)
+      invariant are_wide(slots) and every slot in old slots { slots.has(slot) }
+      invariant @lists_spots(@rows[row], room, range, slots, below, above)
 
       clear_above = @clear_part(over, above)
       if clear_above.low > narrowed.high { break }

@@ -26,6 +26,10 @@ pub spec fn is_joint(job: Job, c: Int, course: [Piece], i: Int) -> Bool {
   1 <= i < course.size and every opening in job.openings { not lies_before(opening, c, course, i) }
 }
 
+pub spec fn is_unbroken(job: Job, c: Int) -> Bool {
+  every opening in job.openings { not (opening.first <= c <= opening.last) }
+}
+
 // Course `c` runs from end to end in stones of its height. It leaves a gap for each of its
 // openings, and every other gap is a joint in tolerance.
 pub spec fn fills_wall(job: Job, c: Int, course: [Piece]) -> Bool {
@@ -186,7 +190,7 @@ fn check_piece(job: Job, height: Int, piece: Piece) -> Bool {
   piece.length() == lot.length or job.shortest_cut() <= piece.length() <= lot.length - job.kerf
 }
 
-fn check_joint(job: Job, c: Int, course: [Piece], i: Int) -> Bool {
+pub fn check_joint(job: Job, c: Int, course: [Piece], i: Int) -> Bool {
   proved require 1 <= i < course.size
   claim result == is_joint(job, c, course, i)
 
@@ -265,6 +269,15 @@ pub proof fn pieces_keep_apart(job: Job, c: Int, course: [Piece]) {
   claim every j in 0..course.size {
     every i in 0..j { course[i].end <= course[j].start }
   }
+
+  prove every piece in course { piece.start < piece.end }
+  prove every i in 1..course.size { course[i - 1].end <= course[i].start } by {
+    cases is_joint(job, c, course, i)
+  }
+
+  prove every j in 0..course.size {
+    every i in 0..j { course[i].end <= course[j].start }
+  }
 }
 
 // No stone stands in an opening.
@@ -329,10 +342,19 @@ pub fn check(job: Job, plan: Plan) -> Bool {
 
   if plan.courses.size != job.heights.size { return false }
   for c, course in plan.courses {
+    invariant every done in 0..c { is_sound_course(job, done, plan.courses[done]) }
+
     if not check_course(job, c, course) { return false }
   }
 
   for c in 1..plan.courses.size {
+    invariant every done in 1..c {
+      is_staggered(job, done, plan.courses[done], plan.courses[done - 1])
+    }
+
+    prove is_sound_course(job, c, plan.courses[c])
+      and is_sound_course(job, c - 1, plan.courses[c - 1])
+
     // Both courses have passed, so their pieces are in order, as the stagger's check needs.
     proof pieces_keep_apart(job, c, plan.courses[c])
     proof pieces_keep_apart(job, c - 1, plan.courses[c - 1])

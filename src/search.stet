@@ -9,13 +9,13 @@
 import random { Rng }
 import ./budget { Budget }
 import ./draft { Draft, Kind, Laid, Pile, rise_in_length, total_worth }
-import ./forecast { Forecast }
+import ./forecast { Forecast, can_lay }
 import ./job { Job, Length }
-import ./outline { Outline, stretch_around }
-import ./outlook { can_lay, can_make, is_joint, run_rightward }
+import ./outline { Outline, encloses, has_joint, stretch_around, stretch_at }
+import ./outlook { can_make, is_joint, run_rightward }
 import ./plan { Piece, Plan }
 import ./ruler { Checkpoint, Mark, Places, Ruler, Span, State, exactly, origin }
-import ./rules { cuts_in, fills_wall, is_staggered, total_cuts }
+import ./rules { cuts_in, total_cuts }
 import ./stock
 
 part lintels
@@ -39,12 +39,15 @@ pub data Request {
   saves_lintels: Bool = false,  // Whether to drop the moves that seem to take a lintel's stone.
 }
 
-// The plan is sound, and from course `first` up it has the request's heights, within its cuts.
-pub spec fn Request.is_met_in(self, job: Job, plan: Plan, first: Int) -> Bool {
+// The plan is sound, and from course `first` up it has the request's outlines, within its cuts.
+pub spec fn Request.is_met_in(self, job: Job, wall: [Outline], plan: Plan, first: Int) -> Bool {
   rules.is_sound(job, plan)
+    and not @saves_lintels
     and 0 <= first <= job.heights.size - @courses.size
     and (every at, course in @courses {
-      course == @courses[0] + at and job.heights.get(course) == job.heights[first + at]
+      course == @courses[0] + at
+        and wall.get(course) is some(shape)
+        and shape.describes(job, first + at)
     })
     and if @most_cuts is some(most) {
       total_cuts(job, plan.courses[first..first + @courses.size]) <= most
@@ -102,18 +105,20 @@ pub fn run(
 ) -> Outcome {
   // With nothing laid, it only says `no_way` if no sound plan has a band like the one asked for.
   claim every plan: Plan, first: Int {
-    if succeeds and draft.is_untouched(job) and request.is_met_in(job, plan, first) {
+    if succeeds
+        and draft.is_untouched(job)
+        and request.is_met_in(job, draft.outlines, plan, first) {
       result is :found(_)
     }
   }
 
   var search = Search.new(job, draft, request)
   prove every plan: Plan, first: Int {
-    if draft.is_untouched(job) and request.is_met_in(job, plan, first) {
+    if draft.is_untouched(job) and request.is_met_in(job, draft.outlines, plan, first) {
       any goal: Goal { search.stage().is_heading_for(goal) }
     }
   } by {
-    heads_for_band(search.stage(), job, request, plan, first)
+    heads_for_band(search.stage(), job, draft.outlines, request, plan, first)
   }
 
   budget.spend(search.size())
@@ -125,7 +130,9 @@ pub fn run(
 
 fn Search.new(job: Job, draft: Draft, request: Request) -> Search {
   claim every row in result.rows { row.stones.is_empty() }
-  claim if is_band(job, draft, request.courses) { result.stage().is_start_of(job, request) }
+  claim if is_band(job, draft, request.courses) {
+    result.stage().is_start_of(job, draft.outlines, request)
+  }
 
   spec is_bare = is_band(job, draft, request.courses)
   var ruler = Ruler.new(), rows = List<Row>(), piles = List<Pile>()
@@ -137,7 +144,9 @@ fn Search.new(job: Job, draft: Draft, request: Request) -> Search {
       pile < piles.size and draft.piles.get(original) == piles[pile]
     }
 
-    invariant if is_bare { are_set_up(job, request.courses[..at], piles, rows) }
+    invariant if is_bare {
+      are_set_up(job, draft.outlines, request.courses[..at], piles, rows)
+    }
 
     pile = copied.get_or_insert(draft.pile_of[course], piles.size)
     if pile == piles.size { piles.push(draft.piles[draft.pile_of[course]]) }
@@ -152,7 +161,7 @@ fn Search.new(job: Job, draft: Draft, request: Request) -> Search {
     for at, course in request.courses {
       invariant rows.size >= request.courses.size and are_listed(row_of, request.courses)
       invariant if is_bare {
-        are_set_up(job, request.courses, piles, rows)
+        are_set_up(job, draft.outlines, request.courses, piles, rows)
           and have_neighbors(job, request.courses.size, rows)
           and ruler.state() == bare_ruler
       }
@@ -208,6 +217,9 @@ fn Search.estimate_rows(edit self, edit budget: Budget) -> Bool {
       if before.is_heading_for(goal) {
         estimate is some(cuts) and cuts <= cuts_in(@job, goal.course(row))
       }
+    } by {
+      outline.ends_are_filled(before.rows[row].outline.stretches, goal.course(row))
+      prove goal.course(row)[0..] == goal.course(row)
     }
 
     @rows[row].first_estimate = estimate else return false
@@ -308,7 +320,7 @@ fn Search.forecast(self, row: Size, edit budget: Budget) -> Forecast {
   spans = merged(slots)
   prove every goal: Goal {
     if @stage().is_heading_for(goal) and row < @open_count and @rows[row].stones.is_empty() {
-      can_lay(@job, wall, lengths, spans, goal.course(row))
+      can_lay(@job, @rows[row].outline.stretches, lengths, spans, goal.course(row))
     }
   } by {
     course_can_be_laid(self, goal, row, lengths, slots, spans)

@@ -1,8 +1,9 @@
 // What every sound plan has to take from the stones on hand. This is only for proofs, which use it
 // to rule plans out.
 import ./job { Job, Lot }
+import ./outline { Outline, cover_of, describe, first_in, stretch_at }
 import ./plan { Piece, Plan }
-import ./rules { comes_from_stock, fills_wall, is_sound, uses_no_stone_twice }
+import ./rules { comes_from_stock, is_sound, uses_no_stone_twice }
 
 // A way to add up stones: count them all, count those of one length, or add what each has beyond
 // some length.
@@ -111,82 +112,148 @@ pub proof fn stock_suffices(job: Job, plan: Plan, measure: Measure, height: Int)
   sum_by_pieces(all_pieces(plan), plan.courses, piece => piece_worth(job, measure, height, piece))
 }
 
-// If every course of a height takes at least `least`, there has to be that much for each of them.
-pub proof fn courses_add_up(job: Job, plan: Plan, measure: Measure, height: Int, least: Int) {
-  require is_sound(job, plan)
-  require every c, course in plan.courses {
-    if job.heights[c] == height { least <= used(job, measure, height, course) }
-  }
-
-  claim job.heights.count(each => each == height) * least <= on_hand(job, measure, height)
-
-  stock_suffices(job, plan, measure, height)
-  prove every n in 0..=plan.courses.size {
-    job.heights[..n].count(each => each == height) * least
-      <= plan.courses[..n].sum(course => used(job, measure, height, course))
-  }
+// What the courses of this height have to cover.
+pub spec fn total_cover(job: Job, outlines: [Outline], height: Int) -> Int {
+  outlines.sum(each => if each.height == height { cover_of(job, each.stretches) } else { 0 })
 }
 
-// What a course of this height uses beyond `least`.
+// What a course of this height uses, beyond its outline's cover if `is_net`.
 pub spec fn surplus(
   job: Job,
+  outlines: [Outline],
   plan: Plan,
   measure: Measure,
   height: Int,
-  least: Int,
+  is_net: Bool,
   c: Int,
 ) -> Int {
-  if job.heights.get(c) == height { used(job, measure, height, plan.course(c)) - least } else { 0 }
+  shape = outlines.get(c) else return 0
+  if shape.height != height { return 0 }
+  used(job, measure, height, plan.course(c))
+    - if is_net { cover_of(job, shape.stretches) } else { 0 }
 }
 
-pub proof fn surpluses_add_up(job: Job, plan: Plan, measure: Measure, height: Int, least: Int) {
-  require is_sound(job, plan)
-  claim range_list(0, plan.courses.size).sum(c => surplus(job, plan, measure, height, least, c))
-    <= on_hand(job, measure, height) - job.heights.count(each => each == height) * least
+pub proof fn surpluses_add_up(
+  job: Job,
+  outlines: [Outline],
+  plan: Plan,
+  measure: Measure,
+  height: Int,
+  is_net: Bool,
+) {
+  require is_sound(job, plan), outlines.size == plan.courses.size
+  claim range_list(0, plan.courses.size)
+      .sum(c => surplus(job, outlines, plan, measure, height, is_net, c))
+    <= on_hand(job, measure, height) - if is_net { total_cover(job, outlines, height) } else { 0 }
 
   stock_suffices(job, plan, measure, height)
   prove every n in 0..=plan.courses.size {
-    range_list(0, n).sum(c => surplus(job, plan, measure, height, least, c))
-        + job.heights[..n].count(each => each == height) * least
+    range_list(0, n).sum(c => surplus(job, outlines, plan, measure, height, is_net, c))
+        + (if is_net { total_cover(job, outlines[..n], height) } else { 0 })
       <= plan.courses[..n].sum(course => used(job, measure, height, course))
   }
 }
 
-// A course's stones reach across the wall if they're given the thickest joints.
-pub proof fn course_is_covered(job: Job, height: Int, course: [Piece]) {
-  require fills_wall(job, height, course)
-  claim used(job, cover(job), height, course) >= job.length + job.thickest_joint
+// What's left to cover of an outline, from a position in stretch `k`.
+pub spec fn cover_from(job: Job, shape: Outline, k: Int, position: Int) -> Int {
+  stretch = shape.stretches.get(k) else return 0
+  stretch.high + job.thickest_joint - position + cover_of(job, shape.stretches[k + 1..])
+}
 
-  prove every n in 1..=course.size {
-    used(job, cover(job), height, course[..n]) >= course[n - 1].end + job.thickest_joint
+pub proof fn cover_goes_on(job: Job, shape: Outline, k: Int) {
+  require 0 <= k < shape.stretches.size
+  claim cover_from(job, shape, k, shape.stretches[k].low) == cover_of(job, shape.stretches[k..])
+
+  prove shape.stretches[k..] == [shape.stretches[k]] + shape.stretches[k + 1..]
+}
+
+// A course's stones from any one on cover the rest of it, if they're given the thickest joints.
+pub proof fn rest_is_covered(job: Job, shape: Outline, course: [Piece], from: Int) {
+  require shape.is_filled_by(job, course), 0 <= from < course.size
+  decreases course.size - from
+  claim used(job, cover(job), shape.height, course[from..])
+    >= cover_from(job, shape, stretch_at(shape.stretches, course[from].start), course[from].start)
+
+  prove outline.is_inside(shape.stretches, course[from])
+    and comes_from_stock(job, shape.height, course[from])
+  prove used(job, cover(job), shape.height, course[from..])
+    >= course[from].end
+      - course[from].start
+      + job.thickest_joint
+      + used(job, cover(job), shape.height, course[from + 1..])
+
+  if from + 1 < course.size {
+    rest_is_covered(job, shape, course, from + 1)
+    prove outline.follows(shape.stretches, course[from], course[from + 1])
+    if not outline.has_joint(shape.stretches, course, from + 1) {
+      cover_goes_on(job, shape, stretch_at(shape.stretches, course[from + 1].start))
+    }
+  } else {
+    outline.ends_are_filled(shape.stretches, course)
   }
 }
 
-// So do its stones from any one on.
-pub proof fn rest_is_covered(job: Job, height: Int, course: [Piece], from: Int) {
-  require fills_wall(job, height, course), 0 <= from < course.size
-  decreases course.size - from
-  claim used(job, cover(job), height, course[from..])
-    >= job.length + job.thickest_joint - course[from].start
+pub proof fn course_is_covered(job: Job, outlines: [Outline], plan: Plan, c: Int) {
+  require is_sound(job, plan), describe(job, outlines), 0 <= c < outlines.size
+  claim used(job, cover(job), outlines[c].height, plan.courses[c])
+    >= cover_of(job, outlines[c].stretches)
 
-  if from + 1 < course.size { rest_is_covered(job, height, course, from + 1) }
+  outline.is_filled(job, c, outlines[c], plan.courses[c])
+  outline.ends_are_filled(outlines[c].stretches, plan.courses[c])
+  rest_is_covered(job, outlines[c], plan.courses[c], 0)
+  cover_goes_on(job, outlines[c], 0)
 }
 
 // The stones of a height have to cover all its courses.
-pub proof fn wall_is_covered(job: Job, plan: Plan, height: Int) {
-  require is_sound(job, plan)
-  claim job.heights.count(each => each == height) * (job.length + job.thickest_joint)
-    <= on_hand(job, cover(job), height)
+pub proof fn wall_is_covered(job: Job, outlines: [Outline], plan: Plan, height: Int) {
+  require is_sound(job, plan), describe(job, outlines)
+  claim total_cover(job, outlines, height) <= on_hand(job, cover(job), height)
 
-  prove every c, course in plan.courses {
-    if job.heights[c] == height {
-      job.length + job.thickest_joint <= used(job, cover(job), height, course)
-    }
+  prove every c in 0..plan.courses.size {
+    surplus(job, outlines, plan, cover(job), height, true, c) >= 0
   } by {
-    course_is_covered(job, height, course)
+    course_is_covered(job, outlines, plan, c)
   }
 
-  courses_add_up(job, plan, cover(job), height, job.length + job.thickest_joint)
+  surpluses_add_up(job, outlines, plan, cover(job), height, true)
+}
+
+// The pieces run from `low` to `high` in stones of this height, with every joint in tolerance.
+pub spec fn run_between(job: Job, height: Int, pieces: [Piece], low: Int, high: Int) -> Bool {
+  pieces.size > 0
+    and pieces[0].start == low
+    and pieces[pieces.size - 1].end == high
+    and (every piece in pieces { comes_from_stock(job, height, piece) })
+    and every i in 1..pieces.size {
+      job.thinnest_joint <= pieces[i].start - pieces[i - 1].end <= job.thickest_joint
+    }
+}
+
+pub proof fn unbroken_course_runs(job: Job, plan: Plan, c: Int) {
+  require is_sound(job, plan), 0 <= c < plan.courses.size, rules.is_unbroken(job, c)
+  claim run_between(job, job.heights[c], plan.courses[c], 0, job.length)
+  claim every i in 1..plan.courses[c].size { rules.is_joint(job, c, plan.courses[c], i) }
+
+  prove rules.fills_wall(job, c, plan.courses[c])
+  prove every i in 1..plan.courses[c].size { rules.is_joint(job, c, plan.courses[c], i) }
+}
+
+pub proof fn stretch_runs(job: Job, shape: Outline, course: [Piece], k: Int) {
+  require shape.is_filled_by(job, course), 0 <= k < shape.stretches.size
+
+  spec first = first_in(shape.stretches, course, k)
+  spec end = first_in(shape.stretches, course, k + 1)
+  claim first < end
+    and run_between(
+      job,
+      shape.height,
+      course[first..end],
+      shape.stretches[k].low,
+      shape.stretches[k].high,
+    )
+
+  outline.stretch_is_filled(shape.stretches, course, k)
+  prove every i in 1..end - first { outline.has_joint(shape.stretches, course, first + i) }
 }
 
 // One course can't take more than there is.
@@ -199,24 +266,37 @@ pub proof fn course_is_stocked(job: Job, plan: Plan, measure: Measure, c: Int) {
 
 // No piece is longer than a length that no stone of its height goes beyond.
 pub proof fn pieces_are_within(job: Job, height: Int, course: [Piece], longest: Int) {
-  require fills_wall(job, height, course), on_hand(job, :beyond(longest), height) == 0
+  require run_between(job, height, course, 0, job.length),
+    on_hand(job, :beyond(longest), height) == 0
   claim every piece in course { piece.end - piece.start <= longest }
 }
 
-// Each stone is at most `length` and what it has beyond that, so a course can't do with too few.
-pub proof fn course_takes_more_than(job: Job, plan: Plan, c: Int, count: Int, length: Int) {
-  require is_sound(job, plan), 0 <= c < plan.courses.size, length > 0
-  require count * (length + job.thickest_joint) + on_hand(job, :beyond(length), job.heights[c])
-    < job.length + job.thickest_joint
-  claim used(job, :each_stone, job.heights[c], plan.courses[c]) > count
+// Each stone is at most `length` and what it has beyond that, so a stretch can't do with too few.
+pub proof fn run_takes_more_than(
+  job: Job,
+  height: Int,
+  pieces: [Piece],
+  low: Int,
+  high: Int,
+  count: Int,
+  length: Int,
+) {
+  require run_between(job, height, pieces, low, high), length > 0
+  require count * (length + job.thickest_joint) + used(job, :beyond(length), height, pieces)
+    < high - low + job.thickest_joint
+  claim pieces.size > count
 
-  (height, course) = (job.heights[c], plan.courses[c])
-  course_is_covered(job, height, course)
-  course_is_stocked(job, plan, :beyond(length), c)
-  prove every n in 0..=course.size {
-    used(job, cover(job), height, course[..n])
-      <= n * (length + job.thickest_joint) + used(job, :beyond(length), height, course[..n])
+  prove every n in 1..=pieces.size {
+    pieces[n - 1].end - low + job.thickest_joint
+      <= n * (length + job.thickest_joint) + used(job, :beyond(length), height, pieces[..n])
   }
 
-  prove used(job, :each_stone, height, course) == course.size
+  prove count * (length + job.thickest_joint) < pieces.size * (length + job.thickest_joint)
+}
+
+pub proof fn pieces_are_counted(job: Job, height: Int, pieces: [Piece]) {
+  require every piece in pieces { comes_from_stock(job, height, piece) }
+  claim used(job, :each_stone, height, pieces) == pieces.size
+
+  prove every n in 0..=pieces.size { used(job, :each_stone, height, pieces[..n]) == n }
 }

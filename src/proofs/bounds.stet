@@ -1,14 +1,14 @@
 // Why the bounds of bands and piles hold for the whole wall.
 part of bounds
 
-// The plan is sound, and has courses of these outlines from `first` up.
+// The plan is sound, and has courses with these outlines from `first` up.
 spec fn has_band(job: Job, plan: Plan, first: Int, outlines: [Outline]) -> Bool {
   rules.is_sound(job, plan)
     and 0 <= first <= job.heights.size - outlines.size
-    and every at, outline in outlines { job.heights[first + at] == outline.height }
+    and every at, outline in outlines { outline.describes(job, first + at) }
 }
 
-// Wherever a sound plan has courses of these outlines, they have at least this many cuts.
+// Wherever a sound plan has courses with these outlines, they have at least this many cuts.
 pub spec fn band_takes(job: Job, outlines: [Outline], cuts: Int) -> Bool {
   every plan: Plan, first: Int {
     if has_band(job, plan, first, outlines) {
@@ -17,17 +17,28 @@ pub spec fn band_takes(job: Job, outlines: [Outline], cuts: Int) -> Bool {
   }
 }
 
-spec fn Band.is_at(self, job: Job, outlines: [Outline]) -> Bool {
+pub proof fn wall_takes(job: Job, wall: [Outline], cuts: Int) {
+  require outline.describe(job, wall), band_takes(job, wall, cuts)
+  claim rules.takes_at_least(job, cuts)
+
+  prove every plan: Plan {
+    if rules.is_sound(job, plan) { cuts <= total_cuts(job, plan.courses) }
+  } by {
+    prove has_band(job, plan, 0, wall)
+  }
+}
+
+spec fn Band.is_at(self, wall: [Outline], outlines: [Outline]) -> Bool {
   @size == outlines.size
-    and @first + @size <= job.heights.size
-    and every at, outline in outlines { job.heights[@first + at] == outline.height }
+    and @first + @size <= wall.size
+    and wall[@first..@first + @size] == outlines
 }
 
 // All that's been found out is true of this job.
 pub spec fn Bounds.are_true_of(self, job: Job) -> Bool {
   @empty.is_untouched(job)
     and (every outlines, band in @bands {
-      band.is_at(job, outlines) and band_takes(job, outlines, band.fewest_cuts)
+      band.is_at(@empty.outlines, outlines) and band_takes(job, outlines, band.fewest_cuts)
     })
     and every height, most in @most_uncut { packing.limits_uncut(job, height, most) }
 }
@@ -48,6 +59,13 @@ proof fn bands_add_up(
     if has_band(job, plan, first, outlines[..end]) {
       lower + upper <= total_cuts(job, plan.courses[first..first + end])
     }
+  } by {
+    prove has_band(job, plan, first, outlines[..middle])
+    prove every at in 0..end - middle {
+      outlines[..end][middle + at].describes(job, first + middle + at)
+    }
+
+    prove has_band(job, plan, first + middle, outlines[middle..end])
   }
 }
 
@@ -55,7 +73,8 @@ proof fn bands_add_up(
 spec fn is_extra(most_uncut: Map<Length, Int>, outlines: [Outline], at: Int) -> Bool {
   outline = outlines.get(at) else return false
   height = outline.height
-  most_uncut.get(height) is some(most)
+  outline.is_unbroken()
+    and most_uncut.get(height) is some(most)
     and outlines[..at + 1].count(each => each.is_unbroken() and each.height == height) > most
 }
 
@@ -109,6 +128,10 @@ proof fn extras_of_height(
     <= band_cuts(job, plan, first, outlines, outlines.size, height, height + 1)
 
   if most_uncut.get(height) is some(most) {
+    prove every at, each in outlines {
+      (each.is_unbroken() and each.height == height) == packing.is_counted(job, height, first + at)
+    }
+
     prove every n in 0..=outlines.size {
       extras(most_uncut, outlines, n, height, height + 1)
         == max(outlines[..n].count(each => each.is_unbroken() and each.height == height) - most, 0)
@@ -172,20 +195,23 @@ proof fn extras_take_cuts(job: Job, outlines: [Outline], most_uncut: Map<Length,
 }
 
 // What a search's `no_way` says of a band.
-spec fn has_no_way(job: Job, courses: [Size], most_cuts: Int?) -> Bool {
+spec fn has_no_way(job: Job, wall: [Outline], courses: [Size], most_cuts: Int?) -> Bool {
   every plan: Plan, first: Int {
-    not Request { courses, most_cuts, order: :upward }.is_met_in(job, plan, first)
+    not Request { courses, most_cuts, order: :upward }.is_met_in(job, wall, plan, first)
   }
 }
 
 proof fn no_way_is_a_bound(
   job: Job,
+  wall: [Outline],
   outlines: [Outline],
   band: Band,
   courses: [Size],
   most_cuts: Int?,
 ) {
-  require band.is_at(job, outlines), has_no_way(job, courses, most_cuts)
+  require outline.describe(job, wall),
+    band.is_at(wall, outlines),
+    has_no_way(job, wall, courses, most_cuts)
   require courses.size == band.size, every at, course in courses { course == band.first + at }
   claim if most_cuts is some(cuts) {
     band_takes(job, outlines, cuts + 1)
@@ -196,7 +222,16 @@ proof fn no_way_is_a_bound(
   request = Request { courses, most_cuts, order: :upward }
   if most_cuts is none {
     prove every plan: Plan { not rules.is_sound(job, plan) } by {
-      prove not request.is_met_in(job, plan, band.first)
+      prove not request.is_met_in(job, wall, plan, band.first)
+    }
+  } else {
+    prove every plan: Plan, first: Int {
+      if has_band(job, plan, first, outlines) {
+        (most_cuts else 0) < total_cuts(job, plan.courses[first..first + outlines.size])
+      }
+    } by {
+      prove not request.is_met_in(job, wall, plan, first)
+      prove every at, course in courses { wall[course] == outlines[at] }
     }
   }
 }

@@ -5,8 +5,10 @@ spec fn covers(spans: [Span], position: Int) -> Bool {
   any span in spans { span.has(position) }
 }
 
-spec fn encloses(slots: [Span], left: Int, right: Int) -> Bool {
-  any slot in slots { slot.low <= left and right <= slot.high }
+spec fn keeps_covering(before: [Span], after: [Span]) -> Bool {
+  every position: Int {
+    if covers(before, position) { covers(after, position) }
+  }
 }
 
 // A joint with these edges has one of the widths, and is in one of the slots.
@@ -14,53 +16,121 @@ spec fn fits(slots: [Span], widths: Span, left: Int, right: Int) -> Bool {
   left <= right and widths.has(right - left) and encloses(slots, left, right)
 }
 
-spec fn run_rightward(slots: [Span]) -> Bool {
-  every j in 0..slots.size {
-    every i in 0..j {
-      slots[i].low <= slots[j].low and slots[i].high <= slots[j].high
+// A joint with these edges is far enough from all the joints of course `c`.
+spec fn is_clear(job: Job, c: Int, pieces: [Piece], left: Int, right: Int) -> Bool {
+  every j in 1..pieces.size {
+    if job.stagger > 0 and rules.is_joint(job, c, pieces, j) {
+      right + job.stagger <= pieces[j - 1].end or pieces[j].start + job.stagger <= left
     }
   }
 }
 
-spec fn has_joints_in(pieces: [Piece], widths: Span) -> Bool {
-  every i in 1..pieces.size { widths.has(pieces[i].start - pieces[i - 1].end) }
-}
-
 // `other` is the course's pieces from end to end, with each joint in tolerance and in a slot.
 spec fn Course.allows(self, other: [Piece]) -> Bool {
-  other.size > 1
-    and rules.has_same_pieces(other, @pieces)
-    and other[0].start == 0
-    and other[other.size - 1].end == @stretches.last()?.high
-    and every i in 1..other.size { fits(@slots, @tolerance, other[i - 1].end, other[i].start) }
+  rules.has_same_pieces(other, @pieces)
+    and outline.fill(@stretches, other)
+    and has_joints_in(@stretches, other, @tolerance.low, @tolerance.high)
+    and outline.keeps_to(@stretches, @slots, other)
 }
 
-spec fn thinnest_joint(pieces: [Piece]) -> Int {
-  range_list(1, pieces.size).map(i => pieces[i].start - pieces[i - 1].end).min() else 0
+// A piece of this length at `from` in stretch `k` can be followed by one at `to`.
+spec fn Course.leads(self, k: Int, from: Int, length: Int, widths: Span, to: Int) -> Bool {
+  stretch = @stretches.get(k) else return false
+  outline.are_apart(@stretches)
+    and stretch.low <= from < from + length <= stretch.high
+    and ((to < stretch.high and fits(@slots, widths, from + length, to))
+      or (from + length == stretch.high and @stretches.get(k + 1)?.low == to))
 }
 
-proof fn joints_are_within_spread(pieces: [Piece]) {
-  claim spread_in(pieces) >= 0
-  claim every i in 1..pieces.size {
-    0 <= pieces[i].start - pieces[i - 1].end - thinnest_joint(pieces) <= spread_in(pieces)
+proof fn next_is_reached(course: Course, other: [Piece], widths: Span, i: Int) {
+  require course.allows(other), has_joints_in(course.stretches, other, widths.low, widths.high)
+  require 0 <= i, i + 1 < other.size
+
+  spec k = stretch_at(course.stretches, other[i].start)
+  claim 0 <= k < course.stretches.size
+    and course.leads(
+      k,
+      other[i].start,
+      course.pieces[i].end - course.pieces[i].start,
+      widths,
+      other[i + 1].start,
+    )
+
+  prove outline.is_inside(course.stretches, other[i])
+    and outline.is_inside(course.stretches, other[i + 1])
+  prove outline.follows(course.stretches, other[i], other[i + 1])
+  prove if has_joint(course.stretches, other, i + 1) {
+    fits(course.slots, widths, other[i].end, other[i + 1].start)
   }
-
-  widths = range_list(1, pieces.size).map(i => pieces[i].start - pieces[i - 1].end)
-  prove every i in 1..pieces.size { widths[i - 1] == pieces[i].start - pieces[i - 1].end }
 }
 
-// The first `count` pieces and the joints after them take up the wall as far as the next piece.
-proof fn mortar_adds_up(pieces: [Piece], other: [Piece], count: Int, thinnest: Int, thickest: Int) {
-  require rules.has_same_pieces(other, pieces), 0 <= count < other.size, other[0].start == 0
-  require every i in 1..other.size { thinnest <= other[i].start - other[i - 1].end <= thickest }
-  claim count * thinnest
-    <= other[count].start - pieces[..count].sum(piece => piece.length())
-    <= count * thickest
-
-  if count > 0 { mortar_adds_up(pieces, other, count - 1, thinnest, thickest) }
+spec fn Course.widths_in(self, pieces: [Piece]) -> [Int] {
+  range_list(1, pieces.size)
+    .filter(i => has_joint(@stretches, pieces, i))
+    .map(i => pieces[i].start - pieces[i - 1].end)
 }
 
-spec fn spread_in(pieces: [Piece]) -> Int {
-  joints = range_list(1, pieces.size).map(i => pieces[i].start - pieces[i - 1].end)
-  (joints.max() else 0) - (joints.min() else 0)
+spec fn Course.thinnest_joint(self, pieces: [Piece]) -> Int { @widths_in(pieces).min() else 0 }
+
+spec fn Course.spread_in(self, pieces: [Piece]) -> Int {
+  (@widths_in(pieces).max() else 0) - @thinnest_joint(pieces)
+}
+
+proof fn joints_are_within_spread(course: Course, pieces: [Piece]) {
+  claim course.spread_in(pieces) >= 0
+  claim has_joints_in(
+    course.stretches,
+    pieces,
+    course.thinnest_joint(pieces),
+    course.thinnest_joint(pieces) + course.spread_in(pieces),
+  )
+
+  prove every i in 1..pieces.size {
+    if has_joint(course.stretches, pieces, i) {
+      course.widths_in(pieces).has(pieces[i].start - pieces[i - 1].end)
+    }
+  } by {
+    prove range_list(1, pieces.size)[i - 1] == i
+    prove range_list(1, pieces.size).filter(j => has_joint(course.stretches, pieces, j)).has(i)
+  }
+}
+
+// The first `count` pieces and the joints after them take up the stretches as far as the next
+// piece.
+proof fn mortar_adds_up(
+  pieces: [Piece],
+  stretches: [Span],
+  other: [Piece],
+  count: Int,
+  thinnest: Int,
+  thickest: Int,
+) {
+  require rules.has_same_pieces(other, pieces),
+    0 <= count < other.size,
+    outline.fill(stretches, other)
+  require has_joints_in(stretches, other, thinnest, thickest)
+  decreases count
+
+  spec k = stretch_at(stretches, other[count].start)
+  claim k <= count
+    and k < stretches.size
+    and (count - k) * thinnest
+      <= outline.length_of(stretches[..k])
+        + other[count].start
+        - stretches[k].low
+        - pieces[..count].sum(piece => piece.length())
+      <= (count - k) * thickest
+
+  outline.ends_are_filled(stretches, other)
+  prove outline.is_inside(stretches, other[count])
+  if count > 0 {
+    mortar_adds_up(pieces, stretches, other, count - 1, thinnest, thickest)
+    prove outline.follows(stretches, other[count - 1], other[count])
+    if has_joint(stretches, other, count) {
+      prove thinnest <= other[count].start - other[count - 1].end <= thickest
+    } else {
+      prove outline.length_of(stretches[..k])
+        == outline.length_of(stretches[..k - 1]) + stretches[k - 1].high - stretches[k - 1].low
+    }
+  }
 }

@@ -16,6 +16,7 @@ spec fn has_given(pile: Pile, before: Pile, move: Move) -> Bool {
 spec fn Row.is_one_past(self, before: Row) -> Bool {
   placed = @stones.last() else return false
   @pile == before.pile
+    and @outline == before.outline
     and @below == before.below
     and @above == before.above
     and @first_estimate == before.first_estimate
@@ -51,23 +52,21 @@ spec fn Stage.has_made(self, before: Stage, at: Int, move: Move) -> Bool {
   first = before.marks.spans.size
   @is_one_past(before, at)
     and @rows[at].stones.last()?.move == move
+    and @rows[at].stones.last()?.next == first + 1
     and (move.gaps is none
-      or (first + 1 < @marks.spans.size
-        and @rows[at].joints.last() is some(joint)
+      or (@rows[at].joints.last() is some(joint)
+        and joint.after == before.rows[at].stones.size
         and joint.left == first
         and joint.right == first + 1))
-    and first <= @marks.spans.size
+    and first + 1 < @marks.spans.size
 }
 
 // The two marks that come next are at the edges of the goal's next joint in this row.
 spec fn Stage.places_next(self, goal: Goal, places: Places, at: Int) -> Bool {
   i = @rows.get(at)?.stones.size else 0
   places.of(@marks.spans.size) == goal.course(at).get(i)?.end
-    and if goal.course(at).get(i + 1) is some(next) {
-      places.of(@marks.spans.size + 1) == next.start
-    } else {
-      true
-    }
+    and places.of(@marks.spans.size + 1)
+      == (goal.course(at).get(i + 1)?.start else @job.length + @job.thickest_joint)
 }
 
 spec fn Stage.is_ready_for(self, goal: Goal, places: Places, at: Int, move: Move) -> Bool {
@@ -80,13 +79,23 @@ proof fn next_can_be_placed(stage: Stage, goal: Goal, places: Places, at: Int, m
   claim any more: Places { stage.is_ready_for(goal, more, at, move) }
 
   (course, i) = (goal.course(at), stage.rows[at].stones.size)
-  edges: List<Int> = [course[i].end, course.get(i + 1)?.start else 0]
+  edges: List<Int> = [
+    course[i].end,
+    course.get(i + 1)?.start else stage.job.length + stage.job.thickest_joint,
+  ]
   more = Places {
     positions: range_list(0, stage.marks.spans.size).map(mark => places.of(mark)) + edges,
   }
 
   prove every mark in 0..stage.marks.spans.size { more.of(mark) == places.of(mark) }
   prove stage.marks.allows(more)
+  prove every row in 0..stage.open_count {
+    stage.rows[row].lies_at(goal.course(row), more, stage.marks.spans.size)
+  } by {
+    prove stage.rows[row].lies_at(goal.course(row), places, stage.marks.spans.size)
+  }
+
+  prove stage.is_ready_for(goal, more, at, move)
 }
 
 // A joint from `left` to `right` is clear of the neighbor's joints on each side of the gap.
@@ -123,13 +132,14 @@ spec fn Stage.fits(self, places: Places, at: Int, move: Move) -> Bool {
     } else {
       length == kind.length
     })
+    and move.room.has(end)
     and if move.gaps is some(gaps) {
-      0 <= end <= next < @job.length
+      move.room.has(next)
         and @job.thinnest_joint <= next - end <= @job.thickest_joint
         and @keeps_clear(row.below, gaps.below, places, end, next)
         and @keeps_clear(row.above, gaps.above, places, end, next)
     } else {
-      end == @job.length
+      next == move.reach
     }
 }
 
@@ -139,8 +149,9 @@ proof fn next_fits(stage: Stage, goal: Goal, places: Places, at: Int, move: Move
 
   (row, course, i) = (stage.rows[at], goal.course(at), stage.rows[at].stones.size)
   prove places.of(row.next_start()) == course[i].start
-  rules.pieces_keep_apart(stage.job, stage.piles[row.pile].height, course)
-  if i + 1 < course.size {
+  next_piece_fits(stage.job, row, course)
+  prove rules.comes_from_stock(stage.job, row.outline.height, course[i])
+  if has_joint(row.outline.stretches, course, i + 1) {
     gap_is_clear(stage, goal, places, at, i + 1, row.below)
     gap_is_clear(stage, goal, places, at, i + 1, row.above)
   }
@@ -157,7 +168,7 @@ proof fn supply_keeps_up(
   need: Need,
 ) {
   require before.accepts(goal), before.is_next(goal, at, move), after.has_made(before, at, move)
-  require 0 <= pile < before.piles.size
+  require 0 <= pile < before.piles.size, before.rows[at].begins(before.job, goal.course(at))
   claim supply(after.piles[pile], need) - after.demand(goal, pile, need)
     == supply(before.piles[pile], need) - before.demand(goal, pile, need)
 
@@ -176,6 +187,8 @@ proof fn supply_keeps_up(
   if pile == before.rows[at].pile {
     prove rules.comes_from_stock(before.job, before.piles[pile].height, course[i])
     prove course[i..] == [course[i]] + course[i + 1..]
+    next_piece_fits(before.job, before.rows[at], course)
+    need_is_met(before.job, before.rows[at], course, move.reach)
     kinds = before.piles[pile].kinds
     prove after.piles[pile].kinds
       == kinds.with_item_at(move.kind, after.piles[pile].kinds[move.kind])
@@ -207,7 +220,15 @@ proof fn next_follows(
 
   prove after.accepts(goal)
   prove before.rows[at].begins(before.job, goal.course(at))
+
+  next_piece_fits(before.job, before.rows[at], goal.course(at))
   prove after.rows[at].begins(after.job, goal.course(at))
+  prove every row in 0..after.open_count {
+    after.rows[row].lies_at(goal.course(row), places, after.marks.spans.size)
+  } by {
+    prove before.rows[row].lies_at(goal.course(row), places, before.marks.spans.size)
+    cases row == at
+  }
 }
 
 // What `make` promises. It only fails if no solution of the ruler's has room for the move.

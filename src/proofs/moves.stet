@@ -4,6 +4,7 @@ part of search
 // The same row, but that an empty one may have a new forecast.
 spec fn Row.is_like(self, other: Row) -> Bool {
   @pile == other.pile
+    and @outline == other.outline
     and @below == other.below
     and @above == other.above
     and @first_estimate == other.first_estimate
@@ -16,6 +17,7 @@ spec fn Row.is_like(self, other: Row) -> Bool {
 spec fn Stage.has_same_request(self, other: Stage) -> Bool {
   @job == other.job
     and @most_cuts == other.most_cuts
+    and @saves_lintels == other.saves_lintels
     and @open_count == other.open_count
     and @rows.size == other.rows.size
 }
@@ -50,7 +52,53 @@ proof fn same_goals(before: Stage, after: Stage) {
 }
 
 spec fn Stage.has_room(self, at: Int) -> Bool {
-  0 <= at < @open_count <= @rows.size and @rows[at].stones.size <= @rows[at].joints.size
+  0 <= at < @open_count <= @rows.size
+    and @rows[at].stones.size - @rows[at].joints.size < @rows[at].outline.stretches.size
+}
+
+// Where the stretch that the row has got to ends, and where the next one starts.
+spec fn Row.jamb(self) -> Int {
+  @outline.stretches.get(@stones.size - @joints.size)?.high else 0
+}
+
+spec fn Row.far_jamb(self, job: Job) -> Int {
+  @outline.stretches.get(@stones.size - @joints.size + 1)?.low else job.length + job.thickest_joint
+}
+
+// The cover that a stone doesn't use, if it ends its stretch or else the next one starts at `next`.
+spec fn Row.waste(self, job: Job, length: Int, is_flush: Bool, next: Int) -> Int {
+  length
+    + job.thickest_joint
+    - ((if is_flush { @jamb() + job.thickest_joint } else { next }) - @reach())
+}
+
+// What the row's next piece leads to.
+proof fn next_piece_fits(job: Job, row: Row, course: [Piece]) {
+  require row.outline.is_filled_by(job, course),
+    row.begins(job, course),
+    row.stones.size < course.size
+
+  spec i = row.stones.size
+  spec k = row.stones.size - row.joints.size
+  claim 0 <= k < row.outline.stretches.size and course[i].start < course[i].end
+  claim if has_joint(row.outline.stretches, course, i + 1) {
+    stretch_at(row.outline.stretches, course[i + 1].start) == k
+  } else {
+    course[i].end == row.jamb()
+      and if i + 1 < course.size {
+        k + 1 < row.outline.stretches.size
+          and stretch_at(row.outline.stretches, course[i + 1].start) == k + 1
+          and course[i + 1].start == row.far_jamb(job)
+      } else {
+        k + 1 == row.outline.stretches.size
+      }
+  }
+
+  outline.ends_are_filled(row.outline.stretches, course)
+  prove outline.is_inside(row.outline.stretches, course[i])
+  if i + 1 < course.size {
+    prove outline.follows(row.outline.stretches, course[i], course[i + 1])
+  }
 }
 
 // The move lays the goal's next stone in this row.
@@ -64,11 +112,14 @@ spec fn Stage.is_next(self, goal: Goal, at: Int, move: Move) -> Bool {
     and @job.lots.get(piece.stone.lot)?.length == kind.length
     and move.is_cut == rules.is_sawn(@job, piece)
     and move.least_cuts <= cuts_in(@job, course)
-    and move.waste == kind.length + @job.thickest_joint - (move.reach - row.reach())
-    and if i + 1 == course.size {
-      move.gaps is none and move.reach == @job.length + @job.thickest_joint
+    and move.waste == row.waste(@job, kind.length, move.gaps is none, move.reach)
+    and move.room.has(piece.end)
+    and if has_joint(row.outline.stretches, course, i + 1) {
+      move.gaps == @spot_of(goal, at, i + 1).gaps
+        and move.reach >= course[i + 1].start
+        and move.room.has(course[i + 1].start)
     } else {
-      move.gaps == @spot_of(goal, at, i + 1).gaps and move.reach >= course[i + 1].start
+      move.gaps is none and move.reach == row.far_jamb(@job)
     }
 }
 
@@ -90,6 +141,7 @@ spec fn Stage.permits(self, at: Int, slots: [Slot], cuts_allowed: Int, step: Ste
   pile = @piles.get(row.pile) else return false
   kind = pile.kinds.get(step.kind) else return false
   (length, cuts_after) = (step.end - step.start, step.cuts - row.cuts - Int(step.is_cut))
+  k = row.stones.size - row.joints.size
   kind.free > 0
     and (@marks.spans.get(row.next_start()) is some(starts) and starts.has(step.start))
     and (if step.is_cut {
@@ -99,16 +151,18 @@ spec fn Stage.permits(self, at: Int, slots: [Slot], cuts_allowed: Int, step: Ste
     })
     and row.least_cuts() <= step.cuts <= cuts_allowed
     and 0 <= cuts_after <= step.cuts
-    and kind.length + @job.thickest_joint - (step.next - row.reach()) <= pile.spare
+    and row.waste(@job, kind.length, slots.get(step.position) is none, step.next) <= pile.spare
     and if slots.get(step.position) is some(slot) {
       slot.span.low <= step.end
         and step.next <= slot.span.high
         and @job.thinnest_joint <= step.next - step.end <= @job.thickest_joint
-        and row.forecast.admits(row.stretch(), step.next, cuts_after)
+        and row.forecast.admits(k, step.next, cuts_after)
     } else {
       step.position == slots.size
-        and step.end == @job.length
-        and step.next == @job.length + @job.thickest_joint
+        and step.end == row.jamb()
+        and step.next == row.far_jamb(@job)
+        and (k + 1 == row.outline.stretches.size
+          or row.forecast.admits(k + 1, step.next, cuts_after))
     }
 }
 
@@ -118,8 +172,13 @@ spec fn Stage.takes(self, at: Int, slots: [Slot], step: Step, move: Move) -> Boo
   move.kind == step.kind
     and move.is_cut == step.is_cut
     and move.gaps == slots.get(step.position)?.gaps
+    and (if slots.get(step.position) is some(slot) {
+      move.room == slot.room
+    } else {
+      move.room.has(row.jamb())
+    })
     and move.least_cuts <= step.cuts
-    and move.waste == kind.length + @job.thickest_joint - (move.reach - row.reach())
+    and move.waste == row.waste(@job, kind.length, move.gaps is none, move.reach)
     and move.reach >= step.next
     and (move.gaps is not none or move.reach == step.next)
 }
@@ -145,6 +204,30 @@ spec fn Stage.offers_next(self, goal: Goal, at: Int, moves: [Move]) -> Bool {
   any move in moves { @is_next(goal, at, move) }
 }
 
+// The next stone's waste is all that the row's need of spare cover goes down by.
+proof fn need_is_met(job: Job, row: Row, course: [Piece], next: Int) {
+  require row.outline.is_filled_by(job, course),
+    row.begins(job, course),
+    row.stones.size < course.size
+
+  spec i = row.stones.size
+  spec is_flush = not has_joint(row.outline.stretches, course, i + 1)
+
+  require not is_flush or next == row.far_jamb(job)
+
+  claim row.needs(job, row.outline.height, course, :spare)
+    == row.waste(job, job.lots[course[i].stone.lot].length, is_flush, next)
+      + stock.used(job, stock.cover(job), row.outline.height, course[i + 1..])
+      - stock.cover_from(job, row.outline, i - row.joints.size + Int(is_flush), next)
+
+  next_piece_fits(job, row, course)
+  prove rules.comes_from_stock(job, row.outline.height, course[i])
+  prove course[i..] == [course[i]] + course[i + 1..]
+  if is_flush and i + 1 < course.size {
+    stock.cover_goes_on(job, row.outline, i - row.joints.size + 1)
+  }
+}
+
 proof fn next_is_listed(
   search: Search,
   goal: Goal,
@@ -168,7 +251,8 @@ proof fn next_is_listed(
     stage.marks.spans.get(row.next_start()) is some(starts)
       and range.low <= starts.low + 1
       and range.high >= starts.high + kinds[kinds.size - 1].length
-  require search.lists_spots(row, range, slots, joints_in(stage.rows, row.below).size + 1, 0)
+  require row.outline.stretches.get(row.stones.size - row.joints.size) is some(stretch)
+    and search.lists_rooms(row, stretch, range, slots, row.outline.rooms.size)
   require stage.lists_steps(at, slots, cuts_allowed, moves, (kinds.size, 0, 0))
 
   claim stage.offers_next(goal, at, moves)
@@ -178,7 +262,9 @@ proof fn next_is_listed(
     and row.lies_at(course, places, stage.marks.spans.size)
     and i < course.size
   piece = course[i]
-  is_last = i + 1 == course.size
+  prove row.outline.is_filled_by(job, course)
+  next_piece_fits(job, row, course)
+  is_flush = not has_joint(row.outline.stretches, course, i + 1)
   prove places.of(row.next_start()) == piece.start
   prove rules.comes_from_stock(job, stage.piles[row.pile].height, piece)
   prove cuts_in(job, course)
@@ -189,17 +275,27 @@ proof fn next_is_listed(
   kind = kinds.find_where(kind => kind.free > 0 and kind.length == length) else 0
   prove kinds[kind].free > 0 and kinds[kind].length == length
 
-  next = if is_last { job.length + job.thickest_joint } else { course[i + 1].start }
+  next = if is_flush { row.far_jamb(job) } else { course[i + 1].start }
   row_is_supplied(stage, goal, at, :spare)
-  if not is_last {
-    stock.rest_is_covered(job, stage.piles[row.pile].height, course, i + 1)
+  need_is_met(job, row, course, next)
+  if i + 1 < course.size {
+    stock.rest_is_covered(job, row.outline, course, i + 1)
+    prove row.forecast.admits(
+      stretch_at(row.outline.stretches, next),
+      next,
+      cuts_in(job, course[i + 1..]),
+    )
+  }
+
+  if not is_flush {
+    joint_is_inside(job, row.outline, course, i + 1)
     spot_is_open(stage, goal, places, at, i + 1)
     prove range.has(piece.end)
     prove any slot in slots { slot.has(stage.spot_of(goal, at, i + 1)) }
   }
 
-  prove length + job.thickest_joint - (next - row.reach()) <= stage.piles[row.pile].spare
-  position = if is_last {
+  prove row.waste(job, length, is_flush, next) <= stage.piles[row.pile].spare
+  position = if is_flush {
     slots.size
   } else {
     slots.find_where(slot => slot.has(stage.spot_of(goal, at, i + 1))) else 0

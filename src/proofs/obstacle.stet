@@ -1,11 +1,11 @@
 // Why each obvious obstacle rules out every plan.
 part of obstacle
 
-// This many stones can't cover a course, even counting each as `length`, and adding all that the
+// This many stones can't cover a stretch, even counting each as `length`, and adding all that the
 // longer ones have beyond that.
-spec fn fall_short(job: Job, kinds: [Kind], count: Int, length: Int) -> Bool {
+spec fn fall_short(job: Job, kinds: [Kind], stretch: Int, count: Int, length: Int) -> Bool {
   count * (length + job.thickest_joint) + total_worth(kinds, :beyond(length))
-    < job.length + job.thickest_joint
+    < stretch + job.thickest_joint
 }
 
 proof fn longer_stones(job: Job, kinds: [Kind], at: Int) {
@@ -24,36 +24,128 @@ proof fn cover_splits(job: Job, kinds: [Kind], length: Int) {
       + total_worth(kinds, :beyond(length))
 }
 
-proof fn stones_run_out(job: Job, pile: Pile, fewest: Int) {
-  require pile.holds(job, job.lots)
-  require fewest == 0
-    or any kind in pile.kinds { fall_short(job, pile.kinds, fewest - 1, kind.length) }
-  require total_worth(pile.kinds, :each_stone)
-    < job.heights.count(each => each == pile.height) * fewest
-  claim rules.has_no_plan(job)
+proof fn stretches_split(job: Job, stretches: [Span]) {
+  claim cover_of(job, stretches) == length_of(stretches) + stretches.size * job.thickest_joint
 
-  if pile.kinds.first_where(kind => fall_short(job, pile.kinds, fewest - 1, kind.length))
-      is some(kind) {
-    prove every plan: Plan { not rules.is_sound(job, plan) } by {
-      if rules.is_sound(job, plan) {
-        prove every c, course in plan.courses {
-          if job.heights[c] == pile.height {
-            fewest <= stock.used(job, :each_stone, pile.height, course)
-          }
-        } by {
-          stock.course_takes_more_than(job, plan, c, fewest - 1, kind.length)
-        }
+  prove every n in 0..=stretches.size {
+    cover_of(job, stretches[..n]) == length_of(stretches[..n]) + n * job.thickest_joint
+  }
+}
 
-        stock.courses_add_up(job, plan, :each_stone, pile.height, fewest)
-      }
+proof fn total_cover_splits(job: Job, outlines: [Outline], height: Int) {
+  decreases outlines.size
+  claim stock.total_cover(job, outlines, height)
+    == total_length(outlines, height) + stretch_count(outlines, height) * job.thickest_joint
+
+  if outlines.last() is some(last) {
+    total_cover_splits(job, outlines[..outlines.size - 1], height)
+    stretches_split(job, last.stretches)
+  }
+}
+
+// The course fills its outline, with no longer stones than these.
+spec fn is_made_of(job: Job, kinds: [Kind], shape: Outline, course: [Piece]) -> Bool {
+  shape.is_filled_by(job, course) and every kind in kinds {
+    stock.used(job, :beyond(kind.length), shape.height, course)
+      <= total_worth(kinds, :beyond(kind.length))
+  }
+}
+
+// The stones of this height in the lowest `count` courses.
+spec fn stones_in(job: Job, plan: Plan, height: Int, count: Int) -> Int {
+  if not (0 <= count <= plan.courses.size) { return 0 }
+  plan.courses[..count].sum(course => stock.used(job, :each_stone, height, course))
+}
+
+proof fn course_is_counted(job: Job, outlines: [Outline], pile: Pile, plan: Plan, c: Int) {
+  require describe(job, outlines), pile.holds(job, outlines, job.lots)
+  require rules.is_sound(job, plan), 0 <= c < outlines.size
+
+  spec added = stones_in(job, plan, pile.height, c + 1) - stones_in(job, plan, pile.height, c)
+  claim added >= 0
+  claim if outlines[c].height == pile.height {
+    is_made_of(job, pile.kinds, outlines[c], plan.courses[c]) and added == plan.courses[c].size
+  }
+
+  prove added == stock.used(job, :each_stone, pile.height, plan.courses[c])
+  if outlines[c].height == pile.height {
+    outline.is_filled(job, c, outlines[c], plan.courses[c])
+    stock.pieces_are_counted(job, pile.height, plan.courses[c])
+    prove every kind in pile.kinds {
+      stock.used(job, :beyond(kind.length), pile.height, plan.courses[c])
+        <= total_worth(pile.kinds, :beyond(kind.length))
+    } by {
+      stock.course_is_stocked(job, plan, :beyond(kind.length), c)
     }
   }
 }
 
-proof fn longest_is_last(job: Job, pile: Pile, limit: Int) {
-  require pile.holds(job, job.lots), pile.kinds.size > 0
-  require pile.kinds[pile.kinds.size - 1].length <= limit
+proof fn stretch_takes(
+  job: Job,
+  kinds: [Kind],
+  shape: Outline,
+  course: [Piece],
+  k: Int,
+  fewest: Int,
+) {
+  require is_made_of(job, kinds, shape, course), 0 <= k < shape.stretches.size
+
+  spec stretch = shape.stretches[k]
+
+  require fewest == 0 or any kind in kinds {
+    fall_short(job, kinds, stretch.high - stretch.low, fewest - 1, kind.length)
+  }
+
+  claim first_in(shape.stretches, course, k) + fewest <= first_in(shape.stretches, course, k + 1)
+
+  stock.stretch_runs(job, shape, course, k)
+  pieces = course[first_in(shape.stretches, course, k)..first_in(shape.stretches, course, k + 1)]
+  if kinds.first_where(
+    kind => fall_short(job, kinds, stretch.high - stretch.low, fewest - 1, kind.length)
+  ) is some(kind) {
+    prove stock.used(job, :beyond(kind.length), shape.height, pieces)
+      <= stock.used(job, :beyond(kind.length), shape.height, course)
+    stock.run_takes_more_than(
+      job,
+      shape.height,
+      pieces,
+      stretch.low,
+      stretch.high,
+      fewest - 1,
+      kind.length,
+    )
+  }
+}
+
+proof fn longest_is_last(job: Job, outlines: [Outline], pile: Pile, limit: Int) {
+  require pile.holds(job, outlines, job.lots)
+  require pile.kinds.size == 0 or pile.kinds[pile.kinds.size - 1].length <= limit
   claim stock.on_hand(job, :beyond(limit), pile.height) == 0
+}
+
+proof fn piece_is_within(job: Job, height: Int, piece: Piece, longest: Int) {
+  require rules.comes_from_stock(job, height, piece),
+    stock.on_hand(job, :beyond(longest), height) == 0
+  claim piece.end - piece.start <= longest
+
+  prove stock.lot_worth(:beyond(longest), height, job.lots[piece.stone.lot])
+    <= stock.on_hand(job, :beyond(longest), height)
+}
+
+proof fn no_plan_has_lintel(job: Job, opening: Opening, height: Int, needed: Int) {
+  require lacks_lintel(job, opening, height, needed)
+  claim rules.has_no_plan(job)
+
+  prove every plan: Plan { not rules.is_sound(job, plan) } by {
+    if rules.is_sound(job, plan) {
+      course = plan.courses[opening.last + 1]
+      prove rules.is_sound_course(job, opening.last + 1, course)
+      prove rules.has_lintel(opening, opening.last + 1, course)
+      prove every piece in course { piece.end - piece.start < needed } by {
+        piece_is_within(job, height, piece, needed - 1)
+      }
+    }
+  }
 }
 
 // A joint that's clear of a course's joints lies well within one of its stones.
@@ -80,11 +172,20 @@ proof fn no_plan_bridges(job: Job, c: Int, n: Int, longest: Length, neighbors_lo
   require stock.on_hand(job, :beyond(longest), job.heights[c]) == 0
   require stock.on_hand(job, :beyond(neighbors_longest), job.heights[n]) == 0
   require cannot_bridge(job, longest, neighbors_longest)
+  require rules.is_unbroken(job, c), rules.is_unbroken(job, n)
   claim rules.has_no_plan(job)
 
   prove every plan: Plan { not rules.is_sound(job, plan) } by {
     if rules.is_sound(job, plan) {
       (course, other) = (plan.courses[c], plan.courses[n])
+      stock.unbroken_course_runs(job, plan, c)
+      stock.unbroken_course_runs(job, plan, n)
+      prove if n == c - 1 {
+        rules.is_staggered(job, c, course, other)
+      } else {
+        rules.is_staggered(job, n, other, course)
+      }
+
       stock.pieces_are_within(job, job.heights[c], course, longest)
       stock.pieces_are_within(job, job.heights[n], other, neighbors_longest)
       prove every j in 1..other.size {

@@ -48,6 +48,8 @@ pub spec fn can_lay(
   course: [Piece],
 ) -> Bool {
   is_rising(lengths)
+    and 0 <= stretch.low
+    and stretch.high <= max_number
     and run_rightward(slots)
     and course.size > 0
     and course[course.size - 1].end == stretch.high

@@ -261,7 +261,7 @@ proof fn piece_has_kind(job: Job, kinds: [Kind], height: Int, piece: Piece) {
 
 proof fn uncut_course_is_mix(job: Job, kinds: [Kind], height: Int, course: [Piece]) {
   require are_all_of(job, height, kinds),
-    rules.fills_wall(job, height, course),
+    stock.run_between(job, height, course, 0, job.length),
     rules.cuts_in(job, course) == 0
   claim mix_of(job, kinds, course).fills(job, kinds)
   claim every at, kind in kinds {
@@ -303,7 +303,7 @@ spec fn batch_of(job: Job, kinds: [Kind], height: Int, plan: Plan, count: Int) -
   if count <= 0 { return Batch { mixes: [] } }
   lower = batch_of(job, kinds, height, plan, count - 1)
   course = plan.course(count - 1)
-  if job.heights.get(count - 1) != height or rules.cuts_in(job, course) > 0 { return lower }
+  if not is_counted(job, height, count - 1) or rules.cuts_in(job, course) > 0 { return lower }
   Batch { mixes: lower.mixes + [mix_of(job, kinds, course)] }
 }
 
@@ -324,7 +324,8 @@ proof fn batch_is_used(job: Job, kinds: [Kind], height: Int, plan: Plan, count: 
 
   if count > 0 {
     batch_is_used(job, kinds, height, plan, count - 1)
-    if job.heights[count - 1] == height and rules.cuts_in(job, plan.course(count - 1)) == 0 {
+    if is_counted(job, height, count - 1) and rules.cuts_in(job, plan.course(count - 1)) == 0 {
+      stock.unbroken_course_runs(job, plan, count - 1)
       uncut_course_is_mix(job, kinds, height, plan.course(count - 1))
     }
   }

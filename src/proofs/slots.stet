@@ -23,7 +23,15 @@ spec fn Spot.is_open(self, job: Job, marks: State, under: [Joint], over: [Joint]
 }
 
 spec fn Slot.has(self, spot: Spot) -> Bool {
-  @gaps == spot.gaps and @span.low <= spot.left and spot.right <= @span.high
+  @gaps == spot.gaps
+    and @span.low <= spot.left
+    and spot.right <= @span.high
+    and @room.low <= spot.left
+    and spot.right <= @room.high
+}
+
+spec fn are_wide(slots: [Slot]) -> Bool {
+  every slot in slots { slot.span.low <= slot.span.high }
 }
 
 spec fn joints_in(rows: [Row], neighbor: Size?) -> [Joint] {
@@ -31,25 +39,53 @@ spec fn joints_in(rows: [Row], neighbor: Size?) -> [Joint] {
   rows.get(row)?.joints else []
 }
 
-// Every open spot in the range is listed, if its gaps come before these.
+spec fn Search.is_open(self, row: Row, spot: Spot) -> Bool {
+  spot.is_open(@job, @ruler.state(), joints_in(@rows, row.below), joints_in(@rows, row.above))
+}
+
+// Every open spot in the room and the range is listed, if its gaps come before these.
 spec fn Search.lists_spots(
   self,
   row: Row,
+  room: Span,
   range: Span,
   slots: [Slot],
   below: Int,
   above: Int,
 ) -> Bool {
-  (every slot in slots { slot.span.low <= slot.span.high }) and every spot: Spot {
+  every spot: Spot {
     if range.has(spot.left)
-        and spot.is_open(
-          @job,
-          @ruler.state(),
-          joints_in(@rows, row.below),
-          joints_in(@rows, row.above),
-        )
+        and room.low <= spot.left
+        and spot.right <= room.high
+        and @is_open(row, spot)
         and (spot.gaps.below < below or (spot.gaps.below == below and spot.gaps.above < above)) {
       any slot in slots { slot.has(spot) }
+    }
+  }
+}
+
+// Every open spot in the stretch and the range is listed, if it's in one of the first `count`
+// rooms.
+spec fn Search.lists_rooms(
+  self,
+  row: Row,
+  stretch: Span,
+  range: Span,
+  slots: [Slot],
+  count: Int,
+) -> Bool {
+  are_wide(slots) and every spot: Spot {
+    every at, room in row.outline.rooms {
+      if outline.are_rising(row.outline.rooms)
+          and at < count
+          and range.has(spot.left)
+          and room.low <= spot.left
+          and spot.right <= room.high
+          and stretch.low < spot.left
+          and spot.right < stretch.high
+          and @is_open(row, spot) {
+        any slot in slots { slot.has(spot) }
+      }
     }
   }
 }

@@ -5,6 +5,7 @@ part of search
 spec data Stage {
   job: Job,
   most_cuts: Int?,
+  saves_lintels: Bool,
   piles: List<Pile>,
   rows: List<Row>,
   open_count: Size,
@@ -15,6 +16,7 @@ spec fn Search.stage(self) -> Stage {
   Stage {
     job: @job,
     most_cuts: @most_cuts,
+    saves_lintels: @saves_lintels,
     piles: @piles,
     rows: @rows,
     open_count: @open_count,
@@ -29,19 +31,39 @@ type Goal = Plan
 spec fn Stage.clears(self, goal: Goal, row: Int, neighbor: Size?) -> Bool {
   other = neighbor else return true
   if other >= @open_count { return joints_in(@rows, neighbor).is_empty() }
+  one = @rows.get(row) else return false
+  two = @rows.get(other) else return false
   other != row
     and @job.stagger > 0
-    and is_staggered(@job, row, goal.course(row), goal.course(other))
+    and are_staggered(@job, one.outline, goal.course(row), two.outline, goal.course(other))
+}
+
+spec fn are_staggered(
+  job: Job,
+  one: Outline,
+  course: [Piece],
+  two: Outline,
+  other: [Piece],
+) -> Bool {
+  every i in 1..course.size {
+    every j in 1..other.size {
+      if has_joint(one.stretches, course, i) and has_joint(two.stretches, other, j) {
+        rules.joint_distance(course, i, other, j) >= job.stagger
+      }
+    }
+  }
 }
 
 // The goal keeps the rules, within the cuts allowed.
 spec fn Stage.accepts(self, goal: Goal) -> Bool {
   goal.courses.size == @open_count <= @rows.size
+    and not @saves_lintels
     and (if @most_cuts is some(most) { total_cuts(@job, goal.courses) <= most } else { true })
     and (every pile in @piles { rise_in_length(pile.kinds) })
     and every at in 0..@open_count {
       @piles.get(@rows[at].pile) is some(pile)
-        and fills_wall(@job, pile.height, goal.course(at))
+        and pile.height == @rows[at].outline.height
+        and @rows[at].outline.is_filled_by(@job, goal.course(at))
         and @clears(goal, at, @rows[at].below)
         and @clears(goal, at, @rows[at].above)
     }
@@ -54,7 +76,12 @@ spec fn Row.foresees(self, job: Job, course: [Piece]) -> Bool {
 // The row's stones are the first of this course, and nothing that it expects rules out the others.
 spec fn Row.begins(self, job: Job, course: [Piece]) -> Bool {
   @stones.size <= course.size
-    and @joints.size == min(@stones.size, course.size - 1)
+    and @stones.size - @joints.size
+      == if course.get(@stones.size) is some(next) {
+        stretch_at(@outline.stretches, next.start)
+      } else {
+        @outline.stretches.size
+      }
     and @cuts == cuts_in(job, course[..@stones.size])
     and @least_cuts() <= cuts_in(job, course)
     and (@stones.size == course.size or course[@stones.size].start <= @reach())
@@ -63,12 +90,23 @@ spec fn Row.begins(self, job: Job, course: [Piece]) -> Bool {
 
 // The row's joints have marks, whose places are the course's.
 spec fn Row.lies_at(self, course: [Piece], places: Places, mark_count: Int) -> Bool {
-  @joints.size < course.size and every i, joint in @joints {
-    joint.left < mark_count
-      and joint.right < mark_count
-      and places.of(joint.left) == course[i].end
-      and places.of(joint.right) == course[i + 1].start
-  }
+  @next_start() < mark_count
+    and (if course.get(@stones.size) is some(next) {
+      places.of(@next_start()) == next.start
+    } else {
+      true
+    })
+    and (every j in 0..@joints.size {
+      every i in 0..j { @joints[i].after < @joints[j].after }
+    })
+    and every joint in @joints {
+      joint.after < @stones.size
+        and has_joint(@outline.stretches, course, joint.after + 1)
+        and joint.left < mark_count
+        and joint.right < mark_count
+        and places.of(joint.left) == course[joint.after].end
+        and places.of(joint.right) == course[joint.after + 1].start
+    }
 }
 
 // What a row still has to take from a pile: its stones of one length, or the cover that it wastes.
@@ -79,8 +117,8 @@ spec fn Row.needs(self, job: Job, height: Int, course: [Piece], need: Need) -> I
   rest = course[@stones.size..]
   match need {
     :stones(length) => stock.used(job, :of_length(length), height, rest)
-    :spare =>
-      stock.used(job, stock.cover(job), height, rest) - (job.length + job.thickest_joint - @reach())
+    :spare => stock.used(job, stock.cover(job), height, rest)
+      - stock.cover_from(job, @outline, @stones.size - @joints.size, @reach())
   }
 }
 
@@ -135,7 +173,7 @@ spec fn Stage.gap_of(self, goal: Goal, at: Int, i: Int, neighbor: Size?) -> Size
   other = goal.course(neighbor else -1)
   left = goal.course(at).get(i - 1)?.end else 0
   joints = joints_in(@rows, neighbor)
-  range_list(0, joints.size).find_where(j => (other.get(j + 1)?.start else 0) + @job.stagger > left)
+  joints.find_where(joint => (other.get(joint.after + 1)?.start else 0) + @job.stagger > left)
     else joints.size
 }
 
@@ -156,7 +194,8 @@ spec fn Stage.spot_of(self, goal: Goal, at: Int, i: Int) -> Spot {
 // it.
 proof fn gap_is_clear(stage: Stage, goal: Goal, places: Places, at: Int, i: Int, neighbor: Size?) {
   require stage.accepts(goal), stage.has_places(goal, places), stage.clears(goal, at, neighbor)
-  require 0 <= at < stage.open_count, 1 <= i < goal.course(at).size
+  require 0 <= at < stage.open_count,
+    has_joint(stage.rows[at].outline.stretches, goal.course(at), i)
   claim every j, joint in joints_in(stage.rows, neighbor) {
     joint.left < stage.marks.spans.size
       and joint.right < stage.marks.spans.size
@@ -169,12 +208,39 @@ proof fn gap_is_clear(stage: Stage, goal: Goal, places: Places, at: Int, i: Int,
 
   if neighbor is some(other) and other < stage.open_count {
     prove stage.rows[other].lies_at(goal.course(other), places, stage.marks.spans.size)
+    (joints, course) = (stage.rows[other].joints, goal.course(other))
+    outline.pieces_are_in_order(stage.rows[other].outline.stretches, course)
+    prove every piece in course { piece.start < piece.end }
+    prove every joint in joints {
+      rules.joint_distance(goal.course(at), i, course, joint.after + 1) >= stage.job.stagger
+    }
+
+    gap = stage.gap_of(goal, at, i, neighbor)
+    prove every j, joint in joints {
+      if j >= gap {
+        course[joints[gap].after + 1].start <= course[joint.after + 1].start
+      }
+    }
   }
+}
+
+proof fn joint_is_inside(job: Job, shape: Outline, course: [Piece], i: Int) {
+  require shape.is_filled_by(job, course), has_joint(shape.stretches, course, i)
+  claim shape.stretches.get(stretch_at(shape.stretches, course[i].start)) is some(stretch)
+    and 0 <= stretch.low < course[i - 1].end
+    and course[i].start < stretch.high <= job.length
+  claim job.thinnest_joint <= course[i].start - course[i - 1].end <= job.thickest_joint
+  claim outline.are_rising(shape.rooms)
+    and encloses(shape.rooms, course[i - 1].end, course[i].start)
+
+  prove outline.is_inside(shape.stretches, course[i - 1])
+    and outline.is_inside(shape.stretches, course[i])
 }
 
 proof fn spot_is_open(stage: Stage, goal: Goal, places: Places, at: Int, i: Int) {
   require stage.accepts(goal), stage.has_places(goal, places)
-  require 0 <= at < stage.open_count, 1 <= i < goal.course(at).size
+  require 0 <= at < stage.open_count,
+    has_joint(stage.rows[at].outline.stretches, goal.course(at), i)
   claim stage.spot_of(goal, at, i).is_open(
     stage.job,
     stage.marks,
@@ -182,6 +248,7 @@ proof fn spot_is_open(stage: Stage, goal: Goal, places: Places, at: Int, i: Int)
     joints_in(stage.rows, stage.rows[at].above),
   )
 
+  joint_is_inside(stage.job, stage.rows[at].outline, goal.course(at), i)
   gap_is_clear(stage, goal, places, at, i, stage.rows[at].below)
   gap_is_clear(stage, goal, places, at, i, stage.rows[at].above)
 }
@@ -199,7 +266,7 @@ proof fn row_is_supplied(stage: Stage, goal: Goal, at: Int, need: Need) {
     if stage.rows[row].pile == pile and stage.rows[row].stones.size < goal.course(row).size {
       stock.rest_is_covered(
         stage.job,
-        stage.piles[pile].height,
+        stage.rows[row].outline,
         goal.course(row),
         stage.rows[row].stones.size,
       )
@@ -243,39 +310,36 @@ proof fn course_can_be_laid(
   require lengths == search.piles[search.rows[at].pile].kinds
     .filter(kind => kind.free > 0)
     .map(kind => kind.length)
-  require search.lists_spots(
+  require search.lists_rooms(
     search.rows[at],
     Span { low: 0, high: search.job.length },
+    Span { low: 0, high: search.job.length },
     slots,
-    joints_in(search.rows, search.rows[at].below).size + 1,
-    0,
+    search.rows[at].outline.rooms.size,
   )
   require run_rightward(spans),
     every slot in slots {
       any span in spans { span.contains(slot.span) }
     }
 
-  claim can_lay(
-    search.job,
-    Span { low: 0, high: search.job.length },
-    lengths,
-    spans,
-    goal.course(at),
-  )
+  claim can_lay(search.job, search.rows[at].outline.stretches, lengths, spans, goal.course(at))
 
   (stage, course) = (search.stage(), goal.course(at))
-  rules.pieces_keep_apart(stage.job, stage.piles[stage.rows[at].pile].height, course)
+  shape = stage.rows[at].outline
+  prove shape.is_filled_by(stage.job, course)
   prove every i, piece in course { can_make(stage.job, lengths, piece) } by {
     stone_is_free(stage, goal, at, i)
   }
 
   prove every places: Places {
     every i in 1..course.size {
-      if stage.follows(goal, places) {
+      if stage.follows(goal, places) and has_joint(shape.stretches, course, i) {
         is_joint(stage.job, spans, course[i - 1].end, course[i].start)
       }
     }
   } by {
+    joint_is_inside(stage.job, shape, course, i)
     spot_is_open(stage, goal, places, at, i)
+    prove any slot in slots { slot.has(stage.spot_of(goal, at, i)) }
   }
 }
