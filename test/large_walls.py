@@ -14,6 +14,7 @@ class Job:
     joint: tuple = (8, 12)
     stagger: int = 100
     kerf: int = 4
+    openings: tuple = ()  # Each is (from, to, first, last, bearing).
 
 
 def run(job, effort):
@@ -24,6 +25,7 @@ def run(job, effort):
         f"stagger {job.stagger}",
         f"kerf {job.kerf}",
     ] + ["stone %d %d %d" % lot for lot in job.lots]
+    lines += ["opening %d %d %d %d %d" % opening for opening in job.openings]
     command = [os.environ["PROGRAM"], "--effort", str(effort)]
     return subprocess.run(command, input="\n".join(lines), capture_output=True, text=True)
 
@@ -113,6 +115,21 @@ def salvaged_wall(length, heights, spare):
     return Job(length, heights, lots)
 
 
+def expect_open_plan(job, effort):
+    """The job gets a plan that leaves its openings clear, under whole lintels."""
+    result = run(job, effort)
+    assert result.returncode == 0, result
+    courses = [table_rows(course) for course in result.stdout.split("\n\n")[1:-2]]
+    for start, end, first, last, bearing in job.openings:
+        for rows in courses[first - 1 : last]:
+            at = rows.index(["opening", str(start), str(end), str(end - start), "-"])
+            assert int(rows[at - 1][2]) == start and int(rows[at + 1][1]) == end
+        assert any(
+            row[-1] == "lintel" and int(row[1]) <= start - bearing and end + bearing <= int(row[2])
+            for row in courses[last]
+        )
+
+
 def main():
     expect_plan(salvaged_wall(6000, [200, 150, 200, 100] * 3, 0.01), 10, "Proven minimum", 0)
     expect_plan(salvaged_wall(100_000, [200, 150, 250, 100] * 10, 0.1), 10, "Proven minimum", 0)
@@ -129,6 +146,16 @@ def main():
 
     # Both the stagger and the few half blocks limit this wall, and no bound sees the two together.
     expect_plan(Job(4490, [215] * 20, [(440, 215, 400), (215, 215, 8)]), 1, "Best found", 12)
+
+    # A house front, and then a terrace and a tower with a hundred windows each.
+    front = ((900, 2100, 4, 9, 150), (3500, 4400, 1, 10, 150), (5900, 7100, 4, 9, 150))
+    stones = [(440, 200, 110), (327, 200, 130), (1550, 200, 2), (1200, 200, 1)]
+    expect_open_plan(Job(8000, [200] * 12, stones, openings=front), 1)
+    stones = blocks + [(1300, 200, 100)]
+    terrace = tuple((x + 800, x + 1700, 2, 3, 150) for x in range(0, 250_000, 2500))
+    expect_open_plan(Job(250_000, [200] * 5, stones, openings=terrace), 1)
+    tower = tuple((800, 1700, c + 2, c + 4, 150) for c in range(0, 600, 6))
+    expect_open_plan(Job(2500, [200] * 600, stones, openings=tower), 1)
 
     # These have the largest numbers that a job can hold.
     most = 10**9
