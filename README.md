@@ -27,6 +27,21 @@ Sizes are whole numbers up to a billion, in any one unit.
     stone 520    150    3
     stone 300    150
 
+### Doors and windows
+Each has a line `opening FROM TO FIRST LAST [BEARING]`. It runs from position FROM to TO, through
+courses FIRST to LAST, and its sides are its jambs.
+
+    opening 400 1300 1 9 150   # a door, under a stone lintel that bears 150 on each side
+    opening 2000 3000 4 9      # a window, under steel
+
+- Stone meets each jamb flush, with no joint.
+- In the courses just under and just over an opening, joints keep the stagger from both jambs.
+- With a BEARING, one piece in the course above covers the opening and both bearings. It comes from
+  the same stock as the rest, may be cut, and may carry several openings.
+
+An opening can't reach the wall's end or touch another, even at a corner. A bearing needs a course
+over it, and can't run past the wall's end or into another opening.
+
 ## The plan
 It has a table for each course, the cutting list, and the stones left over. Positions are measured
 from the wall's left end. Stone `4-3` is the third stone from the fourth `stone` line.
@@ -43,6 +58,8 @@ from the wall's left end. Stone `4-3` is the third stone from the fourth `stone`
       stone  height  length  cut to  offcut  course
       4-3       150     520     440      76       2
       2-3       200     440     310     126       3
+
+An opening has a row of its own, and a lintel's row ends in `lintel` or `cut lintel`.
 
 Each course's joints are as even as the stagger allows: moving that course's stones alone couldn't
 lessen its spread, which is its thickest joint less its thinnest.
@@ -71,12 +88,19 @@ long with `--effort 100`. The default effort is 10. Walls are hardest when many 
 shorter than twice the stagger, since those can't bridge a joint. The effort doesn't limit the
 evening of joints. That's quick, unless a course has thousands of stones and a tiny stagger.
 
+A house front of 8 m and 12 courses nearly always has a plan within a second, and is then searched
+like any hard wall. It often ends in "Best found". It may end in "Gave up" if lintels in neighboring
+courses only just fit over a narrow pier, or if each lintel has a stone that's long enough but there
+are too few for them all.
+
 ## What's proved, and what isn't
 - **Checked on every run, by a proved check.** Every course runs from end to end in stones of its
-  height. Every joint is in tolerance, and staggered from those below. Every stone is on hand and is
-  used once. Every cut piece is at least the shortest allowed, and fits in its stone with the saw's
-  waste. It's proved that the check accepts exactly the plans that keep these rules, and that the
-  planner returns no plan that fails it. If the search ever made one, the program would stop.
+  height, flush to each jamb and with no stone in an opening. Every joint is in tolerance, and
+  staggered from those below and from the corners of openings. Every stone lintel is one piece with
+  its full bearing. Every stone is on hand and is used once. Every cut piece is at least the
+  shortest allowed, and fits in its stone with the saw's waste. It's proved that the check accepts
+  exactly the plans that keep these rules, and that the planner returns no plan that fails it. If
+  the search ever made one, the program would stop.
 - **Proved: the verdict is true, for every job.** "Plan" here means one that keeps the rules above,
   as NOTES.md reads them.
   - No plan has fewer cuts than a "Proven minimum".
@@ -91,9 +115,10 @@ evening of joints. That's quick, unless a course has thousands of stones and a t
 - **Proved: which cuts are picked for a warning.** They're every sliver and nothing else, or none if
   the job has a `shortest`.
 - **Proved: some numbers in the reason after "Impossible".** The stones, their thickest joints and
-  the shortfall add up to the courses. The count of stones on hand is the job's. If one of two
-  courses is said to need a longer stone, the job has neither stone, and no stock builds the wall
-  without one of them. Getting one may not be enough.
+  the shortfall add up to the courses, less their openings. The count of stones on hand is the
+  job's. A missing lintel has the height and length that its opening needs, and no such stone is on
+  hand. If one of two courses is said to need a longer stone, the job has neither stone, and no
+  stock builds the wall without one of them. Getting one may not be enough.
 - **Proved: the report's numbers, before they're put in tables.** What's printed is the report of
   the planner's verdict on the job as it was read. It begins with that verdict, the plan's cuts and
   any bound. The cutting list has each cut piece once and nothing else, and the piece, the saw's
@@ -103,22 +128,26 @@ evening of joints. That's quick, unless a course has thousands of stones and a t
   - That the planner gets an answer, in good time and without crashing. One that always gave up
     would satisfy the proofs. It's compared with a planner that tries everything, on thousands of
     tiny walls, and on the same walls in much finer units. It's also run on thousands of walls of
-    real size that were built around a known plan, and on a few huge ones. Walls with plenty of
-    long stones have to get a plan, in any unit and with loose or fixed joints.
+    real size that were built around a known plan, and on a few huge ones. Walls with plenty of long
+    stones have to get a plan, in any unit and with loose or fixed joints. Those tiny and planted
+    walls come with and without openings, and some house fronts have to get a plan quickly.
   - That evening ends, and that it leaves a plan alone if it's already even. It's compared with a
     model that tries every width for every joint.
   - Printing the warnings: their wording, order and place, and the `shortest` that they advise.
-  - Reading the job, the exit codes, and putting the positions and other numbers in their columns.
-    The reports of thousands of walls are read back, and each number is checked against the job.
-  - The rest of the reason after "Impossible": its wording, how many stones the courses take, the
-    longest stones on hand, which courses a search found no way to lay, and the line about offcuts.
+  - Reading the job and finding its mistakes, the exit codes, marking openings and lintels, and
+    putting the positions and other numbers in their columns. The reports of thousands of walls are
+    read back, and each number is checked against the job.
+  - The rest of the reason after "Impossible": its wording, which missing lintel is named first, how
+    many stones the courses take, the longest stones on hand, which courses a search found no way to
+    lay, and the line about offcuts.
 
 ## How it works
 src/planner.stet takes turns between finding better plans (rework) and proving that there are none
 (bounds and packing). Rework and bounds share one exhaustive search (search), which chooses stones
 and the order of joints, and leaves exact positions open until the end (ruler). Once the stones and
 cuts are chosen, evening moves them to even out the joints. src/rules.stet has the rules and their
-check.
+check. The planner sees a course as its outline: the stretches between its jambs, and the rooms that
+corners and lintels leave for joints. src/lintels.stet keeps long stones for the lintels.
 
 The claims about the verdict and the joints are on `solve`, in src/planner.stet. Each part that
 rules plans out claims that it rules out no sound one, and the lemmas for that are in src/proofs/
