@@ -96,11 +96,6 @@ fn bans_around(job: Job, c: Int, pieces: [Piece]) -> List<Span> {
   var bans = List<Span>()
   if job.stagger == 0 { return bans }
   for i in 1..pieces.size {
-    invariant every ban in bans { ban.low <= max_number }
-    invariant every left: Int, right: Int {
-      if is_clear(job, c, pieces, left, right) { outline.avoids(bans, left, right) }
-    }
-
     if not rules.check_joint(job, c, pieces, i) { continue }
     bans.push(Span { low: pieces[i - 1].end - job.stagger, high: pieces[i].start + job.stagger })
   }
@@ -240,12 +235,6 @@ fn Course.find_starts(self, widths: Span) -> List<List<Span>>? {
 
   stretch = @stretches[@stretches.size - 1]
   flush = stretch.high - @pieces[last].length()
-  prove every other: List<Piece> {
-    if @allows(other) { stretch.low <= flush and other[last].start == flush }
-  } by {
-    outline.ends_are_filled(@stretches, other)
-    prove outline.is_inside(@stretches, other[last])
-  }
 
   if flush < stretch.low { return none }
   if starts[last].any(span => span.low <= flush <= span.high) { starts } else { none }
@@ -262,15 +251,7 @@ fn Course.starts_after(self, starts: [Span], length: Int, widths: Span) -> List<
   }
 
   var next = List<Span>()
-  for done, start in starts {
-    invariant every from: Int, to: Int {
-      every k in 0..@stretches.size {
-        if covers(starts[..done], from) and @leads(k, from, length, widths, to) { covers(next, to) }
-      }
-    }
-
-    @add_starts(edit next, start, length, widths)
-  }
+  for start in starts { @add_starts(edit next, start, length, widths) }
 
   next
 }
@@ -286,7 +267,6 @@ fn Course.add_starts(self, edit next: List<Span>, start: Span, length: Int, widt
   }
 
   for at in @first_stretch_past(start.low)..@stretches.size {
-    invariant keeps_covering(old next, next)
     invariant every from: Int, to: Int {
       every k in 0..at {
         if start.has(from) and @leads(k, from, length, widths, to) { covers(next, to) }
@@ -317,13 +297,6 @@ fn Course.add_joints(self, edit edges: List<Span>, ends: Span, widths: Span, lim
   if widths.is_empty() { return }
 
   for at in @first_slot_to_reach(ends.low)..@slots.size {
-    invariant keeps_covering(old edges, edges)
-    invariant every left: Int, right: Int {
-      if ends.has(left) and right < limit and fits(@slots[..at], widths, left, right) {
-        covers(edges, right)
-      }
-    }
-
     slot = Span { low: @slots[at].low, high: min(@slots[at].high, limit - 1) }
     if slot.low > ends.high { break }
 

@@ -71,7 +71,6 @@ pub fn Forecast.new(
   var parts = List.filled(stretches.size, Part { outlook: Outlook.hopeless(), later_cuts: 0 })
   var later_cuts = 0
   for at, stretch in reverse stretches {
-    invariant parts.size == stretches.size
     invariant every course: List<Piece> {
       if can_lay(job, stretches, lengths, slots, course) and cuts_in(job, course) <= most_cuts {
         foresee_from(job, parts, stretches, course, at, later_cuts)

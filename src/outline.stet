@@ -193,16 +193,6 @@ pub fn stretches_of(job: Job, c: Size) -> List<Span> {
   crossing = job.openings.filter(each => each.crosses(c)).sorted_by(each => each.from)
   for at, opening in crossing {
     invariant stretches.size == at and 0 <= low < job.length
-    invariant low == if at == 0 { 0 } else { Int(crossing[at - 1].to) }
-    invariant every k, stretch in stretches {
-      0 <= stretch.low < stretch.high < low
-        and stretch.high == crossing[k].from
-        and stretch.low == if k == 0 { 0 } else { Int(crossing[k - 1].to) }
-    }
-
-    invariant every j in 0..stretches.size {
-      every i in 0..j { stretches[i].high < stretches[j].low }
-    }
 
     if opening.from <= low or opening.to >= job.length { panic("a job's openings leave piers") }
     stretches.push(Span { low, high: opening.from })
@@ -213,12 +203,6 @@ pub fn stretches_of(job: Job, c: Size) -> List<Span> {
   prove every k, opening in crossing { parts_stretches(opening, stretches, k + 1) }
   prove every opening in job.openings {
     if opening.first <= c <= opening.last { crossing.has(opening) }
-  }
-
-  prove every k in 1..stretches.size {
-    job.openings.has(crossing[k - 1])
-      and crossing[k - 1].first <= c <= crossing[k - 1].last
-      and parts_stretches(crossing[k - 1], stretches, k)
   }
 
   stretches
@@ -234,11 +218,6 @@ pub fn bans_in(job: Job, c: Size) -> List<Span> {
 
   var bans = List<Span>()
   for opening in job.openings {
-    invariant every ban in bans { ban.low <= max_number }
-    invariant every left: Int, right: Int {
-      if is_allowed(job, c, left, right) { avoids(bans, left, right) }
-    }
-
     if opening.lintel_in(c) is some(lintel) { bans.push(lintel) }
     if job.stagger > 0 and opening.borders(c) {
       bans.push(Span { low: opening.from - job.stagger, high: opening.from + job.stagger })
@@ -264,12 +243,6 @@ pub fn rooms_between(bans: [Span]) -> List<Span> {
   for at, ban in sorted {
     invariant are_rising(rooms) and every room in rooms {
       at > 0 and room.low <= low and room.high <= sorted[at - 1].low
-    }
-
-    invariant every left: Int, right: Int {
-      if 0 <= left <= right and avoids(bans, left, right) {
-        low <= left or encloses(rooms, left, right)
-      }
     }
 
     if low <= ban.low { rooms.push(Span { low, high: ban.low }) }

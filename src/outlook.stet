@@ -68,13 +68,7 @@ pub fn Outlook.new(
       walk_reaches(job, stretch, lengths, slots, course, outlook, cut_starts, reach, i)
     }
 
-    if outlook.starts.last() is some(fewer) and fewer == reach.starts {
-      prove every course: List<Piece> {
-        if can_lay(job, stretch, lengths, slots, course) { outlook.foresees(job, course) }
-      }
-
-      break
-    }
+    if outlook.starts.last() is some(fewer) and fewer == reach.starts { break }
 
     spec found = reach
     outlook.starts.push(reach.starts)
@@ -97,10 +91,6 @@ pub fn Outlook.new(
     } by {
       cut_pieces_start(job, stretch, lengths, slots, course, found, cut_lengths, cut_starts)
     }
-  }
-
-  prove every course: List<Piece> {
-    every i in 0..course.size { cuts_in(job, course[i..]) <= cuts_in(job, course) }
   }
 
   outlook

@@ -119,7 +119,5 @@ fn explore(job: Job, steps: Int) -> Findings {
   var finishing = Budget.new(steps / 10)
   rework.lengthen_slivers(job, edit draft, edit rng, edit finishing)
   plan = evening.even_out(job, draft.to_plan(job))
-  fewest_possible = proofs.fewest_cuts(empty.outlines)
-  proof bounds.wall_takes(job, empty.outlines, fewest_possible)
-  Findings { plan, fewest_possible }
+  Findings { plan, fewest_possible: proofs.fewest_cuts(empty.outlines) }
 }

@@ -63,8 +63,6 @@ fn Search.slots(self, row: Size, stretch: Span, range: Span) -> List<Slot> {
   inside = Span { low: stretch.low + 1, high: stretch.high - 1 }
   rooms = @rows[row].outline.rooms
   for at in rooms.partition_point(each => each.high < range.low)..rooms.size {
-    invariant @lists_rooms(@rows[row], stretch, range, slots, at)
-
     room = rooms[at]
     if room.low > range.high { break }
     @add_slots(edit slots, row, room.within(inside), range.within(room))

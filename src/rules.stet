@@ -269,15 +269,6 @@ pub proof fn pieces_keep_apart(job: Job, c: Int, course: [Piece]) {
   claim every j in 0..course.size {
     every i in 0..j { course[i].end <= course[j].start }
   }
-
-  prove every piece in course { piece.start < piece.end }
-  prove every i in 1..course.size { course[i - 1].end <= course[i].start } by {
-    cases is_joint(job, c, course, i)
-  }
-
-  prove every j in 0..course.size {
-    every i in 0..j { course[i].end <= course[j].start }
-  }
 }
 
 // No stone stands in an opening.
@@ -352,12 +343,8 @@ pub fn check(job: Job, plan: Plan) -> Bool {
       is_staggered(job, done, plan.courses[done], plan.courses[done - 1])
     }
 
-    prove is_sound_course(job, c, plan.courses[c])
-      and is_sound_course(job, c - 1, plan.courses[c - 1])
-
     // Both courses have passed, so their pieces are in order, as the stagger's check needs.
     proof pieces_keep_apart(job, c, plan.courses[c])
-    proof pieces_keep_apart(job, c - 1, plan.courses[c - 1])
     if not check_stagger(job, c, plan.courses[c], plan.courses[c - 1]) { return false }
   }
 

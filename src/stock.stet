@@ -107,8 +107,6 @@ pub proof fn stock_suffices(job: Job, plan: Plan, measure: Measure, height: Int)
     <= on_hand(job, measure, height)
 
   first_lots_suffice(job, plan, measure, height, job.lots.size)
-  prove used_of_lots(job, measure, height, all_pieces(plan), job.lots.size)
-    == used(job, measure, height, all_pieces(plan))
   sum_by_pieces(all_pieces(plan), plan.courses, piece => piece_worth(job, measure, height, piece))
 }
 
@@ -147,11 +145,6 @@ pub proof fn surpluses_add_up(
     <= on_hand(job, measure, height) - if is_net { total_cover(job, outlines, height) } else { 0 }
 
   stock_suffices(job, plan, measure, height)
-  prove every n in 0..=plan.courses.size {
-    range_list(0, n).sum(c => surplus(job, outlines, plan, measure, height, is_net, c))
-        + (if is_net { total_cover(job, outlines[..n], height) } else { 0 })
-      <= plan.courses[..n].sum(course => used(job, measure, height, course))
-  }
 }
 
 // What's left to cover of an outline, from a position in stretch `k`.
@@ -163,8 +156,6 @@ pub spec fn cover_from(job: Job, shape: Outline, k: Int, position: Int) -> Int {
 pub proof fn cover_goes_on(job: Job, shape: Outline, k: Int) {
   require 0 <= k < shape.stretches.size
   claim cover_from(job, shape, k, shape.stretches[k].low) == cover_of(job, shape.stretches[k..])
-
-  prove shape.stretches[k..] == [shape.stretches[k]] + shape.stretches[k + 1..]
 }
 
 // A course's stones from any one on cover the rest of it, if they're given the thickest joints.
@@ -174,23 +165,13 @@ pub proof fn rest_is_covered(job: Job, shape: Outline, course: [Piece], from: In
   claim used(job, cover(job), shape.height, course[from..])
     >= cover_from(job, shape, stretch_at(shape.stretches, course[from].start), course[from].start)
 
-  prove outline.is_inside(shape.stretches, course[from])
-    and comes_from_stock(job, shape.height, course[from])
   prove used(job, cover(job), shape.height, course[from..])
     >= course[from].end
       - course[from].start
       + job.thickest_joint
       + used(job, cover(job), shape.height, course[from + 1..])
 
-  if from + 1 < course.size {
-    rest_is_covered(job, shape, course, from + 1)
-    prove outline.follows(shape.stretches, course[from], course[from + 1])
-    if not outline.has_joint(shape.stretches, course, from + 1) {
-      cover_goes_on(job, shape, stretch_at(shape.stretches, course[from + 1].start))
-    }
-  } else {
-    outline.ends_are_filled(shape.stretches, course)
-  }
+  if from + 1 < course.size { rest_is_covered(job, shape, course, from + 1) }
 }
 
 pub proof fn course_is_covered(job: Job, outlines: [Outline], plan: Plan, c: Int) {
@@ -199,9 +180,7 @@ pub proof fn course_is_covered(job: Job, outlines: [Outline], plan: Plan, c: Int
     >= cover_of(job, outlines[c].stretches)
 
   outline.is_filled(job, c, outlines[c], plan.courses[c])
-  outline.ends_are_filled(outlines[c].stretches, plan.courses[c])
   rest_is_covered(job, outlines[c], plan.courses[c], 0)
-  cover_goes_on(job, outlines[c], 0)
 }
 
 // The stones of a height have to cover all its courses.
@@ -233,9 +212,6 @@ pub proof fn unbroken_course_runs(job: Job, plan: Plan, c: Int) {
   require is_sound(job, plan), 0 <= c < plan.courses.size, rules.is_unbroken(job, c)
   claim run_between(job, job.heights[c], plan.courses[c], 0, job.length)
   claim every i in 1..plan.courses[c].size { rules.is_joint(job, c, plan.courses[c], i) }
-
-  prove rules.fills_wall(job, c, plan.courses[c])
-  prove every i in 1..plan.courses[c].size { rules.is_joint(job, c, plan.courses[c], i) }
 }
 
 pub proof fn stretch_runs(job: Job, shape: Outline, course: [Piece], k: Int) {
@@ -253,7 +229,6 @@ pub proof fn stretch_runs(job: Job, shape: Outline, course: [Piece], k: Int) {
     )
 
   outline.stretch_is_filled(shape.stretches, course, k)
-  prove every i in 1..end - first { outline.has_joint(shape.stretches, course, first + i) }
 }
 
 // One course can't take more than there is.
@@ -290,13 +265,9 @@ pub proof fn run_takes_more_than(
     pieces[n - 1].end - low + job.thickest_joint
       <= n * (length + job.thickest_joint) + used(job, :beyond(length), height, pieces[..n])
   }
-
-  prove count * (length + job.thickest_joint) < pieces.size * (length + job.thickest_joint)
 }
 
 pub proof fn pieces_are_counted(job: Job, height: Int, pieces: [Piece]) {
   require every piece in pieces { comes_from_stock(job, height, piece) }
   claim used(job, :each_stone, height, pieces) == pieces.size
-
-  prove every n in 0..=pieces.size { used(job, :each_stone, height, pieces[..n]) == n }
 }

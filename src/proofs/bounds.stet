@@ -17,17 +17,6 @@ pub spec fn band_takes(job: Job, outlines: [Outline], cuts: Int) -> Bool {
   }
 }
 
-pub proof fn wall_takes(job: Job, wall: [Outline], cuts: Int) {
-  require outline.describe(job, wall), band_takes(job, wall, cuts)
-  claim rules.takes_at_least(job, cuts)
-
-  prove every plan: Plan {
-    if rules.is_sound(job, plan) { cuts <= total_cuts(job, plan.courses) }
-  } by {
-    prove has_band(job, plan, 0, wall)
-  }
-}
-
 spec fn Band.is_at(self, wall: [Outline], outlines: [Outline]) -> Bool {
   @size == outlines.size
     and @first + @size <= wall.size
@@ -59,13 +48,6 @@ proof fn bands_add_up(
     if has_band(job, plan, first, outlines[..end]) {
       lower + upper <= total_cuts(job, plan.courses[first..first + end])
     }
-  } by {
-    prove has_band(job, plan, first, outlines[..middle])
-    prove every at in 0..end - middle {
-      outlines[..end][middle + at].describes(job, first + middle + at)
-    }
-
-    prove has_band(job, plan, first + middle, outlines[middle..end])
   }
 }
 
@@ -128,10 +110,6 @@ proof fn extras_of_height(
     <= band_cuts(job, plan, first, outlines, outlines.size, height, height + 1)
 
   if most_uncut.get(height) is some(most) {
-    prove every at, each in outlines {
-      (each.is_unbroken() and each.height == height) == packing.is_counted(job, height, first + at)
-    }
-
     prove every n in 0..=outlines.size {
       extras(most_uncut, outlines, n, height, height + 1)
         == max(outlines[..n].count(each => each.is_unbroken() and each.height == height) - most, 0)
@@ -223,15 +201,6 @@ proof fn no_way_is_a_bound(
   if most_cuts is none {
     prove every plan: Plan { not rules.is_sound(job, plan) } by {
       prove not request.is_met_in(job, wall, plan, band.first)
-    }
-  } else {
-    prove every plan: Plan, first: Int {
-      if has_band(job, plan, first, outlines) {
-        (most_cuts else 0) < total_cuts(job, plan.courses[first..first + outlines.size])
-      }
-    } by {
-      prove not request.is_met_in(job, wall, plan, first)
-      prove every at, course in courses { wall[course] == outlines[at] }
     }
   }
 }

@@ -55,13 +55,6 @@ proof fn next_is_reached(course: Course, other: [Piece], widths: Span, i: Int) {
       widths,
       other[i + 1].start,
     )
-
-  prove outline.is_inside(course.stretches, other[i])
-    and outline.is_inside(course.stretches, other[i + 1])
-  prove outline.follows(course.stretches, other[i], other[i + 1])
-  prove if has_joint(course.stretches, other, i + 1) {
-    fits(course.slots, widths, other[i].end, other[i + 1].start)
-  }
 }
 
 spec fn Course.widths_in(self, pieces: [Piece]) -> [Int] {
@@ -91,7 +84,6 @@ proof fn joints_are_within_spread(course: Course, pieces: [Piece]) {
     }
   } by {
     prove range_list(1, pieces.size)[i - 1] == i
-    prove range_list(1, pieces.size).filter(j => has_joint(course.stretches, pieces, j)).has(i)
   }
 }
 
@@ -121,16 +113,7 @@ proof fn mortar_adds_up(
         - pieces[..count].sum(piece => piece.length())
       <= (count - k) * thickest
 
-  outline.ends_are_filled(stretches, other)
-  prove outline.is_inside(stretches, other[count])
   if count > 0 {
     mortar_adds_up(pieces, stretches, other, count - 1, thinnest, thickest)
-    prove outline.follows(stretches, other[count - 1], other[count])
-    if has_joint(stretches, other, count) {
-      prove thinnest <= other[count].start - other[count - 1].end <= thickest
-    } else {
-      prove outline.length_of(stretches[..k])
-        == outline.length_of(stretches[..k - 1]) + stretches[k - 1].high - stretches[k - 1].low
-    }
   }
 }

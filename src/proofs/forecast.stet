@@ -46,8 +46,6 @@ proof fn stretch_can_be_laid(
       and stretch_at(stretches, piece.start) == k
       and outline.is_inside(stretches, piece)
   }
-
-  prove every i in 1..pieces.size { has_joint(stretches, course, first + i) }
 }
 
 proof fn part_is_added(
@@ -75,6 +73,5 @@ proof fn part_is_added(
     parts[k].outlook.admits(course[i].start, cuts_in(job, course[i..]) - parts[k].later_cuts)
   } by {
     prove course[i..] == pieces[i - first..] + course[end..]
-    prove parts[k].outlook.admits(pieces[i - first].start, cuts_in(job, pieces[i - first..]))
   }
 }

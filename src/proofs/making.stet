@@ -89,13 +89,6 @@ proof fn next_can_be_placed(stage: Stage, goal: Goal, places: Places, at: Int, m
 
   prove every mark in 0..stage.marks.spans.size { more.of(mark) == places.of(mark) }
   prove stage.marks.allows(more)
-  prove every row in 0..stage.open_count {
-    stage.rows[row].lies_at(goal.course(row), more, stage.marks.spans.size)
-  } by {
-    prove stage.rows[row].lies_at(goal.course(row), places, stage.marks.spans.size)
-  }
-
-  prove stage.is_ready_for(goal, more, at, move)
 }
 
 // A joint from `left` to `right` is clear of the neighbor's joints on each side of the gap.
@@ -148,9 +141,7 @@ proof fn next_fits(stage: Stage, goal: Goal, places: Places, at: Int, move: Move
   claim stage.fits(places, at, move)
 
   (row, course, i) = (stage.rows[at], goal.course(at), stage.rows[at].stones.size)
-  prove places.of(row.next_start()) == course[i].start
   next_piece_fits(stage.job, row, course)
-  prove rules.comes_from_stock(stage.job, row.outline.height, course[i])
   if has_joint(row.outline.stretches, course, i + 1) {
     gap_is_clear(stage, goal, places, at, i + 1, row.below)
     gap_is_clear(stage, goal, places, at, i + 1, row.above)
@@ -219,15 +210,11 @@ proof fn next_follows(
   }
 
   prove after.accepts(goal)
-  prove before.rows[at].begins(before.job, goal.course(at))
 
   next_piece_fits(before.job, before.rows[at], goal.course(at))
   prove after.rows[at].begins(after.job, goal.course(at))
   prove every row in 0..after.open_count {
     after.rows[row].lies_at(goal.course(row), places, after.marks.spans.size)
-  } by {
-    prove before.rows[row].lies_at(goal.course(row), places, before.marks.spans.size)
-    cases row == at
   }
 }
 

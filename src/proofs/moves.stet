@@ -93,12 +93,6 @@ proof fn next_piece_fits(job: Job, row: Row, course: [Piece]) {
         k + 1 == row.outline.stretches.size
       }
   }
-
-  outline.ends_are_filled(row.outline.stretches, course)
-  prove outline.is_inside(row.outline.stretches, course[i])
-  if i + 1 < course.size {
-    prove outline.follows(row.outline.stretches, course[i], course[i + 1])
-  }
 }
 
 // The move lays the goal's next stone in this row.
@@ -221,11 +215,6 @@ proof fn need_is_met(job: Job, row: Row, course: [Piece], next: Int) {
       - stock.cover_from(job, row.outline, i - row.joints.size + Int(is_flush), next)
 
   next_piece_fits(job, row, course)
-  prove rules.comes_from_stock(job, row.outline.height, course[i])
-  prove course[i..] == [course[i]] + course[i + 1..]
-  if is_flush and i + 1 < course.size {
-    stock.cover_goes_on(job, row.outline, i - row.joints.size + 1)
-  }
 }
 
 proof fn next_is_listed(
@@ -258,11 +247,7 @@ proof fn next_is_listed(
   claim stage.offers_next(goal, at, moves)
 
   (job, course, i) = (stage.job, goal.course(at), row.stones.size)
-  prove row.begins(job, course)
-    and row.lies_at(course, places, stage.marks.spans.size)
-    and i < course.size
   piece = course[i]
-  prove row.outline.is_filled_by(job, course)
   next_piece_fits(job, row, course)
   is_flush = not has_joint(row.outline.stretches, course, i + 1)
   prove places.of(row.next_start()) == piece.start
@@ -278,14 +263,7 @@ proof fn next_is_listed(
   next = if is_flush { row.far_jamb(job) } else { course[i + 1].start }
   row_is_supplied(stage, goal, at, :spare)
   need_is_met(job, row, course, next)
-  if i + 1 < course.size {
-    stock.rest_is_covered(job, row.outline, course, i + 1)
-    prove row.forecast.admits(
-      stretch_at(row.outline.stretches, next),
-      next,
-      cuts_in(job, course[i + 1..]),
-    )
-  }
+  if i + 1 < course.size { stock.rest_is_covered(job, row.outline, course, i + 1) }
 
   if not is_flush {
     joint_is_inside(job, row.outline, course, i + 1)
@@ -294,7 +272,6 @@ proof fn next_is_listed(
     prove any slot in slots { slot.has(stage.spot_of(goal, at, i + 1)) }
   }
 
-  prove row.waste(job, length, is_flush, next) <= stage.piles[row.pile].spare
   position = if is_flush {
     slots.size
   } else {
@@ -312,8 +289,4 @@ proof fn next_is_listed(
   }
 
   prove stage.permits(at, slots, cuts_allowed, step)
-  prove any move in moves { stage.takes(at, slots, step, move) }
-  prove every move in moves {
-    if stage.takes(at, slots, step, move) { stage.is_next(goal, at, move) }
-  }
 }

@@ -24,14 +24,6 @@ proof fn cover_splits(job: Job, kinds: [Kind], length: Int) {
       + total_worth(kinds, :beyond(length))
 }
 
-proof fn stretches_split(job: Job, stretches: [Span]) {
-  claim cover_of(job, stretches) == length_of(stretches) + stretches.size * job.thickest_joint
-
-  prove every n in 0..=stretches.size {
-    cover_of(job, stretches[..n]) == length_of(stretches[..n]) + n * job.thickest_joint
-  }
-}
-
 proof fn total_cover_splits(job: Job, outlines: [Outline], height: Int) {
   decreases outlines.size
   claim stock.total_cover(job, outlines, height)
@@ -39,7 +31,6 @@ proof fn total_cover_splits(job: Job, outlines: [Outline], height: Int) {
 
   if outlines.last() is some(last) {
     total_cover_splits(job, outlines[..outlines.size - 1], height)
-    stretches_split(job, last.stretches)
   }
 }
 
@@ -67,7 +58,6 @@ proof fn course_is_counted(job: Job, outlines: [Outline], pile: Pile, plan: Plan
     is_made_of(job, pile.kinds, outlines[c], plan.courses[c]) and added == plan.courses[c].size
   }
 
-  prove added == stock.used(job, :each_stone, pile.height, plan.courses[c])
   if outlines[c].height == pile.height {
     outline.is_filled(job, c, outlines[c], plan.courses[c])
     stock.pieces_are_counted(job, pile.height, plan.courses[c])
@@ -127,9 +117,6 @@ proof fn piece_is_within(job: Job, height: Int, piece: Piece, longest: Int) {
   require rules.comes_from_stock(job, height, piece),
     stock.on_hand(job, :beyond(longest), height) == 0
   claim piece.end - piece.start <= longest
-
-  prove stock.lot_worth(:beyond(longest), height, job.lots[piece.stone.lot])
-    <= stock.on_hand(job, :beyond(longest), height)
 }
 
 proof fn no_plan_has_lintel(job: Job, opening: Opening, height: Int, needed: Int) {
@@ -139,8 +126,6 @@ proof fn no_plan_has_lintel(job: Job, opening: Opening, height: Int, needed: Int
   prove every plan: Plan { not rules.is_sound(job, plan) } by {
     if rules.is_sound(job, plan) {
       course = plan.courses[opening.last + 1]
-      prove rules.is_sound_course(job, opening.last + 1, course)
-      prove rules.has_lintel(opening, opening.last + 1, course)
       prove every piece in course { piece.end - piece.start < needed } by {
         piece_is_within(job, height, piece, needed - 1)
       }
@@ -179,12 +164,6 @@ proof fn no_plan_bridges(job: Job, c: Int, n: Int, longest: Length, neighbors_lo
     if rules.is_sound(job, plan) {
       (course, other) = (plan.courses[c], plan.courses[n])
       stock.unbroken_course_runs(job, plan, c)
-      stock.unbroken_course_runs(job, plan, n)
-      prove if n == c - 1 {
-        rules.is_staggered(job, c, course, other)
-      } else {
-        rules.is_staggered(job, n, other, course)
-      }
 
       stock.pieces_are_within(job, job.heights[c], course, longest)
       stock.pieces_are_within(job, job.heights[n], other, neighbors_longest)

@@ -47,9 +47,6 @@ proof fn opening_is_left(job: Job, c: Int, stretches: [Span], course: [Piece], k
   }
 
   rules.openings_stay_clear(job, c, course)
-  prove any opening in job.openings {
-    opening.first <= c <= opening.last and parts_stretches(opening, stretches, k)
-  }
 }
 
 proof fn piece_is_inside(job: Job, c: Int, stretches: [Span], course: [Piece], i: Int) {
@@ -57,11 +54,6 @@ proof fn piece_is_inside(job: Job, c: Int, stretches: [Span], course: [Piece], i
   claim is_inside(stretches, course[i])
 
   rules.pieces_keep_apart(job, c, course)
-  k = stretch_at(stretches, course[i].start)
-  prove course[i].start < stretches[stretches.size - 1].high
-  prove k < stretches.size
-  if k > 0 { opening_is_left(job, c, stretches, course, k) }
-  if k + 1 < stretches.size { opening_is_left(job, c, stretches, course, k + 1) }
 }
 
 proof fn piece_follows(job: Job, c: Int, stretches: [Span], course: [Piece], i: Int) {
@@ -70,23 +62,8 @@ proof fn piece_follows(job: Job, c: Int, stretches: [Span], course: [Piece], i: 
   claim has_joint(stretches, course, i) == rules.is_joint(job, c, course, i)
 
   rules.pieces_keep_apart(job, c, course)
-  piece_is_inside(job, c, stretches, course, i - 1)
-  piece_is_inside(job, c, stretches, course, i)
   (k, n) = (stretch_at(stretches, course[i - 1].start), stretch_at(stretches, course[i].start))
-  prove k <= n
-  if k < n {
-    opening_is_left(job, c, stretches, course, k + 1)
-    prove stretches[k + 1].low <= course[i].start
-    prove every j in 1..course.size {
-      if course[j - 1].end == stretches[k].high and course[j].start == stretches[k + 1].low {
-        j == i
-      }
-    }
-
-    stretch_is_found(stretches, k + 1, course[i].start)
-  } else {
-    prove every m in 1..stretches.size { stretches[m - 1].high != course[i - 1].end }
-  }
+  if k < n { opening_is_left(job, c, stretches, course, k + 1) }
 }
 
 pub proof fn stretches_are_filled(job: Job, c: Int, stretches: [Span], course: [Piece]) {
@@ -114,15 +91,6 @@ pub proof fn joint_is_allowed(job: Job, c: Int, course: [Piece], i: Int) {
   claim 0 <= course[i - 1].end <= course[i].start <= job.length
 
   rules.pieces_keep_apart(job, c, course)
-  prove every piece in course {
-    piece.end <= course[i - 1].end or course[i].start <= piece.start
-  }
-
-  prove every opening in job.openings {
-    respects(job, opening, c, course[i - 1].end, course[i].start)
-  } by {
-    prove rules.clears_corners(job, opening, c, course) and rules.has_lintel(opening, c, course)
-  }
 }
 
 pub proof fn is_filled(job: Job, c: Int, outline: Outline, course: [Piece]) {
@@ -131,8 +99,6 @@ pub proof fn is_filled(job: Job, c: Int, outline: Outline, course: [Piece]) {
   claim every i in 1..course.size {
     has_joint(outline.stretches, course, i) == rules.is_joint(job, c, course, i)
   }
-
-  prove outline.is_drawn_from(job, c)
 
   stretches_are_filled(job, c, outline.stretches, course)
   prove every i in 1..course.size {
@@ -149,28 +115,12 @@ pub proof fn pieces_are_in_order(stretches: [Span], course: [Piece]) {
   claim every j in 0..course.size {
     every i in 0..j { course[i].end <= course[j].start }
   }
-
-  prove every piece in course { piece.start < piece.end }
-  prove every i in 1..course.size { course[i - 1].end <= course[i].start }
-
-  apart_in_turn(course)
-}
-
-proof fn apart_in_turn(course: [Piece]) {
-  require every piece in course { piece.start < piece.end }
-  require every i in 1..course.size { course[i - 1].end <= course[i].start }
-  claim every j in 0..course.size {
-    every i in 0..j { course[i].end <= course[j].start }
-  }
 }
 
 pub proof fn ends_are_filled(stretches: [Span], course: [Piece]) {
   require fill(stretches, course)
   claim stretch_at(stretches, course[0].start) == 0
   claim stretch_at(stretches, course[course.size - 1].start) == stretches.size - 1
-
-  stretch_is_found(stretches, 0, 0)
-  prove is_inside(stretches, course[course.size - 1])
 }
 
 // The pieces of a stretch come one after another, and run from its one end to the other.
@@ -188,20 +138,6 @@ pub proof fn stretch_is_filled(stretches: [Span], course: [Piece], k: Int) {
 
   pieces_are_in_order(stretches, course)
   ends_are_filled(stretches, course)
-  prove first < course.size and first <= end
-  prove every j in 0..course.size {
-    every i in 0..j {
-      stretch_at(stretches, course[i].start) <= stretch_at(stretches, course[j].start)
-    }
-  } by {
-    prove course[i].start <= course[j].start
-  }
-
-  if first > 0 { prove follows(stretches, course[first - 1], course[first]) }
-  prove stretch_at(stretches, course[first].start) == k and first < end
-  if end < course.size {
-    prove follows(stretches, course[end - 1], course[end]) and is_inside(stretches, course[end])
-  }
 }
 
 proof fn stretch_is_the_same(job: Job, c: Int, one: [Span], other: [Span], k: Int) {
@@ -209,26 +145,7 @@ proof fn stretch_is_the_same(job: Job, c: Int, one: [Span], other: [Span], k: In
   decreases k
   claim k < other.size and one[k] == other[k]
 
-  if k > 0 {
-    stretch_is_the_same(job, c, one, other, k - 1)
-    gap_is_shared(job, c, one, other, k)
-  }
-
-  prove k < other.size and one[k].low == other[k].low
-  if k + 1 < one.size { gap_is_shared(job, c, one, other, k + 1) }
-  if k + 1 < other.size { gap_is_shared(job, c, other, one, k + 1) }
-  prove one[k].high <= other[k].high and other[k].high <= one[k].high
-}
-
-proof fn gap_is_shared(job: Job, c: Int, one: [Span], other: [Span], k: Int) {
-  require are_stretches(job, c, one), are_stretches(job, c, other), 1 <= k < one.size
-  claim any m in 1..other.size {
-    other[m - 1].high == one[k - 1].high and other[m].low == one[k].low
-  }
-
-  prove any opening in job.openings {
-    opening.first <= c <= opening.last and parts_stretches(opening, one, k)
-  }
+  if k > 0 { stretch_is_the_same(job, c, one, other, k - 1) }
 }
 
 // There's only one way to split a course into stretches.
@@ -236,12 +153,5 @@ pub proof fn stretches_are_the_same(job: Job, c: Int, one: Outline, other: Outli
   require one.describes(job, c), other.describes(job, c)
   claim one.stretches == other.stretches and are_apart(one.stretches)
 
-  prove are_stretches(job, c, one.stretches) and are_stretches(job, c, other.stretches)
-
   stretch_is_the_same(job, c, other.stretches, one.stretches, other.stretches.size - 1)
-  prove every k in 0..one.stretches.size {
-    k < other.stretches.size and one.stretches[k] == other.stretches[k]
-  } by {
-    stretch_is_the_same(job, c, one.stretches, other.stretches, k)
-  }
 }

@@ -211,16 +211,6 @@ proof fn gap_is_clear(stage: Stage, goal: Goal, places: Places, at: Int, i: Int,
     (joints, course) = (stage.rows[other].joints, goal.course(other))
     outline.pieces_are_in_order(stage.rows[other].outline.stretches, course)
     prove every piece in course { piece.start < piece.end }
-    prove every joint in joints {
-      rules.joint_distance(goal.course(at), i, course, joint.after + 1) >= stage.job.stagger
-    }
-
-    gap = stage.gap_of(goal, at, i, neighbor)
-    prove every j, joint in joints {
-      if j >= gap {
-        course[joints[gap].after + 1].start <= course[joint.after + 1].start
-      }
-    }
   }
 }
 
@@ -232,9 +222,6 @@ proof fn joint_is_inside(job: Job, shape: Outline, course: [Piece], i: Int) {
   claim job.thinnest_joint <= course[i].start - course[i - 1].end <= job.thickest_joint
   claim outline.are_rising(shape.rooms)
     and encloses(shape.rooms, course[i - 1].end, course[i].start)
-
-  prove outline.is_inside(shape.stretches, course[i - 1])
-    and outline.is_inside(shape.stretches, course[i])
 }
 
 proof fn spot_is_open(stage: Stage, goal: Goal, places: Places, at: Int, i: Int) {
@@ -326,7 +313,6 @@ proof fn course_can_be_laid(
 
   (stage, course) = (search.stage(), goal.course(at))
   shape = stage.rows[at].outline
-  prove shape.is_filled_by(stage.job, course)
   prove every i, piece in course { can_make(stage.job, lengths, piece) } by {
     stone_is_free(stage, goal, at, i)
   }

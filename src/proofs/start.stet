@@ -95,9 +95,6 @@ proof fn band_is_supplied(
   } by {
     shape = stage.rows[row].outline
     outline.stretches_are_the_same(job, first + row, shape, wall[first + row])
-    stock.cover_goes_on(job, shape, 0)
-    prove goal.course(row)[0..] == plan.course(first + row)
-    prove stock.surplus(job, wall, plan, measure, height, is_net, first + row) >= 0
   }
 
   prove every n in 0..=stage.open_count {
@@ -117,7 +114,6 @@ proof fn neighbors_are_staggered(job: Job, plan: Plan, c: Int, upper: Outline, l
 
   outline.is_filled(job, c, upper, plan.courses[c])
   outline.is_filled(job, c - 1, lower, plan.courses[c - 1])
-  prove rules.is_staggered(job, c, plan.courses[c], plan.courses[c - 1])
 }
 
 proof fn heads_for_band(
@@ -177,7 +173,6 @@ proof fn heads_for_band(
   }
 
   prove stage.accepts(goal)
-  prove stage.follows(goal, Places { positions: [0] })
 }
 
 // A row's first estimate doesn't rule out a goal that has at least that many cuts there.
