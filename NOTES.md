@@ -1,7 +1,10 @@
 # Notes
 
 ## Open questions about the spec
-None.
+- **Does "short of lintels" count a lintel for each opening?** Not where one stone can carry
+  several. Such a wall may have a plan with fewer lintels than openings, and rule 7 forbids calling
+  it impossible. So I'm only short if the stones can't carry the openings however they're shared. If
+  you never want a lintel shared, that's a new rule for plans, and the count would follow it.
 
 ## Rules that must always hold
 1. Every course runs from one end of the wall to the other, in stones of its own height. No stone
@@ -17,14 +20,26 @@ None.
 10. Evening the joints never puts one out of tolerance or out of stagger, and never changes a cut.
 11. Every stone lintel is one piece with its full bearing.
 12. No joint is closer than the stagger to an opening's corner, in the course under or over it.
+13. The number of stones in the reason for being short of lintels is what my `stone` lines add up
+    to, for that height and length.
+14. Whether I'm told that I'm short of lintels doesn't depend on the effort, or on the order of the
+    job's lines.
 
 ## Other rules
 - The stagger is measured from edge to edge, so it's how far one stone laps the other.
 - A saw can't shave off less than its own width. With a 4 mm saw, a 400 mm stone is 400 or at most
   396.
 - Offcuts aren't reused, so "fewest cuts" and "impossible" both mean "with one piece from each
-  stone". "Impossible" says so when the courses take more stones than there are, or when every way
-  to lay some courses fails.
+  stone". "Impossible" says so when the wall takes more lintels or more stones than there are, or
+  when every way to lay some courses fails.
+- If I'm short of lintels at several lengths, the longest is named, and then the smallest height.
+  Mistakes come first, then an opening that no stone is long enough for, then this reason, and then
+  all the others.
+- In counting lintels, openings may share a stone if they're under the same course, the stone is as
+  long as they are with their bearings, and no opening in that course parts them. The stagger and
+  the saw's width play no part. At each length, only the openings that need that much are counted.
+- The lintels that the wall takes are the stones that I have, and the fewest more of the named length
+  that would carry those openings. A longer stone than that might do for several.
 - A hard wall may end in "Gave up".
 - A course starts and ends with stone, flush with the wall's ends. There's no joint at either end.
 - An opening is never a joint, even if it's as narrow as one. The joints beside it keep no distance
