@@ -342,3 +342,101 @@ test "a bearing past the wall's end is a mistake" with scenarios {
   mistake = "line 6: the bearing runs past the wall's end"
   expect_run(job, CommandResult { exit_code: 2, stderr: "ashlar: {mistake}\n" })
 }
+
+fn short_of(reason: Str) -> CommandResult {
+  CommandResult {
+    exit_code: 1,
+    stdout: "Impossible: the wall takes at least {reason}.\n"
+      + "Each stone gives one piece: offcuts aren't reused.\n",
+  }
+}
+
+const usual_rules = "joint 8 12\nstagger 100\nkerf 4\nshortest 100\n"
+
+fn house_front(lintels: Str) -> Text {
+  "length 8000\ncourses{" 215".repeat(12)}\n{usual_rules}opening 3545 4455 1 9 150\n"
+    + "opening 1100 2300 5 9 150\nopening 5700 6900 5 9 150\n"
+    + "stone 440 215 130\nstone 290 215 80\nstone 590 215 30\n{lintels}"
+}
+
+test "a house front that has one lintel too few is told which to order" with scenarios {
+  expect_run(
+    house_front("stone 1500 215 2\n"),
+    short_of("3 lintels of height 215, each at least 1210 long, and there are only 2"),
+  )
+}
+
+test "the longest length that's short is named, at any effort" with scenarios {
+  job = house_front("stone 1500 215 1\nstone 1499 215 1\nstone 1800 140 4\n")
+  with_tool(() => {
+    expect run_command("--effort {each(1, 1_000_000_000)}", input: job)
+      == short_of("2 lintels of height 215, each at least 1500 long, and there is only 1")
+  })
+}
+
+test "lintels are counted over all courses and stone lines, and steel takes none" with scenarios {
+  job = "length 6000\ncourses{" 200".repeat(8)}\n{usual_rules}opening 500 1400 1 2 150\n"
+    + "opening 4000 4900 2 3 150\nopening 500 1400 5 6 150\nopening 4000 4900 6 7 150\n"
+    + "opening 2400 3100 2 3\n"
+    + "stone 1200 200 1\nstone 440 200 150\nstone 1200 200 1\nstone 1250 200 1\n"
+  expect_run(
+    job,
+    short_of("4 lintels of height 200, each at least 1200 long, and there are only 3"),
+  )
+}
+
+test "of two heights that are short at one length, the smaller is named" with scenarios {
+  job = "length 5000\ncourses 215 290 215 215 140\n{usual_rules}opening 500 1400 1 1 150\n"
+    + "opening 3300 4200 1 1 150\nopening 500 1400 4 4 100\nopening 3300 4200 4 4 150\n"
+    + "opening 1900 2900 4 4 100\nstone 1200 290 1\nstone 1200 140 1\n"
+    + "stone 440 215 50\nstone 440 290 20\nstone 440 140 20\n"
+  expect_run(job, short_of("2 lintels of height 140, each at least 1200 long, and there is only 1"))
+}
+
+test "a stone that's long enough for two lintels still gives one" with scenarios {
+  job = "length 3000\ncourses 200 200 200 200 200\n{usual_rules}opening 1000 1900 1 1 150\n"
+    + "opening 1000 1900 4 4 150\nstone 2600 200 1\nstone 440 200 5\n"
+  expect_run(job, short_of("2 lintels of height 200, each at least 1200 long, and there is only 1"))
+}
+
+test "a missing lintel is named ahead of a shortage" with scenarios {
+  job = "length 5000\ncourses 215 290 215 215 140\n{usual_rules}opening 500 1400 1 1 150\n"
+    + "opening 3300 4200 1 1 150\nopening 2000 2600 4 4 100\nstone 1200 290 1\nstone 799 140 3\n"
+    + "stone 440 215 50\nstone 440 290 20\nstone 440 140 20\n"
+  reason = "the opening from 2000 to 2600 needs a lintel of height 140, at least 800 long"
+  expect_run(job, CommandResult { exit_code: 1, stdout: "Impossible: {reason}.\n" })
+}
+
+test "just enough lintels are enough" with scenarios {
+  job = "length 4420\ncourses 200 150\njoint 10 10\nstagger 100\nkerf 4\n"
+    + "opening 150 1050 1 1 150\nopening 1700 2300 1 1\nopening 3270 4270 1 1 150\n"
+    + "stone 150 200 2\nstone 650 200 1\nstone 970 200 1\n"
+    + "stone 1200 150 1\nstone 1300 150 1\nstone 880 150 1\nstone 1010 150 1\n"
+  expect_run(job, CommandResult {
+    stdout: """
+      Proven minimum: 0 cuts.
+
+      Course 1, height 200
+        stone    from    to  length  joint
+        1-1         0   150     150      -
+        opening   150  1050     900      -
+        2-1      1050  1700     650      -
+        opening  1700  2300     600      -
+        3-1      2300  3270     970      -
+        opening  3270  4270    1000      -
+        1-2      4270  4420     150      -
+
+      Course 2, height 150
+        stone  from    to  length  joint
+        4-1       0  1200    1200     10  lintel
+        6-1    1210  2090     880     10
+        7-1    2100  3110    1010     10
+        5-1    3120  4420    1300      -  lintel
+
+      Cutting list: none
+
+      Stones left over: none
+
+      """,
+  })
+}

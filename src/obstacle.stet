@@ -1,6 +1,7 @@
 // Why a wall can't be built, and the reasons that can be seen without a search.
 import ./draft { Draft, Kind, Pile, are_in_order, total_worth }
 import ./job { Job, Length, Lot, Opening }
+import ./lintel_count { Shortage }
 import ./outline { Outline, cover_of, describe, first_in, length_of }
 import ./plan { Piece, Plan }
 import ./ruler { Span }
@@ -11,6 +12,7 @@ part proofs/obstacle
 
 pub type Obstacle =
   | no_lintel(opening: Opening, height: Length, needed: Int)
+  | too_few_lintels(shortage: Shortage)
   | too_little_stone(height: Length, shortfall: i128)  // even if every joint is the thickest
   | too_few_stones(height: Length, needed: Int, on_hand: Int)
   | cannot_bridge(one: Lack, other: Lack)  // One of two neighbors has to get a longer stone.
@@ -53,6 +55,7 @@ pub fn find_obvious(job: Job, empty: Draft) -> Obstacle? {
   }
 
   if find_missing_lintel(job, empty) is some(reason) { return reason }
+  if lintel_count.find_shortage(job) is some(shortage) { return :too_few_lintels(shortage) }
 
   for pile in empty.piles {
     shortfall = shortfall_of(job, empty.outlines, pile)

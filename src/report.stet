@@ -44,20 +44,26 @@ pub fn write(job: Job, verdict: Verdict) -> Text {
 
 fn cuts(count: Int) -> Text { count.with_noun("cut", "cuts") }
 
+fn there_are_only(count: Int) -> Text {
+  if count == 1 { "there is only 1" } else { "there are only {count}" }
+}
+
 fn explain(reason: Obstacle) -> Text {
   match reason {
     :no_lintel(opening, height, needed) => {
       "the opening from {opening.from} to {opening.to} needs a lintel of height {height}, "
         + "at least {needed} long"
     }
+    :too_few_lintels(short) => {
+      "the wall takes at least {short.needed} lintels of height {short.height}, "
+        + "each at least {short.length} long, and {there_are_only(short.on_hand)}"
+    }
     :too_little_stone(height, shortfall) => {
       "the stones of height {height} fall short of their courses by {shortfall}, "
         + "even with the thickest joints"
     }
     :too_few_stones(height, needed, on_hand) => {
-      verb = if on_hand == 1 { "is" } else { "are" }
-      "the courses of height {height} take at least {needed} stones, "
-        + "and there {verb} only {on_hand}"
+      "the courses of height {height} take at least {needed} stones, and {there_are_only(on_hand)}"
     }
     :cannot_bridge(one, other) => {
       "to stagger their joints, course {one.course + 1} needs a stone at least {one.needed} long "
@@ -76,9 +82,12 @@ fn explain(reason: Obstacle) -> Text {
   }
 }
 
+const one_piece_each = "Each stone gives one piece: offcuts aren't reused.\n"
+
 // The line, if any, that follows the reason.
 table assumption(reason: Obstacle) -> Str {
-  :too_few_stones(_, _, _) or :no_layout(_, _)    => "Each stone gives one piece: offcuts aren't reused.\n"
+  :too_few_stones(_, _, _) or :too_few_lintels(_) => one_piece_each
+  :no_layout(_, _)                                => one_piece_each
   :too_little_stone(_, _) or :cannot_bridge(_, _) => ""
   :no_lintel(_, _, _)                             => ""
 }
