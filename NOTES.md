@@ -40,6 +40,8 @@
   the saw's width play no part. At each length, only the openings that need that much are counted.
 - The lintels that the wall takes are the stones that I have, and the fewest more of the named length
   that would carry those openings. A longer stone than that might do for several.
+- If there are too many ways to share the stones to try in a moment, the count takes every stone to
+  be as long as the longest. It may then be too low, or miss a shortage, but it's never too high.
 - A hard wall may end in "Gave up".
 - A course starts and ends with stone, flush with the wall's ends. There's no joint at either end.
 - An opening is never a joint, even if it's as narrow as one. The joints beside it keep no distance

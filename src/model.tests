@@ -1,7 +1,7 @@
 // A slow planner for tiny walls, written from the spec. It tries every stone at every length with
 // every joint, and calls nothing of the real planner's.
 import random
-import ./job { Job, Length, Lot }
+import ./job { Job, Length, Lot, Opening }
 import ./plan { Piece, Plan }
 import ./planted
 
@@ -149,6 +149,68 @@ fn joints_in(job: Job, plan: Plan, c: Int) -> List<(Int, Int)> {
 fn is_clear(job: Job, joints: [(Int, Int)], from: Int, to: Int) -> Bool {
   job.stagger == 0
     or joints.all(((left, right)) => from - right >= job.stagger or left - to >= job.stagger)
+}
+
+// Returns the height and length at which the job is short of lintels, how many it takes and how
+// many there are.
+pub fn lintel_shortage(job: Job) -> (Int, Int, Int, Int)? {
+  var shortages = List<(Int, Int, Int, Int)>()
+  lintels = job.openings.filter(each => each.bearing is not none)
+  for opening in lintels {
+    (height, length) = (Int(job.heights[opening.last + 1]), span_of([opening]))
+    counted =
+      lintels.filter(each => job.heights[each.last + 1] == height and span_of([each]) >= length)
+    var stones = job.lots
+      .filter(lot => lot.height == height and lot.length >= length)
+      .flat_map(lot => List.filled(lot.count, Int(lot.length)))
+    on_hand = stones.size
+    while stones.size < counted.size and not can_share_out(job, counted, stones) {
+      stones.push(length)
+    }
+
+    if stones.size > on_hand { shortages.push((height, length, stones.size, on_hand)) }
+  }
+
+  shortages.min_by(each => (-each.1, each.0))
+}
+
+// Gives the first stone every set of the openings in turn.
+fn can_share_out(job: Job, openings: [Opening], stones: [Int]) -> Bool {
+  stone = stones.first() else return openings.is_empty()
+  for set in 0..1 << openings.size {
+    var under = List<Opening>(), rest = List<Opening>()
+    for at, opening in openings {
+      if ((set >> at) & 1) == 1 { under.push(opening) } else { rest.push(opening) }
+    }
+
+    if can_lie_over(job, under, stone) and can_share_out(job, rest, stones[1..]) { return true }
+  }
+
+  false
+}
+
+fn can_lie_over(job: Job, openings: [Opening], stone: Int) -> Bool {
+  for one in openings {
+    for other in openings {
+      is_parted = job.openings.any(each => {
+        each.first <= one.last + 1 <= each.last and one.from < each.from < other.from
+      })
+
+      if one.last != other.last or is_parted or span_of([one, other]) > stone { return false }
+    }
+  }
+
+  true
+}
+
+// From the leftmost end of a bearing to the rightmost.
+fn span_of(openings: [Opening]) -> Int {
+  ends = openings.flat_map(each => {
+    bearing = each.bearing else panic("steel takes no lintel")
+    [each.from - bearing, each.to + bearing]
+  })
+
+  (ends.max() else 0) - (ends.min() else 0)
 }
 
 // Returns a job that's small enough for `fewest_cuts`.
