@@ -130,6 +130,19 @@ def expect_open_plan(job, effort):
         )
 
 
+def lintels_needed(job, length, on_hand):
+    """The job is short of lintels, and a search would never end at this effort."""
+    result = run(job, 10**9)
+    assert result.returncode == 1, result
+    needed = int(result.stdout.split()[6])
+    assert result.stdout == (
+        f"Impossible: the wall takes at least {needed} lintels of height 200, "
+        f"each at least {length} long, and there are only {on_hand}.\n"
+        "Each stone gives one piece: offcuts aren't reused.\n"
+    ), result
+    return needed
+
+
 def main():
     expect_plan(salvaged_wall(6000, [200, 150, 200, 100] * 3, 0.01), 10, "Proven minimum", 0)
     expect_plan(salvaged_wall(100_000, [200, 150, 250, 100] * 10, 0.1), 10, "Proven minimum", 0)
@@ -156,6 +169,21 @@ def main():
     expect_open_plan(Job(250_000, [200] * 5, stones, openings=terrace), 1)
     tower = tuple((800, 1700, c + 2, c + 4, 150) for c in range(0, 600, 6))
     expect_open_plan(Job(2500, [200] * 600, stones, openings=tower), 1)
+
+    # Each of these 2,000 windows has its own width, and the narrowest has no stone.
+    windows = tuple((5000 * i + 800, 5001 * i + 1700, 2, 3, 150) for i in range(2000))
+    stones = blocks + [(1200 + i, 200, 1) for i in range(1, 2000)]
+    assert lintels_needed(Job(10**7, [200] * 5, stones, openings=windows), 1200, 1999) == 2000
+
+    # A long stone carries a pair of these windows, and a short one carries one.
+    pairs = tuple((x, x + 900, c + 2, c + 4, 150) for c in range(0, 600, 6) for x in (800, 2200))
+    stones = blocks + [(2600, 200, 99)]
+    assert lintels_needed(Job(4000, [200] * 600, stones, openings=pairs), 1200, 99) == 101
+
+    # With 50 long stones they take 150 lintels, but there are too many ways to share to try them all.
+    stones = blocks + [(2600, 200, 50)]
+    assert 100 <= lintels_needed(Job(4000, [200] * 600, stones, openings=pairs), 1200, 50) <= 150
+    expect_open_plan(Job(4000, [200] * 600, stones + [(1200, 200, 100)], openings=pairs), 1)
 
     # These have the largest numbers that a job can hold.
     most = 10**9
