@@ -32,6 +32,10 @@ pub fn find_obvious(job: Job, empty: Draft) -> Obstacle? {
     lacks_lintel(job, opening, height, needed)
   }
 
+  // A shortage of lintels has the job's own count of stones, and any smaller order would be too
+  // few.
+  claim if result is :too_few_lintels(shortage) { shortage.is_true_of(job) }
+
   // The shortfall and the stones on hand are what the job's own lines add up to.
   claim if result is :too_little_stone(height, shortfall) {
     is_shortfall(job, empty.outlines, height, shortfall)

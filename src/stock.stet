@@ -5,9 +5,9 @@ import ./outline { Outline, cover_of, describe, first_in, stretch_at }
 import ./plan { Piece, Plan }
 import ./rules { comes_from_stock, is_sound, uses_no_stone_twice }
 
-// A way to add up stones: count them all, count those of one length, or add what each has beyond
-// some length.
-pub spec type Measure = each_stone | of_length(Int) | beyond(Int)
+// A way to add up stones: count them all, count those of one length or of at least some length, or
+// add what each has beyond some length.
+pub spec type Measure = each_stone | of_length(Int) | at_least(Int) | beyond(Int)
 
 pub spec fn worth(measure: Measure, length: Int) -> Int {
   claim result >= 0
@@ -15,6 +15,7 @@ pub spec fn worth(measure: Measure, length: Int) -> Int {
   match measure {
     :each_stone => 1
     :of_length(wanted) => Int(length == wanted)
+    :at_least(least) => Int(length >= least)
     :beyond(limit) => max(length - limit, 0)
   }
 }
