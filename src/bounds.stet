@@ -137,7 +137,9 @@ pub fn Bounds.tighten(
 ) -> Discovery? {
   proved require @are_true_of(job)
   claim @are_true_of(job)
-  claim if result is some(:obstacle(_)) { rules.has_no_plan(job) }
+  claim if result is some(:obstacle(reason)) {
+    rules.has_no_plan(job) and reason is :no_layout(_, _)
+  }
 
   if @is_met_by(best) { return none }
 
@@ -202,7 +204,9 @@ fn Bounds.search_band(
 ) -> Discovery? {
   proved require @are_true_of(job)
   claim @are_true_of(job)
-  claim if result is some(:obstacle(_)) { rules.has_no_plan(job) }
+  claim if result is some(:obstacle(reason)) {
+    rules.has_no_plan(job) and reason is :no_layout(_, _)
+  }
 
   while @is_in_doubt(outlines, best) {
     invariant @are_true_of(job)

@@ -44,6 +44,13 @@ pub data Job {
   openings: List<Opening> = [],  // No two of these touch.
 } where thinnest_joint <= thickest_joint
 
+// The two jobs have the same lines, perhaps in another order.
+pub spec fn Job.is_reordering_of(self, other: Job) -> Bool {
+  is_permutation(@lots, other.lots)
+    and is_permutation(@openings, other.openings)
+    and self == Job { ..other, lots: @lots, openings: @openings }
+}
+
 // The shortest piece that may be cut from a stone.
 pub fn Job.shortest_cut(self) -> Length { @shortest else 1 }
 

@@ -54,7 +54,7 @@ pub fn find_shortage(job: Job) -> Shortage? {
   if loads.is_empty() { return none }
 
   // Both lists are sorted, so that the order of the job's lines plays no part.
-  lots = job.lots.sorted_by(lot => (lot.length, lot.height, lot.count))
+  lots = lots_of(job)
   shortage = try longest_shortage(loads, lots)
   proof shortage_is_true(job, loads, lots, shortage)
   shortage
@@ -84,8 +84,15 @@ fn longest_shortage(all_loads: [Load], all_lots: [Lot]) -> Shortage? {
   none
 }
 
+fn lots_of(job: Job) -> List<Lot> {
+  claim is_permutation(result, job.lots) and result.sorted(lot_precedes) and rise_in_length(result)
+
+  job.lots.sorted_by(lot => (lot.length, lot.height, lot.count))
+}
+
 fn loads_of(job: Job) -> List<Load> {
   claim has_courses_over(job) and is_permutation(result, loads_in(job)) and run_rightward(result)
+  claim result.sorted(load_precedes)
 
   with_lintels = job.openings.filter(opening => opening.bearing is not none)
   loads = with_lintels.map(opening => load_of(job, opening))

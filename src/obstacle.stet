@@ -36,6 +36,11 @@ pub fn find_obvious(job: Job, empty: Draft) -> Obstacle? {
   // few.
   claim if result is :too_few_lintels(shortage) { shortage.is_true_of(job) }
 
+  // Only a missing lintel is named ahead of a shortage.
+  claim (result is :too_few_lintels(_))
+    == (has_each_lintel(job) and lintel_count.find_shortage(job) is not none)
+  claim if has_each_lintel(job) { lintel_count.find_shortage(job) returns _ }
+
   // The shortfall and the stones on hand are what the job's own lines add up to.
   claim if result is :too_little_stone(height, shortfall) {
     is_shortfall(job, empty.outlines, height, shortfall)
@@ -137,7 +142,11 @@ fn find_missing_lintel(job: Job, empty: Draft) -> Obstacle? {
       and lacks_lintel(job, opening, height, needed)
   }
 
-  for opening in job.openings {
+  claim (result is none) == has_each_lintel(job)
+
+  for at, opening in job.openings {
+    invariant every done in job.openings[..at] { has_stone_for(job, done) }
+
     lintel = opening.lintel_in(opening.last + 1) else continue
     pile = empty.piles[empty.pile_of[opening.last + 1]]
     needed = lintel.high - lintel.low
@@ -146,6 +155,8 @@ fn find_missing_lintel(job: Job, empty: Draft) -> Obstacle? {
       proof no_plan_has_lintel(job, opening, pile.height, needed)
       return :no_lintel(opening, pile.height, needed)
     }
+
+    proof last_is_on_hand(job, empty.outlines, pile, needed - 1)
   }
 
   none
@@ -157,6 +168,16 @@ spec fn lacks_lintel(job: Job, opening: Opening, height: Int, needed: Int) -> Bo
     and opening.bearing is some(bearing)
     and needed == opening.to - opening.from + 2 * bearing
     and stock.on_hand(job, :beyond(needed - 1), height) == 0
+}
+
+pub spec fn has_each_lintel(job: Job) -> Bool {
+  every opening in job.openings { has_stone_for(job, opening) }
+}
+
+spec fn has_stone_for(job: Job, opening: Opening) -> Bool {
+  bearing = opening.bearing else return true
+  height = job.heights.get(opening.last + 1) else return false
+  stock.on_hand(job, :beyond(opening.to - opening.from + 2 * bearing - 1), height) > 0
 }
 
 spec fn stretch_count(outlines: [Outline], height: Int) -> Int {

@@ -5,6 +5,7 @@ import ./budget { Budget }
 import ./draft { Draft }
 import ./evening
 import ./job { Job }
+import ./lintel_count
 import ./obstacle { Obstacle }
 import ./plan { Plan }
 import ./rework
@@ -42,7 +43,24 @@ pub fn solve(job: Job, steps: Int) -> Verdict {
   // An impossible wall has no sound plan.
   claim if result is :impossible(_) { rules.has_no_plan(job) }
 
+  // A shortage of lintels is true of the job, and the steps play no part in finding it.
+  claim if result is :impossible(:too_few_lintels(shortage)) { shortage.is_true_of(job) }
+  claim (result is :impossible(:too_few_lintels(_)))
+    == (obstacle.has_each_lintel(job) and lintel_count.find_shortage(job) is not none)
+  claim if obstacle.has_each_lintel(job) { lintel_count.find_shortage(job) returns _ }
+
   judge(job, explore(job, steps))
+}
+
+// Being told of too few lintels doesn't depend on the effort, or on the order of the job's lines.
+pub proof fn shortage_ignores_effort_and_order(a: Job, a_steps: Int, b: Job, b_steps: Int) {
+  require a.is_reordering_of(b)
+  claim if solve(a, a_steps) returns one and solve(b, b_steps) returns other {
+    (one is :impossible(:too_few_lintels(_))) == (other is :impossible(:too_few_lintels(_)))
+  }
+
+  obstacle.lintels_ignore_order(a, b)
+  lintel_count.order_is_ignored(a, b)
 }
 
 fn judge(job: Job, findings: Findings) -> Verdict {
@@ -81,7 +99,12 @@ fn judge(job: Job, findings: Findings) -> Verdict {
 // turns double in length, so an easy job ends at once, and a hard one wastes little on restarts.
 fn explore(job: Job, steps: Int) -> Findings {
   claim rules.takes_at_least(job, result.fewest_possible)
-  claim if result.obstacle is not none { rules.has_no_plan(job) }
+  claim if result.obstacle is not none { rules.has_no_plan(job) and result.plan is none }
+  claim if result.obstacle is :too_few_lintels(shortage) { shortage.is_true_of(job) }
+  claim (result.obstacle is :too_few_lintels(_))
+    == (obstacle.has_each_lintel(job) and lintel_count.find_shortage(job) is not none)
+  claim if obstacle.has_each_lintel(job) { lintel_count.find_shortage(job) returns _ }
+
   claim if result.plan is some(plan) {
     every c in 0..plan.courses.size { rules.is_even(job, plan, c) }
   }

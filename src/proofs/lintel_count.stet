@@ -505,3 +505,41 @@ proof fn shortage_is_true(job: Job, all_loads: [Load], all_lots: [Lot], shortage
 
   prove shortage.is_left_by(job, Job { ..job, lots: job.lots })
 }
+
+spec fn lot_precedes(a: Lot, b: Lot) -> Bool {
+  (a.length, a.height, a.count) < (b.length, b.height, b.count)
+}
+
+spec fn load_precedes(a: Load, b: Load) -> Bool {
+  (a.course, a.high, a.low, a.limit, a.height) < (b.course, b.high, b.low, b.limit, b.height)
+}
+
+proof fn next_jamb_is_the_same(a: Job, b: Job, course: Int, low: Int) {
+  require a.is_reordering_of(b)
+  claim next_jamb(a, course, low) == next_jamb(b, course, low)
+}
+
+proof fn loads_are_the_same(a: Job, b: Job) {
+  require a.is_reordering_of(b)
+  claim is_permutation(loads_in(a), loads_in(b))
+
+  prove every opening in a.openings { load_over(a, opening) == load_over(b, opening) } by {
+    next_jamb_is_the_same(a, b, opening.last + 1, opening.from - (opening.bearing else 0))
+  }
+
+  permutation_filter(a.openings, b.openings, opening => opening.bearing is not none)
+  permutation_map(
+    a.openings.filter(opening => opening.bearing is not none),
+    b.openings.filter(opening => opening.bearing is not none),
+    opening => load_over(b, opening),
+  )
+}
+
+pub proof fn order_is_ignored(a: Job, b: Job) {
+  require a.is_reordering_of(b)
+  claim if find_shortage(a) returns one and find_shortage(b) returns other { one == other }
+
+  loads_are_the_same(a, b)
+  permutation_sorted(loads_of(a), loads_of(b), load_precedes)
+  permutation_sorted(lots_of(a), lots_of(b), lot_precedes)
+}
