@@ -42,6 +42,14 @@ courses FIRST to LAST, and its sides are its jambs.
 An opening can't reach the wall's end or touch another, even at a corner. A bearing needs a course
 over it, and can't run past the wall's end or into another opening.
 
+If there are too few long stones for the lintels, it says which to order, without searching:
+
+    Impossible: the wall takes at least 3 lintels of height 215, each at least 1210 long, and there are only 2.
+    Each stone gives one piece: offcuts aren't reused.
+
+Openings that one of your stones could carry together may count as one lintel. Only the longest
+length that's short is named, so add those stones and run it again before you order.
+
 ## The plan
 It has a table for each course, the cutting list, and the stones left over. Positions are measured
 from the wall's left end. Stone `4-3` is the third stone from the fourth `stone` line.
@@ -90,8 +98,8 @@ evening of joints. That's quick, unless a course has thousands of stones and a t
 
 A house front of 8 m and 12 courses nearly always has a plan within a second, and is then searched
 like any hard wall. It often ends in "Best found". It may end in "Gave up" if lintels in neighboring
-courses only just fit over a narrow pier, or if each lintel has a stone that's long enough but there
-are too few for them all.
+courses only just fit over a narrow pier, or if there are only enough lintels when openings share
+them.
 
 ## What's proved, and what isn't
 - **Checked on every run, by a proved check.** Every course runs from end to end in stones of its
@@ -119,6 +127,12 @@ are too few for them all.
   job's. A missing lintel has the height and length that its opening needs, and no such stone is on
   hand. If one of two courses is said to need a longer stone, the job has neither stone, and no
   stock builds the wall without one of them. Getting one may not be enough.
+- **Proved: a shortage of lintels is real.** The count of stones is what the job's lots add up to,
+  for that height and length. The count of lintels is more than that, and no more than the openings
+  that need such a stone. If you add stones of the named length, the wall has no plan until you have
+  that many. Having them may not be enough.
+- **Proved: whether a shortage is named doesn't depend on the effort,** or on the order of the
+  stones and openings in the job as it was read.
 - **Proved: the report's numbers, before they're put in tables.** What's printed is the report of
   the planner's verdict on the job as it was read. It begins with that verdict, the plan's cuts and
   any bound. The cutting list has each cut piece once and nothing else, and the piece, the saw's
@@ -133,6 +147,9 @@ are too few for them all.
     walls come with and without openings, and some house fronts have to get a plan quickly.
   - That evening ends, and that it leaves a plan alone if it's already even. It's compared with a
     model that tries every width for every joint.
+  - That a shortage of lintels is found, that its count isn't too low, and which length and height
+    are named. It's compared with a model that tries every way to share the stones. On a wall with
+    too many ways to try, the count may be too low, or the shortage missed.
   - Printing the warnings: their wording, order and place, and the `shortest` that they advise.
   - Reading the job and finding its mistakes, the exit codes, marking openings and lintels, and
     putting the positions and other numbers in their columns. The reports of thousands of walls are
