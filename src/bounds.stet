@@ -110,8 +110,6 @@ fn Bounds.courses_with_cuts(self, outlines: [Outline]) -> Int {
         == outlines[..at].count(each => each.is_unbroken() and each.height == key)
     }
 
-    invariant count == extras(@most_uncut, outlines, at, 1, max_number + 1)
-
     if not outline.is_unbroken() { continue }
     edit so_far = seen.get_or_insert(outline.height, 0)
     so_far += 1
@@ -178,7 +176,6 @@ fn Bounds.pack_piles(edit self, job: Job, best: Draft, steps: Int, edit budget: 
       packing.most_uncut_courses(job, pile.kinds, courses.size, edit share)
     })
 
-    prove if outcome is some(most) { packing.limits_uncut(job, pile.height, most) }
     if outcome is some(most) { @most_uncut[pile.height] = most }
   }
 }

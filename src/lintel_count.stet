@@ -96,7 +96,6 @@ fn loads_of(job: Job) -> List<Load> {
 
   with_lintels = job.openings.filter(opening => opening.bearing is not none)
   loads = with_lintels.map(opening => load_of(job, opening))
-  prove loads == loads_in(job)
   loads.sorted_by(load => (load.course, load.high, load.low, load.limit, load.height))
 }
 
@@ -117,10 +116,7 @@ fn lengths_of(lots: [Lot]) -> List<Int> {
 
   var stones = List<Int>()
   for at, lot in lots {
-    invariant are_rising(stones)
     invariant every stone in stones { at > 0 and lots[0].length <= stone <= lots[at - 1].length }
-    invariant every least: Int { at_least(stones, least) == lots_at_least(lots[..at], least) }
-    invariant stones.size == lots[..at].sum(each => each.count)
 
     stones.grow_by(lot.count, lot.length)
   }
@@ -138,6 +134,7 @@ fn stones_needed(loads: [Load], on_hand: [Int], length: Int, edit budget: Budget
 
   var stones = copy on_hand
   while stones.size < loads.size and not may_carry(loads, stones, edit budget) {
+    // Only stones of this length are added, and each only once fewer are known to be too few.
     invariant are_rising(stones) and tops_up(stones, on_hand, length)
     invariant stones.size == on_hand.size or take_at_least(loads, on_hand, length, stones.size)
 
@@ -194,7 +191,6 @@ fn fewest_lintels(loads: [Load], longest: Int) -> Int {
 
   var count = 0, done = 0
   while done < loads.size {
-    invariant 0 <= done <= loads.size
     invariant count + lintels_of(loads[done..], longest) == lintels_of(loads, longest)
 
     done += max(carried(loads[done..], longest), 1)

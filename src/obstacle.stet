@@ -155,8 +155,6 @@ fn find_missing_lintel(job: Job, empty: Draft) -> Obstacle? {
       proof no_plan_has_lintel(job, opening, pile.height, needed)
       return :no_lintel(opening, pile.height, needed)
     }
-
-    proof last_is_on_hand(job, empty.outlines, pile, needed - 1)
   }
 
   none

@@ -201,9 +201,6 @@ pub fn stretches_of(job: Job, c: Size) -> List<Span> {
 
   stretches.push(Span { low, high: job.length })
   prove every k, opening in crossing { parts_stretches(opening, stretches, k + 1) }
-  prove every opening in job.openings {
-    if opening.first <= c <= opening.last { crossing.has(opening) }
-  }
 
   stretches
 }

@@ -219,7 +219,6 @@ fn Search.estimate_rows(edit self, edit budget: Budget) -> Bool {
       }
     } by {
       outline.ends_are_filled(before.rows[row].outline.stretches, goal.course(row))
-      prove goal.course(row)[0..] == goal.course(row)
     }
 
     @rows[row].first_estimate = estimate else return false

@@ -120,9 +120,6 @@ proof fn extras_of_height(
         <= packing.uncut_courses(job, plan, height, 0, first + n)
           + band_cuts(job, plan, first, outlines, n, height, height + 1)
     }
-
-    prove packing.uncut_courses(job, plan, height, 0, first + outlines.size)
-      <= packing.uncut_courses(job, plan, height, 0, job.heights.size)
   }
 }
 

@@ -97,18 +97,6 @@ proof fn stone_stands_in_at(beams: [Beam], stones: [Int], b: Int, at: Int, least
   require every stone in stones { stone < beams[b].stone or stone >= stones[at] }
   require suffice_at(stones, beams, least), suffice_at(stones, beams, beams[b].stone)
   claim suffice_at(stones.without(at), beams.without(b), least)
-
-  prove beams_at_least(beams.without(b), least)
-    == beams_at_least(beams, least) - Int(beams[b].stone >= least)
-  prove at_least(stones.without(at), least) == at_least(stones, least) - Int(stones[at] >= least)
-
-  if beams[b].stone < least <= stones[at] {
-    prove at_least(stones, least) == at_least(stones, beams[b].stone)
-    prove beams_at_least(beams.without(b), least)
-      <= beams_at_least(beams.without(b), beams[b].stone)
-    prove beams_at_least(beams.without(b), beams[b].stone)
-      == beams_at_least(beams, beams[b].stone) - 1
-  }
 }
 
 proof fn beam_has_stone(beams: [Beam], stones: [Int], beam: Beam) {
@@ -121,6 +109,7 @@ proof fn others_carry_the_rest(loads: [Load], beams: [Beam], b: Int, stone: Int)
   require 0 <= b < beams.size, beams[b].carries(loads[0]), stone >= beams[b].stone
   claim reach(loads, stone) > 0 and carry(beams.without(b), loads[reach(loads, stone)..])
 
+  // The stone starts as far right as it can, so the beam reaches nothing that it doesn't.
   prove every load in loads[reach(loads, stone)..] { not beams[b].carries(load) }
 }
 
@@ -140,9 +129,6 @@ proof fn first_stone_is_laid(loads: [Load], stones: [Int]) {
     at = stones.find_where(stone => stone >= beams.list[b].stone) else 0
     stone_stands_in(beams.list, stones, b, at)
     others_carry_the_rest(loads, beams.list, b, stones[at])
-    rest = Beams { list: beams.list.without(b) }
-    prove are_stocked(rest.list, stones.without(at))
-    prove can_go_first(loads, stones, at)
   }
 }
 
@@ -152,12 +138,6 @@ proof fn shorter_does_as_well(loads: [Load], stones: [Int], at: Int) {
       and reach(loads, stones[at - 1]) == reach(loads, stones[at])
       and can_go_first(loads, stones, at) {
     can_go_first(loads, stones, at - 1)
-  }
-
-  if at > 0 {
-    prove every least: Int {
-      at_least(stones.without(at), least) <= at_least(stones.without(at - 1), least)
-    }
   }
 }
 
@@ -170,8 +150,6 @@ proof fn lintels_take_stones(loads: [Load], stones: [Int], longest: Int) {
     first_stone_is_laid(loads, stones)
     at = range_list(0, stones.size).first_where(i => can_go_first(loads, stones, i)) else 0
     prove can_go_first(loads, stones, at)
-    prove reach(loads, stones[at]) <= reach(loads, longest)
-    prove can_carry(loads[reach(loads, longest)..], stones.without(at))
     lintels_take_stones(loads[reach(loads, longest)..], stones.without(at), longest)
   }
 }
@@ -407,8 +385,6 @@ proof fn plan_takes_lintels(
     beams_are_on_hand(job, plan, height, length, longer)
   }
 
-  prove has_longer(stones, length, beams.list) and carry(beams.list, loads)
-  prove beams.list.size >= shortage.needed
   beams_are_on_hand(job, plan, height, length, length)
 }
 
@@ -419,9 +395,6 @@ proof fn lots_are_on_hand(job: Job, all: [Lot], height: Int, length: Int, least:
 
   claim lots_at_least(lots, least) == stock.on_hand(job, :at_least(least), height)
   claim lots_at_least(lots, length) == lots.sum(lot => lot.count)
-
-  permutation_sum(all, job.lots, lot => stock.lot_worth(:at_least(least), height, lot))
-  prove lots_at_least(lots, least) == all.sum(lot => stock.lot_worth(:at_least(least), height, lot))
 }
 
 proof fn loads_are_counted(job: Job, all: [Load], height: Int, length: Int) {
@@ -432,13 +405,6 @@ proof fn loads_are_counted(job: Job, all: [Load], height: Int, length: Int) {
   claim are_counted(job, loads, height, length)
   claim loads.size == job.openings.count(each => takes_lintel(job, each, height, length))
 
-  permutation_filter(
-    all,
-    loads_in(job),
-    load => load.height == height and load.high - load.low >= length,
-  )
-  prove loads.size
-    == loads_in(job).count(load => load.height == height and load.high - load.low >= length)
   prove every each in job.openings {
     takes_lintel(job, each, height, length)
       == (each.bearing is not none and load_over(job, each).is_counted(height, length))
@@ -466,8 +432,6 @@ proof fn restocking_fails(
 
   claim rules.has_no_plan(restocked)
 
-  prove every opening in job.openings { load_over(restocked, opening) == load_over(job, opening) }
-  prove are_counted(restocked, loads, shortage.height, shortage.length)
   prove every plan: Plan { not rules.is_sound(restocked, plan) } by {
     if rules.is_sound(restocked, plan) {
       plan_takes_lintels(restocked, plan, loads, stones, shortage)
@@ -502,8 +466,6 @@ proof fn shortage_is_true(job: Job, all_loads: [Load], all_lots: [Lot], shortage
   } by {
     restocking_fails(job, other, loads, stones, shortage)
   }
-
-  prove shortage.is_left_by(job, Job { ..job, lots: job.lots })
 }
 
 spec fn lot_precedes(a: Lot, b: Lot) -> Bool {

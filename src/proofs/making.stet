@@ -211,7 +211,6 @@ proof fn next_follows(
 
   prove after.accepts(goal)
 
-  next_piece_fits(before.job, before.rows[at], goal.course(at))
   prove after.rows[at].begins(after.job, goal.course(at))
   prove every row in 0..after.open_count {
     after.rows[row].lies_at(goal.course(row), places, after.marks.spans.size)

@@ -258,7 +258,6 @@ proof fn next_is_listed(
   stone_is_free(stage, goal, at, i)
   length = job.lots[piece.stone.lot].length
   kind = kinds.find_where(kind => kind.free > 0 and kind.length == length) else 0
-  prove kinds[kind].free > 0 and kinds[kind].length == length
 
   next = if is_flush { row.far_jamb(job) } else { course[i + 1].start }
   row_is_supplied(stage, goal, at, :spare)

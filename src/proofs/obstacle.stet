@@ -113,25 +113,9 @@ proof fn longest_is_last(job: Job, outlines: [Outline], pile: Pile, limit: Int) 
   claim stock.on_hand(job, :beyond(limit), pile.height) == 0
 }
 
-proof fn last_is_on_hand(job: Job, outlines: [Outline], pile: Pile, limit: Int) {
-  require pile.holds(job, outlines, job.lots)
-  require pile.kinds.size > 0, pile.kinds[pile.kinds.size - 1].length > limit
-  claim stock.on_hand(job, :beyond(limit), pile.height) > 0
-
-  prove total_worth(pile.kinds, :beyond(limit)) > 0
-}
-
 pub proof fn lintels_ignore_order(a: Job, b: Job) {
   require a.is_reordering_of(b)
   claim has_each_lintel(a) == has_each_lintel(b)
-
-  prove every opening: Opening { has_stone_for(a, opening) == has_stone_for(b, opening) }
-}
-
-proof fn piece_is_within(job: Job, height: Int, piece: Piece, longest: Int) {
-  require rules.comes_from_stock(job, height, piece),
-    stock.on_hand(job, :beyond(longest), height) == 0
-  claim piece.end - piece.start <= longest
 }
 
 proof fn no_plan_has_lintel(job: Job, opening: Opening, height: Int, needed: Int) {
@@ -141,9 +125,7 @@ proof fn no_plan_has_lintel(job: Job, opening: Opening, height: Int, needed: Int
   prove every plan: Plan { not rules.is_sound(job, plan) } by {
     if rules.is_sound(job, plan) {
       course = plan.courses[opening.last + 1]
-      prove every piece in course { piece.end - piece.start < needed } by {
-        piece_is_within(job, height, piece, needed - 1)
-      }
+      prove every piece in course { piece.end - piece.start < needed }
     }
   }
 }

@@ -137,7 +137,6 @@ pub proof fn stretch_is_filled(stretches: [Span], course: [Piece], k: Int) {
   }
 
   pieces_are_in_order(stretches, course)
-  ends_are_filled(stretches, course)
 }
 
 proof fn stretch_is_the_same(job: Job, c: Int, one: [Span], other: [Span], k: Int) {

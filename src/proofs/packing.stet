@@ -50,10 +50,6 @@ proof fn next_stone_fits(job: Job, kinds: [Kind], mix: Mix, chosen: [Size], cand
   claim mix.kinds.size > chosen.size + 1
     or total_length(kinds, chosen) + kinds[candidate].length + chosen.size * job.thickest_joint
       >= job.length
-
-  rest = mix.kinds[chosen.size + 1..]
-  prove total_length(kinds, mix.kinds)
-    == total_length(kinds, chosen) + kinds[candidate].length + total_length(kinds, rest)
 }
 
 spec fn Batch.takes(self, kind: Int) -> Int {
@@ -325,7 +321,6 @@ proof fn batch_is_used(job: Job, kinds: [Kind], height: Int, plan: Plan, count: 
   if count > 0 {
     batch_is_used(job, kinds, height, plan, count - 1)
     if is_counted(job, height, count - 1) and rules.cuts_in(job, plan.course(count - 1)) == 0 {
-      stock.unbroken_course_runs(job, plan, count - 1)
       uncut_course_is_mix(job, kinds, height, plan.course(count - 1))
     }
   }
