@@ -102,61 +102,66 @@ courses only just fit over a narrow pier, or if there are only enough lintels wh
 them.
 
 ## What's proved, and what isn't
-- **Checked on every run, by a proved check.** Every course runs from end to end in stones of its
-  height, flush to each jamb and with no stone in an opening. Every joint is in tolerance, and
-  staggered from those below and from the corners of openings. Every stone lintel is one piece with
-  its full bearing. Every stone is on hand and is used once. Every cut piece is at least the
-  shortest allowed, and fits in its stone with the saw's waste. It's proved that the check accepts
-  exactly the plans that keep these rules, and that the planner returns no plan that fails it. If
-  the search ever made one, the program would stop.
-- **Proved: the verdict is true, for every job.** "Plan" here means one that keeps the rules above,
-  as NOTES.md reads them.
-  - No plan has fewer cuts than a "Proven minimum".
-  - No plan has fewer cuts than the lower bound under "Best found". That's the search's own bound,
-    and it's below the cuts of the plan that's shown.
-  - An "Impossible" wall has no plan, whether it was arithmetic or a search that showed it. A search
-    that only stopped is never called impossible.
-- **Proved: the joints are even, in every plan and at any effort.** With its pieces in their order
-  and at their lengths, and the other courses where they are, no course could keep the rules with a
-  smaller spread. Evening changes no stone, order or length, and its result goes through the check
-  above.
-- **Proved: which cuts are picked for a warning.** They're every sliver and nothing else, or none if
-  the job has a `shortest`.
-- **Proved: some numbers in the reason after "Impossible".** The stones, their thickest joints and
-  the shortfall add up to the courses, less their openings. The count of stones on hand is the
-  job's. A missing lintel has the height and length that its opening needs, and no such stone is on
-  hand. If one of two courses is said to need a longer stone, the job has neither stone, and no
-  stock builds the wall without one of them. Getting one may not be enough.
-- **Proved: a shortage of lintels is real.** The count of stones is what the job's lots add up to,
-  for that height and length. The count of lintels is more than that, and no more than the openings
-  that need such a stone. If you add stones of the named length, the wall has no plan until you have
-  that many. Having them may not be enough.
-- **Proved: whether a shortage is named doesn't depend on the effort,** or on the order of the
-  stones and openings in the job as it was read.
-- **Proved: the report's numbers, before they're put in tables.** What's printed is the report of
-  the planner's verdict on the job as it was read. It begins with that verdict, the plan's cuts and
-  any bound. The cutting list has each cut piece once and nothing else, and the piece, the saw's
-  waste and the offcut add up to the stone. Each lot's leftovers and the stones that it has in the
-  wall add up to its count. No pieces of a course overlap, or stick out of the wall.
+The proofs are about the job as it was read, and the answer before it's put in words. Reading the
+job's text is only tested, and so is printing each number in its sentence or column.
+
+- **Every plan is checked against these rules before it's printed.**
+  - Every course runs from end to end in stones of its height, flush to each jamb and with no stone
+    in an opening.
+  - Every joint is in tolerance, and staggered from those below and from the corners of openings.
+  - Every stone lintel is one piece with its full bearing.
+  - Every stone is on hand, and gives at most one piece.
+  - Every cut piece is at least the shortest allowed, and fits in its stone with the saw's waste.
+
+  It's proved that the check passes exactly the plans that keep these rules. If the search ever made
+  one that didn't, the program would stop. Below, "plan" means one that keeps them, as NOTES.md
+  reads them, so none reuses an offcut.
+- **Proved: the verdict is true.** The report is for this job, and begins with that verdict.
+  - No plan has fewer cuts than a "Proven minimum", or than the lower bound under "Best found".
+  - An "Impossible" wall has no plan. A search that only stopped is never called impossible.
+- **Proved: the joints are even, at any effort.** No course could have a smaller spread by sliding
+  its own pieces, with the other courses where they are. Evening changes no stone, order or length.
+- **Proved: the lists add up.** The cutting list has each cut piece once, and nothing else. The
+  piece, the saw's waste and the offcut add up to the stone. Each `stone` line's count is its stones
+  in the wall plus its leftovers. No pieces of a course overlap, or stick out of the wall.
+- **Proved: the cuts that get a warning** are every sliver and nothing else, or none if the job has
+  a `shortest`.
+- **Proved: a shortage of lintels is real.**
+  - The count of stones is what your `stone` lines add up to, for that height and length.
+  - The count of lintels is more than that, and no more than the openings that need such a stone.
+  - If you add stones of the named length, the wall has no plan until you have that many. Longer
+    stones might do with fewer.
+  - Whether you're told of a shortage doesn't depend on the effort, or on the order of the stones
+    and openings.
+- **Proved: some numbers in the other reasons after "Impossible",** where they're worked out.
+  - A missing lintel has its course's height, and is as long as its opening and bearings. No such
+    stone is on hand.
+  - If the stones fall short, then they, their thickest joints and the shortfall add up to the
+    courses, less their openings.
+  - If there are too few stones, the count on hand is the job's.
+  - If one of two courses needs a longer stone, the job has neither stone, and no stock builds the
+    wall without one of them.
+- **Not promised: that the stones which a reason names will build the wall.** A lintel may have to
+  be longer than the named length, as when its bearing is less than the stagger or overlaps another.
 - **Only tested.**
-  - That the planner gets an answer, in good time and without crashing. One that always gave up
-    would satisfy the proofs. It's compared with a planner that tries everything, on thousands of
-    tiny walls, and on the same walls in much finer units. It's also run on thousands of walls of
-    real size that were built around a known plan, and on a few huge ones. Walls with plenty of long
-    stones have to get a plan, in any unit and with loose or fixed joints. Those tiny and planted
-    walls come with and without openings, and some house fronts have to get a plan quickly.
+  - That the planner gets an answer, in good time and without crashing. One that gave up on every
+    search would satisfy the proofs. It's compared with a planner that tries everything, on
+    thousands of tiny walls, and on the same walls in much finer units. It's also run on thousands
+    of walls of real size that were built around a known plan, and on a few huge ones. Those tiny
+    and real walls come with and without openings. Walls with plenty of long stones have to get a
+    plan, in any unit and with loose or fixed joints, and so do some house fronts.
   - That evening ends, and that it leaves a plan alone if it's already even. It's compared with a
     model that tries every width for every joint.
   - That a shortage of lintels is found, that its count isn't too low, and which length and height
     are named. It's compared with a model that tries every way to share the stones. On a wall with
-    too many ways to try, the count may be too low, or the shortage missed.
-  - Printing the warnings: their wording, order and place, and the `shortest` that they advise.
-  - Reading the job and finding its mistakes, the exit codes, marking openings and lintels, and
-    putting the positions and other numbers in their columns. The reports of thousands of walls are
-    read back, and each number is checked against the job.
-  - The rest of the reason after "Impossible": its wording, which missing lintel is named first, how
-    many stones the courses take, the longest stones on hand, which courses a search found no way to
-    lay, and the line about offcuts.
+    too many ways to try, the count may be too low, or the shortage missed. That can happen with 40
+    windows, if some of the stones are long enough for two.
+  - The rest of the reason after "Impossible": which missing lintel is named first, how many stones
+    the courses take, the longest stones on hand, which courses a search found no way to lay, and
+    the line about offcuts.
+  - The order and place of the warnings, and the `shortest` that they advise.
+  - Finding mistakes in the job, the exit codes, and marking openings and lintels. The reports of
+    thousands of walls are read back, and each number is checked against the job.
 
 ## How it works
 src/planner.stet takes turns between finding better plans (rework) and proving that there are none
