@@ -440,3 +440,120 @@ test "just enough lintels are enough" with scenarios {
       """,
   })
 }
+
+// The bearings are less than the stagger, so each lintel goes on until its joints clear the
+// corners.
+fn front_with_short_bearings(door: Int, lintels: Str) -> Text {
+  "length 8000\ncourses{" 215".repeat(12)}\njoint 8 12\nstagger 150\nkerf 4\nshortest 100\n"
+    + "opening 1000 1900 4 9 100\nopening {door} {door + 900} 1 9 100\nopening 6000 6900 4 9 100\n"
+    + "stone 440 215 200\nstone 290 215 60\nstone 590 215 60\n{lintels}"
+}
+
+test "a lintel has to reach past the corners by the stagger" with scenarios {
+  expect_run(
+    front_with_short_bearings(3500, "stone 1300 215 2\n{each("", "stone 1100 215 1\n")}"),
+    short_of("3 lintels of height 215, each at least 1200 long, and there are only 2"),
+  )
+}
+
+test "a stone only carries two lintels if it spans both at their full lengths" with scenarios {
+  expect_run(
+    front_with_short_bearings(2500, "stone 2600 215 1\nstone 1300 215 1\n"),
+    short_of("3 lintels of height 215, each at least 1200 long, and there are only 2"),
+  )
+}
+
+fn missing_lintel(from: Int, to: Int, height: Int, length: Int) -> CommandResult {
+  CommandResult {
+    exit_code: 1,
+    stdout: "Impossible: the opening from {from} to {to} needs a lintel of height {height}, "
+      + "at least {length} long.\n",
+  }
+}
+
+test "openings whose bearings overlap need one lintel together" with scenarios {
+  job = "length 8000\ncourses{" 215".repeat(12)}\n{usual_rules}"
+    + "opening 1000 1900 4 9 150\nopening 2100 3000 4 9 150\n"
+    + "stone 440 215 200\nstone 290 215 60\nstone 590 215 60\nstone 1300 215 1\n"
+  expect_run(job, missing_lintel(1000, 1900, 215, 2300))
+}
+
+test "openings that need one lintel together count as one" with scenarios {
+  job = "length 8000\ncourses{" 215".repeat(12)}\njoint 8 12\nstagger 75\nkerf 4\nshortest 100\n"
+    + "opening 600 1510 1 9 150\nopening 3000 3630 5 9 150\nopening 3845 4475 5 9 150\n"
+    + "opening 6000 6910 5 9 150\nstone 440 215 110\nstone 327 215 80\nstone 590 215 50\n"
+    + "stone 1210 215 1\nstone 1775 215 1\n"
+  expect_run(
+    job,
+    short_of("3 lintels of height 215, each at least 1210 long, and there are only 2"),
+  )
+}
+
+fn twin_doors(pier: Int) -> Text {
+  "length {2100 + pier}\ncourses 200 150\njoint 10 10\nstagger 100\nkerf 4\n"
+    + "opening 150 1050 1 1 150\nopening {1050 + pier} {1950 + pier} 1 1 150\n"
+    + "stone 150 200 2\nstone {pier} 200 1\nstone 1200 150 2\n"
+}
+
+test "two lintels may have just the thinnest joint between them" with scenarios {
+  expect_run(twin_doors(310), CommandResult {
+    stdout: """
+      Proven minimum: 0 cuts.
+
+      Course 1, height 200
+        stone    from    to  length  joint
+        1-1         0   150     150      -
+        opening   150  1050     900      -
+        2-1      1050  1360     310      -
+        opening  1360  2260     900      -
+        1-2      2260  2410     150      -
+
+      Course 2, height 150
+        stone  from    to  length  joint
+        3-1       0  1200    1200     10  lintel
+        3-2    1210  2410    1200      -  lintel
+
+      Cutting list: none
+
+      Stones left over: none
+
+      """,
+  })
+}
+
+test "with no room for the thinnest joint, two lintels are one" with scenarios {
+  expect_run(twin_doors(309), missing_lintel(150, 1050, 150, 2409))
+}
+
+test "a lintel goes on past the corner of an opening under steel" with scenarios {
+  job = "length 3000\ncourses 200 150\njoint 10 10\nstagger 100\nkerf 4\n"
+    + "opening 600 1500 1 1 150\nopening 1700 2500 1 1\n"
+    + "stone 600 200 1\nstone 200 200 1\nstone 500 200 1\nstone 1349 150 1\nstone 440 150 6\n"
+  expect_run(job, missing_lintel(600, 1500, 150, 1350))
+}
+
+test "a lintel stops at the wall's end, however near the corner is" with scenarios {
+  job = "length 1600\ncourses 200 150\njoint 10 10\nstagger 150\nkerf 4\nopening 120 1020 1 1 100\n"
+    + "stone 120 200 1\nstone 580 200 1\nstone 1170 150 1\nstone 420 150 1\n"
+  expect_run(job, CommandResult {
+    stdout: """
+      Proven minimum: 0 cuts.
+
+      Course 1, height 200
+        stone    from    to  length  joint
+        1-1         0   120     120      -
+        opening   120  1020     900      -
+        2-1      1020  1600     580      -
+
+      Course 2, height 150
+        stone  from    to  length  joint
+        3-1       0  1170    1170     10  lintel
+        4-1    1180  1600     420      -
+
+      Cutting list: none
+
+      Stones left over: none
+
+      """,
+  })
+}
