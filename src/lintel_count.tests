@@ -52,8 +52,9 @@ test "with no steps left, openings only share what the longest stone could carry
   expect stones_needed(loads, [2699], 1200, edit budget) == 4
 }
 
-// Returns a wall with up to eight openings, and about as many stones as they take.
-fn crowded_front(seed: u64) -> Job {
+// Returns a wall with up to eight openings, and about as many stones as they take. If it's
+// strict, its joints and its stagger may make the lintels longer than their bearings do.
+fn crowded_front(seed: u64, is_strict: Bool) -> Job {
   var rng = random.new(seed), openings = List<Opening>()
   for first in [0, 3] {
     var from = rng.between(3, 5)
@@ -74,12 +75,13 @@ fn crowded_front(seed: u64) -> Job {
   })
 
   heights = List.filled_by(6, _ => Length(1 + Int(rng.chance(0.15))))
+  (thinnest_joint, stagger) = if is_strict { (rng.below(3), rng.below(4)) } else { (0, 0) }
   Job {
     length: 45,
     heights,
-    thinnest_joint: 0,
-    thickest_joint: 1,
-    stagger: 0,
+    thinnest_joint,
+    thickest_joint: thinnest_joint + 1,
+    stagger,
     kerf: 0,
     lots,
     openings,
@@ -87,7 +89,7 @@ fn crowded_front(seed: u64) -> Job {
 }
 
 test "the shortage is the model's, in any order of the job's lines" (seed: u64) {
-  var job = crowded_front(seed), rng = random.new(seed)
+  var job = crowded_front(seed, is_strict: each(false, true)), rng = random.new(seed)
   expected = model.lintel_shortage(job)
   for _ in 0..3 {
     parsed = job_file.parse(planted.job_text(job))

@@ -151,15 +151,58 @@ fn is_clear(job: Job, joints: [(Int, Int)], from: Int, to: Int) -> Bool {
     or joints.all(((left, right)) => from - right >= job.stagger or left - to >= job.stagger)
 }
 
+// A piece that carries an opening.
+pub data Lintel { course: Int, start: Int, end: Int }
+
+pub fn Lintel.length(self) -> Int { @end - @start }
+
+// Returns the shortest piece that can carry the opening, in any way to lay its course with stones
+// of any lengths.
+pub fn shortest_lintel(job: Job, opening: Opening) -> Lintel {
+  c = opening.last + 1
+  var pieces = List<Lintel>(), starts = Set.of([0])
+  for start in 0..job.length {
+    if not starts.has(start) { continue }
+    for end in start + 1..=job.length {
+      if not is_allowed_piece(job, c, start, end) { continue }
+      pieces.push(Lintel { course: c, start, end })
+      starts.extend(starts_after(job, c, end))
+    }
+  }
+
+  // Of the pieces that the course can get to, these are the ones that it can be finished from.
+  var usable = List<Lintel>(), finished_from = Set<Int>()
+  for piece in reverse pieces {
+    goes_on = starts_after(job, c, piece.end).any(next => finished_from.has(next))
+    if piece.end == job.length or goes_on {
+      usable.push(piece)
+      finished_from.add(piece.start)
+    }
+  }
+
+  usable.filter(piece => piece.start < opening.from < piece.end).min_by(piece => piece.length())
+    else panic("one stone could fill each stretch")
+}
+
+// Returns where the next piece could start, if the other courses weren't there.
+fn starts_after(job: Job, c: Int, end: Int) -> List<Int> {
+  if far_jamb(job, c, end) is some(next) { return [next] }
+  nexts =
+    List.filled_by(job.thickest_joint - job.thinnest_joint + 1, i => end + job.thinnest_joint + i)
+  nexts.filter(next => next < job.length and is_allowed_joint(job, c, [], end, next))
+}
+
 // Returns the height and length at which the job is short of lintels, how many it takes and how
 // many there are.
 pub fn lintel_shortage(job: Job) -> (Int, Int, Int, Int)? {
-  var shortages = List<(Int, Int, Int, Int)>()
-  lintels = job.openings.filter(each => each.bearing is not none)
-  for opening in lintels {
-    (height, length) = (Int(job.heights[opening.last + 1]), span_of([opening]))
-    counted =
-      lintels.filter(each => job.heights[each.last + 1] == height and span_of([each]) >= length)
+  var shortages = List<(Int, Int, Int, Int)>(), lintels = List<Lintel>()
+  for opening in job.openings {
+    if opening.bearing is not none { lintels.push_unique(shortest_lintel(job, opening)) }
+  }
+
+  for lintel in lintels {
+    (height, length) = (Int(job.heights[lintel.course]), lintel.length())
+    counted = lintels.filter(each => job.heights[each.course] == height and each.length() >= length)
     var stones = job.lots
       .filter(lot => lot.height == height and lot.length >= length)
       .flat_map(lot => List.filled(lot.count, Int(lot.length)))
@@ -174,13 +217,13 @@ pub fn lintel_shortage(job: Job) -> (Int, Int, Int, Int)? {
   shortages.min_by(each => (-each.1, each.0))
 }
 
-// Gives the first stone every set of the openings in turn.
-fn can_share_out(job: Job, openings: [Opening], stones: [Int]) -> Bool {
-  stone = stones.first() else return openings.is_empty()
-  for set in 0..1 << openings.size {
-    var under = List<Opening>(), rest = List<Opening>()
-    for at, opening in openings {
-      if ((set >> at) & 1) == 1 { under.push(opening) } else { rest.push(opening) }
+// Gives the first stone every set of the lintels in turn.
+fn can_share_out(job: Job, lintels: [Lintel], stones: [Int]) -> Bool {
+  stone = stones.first() else return lintels.is_empty()
+  for set in 0..1 << lintels.size {
+    var under = List<Lintel>(), rest = List<Lintel>()
+    for at, lintel in lintels {
+      if ((set >> at) & 1) == 1 { under.push(lintel) } else { rest.push(lintel) }
     }
 
     if can_lie_over(job, under, stone) and can_share_out(job, rest, stones[1..]) { return true }
@@ -189,28 +232,18 @@ fn can_share_out(job: Job, openings: [Opening], stones: [Int]) -> Bool {
   false
 }
 
-fn can_lie_over(job: Job, openings: [Opening], stone: Int) -> Bool {
-  for one in openings {
-    for other in openings {
+fn can_lie_over(job: Job, lintels: [Lintel], stone: Int) -> Bool {
+  for one in lintels {
+    for other in lintels {
       is_parted = job.openings.any(each => {
-        each.first <= one.last + 1 <= each.last and one.from < each.from < other.from
+        each.first <= one.course <= each.last and one.start < each.from < other.end
       })
 
-      if one.last != other.last or is_parted or span_of([one, other]) > stone { return false }
+      if one.course != other.course or is_parted or other.end - one.start > stone { return false }
     }
   }
 
   true
-}
-
-// From the leftmost end of a bearing to the rightmost.
-fn span_of(openings: [Opening]) -> Int {
-  ends = openings.flat_map(each => {
-    bearing = each.bearing else panic("steel takes no lintel")
-    [each.from - bearing, each.to + bearing]
-  })
-
-  (ends.max() else 0) - (ends.min() else 0)
 }
 
 // Returns a job that's small enough for `fewest_cuts`.

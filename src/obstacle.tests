@@ -1,5 +1,6 @@
 import ./job_file
 import ./model
+import ./planted
 
 fn obstacle_in(text: Str, openings: [Opening] = []) -> Obstacle? {
   job = Job { ..job_file.parse("joint 8 12\nkerf 4\n{text}"), openings }
@@ -65,6 +66,34 @@ test "the first opening that lacks a lintel is named, ahead of any other reason"
   expect obstacle_in("{wall}stone 1300 7", [narrow, wide])
     == :too_few_lintels(Shortage { height: 7, length: 1100, needed: 2, on_hand: 1 })
   expect obstacle_in("{wall}stone 1300 7 2", [narrow, wide]) == :too_little_stone(7, 1388)
+}
+
+// Returns the length of lintel that's named for an opening, if it comes first and there's no stone.
+fn named_length(job: Job, opening: Opening) -> Int {
+  openings = [opening] + job.openings.filter(each => each != opening)
+  bare = Job { ..job, lots: [], openings }
+  some(:no_lintel(named, _, length)) =
+    find_obvious(bare, Draft.new(bare)) else panic("a missing lintel comes first")
+  expect named == opening
+  length
+}
+
+test "the lintel that's named can be laid, and no shorter one can" (seed: u64) {
+  tiny = model.tiny_job(seed, has_openings: true)
+  for job in [tiny, planted.loose_wall(seed, has_openings: true).job] {
+    for opening in job.openings.filter(each => each.bearing is not none) {
+      expect named_length(job, opening) == model.shortest_lintel(job, opening).length()
+    }
+  }
+}
+
+test "no planted wall has a lintel that's shorter than the named length" (seed: u64) {
+  wall = planted.wall(seed, has_openings: true)
+  for opening in wall.job.openings.filter(each => each.bearing is not none) {
+    lintel = wall.plan.courses[opening.last + 1].first_where(piece => piece.end > opening.from)
+      else panic("a course reaches the wall's end")
+    expect lintel.length() >= named_length(wall.job, opening)
+  }
 }
 
 type Stagger = Int where 0 <= it <= 4
