@@ -1,10 +1,7 @@
 # Notes
 
 ## Open questions about the spec
-- **Does "short of lintels" count a lintel for each opening?** Not where one stone can carry
-  several. Such a wall may have a plan with fewer lintels than openings, and rule 7 forbids calling
-  it impossible. So I'm only short if the stones can't carry the openings however they're shared. If
-  you never want a lintel shared, that's a new rule for plans, and the count would follow it.
+None.
 
 ## Rules that must always hold
 1. Every course runs from one end of the wall to the other, in stones of its own height. No stone
@@ -24,6 +21,7 @@
     to, for that height and length.
 14. Whether I'm told that I'm short of lintels doesn't depend on the effort, or on the order of the
     job's lines.
+15. No plan has a lintel shorter than the length that I'm told it needs.
 
 ## Other rules
 - The stagger is measured from edge to edge, so it's how far one stone laps the other.
@@ -35,11 +33,19 @@
 - If I'm short of lintels at several lengths, the longest is named, and then the smallest height.
   Mistakes come first, then an opening that no stone is long enough for, then this reason, and then
   all the others.
-- In counting lintels, openings may share a stone if they're under the same course, the stone is as
-  long as they are with their bearings, and no opening in that course parts them. The stagger and
-  the saw's width play no part. At each length, only the openings that need that much are counted.
+- A lintel covers its opening and bearings, and goes on, on each side, to the nearest place where the
+  thinnest joint could stand. That joint keeps out of every lintel's span and bearings, keeps the
+  stagger from every corner that applies to that course, and leaves some stone beyond it. With no
+  such place, the lintel ends at the course's next jamb or the wall's end. The stock, the saw,
+  `shortest` and other courses' joints play no part. Both reasons about lintels use these lengths.
+- Openings with no such place and no jamb between them need one lintel together, and count as one.
+- The reason for one opening names the first in the job whose lintel no stone is long enough for, and
+  that whole lintel's length.
+- In counting, one stone may carry several lintels if they're in the same course, it spans them all
+  at those lengths, and no opening in that course parts them. The saw's width plays no part. At each
+  length, only the lintels that need that much are counted.
 - The lintels that the wall takes are the stones that I have, and the fewest more of the named length
-  that would carry those openings. A longer stone than that might do for several.
+  that would carry those. A longer stone than that might do for several.
 - If there are too many ways to share the stones to try in a moment, the count takes every stone to
   be as long as the longest. It may then be too low, or miss a shortage, but it's never too high.
 - A hard wall may end in "Gave up".

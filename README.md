@@ -47,8 +47,14 @@ If there are too few long stones for the lintels, it says which to order, withou
     Impossible: the wall takes at least 3 lintels of height 215, each at least 1210 long, and there are only 2.
     Each stone gives one piece: offcuts aren't reused.
 
-Openings that one of your stones could carry together may count as one lintel. Only the longest
-length that's short is named, so add those stones and run it again before you order.
+A lintel's length runs to the nearest place on each side where a joint could stand, or else to a jamb
+or the wall's end. So it's more than the opening and its bearings if a bearing is less than the
+stagger, or if a neighbor is close. Openings with no room for a joint between them need one lintel
+together. Lintels that one of your stones could span may also count as one. Only the longest length
+that's short is named, so add those stones and run it again before you order.
+
+The stones that are named may still not build the wall. For example, two lintels may leave a gap
+that's too wide for a joint and too narrow for a stone.
 
 ## The plan
 It has a table for each course, the cutting list, and the stones left over. Positions are measured
@@ -134,15 +140,15 @@ job's text is only tested, and so is printing each number in its sentence or col
   - Whether you're told of a shortage doesn't depend on the effort, or on the order of the stones
     and openings.
 - **Proved: some numbers in the other reasons after "Impossible",** where they're worked out.
-  - A missing lintel has its course's height, and is as long as its opening and bearings. No such
+  - A missing lintel has its course's height, and the length that NOTES.md's rule gives. No such
     stone is on hand.
   - If the stones fall short, then they, their thickest joints and the shortfall add up to the
     courses, less their openings.
   - If there are too few stones, the count on hand is the job's.
   - If one of two courses needs a longer stone, the job has neither stone, and no stock builds the
     wall without one of them.
-- **Not promised: that the stones which a reason names will build the wall.** A lintel may have to
-  be longer than the named length, as when its bearing is less than the stagger or overlaps another.
+- **Not promised: that the stones which a reason names will build the wall.** A lintel's length
+  leaves out the stock, the saw, `shortest` and the other courses' joints.
 - **Only tested.**
   - That the planner gets an answer, in good time and without crashing. One that gave up on every
     search would satisfy the proofs. It's compared with a planner that tries everything, on

@@ -1,6 +1,6 @@
 // A wall that's being planned: the courses that are laid so far, and the stones that are left.
 import ./job { Job, Length, Lot }
-import ./outline { Outline, describe }
+import ./outline { Outline, describe, outlines_of }
 import ./plan { Piece, Plan, Stone }
 import ./stock { Measure }
 
@@ -73,8 +73,7 @@ pub spec fn Draft.is_untouched(self, job: Job) -> Bool {
 pub fn Draft.new(job: Job) -> Draft {
   claim result.is_untouched(job)
 
-  outlines = List.filled_by(job.heights.size, course => Outline.new(job, course))
-  prove describe(job, outlines)
+  outlines = outlines_of(job)
   var piles = List<Pile>(), pile_of = List<Size>(), by_height = Map<Length, Size>()
   for course, height in job.heights {
     invariant are_piles_for(piles, pile_of, job.heights[..course])

@@ -3,6 +3,7 @@
 // One stone may carry several openings, so counting openings would rule out walls that have a plan.
 import ./budget { Budget }
 import ./job { Job, Length, Lot, Opening, Width }
+import ./outline { Outline, lintel_end, lintel_length, lintel_start, outlines_of }
 import ./plan { Piece, Plan }
 import ./rules
 import ./stock
@@ -37,12 +38,12 @@ spec fn Shortage.is_left_by(self, job: Job, restocked: Job) -> Bool {
 
 spec fn takes_lintel(job: Job, opening: Opening, height: Int, length: Int) -> Bool {
   job.heights.get(opening.last + 1) == height
-    and opening.bearing is some(bearing)
-    and opening.to - opening.from + 2 * bearing >= length
+    and opening.bearing is not none
+    and lintel_length(job, opening) >= length
 }
 
-// An opening and its bearings, which one piece of the course above has to cover. That piece can't
-// go past `limit`, where the course meets its next jamb or the wall's end.
+// What an opening's lintel has to cover, in one piece. That piece can't go past `limit`, where the
+// course meets its next jamb or the wall's end. Openings that need one lintel have the same load.
 data Load { course: Int, height: Length, low: Int, high: Int, limit: Int }
 
 fn Load.length(self) -> Int { @high - @low }
@@ -71,7 +72,7 @@ fn longest_shortage(all_loads: [Load], all_lots: [Lot]) -> Shortage? {
   sizes.dedup()
   var budget = Budget.new(sharing_steps)
   for (length, height) in sizes {
-    loads = all_loads.filter(load => load.height == height and load.length() >= length)
+    loads = loads_to_count(all_loads, height, length)
     lots = all_lots.filter(lot => lot.height == height and lot.length >= length)
     on_hand = lots.sum(lot => Int(lot.count))
     if loads.size <= on_hand { continue }
@@ -82,6 +83,18 @@ fn longest_shortage(all_loads: [Load], all_lots: [Lot]) -> Shortage? {
   }
 
   none
+}
+
+// Lists the loads of this height that are at least this long, each of them once.
+fn loads_to_count(all_loads: [Load], height: Int, length: Int) -> List<Load> {
+  proved require run_rightward(all_loads)
+  spec counted = all_loads.filter(load => load.height == height and load.high - load.low >= length)
+  claim run_rightward(result) and result.size <= counted.size
+  claim every load in result { counted.has(load) }
+
+  var loads = all_loads.filter(load => load.height == height and load.length() >= length)
+  loads.dedup()
+  loads
 }
 
 fn lots_of(job: Job) -> List<Lot> {
@@ -95,15 +108,17 @@ fn loads_of(job: Job) -> List<Load> {
   claim result.sorted(load_precedes)
 
   with_lintels = job.openings.filter(opening => opening.bearing is not none)
-  loads = with_lintels.map(opening => load_of(job, opening))
+  outlines = outlines_of(job)
+  loads = with_lintels.map(opening => load_of(job, outlines, opening))
   loads.sorted_by(load => (load.course, load.high, load.low, load.limit, load.height))
 }
 
-fn load_of(job: Job, opening: Opening) -> Load {
+fn load_of(job: Job, outlines: [Outline], opening: Opening) -> Load {
+  proved require outline.describe(job, outlines), job.openings.has(opening)
   claim result == load_over(job, opening) and opening.last + 1 < job.heights.size
 
   course = opening.last + 1
-  span = opening.lintel_in(course) else panic("an opening under steel is no load")
+  span = outlines[course].lintel_over(job, opening)
   ahead = job.openings.filter(each => each.crosses(course) and each.to > span.low)
   limit = ahead.map(each => Int(each.from)).min() else job.length
   Load { course, height: job.heights[course], low: span.low, high: span.high, limit }

@@ -2,7 +2,7 @@
 import ./draft { Draft, Kind, Pile, are_in_order, total_worth }
 import ./job { Job, Length, Lot, Opening }
 import ./lintel_count { Shortage }
-import ./outline { Outline, cover_of, describe, first_in, length_of }
+import ./outline { Outline, cover_of, describe, first_in, length_of, lintel_length }
 import ./plan { Piece, Plan }
 import ./ruler { Span }
 import ./rules
@@ -133,7 +133,7 @@ pub fn find_obvious(job: Job, empty: Draft) -> Obstacle? {
   none
 }
 
-// Names the job's first opening that no stone is long enough to carry.
+// Names the job's first opening whose lintel no stone is long enough for.
 fn find_missing_lintel(job: Job, empty: Draft) -> Obstacle? {
   proved require empty.is_untouched(job)
   claim if result is some(reason) {
@@ -147,7 +147,8 @@ fn find_missing_lintel(job: Job, empty: Draft) -> Obstacle? {
   for at, opening in job.openings {
     invariant every done in job.openings[..at] { has_stone_for(job, done) }
 
-    lintel = opening.lintel_in(opening.last + 1) else continue
+    if opening.bearing is none { continue }
+    lintel = empty.outlines[opening.last + 1].lintel_over(job, opening)
     pile = empty.piles[empty.pile_of[opening.last + 1]]
     needed = lintel.high - lintel.low
     if (pile.kinds.last()?.length else 0) < needed {
@@ -163,8 +164,8 @@ fn find_missing_lintel(job: Job, empty: Draft) -> Obstacle? {
 spec fn lacks_lintel(job: Job, opening: Opening, height: Int, needed: Int) -> Bool {
   job.openings.has(opening)
     and job.heights.get(opening.last + 1) == height
-    and opening.bearing is some(bearing)
-    and needed == opening.to - opening.from + 2 * bearing
+    and opening.bearing is not none
+    and needed == lintel_length(job, opening)
     and stock.on_hand(job, :beyond(needed - 1), height) == 0
 }
 
@@ -173,9 +174,9 @@ pub spec fn has_each_lintel(job: Job) -> Bool {
 }
 
 spec fn has_stone_for(job: Job, opening: Opening) -> Bool {
-  bearing = opening.bearing else return true
+  if opening.bearing is none { return true }
   height = job.heights.get(opening.last + 1) else return false
-  stock.on_hand(job, :beyond(opening.to - opening.from + 2 * bearing - 1), height) > 0
+  stock.on_hand(job, :beyond(lintel_length(job, opening) - 1), height) > 0
 }
 
 spec fn stretch_count(outlines: [Outline], height: Int) -> Int {

@@ -56,15 +56,21 @@ pub spec fn avoids(bans: [Span], left: Int, right: Int) -> Bool {
   every ban in bans { right <= ban.low or ban.high <= left }
 }
 
-// It has the course's stretches, and room for every joint that the rules allow.
+// It has the course's stretches, and room for just the joints that the rules allow.
 spec fn Outline.is_drawn_from(self, job: Job, c: Int) -> Bool {
   opaque
 
-  are_stretches(job, c, @stretches) and are_rising(@rooms) and every left: Int, right: Int {
-    if 0 <= left <= right <= max_number and is_allowed(job, c, left, right) {
-      encloses(@rooms, left, right)
+  are_stretches(job, c, @stretches) and are_rooms(job, c, @rooms)
+}
+
+spec fn are_rooms(job: Job, c: Int, rooms: [Span]) -> Bool {
+  are_rising(rooms)
+    and (every room in rooms { is_allowed(job, c, room.low, room.high) })
+    and every left: Int, right: Int {
+      if 0 <= left <= right <= max_number and is_allowed(job, c, left, right) {
+        encloses(rooms, left, right)
+      }
     }
-  }
 }
 
 pub spec fn Outline.describes(self, job: Job, c: Int) -> Bool {
@@ -159,6 +165,69 @@ pub spec fn cover_of(job: Job, stretches: [Span]) -> Int {
   stretches.sum(stretch => stretch.high - stretch.low + job.thickest_joint)
 }
 
+// The thinnest joint could stand in course `c` with its left edge here, and stone on each side.
+spec fn is_place(job: Job, c: Int, left: Int) -> Bool {
+  right = left + job.thinnest_joint
+  0 < left
+    and right < job.length
+    and is_allowed(job, c, left, right)
+    and every opening in job.openings {
+      if opening.first <= c <= opening.last { right < opening.from or opening.to < left }
+    }
+}
+
+spec fn starts_stretch(job: Job, c: Int, at: Int) -> Bool {
+  at <= 0 or any opening in job.openings { opening.first <= c <= opening.last and opening.to == at }
+}
+
+spec fn ends_stretch(job: Job, c: Int, at: Int) -> Bool {
+  at >= job.length
+    or any opening in job.openings { opening.first <= c <= opening.last and opening.from == at }
+}
+
+spec fn may_start_at(job: Job, c: Int, at: Int) -> Bool {
+  starts_stretch(job, c, at) or is_place(job, c, at - job.thinnest_joint)
+}
+
+spec fn may_end_at(job: Job, c: Int, at: Int) -> Bool {
+  ends_stretch(job, c, at) or is_place(job, c, at)
+}
+
+spec fn nearest_start(job: Job, c: Int, from: Int) -> Int {
+  decreases from
+  claim result <= from and may_start_at(job, c, result)
+  claim every at in result + 1..=from { not may_start_at(job, c, at) }
+
+  if may_start_at(job, c, from) { from } else { nearest_start(job, c, from - 1) }
+}
+
+spec fn nearest_end(job: Job, c: Int, from: Int) -> Int {
+  decreases job.length - from
+  claim result >= from and may_end_at(job, c, result)
+  claim every at in from..result { not may_end_at(job, c, at) }
+
+  if may_end_at(job, c, from) { from } else { nearest_end(job, c, from + 1) }
+}
+
+// A lintel goes on from each bearing to the nearest place where a stone could stop.
+pub spec fn lintel_start(job: Job, opening: Opening) -> Int {
+  nearest_start(job, opening.last + 1, opening.from - (opening.bearing else 0))
+}
+
+pub spec fn lintel_end(job: Job, opening: Opening) -> Int {
+  nearest_end(job, opening.last + 1, opening.to + (opening.bearing else 0))
+}
+
+pub spec fn lintel_length(job: Job, opening: Opening) -> Int {
+  lintel_end(job, opening) - lintel_start(job, opening)
+}
+
+pub fn outlines_of(job: Job) -> List<Outline> {
+  claim describe(job, result)
+
+  List.filled_by(job.heights.size, c => Outline.new(job, c))
+}
+
 pub fn Outline.new(job: Job, c: Size) -> Outline {
   claim result.describes(job, c)
 
@@ -210,11 +279,16 @@ pub fn stretches_of(job: Job, c: Size) -> List<Span> {
 pub fn bans_in(job: Job, c: Size) -> List<Span> {
   claim every ban in result { ban.low <= max_number }
   claim every left: Int, right: Int {
-    if is_allowed(job, c, left, right) { avoids(result, left, right) }
+    is_allowed(job, c, left, right) == avoids(result, left, right)
   }
 
   var bans = List<Span>()
-  for opening in job.openings {
+  for at, opening in job.openings {
+    invariant every left: Int, right: Int {
+      avoids(bans, left, right)
+        == every done in job.openings[..at] { respects(job, done, c, left, right) }
+    }
+
     if opening.lintel_in(c) is some(lintel) { bans.push(lintel) }
     if job.stagger > 0 and opening.borders(c) {
       bans.push(Span { low: opening.from - job.stagger, high: opening.from + job.stagger })
@@ -228,7 +302,7 @@ pub fn bans_in(job: Job, c: Size) -> List<Span> {
 // Returns what the bans leave, from left to right. The last room runs past the wall.
 pub fn rooms_between(bans: [Span]) -> List<Span> {
   proved require every ban in bans { ban.low <= max_number }
-  claim are_rising(result)
+  claim are_rising(result) and every room in result { avoids(bans, room.low, room.high) }
   claim every left: Int, right: Int {
     if 0 <= left <= right <= max_number and avoids(bans, left, right) {
       encloses(result, left, right)
@@ -242,6 +316,9 @@ pub fn rooms_between(bans: [Span]) -> List<Span> {
       at > 0 and room.low <= low and room.high <= sorted[at - 1].low
     }
 
+    invariant every done in sorted[..at] { done.high <= low }
+    invariant every room in rooms { avoids(sorted, room.low, room.high) }
+
     if low <= ban.low { rooms.push(Span { low, high: ban.low }) }
     low = max(low, ban.high)
   }
@@ -252,21 +329,64 @@ pub fn rooms_between(bans: [Span]) -> List<Span> {
 
 // Openings with no room for a joint between them share a lintel.
 fn lintels_in(job: Job, c: Size, stretches: [Span], rooms: [Span]) -> List<Span> {
-  usable = rooms.filter(room => room.high - room.low >= job.thinnest_joint)
-  var lintels = List<Span>()
-  for least in job.openings.filter_map(opening => opening.lintel_in(c)) {
-    next = usable.partition_point(room => room.high <= least.low)
-    between = Span {
-      low: usable.get(next - 1)?.high else 0,
-      high: usable.get(next)?.low else job.length,
-    }
-
-    lintels.push(between.within(stretch_around(stretches, least)))
-  }
-
+  var lintels = job.openings
+    .filter_map(opening => opening.lintel_in(c))
+    .map(bearings => lintel_around(job, stretches, rooms, bearings))
   lintels.sort_by(lintel => lintel.low)
   lintels.dedup()
   lintels
+}
+
+// Returns what an opening's lintel has to cover. This has to be the course over it.
+pub fn Outline.lintel_over(self, job: Job, opening: Opening) -> Span {
+  proved require @describes(job, opening.last + 1), job.openings.has(opening)
+  claim result.low == lintel_start(job, opening) and result.high == lintel_end(job, opening)
+
+  bearings = opening.lintel_in(opening.last + 1) else panic("an opening under steel has no lintel")
+  lintel_around(job, @stretches, @rooms, bearings)
+}
+
+// Goes on from the bearings to the nearest place on each side where the thinnest joint could stand,
+// or else to the end of the stretch.
+fn lintel_around(job: Job, stretches: [Span], rooms: [Span], bearings: Span) -> Span {
+  claim every c: Int {
+    if are_stretches(job, c, stretches)
+        and are_rooms(job, c, rooms)
+        and is_jointless(job, c, bearings) {
+      result.low == nearest_start(job, c, bearings.low)
+        and result.high == nearest_end(job, c, bearings.high)
+    }
+  }
+
+  stretch = stretch_around(stretches, bearings)
+  if bearings.low < stretch.low or bearings.high > stretch.high {
+    panic("a job's bearings rest on stone")
+  }
+
+  inside = Span { low: stretch.low + 1, high: stretch.high - 1 }  // A joint has stone beyond it.
+  places = rooms
+    .map(room => room.within(inside))
+    .filter(place => place.high - place.low >= job.thinnest_joint)
+  (before, after) = (
+    places.last_where(place => place.high <= bearings.low),
+    places.first_where(place => place.low >= bearings.high),
+  )
+  lintel = Span { low: before?.high else stretch.low, high: after?.low else stretch.high }
+  prove every c: Int {
+    if are_stretches(job, c, stretches)
+        and are_rooms(job, c, rooms)
+        and is_jointless(job, c, bearings) {
+      lintel.low == nearest_start(job, c, bearings.low)
+        and lintel.high == nearest_end(job, c, bearings.high)
+    }
+  } by {
+    stretch_is_bounded(job, c, stretches, stretch)
+    places_are_listed(job, c, rooms, stretch, places)
+    start_is_nearest(job, c, stretch, places, bearings, lintel.low)
+    end_is_nearest(job, c, stretch, places, bearings, lintel.high)
+  }
+
+  lintel
 }
 
 pub fn stretch_around(stretches: [Span], lintel: Span) -> Span {

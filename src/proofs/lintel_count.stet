@@ -201,13 +201,12 @@ spec fn next_jamb(job: Job, course: Int, low: Int) -> Int {
 }
 
 spec fn load_over(job: Job, opening: Opening) -> Load {
-  (course, bearing) = (opening.last + 1, opening.bearing else 0)
-  low = opening.from - bearing
+  (course, low) = (opening.last + 1, lintel_start(job, opening))
   Load {
     course,
     height: job.heights.get(course) else 1,
     low,
-    high: opening.to + bearing,
+    high: lintel_end(job, opening),
     limit: next_jamb(job, course, low),
   }
 }
@@ -315,7 +314,7 @@ proof fn load_is_carried(job: Job, plan: Plan, length: Int, opening: Opening) {
   rules.pieces_keep_apart(job, load.course, course)
   rules.openings_stay_clear(job, load.course, course)
   beams_have_course(job, load.height, length, plan.courses, load.course)
-  prove rules.has_lintel(opening, load.course, course)
+  outline.lintel_is_covered(job, opening, course)
   prove any beam in course_beams(job, load.height, length, load.course, course) {
     beam.carries(load)
   }
@@ -432,6 +431,12 @@ proof fn restocking_fails(
 
   claim rules.has_no_plan(restocked)
 
+  prove every opening in job.openings {
+    load_over(job, opening) == load_over(restocked, opening)
+  } by {
+    outline.lintel_is_the_same(job, restocked, opening)
+  }
+
   prove every plan: Plan { not rules.is_sound(restocked, plan) } by {
     if rules.is_sound(restocked, plan) {
       plan_takes_lintels(restocked, plan, loads, stones, shortage)
@@ -486,7 +491,8 @@ proof fn loads_are_the_same(a: Job, b: Job) {
   claim is_permutation(loads_in(a), loads_in(b))
 
   prove every opening in a.openings { load_over(a, opening) == load_over(b, opening) } by {
-    next_jamb_is_the_same(a, b, opening.last + 1, opening.from - (opening.bearing else 0))
+    outline.lintel_is_the_same(a, b, opening)
+    next_jamb_is_the_same(a, b, opening.last + 1, lintel_start(a, opening))
   }
 
   permutation_filter(a.openings, b.openings, opening => opening.bearing is not none)

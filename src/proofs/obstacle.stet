@@ -116,6 +116,10 @@ proof fn longest_is_last(job: Job, outlines: [Outline], pile: Pile, limit: Int) 
 pub proof fn lintels_ignore_order(a: Job, b: Job) {
   require a.is_reordering_of(b)
   claim has_each_lintel(a) == has_each_lintel(b)
+
+  prove every opening in a.openings { lintel_length(a, opening) == lintel_length(b, opening) } by {
+    outline.lintel_is_the_same(a, b, opening)
+  }
 }
 
 proof fn no_plan_has_lintel(job: Job, opening: Opening, height: Int, needed: Int) {
@@ -126,6 +130,7 @@ proof fn no_plan_has_lintel(job: Job, opening: Opening, height: Int, needed: Int
     if rules.is_sound(job, plan) {
       course = plan.courses[opening.last + 1]
       prove every piece in course { piece.end - piece.start < needed }
+      outline.lintel_is_covered(job, opening, course)
     }
   }
 }

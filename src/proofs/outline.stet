@@ -154,3 +154,141 @@ pub proof fn stretches_are_the_same(job: Job, c: Int, one: Outline, other: Outli
 
   stretch_is_the_same(job, c, other.stretches, one.stretches, other.stretches.size - 1)
 }
+
+// No joint of course `c` may be in this span, as with an opening and its bearings.
+spec fn is_jointless(job: Job, c: Int, span: Span) -> Bool {
+  span.low < span.high and every left: Int, right: Int {
+    if is_allowed(job, c, left, right) { right <= span.low or span.high <= left }
+  }
+}
+
+// The span runs from a jamb or the wall's end to the next one.
+spec fn is_stretch(job: Job, c: Int, span: Span) -> Bool {
+  0 <= span.low < span.high <= job.length
+    and starts_stretch(job, c, span.low)
+    and ends_stretch(job, c, span.high)
+    and every opening in job.openings {
+      if opening.first <= c <= opening.last { opening.to <= span.low or span.high <= opening.from }
+    }
+}
+
+proof fn stretch_is_bounded(job: Job, c: Int, stretches: [Span], stretch: Span) {
+  require are_stretches(job, c, stretches), stretches.has(stretch)
+  claim is_stretch(job, c, stretch)
+}
+
+// The thinnest joint could stand anywhere in these spans, and nowhere else in the stretch.
+spec fn are_places(job: Job, c: Int, stretch: Span, places: [Span]) -> Bool {
+  are_rising(places)
+    and (every place in places {
+      stretch.low < place.low
+        and place.low + job.thinnest_joint <= place.high < stretch.high
+        and is_allowed(job, c, place.low, place.high)
+    })
+    and every left in stretch.low + 1..stretch.high - job.thinnest_joint {
+      if is_place(job, c, left) { encloses(places, left, left + job.thinnest_joint) }
+    }
+}
+
+proof fn places_are_listed(job: Job, c: Int, rooms: [Span], stretch: Span, places: [Span]) {
+  require are_rooms(job, c, rooms), is_stretch(job, c, stretch)
+  require places
+    == rooms
+      .map(room => room.within(Span { low: stretch.low + 1, high: stretch.high - 1 }))
+      .filter(place => place.high - place.low >= job.thinnest_joint)
+  claim are_places(job, c, stretch, places)
+}
+
+proof fn start_is_nearest(
+  job: Job,
+  c: Int,
+  stretch: Span,
+  places: [Span],
+  bearings: Span,
+  low: Int,
+) {
+  require is_stretch(job, c, stretch), are_places(job, c, stretch, places)
+  require is_jointless(job, c, bearings), stretch.contains(bearings)
+  require low == (places.last_where(place => place.high <= bearings.low)?.high else stretch.low)
+  claim low == nearest_start(job, c, bearings.low)
+
+  prove may_start_at(job, c, low)
+  prove every at in low + 1..=bearings.low { not may_start_at(job, c, at) }
+}
+
+proof fn end_is_nearest(
+  job: Job,
+  c: Int,
+  stretch: Span,
+  places: [Span],
+  bearings: Span,
+  high: Int,
+) {
+  require is_stretch(job, c, stretch), are_places(job, c, stretch, places)
+  require is_jointless(job, c, bearings), stretch.contains(bearings)
+  require high == (places.first_where(place => place.low >= bearings.high)?.low else stretch.high)
+  claim high == nearest_end(job, c, bearings.high)
+
+  prove may_end_at(job, c, high)
+  prove every at in bearings.high..high { not may_end_at(job, c, at) }
+}
+
+// The piece has a jamb, the wall's end or room for the thinnest joint on each side.
+proof fn piece_may_stop(job: Job, c: Int, course: [Piece], i: Int) {
+  require rules.is_sound_course(job, c, course), 0 <= i < course.size
+  claim may_start_at(job, c, course[i].start) and may_end_at(job, c, course[i].end)
+
+  if rules.is_joint(job, c, course, i) { joint_has_places(job, c, course, i) }
+  if rules.is_joint(job, c, course, i + 1) { joint_has_places(job, c, course, i + 1) }
+}
+
+proof fn joint_has_places(job: Job, c: Int, course: [Piece], i: Int) {
+  require rules.is_sound_course(job, c, course), rules.is_joint(job, c, course, i)
+  claim 1 <= i < course.size
+    and is_place(job, c, course[i - 1].end)
+    and is_place(job, c, course[i].start - job.thinnest_joint)
+
+  joint_is_allowed(job, c, course, i)
+  rules.pieces_keep_apart(job, c, course)
+  prove every opening in job.openings {
+    if opening.first <= c <= opening.last {
+      course[i].start < opening.from or opening.to < course[i - 1].end
+    }
+  }
+}
+
+// In any sound course, one piece covers all of an opening's lintel.
+pub proof fn lintel_is_covered(job: Job, opening: Opening, course: [Piece]) {
+  require job.openings.has(opening), opening.bearing is not none
+  require rules.is_sound_course(job, opening.last + 1, course)
+  claim any piece in course {
+    piece.start <= lintel_start(job, opening) and lintel_end(job, opening) <= piece.end
+  }
+
+  bearing = opening.bearing else 0
+  prove rules.has_lintel(opening, opening.last + 1, course)
+  i = course.find_where(
+    piece => piece.start <= opening.from - bearing and opening.to + bearing <= piece.end
+  ) else 0
+  piece_may_stop(job, opening.last + 1, course, i)
+}
+
+// The stock, the saw, `shortest` and the order of the openings play no part in a lintel's length.
+pub proof fn lintel_is_the_same(a: Job, b: Job, opening: Opening) {
+  require a.length == b.length, a.thinnest_joint == b.thinnest_joint, a.stagger == b.stagger
+  require is_permutation(a.openings, b.openings)
+  claim lintel_start(a, opening) == lintel_start(b, opening)
+  claim lintel_end(a, opening) == lintel_end(b, opening)
+
+  prove every at: Int {
+    is_place(a, opening.last + 1, at) == is_place(b, opening.last + 1, at)
+  }
+
+  prove every at: Int {
+    may_start_at(a, opening.last + 1, at) == may_start_at(b, opening.last + 1, at)
+  }
+
+  prove every at: Int {
+    may_end_at(a, opening.last + 1, at) == may_end_at(b, opening.last + 1, at)
+  }
+}
