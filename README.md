@@ -132,6 +132,9 @@ job's text is only tested, and so is printing each number in its sentence or col
   in the wall plus its leftovers. No pieces of a course overlap, or stick out of the wall.
 - **Proved: the cuts that get a warning** are every sliver and nothing else, or none if the job has
   a `shortest`.
+- **Proved: no plan has a lintel that's shorter than it's said to need,** whatever stones you order.
+  The length is the one that NOTES.md's rule gives. That a course can be laid with just that length
+  is only tested, against a model that tries every way to lay it.
 - **Proved: a shortage of lintels is real.**
   - The count of stones is what your `stone` lines add up to, for that height and length.
   - The count of lintels is more than that, and no more than the openings that need such a stone.

@@ -2,7 +2,7 @@
 import ./draft { Draft, Kind, Pile, are_in_order, total_worth }
 import ./job { Job, Length, Lot, Opening }
 import ./lintel_count { Shortage }
-import ./outline { Outline, cover_of, describe, first_in, length_of, lintel_length }
+import ./outline { Outline, cover_of, describe, first_in, length_of, lintel_length, needs_lintel }
 import ./plan { Piece, Plan }
 import ./ruler { Span }
 import ./rules
@@ -31,6 +31,9 @@ pub fn find_obvious(job: Job, empty: Draft) -> Obstacle? {
   claim if result is :no_lintel(opening, height, needed) {
     lacks_lintel(job, opening, height, needed)
   }
+
+  // No plan has a shorter lintel than is named, whichever stones are ordered.
+  claim if result is :no_lintel(opening, _, needed) { needs_lintel(job, opening, needed) }
 
   // A shortage of lintels has the job's own count of stones, and any smaller order would be too
   // few.
@@ -140,6 +143,7 @@ fn find_missing_lintel(job: Job, empty: Draft) -> Obstacle? {
     rules.has_no_plan(job)
       and reason is :no_lintel(opening, height, needed)
       and lacks_lintel(job, opening, height, needed)
+      and needs_lintel(job, opening, needed)
   }
 
   claim (result is none) == has_each_lintel(job)
@@ -154,6 +158,7 @@ fn find_missing_lintel(job: Job, empty: Draft) -> Obstacle? {
     if (pile.kinds.last()?.length else 0) < needed {
       proof longest_is_last(job, empty.outlines, pile, needed - 1)
       proof no_plan_has_lintel(job, opening, pile.height, needed)
+      proof outline.no_lintel_is_shorter(job, opening)
       return :no_lintel(opening, pile.height, needed)
     }
   }

@@ -1,7 +1,7 @@
 // What the job's openings leave of one course, for its stones and for its joints.
 //
 // The planner knows a course only by its outline, so courses with the same outline are alike to it.
-import ./job { Job, Length, Opening, max_number }
+import ./job { Job, Length, Lot, Opening, max_number }
 import ./plan { Piece }
 import ./ruler { Span }
 import ./rules
@@ -220,6 +220,19 @@ pub spec fn lintel_end(job: Job, opening: Opening) -> Int {
 
 pub spec fn lintel_length(job: Job, opening: Opening) -> Int {
   lintel_end(job, opening) - lintel_start(job, opening)
+}
+
+// Whatever the stock, no piece that lies over the opening is shorter than this.
+pub spec fn needs_lintel(job: Job, opening: Opening, length: Int) -> Bool {
+  every lots: List<Lot>, course: List<Piece> {
+    if rules.is_sound_course(Job { ..job, lots }, opening.last + 1, course) {
+      every piece in course {
+        if piece.start < opening.to and opening.from < piece.end {
+          piece.end - piece.start >= length
+        }
+      }
+    }
+  }
 }
 
 pub fn outlines_of(job: Job) -> List<Outline> {

@@ -292,3 +292,23 @@ pub proof fn lintel_is_the_same(a: Job, b: Job, opening: Opening) {
     may_end_at(a, opening.last + 1, at) == may_end_at(b, opening.last + 1, at)
   }
 }
+
+pub proof fn no_lintel_is_shorter(job: Job, opening: Opening) {
+  require job.openings.has(opening), opening.bearing is not none
+  claim needs_lintel(job, opening, lintel_length(job, opening))
+
+  prove every lots: List<Lot>, course: List<Piece> {
+    if rules.is_sound_course(Job { ..job, lots }, opening.last + 1, course) {
+      every piece in course {
+        if piece.start < opening.to and opening.from < piece.end {
+          piece.end - piece.start >= lintel_length(job, opening)
+        }
+      }
+    }
+  } by {
+    restocked = Job { ..job, lots }
+    lintel_is_the_same(job, restocked, opening)
+    lintel_is_covered(restocked, opening, course)
+    rules.pieces_keep_apart(restocked, opening.last + 1, course)
+  }
+}
