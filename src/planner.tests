@@ -2,6 +2,7 @@ import random
 import ./job { Length, Lot, Opening }
 import ./job_file
 import ./model
+import ./ordinary
 import ./planted
 
 const plenty = 100_000_000
@@ -170,6 +171,19 @@ test "a house front soon gets a plan, even if its openings have to share a linte
   set_time_limit(120s)
   job = house_front(u64(each(0..20)), each(1, 2, 3))
   expect solve(job, 5_000_000) is :proven_minimum(_) | :best_found(_, _)
+}
+
+fn gets_plan(job: Job, steps: Int) -> Bool {
+  solve(job, steps) is :proven_minimum(_) | :best_found(_, _)
+}
+
+// The fewest of these steps are only just enough for some fronts.
+test "a front of whole blocks that gets a plan still gets one with half blocks" (seed: u64) {
+  set_time_limit(120s)
+  (job, steps) = (ordinary.block_front(seed), each(30_000, 300_000))
+  if gets_plan(job, steps) {
+    expect gets_plan(ordinary.with_halves(job, each(12, 48, 5000)), steps)
+  }
 }
 
 test "lintels in neighboring courses leave room for each other's joints" {

@@ -1,0 +1,41 @@
+// Jobs like those that a mason brings every day.
+import random { Rng }
+import ./job { Job, Length, Lot, Opening }
+
+// Returns an 8 m front of one size of block, with a door, two windows and a quarter more stone than
+// it needs.
+pub fn block_front(seed: u64) -> Job {
+  var rng = random.new(seed), openings = List<Opening>(), lots = List<Lot>(), needed = 12 * 8000
+  (block, height, stagger) = [(390, 190, 100), (440, 215, 110), (440, 215, 75)][rng.below(3)]
+  door = rng.below(3)
+  for at in 0..3 {
+    from = (openings.last()?.to else 0) + rng.between(700, 1300)
+    (to, first) = (from + rng.between(600, 1200), if at == door { 0 } else { rng.between(3, 5) })
+    bearing: Length? = if rng.chance(0.8) { 150 } else { none }
+    openings.push(Opening { from, to, first, last: 8, bearing })
+    needed -= (to - from) * (9 - first)
+    if bearing is not none { lots.push(Lot { length: to - from + 300, height, count: 1 }) }
+  }
+
+  lots.push(Lot { length: block, height, count: needed * 5 / 4 / block })
+  (thinnest_joint, thickest_joint) = pick_joints(edit rng)
+  Job {
+    length: 8000,
+    heights: List.filled(12, Length(height)),
+    thinnest_joint,
+    thickest_joint,
+    stagger,
+    kerf: 4,
+    shortest: if rng.chance(0.25) { 100 } else { none },
+    lots,
+    openings,
+  }
+}
+
+// Adds halves of the blocks in the job's last lot.
+pub fn with_halves(job: Job, count: Int) -> Job {
+  blocks = job.lots[job.lots.size - 1]
+  Job { ..job, lots: job.lots + [Lot { ..blocks, length: (blocks.length - 10) / 2, count }] }
+}
+
+fn pick_joints(edit rng: Rng) -> (Int, Int) { [(8, 12), (10, 10), (5, 15)][rng.below(3)] }
