@@ -22,6 +22,7 @@ None.
 14. Whether I'm told that I'm short of lintels doesn't depend on the effort, or on the order of the
     job's lines.
 15. No plan has a lintel shorter than the length that I'm told it needs.
+16. An ordinary front of whole blocks that gets a plan still gets one when I add half blocks.
 
 ## Other rules
 - The stagger is measured from edge to edge, so it's how far one stone laps the other.
@@ -48,7 +49,10 @@ None.
   that would carry those. A longer stone than that might do for several.
 - If there are too many ways to share the stones to try in a moment, the count takes every stone to
   be as long as the longest. It may then be too low, or miss a shortage, but it's never too high.
-- A hard wall may end in "Gave up".
+- A hard wall may end in "Gave up". Before it does, its plain stock is searched as a job of its own,
+  at the same effort. In each height, that's the plentiful sizes, from the longest down until they
+  cover the courses, and any stone that's long enough for a lintel. A size is plentiful if it could
+  cover a fifth of its courses. If those stones aren't enough, that height keeps them all.
 - A course starts and ends with stone, flush with the wall's ends. There's no joint at either end.
 - An opening is never a joint, even if it's as narrow as one. The joints beside it keep no distance
   from its jambs, but they do keep the stagger from joints on its other side, one course up or down.

@@ -7,6 +7,7 @@ import ./evening
 import ./job { Job }
 import ./lintel_count
 import ./obstacle { Obstacle }
+import ./plain_stock
 import ./plan { Plan }
 import ./rework
 import ./rules
@@ -22,7 +23,8 @@ pub type Verdict =
 // What the search has found out. Its plan hasn't been checked yet.
 data Findings { plan: Plan? = none, fewest_possible: Int = 0, obstacle: Obstacle? = none }
 
-// Works for about this many steps, or less if the answer is certain sooner.
+// Works for about this many steps, or less if the answer is certain sooner. If that finds no plan,
+// it may work for as many again with fewer stones.
 pub fn solve(job: Job, steps: Int) -> Verdict {
   claim if result is :proven_minimum(plan) | :best_found(plan, _) { rules.is_sound(job, plan) }
 
@@ -95,8 +97,6 @@ fn judge(job: Job, findings: Findings) -> Verdict {
   :best_found(plan, findings.fewest_possible)
 }
 
-// Takes turns between looking for a better plan and looking for a proof that there's none. The
-// turns double in length, so an easy job ends at once, and a hard one wastes little on restarts.
 fn explore(job: Job, steps: Int) -> Findings {
   claim rules.takes_at_least(job, result.fewest_possible)
   claim if result.obstacle is not none { rules.has_no_plan(job) and result.plan is none }
@@ -111,6 +111,37 @@ fn explore(job: Job, steps: Int) -> Findings {
 
   empty = Draft.new(job)
   if obstacle.find_obvious(job, empty) is some(reason) { return Findings { obstacle: reason } }
+
+  found = take_turns(job, empty, steps)
+  if found.obstacle is some(reason) { return Findings { obstacle: reason } }
+
+  // This is just the search that the plain stock would get by itself, so extras never lose its
+  // plan.
+  best = found.draft else search_plain_stock(job, empty, steps)
+  draft = best else return Findings {}
+  Findings {
+    plan: evening.even_out(job, draft.to_plan(job)),
+    fewest_possible: found.fewest_possible,
+  }
+}
+
+// Only its draft counts, since its bounds and obstacles aren't true of the whole stock.
+fn search_plain_stock(job: Job, empty: Draft, steps: Int) -> Draft? {
+  plain = try plain_stock.without_extras(job, empty)
+  plain_empty = Draft.new(plain)
+  if obstacle.find_obvious(plain, plain_empty) is not none { return none }
+  take_turns(plain, plain_empty, steps).draft
+}
+
+// What one search has found out. Any draft is complete.
+data Progress { draft: Draft? = none, fewest_possible: Int = 0, obstacle: Obstacle? = none }
+
+// Takes turns between looking for a better plan and looking for a proof that there's none. The
+// turns double in length, so an easy job ends at once, and a hard one wastes little on restarts.
+fn take_turns(job: Job, empty: Draft, steps: Int) -> Progress {
+  proved require empty.is_untouched(job)
+  claim rules.takes_at_least(job, result.fewest_possible)
+  claim if result.obstacle is some(reason) { rules.has_no_plan(job) and reason is :no_layout(_, _) }
 
   var draft = copy empty, proofs = Bounds.new(job, empty)
   var rng = random.new(1), budget = Budget.new(steps), turn = first_turn_steps
@@ -130,17 +161,16 @@ fn explore(job: Job, steps: Int) -> Findings {
 
     match budget.lend(turn, (edit share) => proofs.tighten(job, draft, edit rng, edit share)) {
       some(:whole_wall(better)) => draft = better
-      some(:obstacle(reason)) => return Findings { obstacle: reason }
+      some(:obstacle(reason)) => return Progress { obstacle: reason }
       none => {}
     }
 
     turn *= 2
   }
 
-  if not draft.is_complete() { return Findings {} }
+  if not draft.is_complete() { return Progress {} }
 
   var finishing = Budget.new(steps / 10)
   rework.lengthen_slivers(job, edit draft, edit rng, edit finishing)
-  plan = evening.even_out(job, draft.to_plan(job))
-  Findings { plan, fewest_possible: proofs.fewest_cuts(empty.outlines) }
+  Progress { draft, fewest_possible: proofs.fewest_cuts(empty.outlines) }
 }
