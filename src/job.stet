@@ -60,6 +60,9 @@ pub fn Job.longest_cut(self, stone_length: Length) -> Int { stone_length - max(@
 
 pub fn Job.joint_widths(self) -> Span { Span { low: @thinnest_joint, high: @thickest_joint } }
 
+// The shortest stone that can cross a joint and keep its own two joints clear of it.
+pub fn Job.bridge_length(self) -> Int { @stagger + @thinnest_joint + @stagger }
+
 // Whether the gap between these two edges in a course is an opening, and so isn't a joint.
 pub fn Job.has_opening(self, course: Int, left: Int, right: Int) -> Bool {
   @openings.any(opening => opening.crosses(course) and opening.from == left and opening.to == right)

@@ -303,14 +303,11 @@ fn fewest_stones(job: Job, kinds: [Kind], length: Length) -> Int {
   count
 }
 
-// The shortest stone that can cross a joint and keep its own two joints clear of it.
-fn bridge_length(job: Job) -> Int { job.stagger + job.thinnest_joint + job.stagger }
-
 // If no stone in a course can bridge a joint, its neighbor's joints all have to be against the
 // course's two end stones. One of the neighbor's stones then has to span all that's between.
 fn cannot_bridge(job: Job, longest: Length, neighbors_longest: Length) -> Bool {
   job.stagger > 0
-    and longest < bridge_length(job)
+    and longest < job.bridge_length()
     and longest < job.length
     and neighbors_longest < span_between_ends(job, longest)
 }
@@ -327,6 +324,6 @@ fn lengths_needed(job: Job, longest: Length, neighbors_longest: Length) -> (Leng
 
   // With end stones this long, the neighbor's longest spans what's between.
   long_ends = job.stagger + (job.length - neighbors_longest).ceil_div(2)
-  needed = min(bridge_length(job), min(long_ends, job.length))
+  needed = min(job.bridge_length(), min(long_ends, job.length))
   (needed, span_between_ends(job, needed - 1))
 }

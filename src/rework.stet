@@ -4,22 +4,28 @@ import random { Rng }
 import ./budget { Budget }
 import ./draft { Draft }
 import ./job { Job }
-import ./search { Order, Request }
+import ./search { Laps, Order, Request }
 
 const failures_before_clearing = 5
+
+// How to lay courses, if not simply with the fewest cuts. See `Request`.
+data Care { laps: Laps = :unchecked }
 
 // Works until the draft is complete with at most `goal` cuts, or the budget is spent. A complete
 // draft stays complete, and never gains a cut.
 pub fn improve(job: Job, edit draft: Draft, goal: Int, edit rng: Rng, edit budget: Budget) {
-  var failures = 0  // The tries in a row that have failed to lay the next course.
+  var failures = 0            // The tries in a row that have failed to lay the next course.
+  var troubled = Set<Size>()  // The courses that have been stuck, or cleared for one that was.
   var order = laying_order(draft)
   while not budget.is_spent() {
     if order.first_where(course => not draft.is_laid(course)) is some(unlaid) {
       courses = if failures > 0 { courses_near(draft, unlaid, edit rng) } else { [unlaid] }
-      lay_again(job, edit draft, courses, edit rng, edit budget)
+      care = if troubled.has(unlaid) { choose_care(edit rng) } else { Care {} }
+      lay_again(job, edit draft, courses, edit rng, edit budget, care)
       failures = if draft.is_laid(unlaid) { 0 } else { failures + 1 }
       if failures > failures_before_clearing {
-        clear_around(job, edit draft, unlaid, edit rng)
+        troubled.add(unlaid)
+        troubled.extend(clear_around(job, edit draft, unlaid, edit rng))
         failures = 0
 
         // Its neighbors would only take the room for its lintels again, if they went first.
@@ -36,6 +42,11 @@ pub fn improve(job: Job, edit draft: Draft, goal: Int, edit rng: Rng, edit budge
   }
 }
 
+// A course is often stuck because its neighbor saved a cut with a short piece, and would do so
+// again. But some walls need such a piece, as between two lintels, so each rule for laps gets its
+// tries.
+fn choose_care(edit rng: Rng) -> Care { Care { laps: Laps.all[rng.below(Laps.all.size)] } }
+
 // A lintel leaves little choice of where its joints go, so its course comes first and the others
 // spread out from it. With no lintels, it's from the bottom up.
 fn laying_order(draft: Draft) -> List<Size> {
@@ -45,12 +56,12 @@ fn laying_order(draft: Draft) -> List<Size> {
   draft.all_courses().sorted_by(course => distances[course])
 }
 
-// Takes down a few courses near one that can't be laid. Laying them again in place would keep their
-// cuts down, which may be just what's in the way.
-fn clear_around(job: Job, edit draft: Draft, unlaid: Size, edit rng: Rng) {
-  for course in courses_near(draft, unlaid, edit rng) {
-    if course != unlaid { _ = draft.lift(job, course) }
-  }
+// Takes down a few courses near one that can't be laid, and returns them. Laying them again in
+// place would keep their cuts down, which may be just what's in the way.
+fn clear_around(job: Job, edit draft: Draft, unlaid: Size, edit rng: Rng) -> List<Size> {
+  courses = courses_near(draft, unlaid, edit rng).filter(course => course != unlaid)
+  for course in courses { _ = draft.lift(job, course) }
+  courses
 }
 
 const tries_per_sliver = 20
@@ -92,7 +103,14 @@ fn courses_near(draft: Draft, focus: Size, edit rng: Rng) -> List<Size> {
 
 // Lays these courses afresh with no more cuts than they had, or else puts them back as they were.
 // If one of them is unlaid, any number of cuts will do.
-fn lay_again(job: Job, edit draft: Draft, courses: [Size], edit rng: Rng, edit budget: Budget) {
+fn lay_again(
+  job: Job,
+  edit draft: Draft,
+  courses: [Size],
+  edit rng: Rng,
+  edit budget: Budget,
+  care: Care = Care {},
+) {
   were_laid = courses.filter(course => draft.is_laid(course))
   cuts_before = were_laid.sum(course => draft.cuts_in(course))
   lifted = were_laid.map(course => draft.lift(job, course))
@@ -102,6 +120,7 @@ fn lay_again(job: Job, edit draft: Draft, courses: [Size], edit rng: Rng, edit b
     most_cuts: if were_laid.size == courses.size { cuts_before } else { none },
     order: if rng.chance(0.5) { Order.upward } else { :across },
     saves_lintels: true,
+    laps: care.laps,
   }
 
   steps = patience(job, draft, courses, edit rng)

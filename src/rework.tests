@@ -3,6 +3,7 @@ import ./draft { Laid }
 import ./job { Length, Lot }
 import ./job_file
 import ./model
+import ./ordinary
 import ./rules
 
 // Salvaged stones of many lengths, with a tenth more than the wall needs.
@@ -27,6 +28,19 @@ test "a wall of salvaged stones is laid with no cuts" {
   improve(job, edit draft, 0, edit rng, edit budget)
   expect rules.check(job, draft.to_plan(job))
   expect draft.cut_count() == 0
+}
+
+// Returns whether rework lays every course within these steps.
+fn is_soon_laid(job: Job, steps: Int) -> Bool {
+  var draft = Draft.new(job), rng = random.new(1), budget = Budget.new(steps)
+  improve(job, edit draft, Int.max_value(), edit rng, edit budget)
+  draft.is_complete() and rules.check(job, draft.to_plan(job))
+}
+
+// These steps are a two-hundredth of the default effort.
+test "a front is soon laid, even if its half blocks can't bridge a joint" {
+  job = ordinary.with_halves(ordinary.block_front(u64(each(0..100))), each(12, 24, 48))
+  expect is_soon_laid(job, 5_000_000)
 }
 
 test "a complete draft stays sound, and never gains a cut" (seed: u64) {

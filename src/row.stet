@@ -136,6 +136,13 @@ fn Search.keep_clear(edit self, joint: Joint, neighbor: Size?, gap: Size) -> Boo
   @ruler.separate(joint.right, after.left, @job.stagger)
 }
 
+// Holds a piece that has a joint at its end to the search's laps. Returns false if it's too short.
+fn Search.leave_lap(edit self, at: Size, move: Move, end: Mark) -> Bool {
+  follows_joint = @rows[at].stones.last()?.move.gaps is not none
+  if not follows_joint or (move.is_cut and @laps is :whole_stones) { return true }
+  @ruler.separate(@rows[at].next_start(), end, @job.bridge_length())
+}
+
 // Returns the positions that any of the slots covers, as spans that are apart and in order.
 fn merged(slots: [Slot]) -> List<Span> {
   proved require every slot in slots { slot.span.low <= slot.span.high }

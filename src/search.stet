@@ -32,17 +32,23 @@ part proofs/start
 // across finds a clash between joints sooner.
 pub type Order = upward | across
 
+// Which pieces have to be long enough to bridge a joint, if they lie between two. A shorter one may
+// save a cut, but then one stone of each neighbor has to span it and both of its joints.
+pub type Laps = unchecked | whole_stones | every_piece
+
 pub data Request {
   courses: [Size],  // The unlaid courses to lay.
   most_cuts: Int?,  // The cuts allowed in all of those together, if there's a limit.
   order: Order,
   saves_lintels: Bool = false,  // Whether to drop the moves that seem to take a lintel's stone.
+  laps: Laps = :unchecked,
 }
 
 // The plan is sound, and from course `first` up it has the request's outlines, within its cuts.
 pub spec fn Request.is_met_in(self, job: Job, wall: [Outline], plan: Plan, first: Int) -> Bool {
   rules.is_sound(job, plan)
     and not @saves_lintels
+    and @laps is :unchecked
     and 0 <= first <= job.heights.size - @courses.size
     and (every at, course in @courses {
       course == @courses[0] + at
@@ -90,6 +96,7 @@ type Search {
   ruler: Ruler,
   lintels: List<Lintel> = [],
   saves_lintels: Bool,
+  laps: Laps,
 }
 
 // Rough prices in steps, so that a step takes about the same time wherever it's spent.
@@ -187,6 +194,7 @@ fn Search.new(job: Job, draft: Draft, request: Request) -> Search {
     open_count: request.courses.size,
     ruler,
     saves_lintels: request.saves_lintels,
+    laps: request.laps,
   }
 }
 
@@ -537,6 +545,7 @@ fn Search.make(edit self, at: Size, move: Move) -> Bool {
     fits = @ruler.tie(joint.left, joint.right, @job.joint_widths())
       and @keep_clear(joint, @rows[at].below, gaps.below)
       and @keep_clear(joint, @rows[at].above, gaps.above)
+      and (@laps is :unchecked or @leave_lap(at, move, end))
     if not fits { return false }
     @rows[at].joints.push(joint)
   }

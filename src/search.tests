@@ -155,6 +155,26 @@ test "a search that's run to its end finds a way where a planted wall has one" (
   expect outcome is :found(_)
 }
 
+// Whether a course of 790 can be laid with so few cuts. A stone of 190 bridges a stagger of up
+// to 90.
+fn lays_with_laps(laps: Laps, stagger: Int, stones: Str, most_cuts: Int) -> Bool {
+  job = job_file.parse("length 790\ncourses 9\njoint 10 10\nkerf 4\nstagger {stagger}\n{stones}")
+  var draft = Draft.new(job)
+  lay(job, edit draft, Request { courses: [0], most_cuts, order: :upward, laps })
+}
+
+test "laps keep a short stone to the ends of a course" {
+  laps = each(Laps.all)
+  expect lays_with_laps(laps, 90, "stone 190 9 4", 0)
+  expect lays_with_laps(laps, 91, "stone 190 9 4", 0) == (laps is :unchecked)
+  expect lays_with_laps(laps, 91, "stone 190 9 2\nstone 390 9", 0)
+}
+
+test "a short cut piece is only kept out if every piece has to leave a lap" {
+  laps = each(Laps.all)
+  expect lays_with_laps(laps, 150, "stone 300 9 3", 1) == (laps is not :every_piece)
+}
+
 test "joints are spread evenly" {
   job = job_file.parse("length 1630\ncourses 9\njoint 5 20\nstagger 0\nkerf 4\nstone 400 9 4")
   var draft = Draft.new(job)

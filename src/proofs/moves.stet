@@ -18,6 +18,7 @@ spec fn Stage.has_same_request(self, other: Stage) -> Bool {
   @job == other.job
     and @most_cuts == other.most_cuts
     and @saves_lintels == other.saves_lintels
+    and @laps == other.laps
     and @open_count == other.open_count
     and @rows.size == other.rows.size
 }

@@ -6,6 +6,7 @@ spec data Stage {
   job: Job,
   most_cuts: Int?,
   saves_lintels: Bool,
+  laps: Laps,
   piles: List<Pile>,
   rows: List<Row>,
   open_count: Size,
@@ -17,6 +18,7 @@ spec fn Search.stage(self) -> Stage {
     job: @job,
     most_cuts: @most_cuts,
     saves_lintels: @saves_lintels,
+    laps: @laps,
     piles: @piles,
     rows: @rows,
     open_count: @open_count,
@@ -58,6 +60,7 @@ spec fn are_staggered(
 spec fn Stage.accepts(self, goal: Goal) -> Bool {
   goal.courses.size == @open_count <= @rows.size
     and not @saves_lintels
+    and @laps is :unchecked
     and (if @most_cuts is some(most) { total_cuts(@job, goal.courses) <= most } else { true })
     and (every pile in @piles { rise_in_length(pile.kinds) })
     and every at in 0..@open_count {

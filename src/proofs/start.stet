@@ -47,6 +47,7 @@ spec fn Stage.is_start_of(self, job: Job, wall: [Outline], request: Request) -> 
   @job == job
     and @most_cuts == request.most_cuts
     and @saves_lintels == request.saves_lintels
+    and @laps == request.laps
     and @open_count == request.courses.size
     and are_set_up(job, wall, request.courses, @piles, @rows)
     and have_neighbors(job, @open_count, @rows)
