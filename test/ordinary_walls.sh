@@ -23,3 +23,22 @@ stone 390 190 244
 stone 1500 190 2
 stone 190 190 24
 END
+
+expect_verdict 'a front with few long stones' "$any_plan" << END
+length 7050
+courses 215 140 140 215 215 215 140 215 215 215 140 140
+joint 10 10
+stagger 75
+kerf 4
+shortest 150
+opening 955 2155 4 10 150
+opening 3005 3915 1 10
+opening 4820 6320 3 10 150
+stone 290 140 40
+stone 440 140 27
+stone 365 140 32
+stone 215 215 75
+stone 590 215 28
+stone 1500 140 1
+stone 1800 140 1
+END
