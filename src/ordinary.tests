@@ -38,4 +38,30 @@ pub fn with_halves(job: Job, count: Int) -> Job {
   Job { ..job, lots: job.lots + [Lot { ..blocks, length: (blocks.length - 10) / 2, count }] }
 }
 
+// Returns a front whose short stones can't be cut short enough to start a bond, so the ends of its
+// piers take long ones. It has few of those to spare.
+pub fn scarce_front(seed: u64) -> Job {
+  var job = block_front(seed), rng = random.new(seed)
+  blocks = job.lots.pop() else panic("a front has blocks")
+  long = rng.between(46, 50)
+  job.lots.push(Lot {
+    ..blocks,
+    length: 215,
+    count: (blocks.length * blocks.count - 590 * long) / 215,
+  })
+
+  job.lots.push(Lot { ..blocks, length: 590, count: long })
+  Job { ..job, stagger: 75, shortest: 150 }
+}
+
+pub fn mirrored(job: Job) -> Job {
+  openings = job.openings.map(each => Opening {
+    ..each,
+    from: job.length - each.to,
+    to: job.length - each.from,
+  })
+
+  Job { ..job, openings }
+}
+
 fn pick_joints(edit rng: Rng) -> (Int, Int) { [(8, 12), (10, 10), (5, 15)][rng.below(3)] }

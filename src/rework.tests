@@ -43,6 +43,13 @@ test "a front is soon laid, even if its half blocks can't bridge a joint" {
   expect is_soon_laid(job, 5_000_000)
 }
 
+// These steps are what rework gets at the default effort, though most fronts take far fewer.
+test "a front that has few long stones to spare is laid, and so is its mirror image" {
+  set_time_limit(120s)
+  job = ordinary.scarce_front(u64(each(0..20)))
+  expect is_soon_laid(each(job, ordinary.mirrored(job)), 500_000_000)
+}
+
 test "a complete draft stays sound, and never gains a cut" (seed: u64) {
   job = model.tiny_job(seed, has_openings: each(false, true))
   var draft = Draft.new(job), rng = random.new(seed), cuts: Int? = none
