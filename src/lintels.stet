@@ -126,9 +126,7 @@ fn Search.favor_lintels(self, at: Size, edit moves: List<Move>, edit budget: Bud
   }
 
   // Ending a stretch saves a joint, which might be in the way of a lintel's.
-  moves.sort_by(
-    move => (-lintels_short(shortages, kinds, move), -move.least_cuts, move.gaps is none)
-  )
+  moves.sort_by(move => (-lintels_short(shortages, kinds, move), @merit(move), move.gaps is none))
 }
 
 fn lintels_short(shortages: [(Int, Shortage)], kinds: [Kind], move: Move) -> Int {

@@ -7,26 +7,29 @@ import ./job { Job }
 import ./search { Laps, Order, Request }
 
 const failures_before_clearing = 5
+const clearings_per_spell = 10
 
 // How to lay courses, if not simply with the fewest cuts. See `Request`.
-data Care { laps: Laps = :unchecked }
+data Care { laps: Laps = :unchecked, is_thrifty: Bool = false }
 
 // Works until the draft is complete with at most `goal` cuts, or the budget is spent. A complete
 // draft stays complete, and never gains a cut.
 pub fn improve(job: Job, edit draft: Draft, goal: Int, edit rng: Rng, edit budget: Budget) {
   var failures = 0            // The tries in a row that have failed to lay the next course.
   var troubled = Set<Size>()  // The courses that have been stuck, or cleared for one that was.
+  var clearings = 0
   var order = laying_order(draft)
   while not budget.is_spent() {
     if order.first_where(course => not draft.is_laid(course)) is some(unlaid) {
       courses = if failures > 0 { courses_near(draft, unlaid, edit rng) } else { [unlaid] }
-      care = if troubled.has(unlaid) { choose_care(edit rng) } else { Care {} }
+      care = if troubled.has(unlaid) { choose_care(clearings, edit rng) } else { Care {} }
       lay_again(job, edit draft, courses, edit rng, edit budget, care)
       failures = if draft.is_laid(unlaid) { 0 } else { failures + 1 }
       if failures > failures_before_clearing {
         troubled.add(unlaid)
         troubled.extend(clear_around(job, edit draft, unlaid, edit rng))
         failures = 0
+        clearings += 1
 
         // Its neighbors would only take the room for its lintels again, if they went first.
         if not draft.outlines[unlaid].lintels.is_empty() {
@@ -42,10 +45,16 @@ pub fn improve(job: Job, edit draft: Draft, goal: Int, edit rng: Rng, edit budge
   }
 }
 
-// A course is often stuck because its neighbor saved a cut with a short piece, and would do so
-// again. But some walls need such a piece, as between two lintels, so each rule for laps gets its
-// tries.
-fn choose_care(edit rng: Rng) -> Care { Care { laps: Laps.all[rng.below(Laps.all.size)] } }
+// Says how to lay a troubled course. Saving cuts as before would only repeat what went wrong.
+fn choose_care(clearings: Int, edit rng: Rng) -> Care {
+  // A short piece may have left the neighbors no room for a joint. But some walls need one, as
+  // between two lintels, so each rule gets its tries.
+  laps = Laps.all[rng.below(Laps.all.size)]
+
+  // Thrift frees the long stones that were spent on saving cuts, but it wastes stone, which may be
+  // what's short. It takes a spell of tries to show whether it helps.
+  Care { laps, is_thrifty: (clearings / clearings_per_spell) % 2 == 1 }
+}
 
 // A lintel leaves little choice of where its joints go, so its course comes first and the others
 // spread out from it. With no lintels, it's from the bottom up.
@@ -121,6 +130,7 @@ fn lay_again(
     order: if rng.chance(0.5) { Order.upward } else { :across },
     saves_lintels: true,
     laps: care.laps,
+    is_thrifty: care.is_thrifty,
   }
 
   steps = patience(job, draft, courses, edit rng)

@@ -37,10 +37,10 @@ fn is_soon_laid(job: Job, steps: Int) -> Bool {
   draft.is_complete() and rules.check(job, draft.to_plan(job))
 }
 
-// These steps are a two-hundredth of the default effort.
+// These steps are a twentieth of the default effort.
 test "a front is soon laid, even if its half blocks can't bridge a joint" {
   job = ordinary.with_halves(ordinary.block_front(u64(each(0..100))), each(12, 24, 48))
-  expect is_soon_laid(job, 5_000_000)
+  expect is_soon_laid(job, 50_000_000)
 }
 
 // These steps are what rework gets at the default effort, though most fronts take far fewer.

@@ -42,6 +42,8 @@ pub data Request {
   order: Order,
   saves_lintels: Bool = false,  // Whether to drop the moves that seem to take a lintel's stone.
   laps: Laps = :unchecked,
+  // Whether to try the shorter stones first, even if they take more cuts.
+  is_thrifty: Bool = false,
 }
 
 // The plan is sound, and from course `first` up it has the request's outlines, within its cuts.
@@ -97,6 +99,7 @@ type Search {
   lintels: List<Lintel> = [],
   saves_lintels: Bool,
   laps: Laps,
+  is_thrifty: Bool,
 }
 
 // Rough prices in steps, so that a step takes about the same time wherever it's spent.
@@ -195,6 +198,7 @@ fn Search.new(job: Job, draft: Draft, request: Request) -> Search {
     ruler,
     saves_lintels: request.saves_lintels,
     laps: request.laps,
+    is_thrifty: request.is_thrifty,
   }
 }
 
@@ -422,8 +426,13 @@ fn Search.list_moves(self, at: Size, edit rng: Rng, edit budget: Budget) -> List
     next_is_listed(self, goal, places, at, range, slots, cuts_allowed, moves)
   }
 
-  moves.sort_by(move => (-move.least_cuts, not move.is_cut, -move.rank))
+  moves.sort_by(move => (@merit(move), not move.is_cut, -move.rank))
   moves
+}
+
+// The moves with the most merit are tried first.
+fn Search.merit(self, move: Move) -> (Int, Int) {
+  (if @is_thrifty { -move.kind } else { 0 }, -move.least_cuts)
 }
 
 fn Search.piece_lengths(self, stone_length: Int, is_cut: Bool) -> Span {
