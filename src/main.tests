@@ -172,6 +172,46 @@ fn expect_run(job: Str, expected: CommandResult) {
   with_tool(() => { expect run_command("", input: job) == expected })
 }
 
+test "a wall that's only stuck for a moment keeps its plan" with scenarios {
+  job = "length 1480\ncourses 200 200 200\njoint 6 15\nstagger 75\nkerf 4\n"
+    + "stone 400 200 8\nstone 327 200 4\n"
+  expect_run(job, CommandResult {
+    stdout: """
+      Proven minimum: 3 cuts.
+
+      Course 1, height 200
+        stone  from    to  length  joint
+        1-1       0   400     400     14
+        1-2     414   814     400     14
+        2-1     828  1155     327     10
+        2-2    1165  1480     315      -  cut
+
+      Course 2, height 200
+        stone  from    to  length  joint
+        1-3       0   313     313     12  cut
+        2-3     325   652     327     14
+        1-4     666  1066     400     14
+        1-5    1080  1480     400      -
+
+      Course 3, height 200
+        stone  from    to  length  joint
+        1-6       0   400     400     14
+        1-7     414   814     400     14
+        2-4     828  1155     327     10
+        1-8    1165  1480     315      -  cut
+
+      Cutting list
+        stone  height  length  cut to  offcut  course
+        2-2       200     327     315       8       1
+        1-3       200     400     313      83       2
+        1-8       200     400     315      81       3
+
+      Stones left over: none
+
+      """,
+  })
+}
+
 test "a door's jambs line up, with no joint beside them" with scenarios {
   job = "length 2150\ncourses 200 150\njoint 10 10\nstagger 100\nkerf 4\nopening 440 1340 1 2\n"
     + "stone 440 200 1\nstone 400 200 2\nstone 440 150 1\nstone 810 150 1\n"
