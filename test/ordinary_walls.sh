@@ -42,3 +42,14 @@ stone 590 215 28
 stone 1500 140 1
 stone 1800 140 1
 END
+
+expect_verdict 'a brick wall with two odd stones' "$any_plan 14 cuts" << END
+length 7300
+courses 65 65 65 65 65 65 65 65 65 65 65 65 65 65
+joint 8 12
+stagger 86
+kerf 4
+shortest 50
+stone 215 65 594
+stone 617 65 2
+END
