@@ -64,4 +64,31 @@ pub fn mirrored(job: Job) -> Job {
   Job { ..job, openings }
 }
 
+// Returns a wall of one size of brick or block, with a stagger of up to nearly half its length.
+pub fn brick_wall(seed: u64) -> Job {
+  var rng = random.new(seed)
+  (brick, height) = [(215, 65), (290, 140), (440, 215)][rng.below(3)]
+  (length, courses) = (rng.between(3000, 9000), rng.between(8, 16))
+  (thinnest_joint, thickest_joint) = pick_joints(edit rng)
+  Job {
+    length,
+    heights: List.filled(courses, Length(height)),
+    thinnest_joint,
+    thickest_joint,
+    stagger: brick * rng.between(25, 45) / 100,
+    kerf: 4,
+    shortest: 50,
+    lots: [Lot { length: brick, height, count: length * courses * 5 / 4 / brick }],
+  }
+}
+
+pub fn with_odd_stones(job: Job, seed: u64) -> Job {
+  var rng = random.new(seed)
+  odd = List.filled_by(rng.between(1, 2), _ => {
+    Lot { length: rng.between(100, 800), height: job.heights[0], count: rng.between(1, 3) }
+  })
+
+  Job { ..job, lots: job.lots + odd }
+}
+
 fn pick_joints(edit rng: Rng) -> (Int, Int) { [(8, 12), (10, 10), (5, 15)][rng.below(3)] }

@@ -186,6 +186,21 @@ test "a front of whole blocks that gets a plan still gets one with half blocks" 
   }
 }
 
+fn cuts_found(job: Job, steps: Int) -> Int? {
+  :proven_minimum(plan) | :best_found(plan, _) = solve(job, steps) else return none
+  plan.cut_count(job)
+}
+
+// Only about one wall in fifty is led astray by its odd stones, so this tries many on every run.
+test "a few odd stones cost no more cuts than the wall soon gets without them" {
+  set_time_limit(120s)
+  seed = u64(each(0..300))
+  job = ordinary.brick_wall(seed)
+  without = cuts_found(job, 200_000) else return
+  expect cuts_found(ordinary.with_odd_stones(job, seed), 2_000_000) is some(cuts)
+    and cuts <= without
+}
+
 test "lintels in neighboring courses leave room for each other's joints" {
   job = job_file.parse(
     "length 8000\ncourses 200 200 200 200\njoint 10 10\nstagger 100\nkerf 4\n"
