@@ -49,10 +49,13 @@ None.
   that would carry those. A longer stone than that might do for several.
 - If there are too many ways to share the stones to try in a moment, the count takes every stone to
   be as long as the longest. It may then be too low, or miss a shortage, but it's never too high.
-- A hard wall may end in "Gave up". Before it does, its plain stock is searched as a job of its own,
-  at the same effort. In each height, that's the plentiful sizes, from the longest down until they
-  cover the courses, and any stone that's long enough for a lintel. A size is plentiful if it could
-  cover a fifth of its courses. If those stones aren't enough, that height keeps them all.
+- A hard wall may end in "Gave up".
+- Unless the answer is certain, the plain stock is also searched as a job of its own, and its plan is
+  printed if it has fewer cuts. That takes a tenth of the effort, or the whole effort again if
+  there's no other plan.
+- In each height, the plain stock is the plentiful sizes, from the longest down until they cover the
+  courses, and any stone that's long enough for a lintel. A size is plentiful if it could cover a
+  fifth of its courses. If those stones aren't enough, that height keeps them all.
 - A course starts and ends with stone, flush with the wall's ends. There's no joint at either end.
 - An opening is never a joint, even if it's as narrow as one. The joints beside it keep no distance
   from its jambs, but they do keep the stagger from joints on its other side, one course up or down.

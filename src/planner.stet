@@ -112,13 +112,21 @@ fn explore(job: Job, steps: Int) -> Findings {
   empty = Draft.new(job)
   if obstacle.find_obvious(job, empty) is some(reason) { return Findings { obstacle: reason } }
 
-  found = take_turns(job, empty, steps)
+  plain = plain_stock.without_extras(job, empty)
+  plain_steps = if plain is none { 0 } else { steps / 10 }
+  found = take_turns(job, empty, steps - plain_steps)
   if found.obstacle is some(reason) { return Findings { obstacle: reason } }
 
-  // This is just the search that the plain stock would get by itself, so extras never lose its
-  // plan.
-  best = found.draft else search_plain_stock(job, empty, steps)
-  draft = best else return Findings {}
+  // This is just the search that the plain stock would get by itself. So extras never lose its
+  // plan, and never cost more cuts than it has after a tenth of the steps.
+  cuts = found.draft.map(draft => draft.cut_count())
+  other = if cuts == found.fewest_possible {
+    none
+  } else {
+    search_plain(plain, if cuts is none { steps } else { plain_steps })
+  }
+
+  draft = better_of(found.draft, other) else return Findings {}
   Findings {
     plan: evening.even_out(job, draft.to_plan(job)),
     fewest_possible: found.fewest_possible,
@@ -126,11 +134,16 @@ fn explore(job: Job, steps: Int) -> Findings {
 }
 
 // Only its draft counts, since its bounds and obstacles aren't true of the whole stock.
-fn search_plain_stock(job: Job, empty: Draft, steps: Int) -> Draft? {
-  plain = try plain_stock.without_extras(job, empty)
-  plain_empty = Draft.new(plain)
-  if obstacle.find_obvious(plain, plain_empty) is not none { return none }
-  take_turns(plain, plain_empty, steps).draft
+fn search_plain(plain: Job?, steps: Int) -> Draft? {
+  job = try plain
+  empty = Draft.new(job)
+  if obstacle.find_obvious(job, empty) is not none { return none }
+  take_turns(job, empty, steps).draft
+}
+
+fn better_of(take one: Draft?, take other: Draft?) -> Draft? {
+  (some(first), some(second)) = (one, other) else return one else other
+  if second.cut_count() < first.cut_count() { second } else { first }
 }
 
 // What one search has found out. Any draft is complete.
