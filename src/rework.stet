@@ -45,19 +45,19 @@ pub fn improve(job: Job, edit draft: Draft, goal: Int, edit rng: Rng, edit budge
   }
 }
 
-// Says how to lay a troubled course. Most only need a few more tries. After a spell of those,
-// saving cuts as before would only repeat what went wrong.
+// Says how to lay a troubled course. No one way suits every wall, and each takes a spell of tries
+// to show whether it helps, so three ways take turns. The first is to go on saving cuts as before.
 fn choose_care(clearings: Int, edit rng: Rng) -> Care {
-  spell = clearings / clearings_per_spell
-  if spell == 0 { return Care {} }
+  way = (clearings / clearings_per_spell) % 3
+  if way == 0 { return Care {} }
 
   // A short piece may have left the neighbors no room for a joint. But some walls need one, as
   // between two lintels, so each rule gets its tries.
   laps = Laps.all[rng.below(Laps.all.size)]
 
   // Thrift frees the long stones that were spent on saving cuts, but it wastes stone, which may be
-  // what's short. It takes a spell of tries to show whether it helps.
-  Care { laps, is_thrifty: spell % 2 == 1 }
+  // what's short.
+  Care { laps, is_thrifty: way == 1 }
 }
 
 // A lintel leaves little choice of where its joints go, so its course comes first and the others
