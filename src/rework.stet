@@ -15,19 +15,24 @@ data Care { laps: Laps = :unchecked, is_thrifty: Bool = false }
 // Works until the draft is complete with at most `goal` cuts, or the budget is spent. A complete
 // draft stays complete, and never gains a cut.
 pub fn improve(job: Job, edit draft: Draft, goal: Int, edit rng: Rng, edit budget: Budget) {
-  var failures = 0            // The tries in a row that have failed to lay the next course.
-  var troubled = Set<Size>()  // The courses that have been stuck, or cleared for one that was.
-  var clearings = 0
+  var failures = 0  // The tries in a row that have failed to lay the next course.
+
+  // The clearings are those since more courses were laid than ever.
+  var most_laid = 0, clearings = 0
   var order = laying_order(draft)
   while not budget.is_spent() {
     if order.first_where(course => not draft.is_laid(course)) is some(unlaid) {
+      laid = order.count(course => draft.is_laid(course))
+      if laid > most_laid {
+        most_laid = laid
+        clearings = 0
+      }
+
       courses = if failures > 0 { courses_near(draft, unlaid, edit rng) } else { [unlaid] }
-      care = if troubled.has(unlaid) { choose_care(clearings, edit rng) } else { Care {} }
-      lay_again(job, edit draft, courses, edit rng, edit budget, care)
+      lay_again(job, edit draft, courses, edit rng, edit budget, choose_care(clearings, edit rng))
       failures = if draft.is_laid(unlaid) { 0 } else { failures + 1 }
       if failures > failures_before_clearing {
-        troubled.add(unlaid)
-        troubled.extend(clear_around(job, edit draft, unlaid, edit rng))
+        clear_around(job, edit draft, unlaid, edit rng)
         failures = 0
         clearings += 1
 
@@ -45,8 +50,9 @@ pub fn improve(job: Job, edit draft: Draft, goal: Int, edit rng: Rng, edit budge
   }
 }
 
-// Says how to lay a troubled course. No one way suits every wall, and each takes a spell of tries
-// to show whether it helps, so three ways take turns. The first is to go on saving cuts as before.
+// Says how to lay the next course. No one way suits every wall that's stuck, and each takes a spell
+// of tries to show whether it helps, so three ways take turns. The first is to go on saving cuts as
+// before.
 fn choose_care(clearings: Int, edit rng: Rng) -> Care {
   way = (clearings / clearings_per_spell) % 3
   if way == 0 { return Care {} }
@@ -69,12 +75,12 @@ fn laying_order(draft: Draft) -> List<Size> {
   draft.all_courses().sorted_by(course => distances[course])
 }
 
-// Takes down a few courses near one that can't be laid, and returns them. Laying them again in
-// place would keep their cuts down, which may be just what's in the way.
-fn clear_around(job: Job, edit draft: Draft, unlaid: Size, edit rng: Rng) -> List<Size> {
-  courses = courses_near(draft, unlaid, edit rng).filter(course => course != unlaid)
-  for course in courses { _ = draft.lift(job, course) }
-  courses
+// Takes down a few courses near one that can't be laid. Laying them again in place would keep their
+// cuts down, which may be just what's in the way.
+fn clear_around(job: Job, edit draft: Draft, unlaid: Size, edit rng: Rng) {
+  for course in courses_near(draft, unlaid, edit rng) {
+    if course != unlaid { _ = draft.lift(job, course) }
+  }
 }
 
 const tries_per_sliver = 20
