@@ -376,14 +376,8 @@ fn lintel_around(job: Job, stretches: [Span], rooms: [Span], bearings: Span) -> 
     panic("a job's bearings rest on stone")
   }
 
-  inside = Span { low: stretch.low + 1, high: stretch.high - 1 }  // A joint has stone beyond it.
-  places = rooms
-    .map(room => room.within(inside))
-    .filter(place => place.high - place.low >= job.thinnest_joint)
-  (before, after) = (
-    places.last_where(place => place.high <= bearings.low),
-    places.first_where(place => place.low >= bearings.high),
-  )
+  before = rooms.last_where(room => room.high <= bearings.low and holds_joint(job, stretch, room))
+  after = rooms.first_where(room => room.low >= bearings.high and holds_joint(job, stretch, room))
   lintel = Span { low: before?.high else stretch.low, high: after?.low else stretch.high }
   prove every c: Int {
     if are_stretches(job, c, stretches)
@@ -394,12 +388,16 @@ fn lintel_around(job: Job, stretches: [Span], rooms: [Span], bearings: Span) -> 
     }
   } by {
     stretch_is_bounded(job, c, stretches, stretch)
-    places_are_listed(job, c, rooms, stretch, places)
-    start_is_nearest(job, c, stretch, places, bearings, lintel.low)
-    end_is_nearest(job, c, stretch, places, bearings, lintel.high)
+    start_is_nearest(job, c, stretch, rooms, bearings, lintel.low)
+    end_is_nearest(job, c, stretch, rooms, bearings, lintel.high)
   }
 
   lintel
+}
+
+// Whether the thinnest joint could stand in this room, with some of the stretch on each side of it.
+fn holds_joint(job: Job, stretch: Span, room: Span) -> Bool {
+  min(room.high, stretch.high - 1) >= max(room.low, stretch.low + 1) + job.thinnest_joint
 }
 
 pub fn stretch_around(stretches: [Span], lintel: Span) -> Span {

@@ -177,56 +177,33 @@ proof fn stretch_is_bounded(job: Job, c: Int, stretches: [Span], stretch: Span) 
   claim is_stretch(job, c, stretch)
 }
 
-// The thinnest joint could stand anywhere in these spans, and nowhere else in the stretch.
-spec fn are_places(job: Job, c: Int, stretch: Span, places: [Span]) -> Bool {
-  are_rising(places)
-    and (every place in places {
-      stretch.low < place.low
-        and place.low + job.thinnest_joint <= place.high < stretch.high
-        and is_allowed(job, c, place.low, place.high)
-    })
-    and every left in stretch.low + 1..stretch.high - job.thinnest_joint {
-      if is_place(job, c, left) { encloses(places, left, left + job.thinnest_joint) }
-    }
-}
-
-proof fn places_are_listed(job: Job, c: Int, rooms: [Span], stretch: Span, places: [Span]) {
-  require are_rooms(job, c, rooms), is_stretch(job, c, stretch)
-  require places
-    == rooms
-      .map(room => room.within(Span { low: stretch.low + 1, high: stretch.high - 1 }))
-      .filter(place => place.high - place.low >= job.thinnest_joint)
-  claim are_places(job, c, stretch, places)
-}
-
 proof fn start_is_nearest(
   job: Job,
   c: Int,
   stretch: Span,
-  places: [Span],
+  rooms: [Span],
   bearings: Span,
   low: Int,
 ) {
-  require is_stretch(job, c, stretch), are_places(job, c, stretch, places)
+  require is_stretch(job, c, stretch), are_rooms(job, c, rooms)
   require is_jointless(job, c, bearings), stretch.contains(bearings)
-  require low == (places.last_where(place => place.high <= bearings.low)?.high else stretch.low)
+  require low
+    == (rooms.last_where(
+      room => room.high <= bearings.low and holds_joint(job, stretch, room)
+    )?.high else stretch.low)
   claim low == nearest_start(job, c, bearings.low)
 
   prove may_start_at(job, c, low)
   prove every at in low + 1..=bearings.low { not may_start_at(job, c, at) }
 }
 
-proof fn end_is_nearest(
-  job: Job,
-  c: Int,
-  stretch: Span,
-  places: [Span],
-  bearings: Span,
-  high: Int,
-) {
-  require is_stretch(job, c, stretch), are_places(job, c, stretch, places)
+proof fn end_is_nearest(job: Job, c: Int, stretch: Span, rooms: [Span], bearings: Span, high: Int) {
+  require is_stretch(job, c, stretch), are_rooms(job, c, rooms)
   require is_jointless(job, c, bearings), stretch.contains(bearings)
-  require high == (places.first_where(place => place.low >= bearings.high)?.low else stretch.high)
+  require high
+    == (rooms.first_where(
+      room => room.low >= bearings.high and holds_joint(job, stretch, room)
+    )?.low else stretch.high)
   claim high == nearest_end(job, c, bearings.high)
 
   prove may_end_at(job, c, high)
