@@ -175,6 +175,15 @@ def main():
     stones = blocks + [(1200 + i, 200, 1) for i in range(1, 2000)]
     assert lintels_needed(Job(10**7, [200] * 5, stones, openings=windows), 1200, 1999) == 2000
 
+    # Each pair of these 2,000 windows needs one lintel, of its own length, and the shortest has no stone.
+    twins = tuple(
+        (10_000 * i + x, 10_000 * i + x + width, 2, 3, 150)
+        for i in range(1000)
+        for x, width in ((800, 900), (1900, 900 + i))
+    )
+    stones = blocks + [(2300 + i, 200, 1) for i in range(1, 1000)]
+    assert lintels_needed(Job(10**7, [200] * 5, stones, openings=twins), 2300, 999) == 1000
+
     # A long stone carries a pair of these windows, and a short one carries one.
     pairs = tuple((x, x + 900, c + 2, c + 4, 150) for c in range(0, 600, 6) for x in (800, 2200))
     stones = blocks + [(2600, 200, 99)]
