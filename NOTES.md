@@ -34,24 +34,24 @@ None.
 - If I'm short of lintels at several lengths, the longest is named, and then the smallest height.
   Mistakes come first, then an opening that no stone is long enough for, then this reason, and then
   all the others.
-- A lintel covers its opening and bearings, and goes on, on each side, to the nearest place where the
-  thinnest joint could stand. That joint keeps out of every lintel's span and bearings, keeps the
-  stagger from every corner that applies to that course, and leaves some stone beyond it. With no
-  such place, the lintel ends at the course's next jamb or the wall's end. The stock, the saw,
+- A lintel covers its opening and bearings, and goes on, on each side, to the nearest place where
+  the thinnest joint could stand. That joint keeps out of every lintel's span and bearings, keeps
+  the stagger from every corner that applies to that course, and leaves some stone beyond it. With
+  no such place, the lintel ends at the course's next jamb or the wall's end. The stock, the saw,
   `shortest` and other courses' joints play no part. Both reasons about lintels use these lengths.
 - Openings with no such place and no jamb between them need one lintel together, and count as one.
-- The reason for one opening names the first in the job whose lintel no stone is long enough for, and
-  that whole lintel's length.
+- The reason for one opening names the first in the job whose lintel no stone is long enough for,
+  and that whole lintel's length.
 - In counting, one stone may carry several lintels if they're in the same course, it spans them all
   at those lengths, and no opening in that course parts them. The saw's width plays no part. At each
   length, only the lintels that need that much are counted.
-- The lintels that the wall takes are the stones that I have, and the fewest more of the named length
-  that would carry those. A longer stone than that might do for several.
+- The lintels that the wall takes are the stones that I have, and the fewest more of the named
+  length that would carry those. A longer stone than that might do for several.
 - If there are too many ways to share the stones to try in a moment, the count takes every stone to
   be as long as the longest. It may then be too low, or miss a shortage, but it's never too high.
 - A hard wall may end in "Gave up".
-- Unless the answer is certain, the plain stock is also searched as a job of its own, and its plan is
-  printed if it has fewer cuts. That takes a tenth of the effort, or the whole effort again if
+- Unless the answer is certain, the plain stock is also searched as a job of its own, and its plan
+  is printed if it has fewer cuts. That takes a tenth of the effort, or the whole effort again if
   there's no other plan.
 - In each height, the plain stock is the plentiful sizes, from the longest down until they cover the
   courses, and any stone that's long enough for a lintel. A size is plentiful if it could cover a

@@ -47,13 +47,13 @@ If there are too few long stones for the lintels, it says which to order, withou
     Impossible: the wall takes at least 3 lintels of height 215, each at least 1210 long, and there are only 2.
     Each stone gives one piece: offcuts aren't reused.
 
-A lintel's length runs to the nearest place on each side where a joint could stand, or else to a jamb
-or the wall's end. So it's more than the opening and its bearings if a bearing is less than the
+A lintel's length runs to the nearest place on each side where a joint could stand, or else to a
+jamb or the wall's end. So it's more than the opening and its bearings if a bearing is less than the
 stagger, or if a neighbor is close. Openings with no room for a joint between them need one lintel
 together. Lintels that one of your stones could span may also count as one. Only the longest length
 that's short is named, so add those stones and run it again before you order.
 
-The stones that are named may still not build the wall. For example, two lintels may leave a gap
+**The stones that are named may still not build the wall.** For example, two lintels may leave a gap
 that's too wide for a joint and too narrow for a stone.
 
 ## The plan
@@ -102,10 +102,19 @@ long with `--effort 100`. The default effort is 10. Walls are hardest when many 
 shorter than twice the stagger, since those can't bridge a joint. The effort doesn't limit the
 evening of joints. That's quick, unless a course has thousands of stones and a tiny stagger.
 
-A house front of 8 m and 12 courses nearly always has a plan within a second, and is then searched
-like any hard wall. It often ends in "Best found". It may end in "Gave up" if lintels in neighboring
-courses only just fit over a narrow pier, or if there are only enough lintels when openings share
-them.
+If a wall could do without its half blocks or its few odd stones, it's also searched without them.
+So adding halves to a front of whole blocks and lintels doesn't lose its plan. When no plan is
+found, that second search can double the time that it takes to give up.
+
+With a stagger of up to 125, a house front of 8 m and 12 courses nearly always has a plan within a
+second, and is then searched like any hard wall. It often ends in "Best found". That's for blocks of
+390 or 440, with or without halves, or mixed sizes from 290 to 590, with a quarter to spare. If the
+mix goes down to 215, about nineteen fronts in twenty do, with a stagger of up to 100. With a
+stagger of 150, a third or more have no plan after a second, and many of those give up.
+
+**A hard wall may still give up,** at any stagger, whether or not it has a plan. A front may do so
+if its lintels leave a short piece between them, if lintels in neighboring courses only just fit
+over a narrow pier, or if there are only enough lintels when openings share them.
 
 ## What's proved, and what isn't
 The proofs are about the job as it was read, and the answer before it's put in words. Reading the
@@ -133,8 +142,8 @@ job's text is only tested, and so is printing each number in its sentence or col
 - **Proved: the cuts that get a warning** are every sliver and nothing else, or none if the job has
   a `shortest`.
 - **Proved: no plan has a lintel that's shorter than it's said to need,** whatever stones you order.
-  The length is the one that NOTES.md's rule gives. That a course can be laid with just that length
-  is only tested, against a model that tries every way to lay it.
+  Both reasons take each opening's lintel at the length that NOTES.md's rule gives. That its course
+  can be laid with just that length is only tested, against a model that tries every way to lay it.
 - **Proved: a shortage of lintels is real.**
   - The count of stones is what your `stone` lines add up to, for that height and length.
   - The count of lintels is more than that, and no more than the openings that need such a stone.
@@ -159,6 +168,9 @@ job's text is only tested, and so is printing each number in its sentence or col
     of walls of real size that were built around a known plan, and on a few huge ones. Those tiny
     and real walls come with and without openings. Walls with plenty of long stones have to get a
     plan, in any unit and with loose or fixed joints, and so do some house fronts.
+  - That half blocks don't lose a front of whole blocks its plan, and that a few odd stones cost a
+    brick wall no more cuts than it has without them at a tenth of the effort. Each is tried on
+    hundreds of walls.
   - That evening ends, and that it leaves a plan alone if it's already even. It's compared with a
     model that tries every width for every joint.
   - That a shortage of lintels is found, that its count isn't too low, and which length and height
@@ -178,7 +190,10 @@ src/planner.stet takes turns between finding better plans (rework) and proving t
 and the order of joints, and leaves exact positions open until the end (ruler). Once the stones and
 cuts are chosen, evening moves them to even out the joints. src/rules.stet has the rules and their
 check. The planner sees a course as its outline: the stretches between its jambs, and the rooms that
-corners and lintels leave for joints. src/lintels.stet keeps long stones for the lintels.
+corners and lintels leave for joints. The lintels' lengths come from it too, for the search and for
+the reasons alike. src/lintels.stet keeps long stones for the lintels. A course that stays stuck is
+also tried with no short pieces in its middle, and with the shortest stones first.
+src/plain_stock.stet picks the stones for the second search.
 
 The claims about the verdict and the joints are on `solve`, in src/planner.stet. Each part that
 rules plans out claims that it rules out no sound one, and the lemmas for that are in src/proofs/

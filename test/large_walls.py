@@ -175,7 +175,7 @@ def main():
     stones = blocks + [(1200 + i, 200, 1) for i in range(1, 2000)]
     assert lintels_needed(Job(10**7, [200] * 5, stones, openings=windows), 1200, 1999) == 2000
 
-    # Each pair of these 2,000 windows needs one lintel, of its own length, and the shortest has no stone.
+    # Each pair of these 2,000 windows needs one lintel together, and the shortest has no stone.
     twins = tuple(
         (10_000 * i + x, 10_000 * i + x + width, 2, 3, 150)
         for i in range(1000)
