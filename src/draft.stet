@@ -76,7 +76,6 @@ pub fn Draft.new(job: Job) -> Draft {
   outlines = outlines_of(job)
   var piles = List<Pile>(), pile_of = List<Size>(), by_height = Map<Length, Size>()
   for course, height in job.heights {
-    invariant are_piles_for(piles, pile_of, job.heights[..course])
     invariant every key, at in by_height { at < piles.size and piles[at].height == key }
     invariant every at, pile in piles { by_height.get(pile.height) == at }
     invariant every pile in piles {
@@ -97,7 +96,6 @@ pub fn Draft.new(job: Job) -> Draft {
   lots = job.lots.sorted_by(lot => lot.length)
   for done, lot in lots {
     invariant are_piles_for(piles, pile_of, job.heights)
-    invariant every key, at in by_height { at < piles.size and piles[at].height == key }
     invariant every pile in piles { pile.holds(job, outlines, lots[..done]) }
     invariant every pile in piles {
       every kind in pile.kinds { done > 0 and kind.length <= lots[done - 1].length }

@@ -330,7 +330,6 @@ pub fn rooms_between(bans: [Span]) -> List<Span> {
     }
 
     invariant every done in sorted[..at] { done.high <= low }
-    invariant every room in rooms { avoids(sorted, room.low, room.high) }
 
     if low <= ban.low { rooms.push(Span { low, high: ban.low }) }
     low = max(low, ban.high)
@@ -387,7 +386,6 @@ fn lintel_around(job: Job, stretches: [Span], rooms: [Span], bearings: Span) -> 
         and lintel.high == nearest_end(job, c, bearings.high)
     }
   } by {
-    stretch_is_bounded(job, c, stretches, stretch)
     start_is_nearest(job, c, stretch, rooms, bearings, lintel.low)
     end_is_nearest(job, c, stretch, rooms, bearings, lintel.high)
   }

@@ -129,7 +129,6 @@ proof fn no_plan_has_lintel(job: Job, opening: Opening, height: Int, needed: Int
   prove every plan: Plan { not rules.is_sound(job, plan) } by {
     if rules.is_sound(job, plan) {
       course = plan.courses[opening.last + 1]
-      prove every piece in course { piece.end - piece.start < needed }
       outline.lintel_is_covered(job, opening, course)
     }
   }

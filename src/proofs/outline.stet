@@ -172,11 +172,6 @@ spec fn is_stretch(job: Job, c: Int, span: Span) -> Bool {
     }
 }
 
-proof fn stretch_is_bounded(job: Job, c: Int, stretches: [Span], stretch: Span) {
-  require are_stretches(job, c, stretches), stretches.has(stretch)
-  claim is_stretch(job, c, stretch)
-}
-
 proof fn start_is_nearest(
   job: Job,
   c: Int,
@@ -194,7 +189,6 @@ proof fn start_is_nearest(
   claim low == nearest_start(job, c, bearings.low)
 
   prove may_start_at(job, c, low)
-  prove every at in low + 1..=bearings.low { not may_start_at(job, c, at) }
 }
 
 proof fn end_is_nearest(job: Job, c: Int, stretch: Span, rooms: [Span], bearings: Span, high: Int) {
@@ -207,7 +201,6 @@ proof fn end_is_nearest(job: Job, c: Int, stretch: Span, rooms: [Span], bearings
   claim high == nearest_end(job, c, bearings.high)
 
   prove may_end_at(job, c, high)
-  prove every at in bearings.high..high { not may_end_at(job, c, at) }
 }
 
 // The piece has a jamb, the wall's end or room for the thinnest joint on each side.
@@ -225,13 +218,7 @@ proof fn joint_has_places(job: Job, c: Int, course: [Piece], i: Int) {
     and is_place(job, c, course[i - 1].end)
     and is_place(job, c, course[i].start - job.thinnest_joint)
 
-  joint_is_allowed(job, c, course, i)
   rules.pieces_keep_apart(job, c, course)
-  prove every opening in job.openings {
-    if opening.first <= c <= opening.last {
-      course[i].start < opening.from or opening.to < course[i - 1].end
-    }
-  }
 }
 
 // In any sound course, one piece covers all of an opening's lintel.
@@ -243,7 +230,6 @@ pub proof fn lintel_is_covered(job: Job, opening: Opening, course: [Piece]) {
   }
 
   bearing = opening.bearing else 0
-  prove rules.has_lintel(opening, opening.last + 1, course)
   i = course.find_where(
     piece => piece.start <= opening.from - bearing and opening.to + bearing <= piece.end
   ) else 0
@@ -259,14 +245,6 @@ pub proof fn lintel_is_the_same(a: Job, b: Job, opening: Opening) {
 
   prove every at: Int {
     is_place(a, opening.last + 1, at) == is_place(b, opening.last + 1, at)
-  }
-
-  prove every at: Int {
-    may_start_at(a, opening.last + 1, at) == may_start_at(b, opening.last + 1, at)
-  }
-
-  prove every at: Int {
-    may_end_at(a, opening.last + 1, at) == may_end_at(b, opening.last + 1, at)
   }
 }
 

@@ -190,9 +190,5 @@ proof fn estimate_is_safe(before: Stage, after: Stage, goal: Goal, places: Place
 
   prove every pile: Int, need: Need {
     after.demand(goal, pile, need) == before.demand(goal, pile, need)
-  } by {
-    prove every row in 0..after.open_count {
-      after.row_needs(goal, row, pile, need) == before.row_needs(goal, row, pile, need)
-    }
   }
 }
