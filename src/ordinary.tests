@@ -91,4 +91,11 @@ pub fn with_odd_stones(job: Job, seed: u64) -> Job {
   Job { ..job, lots: job.lots + odd }
 }
 
+// Returns the text of a job whose two doors have a lintel each, and a pier this wide between them.
+pub fn twin_doors(pier: Int) -> Text {
+  "length {2100 + pier}\ncourses 200 150\njoint 10 10\nstagger 100\nkerf 4\n"
+    + "opening 150 1050 1 1 150\nopening {1050 + pier} {1950 + pier} 1 1 150\n"
+    + "stone 150 200 2\nstone {pier} 200 1\nstone 1200 150 2\n"
+}
+
 fn pick_joints(edit rng: Rng) -> (Int, Int) { [(8, 12), (10, 10), (5, 15)][rng.below(3)] }
