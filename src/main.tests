@@ -26,6 +26,32 @@ test "the job comes from a file or from standard input" with scenarios {
   })
 }
 
+test "a job may have comments, lines in any order and stones for no course" with scenarios {
+  job = "# One course of coping\nstone 300 150   # no course is this high\n\nkerf 4\n"
+    + "stone 400 200 5\nstagger 100\njoint 8 12\ncourses 200\nlength 1216\n"
+  plan = """
+    Proven minimum: 0 cuts.
+
+    Course 1, height 200
+      stone  from    to  length  joint
+      2-1       0   400     400      8
+      2-2     408   808     400      8
+      2-3     816  1216     400      -
+
+    Cutting list: none
+
+    Stones left over
+      lot  height  length  count
+      1       150     300      1
+      2       200     400      2
+
+    """
+
+  scenarios.run(main, autostart: false, files: [("jobs/wall.txt", job)], () => {
+    expect run_command("jobs/wall.txt") == CommandResult { stdout: plan }
+  })
+}
+
 test "the README's example takes two cuts" with scenarios {
   with_tool(() => {
     scenarios.write_file("garden", garden_wall)
@@ -68,6 +94,12 @@ test "a job that can't be read exits with 2" with scenarios {
   })
 }
 
+test "a setting that's given twice is a mistake" with scenarios {
+  job = "length 810\ncourses 200\njoint 8 12\nstagger 100\nkerf 4\nstone 400 200 2\nkerf 3\n"
+  mistake = "line 7: 'kerf' was already given on line 5"
+  expect_run(job, CommandResult { exit_code: 2, stderr: "ashlar: {mistake}\n" })
+}
+
 test "openings that touch at a corner are a mistake on the later line" with scenarios {
   job = "length 3000\ncourses 200 200 200\njoint 10 10\nstagger 100\nkerf 4\nopening 400 1300 1 1\n"
     + "opening 1300 1900 2 2\nstone 440 200 30\n"
@@ -79,6 +111,14 @@ test "a bearing past the wall's end is a mistake" with scenarios {
   job = "length 2000\ncourses 200 200\njoint 10 10\nstagger 100\nkerf 4\nopening 149 1049 1 1 150\n"
     + "stone 1300 200 9\n"
   mistake = "line 6: the bearing runs past the wall's end"
+  expect_run(job, CommandResult { exit_code: 2, stderr: "ashlar: {mistake}\n" })
+}
+
+test "a bearing that runs into another opening is a mistake on its own line" with scenarios {
+  job = "length 2500\ncourses 200 150\njoint 10 10\nstagger 150\nkerf 4\n"
+    + "opening 1399 1900 2 2\nopening 400 1300 1 1 100\n"
+    + "stone 1169 150 2\nstone 440 150 4\nstone 440 200 6\n"
+  mistake = "line 7: the bearing runs into the opening on line 6"
   expect_run(job, CommandResult { exit_code: 2, stderr: "ashlar: {mistake}\n" })
 }
 

@@ -209,6 +209,30 @@ test "a joint keeps the stagger from the corners under and over a window" with s
   })
 }
 
+test "with no mortar and no kerf, a cut may take off just 1 at a jamb" with scenarios {
+  job = "length 1399\ncourses 200\njoint 0 0\nstagger 0\nkerf 0\nopening 399 599 1 1\n"
+    + "stone 400 200 3\n"
+  expect_run(job, CommandResult {
+    stdout: """
+      Proven minimum: 1 cut.
+
+      Course 1, height 200
+        stone    from    to  length  joint
+        1-1         0   399     399      -  cut
+        opening   399   599     200      -
+        1-2       599   999     400      0
+        1-3       999  1399     400      -
+
+      Cutting list
+        stone  height  length  cut to  offcut  course
+        1-1       200     400     399       1       1
+
+      Stones left over: none
+
+      """,
+  })
+}
+
 // Lintels
 
 test "a whole stone serves as a lintel" with scenarios {

@@ -63,6 +63,13 @@ test "a lintel goes on past the corner of an opening under steel" with scenarios
   expect_run(job, missing_lintel(600, 1500, 150, 1350))
 }
 
+test "a lintel goes on to a jamb in its own course, if no joint fits before it" with scenarios {
+  job = "length 2500\ncourses 200 150\njoint 10 10\nstagger 150\nkerf 4\n"
+    + "opening 400 1300 1 1 100\nopening 1420 1900 2 2\n"
+    + "stone 1169 150 2\nstone 440 150 4\nstone 440 200 6\n"
+  expect_run(job, missing_lintel(400, 1300, 150, 1170))
+}
+
 test "a missing lintel is named ahead of a shortage" with scenarios {
   job = "length 5000\ncourses 215 290 215 215 140\n{usual_rules}opening 500 1400 1 1 150\n"
     + "opening 3300 4200 1 1 150\nopening 2000 2600 4 4 100\nstone 1200 290 1\nstone 799 140 3\n"
@@ -138,6 +145,22 @@ test "openings that need one lintel together count as one" with scenarios {
 }
 
 // The other reasons
+
+test "a shortfall of stone leaves out the openings" with scenarios {
+  job = "length 3000\ncourses 200 200\njoint 8 12\nstagger 100\nkerf 4\nopening 1000 1900 1 2\n"
+    + "stone 440 200 9\n"
+  reason = "the stones of height 200 fall short of their courses by 180, "
+    + "even with the thickest joints"
+  expect_run(job, impossible(reason))
+}
+
+test "if no stone bridges a joint, either course may get a longer one" with scenarios {
+  job = "length 5000\ncourses 200 150\njoint 8 12\nstagger 150\nkerf 4\n"
+    + "stone 290 200 40\nstone 600 150 20\n"
+  reason = "to stagger their joints, course 1 needs a stone at least 308 long "
+    + "or course 2 one at least 4686 long, and their longest are 290 and 600"
+  expect_run(job, impossible(reason))
+}
 
 test "an impossible wall exits with 1" with scenarios {
   job = "length 810\ncourses 200 200\njoint 8 12\nstagger 100\nkerf 4\nstone 400 200 4\n"
