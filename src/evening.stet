@@ -5,8 +5,8 @@
 import ./job { Job, max_number }
 import ./outline { are_rising, encloses, has_joint, has_joints_in, stretch_at }
 import ./plan { Piece, Plan }
-import ./ruler { Span, exactly }
 import ./rules
+import ./span { Span, covers, exactly }
 
 part proofs/evening
 
@@ -145,8 +145,7 @@ fn Course.lay_with_spread(self, spread: Int) -> List<Piece>? {
   }
 
   // The average joint is between the thinnest and the thickest.
-  mortar =
-    @stretches.sum(stretch => stretch.high - stretch.low) - @pieces.sum(piece => piece.length())
+  mortar = @stretches.sum(stretch => stretch.length()) - @pieces.sum(piece => piece.length())
   joints = @pieces.size - @stretches.size
   thinnest = Span { low: mortar.ceil_div(joints) - spread, high: mortar.floor_div(joints) }
   prove every other: List<Piece> {

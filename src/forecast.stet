@@ -6,8 +6,8 @@ import ./job { Job, Length }
 import ./outline { first_in, has_joint, stretch_at }
 import ./outlook { Outlook, can_make, is_joint, is_rising, run_rightward }
 import ./plan { Piece }
-import ./ruler { Span, exactly }
 import ./rules { cuts_in }
+import ./span { Span, exactly }
 
 part proofs/forecast
 

@@ -1,5 +1,5 @@
 // What the mason asks for: a wall, the tolerances, and the stones on hand.
-import ./ruler { Span }
+import ./span { Span }
 
 // The largest number that a job may hold. In millimeters it's 1,000 km, and it keeps the sums and
 // products of a job's numbers from overflowing.

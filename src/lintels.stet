@@ -8,7 +8,7 @@ part of search
 // A lintel that wasn't laid when the search began. `row` is none if its course isn't open.
 data Lintel { pile: Size, row: Size?, course: Size, stretch: Span, span: Span }
 
-fn Lintel.length(self) -> Int { @span.high - @span.low }
+fn Lintel.length(self) -> Int { @span.length() }
 
 // How many lintels have no stone. It's one more if a stone of `scarce` or longer is taken.
 data Shortage { lintels: Int = 0, scarce: Int? = none }

@@ -4,7 +4,6 @@ import ./job { Job, Length, Lot, Opening }
 import ./lintel_count { Shortage }
 import ./outline { Outline, cover_of, describe, first_in, length_of, lintel_length, needs_lintel }
 import ./plan { Piece, Plan }
-import ./ruler { Span }
 import ./rules
 import ./stock
 
@@ -154,7 +153,7 @@ fn find_missing_lintel(job: Job, empty: Draft) -> Obstacle? {
     if opening.bearing is none { continue }
     lintel = empty.outlines[opening.last + 1].lintel_over(job, opening)
     pile = empty.piles[empty.pile_of[opening.last + 1]]
-    needed = lintel.high - lintel.low
+    needed = lintel.length()
     if (pile.kinds.last()?.length else 0) < needed {
       proof longest_is_last(job, empty.outlines, pile, needed - 1)
       proof no_plan_has_lintel(job, opening, pile.height, needed)
@@ -263,7 +262,7 @@ fn fewest_stones_in_course(job: Job, kinds: [Kind], shape: Outline) -> Int {
       if is_made_of(job, kinds, shape, course) { count <= first_in(shape.stretches, course, k) }
     }
 
-    fewest = fewest_stones(job, kinds, stretch.high - stretch.low)
+    fewest = fewest_stones(job, kinds, stretch.length())
     prove every course: List<Piece> {
       if is_made_of(job, kinds, shape, course) {
         first_in(shape.stretches, course, k) + fewest <= first_in(shape.stretches, course, k + 1)

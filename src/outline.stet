@@ -3,8 +3,8 @@
 // The planner knows a course only by its outline, so courses with the same outline are alike to it.
 import ./job { Job, Length, Lot, Opening, max_number }
 import ./plan { Piece }
-import ./ruler { Span }
 import ./rules
+import ./span { Span }
 
 part proofs/outline
 
@@ -260,7 +260,7 @@ pub fn Outline.is_unbroken(self) -> Bool { @stretches.size == 1 }
 pub fn Outline.cover(self, job: Job) -> Int {
   claim result == cover_of(job, @stretches)
 
-  @stretches.sum(stretch => stretch.high - stretch.low + job.thickest_joint)
+  @stretches.sum(stretch => stretch.length() + job.thickest_joint)
 }
 
 // Returns where the stretch after this one starts. After the last, that's the wall's cover.

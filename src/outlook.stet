@@ -9,8 +9,8 @@
 import ./budget { Budget }
 import ./job { Job, Length, max_number }
 import ./plan { Piece }
-import ./ruler { Span, exactly }
 import ./rules { cuts_in, is_sawn }
+import ./span { Span, covers, exactly }
 
 part proofs/outlook
 

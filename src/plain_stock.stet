@@ -27,7 +27,7 @@ pub fn without_extras(job: Job, empty: Draft) -> Job? {
 // be a lintel. If that isn't enough, nothing is extra.
 fn extra_lengths(job: Job, pile: Pile, courses: [Outline]) -> List<Length> {
   needed = courses.sum(course => i128(course.cover(job)))
-  lintels = courses.flat_map(course => course.lintels.map(lintel => lintel.high - lintel.low))
+  lintels = courses.flat_map(course => course.lintels.map(lintel => lintel.length()))
   shortest_lintel = lintels.min()
   var extras = List<Length>(), kept = i128(0), has_enough = false
   for kind in reverse pile.kinds {

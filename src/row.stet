@@ -94,7 +94,7 @@ fn Search.add_slots(self, edit slots: List<Slot>, row: Size, room: Span, range: 
       clear_above = @clear_part(over, above)
       if clear_above.low > narrowed.high { break }
       span = room.within(clear_below).within(clear_above)
-      if span.high - span.low >= @job.thinnest_joint {
+      if span.length() >= @job.thinnest_joint {
         slots.push(Slot { gaps: Gaps { below, above }, room, span })
       }
     }

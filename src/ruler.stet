@@ -3,32 +3,9 @@
 // The search never tries joint widths or cut lengths one by one. It only says how far apart two
 // edges may be, and the ruler keeps the range that's left for each. Every position in a mark's
 // range is part of some solution, so the marks can be pinned in any order without backtracking.
+import ./span { Span, exactly }
 
 part proofs/ruler
-
-// A range of positions, with both ends included.
-pub data Span { low: Int, high: Int }
-
-pub fn Span.is_empty(self) -> Bool { @low > @high }
-
-pub spec fn Span.has(self, position: Int) -> Bool { @low <= position <= @high }
-
-pub spec fn Span.contains(self, other: Span) -> Bool { @low <= other.low and other.high <= @high }
-
-pub fn Span.within(self, other: Span) -> Span {
-  Span { low: max(@low, other.low), high: min(@high, other.high) }
-}
-
-// Returns the positions that are some distance in `distances` to the right of one of these.
-pub fn Span.plus(self, distances: Span) -> Span {
-  Span { low: @low + distances.low, high: @high + distances.high }
-}
-
-pub fn Span.minus(self, distances: Span) -> Span {
-  Span { low: @low - distances.high, high: @high - distances.low }
-}
-
-pub fn exactly(position: Int) -> Span { Span { low: position, high: position } }
 
 pub type Mark = Size
 

@@ -14,8 +14,9 @@ import ./job { Job, Length }
 import ./outline { Outline, encloses, has_joint, stretch_around, stretch_at }
 import ./outlook { can_make, is_joint, run_rightward }
 import ./plan { Piece, Plan }
-import ./ruler { Checkpoint, Mark, Places, Ruler, Span, State, exactly, origin }
+import ./ruler { Checkpoint, Mark, Places, Ruler, State, origin }
 import ./rules { cuts_in, total_cuts }
+import ./span { Span, exactly }
 import ./stock
 
 part lintels

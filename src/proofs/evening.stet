@@ -1,10 +1,6 @@
 // Why a course is only left alone if no other choice of its joints has a smaller spread.
 part of evening
 
-spec fn covers(spans: [Span], position: Int) -> Bool {
-  any span in spans { span.has(position) }
-}
-
 spec fn keeps_covering(before: [Span], after: [Span]) -> Bool {
   every position: Int {
     if covers(before, position) { covers(after, position) }

@@ -83,16 +83,15 @@ proof fn stretch_takes(
   spec stretch = shape.stretches[k]
 
   require fewest == 0 or any kind in kinds {
-    fall_short(job, kinds, stretch.high - stretch.low, fewest - 1, kind.length)
+    fall_short(job, kinds, stretch.length(), fewest - 1, kind.length)
   }
 
   claim first_in(shape.stretches, course, k) + fewest <= first_in(shape.stretches, course, k + 1)
 
   stock.stretch_runs(job, shape, course, k)
   pieces = course[first_in(shape.stretches, course, k)..first_in(shape.stretches, course, k + 1)]
-  if kinds.first_where(
-    kind => fall_short(job, kinds, stretch.high - stretch.low, fewest - 1, kind.length)
-  ) is some(kind) {
+  if kinds.first_where(kind => fall_short(job, kinds, stretch.length(), fewest - 1, kind.length))
+      is some(kind) {
     prove stock.used(job, :beyond(kind.length), shape.height, pieces)
       <= stock.used(job, :beyond(kind.length), shape.height, course)
     stock.run_takes_more_than(

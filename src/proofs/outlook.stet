@@ -1,10 +1,6 @@
 // Why an outlook never asks for more cuts than a real course has.
 part of outlook
 
-pub spec fn covers(spans: [Span], position: Int) -> Bool {
-  any span in spans { span.has(position) }
-}
-
 pub spec fn is_rising(lengths: [Length]) -> Bool {
   every j in 0..lengths.size {
     every i in 0..j { lengths[i] <= lengths[j] }
