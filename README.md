@@ -191,7 +191,7 @@ and the order of joints, and leaves exact positions open until the end (ruler). 
 cuts are chosen, evening moves them to even out the joints. src/rules.stet has the rules and their
 check. The planner sees a course as its outline: the stretches between its jambs, and the rooms that
 corners and lintels leave for joints. The lintels' lengths come from it too, for the search and for
-the reasons alike. src/lintels.stet keeps long stones for the lintels. A course that stays stuck is
+the reasons alike. src/lintel_guess.stet keeps long stones for the lintels. A course that stays stuck is
 also tried with no short pieces in its middle, and with the shortest stones first.
 src/plain_stock.stet picks the stones for the second search.
 

@@ -26,8 +26,9 @@ pub fn Opening.crosses(self, course: Int) -> Bool { @first <= course <= @last }
 // Whether this is the course just under the opening, or the one just over it.
 pub fn Opening.borders(self, course: Int) -> Bool { course == @first - 1 or course == @last + 1 }
 
-// Returns the stretch of this course that a stone lintel has to cover, if there is one.
-pub fn Opening.lintel_in(self, course: Int) -> Span? {
+// Returns the opening and its two bearings, if a stone lintel carries it in this course. The lintel
+// itself may have to be longer (see `outline.Lintel`).
+pub fn Opening.bearing_span_in(self, course: Int) -> Span? {
   bearing = try @bearing
   if course == @last + 1 { Span { low: @from - bearing, high: @to + bearing } } else { none }
 }

@@ -93,18 +93,21 @@ fn parse_openings(lines: [Line], length: Int, courses: Int) -> List<Opening> {
 
   for at, opening in openings {
     line = lines[at]
-    lintel = opening.lintel_in(opening.last + 1) else continue
+    bearing_span = opening.bearing_span_in(opening.last + 1) else continue
     if opening.last + 1 == courses {
       fail line.mistake("the opening has a bearing, but no course over it")
     }
 
-    if lintel.low < 0 or lintel.high > length {
+    if bearing_span.low < 0 or bearing_span.high > length {
       fail line.mistake("the bearing runs past the wall's end")
     }
 
     for other_at, other in openings {
       is_level = other.crosses(opening.last) or other.crosses(opening.last + 1)
-      if other_at != at and is_level and other.from < lintel.high and lintel.low < other.to {
+      if other_at != at
+          and is_level
+          and other.from < bearing_span.high
+          and bearing_span.low < other.to {
         fail line.mistake("the bearing runs into the opening on line {lines[other_at].number}")
       }
     }

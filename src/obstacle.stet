@@ -1,7 +1,7 @@
 // Why a wall can't be built, and the reasons that can be seen without a search.
 import ./draft { Draft, Kind, Pile, are_in_order, total_worth }
 import ./job { Job, Length, Lot, Opening }
-import ./lintel_count { Shortage }
+import ./lintel_shortage { ProvenShortage }
 import ./outline { Outline, cover_of, describe, first_in, length_of, lintel_length, needs_lintel }
 import ./plan { Piece, Plan }
 import ./rules
@@ -11,7 +11,7 @@ part proofs/obstacle
 
 pub type Obstacle =
   | no_lintel(opening: Opening, height: Length, needed: Int)
-  | too_few_lintels(shortage: Shortage)
+  | too_few_lintels(shortage: ProvenShortage)
   | too_little_stone(height: Length, shortfall: i128)  // even if every joint is the thickest
   | too_few_stones(height: Length, needed: Int, on_hand: Int)
   | cannot_bridge(one: Lack, other: Lack)  // One of two neighbors has to get a longer stone.
@@ -40,8 +40,8 @@ pub fn find_obvious(job: Job, empty: Draft) -> Obstacle? {
 
   // Only a missing lintel is named ahead of a shortage.
   claim (result is :too_few_lintels(_))
-    == (has_each_lintel(job) and lintel_count.find_shortage(job) is not none)
-  claim if has_each_lintel(job) { lintel_count.find_shortage(job) returns _ }
+    == (has_each_lintel(job) and lintel_shortage.find_shortage(job) is not none)
+  claim if has_each_lintel(job) { lintel_shortage.find_shortage(job) returns _ }
 
   // The shortfall and the stones on hand are what the job's own lines add up to.
   claim if result is :too_little_stone(height, shortfall) {
@@ -66,7 +66,7 @@ pub fn find_obvious(job: Job, empty: Draft) -> Obstacle? {
   }
 
   if find_missing_lintel(job, empty) is some(reason) { return reason }
-  if lintel_count.find_shortage(job) is some(shortage) { return :too_few_lintels(shortage) }
+  if lintel_shortage.find_shortage(job) is some(shortage) { return :too_few_lintels(shortage) }
 
   for pile in empty.piles {
     shortfall = shortfall_of(job, empty.outlines, pile)

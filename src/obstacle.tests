@@ -64,7 +64,7 @@ test "the first opening that lacks a lintel is named, ahead of any other reason"
   expect obstacle_in("{wall}stone 1099 7", [narrow, wide]) == :no_lintel(narrow, 7, 1100)
   expect obstacle_in("{wall}stone 1100 7", [narrow, wide]) == :no_lintel(wide, 7, 1300)
   expect obstacle_in("{wall}stone 1300 7", [narrow, wide])
-    == :too_few_lintels(Shortage { height: 7, length: 1100, needed: 2, on_hand: 1 })
+    == :too_few_lintels(ProvenShortage { height: 7, length: 1100, needed: 2, on_hand: 1 })
   expect obstacle_in("{wall}stone 1300 7 2", [narrow, wide]) == :too_little_stone(7, 1388)
 }
 

@@ -302,7 +302,7 @@ pub fn bans_in(job: Job, c: Size) -> List<Span> {
         == every done in job.openings[..at] { respects(job, done, c, left, right) }
     }
 
-    if opening.lintel_in(c) is some(lintel) { bans.push(lintel) }
+    if opening.bearing_span_in(c) is some(bearing_span) { bans.push(bearing_span) }
     if job.stagger > 0 and opening.borders(c) {
       bans.push(Span { low: opening.from - job.stagger, high: opening.from + job.stagger })
       bans.push(Span { low: opening.to - job.stagger, high: opening.to + job.stagger })
@@ -342,8 +342,8 @@ pub fn rooms_between(bans: [Span]) -> List<Span> {
 // Openings with no room for a joint between them share a lintel.
 fn lintels_in(job: Job, c: Size, stretches: [Span], rooms: [Span]) -> List<Span> {
   var lintels = job.openings
-    .filter_map(opening => opening.lintel_in(c))
-    .map(bearings => lintel_around(job, stretches, rooms, bearings))
+    .filter_map(opening => opening.bearing_span_in(c))
+    .map(bearing_span => lintel_around(job, stretches, rooms, bearing_span))
   lintels.sort_by(lintel => lintel.low)
   lintels.dedup()
   lintels
@@ -354,40 +354,43 @@ pub fn Outline.lintel_over(self, job: Job, opening: Opening) -> Span {
   proved require @describes(job, opening.last + 1), job.openings.has(opening)
   claim result.low == lintel_start(job, opening) and result.high == lintel_end(job, opening)
 
-  bearings = opening.lintel_in(opening.last + 1) else panic("an opening under steel has no lintel")
-  lintel_around(job, @stretches, @rooms, bearings)
+  bearing_span =
+    opening.bearing_span_in(opening.last + 1) else panic("an opening under steel has no lintel")
+  lintel_around(job, @stretches, @rooms, bearing_span)
 }
 
 // Goes on from the bearings to the nearest place on each side where the thinnest joint could stand,
 // or else to the end of the stretch.
-fn lintel_around(job: Job, stretches: [Span], rooms: [Span], bearings: Span) -> Span {
+fn lintel_around(job: Job, stretches: [Span], rooms: [Span], bearing_span: Span) -> Span {
   claim every c: Int {
     if are_stretches(job, c, stretches)
         and are_rooms(job, c, rooms)
-        and is_jointless(job, c, bearings) {
-      result.low == nearest_start(job, c, bearings.low)
-        and result.high == nearest_end(job, c, bearings.high)
+        and is_jointless(job, c, bearing_span) {
+      result.low == nearest_start(job, c, bearing_span.low)
+        and result.high == nearest_end(job, c, bearing_span.high)
     }
   }
 
-  stretch = stretch_around(stretches, bearings)
-  if bearings.low < stretch.low or bearings.high > stretch.high {
+  stretch = stretch_around(stretches, bearing_span)
+  if bearing_span.low < stretch.low or bearing_span.high > stretch.high {
     panic("a job's bearings rest on stone")
   }
 
-  before = rooms.last_where(room => room.high <= bearings.low and holds_joint(job, stretch, room))
-  after = rooms.first_where(room => room.low >= bearings.high and holds_joint(job, stretch, room))
+  before =
+    rooms.last_where(room => room.high <= bearing_span.low and holds_joint(job, stretch, room))
+  after =
+    rooms.first_where(room => room.low >= bearing_span.high and holds_joint(job, stretch, room))
   lintel = Span { low: before?.high else stretch.low, high: after?.low else stretch.high }
   prove every c: Int {
     if are_stretches(job, c, stretches)
         and are_rooms(job, c, rooms)
-        and is_jointless(job, c, bearings) {
-      lintel.low == nearest_start(job, c, bearings.low)
-        and lintel.high == nearest_end(job, c, bearings.high)
+        and is_jointless(job, c, bearing_span) {
+      lintel.low == nearest_start(job, c, bearing_span.low)
+        and lintel.high == nearest_end(job, c, bearing_span.high)
     }
   } by {
-    start_is_nearest(job, c, stretch, rooms, bearings, lintel.low)
-    end_is_nearest(job, c, stretch, rooms, bearings, lintel.high)
+    start_is_nearest(job, c, stretch, rooms, bearing_span, lintel.low)
+    end_is_nearest(job, c, stretch, rooms, bearing_span, lintel.high)
   }
 
   lintel

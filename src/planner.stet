@@ -5,7 +5,7 @@ import ./budget { Budget }
 import ./draft { Draft }
 import ./evening
 import ./job { Job }
-import ./lintel_count
+import ./lintel_shortage
 import ./obstacle { Obstacle }
 import ./plain_stock
 import ./plan { Plan }
@@ -48,8 +48,8 @@ pub fn solve(job: Job, steps: Int) -> Verdict {
   // A shortage of lintels is true of the job, and the steps play no part in finding it.
   claim if result is :impossible(:too_few_lintels(shortage)) { shortage.is_true_of(job) }
   claim (result is :impossible(:too_few_lintels(_)))
-    == (obstacle.has_each_lintel(job) and lintel_count.find_shortage(job) is not none)
-  claim if obstacle.has_each_lintel(job) { lintel_count.find_shortage(job) returns _ }
+    == (obstacle.has_each_lintel(job) and lintel_shortage.find_shortage(job) is not none)
+  claim if obstacle.has_each_lintel(job) { lintel_shortage.find_shortage(job) returns _ }
 
   judge(job, explore(job, steps))
 }
@@ -62,7 +62,7 @@ pub proof fn shortage_ignores_effort_and_order(a: Job, a_steps: Int, b: Job, b_s
   }
 
   obstacle.lintels_ignore_order(a, b)
-  lintel_count.order_is_ignored(a, b)
+  lintel_shortage.order_is_ignored(a, b)
 }
 
 fn judge(job: Job, findings: Findings) -> Verdict {
@@ -102,8 +102,8 @@ fn explore(job: Job, steps: Int) -> Findings {
   claim if result.obstacle is not none { rules.has_no_plan(job) and result.plan is none }
   claim if result.obstacle is :too_few_lintels(shortage) { shortage.is_true_of(job) }
   claim (result.obstacle is :too_few_lintels(_))
-    == (obstacle.has_each_lintel(job) and lintel_count.find_shortage(job) is not none)
-  claim if obstacle.has_each_lintel(job) { lintel_count.find_shortage(job) returns _ }
+    == (obstacle.has_each_lintel(job) and lintel_shortage.find_shortage(job) is not none)
+  claim if obstacle.has_each_lintel(job) { lintel_shortage.find_shortage(job) returns _ }
 
   claim if result.plan is some(plan) {
     every c in 0..plan.courses.size { rules.is_even(job, plan, c) }

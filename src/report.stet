@@ -115,7 +115,7 @@ fn section(title: Str, rows: [List<Text>]) -> Text {
 }
 
 fn course_table(job: Job, at: Int, course: [Piece]) -> Text {
-  lintels = job.openings.filter_map(opening => opening.lintel_in(at))
+  bearing_spans = job.openings.filter_map(opening => opening.bearing_span_in(at))
   var rows: List<List<Text>> = [["stone", "from", "to", "length", "joint"]]
   for i, piece in course {
     var row = table_row(label(piece.stone), piece.start, piece.end), opening: List<Text>? = none
@@ -127,7 +127,7 @@ fn course_table(job: Job, at: Int, course: [Piece]) -> Text {
       }
     }
 
-    is_lintel = lintels.any(lintel => piece.start <= lintel.low and lintel.high <= piece.end)
+    is_lintel = bearing_spans.any(span => piece.start <= span.low and span.high <= piece.end)
     if remark(piece.is_cut(job), is_lintel) is some(words) { row.push(words) }
     rows.push(row)
     if opening is some(gap) { rows.push(gap) }

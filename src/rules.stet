@@ -241,8 +241,8 @@ fn check_corners(job: Job, opening: Opening, c: Size, course: [Piece]) -> Bool {
 fn check_lintel(opening: Opening, c: Size, course: [Piece]) -> Bool {
   claim result == has_lintel(opening, c, course)
 
-  lintel = opening.lintel_in(c) else return true
-  course.any(piece => piece.start <= lintel.low and lintel.high <= piece.end)
+  bearing_span = opening.bearing_span_in(c) else return true
+  course.any(piece => piece.start <= bearing_span.low and bearing_span.high <= piece.end)
 }
 
 fn check_course(job: Job, c: Size, course: [Piece]) -> Bool {

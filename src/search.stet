@@ -19,7 +19,7 @@ import ./rules { cuts_in, total_cuts }
 import ./span { Span, exactly }
 import ./stock
 
-part lintels
+part lintel_guess
 part row
 part settle
 part proofs/slots

@@ -177,28 +177,35 @@ proof fn start_is_nearest(
   c: Int,
   stretch: Span,
   rooms: [Span],
-  bearings: Span,
+  bearing_span: Span,
   low: Int,
 ) {
   require is_stretch(job, c, stretch), are_rooms(job, c, rooms)
-  require is_jointless(job, c, bearings), stretch.contains(bearings)
+  require is_jointless(job, c, bearing_span), stretch.contains(bearing_span)
   require low
     == (rooms.last_where(
-      room => room.high <= bearings.low and holds_joint(job, stretch, room)
+      room => room.high <= bearing_span.low and holds_joint(job, stretch, room)
     )?.high else stretch.low)
-  claim low == nearest_start(job, c, bearings.low)
+  claim low == nearest_start(job, c, bearing_span.low)
 
   prove may_start_at(job, c, low)
 }
 
-proof fn end_is_nearest(job: Job, c: Int, stretch: Span, rooms: [Span], bearings: Span, high: Int) {
+proof fn end_is_nearest(
+  job: Job,
+  c: Int,
+  stretch: Span,
+  rooms: [Span],
+  bearing_span: Span,
+  high: Int,
+) {
   require is_stretch(job, c, stretch), are_rooms(job, c, rooms)
-  require is_jointless(job, c, bearings), stretch.contains(bearings)
+  require is_jointless(job, c, bearing_span), stretch.contains(bearing_span)
   require high
     == (rooms.first_where(
-      room => room.low >= bearings.high and holds_joint(job, stretch, room)
+      room => room.low >= bearing_span.high and holds_joint(job, stretch, room)
     )?.low else stretch.high)
-  claim high == nearest_end(job, c, bearings.high)
+  claim high == nearest_end(job, c, bearing_span.high)
 
   prove may_end_at(job, c, high)
 }

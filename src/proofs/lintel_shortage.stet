@@ -1,5 +1,5 @@
 // Why a wall that's short of lintels has no plan.
-part of lintel_count
+part of lintel_shortage
 
 // A piece of some plan, with its course and the length of the stone that it comes from.
 spec data Beam { course: Int, start: Int, end: Int, stone: Width }
@@ -240,7 +240,7 @@ spec fn lists_stones(lots: [Lot], stones: [Int]) -> Bool {
     and every least: Int { at_least(stones, least) == lots_at_least(lots, least) }
 }
 
-spec fn Shortage.follows_from(self, all_loads: [Load], all_lots: [Lot]) -> Bool {
+spec fn ProvenShortage.follows_from(self, all_loads: [Load], all_lots: [Lot]) -> Bool {
   loads = all_loads.filter(load => load.height == @height and load.high - load.low >= @length)
   lots = all_lots.filter(lot => lot.height == @height and lot.length >= @length)
   @length > 0
@@ -361,7 +361,7 @@ proof fn plan_takes_lintels(
   plan: Plan,
   loads: [Load],
   stones: [Int],
-  shortage: Shortage,
+  shortage: ProvenShortage,
 ) {
   spec height = shortage.height
   spec length = shortage.length
@@ -415,7 +415,7 @@ proof fn restocking_fails(
   lots: List<Lot>,
   loads: [Load],
   stones: [Int],
-  shortage: Shortage,
+  shortage: ProvenShortage,
 ) {
   spec restocked = Job { ..job, lots }
 
@@ -444,7 +444,7 @@ proof fn restocking_fails(
   }
 }
 
-proof fn shortage_is_true(job: Job, all_loads: [Load], all_lots: [Lot], shortage: Shortage) {
+proof fn shortage_is_true(job: Job, all_loads: [Load], all_lots: [Lot], shortage: ProvenShortage) {
   require has_courses_over(job), is_permutation(all_loads, loads_in(job))
   require is_permutation(all_lots, job.lots), shortage.follows_from(all_loads, all_lots)
   claim rules.has_no_plan(job) and shortage.is_true_of(job)

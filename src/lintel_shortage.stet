@@ -1,4 +1,5 @@
-// Finds out, before any search, whether the wall takes more lintels than there are stones for.
+// Finds out, before any search, whether the wall takes more lintels than there are stones for. What
+// it finds is proved, and is a reason for "Impossible", unlike the guess in src/lintel_guess.stet.
 //
 // One stone may carry several openings, so counting openings would rule out walls that have a plan.
 import ./budget { Budget }
@@ -8,16 +9,16 @@ import ./plan { Piece, Plan }
 import ./rules
 import ./stock
 
-part proofs/lintel_count
+part proofs/lintel_shortage
 
 // How long to try ways of sharing the stones. It's no part of the effort, which mustn't change the
 // answer.
 const sharing_steps = 10_000_000
 
 // The wall takes `needed` lintels of this height, each at least `length` long.
-pub data Shortage { height: Length, length: Int, needed: Int, on_hand: Int }
+pub data ProvenShortage { height: Length, length: Int, needed: Int, on_hand: Int }
 
-pub spec fn Shortage.is_true_of(self, job: Job) -> Bool {
+pub spec fn ProvenShortage.is_true_of(self, job: Job) -> Bool {
   @on_hand == stock.on_hand(job, :at_least(@length), @height)
     and @on_hand < @needed <= job.openings.count(each => takes_lintel(job, each, @height, @length))
     and every lots: List<Lot> {
@@ -27,7 +28,7 @@ pub spec fn Shortage.is_true_of(self, job: Job) -> Bool {
 }
 
 // The new stock has fewer such stones than are needed, and has gained none that are longer.
-spec fn Shortage.is_left_by(self, job: Job, restocked: Job) -> Bool {
+spec fn ProvenShortage.is_left_by(self, job: Job, restocked: Job) -> Bool {
   stock.on_hand(restocked, :at_least(@length), @height) < @needed and every longer: Int {
     if longer > @length {
       stock.on_hand(restocked, :at_least(longer), @height)
@@ -48,7 +49,7 @@ data Load { course: Int, height: Length, low: Int, high: Int, limit: Int }
 
 fn Load.length(self) -> Int { @high - @low }
 
-pub fn find_shortage(job: Job) -> Shortage? {
+pub fn find_shortage(job: Job) -> ProvenShortage? {
   claim if result is some(shortage) { rules.has_no_plan(job) and shortage.is_true_of(job) }
 
   loads = loads_of(job)
@@ -62,7 +63,7 @@ pub fn find_shortage(job: Job) -> Shortage? {
 }
 
 // Names the longest length that's short, and then the smallest height.
-fn longest_shortage(all_loads: [Load], all_lots: [Lot]) -> Shortage? {
+fn longest_shortage(all_loads: [Load], all_lots: [Lot]) -> ProvenShortage? {
   proved require run_rightward(all_loads), rise_in_length(all_lots)
   proved require every load in all_loads { load.low < load.high }
   claim if result is some(shortage) { shortage.follows_from(all_loads, all_lots) }
@@ -79,7 +80,7 @@ fn longest_shortage(all_loads: [Load], all_lots: [Lot]) -> Shortage? {
 
     stones = lengths_of(lots)
     needed = stones_needed(loads, stones, length, edit budget)
-    if needed > on_hand { return Shortage { height, length, needed, on_hand } }
+    if needed > on_hand { return ProvenShortage { height, length, needed, on_hand } }
   }
 
   none

@@ -4,13 +4,13 @@ import ./model
 import ./planted
 
 // Every course is 200 high.
-fn shortage_in(lines: Str) -> Shortage? {
+fn shortage_in(lines: Str) -> ProvenShortage? {
   rules = "length 9000\ncourses 200 200 200 200\njoint 8 12\nstagger 100\nkerf 4\n"
   find_shortage(job_file.parse(rules + lines))
 }
 
-fn short(length: Int, needed: Int, on_hand: Int) -> Shortage {
-  Shortage { height: 200, length, needed, on_hand }
+fn short(length: Int, needed: Int, on_hand: Int) -> ProvenShortage {
+  ProvenShortage { height: 200, length, needed, on_hand }
 }
 
 // Each takes a lintel of 1200, or together they take one of 2700.

@@ -1,8 +1,9 @@
-// Keeps the long stones for the lintels that need them.
+// Keeps the long stones for the lintels that need them, by guessing how many would go without.
 //
 // A long stone saves cuts wherever it goes, so the search would spend it at once, and only miss it
 // much later. This has to guess which openings will share a stone. So a search that has to miss
-// nothing only uses it to order its moves.
+// nothing only uses it to order its moves, and the mason is never told of it. The shortage that he
+// is told of is proved, in src/lintel_shortage.stet.
 part of search
 
 // A lintel that wasn't laid when the search began. `row` is none if its course isn't open.
@@ -10,16 +11,16 @@ data Lintel { pile: Size, row: Size?, course: Size, stretch: Span, span: Span }
 
 fn Lintel.length(self) -> Int { @span.length() }
 
-// How many lintels have no stone. It's one more if a stone of `scarce` or longer is taken.
-data Shortage { lintels: Int = 0, scarce: Int? = none }
+// How many lintels seem to have no stone. It's one more if a stone of `scarce` or longer is taken.
+data GuessedShortage { lintels: Int = 0, scarce: Int? = none }
 
-fn Shortage.without(self, stone_length: Int) -> Int {
+fn GuessedShortage.without(self, stone_length: Int) -> Int {
   @lintels + Int(@scarce is some(length) and stone_length >= length)
 }
 
 // The lintels have to run from the longest to the shortest. `counts` picks those to count.
-fn shortage_of(lintels: [Lintel], kinds: [Kind], counts: fn(Lintel) -> Bool) -> Shortage {
-  var shortage = Shortage {}, lacking = 0, uncounted = kinds.size
+fn guess_shortage(lintels: [Lintel], kinds: [Kind], counts: fn(Lintel) -> Bool) -> GuessedShortage {
+  var shortage = GuessedShortage {}, lacking = 0, uncounted = kinds.size
   for lintel in lintels {
     if not counts(lintel) { continue }
 
@@ -31,7 +32,7 @@ fn shortage_of(lintels: [Lintel], kinds: [Kind], counts: fn(Lintel) -> Bool) -> 
     }
 
     if lacking >= shortage.lintels {
-      shortage = Shortage { lintels: lacking, scarce: lintel.length() }
+      shortage = GuessedShortage { lintels: lacking, scarce: lintel.length() }
     }
   }
 
@@ -73,7 +74,7 @@ fn share_stones(edit lintels: List<Lintel>, kinds: [Kind], edit rng: Rng, edit b
   longest = kinds.last_where(kind => kind.free > 0)?.length else return
   loop {
     budget.spend(move_steps * lintels.size)
-    if shortage_of(longest_first(lintels), kinds, _ => true).lintels == 0 { return }
+    if guess_shortage(longest_first(lintels), kinds, _ => true).lintels == 0 { return }
 
     var joinable = List<Size>()
     for i in 1..lintels.size {
@@ -88,10 +89,10 @@ fn share_stones(edit lintels: List<Lintel>, kinds: [Kind], edit rng: Rng, edit b
   }
 }
 
-// Returns the shortage in a row's pile, once the row has been laid as far as `position`.
-fn Search.shortage(self, at: Size, position: Int) -> Shortage {
+// Guesses the shortage in a row's pile, once the row has been laid as far as `position`.
+fn Search.shortage_after(self, at: Size, position: Int) -> GuessedShortage {
   pile = @rows[at].pile
-  shortage_of(@lintels, @piles[pile].kinds, lintel => {
+  guess_shortage(@lintels, @piles[pile].kinds, lintel => {
     laid_to = if lintel.row == at {
       position
     } else {
@@ -111,17 +112,17 @@ fn Search.favor_lintels(self, at: Size, edit moves: List<Move>, edit budget: Bud
   if @lintels.is_empty() { return }
 
   // Moves in one room get past the same lintels, and there are only a few rooms within reach.
-  var shortages = List<(Int, Shortage)>()
+  var shortages = List<(Int, GuessedShortage)>()
   for move in moves {
     if not shortages.any(each => each.0 == move.room.low) {
-      shortages.push((move.room.low, @shortage(at, move.room.low)))
+      shortages.push((move.room.low, @shortage_after(at, move.room.low)))
     }
   }
 
   budget.spend(@lintels.size * (1 + shortages.size) + move_steps * moves.size)
   kinds = @piles[@rows[at].pile].kinds
   if @saves_lintels {
-    short_already = @shortage(at, @rows[at].reach()).lintels
+    short_already = @shortage_after(at, @rows[at].reach()).lintels
     moves.retain(move => lintels_short(shortages, kinds, move) <= short_already)
   }
 
@@ -129,7 +130,7 @@ fn Search.favor_lintels(self, at: Size, edit moves: List<Move>, edit budget: Bud
   moves.sort_by(move => (-lintels_short(shortages, kinds, move), @merit(move), move.gaps is none))
 }
 
-fn lintels_short(shortages: [(Int, Shortage)], kinds: [Kind], move: Move) -> Int {
+fn lintels_short(shortages: [(Int, GuessedShortage)], kinds: [Kind], move: Move) -> Int {
   found = shortages.first_where(each => each.0 == move.room.low) else panic("every room is listed")
   found.1.without(kinds[move.kind].length)
 }
