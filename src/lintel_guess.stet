@@ -6,10 +6,11 @@
 // is told of is proved, in src/lintel_shortage.stet.
 part of search
 
-// A lintel that wasn't laid when the search began. `row` is none if its course isn't open.
-data Lintel { pile: Size, row: Size?, course: Size, stretch: Span, span: Span }
-
-fn Lintel.length(self) -> Int { @span.length() }
+// The lintels that draw on the search's piles, and weren't laid when it began.
+data Unlaid {
+  lintels: List<Lintel> = [],  // These run from the longest to the shortest.
+  row_of: List<Size?> = [],    // Each course's row, if it's open.
+}
 
 // How many lintels seem to have no stone. It's one more if a stone of `scarce` or longer is taken.
 data GuessedShortage { lintels: Int = 0, scarce: Int? = none }
@@ -41,32 +42,32 @@ fn guess_shortage(lintels: [Lintel], kinds: [Kind], counts: fn(Lintel) -> Bool) 
 
 fn longest_first(lintels: [Lintel]) -> List<Lintel> { lintels.sorted_by(each => -each.length()) }
 
-// Returns the unlaid lintels that draw on the search's piles, from the longest to the shortest.
-fn Search.find_lintels(
+fn Search.find_unlaid(
   self,
   draft: Draft,
   courses: [Size],
   edit rng: Rng,
   edit budget: Budget,
-) -> List<Lintel> {
-  var all = List<Lintel>()
-  if @job.openings.is_empty() { return all }
+) -> Unlaid {
+  if @job.openings.is_empty() { return Unlaid {} }
 
-  for at, pile in @piles {
+  var all = List<Lintel>()
+  for pile in @piles {
     var lintels = List<Lintel>()
     for course, outline in draft.outlines {
       if outline.height != pile.height or draft.is_laid(course) { continue }
-      for span in outline.lintels {
-        stretch = stretch_around(outline.stretches, span)
-        lintels.push(Lintel { pile: at, row: courses.find(course), course, stretch, span })
-      }
+      if outline.has_lintels() { lintels.append(outline.lintels(course)) }
     }
 
     share_stones(edit lintels, pile.kinds, edit rng, edit budget)
     all.append(lintels)
   }
 
-  longest_first(all)
+  if all.is_empty() { return Unlaid {} }
+
+  var row_of: List<Size?> = List.filled(draft.courses.size, none)
+  for row, course in courses { row_of[course] = row }
+  Unlaid { lintels: longest_first(all), row_of }
 }
 
 // Joins neighboring lintels at random, for as long as there are too few stones for one each.
@@ -79,7 +80,7 @@ fn share_stones(edit lintels: List<Lintel>, kinds: [Kind], edit rng: Rng, edit b
     var joinable = List<Size>()
     for i in 1..lintels.size {
       (left, right) = (lintels[i - 1], lintels[i])
-      is_beside = left.course == right.course and left.stretch == right.stretch
+      is_beside = left.course == right.course and left.stretch_end == right.stretch_end
       if is_beside and right.span.high - left.span.low <= longest { joinable.push(i) }
     }
 
@@ -91,15 +92,12 @@ fn share_stones(edit lintels: List<Lintel>, kinds: [Kind], edit rng: Rng, edit b
 
 // Guesses the shortage in a row's pile, once the row has been laid as far as `position`.
 fn Search.shortage_after(self, at: Size, position: Int) -> GuessedShortage {
-  pile = @rows[at].pile
-  guess_shortage(@lintels, @piles[pile].kinds, lintel => {
-    laid_to = if lintel.row == at {
-      position
-    } else {
-      lintel.row.map(row => @rows[row].reach()) else 0
-    }
-
-    lintel.pile == pile and laid_to < lintel.span.high
+  pile = @piles[@rows[at].pile]
+  guess_shortage(@unlaid.lintels, pile.kinds, lintel => {
+    if lintel.height != pile.height { return false }
+    row = @unlaid.row_of[lintel.course]
+    laid_to = if row == at { position } else { row.map(other => @rows[other].reach()) else 0 }
+    laid_to < lintel.span.high
   })
 }
 
@@ -109,7 +107,7 @@ fn Search.favor_lintels(self, at: Size, edit moves: List<Move>, edit budget: Bud
     every move in old moves { moves.has(move) }
   }
 
-  if @lintels.is_empty() { return }
+  if @unlaid.lintels.is_empty() { return }
 
   // Moves in one room get past the same lintels, and there are only a few rooms within reach.
   var shortages = List<(Int, GuessedShortage)>()
@@ -119,7 +117,7 @@ fn Search.favor_lintels(self, at: Size, edit moves: List<Move>, edit budget: Bud
     }
   }
 
-  budget.spend(@lintels.size * (1 + shortages.size) + move_steps * moves.size)
+  budget.spend(@unlaid.lintels.size * (1 + shortages.size) + move_steps * moves.size)
   kinds = @piles[@rows[at].pile].kinds
   if @saves_lintels {
     short_already = @shortage_after(at, @rows[at].reach()).lintels

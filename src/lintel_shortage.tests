@@ -2,6 +2,7 @@ import random
 import ./job_file
 import ./model
 import ./planted
+import ./span { Span }
 
 // Every course is 200 high.
 fn shortage_in(lines: Str) -> ProvenShortage? {
@@ -42,14 +43,14 @@ test "a stone that a wide opening needs can't be shared by others" {
 }
 
 test "with no steps left, openings only share what the longest stone could carry" {
-  loads = List.filled_by(4, i => {
+  lintels = List.filled_by(4, i => {
     low = 1500 * (i % 2)
-    Load { course: i / 2, height: 200, low, high: low + 1200, limit: 9000 }
+    Lintel { course: i / 2, height: 200, span: Span { low, high: low + 1200 }, stretch_end: 9000 }
   })
 
   var budget = Budget.new(0)
-  expect stones_needed(loads, [2700], 1200, edit budget) == 2
-  expect stones_needed(loads, [2699], 1200, edit budget) == 4
+  expect stones_needed(lintels, [2700], 1200, edit budget) == 2
+  expect stones_needed(lintels, [2699], 1200, edit budget) == 4
 }
 
 // Returns a wall with up to eight openings, and about as many stones as they take. If it's

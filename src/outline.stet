@@ -11,9 +11,20 @@ part proofs/outline
 pub data Outline {
   height: Length,
   stretches: List<Span>,  // The parts between the wall's ends and the jambs, from left to right.
-  rooms: List<Span>,      // A joint that's wholly inside one is clear of every corner and lintel.
-  lintels: List<Span>,    // What each stone lintel has to cover, to get from one room to the next.
+  rooms: List<Span>,  // A joint that's wholly inside one is clear of every corner and lintel.
+  lintel_spans: List<Span>,  // Each runs from one room to the next. See `Outline.lintels`.
 }
+
+// The least that one piece has to cover, over an opening that has a bearing. Openings with no room
+// for a joint between them have the same lintel.
+pub data Lintel {
+  course: Int,
+  height: Length,
+  span: Span,
+  stretch_end: Int,  // The piece can't go past this, which is the next jamb or the wall's end.
+}
+
+pub fn Lintel.length(self) -> Int { @span.length() }
 
 pub spec fn are_apart(stretches: [Span]) -> Bool {
   stretches.size > 0
@@ -222,6 +233,25 @@ pub spec fn lintel_length(job: Job, opening: Opening) -> Int {
   lintel_end(job, opening) - lintel_start(job, opening)
 }
 
+pub spec fn next_jamb(job: Job, course: Int, low: Int) -> Int {
+  claim result == job.length or any other in job.openings {
+    other.first <= course <= other.last and low < other.to and result == other.from
+  }
+
+  ahead = job.openings.filter(each => each.first <= course <= each.last and each.to > low)
+  ahead.map(each => Int(each.from)).min() else job.length
+}
+
+pub spec fn lintel_for(job: Job, opening: Opening) -> Lintel {
+  (course, low) = (opening.last + 1, lintel_start(job, opening))
+  Lintel {
+    course,
+    height: job.heights.get(course) else 1,
+    span: Span { low, high: lintel_end(job, opening) },
+    stretch_end: next_jamb(job, course, low),
+  }
+}
+
 // Whatever the stock, no piece that lies over the opening is shorter than this.
 pub spec fn needs_lintel(job: Job, opening: Opening, length: Int) -> Bool {
   every lots: List<Lot>, course: List<Piece> {
@@ -249,7 +279,7 @@ pub fn Outline.new(job: Job, c: Size) -> Outline {
     height: job.heights[c],
     stretches,
     rooms,
-    lintels: lintels_in(job, c, stretches, rooms),
+    lintel_spans: lintel_spans_in(job, c, stretches, rooms),
   }
 }
 
@@ -340,28 +370,39 @@ pub fn rooms_between(bans: [Span]) -> List<Span> {
 }
 
 // Openings with no room for a joint between them share a lintel.
-fn lintels_in(job: Job, c: Size, stretches: [Span], rooms: [Span]) -> List<Span> {
-  var lintels = job.openings
+fn lintel_spans_in(job: Job, c: Size, stretches: [Span], rooms: [Span]) -> List<Span> {
+  var spans = job.openings
     .filter_map(opening => opening.bearing_span_in(c))
-    .map(bearing_span => lintel_around(job, stretches, rooms, bearing_span))
-  lintels.sort_by(lintel => lintel.low)
-  lintels.dedup()
-  lintels
+    .map(bearing_span => lintel_span(job, stretches, rooms, bearing_span))
+  spans.sort_by(span => span.low)
+  spans.dedup()
+  spans
 }
 
-// Returns what an opening's lintel has to cover. This has to be the course over it.
-pub fn Outline.lintel_over(self, job: Job, opening: Opening) -> Span {
-  proved require @describes(job, opening.last + 1), job.openings.has(opening)
-  claim result.low == lintel_start(job, opening) and result.high == lintel_end(job, opening)
+pub fn Outline.has_lintels(self) -> Bool { not @lintel_spans.is_empty() }
 
-  bearing_span =
-    opening.bearing_span_in(opening.last + 1) else panic("an opening under steel has no lintel")
-  lintel_around(job, @stretches, @rooms, bearing_span)
+// Lists the lintels of a course that has this outline, from left to right.
+pub fn Outline.lintels(self, course: Size) -> List<Lintel> {
+  @lintel_spans.map(span => @lintel_at(course, span))
+}
+
+// Returns an opening's lintel. This has to be the course over it.
+pub fn Outline.lintel_over(self, job: Job, opening: Opening) -> Lintel {
+  proved require @describes(job, opening.last + 1), job.openings.has(opening)
+  claim result == lintel_for(job, opening)
+
+  course = opening.last + 1
+  bearing_span = opening.bearing_span_in(course) else panic("an opening under steel has no lintel")
+  @lintel_at(course, lintel_span(job, @stretches, @rooms, bearing_span))
+}
+
+fn Outline.lintel_at(self, course: Int, span: Span) -> Lintel {
+  Lintel { course, height: @height, span, stretch_end: stretch_around(@stretches, span).high }
 }
 
 // Goes on from the bearings to the nearest place on each side where the thinnest joint could stand,
 // or else to the end of the stretch.
-fn lintel_around(job: Job, stretches: [Span], rooms: [Span], bearing_span: Span) -> Span {
+fn lintel_span(job: Job, stretches: [Span], rooms: [Span], bearing_span: Span) -> Span {
   claim every c: Int {
     if are_stretches(job, c, stretches)
         and are_rooms(job, c, rooms)
@@ -380,20 +421,20 @@ fn lintel_around(job: Job, stretches: [Span], rooms: [Span], bearing_span: Span)
     rooms.last_where(room => room.high <= bearing_span.low and holds_joint(job, stretch, room))
   after =
     rooms.first_where(room => room.low >= bearing_span.high and holds_joint(job, stretch, room))
-  lintel = Span { low: before?.high else stretch.low, high: after?.low else stretch.high }
+  span = Span { low: before?.high else stretch.low, high: after?.low else stretch.high }
   prove every c: Int {
     if are_stretches(job, c, stretches)
         and are_rooms(job, c, rooms)
         and is_jointless(job, c, bearing_span) {
-      lintel.low == nearest_start(job, c, bearing_span.low)
-        and lintel.high == nearest_end(job, c, bearing_span.high)
+      span.low == nearest_start(job, c, bearing_span.low)
+        and span.high == nearest_end(job, c, bearing_span.high)
     }
   } by {
-    start_is_nearest(job, c, stretch, rooms, bearing_span, lintel.low)
-    end_is_nearest(job, c, stretch, rooms, bearing_span, lintel.high)
+    start_is_nearest(job, c, stretch, rooms, bearing_span, span.low)
+    end_is_nearest(job, c, stretch, rooms, bearing_span, span.high)
   }
 
-  lintel
+  span
 }
 
 // Whether the thinnest joint could stand in this room, with some of the stretch on each side of it.
@@ -401,6 +442,6 @@ fn holds_joint(job: Job, stretch: Span, room: Span) -> Bool {
   min(room.high, stretch.high - 1) >= max(room.low, stretch.low + 1) + job.thinnest_joint
 }
 
-pub fn stretch_around(stretches: [Span], lintel: Span) -> Span {
-  stretches[stretches.partition_point(stretch => stretch.high < lintel.high)]
+fn stretch_around(stretches: [Span], span: Span) -> Span {
+  stretches[stretches.partition_point(stretch => stretch.high < span.high)]
 }

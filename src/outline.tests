@@ -33,12 +33,22 @@ test "joints are kept from the corners under and over an opening, and out of a l
 }
 
 test "a lintel reaches as far as its bearing or the stagger, whichever is more" {
-  expect ends(Outline.new(house(100), 2).lintels) == [(250, 1450)]
-  expect ends(Outline.new(house(300), 2).lintels) == [(100, 1600)]
+  expect ends(Outline.new(house(100), 2).lintel_spans) == [(250, 1450)]
+  expect ends(Outline.new(house(300), 2).lintel_spans) == [(100, 1600)]
   expect rooms(house(0), 2) == [(0, 250), (1450, max_number)]
   expect rooms(house(300), 2) == [(0, 100), (1600, 1700), (2300, 2300), (2900, max_number)]
 }
 
 test "a lintel also covers the next corner, if there's no room for a joint before it" {
-  expect ends(Outline.new(house(347), 2).lintels) == [(53, 2947)]
+  expect ends(Outline.new(house(347), 2).lintel_spans) == [(53, 2947)]
+}
+
+test "a lintel knows where its stretch ends, whether it's listed or looked up" {
+  var job = house(100)
+  expect Outline.new(job, 2).lintels(2).map(lintel => lintel.stretch_end) == [3000]
+
+  job.openings[0].last = 2
+  outline = Outline.new(job, 2)
+  lintel = Lintel { course: 2, height: 150, span: Span { low: 250, high: 1450 }, stretch_end: 2000 }
+  expect outline.lintels(2) == [lintel] and outline.lintel_over(job, job.openings[1]) == lintel
 }

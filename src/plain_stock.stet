@@ -27,8 +27,8 @@ pub fn without_extras(job: Job, empty: Draft) -> Job? {
 // be a lintel. If that isn't enough, nothing is extra.
 fn extra_lengths(job: Job, pile: Pile, courses: [Outline]) -> List<Length> {
   needed = courses.sum(course => i128(course.cover(job)))
-  lintels = courses.flat_map(course => course.lintels.map(lintel => lintel.length()))
-  shortest_lintel = lintels.min()
+  lengths = courses.flat_map(course => course.lintel_spans.map(span => span.length()))
+  shortest_lintel = lengths.min()
   var extras = List<Length>(), kept = i128(0), has_enough = false
   for kind in reverse pile.kinds {
     cover = i128(kind.free) * job.cover(kind.length)

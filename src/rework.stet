@@ -37,9 +37,7 @@ pub fn improve(job: Job, edit draft: Draft, goal: Int, edit rng: Rng, edit budge
         clearings += 1
 
         // Its neighbors would only take the room for its lintels again, if they went first.
-        if not draft.outlines[unlaid].lintels.is_empty() {
-          order.sort_by(course => course != unlaid)
-        }
+        if draft.outlines[unlaid].has_lintels() { order.sort_by(course => course != unlaid) }
       }
     } else {
       if draft.cut_count() <= goal { return }
@@ -69,7 +67,7 @@ fn choose_care(clearings: Int, edit rng: Rng) -> Care {
 // A lintel leaves little choice of where its joints go, so its course comes first and the others
 // spread out from it. With no lintels, it's from the bottom up.
 fn laying_order(draft: Draft) -> List<Size> {
-  with_lintels = draft.all_courses().filter(course => not draft.outlines[course].lintels.is_empty())
+  with_lintels = draft.all_courses().filter(course => draft.outlines[course].has_lintels())
   distances =
     draft.all_courses().map(course => with_lintels.map(each => (each - course).abs()).min() else 0)
   draft.all_courses().sorted_by(course => distances[course])

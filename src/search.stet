@@ -11,7 +11,7 @@ import ./budget { Budget }
 import ./draft { Draft, Kind, Laid, Pile, rise_in_length, total_worth }
 import ./forecast { Forecast, can_lay }
 import ./job { Job, Length }
-import ./outline { Outline, encloses, has_joint, stretch_around, stretch_at }
+import ./outline { Lintel, Outline, encloses, has_joint, stretch_at }
 import ./outlook { can_make, is_joint, run_rightward }
 import ./plan { Piece, Plan }
 import ./ruler { Checkpoint, Mark, Places, Ruler, State, origin }
@@ -97,7 +97,7 @@ type Search {
   rows: List<Row>,    // The open rows come first, and then their laid neighbors.
   open_count: Size,
   ruler: Ruler,
-  lintels: List<Lintel> = [],
+  unlaid: Unlaid = Unlaid {},
   saves_lintels: Bool,
   laps: Laps,
   is_thrifty: Bool,
@@ -133,7 +133,7 @@ pub fn run(
   }
 
   budget.spend(search.size())
-  search.lintels = search.find_lintels(draft, request.courses, edit rng, edit budget)
+  search.unlaid = search.find_unlaid(draft, request.courses, edit rng, edit budget)
   if not search.estimate_rows(edit budget) { return :no_way }
   if not search.fill_rows(edit rng, edit budget) { return :no_way }
   :found(List.filled_by(search.open_count, row => search.settle(row, edit budget)))

@@ -7,16 +7,16 @@ spec data Beam { course: Int, start: Int, end: Int, stone: Width }
 // Unlike a bare list, this has no limit on its size when a claim ranges over it.
 spec data Beams { list: List<Beam> }
 
-spec fn Beam.carries(self, load: Load) -> Bool {
-  @course == load.course
-    and @start <= load.low
-    and load.high <= @end <= load.limit
+spec fn Beam.carries(self, lintel: Lintel) -> Bool {
+  @course == lintel.course
+    and @start <= lintel.span.low
+    and lintel.span.high <= @end <= lintel.stretch_end
     and @end - @start <= @stone
 }
 
-spec fn carry(beams: [Beam], loads: [Load]) -> Bool {
-  every load in loads {
-    any beam in beams { beam.carries(load) }
+spec fn carry(beams: [Beam], lintels: [Lintel]) -> Bool {
+  every lintel in lintels {
+    any beam in beams { beam.carries(lintel) }
   }
 }
 
@@ -39,15 +39,17 @@ spec fn are_stocked(beams: [Beam], stones: [Int]) -> Bool {
   every least: Int { suffice_at(stones, beams, least) }
 }
 
-spec fn can_carry(loads: [Load], stones: [Int]) -> Bool {
-  any beams: Beams { carry(beams.list, loads) and are_stocked(beams.list, stones) }
+spec fn can_carry(lintels: [Lintel], stones: [Int]) -> Bool {
+  any beams: Beams {
+    carry(beams.list, lintels) and are_stocked(beams.list, stones)
+  }
 }
 
-spec fn run_rightward(loads: [Load]) -> Bool {
-  every j in 0..loads.size {
+spec fn run_rightward(lintels: [Lintel]) -> Bool {
+  every j in 0..lintels.size {
     every i in 0..j {
-      loads[i].course < loads[j].course
-        or (loads[i].course == loads[j].course and loads[i].high <= loads[j].high)
+      lintels[i].course < lintels[j].course
+        or (lintels[i].course == lintels[j].course and lintels[i].span.high <= lintels[j].span.high)
     }
   }
 }
@@ -58,26 +60,27 @@ spec fn are_rising(stones: [Int]) -> Bool {
   }
 }
 
-spec fn reach(loads: [Load], stone: Int) -> Int {
-  claim 0 <= result <= loads.size
+spec fn reach(lintels: [Lintel], stone: Int) -> Int {
+  claim 0 <= result <= lintels.size
 
-  first = loads.first() else return 0
-  end = min(first.low + stone, first.limit)
-  loads.find_where(load => load.course != first.course or load.high > end) else loads.size
+  first = lintels.first() else return 0
+  end = min(first.span.low + stone, first.stretch_end)
+  lintels.find_where(lintel => lintel.course != first.course or lintel.span.high > end)
+    else lintels.size
 }
 
-spec fn lintels_of(loads: [Load], longest: Int) -> Int {
-  decreases loads.size
+spec fn stones_for(lintels: [Lintel], longest: Int) -> Int {
+  decreases lintels.size
 
-  if loads.size == 0 { return 0 }
-  1 + lintels_of(loads[max(reach(loads, longest), 1)..], longest)
+  if lintels.size == 0 { return 0 }
+  1 + stones_for(lintels[max(reach(lintels, longest), 1)..], longest)
 }
 
-// This stone carries the first load, and the other stones carry what it leaves.
-spec fn can_go_first(loads: [Load], stones: [Int], at: Int) -> Bool {
+// This stone carries the first lintel, and the other stones carry what it leaves.
+spec fn can_go_first(lintels: [Lintel], stones: [Int], at: Int) -> Bool {
   0 <= at < stones.size
-    and reach(loads, stones[at]) > 0
-    and can_carry(loads[reach(loads, stones[at])..], stones.without(at))
+    and reach(lintels, stones[at]) > 0
+    and can_carry(lintels[reach(lintels, stones[at])..], stones.without(at))
 }
 
 // The shortest stone that's as long as a beam's can stand in for it.
@@ -104,53 +107,53 @@ proof fn beam_has_stone(beams: [Beam], stones: [Int], beam: Beam) {
   claim any stone in stones { stone >= beam.stone }
 }
 
-proof fn others_carry_the_rest(loads: [Load], beams: [Beam], b: Int, stone: Int) {
-  require run_rightward(loads), carry(beams, loads), loads.size > 0
-  require 0 <= b < beams.size, beams[b].carries(loads[0]), stone >= beams[b].stone
-  claim reach(loads, stone) > 0 and carry(beams.without(b), loads[reach(loads, stone)..])
+proof fn others_carry_the_rest(lintels: [Lintel], beams: [Beam], b: Int, stone: Int) {
+  require run_rightward(lintels), carry(beams, lintels), lintels.size > 0
+  require 0 <= b < beams.size, beams[b].carries(lintels[0]), stone >= beams[b].stone
+  claim reach(lintels, stone) > 0 and carry(beams.without(b), lintels[reach(lintels, stone)..])
 
   // The stone starts as far right as it can, so the beam reaches nothing that it doesn't.
-  prove every load in loads[reach(loads, stone)..] { not beams[b].carries(load) }
+  prove every lintel in lintels[reach(lintels, stone)..] { not beams[b].carries(lintel) }
 }
 
-proof fn first_stone_is_laid(loads: [Load], stones: [Int]) {
-  require run_rightward(loads), are_rising(stones), loads.size > 0
-  claim if can_carry(loads, stones) {
-    any at in 0..stones.size { can_go_first(loads, stones, at) }
+proof fn first_stone_is_laid(lintels: [Lintel], stones: [Int]) {
+  require run_rightward(lintels), are_rising(stones), lintels.size > 0
+  claim if can_carry(lintels, stones) {
+    any at in 0..stones.size { can_go_first(lintels, stones, at) }
   }
 
   prove every beams: Beams {
-    if carry(beams.list, loads) and are_stocked(beams.list, stones) {
-      any at in 0..stones.size { can_go_first(loads, stones, at) }
+    if carry(beams.list, lintels) and are_stocked(beams.list, stones) {
+      any at in 0..stones.size { can_go_first(lintels, stones, at) }
     }
   } by {
-    b = beams.list.find_where(beam => beam.carries(loads[0])) else 0
+    b = beams.list.find_where(beam => beam.carries(lintels[0])) else 0
     beam_has_stone(beams.list, stones, beams.list[b])
     at = stones.find_where(stone => stone >= beams.list[b].stone) else 0
     stone_stands_in(beams.list, stones, b, at)
-    others_carry_the_rest(loads, beams.list, b, stones[at])
+    others_carry_the_rest(lintels, beams.list, b, stones[at])
   }
 }
 
-proof fn shorter_does_as_well(loads: [Load], stones: [Int], at: Int) {
+proof fn shorter_does_as_well(lintels: [Lintel], stones: [Int], at: Int) {
   require are_rising(stones), 0 <= at < stones.size
   claim if at > 0
-      and reach(loads, stones[at - 1]) == reach(loads, stones[at])
-      and can_go_first(loads, stones, at) {
-    can_go_first(loads, stones, at - 1)
+      and reach(lintels, stones[at - 1]) == reach(lintels, stones[at])
+      and can_go_first(lintels, stones, at) {
+    can_go_first(lintels, stones, at - 1)
   }
 }
 
-proof fn lintels_take_stones(loads: [Load], stones: [Int], longest: Int) {
-  require run_rightward(loads), are_rising(stones), every stone in stones { stone <= longest }
-  decreases loads.size
-  claim if can_carry(loads, stones) { lintels_of(loads, longest) <= stones.size }
+proof fn lintels_take_stones(lintels: [Lintel], stones: [Int], longest: Int) {
+  require run_rightward(lintels), are_rising(stones), every stone in stones { stone <= longest }
+  decreases lintels.size
+  claim if can_carry(lintels, stones) { stones_for(lintels, longest) <= stones.size }
 
-  if loads.size > 0 and can_carry(loads, stones) {
-    first_stone_is_laid(loads, stones)
-    at = range_list(0, stones.size).first_where(i => can_go_first(loads, stones, i)) else 0
-    prove can_go_first(loads, stones, at)
-    lintels_take_stones(loads[reach(loads, longest)..], stones.without(at), longest)
+  if lintels.size > 0 and can_carry(lintels, stones) {
+    first_stone_is_laid(lintels, stones)
+    at = range_list(0, stones.size).first_where(i => can_go_first(lintels, stones, i)) else 0
+    prove can_go_first(lintels, stones, at)
+    lintels_take_stones(lintels[reach(lintels, longest)..], stones.without(at), longest)
   }
 }
 
@@ -161,10 +164,11 @@ spec fn tops_up(stones: [Int], on_hand: [Int], length: Int) -> Bool {
   }
 }
 
-// Fewer beams can't carry the loads, if those that are over `length` come from the stones on hand.
-spec fn take_at_least(loads: [Load], on_hand: [Int], length: Int, count: Int) -> Bool {
+// Fewer beams can't carry the lintels, if those that are over `length` come from the stones on
+// hand.
+spec fn take_at_least(lintels: [Lintel], on_hand: [Int], length: Int, count: Int) -> Bool {
   every beams: Beams {
-    if carry(beams.list, loads) and has_longer(on_hand, length, beams.list) {
+    if carry(beams.list, lintels) and has_longer(on_hand, length, beams.list) {
       beams.list.size >= count
     }
   }
@@ -176,9 +180,9 @@ spec fn has_longer(on_hand: [Int], length: Int, beams: [Beam]) -> Bool {
   }
 }
 
-proof fn one_more_is_needed(loads: [Load], on_hand: [Int], length: Int, stones: [Int]) {
-  require tops_up(stones, on_hand, length), not can_carry(loads, stones)
-  claim take_at_least(loads, on_hand, length, stones.size + 1)
+proof fn one_more_is_needed(lintels: [Lintel], on_hand: [Int], length: Int, stones: [Int]) {
+  require tops_up(stones, on_hand, length), not can_carry(lintels, stones)
+  claim take_at_least(lintels, on_hand, length, stones.size + 1)
 
   prove every beams: Beams {
     if has_longer(on_hand, length, beams.list) and beams.list.size <= stones.size {
@@ -191,30 +195,10 @@ proof fn one_more_is_needed(loads: [Load], on_hand: [Int], length: Int, stones: 
   }
 }
 
-spec fn next_jamb(job: Job, course: Int, low: Int) -> Int {
-  claim result == job.length or any other in job.openings {
-    other.first <= course <= other.last and low < other.to and result == other.from
-  }
-
-  ahead = job.openings.filter(each => each.first <= course <= each.last and each.to > low)
-  ahead.map(each => Int(each.from)).min() else job.length
-}
-
-spec fn load_over(job: Job, opening: Opening) -> Load {
-  (course, low) = (opening.last + 1, lintel_start(job, opening))
-  Load {
-    course,
-    height: job.heights.get(course) else 1,
-    low,
-    high: lintel_end(job, opening),
-    limit: next_jamb(job, course, low),
-  }
-}
-
-spec fn loads_in(job: Job) -> [Load] {
+spec fn lintels_in(job: Job) -> [Lintel] {
   job.openings
     .filter(opening => opening.bearing is not none)
-    .map(opening => load_over(job, opening))
+    .map(opening => lintel_for(job, opening))
 }
 
 spec fn has_courses_over(job: Job) -> Bool {
@@ -223,8 +207,8 @@ spec fn has_courses_over(job: Job) -> Bool {
   }
 }
 
-spec fn Load.is_counted(self, height: Int, length: Int) -> Bool {
-  @height == height and @high - @low >= length
+spec fn is_counted(lintel: Lintel, height: Int, length: Int) -> Bool {
+  lintel.height == height and lintel.span.high - lintel.span.low >= length
 }
 
 spec fn rise_in_length(lots: [Lot]) -> Bool {
@@ -240,14 +224,14 @@ spec fn lists_stones(lots: [Lot], stones: [Int]) -> Bool {
     and every least: Int { at_least(stones, least) == lots_at_least(lots, least) }
 }
 
-spec fn ProvenShortage.follows_from(self, all_loads: [Load], all_lots: [Lot]) -> Bool {
-  loads = all_loads.filter(load => load.height == @height and load.high - load.low >= @length)
+spec fn ProvenShortage.follows_from(self, all_lintels: [Lintel], all_lots: [Lot]) -> Bool {
+  lintels = all_lintels.filter(lintel => is_counted(lintel, @height, @length))
   lots = all_lots.filter(lot => lot.height == @height and lot.length >= @length)
   @length > 0
     and @on_hand == lots.sum(lot => lot.count)
-    and @on_hand < @needed <= loads.size
+    and @on_hand < @needed <= lintels.size
     and any stones: List<Int> {
-      lists_stones(lots, stones) and take_at_least(loads, stones, @length, @needed)
+      lists_stones(lots, stones) and take_at_least(lintels, stones, @length, @needed)
     }
 }
 
@@ -302,45 +286,45 @@ proof fn beams_have_course(job: Job, height: Int, length: Int, courses: [List<Pi
   }
 }
 
-proof fn load_is_carried(job: Job, plan: Plan, length: Int, opening: Opening) {
-  spec load = load_over(job, opening)
+proof fn lintel_is_carried(job: Job, plan: Plan, length: Int, opening: Opening) {
+  spec lintel = lintel_for(job, opening)
 
   require rules.is_sound(job, plan), has_courses_over(job), job.openings.has(opening)
-  require opening.bearing is not none, load.high - load.low >= length
+  require opening.bearing is not none, lintel.span.high - lintel.span.low >= length
 
-  claim any beam in beams_in(job, load.height, length, plan.courses) { beam.carries(load) }
+  claim any beam in beams_in(job, lintel.height, length, plan.courses) { beam.carries(lintel) }
 
-  course = plan.courses[load.course]
-  rules.pieces_keep_apart(job, load.course, course)
-  rules.openings_stay_clear(job, load.course, course)
-  beams_have_course(job, load.height, length, plan.courses, load.course)
+  course = plan.courses[lintel.course]
+  rules.pieces_keep_apart(job, lintel.course, course)
+  rules.openings_stay_clear(job, lintel.course, course)
+  beams_have_course(job, lintel.height, length, plan.courses, lintel.course)
   outline.lintel_is_covered(job, opening, course)
-  prove any beam in course_beams(job, load.height, length, load.course, course) {
-    beam.carries(load)
+  prove any beam in course_beams(job, lintel.height, length, lintel.course, course) {
+    beam.carries(lintel)
   }
 }
 
-// They're some of the job's loads, all of this height and at least this long.
-spec fn are_counted(job: Job, loads: [Load], height: Int, length: Int) -> Bool {
-  has_courses_over(job) and every load in loads {
-    load.is_counted(height, length) and any opening in job.openings {
-      opening.bearing is not none and load == load_over(job, opening)
+// They're some of the job's lintels, all of this height and at least this long.
+spec fn are_counted(job: Job, lintels: [Lintel], height: Int, length: Int) -> Bool {
+  has_courses_over(job) and every lintel in lintels {
+    is_counted(lintel, height, length) and any opening in job.openings {
+      opening.bearing is not none and lintel == lintel_for(job, opening)
     }
   }
 }
 
-proof fn loads_are_carried(job: Job, plan: Plan, loads: [Load], height: Int, length: Int) {
-  require rules.is_sound(job, plan), are_counted(job, loads, height, length)
-  claim carry(beams_in(job, height, length, plan.courses), loads)
+proof fn lintels_are_carried(job: Job, plan: Plan, lintels: [Lintel], height: Int, length: Int) {
+  require rules.is_sound(job, plan), are_counted(job, lintels, height, length)
+  claim carry(beams_in(job, height, length, plan.courses), lintels)
 
   prove every opening in job.openings {
-    if opening.bearing is not none and load_over(job, opening).is_counted(height, length) {
+    if opening.bearing is not none and is_counted(lintel_for(job, opening), height, length) {
       any beam in beams_in(job, height, length, plan.courses) {
-        beam.carries(load_over(job, opening))
+        beam.carries(lintel_for(job, opening))
       }
     }
   } by {
-    load_is_carried(job, plan, length, opening)
+    lintel_is_carried(job, plan, length, opening)
   }
 }
 
@@ -359,15 +343,15 @@ proof fn beams_are_on_hand(job: Job, plan: Plan, height: Int, length: Int, least
 proof fn plan_takes_lintels(
   job: Job,
   plan: Plan,
-  loads: [Load],
+  lintels: [Lintel],
   stones: [Int],
   shortage: ProvenShortage,
 ) {
   spec height = shortage.height
   spec length = shortage.length
 
-  require rules.is_sound(job, plan), length > 0, are_counted(job, loads, height, length)
-  require take_at_least(loads, stones, length, shortage.needed)
+  require rules.is_sound(job, plan), length > 0, are_counted(job, lintels, height, length)
+  require take_at_least(lintels, stones, length, shortage.needed)
   require every longer: Int {
     if longer > length {
       stock.on_hand(job, :at_least(longer), height) <= at_least(stones, longer)
@@ -377,7 +361,7 @@ proof fn plan_takes_lintels(
   claim stock.on_hand(job, :at_least(length), height) >= shortage.needed
 
   beams = Beams { list: beams_in(job, height, length, plan.courses) }
-  loads_are_carried(job, plan, loads, height, length)
+  lintels_are_carried(job, plan, lintels, height, length)
   prove every longer: Int {
     if longer > length { suffice_at(stones, beams.list, longer) }
   } by {
@@ -396,31 +380,31 @@ proof fn lots_are_on_hand(job: Job, all: [Lot], height: Int, length: Int, least:
   claim lots_at_least(lots, length) == lots.sum(lot => lot.count)
 }
 
-proof fn loads_are_counted(job: Job, all: [Load], height: Int, length: Int) {
-  spec loads = all.filter(load => load.height == height and load.high - load.low >= length)
+proof fn lintels_are_counted(job: Job, all: [Lintel], height: Int, length: Int) {
+  spec lintels = all.filter(lintel => is_counted(lintel, height, length))
 
-  require has_courses_over(job), is_permutation(all, loads_in(job))
+  require has_courses_over(job), is_permutation(all, lintels_in(job))
 
-  claim are_counted(job, loads, height, length)
-  claim loads.size == job.openings.count(each => takes_lintel(job, each, height, length))
+  claim are_counted(job, lintels, height, length)
+  claim lintels.size == job.openings.count(each => takes_lintel(job, each, height, length))
 
   prove every each in job.openings {
     takes_lintel(job, each, height, length)
-      == (each.bearing is not none and load_over(job, each).is_counted(height, length))
+      == (each.bearing is not none and is_counted(lintel_for(job, each), height, length))
   }
 }
 
 proof fn restocking_fails(
   job: Job,
   lots: List<Lot>,
-  loads: [Load],
+  lintels: [Lintel],
   stones: [Int],
   shortage: ProvenShortage,
 ) {
   spec restocked = Job { ..job, lots }
 
-  require shortage.length > 0, are_counted(job, loads, shortage.height, shortage.length)
-  require take_at_least(loads, stones, shortage.length, shortage.needed)
+  require shortage.length > 0, are_counted(job, lintels, shortage.height, shortage.length)
+  require take_at_least(lintels, stones, shortage.length, shortage.needed)
   require every longer: Int {
     if longer > shortage.length {
       stock.on_hand(job, :at_least(longer), shortage.height) == at_least(stones, longer)
@@ -432,27 +416,32 @@ proof fn restocking_fails(
   claim rules.has_no_plan(restocked)
 
   prove every opening in job.openings {
-    load_over(job, opening) == load_over(restocked, opening)
+    lintel_for(job, opening) == lintel_for(restocked, opening)
   } by {
     outline.lintel_is_the_same(job, restocked, opening)
   }
 
   prove every plan: Plan { not rules.is_sound(restocked, plan) } by {
     if rules.is_sound(restocked, plan) {
-      plan_takes_lintels(restocked, plan, loads, stones, shortage)
+      plan_takes_lintels(restocked, plan, lintels, stones, shortage)
     }
   }
 }
 
-proof fn shortage_is_true(job: Job, all_loads: [Load], all_lots: [Lot], shortage: ProvenShortage) {
-  require has_courses_over(job), is_permutation(all_loads, loads_in(job))
-  require is_permutation(all_lots, job.lots), shortage.follows_from(all_loads, all_lots)
+proof fn shortage_is_true(
+  job: Job,
+  all_lintels: [Lintel],
+  all_lots: [Lot],
+  shortage: ProvenShortage,
+) {
+  require has_courses_over(job), is_permutation(all_lintels, lintels_in(job))
+  require is_permutation(all_lots, job.lots), shortage.follows_from(all_lintels, all_lots)
   claim rules.has_no_plan(job) and shortage.is_true_of(job)
 
   (height, length) = (shortage.height, shortage.length)
-  loads = all_loads.filter(load => load.height == height and load.high - load.low >= length)
+  lintels = all_lintels.filter(lintel => is_counted(lintel, height, length))
   lots = all_lots.filter(lot => lot.height == height and lot.length >= length)
-  loads_are_counted(job, all_loads, height, length)
+  lintels_are_counted(job, all_lintels, height, length)
   lots_are_on_hand(job, all_lots, height, length, length)
   prove every longer: Int {
     if longer > length {
@@ -464,12 +453,12 @@ proof fn shortage_is_true(job: Job, all_loads: [Load], all_lots: [Lot], shortage
 
   prove every stones: List<Int>, other: List<Lot> {
     if lists_stones(lots, stones)
-        and take_at_least(loads, stones, length, shortage.needed)
+        and take_at_least(lintels, stones, length, shortage.needed)
         and shortage.is_left_by(job, Job { ..job, lots: other }) {
       rules.has_no_plan(Job { ..job, lots: other })
     }
   } by {
-    restocking_fails(job, other, loads, stones, shortage)
+    restocking_fails(job, other, lintels, stones, shortage)
   }
 }
 
@@ -477,8 +466,9 @@ spec fn lot_precedes(a: Lot, b: Lot) -> Bool {
   (a.length, a.height, a.count) < (b.length, b.height, b.count)
 }
 
-spec fn load_precedes(a: Load, b: Load) -> Bool {
-  (a.course, a.high, a.low, a.limit, a.height) < (b.course, b.high, b.low, b.limit, b.height)
+spec fn lintel_precedes(a: Lintel, b: Lintel) -> Bool {
+  (a.course, a.span.high, a.span.low, a.stretch_end, a.height)
+    < (b.course, b.span.high, b.span.low, b.stretch_end, b.height)
 }
 
 proof fn next_jamb_is_the_same(a: Job, b: Job, course: Int, low: Int) {
@@ -486,11 +476,11 @@ proof fn next_jamb_is_the_same(a: Job, b: Job, course: Int, low: Int) {
   claim next_jamb(a, course, low) == next_jamb(b, course, low)
 }
 
-proof fn loads_are_the_same(a: Job, b: Job) {
+proof fn lintels_are_the_same(a: Job, b: Job) {
   require a.is_reordering_of(b)
-  claim is_permutation(loads_in(a), loads_in(b))
+  claim is_permutation(lintels_in(a), lintels_in(b))
 
-  prove every opening in a.openings { load_over(a, opening) == load_over(b, opening) } by {
+  prove every opening in a.openings { lintel_for(a, opening) == lintel_for(b, opening) } by {
     outline.lintel_is_the_same(a, b, opening)
     next_jamb_is_the_same(a, b, opening.last + 1, lintel_start(a, opening))
   }
@@ -499,7 +489,7 @@ proof fn loads_are_the_same(a: Job, b: Job) {
   permutation_map(
     a.openings.filter(opening => opening.bearing is not none),
     b.openings.filter(opening => opening.bearing is not none),
-    opening => load_over(b, opening),
+    opening => lintel_for(b, opening),
   )
 }
 
@@ -507,7 +497,7 @@ pub proof fn order_is_ignored(a: Job, b: Job) {
   require a.is_reordering_of(b)
   claim if find_shortage(a) returns one and find_shortage(b) returns other { one == other }
 
-  loads_are_the_same(a, b)
-  permutation_sorted(loads_of(a), loads_of(b), load_precedes)
+  lintels_are_the_same(a, b)
+  permutation_sorted(lintels_of(a), lintels_of(b), lintel_precedes)
   permutation_sorted(lots_of(a), lots_of(b), lot_precedes)
 }
