@@ -14,9 +14,10 @@ const plenty_divisor = 5
 // with nothing laid.
 pub fn without_extras(job: Job, empty: Draft) -> Job? {
   var extras = Set<(Length, Length)>()
-  for pile in empty.piles {
-    courses = empty.outlines.filter(outline => outline.height == pile.height)
-    for length in extra_lengths(job, pile, courses) { extras.add((length, pile.height)) }
+  for at, courses in empty.courses_by_pile() {
+    pile = empty.piles[at]
+    outlines = courses.map(course => empty.outlines[course])
+    for length in extra_lengths(job, pile, outlines) { extras.add((length, pile.height)) }
   }
 
   if extras.size == 0 { return none }

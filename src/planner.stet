@@ -14,14 +14,31 @@ import ./rules
 
 const first_turn_steps = 2000
 
+// The plain stock's search gets one part in this many of the steps, and the whole stock's the rest.
+const plain_stock_divisor = 10
+
+// A search that has a plan gets one part in this many of its steps again, to get rid of slivers.
+const sliver_divisor = 10
+
 pub type Verdict =
   | proven_minimum(plan: Plan)
   | best_found(plan: Plan, fewest_possible: Int)
   | impossible(reason: Obstacle)
   | gave_up
 
-// What the search has found out. Its plan hasn't been checked yet.
-data Findings { plan: Plan? = none, fewest_possible: Int = 0, obstacle: Obstacle? = none }
+// What a search has found out. Any draft is complete, but it hasn't been evened or checked yet.
+data Findings { draft: Draft? = none, fewest_possible: Int = 0, obstacle: Obstacle? = none }
+
+spec fn Findings.are_true_of(self, job: Job) -> Bool {
+  rules.takes_at_least(job, @fewest_possible)
+    and (@obstacle is none or (rules.has_no_plan(job) and @draft is none))
+    and if @obstacle is :too_few_lintels(shortage) { shortage.is_true_of(job) } else { true }
+}
+
+// Whether no other search could do better.
+fn Findings.are_certain(self) -> Bool {
+  @obstacle is not none or (@draft is some(draft) and draft.cut_count() == @fewest_possible)
+}
 
 // Works for about this many steps, or less if the answer is certain sooner. If that finds no plan,
 // it may work for as many again with fewer stones.
@@ -65,6 +82,7 @@ pub proof fn shortage_ignores_effort_and_order(a: Job, a_steps: Int, b: Job, b_s
   lintel_shortage.order_is_ignored(a, b)
 }
 
+// Turns any draft into an even plan, checks it, and says how sure the findings are.
 fn judge(job: Job, findings: Findings) -> Verdict {
   claim if result is :proven_minimum(plan) | :best_found(plan, _) { rules.is_sound(job, plan) }
 
@@ -79,17 +97,21 @@ fn judge(job: Job, findings: Findings) -> Verdict {
   }
 
   // The plan and the reason are the search's too.
-  claim if result is :proven_minimum(plan) | :best_found(plan, _) { findings.plan == plan }
+  claim if result is :proven_minimum(plan) | :best_found(plan, _) {
+    findings.draft is some(draft) and plan == evening.even_out(job, draft.to_plan(job))
+  }
+
   claim if result is :impossible(reason) { findings.obstacle == reason }
 
   // A search that just stopped is never called impossible, and a plan is never thrown away.
-  claim (result is :gave_up) == (findings.plan is none and findings.obstacle is none)
-  claim (result is :impossible(_)) == (findings.plan is none and findings.obstacle is not none)
+  claim (result is :gave_up) == (findings.draft is none and findings.obstacle is none)
+  claim (result is :impossible(_)) == (findings.draft is none and findings.obstacle is not none)
 
-  plan = findings.plan else {
+  draft = findings.draft else {
     return if findings.obstacle is some(reason) { :impossible(reason) } else { :gave_up }
   }
 
+  plan = evening.even_out(job, draft.to_plan(job))
   if not rules.check(job, plan) { panic("the search made a plan that breaks a rule") }
   cuts = plan.cut_count(job)
   if cuts < findings.fewest_possible { panic("the search beat its own lower bound") }
@@ -97,64 +119,51 @@ fn judge(job: Job, findings: Findings) -> Verdict {
   :best_found(plan, findings.fewest_possible)
 }
 
+// Searches the whole stock, and then the plain stock too if the answer is still in doubt.
 fn explore(job: Job, steps: Int) -> Findings {
-  claim rules.takes_at_least(job, result.fewest_possible)
-  claim if result.obstacle is not none { rules.has_no_plan(job) and result.plan is none }
-  claim if result.obstacle is :too_few_lintels(shortage) { shortage.is_true_of(job) }
+  claim result.are_true_of(job)
   claim (result.obstacle is :too_few_lintels(_))
     == (obstacle.has_each_lintel(job) and lintel_shortage.find_shortage(job) is not none)
   claim if obstacle.has_each_lintel(job) { lintel_shortage.find_shortage(job) returns _ }
 
-  claim if result.plan is some(plan) {
-    every c in 0..plan.courses.size { rules.is_even(job, plan, c) }
-  }
-
   empty = Draft.new(job)
-  if obstacle.find_obvious(job, empty) is some(reason) { return Findings { obstacle: reason } }
-
-  plain = plain_stock.without_extras(job, empty)
-  plain_steps = if plain is none { 0 } else { steps / 10 }
-  found = take_turns(job, empty, steps - plain_steps)
-  if found.obstacle is some(reason) { return Findings { obstacle: reason } }
+  plain_job = plain_stock.without_extras(job, empty) else return search_stock(job, empty, steps)
+  plain_share = steps / plain_stock_divisor
+  whole = search_stock(job, empty, steps - plain_share)
+  if whole.are_certain() { return whole }
 
   // This is just the search that the plain stock would get by itself. So extras never lose its
-  // plan, and never cost more cuts than it has after a tenth of the steps.
-  cuts = found.draft.map(draft => draft.cut_count())
-  other = if cuts == found.fewest_possible {
-    none
-  } else {
-    search_plain(plain, if cuts is none { steps } else { plain_steps })
-  }
+  // plan, and never cost more cuts than it has after its share of the steps.
+  plain_steps = if whole.draft is none { steps } else { plain_share }
+  plain = search_stock(plain_job, Draft.new(plain_job), plain_steps)
 
-  draft = better_of(found.draft, other) else return Findings {}
-  Findings {
-    plan: evening.even_out(job, draft.to_plan(job)),
-    fewest_possible: found.fewest_possible,
-  }
+  // Only its draft counts, since its bound and its obstacle aren't true of the whole stock.
+  Findings { ..whole, draft: better_of(whole.draft, plain.draft) }
 }
 
-// Only its draft counts, since its bounds and obstacles aren't true of the whole stock.
-fn search_plain(plain: Job?, steps: Int) -> Draft? {
-  job = try plain
-  empty = Draft.new(job)
-  if obstacle.find_obvious(job, empty) is not none { return none }
-  take_turns(job, empty, steps).draft
+// Searches with just this job's stones. `empty` is its draft with nothing laid.
+fn search_stock(job: Job, empty: Draft, steps: Int) -> Findings {
+  proved require empty.is_untouched(job)
+  claim result.are_true_of(job)
+  claim (result.obstacle is :too_few_lintels(_))
+    == (obstacle.has_each_lintel(job) and lintel_shortage.find_shortage(job) is not none)
+  claim if obstacle.has_each_lintel(job) { lintel_shortage.find_shortage(job) returns _ }
+
+  if obstacle.find_obvious(job, empty) is some(reason) { return Findings { obstacle: reason } }
+  take_turns(job, empty, steps)
 }
 
+// The first wins a tie.
 fn better_of(take one: Draft?, take other: Draft?) -> Draft? {
   (some(first), some(second)) = (one, other) else return one else other
   if second.cut_count() < first.cut_count() { second } else { first }
 }
 
-// What one search has found out. Any draft is complete.
-data Progress { draft: Draft? = none, fewest_possible: Int = 0, obstacle: Obstacle? = none }
-
 // Takes turns between looking for a better plan and looking for a proof that there's none. The
 // turns double in length, so an easy job ends at once, and a hard one wastes little on restarts.
-fn take_turns(job: Job, empty: Draft, steps: Int) -> Progress {
+fn take_turns(job: Job, empty: Draft, steps: Int) -> Findings {
   proved require empty.is_untouched(job)
-  claim rules.takes_at_least(job, result.fewest_possible)
-  claim if result.obstacle is some(reason) { rules.has_no_plan(job) and reason is :no_layout(_, _) }
+  claim result.are_true_of(job) and result.obstacle is none | :no_layout(_, _)
 
   var draft = copy empty, proofs = Bounds.new(job, empty)
   var rng = random.new(1), budget = Budget.new(steps), turn = first_turn_steps
@@ -174,16 +183,16 @@ fn take_turns(job: Job, empty: Draft, steps: Int) -> Progress {
 
     match budget.lend(turn, (edit share) => proofs.tighten(job, draft, edit rng, edit share)) {
       some(:whole_wall(better)) => draft = better
-      some(:obstacle(reason)) => return Progress { obstacle: reason }
+      some(:obstacle(reason)) => return Findings { obstacle: reason }
       none => {}
     }
 
     turn *= 2
   }
 
-  if not draft.is_complete() { return Progress {} }
+  if not draft.is_complete() { return Findings {} }
 
-  var finishing = Budget.new(steps / 10)
+  var finishing = Budget.new(steps / sliver_divisor)
   rework.lengthen_slivers(job, edit draft, edit rng, edit finishing)
-  Progress { draft, fewest_possible: proofs.fewest_cuts(empty.outlines) }
+  Findings { draft, fewest_possible: proofs.fewest_cuts(empty.outlines) }
 }
