@@ -103,7 +103,7 @@ fn Search.shortage_after(self, at: Size, position: Int) -> GuessedShortage {
 
 // Puts the moves that leave the fewest lintels without a stone last, where they're tried first.
 fn Search.favor_lintels(self, at: Size, edit moves: List<Move>, edit budget: Budget) {
-  claim if not @saves_lintels {
+  claim if not @settings.saves_lintels {
     every move in old moves { moves.has(move) }
   }
 
@@ -119,7 +119,7 @@ fn Search.favor_lintels(self, at: Size, edit moves: List<Move>, edit budget: Bud
 
   budget.spend(@unlaid.lintels.size * (1 + shortages.size) + move_steps * moves.size)
   kinds = @piles[@rows[at].pile].kinds
-  if @saves_lintels {
+  if @settings.saves_lintels {
     short_already = @shortage_after(at, @rows[at].reach()).lintels
     moves.retain(move => lintels_short(shortages, kinds, move) <= short_already)
   }

@@ -4,13 +4,13 @@ import random { Rng }
 import ./budget { Budget }
 import ./draft { Draft }
 import ./job { Job }
-import ./search { Laps, Order, Request }
+import ./search { Laps, Order, Request, Settings }
 
 const failures_before_clearing = 5
 const clearings_per_spell = 10
 
-// How to lay courses, if not simply with the fewest cuts. See `Request`.
-data Care { laps: Laps = :unchecked, is_thrifty: Bool = false }
+// Rework proves nothing, so it can always afford to keep the long stones for the lintels.
+const usual_settings = Settings { saves_lintels: true }
 
 // Works until the draft is complete with at most `goal` cuts, or the budget is spent. A complete
 // draft stays complete, and never gains a cut.
@@ -29,7 +29,14 @@ pub fn improve(job: Job, edit draft: Draft, goal: Int, edit rng: Rng, edit budge
       }
 
       courses = if failures > 0 { courses_near(draft, unlaid, edit rng) } else { [unlaid] }
-      lay_again(job, edit draft, courses, edit rng, edit budget, choose_care(clearings, edit rng))
+      lay_again(
+        job,
+        edit draft,
+        courses,
+        edit rng,
+        edit budget,
+        choose_settings(clearings, edit rng),
+      )
       failures = if draft.is_laid(unlaid) { 0 } else { failures + 1 }
       if failures > failures_before_clearing {
         clear_around(job, edit draft, unlaid, edit rng)
@@ -51,9 +58,9 @@ pub fn improve(job: Job, edit draft: Draft, goal: Int, edit rng: Rng, edit budge
 // Says how to lay the next course. No one way suits every wall that's stuck, and each takes a spell
 // of tries to show whether it helps, so three ways take turns. The first is to go on saving cuts as
 // before.
-fn choose_care(clearings: Int, edit rng: Rng) -> Care {
+fn choose_settings(clearings: Int, edit rng: Rng) -> Settings {
   way = (clearings / clearings_per_spell) % 3
-  if way == 0 { return Care {} }
+  if way == 0 { return usual_settings }
 
   // A short piece may have left the neighbors no room for a joint. But some walls need one, as
   // between two lintels, so each rule gets its tries.
@@ -61,7 +68,7 @@ fn choose_care(clearings: Int, edit rng: Rng) -> Care {
 
   // Thrift frees the long stones that were spent on saving cuts, but it wastes stone, which may be
   // what's short.
-  Care { laps, is_thrifty: way == 1 }
+  Settings { ..usual_settings, laps, is_thrifty: way == 1 }
 }
 
 // A lintel leaves little choice of where its joints go, so its course comes first and the others
@@ -126,7 +133,7 @@ fn lay_again(
   courses: [Size],
   edit rng: Rng,
   edit budget: Budget,
-  care: Care = Care {},
+  settings: Settings = usual_settings,
 ) {
   were_laid = courses.filter(course => draft.is_laid(course))
   cuts_before = were_laid.sum(course => draft.cuts_in(course))
@@ -136,9 +143,7 @@ fn lay_again(
     courses,
     most_cuts: if were_laid.size == courses.size { cuts_before } else { none },
     order: if rng.chance(0.5) { Order.upward } else { :across },
-    saves_lintels: true,
-    laps: care.laps,
-    is_thrifty: care.is_thrifty,
+    settings,
   }
 
   steps = patience(job, draft, courses, edit rng)

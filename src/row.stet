@@ -139,7 +139,7 @@ fn Search.keep_clear(edit self, joint: Joint, neighbor: Size?, gap: Size) -> Boo
 // Holds a piece that has a joint at its end to the search's laps. Returns false if it's too short.
 fn Search.leave_lap(edit self, at: Size, move: Move, end: Mark) -> Bool {
   follows_joint = @rows[at].stones.last()?.move.gaps is not none
-  if not follows_joint or (move.is_cut and @laps is :whole_stones) { return true }
+  if not follows_joint or (move.is_cut and @settings.laps is :whole_stones) { return true }
   @ruler.separate(@rows[at].next_start(), end, @job.bridge_length())
 }
 

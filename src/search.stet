@@ -1,11 +1,14 @@
-// An exhaustive search that lays some of a draft's courses, and leaves the others as they are.
+// A search that lays some of a draft's courses, and leaves the others as they are. It's exhaustive
+// with the default settings, but saving lintels or checking laps drops moves that may lead to a
+// plan.
 //
 // It adds one stone at a time, and chooses three things for it: its size, whether it's cut, and
 // which joints of the neighboring courses its own joint falls between. Exact positions are left to
 // the ruler, and are only settled once all the courses are full.
 //
-// The proof that it misses nothing takes any sound layout as its goal. Every shortcut has to leave
-// the goal's next stone among the moves, and going back has to reach that move in the end.
+// The proof that an exhaustive search misses nothing takes any sound layout as its goal. Every
+// shortcut has to leave the goal's next stone among the moves, and going back has to reach that
+// move in the end.
 import random { Rng }
 import ./budget { Budget }
 import ./draft { Draft, Kind, Laid, Pile, rise_in_length, total_worth }
@@ -37,21 +40,27 @@ pub type Order = upward | across
 // save a cut, but then one stone of each neighbor has to span it and both of its joints.
 pub type Laps = unchecked | whole_stones | every_piece
 
+// Ways to steer the search, for a caller that wants a plan and not a proof that there's none.
+pub data Settings {
+  saves_lintels: Bool = false,  // Whether to drop the moves that seem to take a lintel's stone.
+  laps: Laps = :unchecked,
+  is_thrifty: Bool = false,  // Whether to try shorter stones first, even if they take more cuts.
+}
+
+// No setting drops a plan. Thrift only changes the order of the moves.
+pub spec fn Settings.are_exhaustive(self) -> Bool { not @saves_lintels and @laps is :unchecked }
+
 pub data Request {
   courses: [Size],  // The unlaid courses to lay.
   most_cuts: Int?,  // The cuts allowed in all of those together, if there's a limit.
   order: Order,
-  saves_lintels: Bool = false,  // Whether to drop the moves that seem to take a lintel's stone.
-  laps: Laps = :unchecked,
-  // Whether to try the shorter stones first, even if they take more cuts.
-  is_thrifty: Bool = false,
+  settings: Settings = Settings {},
 }
 
 // The plan is sound, and from course `first` up it has the request's outlines, within its cuts.
 pub spec fn Request.is_met_in(self, job: Job, wall: [Outline], plan: Plan, first: Int) -> Bool {
   rules.is_sound(job, plan)
-    and not @saves_lintels
-    and @laps is :unchecked
+    and @settings.are_exhaustive()
     and 0 <= first <= job.heights.size - @courses.size
     and (every at, course in @courses {
       course == @courses[0] + at
@@ -65,7 +74,8 @@ pub spec fn Request.is_met_in(self, job: Job, wall: [Outline], plan: Plan, first
     }
 }
 
-// `found` has the stones for each course of the request. `no_way` is a proof that there are none.
+// `found` has the stones for each course of the request. `no_way` is a proof that there are none,
+// if the settings are exhaustive.
 pub type Outcome = found(List<List<Laid>>) | no_way
 
 // One way to add a stone to a row.
@@ -92,15 +102,13 @@ data Choice {
 type Search {
   job: read Job,
   order: Order,
+  settings: Settings,
   most_cuts: Int?,
   piles: List<Pile>,  // These are copies of the piles that the open rows draw on.
   rows: List<Row>,    // The open rows come first, and then their laid neighbors.
   open_count: Size,
   ruler: Ruler,
   unlaid: Unlaid = Unlaid {},
-  saves_lintels: Bool,
-  laps: Laps,
-  is_thrifty: Bool,
 }
 
 // Rough prices in steps, so that a step takes about the same time wherever it's spent.
@@ -192,14 +200,12 @@ fn Search.new(job: Job, draft: Draft, request: Request) -> Search {
   Search {
     job,
     order: request.order,
+    settings: request.settings,
     most_cuts: request.most_cuts,
     piles,
     rows,
     open_count: request.courses.size,
     ruler,
-    saves_lintels: request.saves_lintels,
-    laps: request.laps,
-    is_thrifty: request.is_thrifty,
   }
 }
 
@@ -433,7 +439,7 @@ fn Search.list_moves(self, at: Size, edit rng: Rng, edit budget: Budget) -> List
 
 // The moves with the most merit are tried first.
 fn Search.merit(self, move: Move) -> (Int, Int) {
-  (if @is_thrifty { -move.kind } else { 0 }, -move.least_cuts)
+  (if @settings.is_thrifty { -move.kind } else { 0 }, -move.least_cuts)
 }
 
 fn Search.piece_lengths(self, stone_length: Int, is_cut: Bool) -> Span {
@@ -555,7 +561,7 @@ fn Search.make(edit self, at: Size, move: Move) -> Bool {
     fits = @ruler.tie(joint.left, joint.right, @job.joint_widths())
       and @keep_clear(joint, @rows[at].below, gaps.below)
       and @keep_clear(joint, @rows[at].above, gaps.above)
-      and (@laps is :unchecked or @leave_lap(at, move, end))
+      and (@settings.laps is :unchecked or @leave_lap(at, move, end))
     if not fits { return false }
     @rows[at].joints.push(joint)
   }

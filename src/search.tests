@@ -160,7 +160,12 @@ test "a search that's run to its end finds a way where a planted wall has one" (
 fn lays_with_laps(laps: Laps, stagger: Int, stones: Str, most_cuts: Int) -> Bool {
   job = job_file.parse("length 790\ncourses 9\njoint 10 10\nkerf 4\nstagger {stagger}\n{stones}")
   var draft = Draft.new(job)
-  lay(job, edit draft, Request { courses: [0], most_cuts, order: :upward, laps })
+  lay(job, edit draft, Request {
+    courses: [0],
+    most_cuts,
+    order: :upward,
+    settings: Settings { laps },
+  })
 }
 
 test "laps keep a short stone to the ends of a course" {

@@ -120,7 +120,7 @@ spec fn Stage.fits(self, places: Places, at: Int, move: Move) -> Bool {
   (end, next) = (places.of(@marks.spans.size), places.of(@marks.spans.size + 1))
   length = end - places.of(row.next_start())
   @marks.allows(places)
-    and @laps is :unchecked
+    and @settings.laps is :unchecked
     and (if move.is_cut {
       @job.shortest_cut() <= length <= kind.length - max(@job.kerf, 1)
     } else {

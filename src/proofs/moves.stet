@@ -17,8 +17,7 @@ spec fn Row.is_like(self, other: Row) -> Bool {
 spec fn Stage.has_same_request(self, other: Stage) -> Bool {
   @job == other.job
     and @most_cuts == other.most_cuts
-    and @saves_lintels == other.saves_lintels
-    and @laps == other.laps
+    and @settings == other.settings
     and @open_count == other.open_count
     and @rows.size == other.rows.size
 }

@@ -5,8 +5,7 @@ part of search
 spec data Stage {
   job: Job,
   most_cuts: Int?,
-  saves_lintels: Bool,
-  laps: Laps,
+  settings: Settings,
   piles: List<Pile>,
   rows: List<Row>,
   open_count: Size,
@@ -17,8 +16,7 @@ spec fn Search.stage(self) -> Stage {
   Stage {
     job: @job,
     most_cuts: @most_cuts,
-    saves_lintels: @saves_lintels,
-    laps: @laps,
+    settings: @settings,
     piles: @piles,
     rows: @rows,
     open_count: @open_count,
@@ -59,8 +57,7 @@ spec fn are_staggered(
 // The goal keeps the rules, within the cuts allowed.
 spec fn Stage.accepts(self, goal: Goal) -> Bool {
   goal.courses.size == @open_count <= @rows.size
-    and not @saves_lintels
-    and @laps is :unchecked
+    and @settings.are_exhaustive()
     and (if @most_cuts is some(most) { total_cuts(@job, goal.courses) <= most } else { true })
     and (every pile in @piles { rise_in_length(pile.kinds) })
     and every at in 0..@open_count {

@@ -46,8 +46,7 @@ spec fn are_listed(row_of: Map<Int, Size>, courses: [Size]) -> Bool {
 spec fn Stage.is_start_of(self, job: Job, wall: [Outline], request: Request) -> Bool {
   @job == job
     and @most_cuts == request.most_cuts
-    and @saves_lintels == request.saves_lintels
-    and @laps == request.laps
+    and @settings == request.settings
     and @open_count == request.courses.size
     and are_set_up(job, wall, request.courses, @piles, @rows)
     and have_neighbors(job, @open_count, @rows)
