@@ -15,61 +15,70 @@ const usual_settings = Settings { saves_lintels: true }
 // Works until the draft is complete with at most `goal` cuts, or the budget is spent. A complete
 // draft stays complete, and never gains a cut.
 pub fn improve(job: Job, edit draft: Draft, goal: Int, edit rng: Rng, edit budget: Budget) {
+  if not draft.is_complete() { lay_the_rest(job, edit draft, edit rng, edit budget) }
+  if draft.is_complete() { save_cuts(job, edit draft, goal, edit rng, edit budget) }
+}
+
+// Gets the wall standing, however many cuts that takes, unless the budget is spent first.
+fn lay_the_rest(job: Job, edit draft: Draft, edit rng: Rng, edit budget: Budget) {
   var failures = 0  // The tries in a row that have failed to lay the next course.
 
   // The clearings are those since more courses were laid than ever.
   var most_laid = 0, clearings = 0
   var order = laying_order(draft)
   while not budget.is_spent() {
-    if order.first_where(course => not draft.is_laid(course)) is some(unlaid) {
-      laid = order.count(course => draft.is_laid(course))
-      if laid > most_laid {
-        most_laid = laid
-        clearings = 0
-      }
+    unlaid = order.first_where(course => not draft.is_laid(course)) else return
+    laid = order.count(course => draft.is_laid(course))
+    if laid > most_laid {
+      most_laid = laid
+      clearings = 0
+    }
 
-      courses = if failures > 0 { courses_near(draft, unlaid, edit rng) } else { [unlaid] }
-      lay_again(
-        job,
-        edit draft,
-        courses,
-        edit rng,
-        edit budget,
-        choose_settings(clearings, edit rng),
-      )
-      failures = if draft.is_laid(unlaid) { 0 } else { failures + 1 }
-      if failures > failures_before_clearing {
-        clear_around(job, edit draft, unlaid, edit rng)
-        failures = 0
-        clearings += 1
+    courses = if failures > 0 { courses_near(draft, unlaid, edit rng) } else { [unlaid] }
+    settings = remedy_after(clearings).settings(edit rng)
+    lay_again(job, edit draft, courses, edit rng, edit budget, settings)
+    failures = if draft.is_laid(unlaid) { 0 } else { failures + 1 }
+    if failures > failures_before_clearing {
+      clear_around(job, edit draft, unlaid, edit rng)
+      failures = 0
+      clearings += 1
 
-        // Its neighbors would only take the room for its lintels again, if they went first.
-        if draft.outlines[unlaid].has_lintels() { order.sort_by(course => course != unlaid) }
-      }
-    } else {
-      if draft.cut_count() <= goal { return }
-      with_cuts = draft.all_courses().filter(course => draft.cuts_in(course) > 0)
-      focus = rng.choice(with_cuts) else panic("a draft above its goal has a cut")
-      lay_again(job, edit draft, courses_near(draft, focus, edit rng), edit rng, edit budget)
+      // Its neighbors would only take the room for its lintels again, if they went first.
+      if draft.outlines[unlaid].has_lintels() { order.sort_by(course => course != unlaid) }
     }
   }
 }
 
-// Says how to lay the next course. No one way suits every wall that's stuck, and each takes a spell
-// of tries to show whether it helps, so three ways take turns. The first is to go on saving cuts as
-// before.
-fn choose_settings(clearings: Int, edit rng: Rng) -> Settings {
-  way = (clearings / clearings_per_spell) % 3
-  if way == 0 { return usual_settings }
-
-  // A short piece may have left the neighbors no room for a joint. But some walls need one, as
-  // between two lintels, so each rule gets its tries.
-  laps = Laps.all[rng.below(Laps.all.size)]
-
-  // Thrift frees the long stones that were spent on saving cuts, but it wastes stone, which may be
-  // what's short.
-  Settings { ..usual_settings, laps, is_thrifty: way == 1 }
+// Keeps laying a few courses again near one that has a cut. The draft has to be complete.
+fn save_cuts(job: Job, edit draft: Draft, goal: Int, edit rng: Rng, edit budget: Budget) {
+  while not budget.is_spent() and draft.cut_count() > goal {
+    with_cuts = draft.all_courses().filter(course => draft.cuts_in(course) > 0)
+    focus = rng.choice(with_cuts) else panic("a draft above its goal has a cut")
+    lay_again(job, edit draft, courses_near(draft, focus, edit rng), edit rng, edit budget)
+  }
 }
+
+// What to try on a wall that's stuck. No one remedy suits every wall, and each takes a spell of
+// tries to show whether it helps, so they take turns in this order.
+type Remedy = carry_on | laps_and_thrift | laps_alone
+
+fn remedy_after(clearings: Int) -> Remedy {
+  Remedy.all[(clearings / clearings_per_spell) % Remedy.all.size]
+}
+
+// Thrift frees the long stones that were spent on saving cuts, but it wastes stone, which may be
+// what's short.
+fn Remedy.settings(self, edit rng: Rng) -> Settings {
+  match self {
+    :carry_on => usual_settings
+    :laps_and_thrift => Settings { ..usual_settings, laps: pick_laps(edit rng), is_thrifty: true }
+    :laps_alone => Settings { ..usual_settings, laps: pick_laps(edit rng) }
+  }
+}
+
+// A short piece may have left the neighbors no room for a joint. But some walls need one, as
+// between two lintels, so each rule gets its tries.
+fn pick_laps(edit rng: Rng) -> Laps { Laps.all[rng.below(Laps.all.size)] }
 
 // A lintel leaves little choice of where its joints go, so its course comes first and the others
 // spread out from it. With no lintels, it's from the bottom up.
@@ -156,16 +165,27 @@ fn lay_again(
   }
 }
 
+// A generous price for one stone, in steps. The search lists a few moves for each kind of stone in
+// the pile, and has some other work that doesn't grow with the pile. These needn't be exact, but
+// changing one changes which plans are printed.
+const steps_per_kind = 50
+const steps_per_stone = 500
+
+// This has to be under a half. Otherwise the rare long searches would take nearly all the steps.
+const doubling_chance = 0.4
+
 // The steps to allow one search. A search that goes wrong early seldom recovers, so most get little
-// more than it takes to lay the courses once. Half as many get twice that, and so on.
+// more than it takes to lay the courses once. Fewer get twice that, fewer still four times, and so
+// on.
 fn patience(job: Job, draft: Draft, courses: [Size], edit rng: Rng) -> Int {
   once = courses.sum(course => {
     kinds = draft.piles[draft.pile_of[course]].kinds
-    stone_count = 1 + job.length / kinds[kinds.size / 2].length
-    stone_count * 50 * (kinds.size + 10)
+    typical_length = kinds[kinds.size / 2].length
+    stone_count = 1 + job.length / typical_length
+    stone_count * (steps_per_stone + steps_per_kind * kinds.size)
   })
 
   var steps = once
-  while rng.chance(0.4) { steps *= 2 }
+  while rng.chance(doubling_chance) { steps *= 2 }
   steps
 }
