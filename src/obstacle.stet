@@ -20,7 +20,7 @@ pub type Obstacle =
 // A course has no stone that's `needed` long.
 pub data Lack { course: Size, needed: Int, longest: Length }
 
-// `empty` is the job's draft with nothing laid.
+// Returns the first of the reasons that applies. `empty` is the job's draft with nothing laid.
 pub fn find_obvious(job: Job, empty: Draft) -> Obstacle? {
   proved require empty.is_untouched(job)
 
@@ -59,80 +59,14 @@ pub fn find_obvious(job: Job, empty: Draft) -> Obstacle? {
 
   // The job lacks both stones, and no other stock builds this wall without one of them.
   claim if result is :cannot_bridge(one, other) {
-    one.holds(job) and other.holds(job) and every lots: List<Lot> {
-      restocked = Job { ..job, lots }
-      if one.holds(restocked) and other.holds(restocked) { rules.has_no_plan(restocked) }
-    }
+    one.holds(job) and other.holds(job) and needs_either(job, one, other)
   }
 
-  if find_missing_lintel(job, empty) is some(reason) { return reason }
-  if lintel_shortage.find_shortage(job) is some(shortage) { return :too_few_lintels(shortage) }
-
-  for pile in empty.piles {
-    shortfall = shortfall_of(job, empty.outlines, pile)
-    if shortfall > 0 {
-      prove every plan: Plan { not rules.is_sound(job, plan) } by {
-        if rules.is_sound(job, plan) {
-          stock.wall_is_covered(job, empty.outlines, plan, pile.height)
-        }
-      }
-
-      return :too_little_stone(pile.height, shortfall)
-    }
-  }
-
-  for pile in empty.piles {
-    needed = stones_needed(job, empty.outlines, pile)
-    on_hand = pile.kinds.sum(kind => kind.free)
-    if on_hand < needed {
-      prove on_hand == total_worth(pile.kinds, :each_stone)
-      prove every plan: Plan { not rules.is_sound(job, plan) } by {
-        if rules.is_sound(job, plan) { stock.stock_suffices(job, plan, :each_stone, pile.height) }
-      }
-
-      return :too_few_stones(pile.height, needed, on_hand)
-    }
-  }
-
-  longest = empty.pile_of.map(pile => {
-    empty.piles[pile].kinds.last()?.length else panic("an empty pile has too little stone")
-  })
-
-  for upper in 1..longest.size {
-    // An opening may spare a course the joints that this reason counts on.
-    if not (empty.outlines[upper - 1].is_unbroken() and empty.outlines[upper].is_unbroken()) {
-      continue
-    }
-
-    for (course, neighbor) in [(upper - 1, upper), (upper, upper - 1)] {
-      if cannot_bridge(job, longest[course], longest[neighbor]) {
-        (needed, or_else) = lengths_needed(job, longest[course], longest[neighbor])
-        prove rules.is_unbroken(job, course) and rules.is_unbroken(job, neighbor)
-        one = Lack { course, needed, longest: longest[course] }
-        other = Lack { course: neighbor, needed: or_else, longest: longest[neighbor] }
-        proof longest_is_last(job, empty.outlines, empty.piles[empty.pile_of[course]], needed - 1)
-        proof longest_is_last(
-          job,
-          empty.outlines,
-          empty.piles[empty.pile_of[neighbor]],
-          or_else - 1,
-        )
-        prove every lots: List<Lot> {
-          restocked = Job { ..job, lots }
-          if one.holds(restocked) and other.holds(restocked) { rules.has_no_plan(restocked) }
-        } by {
-          restocked = Job { ..job, lots }
-          if one.holds(restocked) and other.holds(restocked) {
-            no_plan_bridges(restocked, course, neighbor, needed - 1, or_else - 1)
-          }
-        }
-
-        return :cannot_bridge(one, other)
-      }
-    }
-  }
-
-  none
+  find_missing_lintel(job, empty)
+    else find_too_few_lintels(job)
+    else find_too_little_stone(job, empty)
+    else find_too_few_stones(job, empty)
+    else find_unbridged_joint(job, empty)
 }
 
 // Names the job's first opening whose lintel no stone is long enough for.
@@ -159,6 +93,100 @@ fn find_missing_lintel(job: Job, empty: Draft) -> Obstacle? {
       proof no_plan_has_lintel(job, opening, pile.height, needed)
       proof outline.no_lintel_is_shorter(job, opening)
       return :no_lintel(opening, pile.height, needed)
+    }
+  }
+
+  none
+}
+
+fn find_too_few_lintels(job: Job) -> Obstacle? {
+  :too_few_lintels(try lintel_shortage.find_shortage(job))
+}
+
+// Names the first pile whose stones can't cover their courses.
+fn find_too_little_stone(job: Job, empty: Draft) -> Obstacle? {
+  proved require empty.is_untouched(job)
+  claim if result is some(reason) {
+    rules.has_no_plan(job)
+      and reason is :too_little_stone(height, shortfall)
+      and is_shortfall(job, empty.outlines, height, shortfall)
+      and shortfall > 0
+  }
+
+  for pile in empty.piles {
+    shortfall = shortfall_of(job, empty.outlines, pile)
+    if shortfall > 0 {
+      prove every plan: Plan { not rules.is_sound(job, plan) } by {
+        if rules.is_sound(job, plan) {
+          stock.wall_is_covered(job, empty.outlines, plan, pile.height)
+        }
+      }
+
+      return :too_little_stone(pile.height, shortfall)
+    }
+  }
+
+  none
+}
+
+// Names the first pile that has fewer stones than its courses take.
+fn find_too_few_stones(job: Job, empty: Draft) -> Obstacle? {
+  proved require empty.is_untouched(job)
+  claim if result is some(reason) {
+    rules.has_no_plan(job)
+      and reason is :too_few_stones(height, needed, on_hand)
+      and on_hand == stock.on_hand(job, :each_stone, height)
+      and on_hand < needed
+  }
+
+  for pile in empty.piles {
+    needed = stones_needed(job, empty.outlines, pile)
+    on_hand = pile.kinds.sum(kind => kind.free)
+    if on_hand < needed {
+      prove on_hand == total_worth(pile.kinds, :each_stone)
+      prove every plan: Plan { not rules.is_sound(job, plan) } by {
+        if rules.is_sound(job, plan) { stock.stock_suffices(job, plan, :each_stone, pile.height) }
+      }
+
+      return :too_few_stones(pile.height, needed, on_hand)
+    }
+  }
+
+  none
+}
+
+// Names the lowest two neighbors whose stones are too short to stagger their joints. No pile may be
+// empty, so this comes after `find_too_little_stone`.
+fn find_unbridged_joint(job: Job, empty: Draft) -> Obstacle? {
+  proved require empty.is_untouched(job)
+  claim if result is some(reason) {
+    rules.has_no_plan(job)
+      and reason is :cannot_bridge(one, other)
+      and one.holds(job)
+      and other.holds(job)
+      and needs_either(job, one, other)
+  }
+
+  longest = empty.pile_of.map(pile => {
+    empty.piles[pile].kinds.last()?.length else panic("an empty pile has too little stone")
+  })
+
+  for upper in 1..longest.size {
+    // An opening may spare a course the joints that this reason counts on.
+    if not (empty.outlines[upper - 1].is_unbroken() and empty.outlines[upper].is_unbroken()) {
+      continue
+    }
+
+    for (course, neighbor) in [(upper - 1, upper), (upper, upper - 1)] {
+      if not cannot_bridge(job, longest[course], longest[neighbor]) { continue }
+
+      (needed, or_else) = lengths_needed(job, longest[course], longest[neighbor])
+      one = Lack { course, needed, longest: longest[course] }
+      other = Lack { course: neighbor, needed: or_else, longest: longest[neighbor] }
+      proof longest_is_last(job, empty.outlines, empty.piles[empty.pile_of[course]], needed - 1)
+      proof longest_is_last(job, empty.outlines, empty.piles[empty.pile_of[neighbor]], or_else - 1)
+      proof no_stock_bridges(job, one, other)
+      return :cannot_bridge(one, other)
     }
   }
 
@@ -201,6 +229,14 @@ spec fn is_shortfall(job: Job, outlines: [Outline], height: Int, shortfall: Int)
 
 spec fn Lack.holds(self, job: Job) -> Bool {
   job.heights.get(@course) is some(height) and stock.on_hand(job, :beyond(@needed - 1), height) == 0
+}
+
+// No stock that lacks both of these stones builds the wall.
+spec fn needs_either(job: Job, one: Lack, other: Lack) -> Bool {
+  every lots: List<Lot> {
+    restocked = Job { ..job, lots }
+    if one.holds(restocked) and other.holds(restocked) { rules.has_no_plan(restocked) }
+  }
 }
 
 // How much of their courses the stones leave open. `spare` counts one joint fewer than stones in

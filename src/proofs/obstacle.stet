@@ -179,3 +179,21 @@ proof fn no_plan_bridges(job: Job, c: Int, n: Int, longest: Length, neighbors_lo
     }
   }
 }
+
+proof fn no_stock_bridges(job: Job, one: Lack, other: Lack) {
+  require other.course == one.course - 1 or other.course == one.course + 1
+  require rules.is_unbroken(job, one.course), rules.is_unbroken(job, other.course)
+  require 1 < one.needed <= job.length, 1 < other.needed <= job.length
+  require cannot_bridge(job, one.needed - 1, other.needed - 1)
+  claim needs_either(job, one, other)
+
+  prove every lots: List<Lot> {
+    restocked = Job { ..job, lots }
+    if one.holds(restocked) and other.holds(restocked) { rules.has_no_plan(restocked) }
+  } by {
+    restocked = Job { ..job, lots }
+    if one.holds(restocked) and other.holds(restocked) {
+      no_plan_bridges(restocked, one.course, other.course, one.needed - 1, other.needed - 1)
+    }
+  }
+}
