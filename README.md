@@ -196,5 +196,5 @@ also tried with no short pieces in its middle, and with the shortest stones firs
 src/plain_stock.stet picks the stones for the second search.
 
 The claims about the verdict and the joints are on `solve`, in src/planner.stet. Each part that
-rules plans out claims that it rules out no sound one, and the lemmas for that are in src/proofs/
-and src/stock.stet. Rework needs no proof, since its plans go through the check.
+rules plans out claims that it rules out no sound one, and the lemmas for that are in src/proofs/.
+ Rework needs no proof, since its plans go through the check.

@@ -2,7 +2,7 @@
 import ./job { Job, Length, Lot }
 import ./outline { Outline, describe, outlines_of }
 import ./plan { Piece, Plan, Stone }
-import ./stock { Measure }
+import ./proofs/stock { Measure }
 
 // All the stones of one length in a pile. The search doesn't tell them apart.
 pub data Kind { length: Length, free: Int }
@@ -32,19 +32,19 @@ pub spec fn total_worth(kinds: [Kind], measure: Measure) -> Int {
   kinds.sum(kind => kind.free * stock.worth(measure, kind.length))
 }
 
-pub spec fn rise_in_length(kinds: [Kind]) -> Bool {
+pub spec fn have_distinct_sorted_lengths(kinds: [Kind]) -> Bool {
   every j in 0..kinds.size {
     every i in 0..j { kinds[i].length < kinds[j].length }
   }
 }
 
-pub spec fn are_in_order(kinds: [Kind]) -> Bool {
-  rise_in_length(kinds) and every kind in kinds { kind.free > 0 }
+pub spec fn are_sorted_and_on_hand(kinds: [Kind]) -> Bool {
+  have_distinct_sorted_lengths(kinds) and every kind in kinds { kind.free > 0 }
 }
 
 // The pile has just the stones of its height from these lots, for the job's courses of that height.
 pub spec fn Pile.holds(self, job: Job, outlines: [Outline], lots: [Lot]) -> Bool {
-  are_in_order(@kinds)
+  are_sorted_and_on_hand(@kinds)
     and (every measure: Measure {
       total_worth(@kinds, measure) == lots.sum(lot => stock.lot_worth(measure, @height, lot))
     })
@@ -110,8 +110,8 @@ pub fn Draft.new(job: Job) -> Draft {
 
 // Adds a lot whose stones are at least as long as any on the pile.
 fn Pile.add(edit self, job: Job, lot: Lot) {
-  proved require are_in_order(@kinds), every kind in @kinds { kind.length <= lot.length }
-  claim are_in_order(@kinds) and every kind in @kinds { kind.length <= lot.length }
+  proved require are_sorted_and_on_hand(@kinds), every kind in @kinds { kind.length <= lot.length }
+  claim are_sorted_and_on_hand(@kinds) and every kind in @kinds { kind.length <= lot.length }
   claim @height == old @height
   claim @spare == old @spare + lot.count * stock.worth(stock.cover(job), lot.length)
   claim every measure: Measure {

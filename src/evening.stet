@@ -3,7 +3,7 @@
 // It works on ranges of positions and of widths, and never tries them one by one, so a finer unit
 // costs little. It takes no budget, since the result has to be even at any effort.
 import ./job { Job, max_number }
-import ./outline { are_rising, encloses, has_joint, has_joints_in, stretch_at }
+import ./outline { encloses, has_joint, has_joints_in, have_sorted_ends, stretch_at }
 import ./plan { Piece, Plan }
 import ./rules
 import ./span { Span, covers, exactly }
@@ -42,7 +42,7 @@ data Course {
 }
 
 fn Course.new(job: Job, plan: Plan, c: Size) -> Course {
-  claim result.pieces == plan.courses[c] and are_rising(result.slots)
+  claim result.pieces == plan.courses[c] and have_sorted_ends(result.slots)
   claim every other: List<Piece> {
     if rules.is_alternative(job, plan, c, other) {
       result.allows(other) and result.spread_in(other) == rules.spread(job, c, other)
@@ -96,7 +96,7 @@ fn bans_around(job: Job, c: Int, pieces: [Piece]) -> List<Span> {
   var bans = List<Span>()
   if job.stagger == 0 { return bans }
   for i in 1..pieces.size {
-    if not rules.check_joint(job, c, pieces, i) { continue }
+    if not rules.has_joint_before(job, c, pieces, i) { continue }
     bans.push(Span { low: pieces[i - 1].end - job.stagger, high: pieces[i].start + job.stagger })
   }
 
@@ -130,7 +130,9 @@ fn spread_of(job: Job, c: Int, pieces: [Piece]) -> Int {
       .filter(j => rules.is_joint(job, c, pieces, j))
       .map(j => pieces[j].start - pieces[j - 1].end)
 
-    if rules.check_joint(job, c, pieces, i) { widths.push(pieces[i].start - pieces[i - 1].end) }
+    if rules.has_joint_before(job, c, pieces, i) {
+      widths.push(pieces[i].start - pieces[i - 1].end)
+    }
   }
 
   (widths.max() else 0) - (widths.min() else 0)
@@ -138,7 +140,7 @@ fn spread_of(job: Job, c: Int, pieces: [Piece]) -> Int {
 
 // Lays the course with at most this spread, if that's possible.
 fn Course.lay_with_spread(self, spread: Int) -> List<Piece>? {
-  proved require are_rising(@slots)
+  proved require have_sorted_ends(@slots)
   claim if result is some(laid) { rules.has_same_pieces(laid, @pieces) }
   claim every other: List<Piece> {
     if @allows(other) and @spread_in(other) <= spread { result is not none }
@@ -173,7 +175,7 @@ fn Course.lay_with_spread(self, spread: Int) -> List<Piece>? {
 // that any of them would allow usually rules out the whole range. If it doesn't, the range is
 // split.
 fn Course.lay_with_thinnest(self, thinnest: Span, spread: Int) -> List<Piece>? {
-  proved require are_rising(@slots)
+  proved require have_sorted_ends(@slots)
   claim if result is some(laid) { rules.has_same_pieces(laid, @pieces) }
   claim every other: List<Piece> {
     if @allows(other) and @spread_in(other) <= spread and thinnest.has(@thinnest_joint(other)) {
@@ -203,7 +205,7 @@ fn Course.lay_with_thinnest(self, thinnest: Span, spread: Int) -> List<Piece>? {
 // Returns where each piece could start, given the pieces to its left and joints of these widths.
 // Returns none if the last one can't then end with the wall.
 fn Course.find_starts(self, widths: Span) -> List<List<Span>>? {
-  proved require are_rising(@slots)
+  proved require have_sorted_ends(@slots)
   claim every other: List<Piece> {
     if @allows(other) and has_joints_in(@stretches, other, widths.low, widths.high) {
       result is not none
@@ -242,7 +244,7 @@ fn Course.find_starts(self, widths: Span) -> List<List<Span>>? {
 // Returns where the next piece could start, after one of this length and a joint or an opening.
 // With loose enough joints, a piece could be on either side of an opening.
 fn Course.starts_after(self, starts: [Span], length: Int, widths: Span) -> List<Span> {
-  proved require are_rising(@slots)
+  proved require have_sorted_ends(@slots)
   claim every from: Int, to: Int {
     every k in 0..@stretches.size {
       if covers(starts, from) and @leads(k, from, length, widths, to) { covers(result, to) }
@@ -257,7 +259,7 @@ fn Course.starts_after(self, starts: [Span], length: Int, widths: Span) -> List<
 
 // Like `starts_after`, for one span of starts.
 fn Course.add_starts(self, edit next: List<Span>, start: Span, length: Int, widths: Span) {
-  proved require are_rising(@slots)
+  proved require have_sorted_ends(@slots)
   claim keeps_covering(old next, next)
   claim every from: Int, to: Int {
     every k in 0..@stretches.size {
@@ -285,7 +287,7 @@ fn Course.add_starts(self, edit next: List<Span>, start: Span, length: Int, widt
 
 // Adds the right edges of the joints that begin in `ends`, and stop short of `limit`.
 fn Course.add_joints(self, edit edges: List<Span>, ends: Span, widths: Span, limit: Int) {
-  proved require are_rising(@slots)
+  proved require have_sorted_ends(@slots)
   claim keeps_covering(old edges, edges)
   claim every left: Int, right: Int {
     if ends.has(left) and right < limit and fits(@slots, widths, left, right) {

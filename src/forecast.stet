@@ -2,9 +2,9 @@
 //
 // No stone crosses an opening, so each stretch has an outlook of its own, and their cuts add up.
 import ./budget { Budget }
-import ./job { Job, Length }
+import ./job { Job, Length, are_shortest_first }
 import ./outline { first_in, has_joint, stretch_at }
-import ./outlook { Outlook, can_make, is_joint, is_rising, run_rightward }
+import ./outlook { Outlook, are_disjoint_rightward, can_make, is_joint }
 import ./plan { Piece }
 import ./rules { cuts_in }
 import ./span { Span, exactly }
@@ -36,8 +36,8 @@ pub spec fn can_lay(
   slots: [Span],
   course: [Piece],
 ) -> Bool {
-  is_rising(lengths)
-    and run_rightward(slots)
+  are_shortest_first(lengths)
+    and are_disjoint_rightward(slots)
     and outline.fill(stretches, course)
     and (every piece in course { can_make(job, lengths, piece) })
     and every i in 1..course.size {

@@ -9,6 +9,13 @@ pub type Length = Int where 1 <= it <= max_number
 pub type Width = Int where 0 <= it <= max_number
 pub type Count = Int where 1 <= it <= max_number
 
+// Neighbors may be equal.
+pub spec fn are_shortest_first(lengths: [Int]) -> Bool {
+  every j in 0..lengths.size {
+    every i in 0..j { lengths[i] <= lengths[j] }
+  }
+}
+
 // Stones of one size, from one line of the job.
 pub data Lot { length: Length, height: Length, count: Count }
 

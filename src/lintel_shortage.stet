@@ -3,11 +3,11 @@
 //
 // One stone may carry several openings, so counting openings would rule out walls that have a plan.
 import ./budget { Budget }
-import ./job { Job, Length, Lot, Opening, Width }
+import ./job { Job, Length, Lot, Opening, Width, are_shortest_first }
 import ./outline { Lintel, lintel_for, lintel_length, lintel_start, next_jamb, outlines_of }
 import ./plan { Piece, Plan }
+import ./proofs/stock
 import ./rules
-import ./stock
 
 part proofs/lintel_shortage
 
@@ -58,7 +58,7 @@ pub fn find_shortage(job: Job) -> ProvenShortage? {
 
 // Names the longest length that's short, and then the smallest height.
 fn longest_shortage(all_lintels: [Lintel], all_lots: [Lot]) -> ProvenShortage? {
-  proved require run_rightward(all_lintels), rise_in_length(all_lots)
+  proved require are_by_course_then_end(all_lintels), are_sorted_by_length(all_lots)
   proved require every lintel in all_lintels { lintel.span.low < lintel.span.high }
   claim if result is some(shortage) { shortage.follows_from(all_lintels, all_lots) }
 
@@ -82,9 +82,9 @@ fn longest_shortage(all_lintels: [Lintel], all_lots: [Lot]) -> ProvenShortage? {
 
 // Lists the lintels of this height that are at least this long, each of them once.
 fn lintels_to_count(all_lintels: [Lintel], height: Int, length: Int) -> List<Lintel> {
-  proved require run_rightward(all_lintels)
+  proved require are_by_course_then_end(all_lintels)
   spec counted = all_lintels.filter(lintel => is_counted(lintel, height, length))
-  claim run_rightward(result) and result.size <= counted.size
+  claim are_by_course_then_end(result) and result.size <= counted.size
   claim every lintel in result { counted.has(lintel) }
 
   var lintels = all_lintels.filter(lintel => lintel.height == height and lintel.length() >= length)
@@ -93,13 +93,17 @@ fn lintels_to_count(all_lintels: [Lintel], height: Int, length: Int) -> List<Lin
 }
 
 fn lots_of(job: Job) -> List<Lot> {
-  claim is_permutation(result, job.lots) and result.sorted(lot_precedes) and rise_in_length(result)
+  claim is_permutation(result, job.lots)
+    and result.sorted(lot_precedes)
+    and are_sorted_by_length(result)
 
   job.lots.sorted_by(lot => (lot.length, lot.height, lot.count))
 }
 
 fn lintels_of(job: Job) -> List<Lintel> {
-  claim has_courses_over(job) and is_permutation(result, lintels_in(job)) and run_rightward(result)
+  claim has_courses_over(job)
+    and is_permutation(result, lintels_in(job))
+    and are_by_course_then_end(result)
   claim result.sorted(lintel_precedes)
 
   with_bearings = job.openings.filter(opening => opening.bearing is not none)
@@ -112,7 +116,7 @@ fn lintels_of(job: Job) -> List<Lintel> {
 
 // Lists each stone's length.
 fn lengths_of(lots: [Lot]) -> List<Int> {
-  proved require rise_in_length(lots)
+  proved require are_sorted_by_length(lots)
   claim lists_stones(lots, result)
 
   var stones = List<Int>()
@@ -127,8 +131,8 @@ fn lengths_of(lots: [Lot]) -> List<Int> {
 
 // How many stones there are, once enough of this length have been added to carry the lintels.
 fn stones_needed(lintels: [Lintel], on_hand: [Int], length: Int, edit budget: Budget) -> Int {
-  proved require run_rightward(lintels),
-    are_rising(on_hand),
+  proved require are_by_course_then_end(lintels),
+    are_shortest_first(on_hand),
     every stone in on_hand { stone >= length }
   claim result <= max(lintels.size, on_hand.size)
   claim result == on_hand.size or take_at_least(lintels, on_hand, length, result)
@@ -136,7 +140,7 @@ fn stones_needed(lintels: [Lintel], on_hand: [Int], length: Int, edit budget: Bu
   var stones = copy on_hand
   while stones.size < lintels.size and not may_carry(lintels, stones, edit budget) {
     // Only stones of this length are added, and each only once fewer are known to be too few.
-    invariant are_rising(stones) and tops_up(stones, on_hand, length)
+    invariant are_shortest_first(stones) and tops_up(stones, on_hand, length)
     invariant stones.size == on_hand.size or take_at_least(lintels, on_hand, length, stones.size)
 
     proof one_more_is_needed(lintels, on_hand, length, stones)
@@ -149,7 +153,7 @@ fn stones_needed(lintels: [Lintel], on_hand: [Int], length: Int, edit budget: Bu
 // Returns false if the stones can't carry the lintels, however they're shared. Once the budget is
 // spent, it takes every stone to be as long as the longest.
 fn may_carry(lintels: [Lintel], stones: [Int], edit budget: Budget) -> Bool {
-  proved require run_rightward(lintels), are_rising(stones)
+  proved require are_by_course_then_end(lintels), are_shortest_first(stones)
   claim result or not can_carry(lintels, stones)
 
   if lintels.is_empty() { return true }

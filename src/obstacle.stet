@@ -1,11 +1,11 @@
 // Why a wall can't be built, and the reasons that can be seen without a search.
-import ./draft { Draft, Kind, Pile, are_in_order, total_worth }
+import ./draft { Draft, Kind, Pile, are_sorted_and_on_hand, total_worth }
 import ./job { Job, Length, Lot, Opening }
 import ./lintel_shortage { ProvenShortage }
 import ./outline { Outline, cover_of, describe, first_in, length_of, lintel_length, needs_lintel }
 import ./plan { Piece, Plan }
+import ./proofs/stock
 import ./rules
-import ./stock
 
 part proofs/obstacle
 
@@ -287,7 +287,7 @@ fn stones_needed(job: Job, outlines: [Outline], pile: Pile) -> Int {
 }
 
 fn fewest_stones_in_course(job: Job, kinds: [Kind], shape: Outline) -> Int {
-  proved require are_in_order(kinds)
+  proved require are_sorted_and_on_hand(kinds)
   claim every course: List<Piece> {
     if is_made_of(job, kinds, shape, course) { result <= course.size }
   }
@@ -315,7 +315,7 @@ fn fewest_stones_in_course(job: Job, kinds: [Kind], shape: Outline) -> Int {
 
 // How many stones a stretch takes, even if it gets the longest ones and the thickest joints.
 fn fewest_stones(job: Job, kinds: [Kind], length: Length) -> Int {
-  proved require are_in_order(kinds)
+  proved require are_sorted_and_on_hand(kinds)
   claim result == 0 or any kind in kinds { fall_short(job, kinds, length, result - 1, kind.length) }
 
   var uncovered = job.cover(length), count = 0

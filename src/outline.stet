@@ -55,7 +55,8 @@ pub spec fn encloses(rooms: [Span], left: Int, right: Int) -> Bool {
   any room in rooms { room.low <= left and right <= room.high }
 }
 
-pub spec fn are_rising(rooms: [Span]) -> Bool {
+// Neither end of a span is to the left of the same end of an earlier one. They may overlap.
+pub spec fn have_sorted_ends(rooms: [Span]) -> Bool {
   every j in 0..rooms.size {
     every i in 0..j {
       rooms[i].low <= rooms[j].low and rooms[i].high <= rooms[j].high
@@ -75,7 +76,7 @@ spec fn Outline.is_drawn_from(self, job: Job, c: Int) -> Bool {
 }
 
 spec fn are_rooms(job: Job, c: Int, rooms: [Span]) -> Bool {
-  are_rising(rooms)
+  have_sorted_ends(rooms)
     and (every room in rooms { is_allowed(job, c, room.low, room.high) })
     and every left: Int, right: Int {
       if 0 <= left <= right <= max_number and is_allowed(job, c, left, right) {
@@ -164,7 +165,7 @@ pub spec fn Outline.is_filled_by(self, job: Job, course: [Piece]) -> Bool {
     and course[course.size - 1].end == job.length
     and (every piece in course { rules.comes_from_stock(job, @height, piece) })
     and has_joints_in(@stretches, course, job.thinnest_joint, job.thickest_joint)
-    and are_rising(@rooms)
+    and have_sorted_ends(@rooms)
     and keeps_to(@stretches, @rooms, course)
 }
 
@@ -345,7 +346,7 @@ pub fn bans_in(job: Job, c: Size) -> List<Span> {
 // Returns what the bans leave, from left to right. The last room runs past the wall.
 pub fn rooms_between(bans: [Span]) -> List<Span> {
   proved require every ban in bans { ban.low <= max_number }
-  claim are_rising(result) and every room in result { avoids(bans, room.low, room.high) }
+  claim have_sorted_ends(result) and every room in result { avoids(bans, room.low, room.high) }
   claim every left: Int, right: Int {
     if 0 <= left <= right <= max_number and avoids(bans, left, right) {
       encloses(result, left, right)
@@ -355,7 +356,7 @@ pub fn rooms_between(bans: [Span]) -> List<Span> {
   var rooms = List<Span>(), low = 0
   sorted = bans.sorted_by(each => each.low)
   for at, ban in sorted {
-    invariant are_rising(rooms) and every room in rooms {
+    invariant have_sorted_ends(rooms) and every room in rooms {
       at > 0 and room.low <= low and room.high <= sorted[at - 1].low
     }
 

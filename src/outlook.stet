@@ -7,7 +7,7 @@
 // worked out from the right end, where it matters most, for only a share of the search's
 // steps. Further left than that, it supposes that a stone can start anywhere.
 import ./budget { Budget }
-import ./job { Job, Length, max_number }
+import ./job { Job, Length, are_shortest_first, max_number }
 import ./plan { Piece }
 import ./rules { cuts_in, is_sawn }
 import ./span { Span, covers, exactly }
@@ -17,7 +17,7 @@ part proofs/outlook
 // `starts[n]` is where a stone can start if the stretch is to be finished with at most n cuts. Its
 // spans are apart, and run from right to left.
 pub type Outlook { starts: List<List<Span>> = [] }
-  claim every spans in @starts { run_leftward(spans) }
+  claim every spans in @starts { are_disjoint_leftward(spans) }
 
 // Where stones can start and end, with some number of cuts.
 data Reach { starts: List<Span>, ends: List<Span> }
@@ -122,7 +122,8 @@ fn walk_left(
   edit budget: Budget,
 ) -> Reach {
   claim if succeeds {
-    run_leftward(result.starts) and result.is_closed(job, stretch, lengths, slots, cut_starts)
+    are_disjoint_leftward(result.starts)
+      and result.is_closed(job, stretch, lengths, slots, cut_starts)
   }
 
   var reach = Reach { starts: [], ends: [exactly(stretch.high)] }
@@ -160,9 +161,9 @@ fn walk_left(
 
 // Adds a span that's to the left of all the others, and joins it to the last if they touch.
 fn add_leftmost(edit spans: List<Span>, span: Span) {
-  proved require run_leftward(spans), span.low <= span.high
+  proved require are_disjoint_leftward(spans), span.low <= span.high
   proved require if spans.last() is some(last) { span.high < last.low }
-  claim run_leftward(spans)
+  claim are_disjoint_leftward(spans)
     and spans.last() is some(last)
     and last.low == span.low
     and last.high
@@ -201,7 +202,8 @@ fn cross_joints(
 
   first = slots.partition_point(each => each.high < starts.low)
   for at, slot in slots[first..] {
-    invariant has_joints(job, slots[..first + at], [starts], all_ends) or not run_rightward(slots)
+    invariant has_joints(job, slots[..first + at], [starts], all_ends)
+      or not are_disjoint_rightward(slots)
 
     if slot.low > starts.high { break }
     ends = starts.within(slot).minus(job.joint_widths()).within(slot)
@@ -215,7 +217,7 @@ fn cross_joints(
 fn push_starts(edit waiting: Heap<Span>, ends: Span, lengths: [Length], edit budget: Budget) {
   proved require is_queued(waiting)
   claim has_gained(old waiting, waiting, ends.high)
-  claim if is_rising(lengths) {
+  claim if are_shortest_first(lengths) {
     every end: Int {
       every length in lengths {
         if ends.has(end) { covers(waiting.items(), end - length) }
@@ -227,7 +229,7 @@ fn push_starts(edit waiting: Heap<Span>, ends: Span, lengths: [Length], edit bud
   var run = ends.minus(exactly(lengths[0]))
   for at, length in lengths[1..] {
     invariant has_gained(old waiting, waiting, ends.high) and run.high <= ends.high
-    invariant if is_rising(lengths) {
+    invariant if are_shortest_first(lengths) {
       run.low == ends.low - lengths[at] and run.high >= ends.high - lengths[at] and every end: Int {
         every done in lengths[..at + 1] {
           if ends.has(end) { covers(waiting.items(), end - done) or run.has(end - done) }

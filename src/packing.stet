@@ -5,11 +5,11 @@
 // the order of a course's stones doesn't matter, and there's far less to search. Courses that have
 // an opening are left out.
 import ./budget { Budget }
-import ./draft { Kind, are_in_order, total_worth }
+import ./draft { Kind, are_sorted_and_on_hand, total_worth }
 import ./job { Job }
 import ./plan { Piece, Plan }
+import ./proofs/stock { Measure }
 import ./rules
-import ./stock { Measure }
 
 part proofs/packing
 
@@ -37,7 +37,7 @@ pub spec fn limits_uncut(job: Job, height: Int, most: Int) -> Bool {
 
 // These are all the job's stones of this height.
 pub spec fn are_all_of(job: Job, height: Int, kinds: [Kind]) -> Bool {
-  kinds.size <= 1 << 48 and are_in_order(kinds) and every measure: Measure {
+  kinds.size <= 1 << 48 and are_sorted_and_on_hand(kinds) and every measure: Measure {
     total_worth(kinds, measure) == stock.on_hand(job, measure, height)
   }
 }

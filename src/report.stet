@@ -4,8 +4,8 @@ import ./job { Job }
 import ./obstacle { Obstacle }
 import ./plan { Piece, Plan, Stone }
 import ./planner { Verdict }
+import ./proofs/stock
 import ./rules
-import ./stock
 
 pub fn write(job: Job, verdict: Verdict) -> Text {
   // Only a sound plan is ever written out.

@@ -146,7 +146,7 @@ fn Search.leave_lap(edit self, at: Size, move: Move, end: Mark) -> Bool {
 // Returns the positions that any of the slots covers, as spans that are apart and in order.
 fn merged(slots: [Slot]) -> List<Span> {
   proved require every slot in slots { slot.span.low <= slot.span.high }
-  claim run_rightward(result)
+  claim are_disjoint_rightward(result)
   claim every slot in slots {
     any span in result { span.contains(slot.span) }
   }

@@ -1,5 +1,7 @@
 // The mason's rules, stated once for proofs, and the check that every plan has to pass. The check
-// shares no code with the search, so a bug in the search can't get a bad plan printed.
+// shares some small helpers with the search, such as `Opening.bearing_span_in` and
+// `Opening.borders`. But it's proved to pass just the plans that keep the rules, which are stated
+// without those two, so a bug in the search can't get a bad plan printed.
 import ./job { Job, Opening }
 import ./plan { Piece, Plan, Stone }
 
@@ -190,7 +192,8 @@ fn check_piece(job: Job, height: Int, piece: Piece) -> Bool {
   piece.length() == lot.length or job.shortest_cut() <= piece.length() <= lot.length - job.kerf
 }
 
-pub fn check_joint(job: Job, c: Int, course: [Piece], i: Int) -> Bool {
+// Tells a joint from an opening. It doesn't say whether the joint keeps the rules.
+pub fn has_joint_before(job: Job, c: Int, course: [Piece], i: Int) -> Bool {
   proved require 1 <= i < course.size
   claim result == is_joint(job, c, course, i)
 
@@ -204,7 +207,7 @@ fn check_filling(job: Job, c: Size, course: [Piece]) -> Bool {
   if course.is_empty() { return false }
   if course[0].start != 0 or course[course.size - 1].end != job.length { return false }
   for i in 1..course.size {
-    if not check_joint(job, c, course, i) { continue }
+    if not has_joint_before(job, c, course, i) { continue }
     joint = course[i].start - course[i - 1].end
     if joint < job.thinnest_joint or joint > job.thickest_joint { return false }
   }
@@ -232,7 +235,7 @@ fn check_corners(job: Job, opening: Opening, c: Size, course: [Piece]) -> Bool {
   for i in 1..course.size {
     (low, high) = (course[i - 1].end - job.stagger, course[i].start + job.stagger)
     is_near = low < opening.from < high or low < opening.to < high
-    if is_near and check_joint(job, c, course, i) { return false }
+    if is_near and has_joint_before(job, c, course, i) { return false }
   }
 
   true
@@ -254,7 +257,8 @@ fn check_course(job: Job, c: Size, course: [Piece]) -> Bool {
   })
 }
 
-spec fn runs_rightward(course: [Piece]) -> Bool {
+// Neither edge of a piece is to the left of the same edge of an earlier one.
+spec fn has_sorted_edges(course: [Piece]) -> Bool {
   every j in 0..course.size {
     every i in 0..=j {
       course[i].start <= course[j].start and course[i].end <= course[j].end
@@ -287,7 +291,7 @@ pub proof fn openings_stay_clear(job: Job, c: Int, course: [Piece]) {
 
 // The lower course's joints are in order, so each upper joint is compared with just the nearest.
 fn check_stagger(job: Job, c: Size, upper: [Piece], lower: [Piece]) -> Bool {
-  proved require runs_rightward(upper), runs_rightward(lower)
+  proved require has_sorted_edges(upper), has_sorted_edges(lower)
   claim result == is_staggered(job, c, upper, lower)
 
   if job.stagger == 0 { return true }
@@ -298,10 +302,10 @@ fn check_stagger(job: Job, c: Size, upper: [Piece], lower: [Piece]) -> Bool {
         and (lower[j].start + job.stagger <= upper[i - 1].end or not is_joint(job, c - 1, lower, j))
     }
 
-    if not check_joint(job, c, upper, i) { continue }
+    if not has_joint_before(job, c, upper, i) { continue }
     while next < lower.size {
       is_left = lower[next].start + job.stagger <= upper[i - 1].end
-      if not is_left and check_joint(job, c - 1, lower, next) { break }
+      if not is_left and has_joint_before(job, c - 1, lower, next) { break }
       next += 1
     }
 

@@ -11,16 +11,16 @@
 // move in the end.
 import random { Rng }
 import ./budget { Budget }
-import ./draft { Draft, Kind, Laid, Pile, rise_in_length, total_worth }
+import ./draft { Draft, Kind, Laid, Pile, have_distinct_sorted_lengths, total_worth }
 import ./forecast { Forecast, can_lay }
 import ./job { Job, Length }
 import ./outline { Lintel, Outline, encloses, has_joint, stretch_at }
-import ./outlook { can_make, is_joint, run_rightward }
+import ./outlook { are_disjoint_rightward, can_make, is_joint }
 import ./plan { Piece, Plan }
+import ./proofs/stock
 import ./ruler { Checkpoint, Mark, Places, Ruler, State, origin }
 import ./rules { cuts_in, total_cuts }
 import ./span { Span, exactly }
-import ./stock
 
 part lintel_guess
 part row

@@ -45,18 +45,12 @@ spec fn can_carry(lintels: [Lintel], stones: [Int]) -> Bool {
   }
 }
 
-spec fn run_rightward(lintels: [Lintel]) -> Bool {
+spec fn are_by_course_then_end(lintels: [Lintel]) -> Bool {
   every j in 0..lintels.size {
     every i in 0..j {
       lintels[i].course < lintels[j].course
         or (lintels[i].course == lintels[j].course and lintels[i].span.high <= lintels[j].span.high)
     }
-  }
-}
-
-spec fn are_rising(stones: [Int]) -> Bool {
-  every j in 0..stones.size {
-    every i in 0..j { stones[i] <= stones[j] }
   }
 }
 
@@ -85,7 +79,7 @@ spec fn can_go_first(lintels: [Lintel], stones: [Int], at: Int) -> Bool {
 
 // The shortest stone that's as long as a beam's can stand in for it.
 proof fn stone_stands_in(beams: [Beam], stones: [Int], b: Int, at: Int) {
-  require are_stocked(beams, stones), are_rising(stones), 0 <= b < beams.size
+  require are_stocked(beams, stones), are_shortest_first(stones), 0 <= b < beams.size
   require 0 <= at < stones.size, stones[at] >= beams[b].stone
   require every i in 0..at { stones[i] < beams[b].stone }
   claim are_stocked(beams.without(b), stones.without(at))
@@ -108,7 +102,7 @@ proof fn beam_has_stone(beams: [Beam], stones: [Int], beam: Beam) {
 }
 
 proof fn others_carry_the_rest(lintels: [Lintel], beams: [Beam], b: Int, stone: Int) {
-  require run_rightward(lintels), carry(beams, lintels), lintels.size > 0
+  require are_by_course_then_end(lintels), carry(beams, lintels), lintels.size > 0
   require 0 <= b < beams.size, beams[b].carries(lintels[0]), stone >= beams[b].stone
   claim reach(lintels, stone) > 0 and carry(beams.without(b), lintels[reach(lintels, stone)..])
 
@@ -117,7 +111,7 @@ proof fn others_carry_the_rest(lintels: [Lintel], beams: [Beam], b: Int, stone: 
 }
 
 proof fn first_stone_is_laid(lintels: [Lintel], stones: [Int]) {
-  require run_rightward(lintels), are_rising(stones), lintels.size > 0
+  require are_by_course_then_end(lintels), are_shortest_first(stones), lintels.size > 0
   claim if can_carry(lintels, stones) {
     any at in 0..stones.size { can_go_first(lintels, stones, at) }
   }
@@ -136,7 +130,7 @@ proof fn first_stone_is_laid(lintels: [Lintel], stones: [Int]) {
 }
 
 proof fn shorter_does_as_well(lintels: [Lintel], stones: [Int], at: Int) {
-  require are_rising(stones), 0 <= at < stones.size
+  require are_shortest_first(stones), 0 <= at < stones.size
   claim if at > 0
       and reach(lintels, stones[at - 1]) == reach(lintels, stones[at])
       and can_go_first(lintels, stones, at) {
@@ -145,7 +139,9 @@ proof fn shorter_does_as_well(lintels: [Lintel], stones: [Int], at: Int) {
 }
 
 proof fn lintels_take_stones(lintels: [Lintel], stones: [Int], longest: Int) {
-  require run_rightward(lintels), are_rising(stones), every stone in stones { stone <= longest }
+  require are_by_course_then_end(lintels),
+    are_shortest_first(stones),
+    every stone in stones { stone <= longest }
   decreases lintels.size
   claim if can_carry(lintels, stones) { stones_for(lintels, longest) <= stones.size }
 
@@ -211,14 +207,14 @@ spec fn is_counted(lintel: Lintel, height: Int, length: Int) -> Bool {
   lintel.height == height and lintel.span.high - lintel.span.low >= length
 }
 
-spec fn rise_in_length(lots: [Lot]) -> Bool {
+spec fn are_sorted_by_length(lots: [Lot]) -> Bool {
   every j in 0..lots.size {
     every i in 0..j { lots[i].length <= lots[j].length }
   }
 }
 
 spec fn lists_stones(lots: [Lot], stones: [Int]) -> Bool {
-  are_rising(stones)
+  are_shortest_first(stones)
     and stones.size == lots.sum(lot => lot.count)
     and (every stone in stones { lots.size > 0 and lots[0].length <= stone })
     and every least: Int { at_least(stones, least) == lots_at_least(lots, least) }

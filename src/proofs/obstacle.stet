@@ -9,7 +9,7 @@ spec fn fall_short(job: Job, kinds: [Kind], stretch: Int, count: Int, length: In
 }
 
 proof fn longer_stones(job: Job, kinds: [Kind], at: Int) {
-  require are_in_order(kinds), 0 <= at < kinds.size
+  require are_sorted_and_on_hand(kinds), 0 <= at < kinds.size
   claim total_worth(kinds[at + 1..], stock.cover(job))
     == total_worth(kinds[at + 1..], :each_stone) * (kinds[at].length + job.thickest_joint)
       + total_worth(kinds, :beyond(kinds[at].length))

@@ -1,19 +1,13 @@
 // Why an outlook never asks for more cuts than a real course has.
 part of outlook
 
-pub spec fn is_rising(lengths: [Length]) -> Bool {
-  every j in 0..lengths.size {
-    every i in 0..j { lengths[i] <= lengths[j] }
-  }
-}
-
-pub spec fn run_rightward(spans: [Span]) -> Bool {
+pub spec fn are_disjoint_rightward(spans: [Span]) -> Bool {
   (every span in spans { span.low <= span.high }) and every j in 0..spans.size {
     every i in 0..j { spans[i].high < spans[j].low }
   }
 }
 
-spec fn run_leftward(spans: [Span]) -> Bool {
+spec fn are_disjoint_leftward(spans: [Span]) -> Bool {
   (every span in spans { span.low <= span.high }) and every j in 0..spans.size {
     every i in 0..j { spans[j].high < spans[i].low }
   }
@@ -43,10 +37,10 @@ pub spec fn can_lay(
   slots: [Span],
   course: [Piece],
 ) -> Bool {
-  is_rising(lengths)
+  are_shortest_first(lengths)
     and 0 <= stretch.low
     and stretch.high <= max_number
-    and run_rightward(slots)
+    and are_disjoint_rightward(slots)
     and course.size > 0
     and course[course.size - 1].end == stretch.high
     and (every piece in course {
@@ -100,7 +94,7 @@ spec fn has_grown(
     })
     and every end: Int {
       every length in lengths {
-        if is_rising(lengths) and covers(ends, end) {
+        if are_shortest_first(lengths) and covers(ends, end) {
           covers(ends_before, end) or covers(after.items(), end - length)
         }
       }
@@ -122,7 +116,7 @@ spec fn has_whole_stones(
 ) -> Bool {
   every end in stretch.low..=stretch.high {
     every length in lengths {
-      if is_rising(lengths) and covers(ends, end) and stretch.low <= end - length {
+      if are_shortest_first(lengths) and covers(ends, end) and stretch.low <= end - length {
         covers(found, end - length) or covers(waiting, end - length)
       }
     }
@@ -132,7 +126,9 @@ spec fn has_whole_stones(
 // Every joint that leads to one of `starts` has its left edge in `ends`.
 spec fn has_joints(job: Job, slots: [Span], starts: [Span], ends: [Span]) -> Bool {
   every left: Int, right: Int {
-    if run_rightward(slots) and covers(starts, right) and is_joint(job, slots, left, right) {
+    if are_disjoint_rightward(slots)
+        and covers(starts, right)
+        and is_joint(job, slots, left, right) {
       covers(ends, left)
     }
   }

@@ -241,7 +241,7 @@ spec fn mix_of(job: Job, kinds: [Kind], course: [Piece]) -> Mix {
 }
 
 proof fn kind_is_counted(kinds: [Kind], at: Int) {
-  require are_in_order(kinds), 0 <= at < kinds.size
+  require are_sorted_and_on_hand(kinds), 0 <= at < kinds.size
   claim total_worth(kinds, :of_length(kinds[at].length)) == kinds[at].free
 }
 

@@ -76,7 +76,7 @@ spec fn Search.lists_rooms(
 ) -> Bool {
   are_wide(slots) and every spot: Spot {
     every at, room in row.outline.rooms {
-      if outline.are_rising(row.outline.rooms)
+      if outline.have_sorted_ends(row.outline.rooms)
           and at < count
           and range.has(spot.left)
           and room.low <= spot.left

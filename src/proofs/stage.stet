@@ -59,7 +59,7 @@ spec fn Stage.accepts(self, goal: Goal) -> Bool {
   goal.courses.size == @open_count <= @rows.size
     and @settings.are_exhaustive()
     and (if @most_cuts is some(most) { total_cuts(@job, goal.courses) <= most } else { true })
-    and (every pile in @piles { rise_in_length(pile.kinds) })
+    and (every pile in @piles { have_distinct_sorted_lengths(pile.kinds) })
     and every at in 0..@open_count {
       @piles.get(@rows[at].pile) is some(pile)
         and pile.height == @rows[at].outline.height
@@ -220,7 +220,7 @@ proof fn joint_is_inside(job: Job, shape: Outline, course: [Piece], i: Int) {
     and 0 <= stretch.low < course[i - 1].end
     and course[i].start < stretch.high <= job.length
   claim job.thinnest_joint <= course[i].start - course[i - 1].end <= job.thickest_joint
-  claim outline.are_rising(shape.rooms)
+  claim outline.have_sorted_ends(shape.rooms)
     and encloses(shape.rooms, course[i - 1].end, course[i].start)
 }
 
@@ -304,7 +304,7 @@ proof fn course_can_be_laid(
     slots,
     search.rows[at].outline.rooms.size,
   )
-  require run_rightward(spans),
+  require are_disjoint_rightward(spans),
     every slot in slots {
       any span in spans { span.contains(slot.span) }
     }

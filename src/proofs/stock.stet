@@ -1,9 +1,9 @@
 // What every sound plan has to take from the stones on hand. This is only for proofs, which use it
 // to rule plans out.
-import ./job { Job, Lot }
-import ./outline { Outline, cover_of, describe, first_in, stretch_at }
-import ./plan { Piece, Plan }
-import ./rules { comes_from_stock, is_sound, uses_no_stone_twice }
+import ../job { Job, Lot }
+import ../outline { Outline, cover_of, describe, first_in, stretch_at }
+import ../plan { Piece, Plan }
+import ../rules { comes_from_stock, is_sound, uses_no_stone_twice }
 
 // A way to add up stones: count them all, count those of one length or of at least some length, or
 // add what each has beyond some length.
