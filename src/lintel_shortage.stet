@@ -74,7 +74,11 @@ fn longest_shortage(all_lintels: [Lintel], all_lots: [Lot]) -> ProvenShortage? {
 
     stones = lengths_of(lots)
     needed = stones_needed(lintels, stones, length, edit budget)
-    if needed > on_hand { return ProvenShortage { height, length, needed, on_hand } }
+    if needed > on_hand {
+      spec counted = all_lintels.filter(lintel => is_counted(lintel, height, length))
+      proof more_take_as_many(lintels, counted, stones, length, needed)
+      return ProvenShortage { height, length, needed, on_hand }
+    }
   }
 
   none

@@ -176,6 +176,12 @@ spec fn has_longer(on_hand: [Int], length: Int, beams: [Beam]) -> Bool {
   }
 }
 
+// Beams that carry all the lintels also carry any part of them.
+proof fn more_take_as_many(part: [Lintel], all: [Lintel], on_hand: [Int], length: Int, count: Int) {
+  require take_at_least(part, on_hand, length, count), every lintel in part { all.has(lintel) }
+  claim take_at_least(all, on_hand, length, count)
+}
+
 proof fn one_more_is_needed(lintels: [Lintel], on_hand: [Int], length: Int, stones: [Int]) {
   require tops_up(stones, on_hand, length), not can_carry(lintels, stones)
   claim take_at_least(lintels, on_hand, length, stones.size + 1)
