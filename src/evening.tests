@@ -1,27 +1,18 @@
 import ./job { Lot, Opening }
 import ./model
 import ./plan { Stone }
-import ./planted { Wall }
+import ./planted
 import ./rules
 
-fn drawn_wall(seed: u64) -> Wall {
-  has_openings = each(false, true)
-  if each(false, true) {
-    planted.loose_wall(seed, has_openings)
-  } else {
-    planted.wall(seed, has_openings)
-  }
-}
-
 test "an evened plan keeps the rules, and no course could be more even" (seed: u64) {
-  wall = drawn_wall(seed)
+  wall = planted.any_wall(seed)
   plan = even_out(wall.job, wall.plan)
   expect rules.check(wall.job, plan)
   expect model.spreads(wall.job, plan) == model.least_spreads(wall.job, plan)
 }
 
 test "the stones, their order and their lengths stay, and no course gets less even" (seed: u64) {
-  wall = drawn_wall(seed)
+  wall = planted.any_wall(seed)
   plan = even_out(wall.job, wall.plan)
   expect plan.courses.size == wall.plan.courses.size
   for c, course in plan.courses {
@@ -32,7 +23,7 @@ test "the stones, their order and their lengths stay, and no course gets less ev
 }
 
 test "a plan that's already even keeps its positions" (seed: u64) {
-  wall = drawn_wall(seed)
+  wall = planted.any_wall(seed)
   plan = even_out(wall.job, wall.plan)
   expect even_out(wall.job, plan) == plan
   if model.spreads(wall.job, wall.plan) == model.least_spreads(wall.job, wall.plan) {
@@ -41,7 +32,7 @@ test "a plan that's already even keeps its positions" (seed: u64) {
 }
 
 test "a course moves straight to its least spread, and only if it hasn't got it" (seed: u64) {
-  wall = drawn_wall(seed)
+  wall = planted.any_wall(seed)
   spreads = model.spreads(wall.job, wall.plan)
   for c, least in model.least_spreads(wall.job, wall.plan) {
     if more_even(wall.job, wall.plan, c) is some(moved) {

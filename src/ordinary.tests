@@ -2,34 +2,56 @@
 import random { Rng }
 import ./job { Job, Length, Lot, Opening }
 
-// Returns an 8 m front of one size of block, with a door, two windows and a quarter more stone than
-// it needs.
+const front_length = 8000
+const front_courses = 12
+
+// Returns a front of one size of block, with a door and two windows.
 pub fn block_front(seed: u64) -> Job {
-  var rng = random.new(seed), openings = List<Opening>(), lots = List<Lot>(), needed = 12 * 8000
+  var rng = random.new(seed), openings = List<Opening>(), lots = List<Lot>()
   (block, height, stagger) = [(390, 190, 100), (440, 215, 110), (440, 215, 75)][rng.below(3)]
   door = rng.below(3)
   for at in 0..3 {
-    from = (openings.last()?.to else 0) + rng.between(700, 1300)
-    (to, first) = (from + rng.between(600, 1200), if at == door { 0 } else { rng.between(3, 5) })
+    (from, to) = next_jambs(openings, least_pier: 700, least_width: 600, rng: edit rng)
+    first = if at == door { 0 } else { rng.between(3, 5) }
     bearing: Length? = if rng.chance(0.8) { 150 } else { none }
     openings.push(Opening { from, to, first, last: 8, bearing })
-    needed -= (to - from) * (9 - first)
     if bearing is not none { lots.push(Lot { length: to - from + 300, height, count: 1 }) }
   }
 
-  lots.push(Lot { length: block, height, count: needed * 5 / 4 / block })
-  (thinnest_joint, thickest_joint) = pick_joints(edit rng)
-  Job {
-    length: 8000,
-    heights: List.filled(12, Length(height)),
-    thinnest_joint,
-    thickest_joint,
-    stagger,
-    kerf: 4,
-    shortest: if rng.chance(0.25) { 100 } else { none },
-    lots,
-    openings,
+  lots.push(Lot { length: block, height, count: stone_to_order(openings) / block })
+  job = front(height, stagger, openings, lots, edit rng)
+  Job { ..job, shortest: if rng.chance(0.25) { 100 } else { none } }
+}
+
+// Returns a front with a door and two windows. It has no long stones but those for its lintels, and
+// its first `sharing` openings have only one of them.
+pub fn lintel_front(seed: u64, sharing: Int) -> Job {
+  var rng = random.new(seed), openings = List<Opening>(), lots = List<Lot>()
+  door = rng.below(3)
+  for at in 0..3 {
+    (from, to) = next_jambs(openings, least_pier: 600, least_width: 700, rng: edit rng)
+    last = if at < sharing { 8 } else { rng.between(8, 9) }
+    openings.push(Opening { from, to, first: if at == door { 0 } else { 3 }, last, bearing: 150 })
+    if at + 1 >= sharing {
+      left = if at < sharing { openings[0].from } else { from }
+      length = to - left + 300 + rng.below(2) * rng.below(300)
+      lots.push(Lot { length, height: 200, count: 1 })
+    }
   }
+
+  sizes = match rng.below(3) {
+    0 => List.filled(1, 440)
+    1 => [440, 365, 327, 290]
+    else => List.filled_by(100, _ => rng.between(250, 700))
+  }
+
+  var lacking = stone_to_order(openings) - lots.sum(lot => Int(lot.length))
+  while lacking > 0 {
+    lots.push(Lot { length: sizes[rng.below(sizes.size)], height: 200, count: 1 })
+    lacking -= lots[lots.size - 1].length
+  }
+
+  front(200, 100, openings, lots, edit rng)
 }
 
 // Adds halves of the blocks in the job's last lot.
@@ -91,11 +113,83 @@ pub fn with_odd_stones(job: Job, seed: u64) -> Job {
   Job { ..job, lots: job.lots + odd }
 }
 
+// Returns a wall of salvaged stones in many lengths, with a tenth more than the wall needs.
+pub fn salvaged_wall(seed: u64) -> Job {
+  heights: List<Length> = [200, 150, 200, 150, 200, 150]
+  var rng = random.new(seed), lots = List<Lot>()
+  for height in heights {
+    var needed = 4400
+    while needed > 0 {
+      length = rng.between(250, 700)
+      lots.push(Lot { length, height, count: 1 })
+      needed -= length + 10
+    }
+  }
+
+  Job { length: 4000, heights, thinnest_joint: 8, thickest_joint: 12, stagger: 100, kerf: 4, lots }
+}
+
+// Returns a wall that's sure to have a plan: there are enough stones to saw them all to 240 mm, and
+// lay them in half bond. Its unit, its joints and how closely its stones were measured all vary.
+pub fn well_stocked_wall(seed: u64) -> Job {
+  var rng = random.new(seed)
+  per_mm = [1, 1, 10, 1000][rng.below(4)]
+  measured_to = [1, 2, 5, 10][rng.below(4)]
+  thinnest_joint = rng.between(0, 10)
+  (length, courses) = (rng.between(1000, 6000), rng.between(1, 6))
+  lots = List.filled_by(courses * (length / 240 + 2), _ => {
+    stone_length = rng.between(250 * per_mm, 700 * per_mm).round_up(measured_to)
+    Lot { length: stone_length, height: 200 * per_mm, count: 1 }
+  })
+
+  Job {
+    length: length * per_mm,
+    heights: List.filled(courses, Length(200 * per_mm)),
+    thinnest_joint: thinnest_joint * per_mm,
+    thickest_joint: (thinnest_joint + [0, 0, 1, 4][rng.below(4)]) * per_mm,
+    stagger: rng.between(0, 100) * per_mm,
+    kerf: 4 * per_mm,
+    lots,
+  }
+}
+
 // Returns the text of a job whose two doors have a lintel each, and a pier this wide between them.
 pub fn twin_doors(pier: Int) -> Text {
   "length {2100 + pier}\ncourses 200 150\njoint 10 10\nstagger 100\nkerf 4\n"
     + "opening 150 1050 1 1 150\nopening {1050 + pier} {1950 + pier} 1 1 150\n"
     + "stone 150 200 2\nstone {pier} 200 1\nstone 1200 150 2\n"
+}
+
+fn front(
+  height: Int,
+  stagger: Int,
+  take openings: List<Opening>,
+  take lots: List<Lot>,
+  edit rng: Rng,
+) -> Job {
+  (thinnest_joint, thickest_joint) = pick_joints(edit rng)
+  Job {
+    length: front_length,
+    heights: List.filled(front_courses, Length(height)),
+    thinnest_joint,
+    thickest_joint,
+    stagger,
+    kerf: 4,
+    lots,
+    openings,
+  }
+}
+
+// Places a front's next opening to the right of these.
+fn next_jambs(openings: [Opening], least_pier: Int, least_width: Int, edit rng: Rng) -> (Int, Int) {
+  from = (openings.last()?.to else 0) + rng.between(least_pier, 1300)
+  (from, from + rng.between(least_width, 1200))
+}
+
+// Returns a quarter more length of stone than a front with these openings needs.
+fn stone_to_order(openings: [Opening]) -> Int {
+  open = openings.sum(each => (each.to - each.from) * (each.last + 1 - each.first))
+  (front_courses * front_length - open) * 5 / 4
 }
 
 fn pick_joints(edit rng: Rng) -> (Int, Int) { [(8, 12), (10, 10), (5, 15)][rng.below(3)] }

@@ -1,5 +1,5 @@
 import random
-import ./job { Length, Lot, Opening }
+import ./job { Lot }
 import ./job_file
 import ./model
 import ./ordinary
@@ -16,6 +16,13 @@ fn proven_cuts(text: Str) -> Int? {
   (job, :proven_minimum(plan)) = solved(text) else return none
   plan.cut_count(job)
 }
+
+fn cuts_found(job: Job, steps: Int) -> Int? {
+  :proven_minimum(plan) | :best_found(plan, _) = solve(job, steps) else return none
+  plan.cut_count(job)
+}
+
+fn gets_plan(job: Job, steps: Int) -> Bool { cuts_found(job, steps) is not none }
 
 // Whether all that a verdict says agrees with the model's answer.
 fn is_true_to(verdict: Verdict, job: Job, fewest: Int?) -> Bool {
@@ -76,105 +83,23 @@ test "no verdict rules out a planted wall's plan" (seed: u64) {
 }
 
 test "however early the search is stopped, no course could have more even joints" (seed: u64) {
-  has_openings = each(false, true)
-  wall = if each(false, true) {
-    planted.loose_wall(seed, has_openings)
-  } else {
-    planted.wall(seed, has_openings)
-  }
-
-  job = wall.job
+  job = planted.any_wall(seed).job
   if solve(job, each(10_000, 300_000)) is :proven_minimum(plan) | :best_found(plan, _) {
     expect model.spreads(job, plan) == model.least_spreads(job, plan)
-  }
-}
-
-// Returns a wall that's sure to have a plan: there are enough stones to saw them all to 240 mm, and
-// lay them in half bond. Its unit, its joints and how closely its stones were measured all vary.
-fn well_stocked_job(seed: u64) -> Job {
-  var rng = random.new(seed)
-  per_mm = [1, 1, 10, 1000][rng.below(4)]
-  measured_to = [1, 2, 5, 10][rng.below(4)]
-  thinnest_joint = rng.between(0, 10)
-  (length, courses) = (rng.between(1000, 6000), rng.between(1, 6))
-  lots = List.filled_by(courses * (length / 240 + 2), _ => {
-    stone_length = rng.between(250 * per_mm, 700 * per_mm).round_up(measured_to)
-    Lot { length: stone_length, height: 200 * per_mm, count: 1 }
-  })
-
-  Job {
-    length: length * per_mm,
-    heights: List.filled(courses, Length(200 * per_mm)),
-    thinnest_joint: thinnest_joint * per_mm,
-    thickest_joint: (thinnest_joint + [0, 0, 1, 4][rng.below(4)]) * per_mm,
-    stagger: rng.between(0, 100) * per_mm,
-    kerf: 4 * per_mm,
-    lots,
   }
 }
 
 // These steps are a two-hundredth of the default effort.
 test "a wall with plenty of long stones soon gets a plan, however it's measured" (seed: u64) {
   set_time_limit(120s)
-  expect solve(well_stocked_job(seed), 5_000_000) is :proven_minimum(_) | :best_found(_, _)
-}
-
-// Returns a house front with a door, two windows and a quarter more stone than it needs. It has no
-// long stones but those for its lintels, and its first `sharing` openings have only one of them.
-fn house_front(seed: u64, sharing: Int) -> Job {
-  var rng = random.new(seed), openings = List<Opening>(), lots = List<Lot>(), needed = 12 * 8000
-  door = rng.below(3)
-  for at in 0..3 {
-    from = (openings.last()?.to else 0) + rng.between(600, 1300)
-    (to, first) = (from + rng.between(700, 1200), if at == door { 0 } else { 3 })
-    last = if at < sharing { 8 } else { rng.between(8, 9) }
-    openings.push(Opening { from, to, first, last, bearing: 150 })
-    needed -= (to - from) * (last + 1 - first)
-    if at + 1 >= sharing {
-      left = if at < sharing { openings[0].from } else { from }
-      lots.push(Lot {
-        length: to - left + 300 + rng.below(2) * rng.below(300),
-        height: 200,
-        count: 1,
-      })
-    }
-  }
-
-  sizes = match rng.below(3) {
-    0 => List.filled(1, 440)
-    1 => [440, 365, 327, 290]
-    else => List.filled_by(100, _ => rng.between(250, 700))
-  }
-
-  var left = needed * 5 / 4 - lots.sum(lot => Int(lot.length))
-  while left > 0 {
-    lots.push(Lot { length: sizes[rng.below(sizes.size)], height: 200, count: 1 })
-    left -= lots[lots.size - 1].length
-  }
-
-  (thinnest_joint, thickest_joint) = [(8, 12), (10, 10), (5, 15)][rng.below(3)]
-  heights: List<Length> = List.filled(12, 200)
-  Job {
-    length: 8000,
-    heights,
-    thinnest_joint,
-    thickest_joint,
-    stagger: 100,
-    kerf: 4,
-    lots,
-    openings,
-  }
+  expect gets_plan(ordinary.well_stocked_wall(seed), 5_000_000)
 }
 
 // These steps are a two-hundredth of the default effort.
 test "a house front soon gets a plan, even if its openings have to share a lintel" {
   set_time_limit(120s)
-  job = house_front(u64(each(0..20)), each(1, 2, 3))
-  expect solve(job, 5_000_000) is :proven_minimum(_) | :best_found(_, _)
-}
-
-fn gets_plan(job: Job, steps: Int) -> Bool {
-  solve(job, steps) is :proven_minimum(_) | :best_found(_, _)
+  job = ordinary.lintel_front(u64(each(0..20)), each(1, 2, 3))
+  expect gets_plan(job, 5_000_000)
 }
 
 // The fewest of these steps are only just enough for some fronts.
@@ -184,11 +109,6 @@ test "a front of whole blocks that gets a plan still gets one with half blocks" 
   if gets_plan(job, steps) {
     expect gets_plan(ordinary.with_halves(job, each(12, 48, 5000)), steps)
   }
-}
-
-fn cuts_found(job: Job, steps: Int) -> Int? {
-  :proven_minimum(plan) | :best_found(plan, _) = solve(job, steps) else return none
-  plan.cut_count(job)
 }
 
 // Only about one wall in fifty is led astray by its odd stones, so this tries many on every run.
@@ -208,7 +128,7 @@ test "lintels in neighboring courses leave room for each other's joints" {
       + "stone 450 200 20\nstone 600 200 20\nstone 300 200 30\n"
       + "stone 1486 200\nstone 1193 200\nstone 1269 200"
   )
-  expect solve(job, 5_000_000) is :proven_minimum(_) | :best_found(_, _)
+  expect gets_plan(job, 5_000_000)
 }
 
 test "a wall whose first courses use up the long stones still gets a plan" {
@@ -217,7 +137,7 @@ test "a wall whose first courses use up the long stones still gets a plan" {
     "length 3115\ncourses 100 200 100 200 100 100 200 200 100\njoint 0 4\nstagger 150\nkerf 0\n"
       + "stone 650 200 17\nstone 250 200 43\nstone 550 100 18\nstone 200 100 50\nstone 600 100 9"
   )
-  expect solve(job, 20_000_000) is :proven_minimum(_) | :best_found(_, _)
+  expect gets_plan(job, 20_000_000)
 }
 
 test "the stagger is kept even if it takes more cuts" {

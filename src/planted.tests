@@ -70,6 +70,12 @@ pub fn loose_wall(seed: u64, has_openings: Bool = false) -> Wall {
   Wall { job, plan }
 }
 
+// A test that calls this runs on both kinds of wall, with openings and without.
+pub fn any_wall(seed: u64) -> Wall {
+  has_openings = each(false, true)
+  if each(false, true) { loose_wall(seed, has_openings) } else { wall(seed, has_openings) }
+}
+
 // Returns from one to `most` openings that a job may have. Some are as narrow as a joint, and some
 // bearings reach as far as they can.
 pub fn draw_openings(job: Job, most: Int, edit rng: Rng) -> List<Opening> {

@@ -1,40 +1,23 @@
 import random
 import ./draft { Laid }
-import ./job { Length, Lot }
 import ./job_file
 import ./model
 import ./ordinary
 import ./rules
-
-// Salvaged stones of many lengths, with a tenth more than the wall needs.
-fn salvage_job(seed: u64) -> Job {
-  heights: List<Length> = [200, 150, 200, 150, 200, 150]
-  var rng = random.new(seed), lots = List<Lot>()
-  for height in heights {
-    var needed = 4400
-    while needed > 0 {
-      length = rng.between(250, 700)
-      lots.push(Lot { length, height, count: 1 })
-      needed -= length + 10
-    }
-  }
-
-  Job { length: 4000, heights, thinnest_joint: 8, thickest_joint: 12, stagger: 100, kerf: 4, lots }
-}
-
-test "a wall of salvaged stones is laid with no cuts" {
-  job = salvage_job(each(1, 2, 3))
-  var draft = Draft.new(job), rng = random.new(1), budget = Budget.new(30_000_000)
-  improve(job, edit draft, 0, edit rng, edit budget)
-  expect rules.check(job, draft.to_plan(job))
-  expect draft.cut_count() == 0
-}
 
 // Returns whether rework lays every course within these steps.
 fn is_soon_laid(job: Job, steps: Int) -> Bool {
   var draft = Draft.new(job), rng = random.new(1), budget = Budget.new(steps)
   improve(job, edit draft, Int.max_value(), edit rng, edit budget)
   draft.is_complete() and rules.check(job, draft.to_plan(job))
+}
+
+test "a wall of salvaged stones is laid with no cuts" {
+  job = ordinary.salvaged_wall(each(1, 2, 3))
+  var draft = Draft.new(job), rng = random.new(1), budget = Budget.new(30_000_000)
+  improve(job, edit draft, 0, edit rng, edit budget)
+  expect rules.check(job, draft.to_plan(job))
+  expect draft.cut_count() == 0
 }
 
 // These steps are a twentieth of the default effort.

@@ -12,16 +12,14 @@ fn lay(job: Job, edit draft: Draft, request: Request) -> Bool {
   true
 }
 
-fn every_course(job: Job) -> List<Size> { List.filled_by(job.heights.size, course => course) }
-
 test "finds a plan exactly when the model has one within the cuts allowed" (
   seed: u64,
   order: Order,
 ) {
   job = model.tiny_job(seed, has_openings: each(false, true))
   fewest = model.fewest_cuts(job)
-  courses = every_course(job)
   var draft = Draft.new(job)
+  courses = draft.all_courses()
   if fewest is some(cuts) {
     expect not lay(job, edit draft, Request { courses, most_cuts: cuts - 1, order })
     expect lay(job, edit draft, Request { courses, most_cuts: cuts, order })
@@ -39,11 +37,11 @@ test "any courses of a plan can be laid again between the others" (
 ) {
   job = model.tiny_job(seed, has_openings: each(false, true))
   var draft = Draft.new(job)
-  if not lay(job, edit draft, Request { courses: every_course(job), most_cuts: none, order }) {
+  if not lay(job, edit draft, Request { courses: draft.all_courses(), most_cuts: none, order }) {
     return
   }
 
-  courses = every_course(job).filter(course => is_lifted[course])
+  courses = draft.all_courses().filter(course => is_lifted[course])
   most_cuts = courses.sum(course => draft.cuts_in(course))
   for course in courses { _ = draft.lift(job, course) }
   expect lay(job, edit draft, Request { courses, most_cuts, order })
@@ -70,8 +68,8 @@ fn draft_of(wall: Wall) -> Draft {
 // Lifts some courses, and returns those that are to be laid again. The others stay as they were,
 // or else they're all lifted too, as they are when a band is searched.
 fn open_up(job: Job, edit draft: Draft, edit rng: Rng) -> List<Size> {
-  courses = every_course(job).filter(_ => rng.chance(0.7))
-  for course in if rng.chance(0.5) { every_course(job) } else { courses } {
+  courses = draft.all_courses().filter(_ => rng.chance(0.7))
+  for course in if rng.chance(0.5) { draft.all_courses() } else { courses } {
     _ = draft.lift(job, course)
   }
 
