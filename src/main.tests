@@ -7,7 +7,9 @@ import ./readback
 
 const small_job = "length 810\ncourses 200 200\njoint 8 12\nstagger 100\nkerf 4\nstone 400 200 5\n"
 
+const readme: [u8] = embed "../README.md"
 const garden_wall: [u8] = embed "../examples/garden-wall.txt"
+const doorway: [u8] = embed "../examples/doorway.txt"
 
 pub fn with_tool(scene: fn()) {
   scenarios.run(main, autostart: false, files: [("job", small_job)], scene)
@@ -15,6 +17,13 @@ pub fn with_tool(scene: fn()) {
 
 pub fn expect_run(job: Str, expected: CommandResult) {
   with_tool(() => { expect run_command("", input: job) == expected })
+}
+
+// Whether README.md has a block of just this text, with a paragraph on each side of it.
+fn is_in_readme(text: Str) -> Bool {
+  block = text.lines().map(line => if line.is_empty() { "\n" } else { "    {line}\n" }).join("")
+  parts = readme.utf8_lossy().split_text("\n\n{block}\n").map(part => copy part)
+  parts.size == 2 and not parts[1].starts_with(" ")
 }
 
 test "the job comes from a file or from standard input" with scenarios {
@@ -52,10 +61,13 @@ test "a job may have comments, lines in any order and stones for no course" with
   })
 }
 
-test "the README's example takes two cuts" with scenarios {
+test "the README's examples take two cuts, and it shows each job and plan whole" with scenarios {
+  job = each(garden_wall, doorway).utf8_lossy()
   with_tool(() => {
-    scenarios.write_file("garden", garden_wall)
-    expect run_command("garden").stdout.starts_with("Proven minimum: 2 cuts.\n")
+    scenarios.write_file("example", job)
+    plan = run_command("example").stdout
+    expect plan.starts_with("Proven minimum: 2 cuts.\n")
+    expect is_in_readme(job) and is_in_readme(plan)
   })
 }
 
