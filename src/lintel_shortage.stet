@@ -4,7 +4,7 @@
 // One stone may carry several openings, so counting openings would rule out walls that have a plan.
 import ./budget { Budget }
 import ./job { Job, Length, Lot, Opening, Width, are_shortest_first }
-import ./outline { Lintel, lintel_for, lintel_length, lintel_start, next_jamb, outlines_of }
+import ./outline { Lintel, lintel_for, lintel_length, outlines_of }
 import ./plan { Piece, Plan }
 import ./proofs/stock
 import ./rules
@@ -143,8 +143,10 @@ fn stones_needed(lintels: [Lintel], on_hand: [Int], length: Int, edit budget: Bu
 
   var stones = copy on_hand
   while stones.size < lintels.size and not may_carry(lintels, stones, edit budget) {
-    // Only stones of this length are added, and each only once fewer are known to be too few.
+    // Only stones of this length are added.
     invariant are_shortest_first(stones) and tops_up(stones, on_hand, length)
+
+    // Each is only added once fewer are known to be too few.
     invariant stones.size == on_hand.size or take_at_least(lintels, on_hand, length, stones.size)
 
     proof one_more_is_needed(lintels, on_hand, length, stones)

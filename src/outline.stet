@@ -234,7 +234,7 @@ pub spec fn lintel_length(job: Job, opening: Opening) -> Int {
   lintel_end(job, opening) - lintel_start(job, opening)
 }
 
-pub spec fn next_jamb(job: Job, course: Int, low: Int) -> Int {
+spec fn next_jamb(job: Job, course: Int, low: Int) -> Int {
   claim result == job.length or any other in job.openings {
     other.first <= course <= other.last and low < other.to and result == other.from
   }

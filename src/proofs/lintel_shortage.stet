@@ -473,18 +473,12 @@ spec fn lintel_precedes(a: Lintel, b: Lintel) -> Bool {
     < (b.course, b.span.high, b.span.low, b.stretch_end, b.height)
 }
 
-proof fn next_jamb_is_the_same(a: Job, b: Job, course: Int, low: Int) {
-  require a.is_reordering_of(b)
-  claim next_jamb(a, course, low) == next_jamb(b, course, low)
-}
-
 proof fn lintels_are_the_same(a: Job, b: Job) {
   require a.is_reordering_of(b)
   claim is_permutation(lintels_in(a), lintels_in(b))
 
   prove every opening in a.openings { lintel_for(a, opening) == lintel_for(b, opening) } by {
     outline.lintel_is_the_same(a, b, opening)
-    next_jamb_is_the_same(a, b, opening.last + 1, lintel_start(a, opening))
   }
 
   permutation_filter(a.openings, b.openings, opening => opening.bearing is not none)
