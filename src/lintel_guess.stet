@@ -26,14 +26,15 @@ fn guess_shortage(lintels: [Lintel], kinds: [Kind], counts: fn(Lintel) -> Bool) 
     if not counts(lintel) { continue }
 
     // This lintel and the longer ones compete for the stones that are long enough for it.
+    length = lintel.length()
     lacking += 1
-    while uncounted > 0 and kinds[uncounted - 1].length >= lintel.length() {
+    while uncounted > 0 and kinds[uncounted - 1].length >= length {
       uncounted -= 1
       lacking -= kinds[uncounted].free
     }
 
     if lacking >= shortage.lintels {
-      shortage = GuessedShortage { lintels: lacking, scarce: lintel.length() }
+      shortage = GuessedShortage { lintels: lacking, scarce: length }
     }
   }
 
@@ -93,11 +94,11 @@ fn share_stones(edit lintels: List<Lintel>, kinds: [Kind], edit rng: Rng, edit b
 // Guesses the shortage in a row's pile, once the row has been laid as far as `position`.
 fn Search.shortage_after(self, at: Size, position: Int) -> GuessedShortage {
   pile = @piles[@rows[at].pile]
+  (height, row_of) = (pile.height, @unlaid.row_of[..])
   guess_shortage(@unlaid.lintels, pile.kinds, lintel => {
-    if lintel.height != pile.height { return false }
-    row = @unlaid.row_of[lintel.course]
-    laid_to = if row == at { position } else { row.map(other => @rows[other].reach()) else 0 }
-    laid_to < lintel.span.high
+    if lintel.height != height { return false }
+    row = row_of[lintel.course] else return true
+    (if row == at { position } else { @rows[row].reach() }) < lintel.span.high
   })
 }
 
